@@ -1,0 +1,62 @@
+part of tracks
+
+proof fn goes_around(step: Permutation, cycle: [Notch], offset: Int, steps: Int) {
+  require is_cycle(step, cycle), 0 <= offset < cycle.size, steps >= 0
+  claim step.after(cycle[offset], steps) == cycle[(offset + steps) % cycle.size]
+
+  if steps > 0 { goes_around(step, cycle, offset, steps - 1) }
+}
+
+proof fn home_after_whole_laps(tracks: Tracks, start: Notch, steps: Int) {
+  require start < tracks.step.size(), steps >= 0
+  claim (tracks.step.after(start, steps) == start) == divides(tracks.length_at(start), steps)
+
+  seat = tracks.seats[start]
+  cycle = tracks.cycles[seat.track]
+  goes_around(tracks.step, cycle, seat.offset, steps)
+  prove ((seat.offset + steps) % cycle.size == seat.offset) == divides(cycle.size, steps)
+}
+
+// The greatest common divisor, by Euclid's algorithm.
+spec fn euclid(a: Int, b: Int) -> Int {
+  decreases max(b, 0)
+  claim if a > 0 and b >= 0 { result <= a and divides(result, a) and divides(result, b) }
+
+  if b <= 0 or a <= 0 { a } else { euclid(b, a % b) }
+}
+
+proof fn divides_along_euclid(d: Int, q: Int, a: Int, b: Int) {
+  require q >= 0, a > 0, b >= 0, divides(d, q * a), divides(d, q * b)
+  decreases b
+  claim divides(d, q * euclid(a, b))
+
+  if b > 0 {
+    prove q * (a % b) == d * (q * a / d - a / b * (q * b / d))
+    divides_along_euclid(d, q, b, a % b)
+  }
+}
+
+proof fn common_multiples(a: Int, b: Int, common: Int, n: Int) {
+  require a > 0, b > 0, n >= 0
+  require divides(common, b), divides(common, a % b), divides(euclid(b, a % b), common)
+  claim divides(a * (b / common), n) == (divides(a, n) and divides(b, n))
+
+  factor = b / common
+  prove b == factor * common
+  if divides(a * factor, n) {
+    k = n / (a * factor)
+    prove n == a * (factor * k)
+    prove a == common * (a / b * factor + a % b / common)
+    prove n == b * (k * (a / b * factor + a % b / common))
+  }
+
+  if divides(a, n) and divides(b, n) {
+    q = n / a
+    prove n == q * a
+    divides_along_euclid(b, q, a, b)
+    e = euclid(a, b)
+    prove q * common == b * (q * e / b * (common / e))
+    prove q == factor * (q * e / b * (common / e))
+    prove n == a * factor * (q * e / b * (common / e))
+  }
+}
