@@ -1,0 +1,67 @@
+import random
+
+fn discs(rows: [(WheelSize, F64, F64)]) -> List<Disc> {
+  List.filled_by(rows.size, i => Disc {
+    name: "{Char(u8('A' + i))}",
+    size: rows[i].0,
+    center: vec2(rows[i].1, rows[i].2),
+  })
+}
+
+fn meetings(layout: Layout) -> List<Text> {
+  layout.meshes.map(
+    mesh => "{layout.notch_name(mesh.meeting.left)} {layout.notch_name(mesh.meeting.right)}"
+  )
+}
+
+test "in a square of four wheels, neighbors turn opposite ways and their notches face each other" {
+  layout = Layout(discs([(4, 0.0, 0.0), (4, 8.0, 0.0), (4, 8.0, 8.0), (4, 0.0, 8.0)]))
+  expect layout.wheels.map(wheel => wheel.turn.sign) == [1, -1, 1, -1]
+  expect meetings(layout) == ["A.2 B.4", "A.3 D.1", "B.3 C.1", "C.4 D.2"]
+  expect layout.meshes.all(mesh => mesh.meeting.faces_at_rest)
+}
+
+test "a machine that couldn't turn is refused" {
+  expect Layout(discs([(4, 0.0, 0.0), (4, 7.9, 0.0)])) fails :bad_pair("A", "B", :overlapping)
+  expect Layout(discs([(9, 0.0, 0.0), (2, 1.0, 0.0)])) fails :bad_pair("A", "B", :overlapping)
+  expect Layout(discs([(4, 0.0, 0.0), (4, -9.9, 0.0)])) fails :bad_pair("A", "B", :too_close)
+  expect Layout(discs([(6, 0.0, 0.0), (6, 12.0, 0.0), (6, 6.0, 10.39)])) fails :bad_pair(
+    "B",
+    "C",
+    :jammed,
+  )
+  expect Layout(discs([
+    (3, 0.0, 0.0),
+    (3, 6.0, 0.0),
+    (3, 6.0, 6.0),
+    (3, 0.0, 6.0),
+  ])) fails :bad_pair("A", _, :crowded)
+
+  // A rhombus with angles of 80 and 100 degrees.
+  expect Layout(discs([
+    (8, 0.0, 0.0),
+    (8, 16.0, 0.0),
+    (8, 18.78, 15.76),
+    (8, 2.78, 15.76),
+  ])) fails :bad_pair("C", "D", :out_of_time)
+  expect Layout(discs([(0xffff_ffff, 0.0, 0.0), (2, 1e10, 0.0)])) fails :too_many_notches
+}
+
+test "the notches of a mesh are in the same place when they meet, at any angle" (seed: u64) {
+  var rng = random.new(seed), chain = discs([(2 + rng.below(9), 0.0, 0.0)])
+  for _ in 0..4 {
+    last = chain[chain.size - 1]
+    size = 4 + rng.below(5)
+    center = last.center + heading(0.15 + 0.2 * rng.float()).scale(last.radius() + F64(size))
+    chain.push(Disc { name: "W", size, center })
+  }
+
+  rng.shuffle(edit chain)
+  layout = Layout(chain)
+  expect layout.meshes.size == 4
+  for mesh in layout.meshes {
+    expect (
+      layout.point(mesh.meeting.left, mesh.lag) - layout.point(mesh.meeting.right, mesh.lag)
+    ).length() < 1e-9
+  }
+}
