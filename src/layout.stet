@@ -50,9 +50,21 @@ pub table Fault | description: Str {
   crowded       | "mesh less than one notch away from another mesh"
 }
 
-pub type LayoutError = too_many_notches | bad_pair(first: Text, second: Text, fault: Fault)
+pub type LayoutError =
+  | no_wheels
+  | too_many_notches
+  | bad_pair(first: Text, second: Text, fault: Fault)
+
+pub fn LayoutError.message(self) -> Text {
+  match self {
+    :no_wheels => "the machine has no wheels"
+    :too_many_notches => "the wheels have more than 4294967295 notches in all"
+    :bad_pair(first, second, fault) => "wheels {first} and {second} {fault.description}"
+  }
+}
 
 pub fn Layout.new(discs: [Disc]) -> Layout {
+  if discs.is_empty() { fail LayoutError.no_wheels }
   notch_count = NotchCount.of(discs.sum(disc => disc.size)) else fail LayoutError.too_many_notches
   neighbors = neighbors_of(discs)
   wheels = geared(discs, neighbors)

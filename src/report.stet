@@ -1,0 +1,59 @@
+// What the commands print, apart from their drawings.
+import big { Nat }
+import ./machine { Machine, Rejection }
+import ./plan { Plan }
+import ./tracks { Tracks }
+
+pub fn summary(machine: Machine) -> Text {
+  plan = machine.plan
+  repeat = machine.repeat()
+  length = repeat.mul(Nat.from_u64(u64(plan.takeup)))
+  loaded = Set.of(plan.starts.map(start => machine.tracks.seats[start].track))
+  """
+    machine: {plan.layout.wheels.size.with_noun("wheel", "wheels")}, {plan.starts.size.with_noun("bobbin", "bobbins")} on {loaded.size.with_noun("track", "tracks")}
+    repeat: {repeat.decimal()} {if repeat.to_u64() == 1 { "step" } else { "steps" }}, {length.decimal()} mm of cord
+
+    """
+}
+
+// This needs only a plan, so that it can help to mend a setting that collides.
+pub fn track_list(plan: Plan) -> Text {
+  layout = plan.layout
+  var text = ""
+  for wheel in layout.wheels {
+    text.add("wheel {wheel.disc.name}: {wheel.disc.size} notches, {wheel.turn.name}\n")
+  }
+
+  for index, mesh in layout.meshes {
+    text.add("switch {layout.switch_name(mesh.meeting)}: {plan.switches[index].name}\n")
+  }
+
+  holders = Map.of_pairs(List.filled_by(plan.starts.size, bobbin => (plan.starts[bobbin], bobbin)))
+  for index, cycle in Tracks(plan.step()).cycles {
+    text.add("track {index + 1}:")
+    for notch in cycle {
+      text.add(" {layout.notch_name(notch)}")
+      if holders.get(notch) is some(bobbin) { text.add("({bobbin + 1})") }
+    }
+
+    text.add("\n")
+  }
+
+  text
+}
+
+pub fn positions(machine: Machine, steps: Nat) -> Text {
+  var text = ""
+  for bobbin, notch in machine.notches_after(steps) {
+    text.add("{bobbin_name(machine.plan, bobbin)} {machine.plan.layout.notch_name(notch)}\n")
+  }
+
+  text
+}
+
+pub fn rejection(rejected: Rejection) -> Text {
+  "rejected at step {rejected.step}: bobbins {rejected.first + 1} and {rejected.second + 1} collide at switch {rejected.switch_name}"
+}
+
+// Users count bobbins from 1, in the order that their file places them.
+fn bobbin_name(plan: Plan, bobbin: Size) -> Text { "{bobbin + 1} ({plan.yarns[bobbin].name})" }
