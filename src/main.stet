@@ -17,11 +17,18 @@ data Options {
 
 type Command =
   | braid(file: cli.FileOrDash)               // report the repeat
+  | crossings(file: cli.FileOrDash, Run)      // list what goes over what
   | tracks(file: cli.FileOrDash)              // list the wheels, switches and tracks
   | bobbins(file: cli.FileOrDash, step: Nat)  // say where each bobbin is after STEP steps
 
+data Run {
+  steps: Size?,  // how many steps to run (default: one repeat, up to 48)
+}
+
+Run is cli.Cli { steps as "-n --steps N" }
 Options is cli.Cli { switches as "-s --switch SETTING", command as "COMMAND" }
 
+const max_default_steps = 48
 const rejected: u8 = 1
 const bad_input: u8 = 2
 
@@ -32,10 +39,23 @@ fn read_plan(file: cli.FileOrDash, switches: [Text]) -> Plan {
   plan
 }
 
+fn Run.steps_for(self, machine: Machine) -> Size {
+  if @steps is some(steps) { return steps }
+  if machine.repeat().to_u64() is some(repeat) and repeat < max_default_steps {
+    return Size(repeat)
+  }
+
+  max_default_steps
+}
+
 fn run(options: Options) {
   switches = options.switches
   io.with_stdout(write => match options.command {
     :braid(file) => write(report.summary(Machine(read_plan(file, switches))))
+    :crossings(file, length) => {
+      machine = Machine(read_plan(file, switches))
+      report.write_crossings(machine, length.steps_for(machine), write)
+    }
     :tracks(file) => write(report.track_list(read_plan(file, switches)))
     :bobbins(file, step) => write(report.positions(Machine(read_plan(file, switches)), step))
   })

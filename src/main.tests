@@ -44,6 +44,18 @@ test "bobbins says where they are after any number of steps" with scenarios {
   })
 }
 
+test "crossings lists one repeat, or the steps that are asked for" with scenarios {
+  with_tool(() => {
+    expect run_command("crossings plait").stdout.lines().size == 6
+    expect run_command("crossings plait -n 2").stdout == """
+      step 1, lane 1: 3 (teal) goes left over 1 (crimson)
+      step 2, lane 2: 1 (crimson) goes right over 2 (gold)
+
+      """
+    expect run_command("crossings plait -n -1").exit_code == 2
+  })
+}
+
 test "a collision exits with 1, and bad input with 2" with scenarios {
   with_tool(() => {
     expect run_command("braid -", input: "{plait}bobbins red B.1")

@@ -1,5 +1,8 @@
 // What the commands print, apart from their drawings.
 import big { Nat }
+import io
+import ./crossings { Recorder }
+import ./paths { Paths }
 import ./machine { Machine, Rejection }
 import ./plan { Plan }
 import ./tracks { Tracks }
@@ -49,6 +52,21 @@ pub fn positions(machine: Machine, steps: Nat) -> Text {
   }
 
   text
+}
+
+// The lines are written as they're found, so a long run needs no more memory than a short one.
+pub fn write_crossings(machine: Machine, steps: Size, write: fn([u8]) fails io.Error) {
+  plan = machine.plan
+  paths = Paths(plan)
+  names = List.filled_by(plan.starts.size, bobbin => bobbin_name(plan, bobbin))
+  var recorder = Recorder(paths, plan.starts)
+  for step in 1..=steps {
+    recorder.advance(machine.tracks.step, paths, crossing => {
+      (over, under) = (names[crossing.over()], names[crossing.under()])
+      side = if crossing.is_left_over { "right" } else { "left" }
+      write("step {step}, lane {crossing.lane + 1}: {over} goes {side} over {under}\n")
+    })
+  }
 }
 
 pub fn rejection(rejected: Rejection) -> Text {

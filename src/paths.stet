@@ -1,0 +1,43 @@
+// Where on the plate a bobbin goes during a step. That depends only on the notch that it ends in.
+import arrays
+import ./layout { Point }
+import ./permutation { Notch }
+import ./plan { Plan }
+
+// A step is 2π long, so from one sample to the next, two bobbins move less than `layout.clearance`
+// relative to each other.
+pub const samples_per_step = 8
+
+// Points are rounded to a grid this fine, so that bobbins that are exactly abreast don't cross back
+// and forth by rounding errors.
+const grid = 1024.0
+
+pub type Sample = Int where 0 <= it < samples_per_step
+pub type Paths { points: List<[Point; samples_per_step]> }
+
+pub fn Paths.new(plan: Plan) -> Paths {
+  layout = plan.layout
+  var points: List<[Point; samples_per_step]> = List.filled_by(layout.notch_count(), notch => {
+    arrays.filled_by(sample => snapped(layout.point(Notch(notch), lag_of(sample))))
+  })
+
+  // A bobbin that's handed over follows the other wheel's notch until the two meet.
+  for index, mesh in layout.meshes {
+    if plan.switches[index] is :keep { continue }
+    points.edit_two(mesh.meeting.left, mesh.meeting.right, (left, right) => {
+      for sample in 0..samples_per_step {
+        if lag_of(sample) > mesh.lag { swap(edit left[sample], edit right[sample]) }
+      }
+    })
+  }
+
+  Paths { points }
+}
+
+pub fn Paths.on_way_to(self, notch: Notch, sample: Sample) -> Point { @points[notch][sample] }
+pub fn Paths.at_rest(self, notch: Notch) -> Point { @points[notch][samples_per_step - 1] }
+
+// The last sample is at the end of the step.
+fn lag_of(sample: Int) -> F64 { 1.0 - F64(sample + 1) / F64(samples_per_step) }
+
+fn snapped(point: Point) -> Point { point.map(n => (n * grid).round() / grid) }
