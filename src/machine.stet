@@ -58,3 +58,8 @@ pub fn Machine.repeat(self) -> Nat {
 
   @tracks.repeat(@plan.starts)
 }
+
+// The tracks that have bobbins on them.
+pub fn Machine.loaded_tracks(self) -> Set<u32> {
+  Set.of(@plan.starts.map(start => @tracks.seats[start].track))
+}

@@ -3,6 +3,7 @@ import big { Nat }
 import cli
 import io
 import system
+import ./groups { groups_of }
 import ./layout { LayoutError }
 import ./machine { Machine, Rejection }
 import ./machine_file { LineError, Mistake }
@@ -16,7 +17,7 @@ data Options {
 }
 
 type Command =
-  | braid(file: cli.FileOrDash)               // report the repeat
+  | braid(file: cli.FileOrDash)               // report the repeat and any loose groups
   | crossings(file: cli.FileOrDash, Run)      // list what goes over what
   | tracks(file: cli.FileOrDash)              // list the wheels, switches and tracks
   | bobbins(file: cli.FileOrDash, step: Nat)  // say where each bobbin is after STEP steps
@@ -51,7 +52,10 @@ fn Run.steps_for(self, machine: Machine) -> Size {
 fn run(options: Options) {
   switches = options.switches
   io.with_stdout(write => match options.command {
-    :braid(file) => write(report.summary(Machine(read_plan(file, switches))))
+    :braid(file) => {
+      machine = Machine(read_plan(file, switches))
+      write(report.summary(machine, groups_of(machine)))
+    }
     :crossings(file, length) => {
       machine = Machine(read_plan(file, switches))
       report.write_crossings(machine, length.steps_for(machine), write)

@@ -19,6 +19,17 @@ test "braid reports the repeat" with scenarios {
   })
 }
 
+test "braid flags groups that never interlace" with scenarios {
+  with_tool(() => {
+    expect not run_command("braid plait").stdout.contains("warning")
+    expect run_command("braid plait -s all=keep").stdout.lines()[2..5] == [
+      "warning: 2 groups never interlace with each other",
+      "  group: 1 (crimson), 3 (teal)",
+      "  group: 2 (gold)",
+    ]
+  })
+}
+
 test "tracks lists the way that each bobbin goes, even if the setting collides" with scenarios {
   with_tool(() => {
     expect run_command("tracks - -s A-B=keep", input: "{plait}bobbins red B.1") == CommandResult {

@@ -37,6 +37,13 @@ pub fn Paths.new(plan: Plan) -> Paths {
 pub fn Paths.on_way_to(self, notch: Notch, sample: Sample) -> Point { @points[notch][sample] }
 pub fn Paths.at_rest(self, notch: Notch) -> Point { @points[notch][samples_per_step - 1] }
 
+// The same paths, with the plate given a quarter turn.
+pub fn Paths.from_the_side(self) -> Paths {
+  Paths {
+    points: @points.map(path => arrays.map(path, point => Point { x: -point.y, y: point.x })),
+  }
+}
+
 // The last sample is at the end of the step.
 fn lag_of(sample: Int) -> F64 { 1.0 - F64(sample + 1) / F64(samples_per_step) }
 

@@ -1,22 +1,33 @@
 // What the commands print, apart from their drawings.
 import big { Nat }
 import io
-import ./crossings { Recorder }
+import ./crossings { Bobbin, Recorder }
 import ./paths { Paths }
 import ./machine { Machine, Rejection }
 import ./plan { Plan }
 import ./tracks { Tracks }
 
-pub fn summary(machine: Machine) -> Text {
+pub fn summary(machine: Machine, groups: [List<Bobbin>]) -> Text {
   plan = machine.plan
-  repeat = machine.repeat()
-  length = repeat.mul(Nat.from_u64(u64(plan.takeup)))
-  loaded = Set.of(plan.starts.map(start => machine.tracks.seats[start].track))
-  """
-    machine: {plan.layout.wheels.size.with_noun("wheel", "wheels")}, {plan.starts.size.with_noun("bobbin", "bobbins")} on {loaded.size.with_noun("track", "tracks")}
-    repeat: {repeat.decimal()} {if repeat.to_u64() == 1 { "step" } else { "steps" }}, {length.decimal()} mm of cord
+  wheels = plan.layout.wheels.size.with_noun("wheel", "wheels")
+  bobbins = plan.starts.size.with_noun("bobbin", "bobbins")
+  tracks = machine.loaded_tracks().size.with_noun("track", "tracks")
+  var text = "machine: {wheels}, {bobbins} on {tracks}\nrepeat: {repeat_text(machine)}\n"
+  if groups.size > 1 {
+    text.add("warning: {groups.size} groups never interlace with each other\n")
+    for group in groups {
+      text.add("  group: {group.map(bobbin => bobbin_name(plan, bobbin)).join(", ")}\n")
+    }
+  }
 
-    """
+  text
+}
+
+fn repeat_text(machine: Machine) -> Text {
+  repeat = machine.repeat()
+  length = repeat.mul(Nat.from_u64(u64(machine.plan.takeup)))
+  unit = if repeat.to_u64() == 1 { "step" } else { "steps" }
+  "{repeat.decimal()} {unit}, {length.decimal()} mm of cord"
 }
 
 // This needs only a plan, so that it can help to mend a setting that collides.

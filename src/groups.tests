@@ -1,0 +1,71 @@
+import ./helpers { crossings_of, machine_of, random_machine, repeat_of }
+
+const plait: Str = embed "../machines/plait.txt"
+const maypole: Str = embed "../machines/maypole.txt"
+
+test "a plait holds together, though any two of its strands fall apart" {
+  expect groups_of(machine_of(plait)) == [[0, 1, 2]]
+  expect groups_of(machine_of(plait.replace("bobbins gold", "//"))) == [[0], [1]]
+}
+
+test "switches can split one cord into two" {
+  expect groups_of(machine_of(maypole)).size == 1
+  expect groups_of(machine_of("{plait}switch A-B=keep")) == [[0, 2], [1]]
+}
+
+test "a core doesn't interlace with the sheath around it" {
+  groups = groups_of(machine_of("{maypole}wheel Core 2\nbobbins black Core.1 Core.2"))
+  expect groups.size == 2 and groups[1] == [16, 17]
+}
+
+expect groups_of(machine_of("wheel A 4")).is_empty()
+
+// Whether a goes over b, for each pair, in a whole repeat.
+fn plain_overs(machine: Machine, paths: Paths) -> Set<(Bobbin, Bobbin)> {
+  var recorder = Recorder(paths, machine.plan.starts), overs = Set<(Bobbin, Bobbin)>()
+  for _ in 0..repeat_of(machine) {
+    recorder.advance(
+      machine.tracks.step,
+      paths,
+      crossing => overs.add((crossing.over(), crossing.under())),
+    )
+  }
+
+  overs
+}
+
+// Tries every way of splitting the group in two.
+fn plain_groups(group: [Bobbin], views: [Set<(Bobbin, Bobbin)>]) -> List<List<Bobbin>> {
+  for mask in 1..(1 << group.size) - 1 {
+    top = group.filter(a => (mask >> (group.find(a) else 0)) & 1 == 1)
+    bottom = group.filter(a => not top.has(a))
+    if views.any(overs => bottom.all(a => top.all(b => not overs.has((a, b))))) {
+      return plain_groups(top, views) + plain_groups(bottom, views)
+    }
+  }
+
+  [copy group]
+}
+
+// None of these machines has room for a core, which only its wheels would tell from its sheath.
+test "the groups are those that running a whole repeat shows" (seed: u64) {
+  machine = random_machine(seed)
+  paths = Paths(machine.plan)
+  views = [plain_overs(machine, paths), plain_overs(machine, paths.from_the_side())]
+  bobbins = List.filled_by(machine.plan.starts.size, i => Bobbin(i))
+  expect groups_of(machine) == plain_groups(bobbins, views).sorted_by(group => group[0])
+}
+
+test "two strands that are twisted together are never in different groups" (seed: u64) {
+  machine = random_machine(seed)
+  var twists = Map<(Bobbin, Bobbin), Int>()
+  for crossing in crossings_of(machine, repeat_of(machine)) {
+    pair = (min(crossing.left, crossing.right), max(crossing.left, crossing.right))
+    twists.get_or_insert(pair, 0) += if crossing.is_left_over { 1 } else { -1 }
+  }
+
+  groups = groups_of(machine)
+  for (a, b), twist in twists {
+    expect twist == 0 or groups.any(group => group.has(a) and group.has(b))
+  }
+}
