@@ -3,6 +3,8 @@ import big { Nat }
 import cli
 import io
 import system
+import terminal
+import ./diagram { Diagram }
 import ./groups { groups_of }
 import ./layout { LayoutError }
 import ./machine { Machine, Rejection }
@@ -17,7 +19,7 @@ data Options {
 }
 
 type Command =
-  | braid(file: cli.FileOrDash)               // report the repeat and any loose groups
+  | braid(file: cli.FileOrDash, Run)          // report the repeat and draw the braid
   | crossings(file: cli.FileOrDash, Run)      // list what goes over what
   | tracks(file: cli.FileOrDash)              // list the wheels, switches and tracks
   | bobbins(file: cli.FileOrDash, step: Nat)  // say where each bobbin is after STEP steps
@@ -52,9 +54,12 @@ fn Run.steps_for(self, machine: Machine) -> Size {
 fn run(options: Options) {
   switches = options.switches
   io.with_stdout(write => match options.command {
-    :braid(file) => {
+    :braid(file, length) => {
       machine = Machine(read_plan(file, switches))
       write(report.summary(machine, groups_of(machine)))
+      steps = length.steps_for(machine)
+      write("\nafter {steps.with_noun("step", "steps")}:\n")
+      Diagram(machine, steps).write(machine.plan.yarns, terminal.palette(:output), write)
     }
     :crossings(file, length) => {
       machine = Machine(read_plan(file, switches))

@@ -3,6 +3,7 @@ import server/scenarios { CommandResult, run_command }
 
 const plait: Str = embed "../machines/plait.txt"
 const maypole: Str = embed "../machines/maypole.txt"
+const plait_drawing: Str = embed "../test/expected/plait.txt"
 
 fn with_tool(scene: fn()) {
   scenarios.run(main, autostart: false, files: [("plait", plait), ("maypole", maypole)], scene)
@@ -16,6 +17,12 @@ test "braid reports the repeat" with scenarios {
   with_tool(() => {
     expect run_command("braid maypole").stdout
       .starts_with("machine: 8 wheels, 16 bobbins on 2 tracks\nrepeat: 16 steps, 64 mm of cord\n")
+  })
+}
+
+test "braid draws the strand on top without a gap" with scenarios {
+  with_tool(() => {
+    expect run_command("braid plait -n 2") == CommandResult { stdout: plait_drawing }
   })
 }
 

@@ -1,0 +1,13 @@
+machine: 2 wheels, 3 bobbins on 1 track
+repeat: 6 steps, 24 mm of cord
+
+after 2 steps:
+1   3   2
+ ╲ ╱    │
+  ╱     │
+ ╱ ╲    │
+3   1   2
+│    ╲ ╱
+│     ╲
+│    ╱ ╲
+3   2   1
