@@ -4,6 +4,6 @@ wheel B 4 on A 90
 wheel C 4 on B 90
 wheel D 5 on C 90
 switch all=pass
-bobbins navy A.1 B.3 C.4
+bobbins royalblue A.1 B.3 C.4
 bobbins gold D.4 D.2 D.5
 bobbins crimson C.3 B.4 A.4

@@ -4,11 +4,13 @@ import cli
 import io
 import system
 import terminal
+import ./cord
 import ./diagram { Diagram }
 import ./groups { groups_of }
 import ./layout { LayoutError }
 import ./machine { Machine, Rejection }
 import ./machine_file { LineError, Mistake }
+import ./picture
 import ./plan { Plan }
 import ./report
 
@@ -20,12 +22,13 @@ data Options {
 
 type Command =
   | braid(file: cli.FileOrDash, Run)          // report the repeat and draw the braid
+  | picture(file: cli.FileOrDash, Run)        // print an SVG of the machine and its cord
   | crossings(file: cli.FileOrDash, Run)      // list what goes over what
   | tracks(file: cli.FileOrDash)              // list the wheels, switches and tracks
   | bobbins(file: cli.FileOrDash, step: Nat)  // say where each bobbin is after STEP steps
 
 data Run {
-  steps: Size?,  // how many steps to run (default: one repeat, up to 48)
+  steps: Size?,  // steps to show (by default one repeat, up to 48, or 48 in a picture)
 }
 
 Run is cli.Cli { steps as "-n --steps N" }
@@ -60,6 +63,12 @@ fn run(options: Options) {
       steps = length.steps_for(machine)
       write("\nafter {steps.with_noun("step", "steps")}:\n")
       Diagram(machine, steps).write(machine.plan.yarns, terminal.palette(:output), write)
+    }
+    :picture(file, length) => {
+      machine = Machine(read_plan(file, switches))
+      groups = groups_of(machine)
+      slices = cord.shape(machine, groups, length.steps else max_default_steps)
+      write(picture.draw(machine, slices, report.summary(machine, groups).lines().first_items(3)))
     }
     :crossings(file, length) => {
       machine = Machine(read_plan(file, switches))

@@ -16,7 +16,7 @@ fn refusal(exit_code: u8, message: Str) -> CommandResult {
 test "braid reports the repeat" with scenarios {
   with_tool(() => {
     expect run_command("braid maypole").stdout
-      .starts_with("machine: 8 wheels, 16 bobbins on 2 tracks\nrepeat: 16 steps, 64 mm of cord\n")
+      .starts_with("machine: 8 wheels, 16 bobbins on 2 tracks\nrepeat: 16 steps, 32 mm of cord\n")
   })
 }
 
@@ -71,6 +71,17 @@ test "crossings lists one repeat, or the steps that are asked for" with scenario
 
       """
     expect run_command("crossings plait -n -1").exit_code == 2
+  })
+}
+
+test "picture prints an SVG with the summary, the wheels and each yarn" with scenarios {
+  with_tool(() => {
+    svg = run_command("picture plait -n {each(0, 2)} -s all=keep").stdout
+    expect svg.starts_with("<svg xmlns=") and svg.ends_with("</svg>\n")
+    expect svg.contains(">repeat: 3 steps, 6 mm of cord<") and svg.contains(">warning: 2 groups")
+    expect svg.contains(">A ↻<") and svg.contains(">B ↺<")
+    for yarn in ["#dc143c", "#ffd700", "#008080"] { expect svg.contains("stroke='{yarn}'") }
+    expect run_command("picture - -n 1", input: "wheel A 2").exit_code == 0
   })
 }
 

@@ -19,7 +19,7 @@ pub type Plan {
   pub readonly switches: List<Switch>,
   pub readonly starts: List<Notch>,
   pub readonly yarns: List<Yarn>,
-  pub takeup: Takeup = 4,
+  pub takeup: Takeup = 2,
   filled: Set<Notch> = Set(),
 }
   claim are_apart(@starts)

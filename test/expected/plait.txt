@@ -1,5 +1,5 @@
 machine: 2 wheels, 3 bobbins on 1 track
-repeat: 6 steps, 24 mm of cord
+repeat: 6 steps, 12 mm of cord
 
 after 2 steps:
 1   3   2

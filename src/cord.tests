@@ -1,0 +1,57 @@
+import ./groups { groups_of }
+import ./helpers { fingerprint, machine_of, random_machine }
+
+const maypole: Str = embed "../machines/maypole.txt"
+const flat: Str = embed "../machines/flat.txt"
+const square: Str = embed "../machines/square.txt"
+
+// The braid that these slices make, when they're joined by straight lines.
+fn braid_of(slices: [Slice]) -> List<Int> {
+  var lanes =
+    List.filled_by(slices[0].size, i => i).sorted_by(i => (slices[0][i].x, slices[0][i].y))
+  var crossings = List<(Int, Bool)>()
+  for at in 1..slices.size {
+    for part in 1..=4 {
+      points = List.filled_by(lanes.size, i => if part == 4 {
+        slices[at][i]
+      } else {
+        slices[at - 1][i].mix(slices[at][i], F64(part) / 4.0)
+      })
+
+      for next in 1..lanes.size {
+        for lane in reverse 0..next {
+          (left, right) = (points[lanes[lane]], points[lanes[lane + 1]])
+          if left.x < right.x or (left.x == right.x and left.y < right.y) { break }
+          crossings.push((lane, left.y > right.y))
+          lanes.swap(lane, lane + 1)
+        }
+      }
+    }
+  }
+
+  fingerprint(lanes.size, crossings)
+}
+
+fn expect_same_braid(machine: Machine, steps: Size) {
+  tight = shape(machine, groups_of(machine), steps)
+  expect braid_of(tight) == braid_of(slack_slices(machine, (tight.size - 1) / samples_per_step))
+}
+
+test "tension never pulls one strand through another" {
+  set_time_limit(120s)
+  expect_same_braid(machine_of(each(maypole, flat, square)), 4)
+}
+
+test "nor does it in random machines" {
+  set_time_limit(120s)
+  expect_same_braid(random_machine(u64(each(0..12))), 2)
+}
+
+test "the cord grows as the recorded crossings do, and ends at the bobbins" {
+  machine = machine_of(maypole)
+  slices = slack_slices(machine, 16)
+  recorded =
+    helpers.crossings_of(machine, 16).map(crossing => (Int(crossing.lane), crossing.is_left_over))
+  expect braid_of(slices) == fingerprint(16, recorded)
+  expect slices.last() == machine.plan.starts.map(start => Paths(machine.plan).at_rest(start))
+}
