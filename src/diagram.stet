@@ -68,67 +68,87 @@ pub fn Diagram.write(self, yarns: [Yarn], palette: ColorSupport, write: fn([u8])
 // Crossings that were undone can leave empty rows at the bottom.
 fn Diagram.height(self) -> Size { @crossed.map(rows => (rows.last() else -1) + 1).max() else 0 }
 
+// The pieces that one strand is drawn with, already in its color.
+data Strokes { label: Text, label_width: Size, downward: Text, to_left: Text, to_right: Text }
+
+fn Strokes.new(bobbin: Size, yarn: Yarn, palette: ColorSupport) -> Strokes {
+  style = tui.Style { color: :rgb(yarn.color.red(), yarn.color.green(), yarn.color.blue()) }
+  label = "{bobbin + 1}"
+  Strokes {
+    label: colored(label, style, palette),
+    label_width: label.size,
+    downward: colored(downward, style, palette),
+    to_left: colored(to_left, style, palette),
+    to_right: colored(to_right, style, palette),
+  }
+}
+
+fn colored(text: Str, style: tui.Style, palette: ColorSupport) -> Text {
+  tui.format_runs([tui.Run { text, style }], palette)
+}
+
 // A lane is four columns wide, or more if the labels need it.
-type Pen { styles: List<tui.Style>, palette: ColorSupport, lane_width: Size }
+type Pen { strokes: List<Strokes>, lane_width: Size }
 
 fn Pen.new(yarns: [Yarn], palette: ColorSupport) -> Pen {
-  styles = yarns.map(yarn => tui.Style {
-    color: :rgb(yarn.color.red(), yarn.color.green(), yarn.color.blue()),
-  })
-
-  Pen { styles, palette, lane_width: max(4, ("{yarns.size}".size + 1).round_up(2)) }
+  strokes = List.filled_by(yarns.size, bobbin => Strokes(bobbin, yarns[bobbin], palette))
+  Pen { strokes, lane_width: max(4, ("{yarns.size}".size + 1).round_up(2)) }
 }
-
-// A bobbin's part of a line of text, which starts at this column.
-data Mark { column: Size, text: Text, bobbin: Bobbin }
 
 fn Pen.labels(self, lanes: [Bobbin]) -> Text {
-  @line(List.filled_by(lanes.size, lane => Mark {
-    column: lane * @lane_width,
-    text: "{lanes[lane] + 1}",
-    bobbin: lanes[lane],
-  }))
+  var page = Page {}
+  for lane, bobbin in lanes {
+    page.put(lane * @lane_width, @strokes[bobbin].label, @strokes[bobbin].label_width)
+  }
+
+  page.end_line()
+  page.text
 }
 
-// Strands that cross move one column on each line, and meet halfway.
+// Strands that cross move one column on each line. Halfway, only the one on top shows.
 fn Pen.crossings(self, lanes: [Bobbin], row: [Cell]) -> Text {
-  var text = ""
+  var page = Page {}
   for moved in 1..@lane_width {
-    var marks = List<Mark>()
-    for lane, bobbin in lanes {
-      is_left = row[lane] is not :straight
-      is_right = lane > 0 and row[lane - 1] is not :straight
-      is_under =
-        (is_left and row[lane] is :right_over) or (is_right and row[lane - 1] is :left_over)
-      if is_under and 2 * moved == @lane_width { continue }
-      (shift, glyph) = if is_left {
-        (moved, to_right)
-      } else if is_right {
-        (-moved, to_left)
-      } else {
-        (0, downward)
+    var lane = 0
+    while lane < lanes.size {
+      (column, left) = (lane * @lane_width, @strokes[lanes[lane]])
+      if row[lane] is :straight {
+        page.put(column, left.downward)
+        lane += 1
+        continue
       }
 
-      marks.push(Mark { column: lane * @lane_width + shift, text: glyph, bobbin })
+      right = @strokes[lanes[lane + 1]]
+      (left_column, right_column) = (column + moved, column + @lane_width - moved)
+      if left_column < right_column {
+        page.put(left_column, left.to_right)
+        page.put(right_column, right.to_left)
+      } else if left_column > right_column {
+        page.put(right_column, right.to_left)
+        page.put(left_column, left.to_right)
+      } else {
+        page.put(left_column, if row[lane] is :left_over { left.to_right } else { right.to_left })
+      }
+
+      lane += 2
     }
 
-    marks.sort_by_int(mark => mark.column)
-    text.add(@line(marks))
+    page.end_line()
   }
 
-  text
+  page.text
 }
 
-fn Pen.line(self, marks: [Mark]) -> Text {
-  var runs = List<tui.Run>(), column = 0
-  for mark in marks {
-    runs.push(tui.Run {
-      text: " ".repeat(mark.column - column) + mark.text,
-      style: @styles[mark.bobbin],
-    })
+// Lines that are filled in from left to right.
+type Page { text: Text = "", column: Int = 0 }
 
-    column = mark.column + mark.text.char_count()
-  }
+fn Page.put(edit self, column: Int, stroke: Str, width: Size = 1) {
+  for _ in @column..column { @text.push(' ') }
+  @text.add(stroke)
+  @column = column + width
+}
 
-  tui.format_runs(runs, @palette) + "\n"
+fn Page.end_line(edit self) {
+  @text.push('\n')
+  @column = 0
 }
