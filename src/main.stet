@@ -22,16 +22,21 @@ data Options {
 
 type Command =
   | braid(file: cli.FileOrDash, Run)          // report the repeat and draw the braid
-  | picture(file: cli.FileOrDash, Run)        // print an SVG of the machine and its cord
+  | picture(file: cli.FileOrDash, Length)     // print an SVG of the machine and its cord
   | crossings(file: cli.FileOrDash, Run)      // list what goes over what
   | tracks(file: cli.FileOrDash)              // list the wheels, switches and tracks
   | bobbins(file: cli.FileOrDash, step: Nat)  // say where each bobbin is after STEP steps
 
 data Run {
-  steps: Size?,  // steps to show (by default one repeat, up to 48, or 48 in a picture)
+  steps: Size?,  // steps to run (default: one repeat, up to 48)
+}
+
+data Length {
+  steps: u32 = 48,  // steps of cord to show
 }
 
 Run is cli.Cli { steps as "-n --steps N" }
+Length is cli.Cli { steps as "-n --steps N" }
 Options is cli.Cli { switches as "-s --switch SETTING", command as "COMMAND" }
 
 const max_default_steps = 48
@@ -57,22 +62,22 @@ fn Run.steps_for(self, machine: Machine) -> Size {
 fn run(options: Options) {
   switches = options.switches
   io.with_stdout(write => match options.command {
-    :braid(file, length) => {
+    :braid(file, span) => {
       machine = Machine(read_plan(file, switches))
       write(report.summary(machine, groups_of(machine)))
-      steps = length.steps_for(machine)
+      steps = span.steps_for(machine)
       write("\nafter {steps.with_noun("step", "steps")}:\n")
       Diagram(machine, steps).write(machine.plan.yarns, terminal.palette(:output), write)
     }
     :picture(file, length) => {
       machine = Machine(read_plan(file, switches))
       groups = groups_of(machine)
-      slices = cord.shape(machine, groups, length.steps else max_default_steps)
+      slices = cord.shape(machine, groups, length.steps)
       write(picture.draw(machine, slices, report.summary(machine, groups).lines().first_items(3)))
     }
-    :crossings(file, length) => {
+    :crossings(file, span) => {
       machine = Machine(read_plan(file, switches))
-      report.write_crossings(machine, length.steps_for(machine), write)
+      report.write_crossings(machine, span.steps_for(machine), write)
     }
     :tracks(file) => write(report.track_list(read_plan(file, switches)))
     :bobbins(file, step) => write(report.positions(Machine(read_plan(file, switches)), step))

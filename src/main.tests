@@ -82,6 +82,7 @@ test "picture prints an SVG with the summary, the wheels and each yarn" with sce
     expect svg.contains(">A ↻<") and svg.contains(">B ↺<")
     for yarn in ["#dc143c", "#ffd700", "#008080"] { expect svg.contains("stroke='{yarn}'") }
     expect run_command("picture - -n 1", input: "wheel A 2").exit_code == 0
+    expect run_command("picture plait -n 72057594037927936").exit_code == 2
   })
 }
 
