@@ -48,7 +48,8 @@ fn Wheels.add(edit self, words: [Str]) {
       fail mistake("expected wheel NAME NOTCHES, and then at X Y or on WHEEL DEGREES")
     ["ring", size, _, _, ..] => @lay_ring(wheel_size(size), words[2..])
     ["ring", ..] => fail mistake("expected ring NOTCHES, and then the names of two or more wheels")
-    else => {}
+    ["switch" | "bobbins" | "takeup", ..] => {}
+    else => fail mistake("expected wheel, ring, switch, bobbins or takeup, not {words[0]}")
   }
 }
 
@@ -87,7 +88,6 @@ fn number(word: Str) -> F64 {
 
 fn set_up(edit plan: Plan, names: Names, words: [Str]) {
   match words {
-    ["wheel" | "ring", ..] => {}
     ["switch", _, ..] => for setting in words[1..] { set_switch(edit plan, names, setting) }
     ["switch"] => fail mistake("expected switch, and then settings such as all=pass or A-B=keep")
     ["bobbins", color, _, ..] => place_bobbins(edit plan, names, color, words[2..])
@@ -96,13 +96,17 @@ fn set_up(edit plan: Plan, names: Names, words: [Str]) {
       plan.takeup = takeup
     ["takeup", ..] =>
       fail mistake("expected takeup, and then a whole number of millimeters from 1 up")
-    else => fail mistake("expected wheel, ring, switch, bobbins or takeup, not {words[0]}")
+    else => {}  // The wheels have been laid already.
   }
 }
 
 fn place_bobbins(edit plan: Plan, names: Names, color_name: Str, notches: [Str]) {
   color = colors.parse(color_name)
     else fail mistake("expected a color such as red or #cc3311, not {color_name}")
+  if color.alpha() < 255 {
+    fail mistake("yarn can't be see-through, as {color_name} is")
+  }
+
   for word in notches {
     notch = find_notch(plan.layout, names, word)
     if not plan.place(notch, Yarn { name: color_name, color }) {

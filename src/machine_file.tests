@@ -47,11 +47,16 @@ test "a mistake is reported with its line" {
     ("bobbins red Z.1", "there's no wheel Z"),
     ("bobbins red A1", "expected a notch such as A.1, not A1"),
     ("bobbins plaid A.1", "expected a color such as red or #cc3311, not plaid"),
+    ("bobbins #f008 A.1", "yarn can't be see-through, as #f008 is"),
     ("takeup 0", "expected takeup, and then a whole number of millimeters from 1 up"),
     ("gear B 4", "expected wheel, ring, switch, bobbins or takeup, not gear"),
   )
   expect parse("wheel A 4\n\n{line}") fails LineError(error)
     and error == LineError { line_number: 3, message }
+}
+
+test "a misspelled line is blamed, and not the line that needed it" {
+  expect parse("whel A 4\nwheel B 4 on A 90") fails LineError { line_number: 1, .. }
 }
 
 test "a damaged file is read or refused, without a panic" (position: u16, new_byte: u8?) {
