@@ -1,0 +1,32 @@
+#!/bin/sh
+# Runs machines far larger than a desk's through the built program, $PROGRAM.
+set -eu
+
+# A ring of 1,000 wheels, with a bobbin in every other notch of both its tracks.
+awk 'BEGIN { printf "ring 4"; for (i = 0; i < 1000; i++) printf " W%d", i; print "\nswitch all=pass" }' > ring
+"$PROGRAM" tracks ring > tracks
+awk '/^track/ { printf "bobbins red"; for (i = 3; i <= NF; i += 2) printf " %s", $i; print "" }' tracks >> ring
+"$PROGRAM" braid ring -n 4 > out
+grep -qx 'machine: 1,000 wheels, 2,000 bobbins on 2 tracks' out
+grep -qx 'repeat: 2000 steps, 4000 mm of cord' out
+if grep -q warning out; then exit 1; fi
+"$PROGRAM" crossings ring > out
+tail -n 1 out | grep -q '^step 48,'
+"$PROGRAM" picture ring -n 2 > out
+tail -n 1 out | grep -qx '</svg>'
+
+# The two bobbins first meet at a step that's 25,000 modulo 100,000 and 25,001 modulo 100,001.
+printf 'wheel A 100000\nwheel B 100001 on A 90\n' > late
+echo 'bobbins red A.1 B.1' >> late
+if "$PROGRAM" braid late 2> err; then exit 1; fi
+grep -q 'rejected at step 10000025000:' err
+
+# Lone wheels of every size up to 100 have a repeat of 41 digits, which brings every bobbin home.
+awk 'BEGIN { for (n = 2; n <= 100; n++) printf "wheel W%d %d at %d 0\nbobbins red W%d.1\n", n, n, 300 * n, n }' > sizes
+repeat=69720375229712477164533808935312303556800
+"$PROGRAM" braid sizes > out
+grep -q "^repeat: $repeat steps" out
+grep -q '^warning: 99 groups' out
+"$PROGRAM" bobbins sizes 0 > start
+"$PROGRAM" bobbins sizes $repeat > end
+cmp start end
