@@ -13,3 +13,16 @@
 4. The crossings that are recorded and drawn are the ones that the bobbins' paths make, with the right strand on top.
 5. Bobbins that hold each other in the cord are never flagged as separate groups.
 6. A machine that couldn't turn, because its wheels overlap, jam or are out of time, is refused.
+
+## Other rules
+- Two wheels mesh if their rims are within 0.05 of touching. Otherwise they have to be at least 2 apart.
+- A loop of wheels has to have an even number of them, with notches that meet to within a fiftieth of a step. Two meshes on one wheel have to be at least a notch apart.
+- A wheel has at least 2 notches, and a machine has at least one wheel and fewer than 2^32 notches. Positions and angles are from -1e9 to 1e9. A wheel's name has only ASCII letters, digits and `_`.
+- Wheels that aren't joined to the first form trains of their own. The first wheel of each turns clockwise, with notch 1 at the top.
+- Later switch settings and `takeup` lines override earlier ones. Yarn has to be opaque.
+- Bobbins that start in notches that face each other collide at step 0. Of several collisions in one step, the one reported is at the switch that `tracks` lists first.
+- With no bobbins, the repeat is 1 step. Colors don't shorten the repeat.
+- Crossings are seen from the front of the machine, and lanes count from the left. `crossings` lists them all, while the diagram leaves out pairs that undo each other.
+- Groups are split if they share no wheel, or if one lies on top of the other as seen from the front or from the side. So a core is flagged as loose from its sheath, and so is a lone strand.
+- Without `-n`, `braid` and `crossings` show one repeat, up to 48 steps, and `picture` shows 48. The repeat, the groups and collisions never depend on `-n`.
+- The picture shows the bobbins in their starting notches, and the cord from the steps that led up to that, with yarn 2 mm thick. It has fewer than 2^32 steps.
