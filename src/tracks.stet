@@ -43,8 +43,6 @@ pub fn Tracks.new(take step: Permutation) -> Tracks {
   var seats = List.filled(step.size(), Seat { track: 0, offset: 0 })
   var is_found = List.filled(step.size(), false)
   for start in 0..step.size() {
-    invariant every cycle in cycles { is_cycle(step, cycle) }
-    invariant every n in 0..start { is_found[n] }
     invariant every n in 0..step.size() {
       if is_found[n] { is_seated(cycles, seats[n], n) }
     }
@@ -55,9 +53,6 @@ pub fn Tracks.new(take step: Permutation) -> Tracks {
     for offset, notch in cycles[track] {
       invariant every n in 0..start { is_found[n] }
       invariant if offset > 0 { is_found[start] }
-      invariant every n in 0..step.size() {
-        if is_found[n] { is_seated(cycles, seats[n], n) }
-      }
 
       seats[notch] = Seat { track: u32(track), offset: u32(offset) }
       is_found[notch] = true
@@ -73,12 +68,9 @@ fn cycle_from(step: Permutation, start: Notch) -> List<Notch> {
 
   var path: List<Notch> = [start], next = step.targets[start]
   while next != start {
-    invariant is_path(step, path) and path[0] == start
     invariant next == step.targets[path[path.size - 1]]
 
-    prove every i in 1..path.size { step.sources[path[i]] == path[i - 1] }
     path.push(next)
-    prove permutation.are_apart(path)
     proof pigeonhole_in_range(path, notch => Int(notch), 0, step.size())
     next = step.targets[next]
   }
@@ -118,13 +110,14 @@ pub fn Tracks.repeat(self, starts: [Notch]) -> Nat {
   var steps = Nat.from_u64(1)
   for done, start in starts {
     invariant steps.value() > 0
+
+    // The bobbins so far are all home at the multiples of `steps`, and at no other step.
     invariant every n: Steps {
       if n.count >= 0 {
         divides(steps.value(), n.count) == all_home(@step, starts[..done], n.count)
       }
     }
 
-    spec before = steps.value()
     steps = least_common_multiple(steps, @length_at(start))
     prove every n: Steps {
       if n.count >= 0 {
@@ -132,14 +125,9 @@ pub fn Tracks.repeat(self, starts: [Notch]) -> Nat {
       }
     } by {
       home_after_whole_laps(self, start, n.count)
-      prove divides(before, n.count) == all_home(@step, starts[..done], n.count)
-      prove divides(steps.value(), n.count)
-        == (divides(before, n.count) and divides(@length_at(start), n.count))
     }
   }
 
-  spec whole = Steps { count: steps.value() }
-  prove divides(steps.value(), whole.count)
   steps
 }
 
@@ -162,7 +150,6 @@ fn least_common_multiple(a: Nat, b: Size) -> Nat {
   }
 
   common = b.gcd(remainder(a, b))
-  prove divides(euclid(b, a.value() % b), common)
   prove every n: Steps {
     if n.count >= 0 {
       divides(a.value() * (b / common), n.count)

@@ -1,5 +1,6 @@
 part of tracks
 
+// Each step takes a bobbin one place around its cycle.
 proof fn goes_around(step: Permutation, cycle: [Notch], offset: Int, steps: Int) {
   require is_cycle(step, cycle), 0 <= offset < cycle.size, steps >= 0
   claim step.after(cycle[offset], steps) == cycle[(offset + steps) % cycle.size]
@@ -30,12 +31,11 @@ proof fn divides_along_euclid(d: Int, q: Int, a: Int, b: Int) {
   decreases b
   claim divides(d, q * euclid(a, b))
 
-  if b > 0 {
-    prove q * (a % b) == d * (q * a / d - a / b * (q * b / d))
-    divides_along_euclid(d, q, b, a % b)
-  }
+  if b > 0 { divides_along_euclid(d, q, b, a % b) }
 }
 
+// If `common` is the greatest common divisor of a and b, then a * (b / common) is their least
+// common multiple.
 proof fn common_multiples(a: Int, b: Int, common: Int, n: Int) {
   require a > 0, b > 0, n >= 0
   require divides(common, b), divides(common, a % b), divides(euclid(b, a % b), common)
@@ -43,20 +43,12 @@ proof fn common_multiples(a: Int, b: Int, common: Int, n: Int) {
 
   factor = b / common
   prove b == factor * common
-  if divides(a * factor, n) {
-    k = n / (a * factor)
-    prove n == a * (factor * k)
-    prove a == common * (a / b * factor + a % b / common)
-    prove n == b * (k * (a / b * factor + a % b / common))
-  }
 
   if divides(a, n) and divides(b, n) {
     q = n / a
-    prove n == q * a
     divides_along_euclid(b, q, a, b)
     e = euclid(a, b)
     prove q * common == b * (q * e / b * (common / e))
     prove q == factor * (q * e / b * (common / e))
-    prove n == a * factor * (q * e / b * (common / e))
   }
 }
