@@ -1,5 +1,4 @@
 // Where on the plate a bobbin goes during a step. That depends only on the notch that it ends in.
-import arrays
 import ./layout { Point }
 import ./permutation { Notch }
 import ./plan { Plan }
@@ -13,36 +12,41 @@ pub const samples_per_step = 8
 const grid = 1024.0
 
 pub type Sample = Int where 0 <= it < samples_per_step
-pub type Paths { points: List<[Point; samples_per_step]> }
+
+// All of one notch's samples come before the next notch's.
+pub type Paths { points: List<Point> }
 
 pub fn Paths.new(plan: Plan) -> Paths {
   layout = plan.layout
-  var points: List<[Point; samples_per_step]> = List.filled_by(layout.notch_count(), notch => {
-    arrays.filled_by(sample => snapped(layout.point(Notch(notch), lag_of(sample))))
-  })
+  var points = List<Point>()
+  for notch in 0..layout.notch_count() {
+    for sample in 0..samples_per_step {
+      points.push(snapped(layout.point(Notch(notch), lag_of(sample))))
+    }
+  }
 
   // A bobbin that's handed over follows the other wheel's notch until the two meet.
   for index, mesh in layout.meshes {
     if plan.switches[index] is :keep { continue }
-    points.edit_two(mesh.meeting.left, mesh.meeting.right, (left, right) => {
-      for sample in 0..samples_per_step {
-        if lag_of(sample) > mesh.lag { swap(edit left[sample], edit right[sample]) }
+    for sample in 0..samples_per_step {
+      if lag_of(sample) > mesh.lag {
+        points.swap(slot(mesh.meeting.left, sample), slot(mesh.meeting.right, sample))
       }
-    })
+    }
   }
 
   Paths { points }
 }
 
-pub fn Paths.on_way_to(self, notch: Notch, sample: Sample) -> Point { @points[notch][sample] }
-pub fn Paths.at_rest(self, notch: Notch) -> Point { @points[notch][samples_per_step - 1] }
+pub fn Paths.on_way_to(self, notch: Notch, sample: Sample) -> Point { @points[slot(notch, sample)] }
+pub fn Paths.at_rest(self, notch: Notch) -> Point { @on_way_to(notch, samples_per_step - 1) }
 
 // The same paths, with the plate given a quarter turn.
 pub fn Paths.from_the_side(self) -> Paths {
-  Paths {
-    points: @points.map(path => arrays.map(path, point => Point { x: -point.y, y: point.x })),
-  }
+  Paths { points: @points.map(point => Point { x: -point.y, y: point.x }) }
 }
+
+fn slot(notch: Notch, sample: Sample) -> Size { Int(notch) * samples_per_step + sample }
 
 // The last sample is at the end of the step.
 fn lag_of(sample: Int) -> F64 { 1.0 - F64(sample + 1) / F64(samples_per_step) }
