@@ -68,4 +68,4 @@ Only tested:
 - Reading the file, refusing wheels that couldn't turn, and all that's printed.
 
 ## How it works
-One step is a permutation, packed in a table of 32-bit notch numbers, and its cycles are the tracks. The repeat is the least common multiple of the lengths of the tracks that have bobbins. Collisions are found by comparing timetables that are packed 64 steps to a word, and groups from the crossings of a single step, so neither has to run the repeat. A ring of 20,000 wheels takes 0.3 s before its drawing, and a first collision at step ten billion takes 1.4 s.
+One step is a permutation, packed in a table of 32-bit notch numbers, and its cycles are the tracks. The repeat is the least common multiple of the lengths of the tracks that have bobbins. Collisions are found by comparing timetables that are packed 64 steps to a word, and groups from the crossings of a single step, so neither has to run the repeat. A ring of 20,000 wheels takes 0.3 s before its drawing, and a first collision at step ten billion takes 1.4 s. Memory is the practical limit on size, at about 320 bytes a notch, plus the drawing.
