@@ -35,6 +35,11 @@ pub fn Recorder.new(paths: Paths, starts: [Notch]) -> Recorder {
 // The bobbin in each lane.
 pub fn Recorder.order(self) -> List<Bobbin> { @lanes.map(strand => strand.bobbin) }
 
+// Whether each bobbin is in the same notch and the same lane, so that the same crossings follow.
+pub fn Recorder.is_back_at(self, earlier: Recorder) -> Bool {
+  @notches == earlier.notches and @order() == earlier.order()
+}
+
 // Takes one step, and passes on its crossings in order.
 //
 // Each sample moves all the bobbins a little, and an insertion sort puts the lanes back in order.

@@ -8,6 +8,7 @@ import ./cord
 import ./diagram { Diagram }
 import ./groups { groups_of }
 import ./layout { LayoutError }
+import ./listing
 import ./machine { Machine, Rejection }
 import ./machine_file { LineError, Mistake }
 import ./picture
@@ -77,7 +78,7 @@ fn run(options: Options) {
     }
     :crossings(file, span) => {
       machine = Machine(read_plan(file, switches))
-      report.write_crossings(machine, span.steps_for(machine), write)
+      listing.write_crossings(machine, span.steps_for(machine), listing.Limits {}, write)
     }
     :tracks(file) => write(report.track_list(read_plan(file, switches)))
     :bobbins(file, step) => write(report.positions(Machine(read_plan(file, switches)), step))

@@ -1,8 +1,6 @@
-// What the commands print, apart from their drawings.
+// What the commands print, apart from their drawings and the list of crossings.
 import big { Nat }
-import io
-import ./crossings { Bobbin, Recorder }
-import ./paths { Paths }
+import ./crossings { Bobbin }
 import ./machine { Machine, Rejection }
 import ./plan { Plan }
 import ./tracks { Tracks }
@@ -65,24 +63,9 @@ pub fn positions(machine: Machine, steps: Nat) -> Text {
   text
 }
 
-// The lines are written as they're found, so a long run needs no more memory than a short one.
-pub fn write_crossings(machine: Machine, steps: Size, write: fn([u8]) fails io.Error) {
-  plan = machine.plan
-  paths = Paths(plan)
-  names = List.filled_by(plan.starts.size, bobbin => bobbin_name(plan, bobbin))
-  var recorder = Recorder(paths, plan.starts)
-  for step in 1..=steps {
-    recorder.advance(machine.tracks.step, paths, crossing => {
-      (over, under) = (names[crossing.over()], names[crossing.under()])
-      side = if crossing.is_left_over { "right" } else { "left" }
-      write("step {step}, lane {crossing.lane + 1}: {over} goes {side} over {under}\n")
-    })
-  }
-}
-
 pub fn rejection(rejected: Rejection) -> Text {
   "rejected at step {rejected.step}: bobbins {rejected.first + 1} and {rejected.second + 1} collide at switch {rejected.switch_name}"
 }
 
 // Users count bobbins from 1, in the order that their file places them.
-fn bobbin_name(plan: Plan, bobbin: Size) -> Text { "{bobbin + 1} ({plan.yarns[bobbin].name})" }
+pub fn bobbin_name(plan: Plan, bobbin: Size) -> Text { "{bobbin + 1} ({plan.yarns[bobbin].name})" }

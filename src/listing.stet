@@ -1,0 +1,186 @@
+// Lists the crossings, one to a line.
+//
+// Each repeat has the same lines as the last, apart from their step numbers. So if a repeat's lines
+// fit in memory, they're kept, and printed again and again with new numbers.
+import io
+import ./crossings { Crossing, Recorder }
+import ./machine { Machine }
+import ./paths { Paths }
+import ./plan { Plan }
+import ./report { bobbin_name }
+
+// The bytes of text that are printed at a time, and the most that are kept to be printed again.
+pub data Limits { sheet: Size = 384 << 10, kept: Size = 8 << 20 }
+
+const before_number: Str = "step "
+const after_number: Str = ", lane "
+
+pub fn write_crossings(
+  machine: Machine,
+  steps: Size,
+  limits: Limits,
+  write: fn([u8]) fails io.Error,
+) {
+  plan = machine.plan
+  paths = Paths(plan)
+  phrases = Phrases(plan)
+  start = Recorder(paths, plan.starts)
+  var recorder = copy start, sheet = Sheet(limits), kept = List<Sheet>(), printed = 0
+  is_worth_keeping = machine.repeat().to_u64() is some(repeat) and repeat < u64(steps)
+  room = if is_worth_keeping { limits.kept } else { 0 }
+  for step in 1..=steps {
+    opening = opening_of(step)
+    recorder.advance(machine.tracks.step, paths, crossing => {
+      sheet.begin_line(step, opening)
+      phrases.describe(crossing, edit sheet.text)
+      if sheet.text.size >= limits.sheet {
+        write(sheet.text)
+        printed += sheet.text.size
+        if printed <= room {
+          kept.push(replace(edit sheet, Sheet(limits)))
+        } else {
+          kept.clear()
+          sheet.clear()
+        }
+      }
+    })
+
+    // Short repeats are taken several at a time, until they've filled a sheet.
+    if printed <= room and (printed > 0 or sheet.text.is_empty()) and recorder.is_back_at(start) {
+      write(sheet.text)
+      kept.push(sheet)
+      return write_again(edit kept, step, steps, write)
+    }
+  }
+
+  write(sheet.text)
+}
+
+// The sheets have the first `period` steps, which have been printed.
+fn write_again(edit sheets: [Sheet], period: Int, steps: Size, write: fn([u8]) fails io.Error) {
+  require period > 0
+
+  if sheets.all(sheet => sheet.text.is_empty()) { return }
+  for _ in period..steps by period {
+    sheets.parallel_each((_, edit sheet) => sheet.renumber(period))
+    for sheet in sheets { write(sheet.text_through(steps)) }
+  }
+}
+
+fn opening_of(step: Int) -> Text { "{before_number}{step}{after_number}" }
+
+// The name of each lane and each bobbin.
+type Phrases { lanes: List<Text>, bobbins: List<Text> }
+
+fn Phrases.new(plan: Plan) -> Phrases {
+  Phrases {
+    lanes: List.filled_by(plan.starts.size, lane => "{lane + 1}: "),
+    bobbins: List.filled_by(plan.starts.size, bobbin => bobbin_name(plan, bobbin)),
+  }
+}
+
+// Adds the part of a line that comes after its opening.
+inline fn Phrases.describe(self, crossing: Crossing, edit text: List<u8>) {
+  text.extend(@lanes[crossing.lane])
+  text.extend(@bobbins[crossing.over()])
+  text.extend(if crossing.is_left_over { " goes right over " } else { " goes left over " })
+  text.extend(@bobbins[crossing.under()])
+  text.push('\n')
+}
+
+// Some lines of the listing. `starts` has where each is in the text.
+type Sheet { text: List<u8> = [], starts: List<u32> = [], runs: List<Run> = [] }
+
+// The lines `first..end` of a sheet, which are all of one step.
+data Run { step: Int, first: Size, end: Size }
+
+// It has room for the lines' numbers to grow.
+fn Sheet.new(limits: Limits) -> Sheet {
+  var sheet = Sheet {}
+  sheet.text.reserve_exact(limits.sheet + limits.sheet / 2)
+  sheet
+}
+
+inline fn Sheet.begin_line(edit self, step: Int, opening: Str) {
+  line = @starts.size
+  if edit @runs.last() is some(run) and run.step == step {
+    run.end = line + 1
+  } else {
+    @runs.push(Run { step, first: line, end: line + 1 })
+  }
+
+  @starts.push(u32(@text.size))
+  @text.extend(opening)
+}
+
+fn Sheet.clear(edit self) {
+  @text.clear()
+  @starts.clear()
+  @runs.clear()
+}
+
+// Makes each line's step this much later.
+fn Sheet.renumber(edit self, later: Int) {
+  if @runs.all(run => fits_in_place(run.step, run.step + later)) {
+    for run in @runs {
+      stamp(edit @text, @starts[run.first..run.end], number_word(run.step + later))
+    }
+  } else {
+    @widen(later)
+  }
+
+  for edit run in @runs { run.step += later }
+}
+
+// Whether both numbers have the same number of digits, and that's at most eight.
+fn fits_in_place(step: Int, later_step: Int) -> Bool {
+  var limit = 10
+  while limit <= step and limit < 100_000_000 { limit *= 10 }
+  later_step < limit
+}
+
+// The eight bytes of a line that start at its number.
+fn number_word(step: Int) -> u64 {
+  var word = after_number.bytes.load_le64_padded(), rest = step
+  while rest > 0 {
+    word = (word <<% 8) | u64('0' + rest % 10)
+    rest /= 10
+  }
+
+  word
+}
+
+fn stamp(edit text: [u8], starts: [u32], word: u64) {
+  for start in starts { text.store_le64(Int(start) + before_number.size, word) }
+}
+
+// Moves the lines to make room for longer numbers, starting with the last.
+fn Sheet.widen(edit self, later: Int) {
+  var end = @text.size
+  @text.grow_by(
+    @runs.sum(
+      run => (run.end - run.first) * (digit_count(run.step + later) - digit_count(run.step))
+    ),
+    0,
+  )
+  var new_end = @text.size
+  for run in reverse @runs {
+    (old_size, opening) = (opening_of(run.step).size, opening_of(run.step + later))
+    for line in reverse run.first..run.end {
+      rest = end - @starts[line] - old_size
+      @text.copy_items(end - rest, new_end - rest, rest)
+      new_end -= rest + opening.size
+      @text[new_end..new_end + opening.size].copy_from(opening)
+      end = @starts[line]
+      @starts[line] = u32(new_end)
+    }
+  }
+}
+
+fn digit_count(n: Int) -> Size { "{n}".size }
+
+// The lines of the steps up to this one.
+fn Sheet.text_through(self, step: Int) -> [u8] {
+  run = @runs.get(@runs.partition_point(run => run.step <= step)) else return @text
+  @text[..@starts[run.first]]
+}
