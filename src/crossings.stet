@@ -35,6 +35,19 @@ pub fn Recorder.new(paths: Paths, starts: [Notch]) -> Recorder {
 // The bobbin in each lane.
 pub fn Recorder.order(self) -> List<Bobbin> { @lanes.map(strand => strand.bobbin) }
 
+// The notch of each lane's bobbin, which settles the lanes that cross from now on.
+pub fn Recorder.lane_notches(self) -> List<Notch> { @lanes.map(strand => @notches[strand.bobbin]) }
+
+pub fn Recorder.has_lanes_at(self, notches: [Notch]) -> Bool {
+  require notches.size == @notches.size
+
+  for lane, strand in @lanes {
+    if @notches[strand.bobbin] != notches[lane] { return false }
+  }
+
+  true
+}
+
 // Whether each bobbin is in the same notch and the same lane, so that the same crossings follow.
 pub fn Recorder.is_back_at(self, earlier: Recorder) -> Bool {
   @notches == earlier.notches and @order() == earlier.order()

@@ -1,37 +1,79 @@
 // Draws a braid in text, from the top down.
 import colors { ColorSupport }
 import io
-import extra/tui
 import ./crossings { Bobbin, Crossing, Recorder }
 import ./machine { Machine }
 import ./paths { Paths }
+import ./pen { Cell, Pen }
+import ./permutation { Notch }
 import ./plan { Yarn }
-
-// The box-drawing characters that look like \, / and |.
-const to_right: Str = "\u{2572}"
-const to_left: Str = "\u{2571}"
-const downward: Str = "\u{2502}"
-
-// What happens between a lane and the next.
-type Cell = straight | left_over | right_over
 
 // A braid that's been pulled tight. Each crossing is in the highest row that it can reach, and two
 // that undo each other are both gone. `crossed` has, for each lane, the rows in which it crosses.
-pub type Diagram { top: List<Bobbin>, rows: List<List<Cell>>, crossed: List<List<Size>> }
+pub type Diagram {
+  top: List<Bobbin>,
+  rows: List<List<Cell>> = [],
+  crossed: List<List<Size>>,
+  motif: Motif = Motif {},
+}
 
+// The rows `first..end`, which stand for this many copies of themselves.
+data Motif { first: Size = 0, end: Size = 0, copies: Int = 0 }
+
+// The diagram as it was at some step. `highest` is the highest row that a crossing has come up
+// against since, or -1 for the top of the diagram.
+data Snapshot { step: Int, notches: List<Notch>, rows: List<List<Cell>>, highest: Int }
+
+// Most braids settle into a motif. Once it's found, the steps that would only add copies of it are
+// skipped. Snapshots are taken further and further apart, to find a motif of any length.
 pub fn Diagram.new(machine: Machine, steps: Size) -> Diagram {
   paths = Paths(machine.plan)
   var recorder = Recorder(paths, machine.plan.starts)
-  top = recorder.order()
-  var diagram = Diagram { crossed: List.filled(top.size, List<Size>()), top, rows: [] }
-  for _ in 0..steps {
-    recorder.advance(machine.tracks.step, paths, crossing => diagram.add(crossing))
+  var diagram = Diagram.blank(recorder.order())
+  var earlier = diagram.snapshot(0, recorder), step = 0
+  while step < steps {
+    recorder.advance(machine.tracks.step, paths, crossing => {
+      earlier.highest = min(earlier.highest, diagram.add(crossing))
+    })
+
+    step += 1
+    if diagram.motif.copies > 0 { continue }
+
+    if recorder.has_lanes_at(earlier.notches) and diagram.motif_since(earlier) is some(motif) {
+      period = step - earlier.step
+      skipped = (steps - step) / period
+      diagram.motif = Motif { ..motif, copies: 1 + skipped }
+      step += skipped * period
+    } else if step > 2 * earlier.step and step <= steps / 2 {
+      earlier = diagram.snapshot(step, recorder)
+    }
   }
 
   diagram
 }
 
-fn Diagram.add(edit self, crossing: Crossing) {
+fn Diagram.blank(take top: List<Bobbin>) -> Diagram {
+  Diagram { crossed: List.filled(top.size, List<Size>()), top }
+}
+
+fn Diagram.snapshot(self, step: Int, recorder: Recorder) -> Snapshot {
+  rows = copy @rows[..@height()]
+  Snapshot { step, notches: recorder.lane_notches(), highest: rows.size, rows }
+}
+
+// The steps since the snapshot depended only on its rows from `highest` down. If the diagram ends
+// in those same rows now, the same crossings will do the same again, and the rows that they've left
+// above are final.
+fn Diagram.motif_since(self, earlier: Snapshot) -> Motif? {
+  growth = @height() - earlier.rows.size
+  if growth < 0 or (growth > 0 and earlier.highest < 0) { return none }
+  first = Size(max(earlier.highest, 0))
+  if @rows[first + growth..earlier.rows.size + growth] != earlier.rows[first..] { return none }
+  Motif { first, end: Size(first + growth), copies: 1 }
+}
+
+// Returns the row that the crossing came up against, or -1 if there was none.
+fn Diagram.add(edit self, crossing: Crossing) -> Int {
   lane = Int(crossing.lane)
   (cell, opposite) = if crossing.is_left_over {
     (Cell.left_over, Cell.right_over)
@@ -48,6 +90,8 @@ fn Diagram.add(edit self, crossing: Crossing) {
     @rows[last + 1][lane] = cell
     for edit rows in @crossed[lane..=lane + 1] { rows.push(last + 1) }
   }
+
+  last
 }
 
 // Each strand is labeled with its bobbin's number between one row of crossings and the next.
@@ -55,7 +99,18 @@ pub fn Diagram.write(self, yarns: [Yarn], palette: ColorSupport, write: fn([u8])
   pen = Pen(yarns, palette)
   var lanes = @top
   write(pen.labels(lanes))
-  for row in @rows[..@height()] {
+  write_rows(pen, edit lanes, @rows[..@motif.first], write)
+  if @motif.end > @motif.first {
+    for _ in 0..@motif.copies {
+      write_rows(pen, edit lanes, @rows[@motif.first..@motif.end], write)
+    }
+  }
+
+  write_rows(pen, edit lanes, @rows[@motif.end..@height()], write)
+}
+
+fn write_rows(pen: Pen, edit lanes: [Bobbin], rows: [List<Cell>], write: fn([u8]) fails io.Error) {
+  for row in rows {
     write(pen.crossings(lanes, row))
     for lane, cell in row {
       if cell is not :straight { lanes.swap(lane, lane + 1) }
@@ -67,88 +122,3 @@ pub fn Diagram.write(self, yarns: [Yarn], palette: ColorSupport, write: fn([u8])
 
 // Crossings that were undone can leave empty rows at the bottom.
 fn Diagram.height(self) -> Size { @crossed.map(rows => (rows.last() else -1) + 1).max() else 0 }
-
-// The pieces that one strand is drawn with, already in its color.
-data Strokes { label: Text, label_width: Size, downward: Text, to_left: Text, to_right: Text }
-
-fn Strokes.new(bobbin: Size, yarn: Yarn, palette: ColorSupport) -> Strokes {
-  style = tui.Style { color: :rgb(yarn.color.red(), yarn.color.green(), yarn.color.blue()) }
-  label = "{bobbin + 1}"
-  Strokes {
-    label: colored(label, style, palette),
-    label_width: label.size,
-    downward: colored(downward, style, palette),
-    to_left: colored(to_left, style, palette),
-    to_right: colored(to_right, style, palette),
-  }
-}
-
-fn colored(text: Str, style: tui.Style, palette: ColorSupport) -> Text {
-  tui.format_runs([tui.Run { text, style }], palette)
-}
-
-// A lane is four columns wide, or more if the labels need it.
-type Pen { strokes: List<Strokes>, lane_width: Size }
-
-fn Pen.new(yarns: [Yarn], palette: ColorSupport) -> Pen {
-  strokes = List.filled_by(yarns.size, bobbin => Strokes(bobbin, yarns[bobbin], palette))
-  Pen { strokes, lane_width: max(4, ("{yarns.size}".size + 1).round_up(2)) }
-}
-
-fn Pen.labels(self, lanes: [Bobbin]) -> Text {
-  var page = Page {}
-  for lane, bobbin in lanes {
-    page.put(lane * @lane_width, @strokes[bobbin].label, @strokes[bobbin].label_width)
-  }
-
-  page.end_line()
-  page.text
-}
-
-// Strands that cross move one column on each line. Halfway, only the one on top shows.
-fn Pen.crossings(self, lanes: [Bobbin], row: [Cell]) -> Text {
-  var page = Page {}
-  for moved in 1..@lane_width {
-    var lane = 0
-    while lane < lanes.size {
-      (column, left) = (lane * @lane_width, @strokes[lanes[lane]])
-      if row[lane] is :straight {
-        page.put(column, left.downward)
-        lane += 1
-        continue
-      }
-
-      right = @strokes[lanes[lane + 1]]
-      (left_column, right_column) = (column + moved, column + @lane_width - moved)
-      if left_column < right_column {
-        page.put(left_column, left.to_right)
-        page.put(right_column, right.to_left)
-      } else if left_column > right_column {
-        page.put(right_column, right.to_left)
-        page.put(left_column, left.to_right)
-      } else {
-        page.put(left_column, if row[lane] is :left_over { left.to_right } else { right.to_left })
-      }
-
-      lane += 2
-    }
-
-    page.end_line()
-  }
-
-  page.text
-}
-
-// Lines that are filled in from left to right.
-type Page { text: Text = "", column: Int = 0 }
-
-fn Page.put(edit self, column: Int, stroke: Str, width: Size = 1) {
-  for _ in @column..column { @text.push(' ') }
-  @text.add(stroke)
-  @column = column + width
-}
-
-fn Page.end_line(edit self) {
-  @text.push('\n')
-  @column = 0
-}

@@ -1,4 +1,9 @@
 import ./helpers { crossings_of, fingerprint, machine_of, random_machine }
+import ./pen { to_left, to_right }
+
+const plait: Str = embed "../machines/plait.txt"
+const maypole: Str = embed "../machines/maypole.txt"
+const square: Str = embed "../machines/square.txt"
 
 fn drawn(diagram: Diagram, yarns: [Yarn], palette: ColorSupport) -> Text {
   var text = ""
@@ -40,11 +45,36 @@ test "on a terminal, each strand has its yarn's color" {
   expect drawn(Diagram(machine, 1), machine.plan.yarns, :true_color).contains("38;2;16;32;48m1")
 }
 
-test "lanes widen for labels of four digits" {
-  yarn = machine_of("wheel A 4\nbobbins red A.1").plan.yarns[0]
-  pen = Pen(List.filled(1001, yarn), :plain)
-  expect pen.labels([999, 1000]) == "1000  1001\n"
-  lines =
-    pen.crossings([999, 1000], [:left_over, :straight]).replace(to_right, "L").replace(to_left, "R")
-  expect lines == " L   R\n  L R\n   L\n  R L\n R   L\n"
+// The plain version takes every step.
+fn plain_diagram(machine: Machine, steps: Size) -> Diagram {
+  var diagram = Diagram.blank(Diagram(machine, 0).top)
+  for crossing in crossings_of(machine, steps) { _ = diagram.add(crossing) }
+  diagram
+}
+
+fn expect_plain_drawing(machine: Machine, steps: Size) {
+  yarns = machine.plan.yarns
+  expect drawn(Diagram(machine, steps), yarns, :plain)
+    == drawn(plain_diagram(machine, steps), yarns, :plain)
+}
+
+test "a motif is drawn as taking every step draws it" (seed: u64, steps: u8) {
+  expect_plain_drawing(random_machine(seed), steps)
+}
+
+test "the samples settle into a motif" {
+  machine = machine_of(each(plait, maypole, square))
+  expect Diagram(machine, 1 << 50).rows.size < 200
+  expect_plain_drawing(machine, each(100..104))
+}
+
+test "cords that grow at different rates have no motif" {
+  machine = machine_of("wheel A 4\nwheel B 6 at 20 0\nbobbins red A.1 A.3 B.1 B.4")
+  expect Diagram(machine, 200).motif.copies == 0
+  expect_plain_drawing(machine, 200)
+}
+
+test "a braid that keeps undoing itself is skipped too" {
+  machine = machine_of("wheel A 4\nwheel B 2 at 0 20\nbobbins red A.4 B.1")
+  expect drawn(Diagram(machine, 1 << 50), machine.plan.yarns, :plain) == "1   2\n"
 }
