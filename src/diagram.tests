@@ -48,7 +48,7 @@ test "on a terminal, each strand has its yarn's color" {
 // The plain version takes every step.
 fn plain_diagram(machine: Machine, steps: Size) -> Diagram {
   var diagram = Diagram.blank(Diagram(machine, 0).top)
-  for crossing in crossings_of(machine, steps) { _ = diagram.add(crossing) }
+  for crossing in crossings_of(machine, steps) { _ = diagram.weave.add(crossing) }
   diagram
 }
 
@@ -64,7 +64,7 @@ test "a motif is drawn as taking every step draws it" (seed: u64, steps: u8) {
 
 test "the samples settle into a motif" {
   machine = machine_of(each(plait, maypole, square))
-  expect Diagram(machine, 1 << 50).rows.size < 200
+  expect Diagram(machine, 1 << 50).weave.height() < 200
   expect_plain_drawing(machine, each(100..104))
 }
 

@@ -3,14 +3,12 @@ import colors { ColorSupport }
 import extra/tui
 import ./crossings { Bobbin }
 import ./plan { Yarn }
+import ./weave { Cell }
 
 // The box-drawing characters that look like \, / and |.
 pub const to_right: Str = "\u{2572}"
 pub const to_left: Str = "\u{2571}"
 const downward: Str = "\u{2502}"
-
-// What happens between a lane and the next.
-pub type Cell = straight | left_over | right_over
 
 // The pieces that one strand is drawn with, already in its color.
 data Strokes { label: Text, label_width: Size, downward: Text, to_left: Text, to_right: Text }
