@@ -7,6 +7,8 @@ import ./paths { Paths }
 import ./pen { Pen }
 import ./permutation { Notch }
 import ./plan { Yarn }
+import ./sheets { Limits }
+import ./stencil { Stencil }
 import ./weave { Weave, cell_at, each_crossing }
 
 // `top` has the bobbin that starts in each lane.
@@ -77,32 +79,96 @@ fn Diagram.motif_since(self, earlier: Snapshot) -> Motif? {
 }
 
 // Each strand is labeled with its bobbin's number between one row of crossings and the next.
-pub fn Diagram.write(self, yarns: [Yarn], palette: ColorSupport, write: fn([u8]) fails io.Error) {
-  pen = Pen(yarns, palette)
-  var lanes = @top
-  write(pen.labels(lanes))
-  @write_rows(pen, edit lanes, 0, @motif.first, write)
-  if @motif.end > @motif.first {
-    for _ in 0..@motif.copies {
-      @write_rows(pen, edit lanes, @motif.first, @motif.end, write)
+pub fn Diagram.write(
+  self,
+  yarns: [Yarn],
+  palette: ColorSupport,
+  limits: Limits,
+  write: fn([u8]) fails io.Error,
+) {
+  var scroll = Scroll { tool: Tool(yarns, palette), lanes: @top }
+  scroll.add_labels()
+  _ = scroll.add_rows(@weave, 0, @motif.first, limits.sheet, write)
+  if @motif.end > @motif.first { scroll.add_motif(@weave, @motif, limits, write) }
+  _ = scroll.add_rows(@weave, @motif.end, @weave.height(), limits.sheet, write)
+  scroll.print(write)
+}
+
+type Tool = pen(Pen) | stencil(Stencil)
+
+fn Tool.new(yarns: [Yarn], palette: ColorSupport) -> Tool {
+  if palette is :plain and Stencil.of(yarns.size) is some(stencil) { return :stencil(stencil) }
+  :pen(Pen(yarns, palette))
+}
+
+// The text that's been drawn but not printed, and the bobbin in each lane at its end.
+type Scroll { tool: Tool, lanes: List<Bobbin>, text: List<u8> = [] }
+
+fn Scroll.print(edit self, write: fn([u8]) fails io.Error) {
+  write(@text)
+  @text.clear()
+}
+
+fn Scroll.add_labels(edit self) {
+  match @tool {
+    :pen(pen) => @text.extend(pen.labels(@lanes))
+    :stencil(stencil) => stencil.add_labels(@lanes, edit @text)
+  }
+}
+
+// The text is printed whenever it reaches the limit. Returns false if it ever did.
+fn Scroll.add_rows(
+  edit self,
+  weave: Weave,
+  first: Size,
+  end: Size,
+  limit: Size,
+  write: fn([u8]) fails io.Error,
+) -> Bool {
+  var is_whole = true
+  for index in first..end {
+    row = weave.rows(index, index + 1)
+    match @tool {
+      :pen(pen) =>
+        @text.extend(pen.crossings(@lanes, List.filled_by(@lanes.size, lane => cell_at(row, lane))))
+      :stencil(stencil) => stencil.add_crossings(row, edit @text)
+    }
+
+    each_crossing(row, (lane, _) => @lanes.swap(lane, lane + 1))
+    @add_labels()
+    if @text.size >= limit {
+      @print(write)
+      is_whole = false
     }
   }
 
-  @write_rows(pen, edit lanes, @motif.end, @weave.height(), write)
+  is_whole
 }
 
-fn Diagram.write_rows(
-  self,
-  pen: Pen,
-  edit lanes: [Bobbin],
-  first: Size,
-  end: Size,
+// After some copies of the motif, each strand is back in its lane, and so the text repeats too.
+fn Scroll.add_motif(
+  edit self,
+  weave: Weave,
+  motif: Motif,
+  limits: Limits,
   write: fn([u8]) fails io.Error,
 ) {
-  for index in first..end {
-    row = @weave.rows(index, index + 1)
-    write(pen.crossings(lanes, List.filled_by(lanes.size, lane => cell_at(row, lane))))
-    each_crossing(row, (lane, _) => lanes.swap(lane, lane + 1))
-    write(pen.labels(lanes))
+  @print(write)
+  start = copy @lanes
+  var left = motif.copies
+  while left > 0 {
+    left -= 1
+    if not @add_rows(weave, motif.first, motif.end, limits.kept, write) { break }
+    if @text.size >= limits.sheet and @lanes == start {
+      drawn = motif.copies - left
+      for _ in 0..left / drawn { write(@text) }
+      @print(write)
+      left %= drawn
+      break
+    }
+  }
+
+  for _ in 0..left {
+    _ = @add_rows(weave, motif.first, motif.end, limits.sheet, write)
   }
 }

@@ -5,9 +5,14 @@ const plait: Str = embed "../machines/plait.txt"
 const maypole: Str = embed "../machines/maypole.txt"
 const square: Str = embed "../machines/square.txt"
 
-fn drawn(diagram: Diagram, yarns: [Yarn], palette: ColorSupport) -> Text {
+fn drawn(
+  diagram: Diagram,
+  yarns: [Yarn],
+  palette: ColorSupport,
+  limits: Limits = Limits {},
+) -> Text {
   var text = ""
-  diagram.write(yarns, palette, bytes => text.add(bytes.utf8_lossy()))
+  diagram.write(yarns, palette, limits, bytes => text.add(bytes.utf8_lossy()))
   text
 }
 
@@ -45,17 +50,30 @@ test "on a terminal, each strand has its yarn's color" {
   expect drawn(Diagram(machine, 1), machine.plan.yarns, :true_color).contains("38;2;16;32;48m1")
 }
 
-// The plain version takes every step.
-fn plain_diagram(machine: Machine, steps: Size) -> Diagram {
-  var diagram = Diagram.blank(Diagram(machine, 0).top)
-  for crossing in crossings_of(machine, steps) { _ = diagram.weave.add(crossing) }
-  diagram
+// The plain version takes every step, and draws every row with a pen.
+fn plain_drawing(machine: Machine, steps: Size, palette: ColorSupport) -> Text {
+  var lanes = Diagram(machine, 0).top, weave = Weave(machine.plan.starts.size)
+  for crossing in crossings_of(machine, steps) { _ = weave.add(crossing) }
+  pen = Pen(machine.plan.yarns, palette)
+  var text = pen.labels(lanes)
+  for index in 0..weave.height() {
+    cells = List.filled_by(lanes.size, lane => cell_at(weave.rows(index, index + 1), lane))
+    text.add(pen.crossings(lanes, cells))
+    for lane, cell in cells {
+      if cell is not :straight { lanes.swap(lane, lane + 1) }
+    }
+
+    text.add(pen.labels(lanes))
+  }
+
+  text
 }
 
-fn expect_plain_drawing(machine: Machine, steps: Size) {
-  yarns = machine.plan.yarns
-  expect drawn(Diagram(machine, steps), yarns, :plain)
-    == drawn(plain_diagram(machine, steps), yarns, :plain)
+fn expect_plain_drawing(machine: Machine, steps: Size, palette: ColorSupport = :plain) {
+  (diagram, expected) = (Diagram(machine, steps), plain_drawing(machine, steps, palette))
+  for (sheet, kept) in [(1, 1 << 20), (700, 2000)] {
+    expect drawn(diagram, machine.plan.yarns, palette, Limits { sheet, kept }) == expected
+  }
 }
 
 test "a motif is drawn as taking every step draws it" (seed: u64, steps: u8) {
@@ -65,7 +83,7 @@ test "a motif is drawn as taking every step draws it" (seed: u64, steps: u8) {
 test "the samples settle into a motif" {
   machine = machine_of(each(plait, maypole, square))
   expect Diagram(machine, 1 << 50).weave.height() < 200
-  expect_plain_drawing(machine, each(100..104))
+  expect_plain_drawing(machine, each(100..104), each(ColorSupport.plain, ColorSupport.true_color))
 }
 
 test "cords that grow at different rates have no motif" {

@@ -8,9 +8,7 @@ import ./machine { Machine }
 import ./paths { Paths }
 import ./plan { Plan }
 import ./report { bobbin_name }
-
-// The bytes of text that are printed at a time, and the most that are kept to be printed again.
-pub data Limits { sheet: Size = 384 << 10, kept: Size = 8 << 20 }
+import ./sheets { Limits }
 
 const before_number: Str = "step "
 const after_number: Str = ", lane "

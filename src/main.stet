@@ -14,6 +14,7 @@ import ./machine_file { LineError, Mistake }
 import ./picture
 import ./plan { Plan }
 import ./report
+import ./sheets { Limits }
 
 // Simulates a maypole braiding machine. FILE describes it, and - is standard input.
 data Options {
@@ -68,7 +69,7 @@ fn run(options: Options) {
       write(report.summary(machine, groups_of(machine)))
       steps = span.steps_for(machine)
       write("\nafter {steps.with_noun("step", "steps")}:\n")
-      Diagram(machine, steps).write(machine.plan.yarns, terminal.palette(:output), write)
+      Diagram(machine, steps).write(machine.plan.yarns, terminal.palette(:output), Limits {}, write)
     }
     :picture(file, length) => {
       machine = Machine(read_plan(file, switches))
@@ -78,7 +79,7 @@ fn run(options: Options) {
     }
     :crossings(file, span) => {
       machine = Machine(read_plan(file, switches))
-      listing.write_crossings(machine, span.steps_for(machine), listing.Limits {}, write)
+      listing.write_crossings(machine, span.steps_for(machine), Limits {}, write)
     }
     :tracks(file) => write(report.track_list(read_plan(file, switches)))
     :bobbins(file, step) => write(report.positions(Machine(read_plan(file, switches)), step))

@@ -8,7 +8,7 @@ import ./weave { Cell }
 // The box-drawing characters that look like \, / and |.
 pub const to_right: Str = "\u{2572}"
 pub const to_left: Str = "\u{2571}"
-const downward: Str = "\u{2502}"
+pub const downward: Str = "\u{2502}"
 
 // The pieces that one strand is drawn with, already in its color.
 data Strokes { label: Text, label_width: Size, downward: Text, to_left: Text, to_right: Text }
@@ -30,11 +30,13 @@ fn colored(text: Str, style: tui.Style, palette: ColorSupport) -> Text {
 }
 
 // A lane is four columns wide, or more if the labels need it.
+pub fn lane_width_for(lanes: Size) -> Size { max(4, ("{lanes}".size + 1).round_up(2)) }
+
 pub type Pen { strokes: List<Strokes>, lane_width: Size }
 
 pub fn Pen.new(yarns: [Yarn], palette: ColorSupport) -> Pen {
   strokes = List.filled_by(yarns.size, bobbin => Strokes(bobbin, yarns[bobbin], palette))
-  Pen { strokes, lane_width: max(4, ("{yarns.size}".size + 1).round_up(2)) }
+  Pen { strokes, lane_width: lane_width_for(yarns.size) }
 }
 
 pub fn Pen.labels(self, lanes: [Bobbin]) -> Text {

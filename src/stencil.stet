@@ -1,0 +1,104 @@
+// Draws the same lines as a pen without colors does, by copying pieces that were drawn beforehand.
+import ./crossings { Bobbin }
+import ./pen { downward, lane_width_for, to_left, to_right }
+import ./weave { each_crossing }
+
+// Text is copied this many bytes at a time, and what runs past its end is written over later.
+const block = 32
+
+// A label and the spaces after it have to fit in a word.
+const max_lane_width = 8
+const spaces: u64 = 0x2020_2020_2020_2020
+
+// What two lanes that cross look like on one line, with the right strand on top and with the left.
+data Piece { texts: [[u8; block]; 2], size: Size }
+
+// `straight` has several lanes that don't cross, and `pieces` a piece for each line of a row.
+pub type Stencil { lane_width: Size, labels: List<u64>, straight: List<u8>, pieces: List<Piece> }
+
+// It's none if the labels are too long.
+pub fn Stencil.of(lanes: Size) -> Stencil? {
+  lane_width = lane_width_for(lanes)
+  if lane_width > max_lane_width { return none }
+  Stencil {
+    lane_width,
+    labels: List.filled_by(lanes, bobbin => label_word(bobbin + 1)),
+    straight: downward.pad_end(lane_width).repeat(lanes + block).into_bytes(),
+    pieces: List.filled_by(lane_width - 1, line => Piece(lane_width, line + 1)),
+  }
+}
+
+fn label_word(number: Int) -> u64 {
+  var word = spaces, rest = number
+  while rest > 0 {
+    word = (word <<% 8) | u64('0' + rest % 10)
+    rest /= 10
+  }
+
+  word
+}
+
+fn Piece.new(lane_width: Size, moved: Size) -> Piece {
+  var piece = Piece { texts: [[0; block]; 2], size: 0 }
+  for on_top in 0..2 {
+    var columns = List.filled(2 * lane_width, " "[..])
+    columns[moved] = to_right
+    if 2 * moved != lane_width or on_top == 0 { columns[lane_width - moved] = to_left }
+    text = columns.join("")
+    piece.texts[on_top][..text.size].copy_from(text)
+    piece.size = text.size
+  }
+
+  piece
+}
+
+pub fn Stencil.add_labels(self, lanes: [Bobbin], edit text: List<u8>) {
+  var at = text.size
+  text.grow_by(lanes.size * @lane_width + 8, 0)
+  for bobbin in lanes {
+    text.store_le64(at, @labels[bobbin])
+    at += @lane_width
+  }
+
+  text.truncate(if lanes.is_empty() { at } else { without_spaces(text, at) })
+  text.push('\n')
+}
+
+pub simd fn Stencil.add_crossings(self, row: [u64], edit text: List<u8>) {
+  (lanes, lane_size) = (@labels.size, downward.size + @lane_width - 1)
+  var at = text.size
+  text.grow_by(@pieces.size * lanes * lane_size + 2 * block, 0)
+  edit room = text[..]
+  for piece in @pieces {
+    var next_lane = 0
+    each_crossing(row, (lane, is_left_over) => {
+      at = put(edit room, at, @straight, (lane - next_lane) * lane_size)
+      room[at..at + block].copy_from(piece.texts[Int(is_left_over)])
+      at += piece.size
+      next_lane = lane + 2
+    })
+
+    at = put(edit room, at, @straight, (lanes - next_lane) * lane_size)
+    at = without_spaces(room, at)
+    room[at] = '\n'
+    at += 1
+  }
+
+  text.truncate(at)
+}
+
+// Copies at least `size` bytes, and returns where that many end.
+inline fn put(edit room: [u8], at: Size, text: [u8], size: Size) -> Size {
+  var done = 0
+  loop {
+    room[at + done..at + done + 2 * block].copy_from(text[done..done + 2 * block])
+    done += 2 * block
+    if done >= size { return at + size }
+  }
+}
+
+inline fn without_spaces(text: [u8], end: Size) -> Size {
+  var at = end
+  while text[at - 1] == ' ' { at -= 1 }
+  at
+}
