@@ -6,16 +6,16 @@ const flat: Str = embed "../machines/flat.txt"
 const square: Str = embed "../machines/square.txt"
 
 // The braid that these slices make, when they're joined by straight lines.
-fn braid_of(slices: [Slice]) -> List<Int> {
+fn braid_of(slices: [Points]) -> List<Int> {
   var lanes =
-    List.filled_by(slices[0].size, i => i).sorted_by(i => (slices[0][i].x, slices[0][i].y))
+    List.filled_by(slices[0].count, i => i).sorted_by(i => (slices[0].at(i).x, slices[0].at(i).y))
   var crossings = List<(Int, Bool)>()
   for at in 1..slices.size {
     for part in 1..=4 {
       points = List.filled_by(lanes.size, i => if part == 4 {
-        slices[at][i]
+        slices[at].at(i)
       } else {
-        slices[at - 1][i].mix(slices[at][i], F64(part) / 4.0)
+        slices[at - 1].at(i).mix(slices[at].at(i), F64(part) / 4.0)
       })
 
       for next in 1..lanes.size {
@@ -53,5 +53,5 @@ test "the cord grows as the recorded crossings do, and ends at the bobbins" {
   recorded =
     helpers.crossings_of(machine, 16).map(crossing => (Int(crossing.lane), crossing.is_left_over))
   expect braid_of(slices) == fingerprint(16, recorded)
-  expect slices.last() == machine.plan.starts.map(start => Paths(machine.plan).at_rest(start))
+  expect slices.last() == Points.of(16, i => Paths(machine.plan).at_rest(machine.plan.starts[i]))
 }

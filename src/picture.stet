@@ -1,11 +1,12 @@
 // An SVG picture of the machine from above, beside the cord that it makes.
 import colors { Color }
 import vectors { vec2 }
-import ./cord { Slice, fan_slices }
+import ./cord { fan_slices }
 import ./layout { Point }
 import ./machine { Machine }
 import ./paths { Paths, samples_per_step }
 import ./plan { Plan }
+import ./slice { Points, thickness }
 import ./svg { Svg, ink }
 
 // Sizes are in pixels, and scales in pixels to the millimeter.
@@ -22,7 +23,7 @@ const steel = colors.rgb(168, 174, 180)
 const green = colors.rgb(72, 170, 96)
 const paper = colors.rgb(246, 241, 231)
 
-pub fn draw(machine: Machine, slices: [Slice], caption: [Str]) -> Text {
+pub fn draw(machine: Machine, slices: [Points], caption: [Str]) -> Text {
   (low, high) = bounds(machine.plan)
   size = high - low
   top = margin + line_height * F64(caption.size + 1)
@@ -55,7 +56,7 @@ fn Frame.place(self, point: Point) -> Point { @corner + (point - @low).scale(@sc
 fn bounds(plan: Plan) -> (Point, Point) {
   var low = plan.layout.wheels[0].disc.center, high = low
   for wheel in plan.layout.wheels {
-    (center, reach) = (wheel.disc.center, wheel.disc.radius() + cord.thickness)
+    (center, reach) = (wheel.disc.center, wheel.disc.radius() + thickness)
     low = vec2(min(low.x, center.x - reach), min(low.y, center.y - reach))
     high = vec2(max(high.x, center.x + reach), max(high.y, center.y + reach))
   }
@@ -126,38 +127,38 @@ fn slice_heights(count: Size, takeup: Int, top: F64) -> List<F64> {
 data Piece { points: List<Point>, depth: F64, color: Color }
 
 // The pieces are painted from the back to the front, and those at the back are in shadow.
-fn draw_cord(edit page: Svg, plan: Plan, slices: [Slice], heights: [F64], frame: Frame) {
+fn draw_cord(edit page: Svg, plan: Plan, slices: [Points], heights: [F64], frame: Frame) {
   var pieces = List<Piece>()
   for at in 0..slices.size - 2 by 2 {
     // Each piece overlaps its neighbors, so that no joint shows.
     span = List.filled_by(6, i => (at - 2 + i).clamp(0, slices.size - 1))
     for bobbin, yarn in plan.yarns {
       pieces.push(Piece {
-        points: span.map(i => vec2(frame.place(slices[i][bobbin]).x, heights[i])),
-        depth: slices[at + 1][bobbin].y,
+        points: span.map(i => vec2(frame.place(slices[i].at(bobbin)).x, heights[i])),
+        depth: slices[at + 1].at(bobbin).y,
         color: shaded(yarn.color, slices[at + 1], bobbin),
       })
     }
   }
 
-  width = 0.85 * cord.thickness * frame.scale
+  width = 0.85 * thickness * frame.scale
   for piece in pieces.sorted_by(piece => piece.depth) {
     page.line(piece.points[1..5], width + 1.0, ink)
     page.line(piece.points, width - 1.5, piece.color)
   }
 
   last = slices[slices.size - 1]
-  for bobbin in List.filled_by(last.size, i => i).sorted_by(i => last[i].y) {
-    corner = vec2(frame.place(last[bobbin]).x - 11.0, heights[heights.size - 1] - 4.0)
+  for bobbin in List.filled_by(last.count, i => i).sorted_by(i => last.at(i).y) {
+    corner = vec2(frame.place(last.at(bobbin)).x - 11.0, heights[heights.size - 1] - 4.0)
     page.rectangle(corner, vec2(22.0, 34.0), 5.0, plan.yarns[bobbin].color)
   }
 }
 
 // A strand is darker the more that others stand close in front of it.
-fn shaded(color: Color, slice: Slice, bobbin: Size) -> Color {
+fn shaded(color: Color, slice: Points, bobbin: Size) -> Color {
   var cover = 0.0
-  for other in slice {
-    offset = (other - slice[bobbin]).scale(1.0 / cord.thickness)
+  for other in 0..slice.count {
+    offset = (slice.at(other) - slice.at(bobbin)).scale(1.0 / thickness)
     cover += max(0.0, 1.0 - offset.x.abs() / 1.6) * offset.y.clamp(0.0, 1.0)
   }
 
