@@ -6,33 +6,30 @@ import ./layout { Point }
 import ./machine { Machine }
 import ./paths { Paths, samples_per_step }
 import ./slice { Points, Slice }
+import ./tension { Link, pull_tight }
 
 // Both ends are held where the bobbins were, so the strands fan out over this many slices.
 pub const fan_slices = 3 * samples_per_step
 
-const rounds = 800
 const gathering = 0.002
 
 // The cord from this many steps, with a fan at each end. The last slice is the newest, and has the
 // bobbins in their starting notches.
-pub fn shape(machine: Machine, groups: [List<Bobbin>], steps: Size) -> List<Points> {
-  var slices =
-    slack_slices(machine, steps + 2 * fan_slices / samples_per_step).map(points => Slice(points))
-  centers = centers_of(machine, groups)
-  for _ in 0..rounds {
-    for at in 1..slices.size - 1 {
-      from_end = min(at, slices.size - 1 - at)
-      pull = if from_end < fan_slices { 0.0 } else { gathering }
-      slices.edit_three(
-        at - 1,
-        at,
-        at + 1,
-        (above, slice, below) => slice.relax(above.points, below.points, centers, pull),
-      )
-    }
-  }
+pub fn shape(
+  machine: Machine,
+  groups: [List<Bobbin>],
+  steps: Size,
+  rounds: Size = 800,
+) -> List<Points> {
+  slack = slack_slices(machine, steps + 2 * fan_slices / samples_per_step)
+  var links = List.filled_by(slack.size, at => {
+    from_end = min(at, slack.size - 1 - at)
+    pull = if from_end < fan_slices { 0.0 } else { gathering }
+    Link { slice: Slice(slack[at]), pull, due: if from_end == 0 { 0 } else { rounds } }
+  })
 
-  slices.map(slice => slice.points)
+  pull_tight(edit links, centers_of(machine, groups))
+  links.map(link => link.slice.points)
 }
 
 // The run is periodic, so the steps that led up to its start are found by going backward.

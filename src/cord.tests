@@ -1,5 +1,5 @@
 import ./groups { groups_of }
-import ./helpers { fingerprint, machine_of, random_machine }
+import ./helpers { fingerprint, machine_of, plain_relax, random_machine }
 
 const maypole: Str = embed "../machines/maypole.txt"
 const flat: Str = embed "../machines/flat.txt"
@@ -54,4 +54,44 @@ test "the cord grows as the recorded crossings do, and ends at the bobbins" {
     helpers.crossings_of(machine, 16).map(crossing => (Int(crossing.lane), crossing.is_left_over))
   expect braid_of(slices) == fingerprint(16, recorded)
   expect slices.last() == Points.of(16, i => Paths(machine.plan).at_rest(machine.plan.starts[i]))
+}
+
+fn listed(points: Points) -> List<Point> { List.filled_by(points.count, i => points.at(i)) }
+
+// The plain version takes each round in full.
+fn plain_shape(machine: Machine, steps: Size, rounds: Size) -> List<List<Point>> {
+  var slices = slack_slices(machine, steps + 6).map(listed)
+  centers = listed(centers_of(machine, groups_of(machine)))
+  var orders = List.filled(slices.size, List.filled_by(centers.size, i => Bobbin(i)))
+  for _ in 0..rounds {
+    for at in 1..slices.size - 1 {
+      pull = if min(at, slices.size - 1 - at) < fan_slices { 0.0 } else { gathering }
+      slices.edit_three(
+        at - 1,
+        at,
+        at + 1,
+        (above, slice, below) => plain_relax(
+          edit slice,
+          edit orders[at],
+          above,
+          below,
+          centers,
+          pull,
+        ),
+      )
+    }
+  }
+
+  slices
+}
+
+fn expect_plain_shape(machine: Machine, steps: Size, rounds: Size) {
+  expect shape(machine, groups_of(machine), steps, rounds).map(listed)
+    == plain_shape(machine, steps, rounds)
+}
+
+test "the shape is exactly the one that taking each round in full gives" {
+  set_time_limit(120s)
+  seed = each(0..12)
+  expect_plain_shape(random_machine(u64(seed)), seed, 5 * seed)
 }
