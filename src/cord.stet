@@ -2,6 +2,7 @@
 // then pulls the strands together until they press on each other.
 import vectors { vec2 }
 import ./crossings { Bobbin }
+import ./fold { Fold, Laps, followed_by }
 import ./layout { Point }
 import ./machine { Machine }
 import ./paths { Paths, samples_per_step }
@@ -13,40 +14,115 @@ pub const fan_slices = 3 * samples_per_step
 
 const gathering = 0.002
 
-// The cord from this many steps, with a fan at each end. The last slice is the newest, and has the
-// bobbins in their starting notches.
-pub fn shape(
-  machine: Machine,
-  groups: [List<Bobbin>],
-  steps: Size,
-  rounds: Size = 800,
-) -> List<Points> {
-  slack = slack_slices(machine, steps + 2 * fan_slices / samples_per_step)
-  var links = List.filled_by(slack.size, at => {
-    from_end = min(at, slack.size - 1 - at)
-    pull = if from_end < fan_slices { 0.0 } else { gathering }
-    Link { slice: Slice(slack[at]), pull, due: if from_end == 0 { 0 } else { rounds } }
-  })
-
-  pull_tight(edit links, centers_of(machine, groups))
-  links.map(link => link.slice.points)
+// The slices from `first_hidden` on aren't stored, until the laps have ended. They're copies of the
+// `period` slices before them, and `shifts` has the bobbins' places in that lap for each copy.
+pub type Cord {
+  stored: List<Points> = [],
+  first_hidden: Size = 0,
+  period: Size = 1,
+  shifts: List<List<Bobbin>> = [],
 }
 
-// The run is periodic, so the steps that led up to its start are found by going backward.
-fn slack_slices(machine: Machine, steps: Size) -> List<Points> {
-  paths = Paths(machine.plan)
-  var notches = machine.plan.starts, slices = List<Points>()
-  for _ in 0..steps {
-    for sample in reverse 0..samples_per_step {
-      slices.push(Points.of(notches.size, i => paths.on_way_to(notches[i], sample)))
-    }
+pub fn Cord.slice_count(self) -> Size { @stored.size + @shifts.size * @period }
 
-    for edit notch in notches { notch = machine.tracks.step.sources[notch] }
+pub fn Cord.point(self, at: Size, bobbin: Size) -> Point {
+  if at < @first_hidden { return @stored[at].at(bobbin) }
+  (lap, offset) = ((at - @first_hidden) / @period, (at - @first_hidden) % @period)
+  if lap >= @shifts.size { return @stored[at - @shifts.size * @period].at(bobbin) }
+  @stored[@first_hidden - @period + offset].at(@shifts[lap][bobbin])
+}
+
+pub fn Cord.slice(self, at: Size) -> Points {
+  Points.of(@stored[0].count, bobbin => @point(at, bobbin))
+}
+
+// The cord from this many steps, with a fan at each end. The last slice is the newest, and has the
+// bobbins in their starting notches.
+pub fn shape(machine: Machine, groups: [List<Bobbin>], steps: Size, rounds: Size = 800) -> Cord {
+  centers = centers_of(machine, groups)
+  var links = slack_links(machine, centers, steps, rounds), cord = Cord {}
+  pull_tight(edit links, centers)
+  for link in take links {
+    match take link.part {
+      :slice(slice) => cord.stored.push(slice.into_points())
+      :fold(fold) => cord.add_fold(fold)
+    }
   }
 
-  slices.push(Points.of(notches.size, i => paths.at_rest(notches[i])))
-  slices.reverse()
-  slices
+  cord
+}
+
+fn Cord.add_fold(edit self, take fold: Fold) {
+  laps = copy fold.laps
+  (upper, lower) = fold.into_slices()
+  for slice in take upper { @stored.push(slice.into_points()) }
+  (@first_hidden, @period) = (@stored.size, laps.period)
+  for slice in take lower { @stored.push(slice.into_points()) }
+  var shift = copy laps.shift
+  for _ in 0..laps.count {
+    @shifts.push(shift)
+    shift = followed_by(shift, laps.shift)
+  }
+}
+
+// All that's between the fans starts out folded, if it repeats.
+fn slack_links(machine: Machine, centers: Points, steps: Size, rounds: Size) -> List<Link> {
+  paths = Paths(machine.plan)
+  last = steps * samples_per_step + 2 * fan_slices
+  var links = List<Link>(), at = 0
+  while at <= last {
+    from_end = min(at, last - at)
+    pull = if from_end < fan_slices { 0.0 } else { gathering }
+    due = if from_end == 0 { 0 } else { rounds }
+    if at == fan_slices and laps_within(machine, centers, steps) is some(laps) {
+      upper = List.filled_by(laps.period + 1, i => slack_slice(machine, paths, last - at - i))
+      at += upper.size + laps.count * laps.period
+      fold = Fold(upper, laps, slack_slice(machine, paths, last - at))
+      links.push(Link { part: :fold(Box.of(fold)), pull, due })
+    } else {
+      links.push(Link { part: :slice(slack_slice(machine, paths, last - at)), pull, due })
+    }
+
+    at += 1
+  }
+
+  links
+}
+
+// The run is periodic, so the samples that led up to its start are found by going backward.
+fn slack_slice(machine: Machine, paths: Paths, samples_back: Size) -> Slice {
+  (tracks, starts) = (machine.tracks, machine.plan.starts)
+  sample = samples_per_step - 1 - samples_back % samples_per_step
+  Slice(Points.of(starts.size, bobbin => {
+    seat = tracks.seats[starts[bobbin]]
+    cycle = tracks.cycles[seat.track]
+    paths.on_way_to(
+      cycle[(seat.offset - samples_back / samples_per_step).floor_mod(cycle.size)],
+      sample,
+    )
+  }))
+}
+
+// A lap ends when each bobbin has taken the place of one that's gathered to the same center.
+// These are the laps that fit in the steps after the first, with a slice to spare at each end.
+fn laps_within(machine: Machine, centers: Points, steps: Size) -> Laps? {
+  starts = machine.plan.starts
+  holders = Map.of_pairs(List.filled_by(starts.size, i => (starts[i], Bobbin(i))))
+  var notches = copy starts
+  for lap_steps in 1..=(steps - 1) / 2 {
+    machine.tracks.step.advance(edit notches)
+    if not notches.all(notch => holders.has(notch)) { continue }
+    shift = notches.filter_map(notch => holders.get(notch))
+    if centers.is_relabeling_of(centers, shift) {
+      return Laps {
+        period: lap_steps * samples_per_step,
+        count: (steps - 1) / lap_steps - 1,
+        shift,
+      }
+    }
+  }
+
+  none
 }
 
 // Each strand is gathered toward the middle of its own group's tracks, so loose groups hang apart.

@@ -1,9 +1,31 @@
 import ./groups { groups_of }
 import ./helpers { fingerprint, machine_of, plain_relax, random_machine }
 
+const plait: Str = embed "../machines/plait.txt"
 const maypole: Str = embed "../machines/maypole.txt"
 const flat: Str = embed "../machines/flat.txt"
 const square: Str = embed "../machines/square.txt"
+
+fn slices_of(cord: Cord) -> List<Points> {
+  List.filled_by(cord.slice_count(), at => cord.slice(at))
+}
+
+// The plain version goes back a step at a time.
+fn slack_slices(machine: Machine, steps: Size) -> List<Points> {
+  paths = Paths(machine.plan)
+  var notches = machine.plan.starts, slices = List<Points>()
+  for _ in 0..steps {
+    for sample in reverse 0..samples_per_step {
+      slices.push(Points.of(notches.size, i => paths.on_way_to(notches[i], sample)))
+    }
+
+    for edit notch in notches { notch = machine.tracks.step.sources[notch] }
+  }
+
+  slices.push(Points.of(notches.size, i => paths.at_rest(notches[i])))
+  slices.reverse()
+  slices
+}
 
 // The braid that these slices make, when they're joined by straight lines.
 fn braid_of(slices: [Points]) -> List<Int> {
@@ -33,7 +55,7 @@ fn braid_of(slices: [Points]) -> List<Int> {
 }
 
 fn expect_same_braid(machine: Machine, steps: Size) {
-  tight = shape(machine, groups_of(machine), steps)
+  tight = slices_of(shape(machine, groups_of(machine), steps))
   expect braid_of(tight) == braid_of(slack_slices(machine, (tight.size - 1) / samples_per_step))
 }
 
@@ -49,7 +71,7 @@ test "nor does it in random machines" {
 
 test "the cord grows as the recorded crossings do, and ends at the bobbins" {
   machine = machine_of(maypole)
-  slices = slack_slices(machine, 16)
+  slices = slices_of(shape(machine, groups_of(machine), 10, rounds: 0))
   recorded =
     helpers.crossings_of(machine, 16).map(crossing => (Int(crossing.lane), crossing.is_left_over))
   expect braid_of(slices) == fingerprint(16, recorded)
@@ -86,7 +108,7 @@ fn plain_shape(machine: Machine, steps: Size, rounds: Size) -> List<List<Point>>
 }
 
 fn expect_plain_shape(machine: Machine, steps: Size, rounds: Size) {
-  expect shape(machine, groups_of(machine), steps, rounds).map(listed)
+  expect slices_of(shape(machine, groups_of(machine), steps, rounds)).map(listed)
     == plain_shape(machine, steps, rounds)
 }
 
@@ -94,4 +116,18 @@ test "the shape is exactly the one that taking each round in full gives" {
   set_time_limit(120s)
   seed = each(0..12)
   expect_plain_shape(random_machine(u64(seed)), seed, 5 * seed)
+}
+
+test "it is when the cord is long enough to stay folded too" {
+  set_time_limit(120s)
+  machine = machine_of(each(plait, "wheel A 5\nbobbins red A.1 A.2 A.4", "{plait}switch A-B=keep"))
+  (steps, rounds) = (each(40, 41), each(1, 30))
+  expect shape(machine, groups_of(machine), steps, rounds).shifts.size > 0
+  expect_plain_shape(machine, steps, rounds)
+}
+
+test "a cord doesn't stay folded if bobbins' numbers settle their order" {
+  machine = machine_of("wheel A 2\nwheel B 2 at 0 20\nbobbins red A.1 A.2 B.2 B.1")
+  expect shape(machine, groups_of(machine), 30, 3).shifts.is_empty()
+  expect_plain_shape(machine, 30, 3)
 }

@@ -74,7 +74,8 @@ fn run(options: Options) {
     :picture(file, length) => {
       machine = Machine(read_plan(file, switches))
       groups = groups_of(machine)
-      slices = cord.shape(machine, groups, length.steps)
+      shape = cord.shape(machine, groups, length.steps)
+      slices = List.filled_by(shape.slice_count(), at => shape.slice(at))
       write(picture.draw(machine, slices, report.summary(machine, groups).lines().first_items(3)))
     }
     :crossings(file, span) => {

@@ -40,27 +40,62 @@ pub inline fn Points.of(count: Size, point: fn(Size) -> Point) -> Points {
 
 pub inline fn Points.at(self, bobbin: Size) -> Point { vec2(@xs[bobbin], @ys[bobbin]) }
 
+pub fn Points.empty() -> Points { Points { count: 0, xs: [], ys: [] } }
+
+// Bobbin i takes the point of bobbin `shift[i]`.
+pub fn Points.relabeled(self, shift: [Bobbin]) -> Points { Points.of(@count, i => @at(shift[i])) }
+
+// It compares bits, since even the sign of a zero could tell two runs apart.
+pub fn Points.is_relabeling_of(self, other: Points, shift: [Bobbin]) -> Bool {
+  for i, source in shift {
+    if @xs[i].bits() != other.xs[source].bits() or @ys[i].bits() != other.ys[source].bits() {
+      return false
+    }
+  }
+
+  true
+}
+
 // Two places in a slice's order, of which `left` is the earlier.
 data Pair { left: u32, right: u32 }
 
 // `order` has the strands from left to right, so that each need only look at those nearly abreast.
 // `near` has the pairs that can touch while the strands stay near `anchors`, and is sorted. All
-// three are empty until the first round.
+// three are empty until the first round. Strands that are exactly abreast keep the order that they
+// had, which in that round is the order of their numbers.
 pub type Slice {
   pub readonly points: Points,
   order: List<Bobbin> = [],
-  anchors: Points = Points { count: 0, xs: [], ys: [] },
+  anchors: Points = Points.empty(),
   near: List<Pair> = [],
+  pub readonly broke_tie_by_number: Bool = false,
 }
 
 pub fn Slice.new(take points: Points) -> Slice { Slice { points } }
+pub fn Slice.into_points(take self) -> Points { take @points }
+
+// Copies what `relabeled` needs, into the room that it already has.
+pub fn Slice.copy_from(edit self, other: Slice) {
+  @points.xs.copy_from(other.points.xs)
+  @points.ys.copy_from(other.points.ys)
+  @order.clear()
+  @order.extend(other.order)
+}
+
+pub fn Slice.relabeled(self, shift: [Bobbin]) -> Slice {
+  var labels = List.filled(shift.size, Bobbin(0))
+  for bobbin, source in shift { labels[source] = Bobbin(bobbin) }
+  Slice { points: @points.relabeled(shift), order: @order.map(bobbin => labels[bobbin]) }
+}
 
 // Pulls each strand toward its neighbors in the slices above and below, and toward its center.
 // Then it pushes apart those that overlap.
 pub fn Slice.relax(edit self, above: Points, below: Points, centers: Points, pull: F64) {
-  if @order.is_empty() { @order = List.filled_by(@points.count, i => Bobbin(i)) }
+  is_first_round = @order.is_empty()
+  if is_first_round { @order = List.filled_by(@points.count, i => Bobbin(i)) }
   tighten(edit @points, above, below, centers, pull)
   was_sorted = sort_by_x(edit @order, @points.xs)
+  @broke_tie_by_number = is_first_round and has_tie(@order, @points.xs)
   if not was_sorted or @anchors.count == 0 or has_drifted(@points, @anchors) { @find_near() }
   push_near_apart(edit @points.xs, edit @points.ys, @anchors, @order, @near)
 }
@@ -144,6 +179,14 @@ fn sort_by_x(edit order: [Bobbin], xs: [F64]) -> Bool {
   }
 
   true
+}
+
+fn has_tie(order: [Bobbin], xs: [F64]) -> Bool {
+  for rank in 1..order.size {
+    if xs[order[rank - 1]] == xs[order[rank]] { return true }
+  }
+
+  false
 }
 
 fn Slice.find_near(edit self) {

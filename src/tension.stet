@@ -4,13 +4,16 @@
 // had that round too, and the one below has caught up. That lets separate stretches of the cord
 // take many rounds on separate cores, with the same result as taking each round in full.
 import parallel
+import ./fold { Fold }
 import ./slice { Points, Slice }
 
-// A stretch has twice this many slices.
+// A stretch has twice this many links.
 const half_stretch = 16
 
-// A slice, how hard its strands are gathered, and the number of rounds that it has yet to have.
-pub data Link { slice: Slice, pull: F64, due: Size }
+pub type Part = slice(Slice) | fold(Box<Fold>)
+
+// A part of the cord, how hard its strands are gathered, and how many rounds it has yet to have.
+pub data Link { part: Part, pull: F64, due: Size }
 
 // The first and last links are held, and have no rounds due.
 pub fn pull_tight(edit links: List<Link>, centers: Points) {
@@ -20,6 +23,7 @@ pub fn pull_tight(edit links: List<Link>, centers: Points) {
     for bound in offset..links.size by 2 * half_stretch { bounds.push(bound) }
     bounds.push(links.size)
     parallel.parts(edit links, bounds, (_, edit stretch) => relax_inside(edit stretch, centers))
+    spill_fold(edit links)
 
     // The ends of these stretches are in the middle of the next.
     offset = 3 * half_stretch - offset
@@ -34,12 +38,55 @@ fn relax_inside(edit links: [Link], centers: Points) {
     for at in 1..links.size - 1 {
       due = links[at].due
       if links[at - 1].due >= due or links[at + 1].due > due { continue }
-      links.edit_three(at - 1, at, at + 1, (above, link, below) => {
-        link.slice.relax(above.slice.points, below.slice.points, centers, link.pull)
-        link.due -= 1
-      })
-
+      links.edit_three(
+        at - 1,
+        at,
+        at + 1,
+        (above, link, below) => link.relax(above.part.bottom(), below.part.top(), centers),
+      )
       is_stuck = false
     }
   }
+}
+
+fn Link.relax(edit self, above: Points, below: Points, centers: Points) {
+  match edit @part {
+    :slice(slice) => slice.relax(above, below, centers, @pull)
+    :fold(fold) => fold.relax(above, below, centers, @pull)
+  }
+
+  @due -= 1
+}
+
+fn Part.top(self) -> read Points {
+  match self {
+    :slice(slice) => slice.points
+    :fold(fold) => fold.top()
+  }
+}
+
+fn Part.bottom(self) -> read Points {
+  match self {
+    :slice(slice) => slice.points
+    :fold(fold) => fold.bottom()
+  }
+}
+
+// Slices that have been unfolded become links of their own, so that any core can take them.
+fn spill_fold(edit links: List<Link>) {
+  at = links.find_where(link => link.part is :fold(_)) else return
+  (pull, due) = (links[at].pull, links[at].due)
+  var above = List<Slice>(), below = List<Slice>(), is_spent = false
+  if edit links[at].part is :fold(fold) {
+    (above, below) = fold.spill()
+    is_spent = fold.laps.count == 0
+  }
+
+  if above.is_empty() and below.is_empty() { return }
+  var rest = links.split_off(at)
+  fold = rest.remove(0)
+  for slice in take above { links.push(Link { part: :slice(slice), pull, due }) }
+  if not is_spent { links.push(fold) }
+  for slice in take below { links.push(Link { part: :slice(slice), pull, due }) }
+  links.append(rest)
 }
