@@ -2,11 +2,11 @@
 // then pulls the strands together until they press on each other.
 import vectors { vec2 }
 import ./crossings { Bobbin }
-import ./fold { Fold, Laps, followed_by }
+import ./fold { Fold, Laps }
 import ./layout { Point }
 import ./machine { Machine }
 import ./paths { Paths, samples_per_step }
-import ./slice { Points, Slice }
+import ./slice { Points, Slice, followed_by, undone }
 import ./tension { Link, pull_tight }
 
 // Both ends are held where the bobbins were, so the strands fan out over this many slices.
@@ -14,55 +14,80 @@ pub const fan_slices = 3 * samples_per_step
 
 const gathering = 0.002
 
-// The slices from `first_hidden` on aren't stored, until the laps have ended. They're copies of the
-// `period` slices before them, and `shifts` has the bobbins' places in that lap for each copy.
+// A slice has the points of the stored one at `index`, and is this many laps after it.
+pub data Place { index: Size, lap: Size }
+
+// `places` has one for each slice. The hidden laps come after the first `upper` stored slices.
+// For each lap, `strands` says which stored point is each bobbin's, and `bobbins` is the reverse.
 pub type Cord {
-  stored: List<Points> = [],
-  first_hidden: Size = 0,
-  period: Size = 1,
-  shifts: List<List<Bobbin>> = [],
+  pub readonly stored: List<Points>,
+  pub readonly places: List<Place>,
+  upper: Size,
+  period: Size,
+  strands: List<List<Bobbin>>,
+  bobbins: List<List<Bobbin>>,
 }
 
-pub fn Cord.slice_count(self) -> Size { @stored.size + @shifts.size * @period }
+fn Cord.new(take stored: List<Points>, upper: Size, laps: Laps) -> Cord {
+  var strands: List<List<Bobbin>> = [List.filled_by(stored[0].count, i => Bobbin(i))]
+  var places = List.filled_by(upper, index => Place { index, lap: 0 })
+  for lap in 1..=laps.count {
+    strands.push(followed_by(strands[lap - 1], laps.shift))
+    for index in upper - laps.period..upper { places.push(Place { index, lap }) }
+  }
 
-pub fn Cord.point(self, at: Size, bobbin: Size) -> Point {
-  if at < @first_hidden { return @stored[at].at(bobbin) }
-  (lap, offset) = ((at - @first_hidden) / @period, (at - @first_hidden) % @period)
-  if lap >= @shifts.size { return @stored[at - @shifts.size * @period].at(bobbin) }
-  @stored[@first_hidden - @period + offset].at(@shifts[lap][bobbin])
+  for index in upper..stored.size { places.push(Place { index, lap: 0 }) }
+  Cord { stored, places, upper, period: laps.period, bobbins: strands.map(undone), strands }
+}
+
+pub fn Cord.slice_count(self) -> Size { @places.size }
+pub fn Cord.strand_count(self) -> Size { @stored[0].count }
+pub fn Cord.hidden_laps(self) -> Size { @strands.size - 1 }
+
+pub inline fn Cord.strand_in(self, place: Place, bobbin: Bobbin) -> Bobbin {
+  @strands[place.lap][bobbin]
+}
+
+pub inline fn Cord.bobbin_in(self, place: Place, strand: Bobbin) -> Bobbin {
+  @bobbins[place.lap][strand]
+}
+
+pub inline fn Cord.x_at(self, at: Size, bobbin: Bobbin) -> F64 {
+  @stored[@places[at].index].xs[@strand_in(@places[at], bobbin)]
+}
+
+// Passes on each slice and bobbin that has this stored point, from the top down.
+pub inline fn Cord.each_copy(self, index: Size, strand: Bobbin, visit: fn(Size, Bobbin)) {
+  if index < @upper - @period { return visit(index, strand) }
+  if index >= @upper { return visit(index + @period * @hidden_laps(), strand) }
+  for lap, bobbins in @bobbins { visit(index + @period * lap, bobbins[strand]) }
 }
 
 pub fn Cord.slice(self, at: Size) -> Points {
-  Points.of(@stored[0].count, bobbin => @point(at, bobbin))
+  @stored[@places[at].index].relabeled(@strands[@places[at].lap])
 }
 
 // The cord from this many steps, with a fan at each end. The last slice is the newest, and has the
 // bobbins in their starting notches.
 pub fn shape(machine: Machine, groups: [List<Bobbin>], steps: Size, rounds: Size = 800) -> Cord {
   centers = centers_of(machine, groups)
-  var links = slack_links(machine, centers, steps, rounds), cord = Cord {}
+  var links = slack_links(machine, centers, steps, rounds)
   pull_tight(edit links, centers)
+  var stored = List<Points>(), first_hidden = 0, laps = Laps { period: 0, count: 0, shift: [] }
   for link in take links {
     match take link.part {
-      :slice(slice) => cord.stored.push(slice.into_points())
-      :fold(fold) => cord.add_fold(fold)
+      :slice(slice) => stored.push(slice.into_points())
+      :fold(fold) => {
+        laps = fold.laps
+        (upper, lower) = fold.into_slices()
+        first_hidden = stored.size + upper.size
+        for slice in take upper { stored.push(slice.into_points()) }
+        for slice in take lower { stored.push(slice.into_points()) }
+      }
     }
   }
 
-  cord
-}
-
-fn Cord.add_fold(edit self, take fold: Fold) {
-  laps = copy fold.laps
-  (upper, lower) = fold.into_slices()
-  for slice in take upper { @stored.push(slice.into_points()) }
-  (@first_hidden, @period) = (@stored.size, laps.period)
-  for slice in take lower { @stored.push(slice.into_points()) }
-  var shift = copy laps.shift
-  for _ in 0..laps.count {
-    @shifts.push(shift)
-    shift = followed_by(shift, laps.shift)
-  }
+  Cord(stored, first_hidden, laps)
 }
 
 // All that's between the fans starts out folded, if it repeats.

@@ -122,12 +122,12 @@ test "it is when the cord is long enough to stay folded too" {
   set_time_limit(120s)
   machine = machine_of(each(plait, "wheel A 5\nbobbins red A.1 A.2 A.4", "{plait}switch A-B=keep"))
   (steps, rounds) = (each(40, 41), each(1, 30))
-  expect shape(machine, groups_of(machine), steps, rounds).shifts.size > 0
+  expect shape(machine, groups_of(machine), steps, rounds).hidden_laps() > 0
   expect_plain_shape(machine, steps, rounds)
 }
 
 test "a cord doesn't stay folded if bobbins' numbers settle their order" {
   machine = machine_of("wheel A 2\nwheel B 2 at 0 20\nbobbins red A.1 A.2 B.2 B.1")
-  expect shape(machine, groups_of(machine), 30, 3).shifts.is_empty()
+  expect shape(machine, groups_of(machine), 30, 3).hidden_laps() == 0
   expect_plain_shape(machine, 30, 3)
 }

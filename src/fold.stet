@@ -2,7 +2,7 @@
 // a stretch by one lap of it. The pull of the ends spreads inward from round to round, and as soon
 // as it would change a hidden lap by a single bit, that lap is unfolded.
 import ./crossings { Bobbin }
-import ./slice { Points, Slice }
+import ./slice { Points, Slice, followed_by, undone }
 
 // The laps that come right after a stored one, each of `period` slices. In each lap, bobbin i is
 // where bobbin `shift[i]` was in the lap before.
@@ -25,10 +25,6 @@ pub fn Fold.new(take upper: List<Slice>, take laps: Laps, take lower: Slice) -> 
   var full_shift = List.filled_by(laps.shift.size, i => Bobbin(i))
   for _ in 0..laps.count { full_shift = followed_by(full_shift, laps.shift) }
   Fold { spare: copy upper.last_items(laps.period), upper, laps, lower: [lower], full_shift }
-}
-
-pub fn followed_by(first: [Bobbin], second: [Bobbin]) -> List<Bobbin> {
-  first.map(bobbin => second[bobbin])
 }
 
 pub fn Fold.top(self) -> read Points { @upper[0].points }
@@ -75,8 +71,7 @@ fn Fold.does_repeat(self) -> Bool {
 
 fn Fold.drop_lap(edit self) {
   @laps.count -= 1
-  longer = copy @full_shift
-  for bobbin, earlier in @laps.shift { @full_shift[earlier] = longer[bobbin] }
+  @full_shift = followed_by(undone(@laps.shift), @full_shift)
 }
 
 fn relax_from(

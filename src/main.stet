@@ -75,8 +75,7 @@ fn run(options: Options) {
       machine = Machine(read_plan(file, switches))
       groups = groups_of(machine)
       shape = cord.shape(machine, groups, length.steps)
-      slices = List.filled_by(shape.slice_count(), at => shape.slice(at))
-      write(picture.draw(machine, slices, report.summary(machine, groups).lines().first_items(3)))
+      picture.draw(machine, shape, report.summary(machine, groups).lines().first_items(3), write)
     }
     :crossings(file, span) => {
       machine = Machine(read_plan(file, switches))

@@ -1,13 +1,15 @@
 // An SVG picture of the machine from above, beside the cord that it makes.
-import colors { Color }
+import colors
+import io
 import vectors { vec2 }
-import ./cord { fan_slices }
+import ./cord { Cord, fan_slices }
 import ./layout { Point }
 import ./machine { Machine }
 import ./paths { Paths, samples_per_step }
 import ./plan { Plan }
-import ./slice { Points, thickness }
-import ./svg { Svg, ink }
+import ./slice { thickness }
+import ./strands
+import ./svg { Frame, Svg, ink }
 
 // Sizes are in pixels, and scales in pixels to the millimeter.
 const margin = 30.0
@@ -23,16 +25,18 @@ const steel = colors.rgb(168, 174, 180)
 const green = colors.rgb(72, 170, 96)
 const paper = colors.rgb(246, 241, 231)
 
-pub fn draw(machine: Machine, slices: [Points], caption: [Str]) -> Text {
+pub fn draw(machine: Machine, cord: Cord, caption: [Str], write: fn([u8]) fails io.Error) {
   (low, high) = bounds(machine.plan)
   size = high - low
   top = margin + line_height * F64(caption.size + 1)
   plate = Frame { low, corner: vec2(margin, top), scale: plate_scale }
   front = Frame { low, corner: vec2(2.0 * margin + size.x * plate_scale, top), scale: cord_scale }
-  heights = slice_heights(slices.size - fan_slices, machine.plan.takeup, top + roller_height / 2.0)
+  heights =
+    slice_heights(cord.slice_count() - fan_slices, machine.plan.takeup, top + roller_height / 2.0)
   width = max(min_width, front.place(high).x + margin)
   height = max(plate.place(high).y, heights[heights.size - 1] + margin) + margin
 
+  write(svg.opening(width, height))
   var page = Svg()
   page.rectangle(vec2(0.0, 0.0), vec2(width, height), 0.0, paper)
   for index, line in caption {
@@ -41,16 +45,14 @@ pub fn draw(machine: Machine, slices: [Points], caption: [Str]) -> Text {
 
   page.caption(vec2(margin, top - line_height), "green switches pass, and gray ones keep")
   draw_plate(edit page, machine, plate)
-  draw_cord(edit page, machine.plan, slices[fan_slices..], heights, front)
+  page.print(write)
+  strands.paint(cord, machine.plan.yarns, heights, front, write)
+  draw_bobbins(edit page, machine.plan, cord, heights[heights.size - 1], front)
   page.rectangle(front.corner, vec2(size.x * cord_scale, roller_height), 8.0, steel)
   page.label(front.corner + vec2(size.x * cord_scale, roller_height).scale(0.5), 13, ink, "take-up")
-  page.finish(width, height)
+  page.print(write)
+  write(svg.closing)
 }
-
-// Puts the plate's point `low` at a corner of the picture.
-data Frame { low: Point, corner: Point, scale: F64 }
-
-fn Frame.place(self, point: Point) -> Point { @corner + (point - @low).scale(@scale) }
 
 // The corners of a box around the wheels and their bobbins.
 fn bounds(plan: Plan) -> (Point, Point) {
@@ -123,46 +125,11 @@ fn slice_heights(count: Size, takeup: Int, top: F64) -> List<F64> {
   })
 }
 
-// A short length of one strand. The greater its depth, the nearer it is to the viewer.
-data Piece { points: List<Point>, depth: F64, color: Color }
-
-// The pieces are painted from the back to the front, and those at the back are in shadow.
-fn draw_cord(edit page: Svg, plan: Plan, slices: [Points], heights: [F64], frame: Frame) {
-  var pieces = List<Piece>()
-  for at in 0..slices.size - 2 by 2 {
-    // Each piece overlaps its neighbors, so that no joint shows.
-    span = List.filled_by(6, i => (at - 2 + i).clamp(0, slices.size - 1))
-    for bobbin, yarn in plan.yarns {
-      pieces.push(Piece {
-        points: span.map(i => vec2(frame.place(slices[i].at(bobbin)).x, heights[i])),
-        depth: slices[at + 1].at(bobbin).y,
-        color: shaded(yarn.color, slices[at + 1], bobbin),
-      })
-    }
-  }
-
-  width = 0.85 * thickness * frame.scale
-  for piece in pieces.sorted_by(piece => piece.depth) {
-    page.line(piece.points[1..5], width + 1.0, ink)
-    page.line(piece.points, width - 1.5, piece.color)
-  }
-
-  last = slices[slices.size - 1]
+// The bobbins hang at the foot of the cord, and are painted from the back to the front.
+fn draw_bobbins(edit page: Svg, plan: Plan, cord: Cord, foot: F64, frame: Frame) {
+  last = cord.slice(cord.slice_count() - 1)
   for bobbin in List.filled_by(last.count, i => i).sorted_by(i => last.at(i).y) {
-    corner = vec2(frame.place(last.at(bobbin)).x - 11.0, heights[heights.size - 1] - 4.0)
+    corner = vec2(frame.place(last.at(bobbin)).x - 11.0, foot - 4.0)
     page.rectangle(corner, vec2(22.0, 34.0), 5.0, plan.yarns[bobbin].color)
   }
-}
-
-// A strand is darker the more that others stand close in front of it.
-fn shaded(color: Color, slice: Points, bobbin: Size) -> Color {
-  var cover = 0.0
-  for other in 0..slice.count {
-    offset = (slice.at(other) - slice.at(bobbin)).scale(1.0 / thickness)
-    cover += max(0.0, 1.0 - offset.x.abs() / 1.6) * offset.y.clamp(0.0, 1.0)
-  }
-
-  light = 1.0 - 0.3 * min(cover, 1.5)
-  (lightness, a, b) = color.to_oklab()
-  colors.oklab(lightness * light, a * light, b * light)
 }

@@ -56,6 +56,17 @@ pub fn Points.is_relabeling_of(self, other: Points, shift: [Bobbin]) -> Bool {
   true
 }
 
+// These work on lists that give a bobbin for each bobbin.
+pub fn followed_by(first: [Bobbin], second: [Bobbin]) -> List<Bobbin> {
+  first.map(bobbin => second[bobbin])
+}
+
+pub fn undone(shift: [Bobbin]) -> List<Bobbin> {
+  var reverse_shift = List.filled(shift.size, Bobbin(0))
+  for bobbin, source in shift { reverse_shift[source] = Bobbin(bobbin) }
+  reverse_shift
+}
+
 // Two places in a slice's order, of which `left` is the earlier.
 data Pair { left: u32, right: u32 }
 
@@ -83,9 +94,7 @@ pub fn Slice.copy_from(edit self, other: Slice) {
 }
 
 pub fn Slice.relabeled(self, shift: [Bobbin]) -> Slice {
-  var labels = List.filled(shift.size, Bobbin(0))
-  for bobbin, source in shift { labels[source] = Bobbin(bobbin) }
-  Slice { points: @points.relabeled(shift), order: @order.map(bobbin => labels[bobbin]) }
+  Slice { points: @points.relabeled(shift), order: followed_by(@order, undone(shift)) }
 }
 
 // Pulls each strand toward its neighbors in the slices above and below, and toward its center.
