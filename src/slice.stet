@@ -15,12 +15,14 @@ pub const max_reach = 4.0 * thickness
 // A strand moves only this far at a time, so that it can't slip through another.
 pub const max_move = thickness / 20.0
 
-// The pairs of strands that could touch are listed, and that list holds until a strand has drifted
-// this far in x or in y.
-const max_drift = 0.3
+// The pairs of strands that could touch are listed. That list holds until a strand has drifted or
+// been pushed farther than these.
+const max_drift = 0.35
+const max_push = 1.1 * max_move
 
-// Two strands' drifts, and a little more to cover rounding.
-const leeway = 2.0 * max_drift + 0.01
+// It's far more than any rounding error.
+const margin = 0.001
+const near_distance = thickness + 2.0 * (max_drift + max_push) + margin
 
 // Points are worked on this many at a time.
 pub const block = 8
@@ -39,6 +41,14 @@ pub inline fn Points.of(count: Size, point: fn(Size) -> Point) -> Points {
 }
 
 pub inline fn Points.at(self, bobbin: Size) -> Point { vec2(@xs[bobbin], @ys[bobbin]) }
+
+fn Points.resize(edit self, count: Size) {
+  @count = count
+  @xs.clear()
+  @xs.grow_by(count.round_up(block), 0.0)
+  @ys.clear()
+  @ys.grow_by(count.round_up(block), 0.0)
+}
 
 pub fn Points.empty() -> Points { Points { count: 0, xs: [], ys: [] } }
 
@@ -67,18 +77,19 @@ pub fn undone(shift: [Bobbin]) -> List<Bobbin> {
   reverse_shift
 }
 
-// Two places in a slice's order, of which `left` is the earlier.
-data Pair { left: u32, right: u32 }
+data Pair { a: Bobbin, b: Bobbin }
 
 // `order` has the strands from left to right, so that each need only look at those nearly abreast.
-// `near` has the pairs that can touch while the strands stay near `anchors`, and is sorted. All
-// three are empty until the first round. Strands that are exactly abreast keep the order that they
-// had, which in that round is the order of their numbers.
+// Strands that are exactly abreast keep the order that they had, which at first is by number.
+// `near` has the pairs that can touch while the strands stay near `anchors`. The slice is loose if
+// no strand is in two of them. The lists are empty until the first round.
 pub type Slice {
   pub readonly points: Points,
   order: List<Bobbin> = [],
   anchors: Points = Points.empty(),
   near: List<Pair> = [],
+  is_loose: Bool = false,
+  moves: Points = Points.empty(),
   pub readonly broke_tie_by_number: Bool = false,
 }
 
@@ -102,21 +113,35 @@ pub fn Slice.relabeled(self, shift: [Bobbin]) -> Slice {
 pub fn Slice.relax(edit self, above: Points, below: Points, centers: Points, pull: F64) {
   is_first_round = @order.is_empty()
   if is_first_round { @order = List.filled_by(@points.count, i => Bobbin(i)) }
-  tighten(edit @points, above, below, centers, pull)
-  was_sorted = sort_by_x(edit @order, @points.xs)
+  is_anchored = @anchors.count == @points.count
+  if not is_anchored { @anchors = @points }
+  has_drifted = tighten(edit @points, above, below, centers, @anchors, pull)
+  if is_first_round { @order.sort_by(bobbin => @points.xs[bobbin]) }
+  sort_by_x(edit @order, @points.xs)
   @broke_tie_by_number = is_first_round and has_tie(@order, @points.xs)
-  if not was_sorted or @anchors.count == 0 or has_drifted(@points, @anchors) { @find_near() }
-  push_near_apart(edit @points.xs, edit @points.ys, @anchors, @order, @near)
+  if has_drifted or not is_anchored { @find_near() }
+  if not @is_loose or not push_pairs_apart(edit @points, @near, edit @moves) {
+    push_apart(edit @points, @order)
+  }
 }
 
-simd fn tighten(edit points: Points, above: Points, below: Points, centers: Points, pull: F64) {
+// Returns true if a strand ends up too far from its anchor.
+simd fn tighten(
+  edit points: Points,
+  above: Points,
+  below: Points,
+  centers: Points,
+  anchors: Points,
+  pull: F64,
+) -> Bool {
   size = points.xs.size
   edit xs = points.xs[..size]
   edit ys = points.ys[..size]
   (above_xs, above_ys) = (above.xs[..size], above.ys[..size])
   (below_xs, below_ys) = (below.xs[..size], below.ys[..size])
   (center_xs, center_ys) = (centers.xs[..size], centers.ys[..size])
-  var at: Size = 0
+  (anchor_xs, anchor_ys) = (anchors.xs[..size], anchors.ys[..size])
+  var at: Size = 0, drifted: u32 = 0
   while at + block <= size {
     var move_x = [0.0; block], move_y = [0.0; block], is_too_far: u32 = 0
     for k in 0..block {
@@ -146,8 +171,15 @@ simd fn tighten(edit points: Points, above: Points, below: Points, centers: Poin
 
     for k in 0..block { xs[at + k] += move_x[k] }
     for k in 0..block { ys[at + k] += move_y[k] }
+    for k in 0..block {
+      (x, y) = (xs[at + k] - anchor_xs[at + k], ys[at + k] - anchor_ys[at + k])
+      drifted |= if x * x + y * y > max_drift * max_drift { u32(1) << k } else { 0 }
+    }
+
     at += block
   }
+
+  drifted != 0
 }
 
 inline fn limiting_scale(x: F64, y: F64, most: F64) -> F64 {
@@ -155,39 +187,25 @@ inline fn limiting_scale(x: F64, y: F64, most: F64) -> F64 {
   if squared > most * most { most / squared.sqrt() } else { 1.0 }
 }
 
-simd fn has_drifted(points: Points, anchors: Points) -> Bool {
-  size = points.xs.size
-  (xs, ys, anchor_xs, anchor_ys) =
-    (points.xs[..size], points.ys[..size], anchors.xs[..size], anchors.ys[..size])
-  var drifted = [u64(0); block], at: Size = 0
-  while at + block <= size {
-    for k in 0..block {
-      drifted[k] |= u64(is_adrift(xs[at + k] - anchor_xs[at + k], ys[at + k] - anchor_ys[at + k]))
-    }
-
-    at += block
+fn sort_by_x(edit order: [Bobbin], xs: [F64]) {
+  var last = -F64.infinity(), rank: Size = 0
+  while rank + 4 <= order.size {
+    (a, b, c, d) = (xs[order[rank]], xs[order[rank + 1]], xs[order[rank + 2]], xs[order[rank + 3]])
+    if a < last or b < a or c < b or d < c { break }
+    (last, rank) = (d, rank + 4)
   }
 
-  var any_drifted: u64 = 0
-  for k in 0..block { any_drifted |= drifted[k] }
-  any_drifted != 0
-}
-
-inline fn is_adrift(x: F64, y: F64) -> Bool { (x.abs() > max_drift) | (y.abs() > max_drift) }
-
-// Returns true if nothing had to move.
-fn sort_by_x(edit order: [Bobbin], xs: [F64]) -> Bool {
-  var last = -F64.infinity()
-  for bobbin in order {
-    if xs[bobbin] < last {
-      order.sort_with((a, b) => xs[a] < xs[b])
-      return false
+  // Strands seldom pass each other, and then only their neighbors.
+  for next in rank..order.size {
+    bobbin = order[next]
+    var place = next
+    while place > 0 and xs[bobbin] < xs[order[place - 1]] {
+      order[place] = order[place - 1]
+      place -= 1
     }
 
-    last = xs[bobbin]
+    order[place] = bobbin
   }
-
-  true
 }
 
 fn has_tie(order: [Bobbin], xs: [F64]) -> Bool {
@@ -199,49 +217,106 @@ fn has_tie(order: [Bobbin], xs: [F64]) -> Bool {
 }
 
 fn Slice.find_near(edit self) {
-  @anchors = @points
+  @anchors.xs.copy_from(@points.xs)
+  @anchors.ys.copy_from(@points.ys)
   @near.clear()
-  for left, a in @order {
-    for right in left + 1..@order.size {
-      apart = @points.at(@order[right]) - @points.at(a)
-      if apart.x >= thickness + leeway { break }
-      least = vec2(max(apart.x - leeway, 0.0), max(apart.y.abs() - leeway, 0.0))
-      if least.length_squared() < thickness * thickness {
-        @near.push(Pair { left: u32(left), right: u32(right) })
+  @is_loose = find_loose_pairs(@points, @order, edit @near)
+  @moves.resize(@near.size)
+}
+
+// Gives up, and returns false, if a strand is near two others.
+simd fn find_loose_pairs(points: Points, order: [Bobbin], edit pairs: List<Pair>) -> Bool {
+  var xs = List.filled(order.size + block, F64.infinity())
+  var ys = List.filled(order.size + block, 0.0)
+  for rank, bobbin in order {
+    (xs[rank], ys[rank]) = (points.xs[bobbin], points.ys[bobbin])
+  }
+
+  var is_paired = List.filled(order.size, false)
+  for left in 0..order.size {
+    var first = left + 1
+    loop {
+      var near: u32 = 0
+      (later_xs, later_ys) = (xs[first..first + block], ys[first..first + block])
+      for k in 0..block {
+        (x, y) = (later_xs[k] - xs[left], later_ys[k] - ys[left])
+        near |= if x * x + y * y < near_distance * near_distance { u32(1) << k } else { 0 }
       }
+
+      if near != 0 {
+        right = first + near.trailing_zeros()
+        if near & (near - 1) != 0 or is_paired[left] or is_paired[right] { return false }
+        (is_paired[left], is_paired[right]) = (true, true)
+        pairs.push(Pair { a: order[left], b: order[right] })
+      }
+
+      if later_xs[block - 1] - xs[left] >= near_distance { break }
+      first += block
     }
   }
+
+  true
 }
 
-// Does just what `push_apart` would from the first pair, but skips those that can't touch.
-fn push_near_apart(edit xs: [F64], edit ys: [F64], anchors: Points, order: [Bobbin], near: [Pair]) {
-  var pushed = Pair { left: 0, right: 0 }
-  for pair in near {
-    (a, b) = (order[pair.left], order[pair.right])
-    apart = vec2(xs[b] - xs[a], ys[b] - ys[a])
-    if apart.length_squared() >= thickness * thickness { continue }
-
-    // An earlier push can put a strand out of order, so that it hides the ones after it.
-    first_unseen = Int(if pushed.left == pair.left { pushed.right } else { pair.left }) + 1
-    if order[first_unseen..pair.right].any(other => xs[other] - xs[a] >= thickness) { continue }
-
-    push(edit xs, edit ys, a, b, apart)
-    pushed = pair
-    if is_adrift(xs[a] - anchors.xs[a], ys[a] - anchors.ys[a])
-        | is_adrift(xs[b] - anchors.xs[b], ys[b] - anchors.ys[b]) {
-      return push_apart(edit xs, edit ys, order, pair)
-    }
+// In a loose slice, no push affects another, so this has the same result as `push_apart`. It moves
+// nothing, and returns false, if it can't be sure of that: if a push could bring other strands
+// together, or take one so far right that `push_apart` would stop looking at it.
+simd fn push_pairs_apart(edit points: Points, pairs: [Pair], edit moves: Points) -> Bool {
+  size = points.xs.size
+  edit xs = points.xs[..size]
+  edit ys = points.ys[..size]
+  count = moves.xs.size
+  edit move_xs = moves.xs[..count]
+  edit move_ys = moves.ys[..count]
+  for i, pair in pairs {
+    (move_xs[i], move_ys[i]) = (xs[pair.b] - xs[pair.a], ys[pair.b] - ys[pair.a])
   }
+
+  for i in pairs.size..count { move_xs[i] = near_distance }
+  var at: Size = 0, unsure: u32 = 0
+  while at + block <= count {
+    var x = [0.0; block], y = [0.0; block]
+    for k in 0..block { x[k] = move_xs[at + k] }
+    for k in 0..block { y[k] = move_ys[at + k] }
+    for k in 0..block {
+      squared = x[k] * x[k] + y[k] * y[k]
+      is_touching = squared < thickness * thickness
+      (inverse, push) = (1.0 / squared.sqrt(), (thickness - squared.sqrt()) / 2.0)
+      unsure |= if is_touching & ((push > max_push) | (x[k].abs() > thickness - margin)) {
+        u32(1) << k
+      } else {
+        0
+      }
+
+      (x[k], y[k]) = (
+        if is_touching { x[k] * inverse * push } else { 0.0 },
+        if is_touching { y[k] * inverse * push } else { 0.0 },
+      )
+    }
+
+    for k in 0..block { move_xs[at + k] = x[k] }
+    for k in 0..block { move_ys[at + k] = y[k] }
+    at += block
+  }
+
+  if unsure != 0 { return false }
+  for i, pair in pairs {
+    (x, y) = (move_xs[i], move_ys[i])
+    (xs[pair.a], ys[pair.a]) = (xs[pair.a] - x, ys[pair.a] - y)
+    (xs[pair.b], ys[pair.b]) = (xs[pair.b] + x, ys[pair.b] + y)
+  }
+
+  true
 }
 
-// Goes through the pairs that come after this one.
-fn push_apart(edit xs: [F64], edit ys: [F64], order: [Bobbin], done: Pair) {
-  for left in Int(done.left)..order.size {
-    a = order[left]
-    for b in order[(if left == done.left { Int(done.right) } else { left }) + 1..] {
-      apart = vec2(xs[b] - xs[a], ys[b] - ys[a])
+fn push_apart(edit points: Points, order: [Bobbin]) {
+  for rank, a in order {
+    for b in order[rank + 1..] {
+      apart = points.at(b) - points.at(a)
       if apart.x >= thickness { break }
-      if apart.length_squared() < thickness * thickness { push(edit xs, edit ys, a, b, apart) }
+      if apart.length_squared() < thickness * thickness {
+        push(edit points.xs, edit points.ys, a, b, apart)
+      }
     }
   }
 }
