@@ -1,4 +1,5 @@
 // Finds the first step at which two bobbins meet, without running the machine.
+import ./loading { Loading }
 import ./permutation { Notch }
 import ./timetable { Timetable, window_steps }
 import ./tracks { Seat, Tracks }
@@ -11,13 +12,11 @@ pub data Meeting { left: Notch, right: Notch, faces_at_rest: Bool }
 // `meeting` is an index. If several collisions tie for first, it's the lowest.
 pub data Collision { step: Int, meeting: Size }
 
-pub fn first_collision(tracks: Tracks, meetings: [Meeting], starts: [Notch]) -> Collision? {
-  arrivals = arrivals_by_track(tracks, starts)
-  doomed = doomed_meetings(tracks, meetings, arrivals)
+pub fn first_collision(tracks: Tracks, meetings: [Meeting], loading: Loading) -> Collision? {
+  doomed = doomed_meetings(tracks, meetings, loading)
   if doomed.is_empty() { return none }
 
-  timetables =
-    List.filled_by(arrivals.size, track => Timetable(tracks.cycles[track].size, arrivals[track]))
+  timetables = loading.patterns.map(pattern => arrivals(pattern, pattern.size))
   var first_step = 0
   loop {
     var earliest: Collision? = none
@@ -38,40 +37,57 @@ pub fn first_collision(tracks: Tracks, meetings: [Meeting], starts: [Notch]) -> 
   }
 }
 
-// For each track, a step at which each of its bobbins is in the track's first notch.
-fn arrivals_by_track(tracks: Tracks, starts: [Notch]) -> List<List<Int>> {
-  var arrivals = List.filled(tracks.cycles.size, List<Int>())
-  for start in starts {
-    seat = tracks.seats[start]
-    arrivals[seat.track].push(-Int(seat.offset))
+// The steps at which a track with this pattern has a bobbin in its first notch, folded to a period.
+fn arrivals(pattern: [Bool], period: Size) -> Timetable {
+  var steps = List<Int>()
+  for offset, is_filled in pattern {
+    if is_filled { steps.push(-offset) }
   }
 
-  arrivals
+  Timetable(period, steps)
 }
 
 // The meetings that have a collision sooner or later. By the Chinese remainder theorem, two
 // arrivals coincide at some step just if they agree modulo the greatest common divisor of their
-// tracks' lengths, so it's enough to compare timetables that are folded to that period.
-fn doomed_meetings(tracks: Tracks, meetings: [Meeting], arrivals: [List<Int>]) -> List<Size> {
-  var folded = Map<(u32, Size), Timetable>(), doomed = List<Size>()
-  for index, meeting in meetings {
-    (left, right) = (tracks.seats[meeting.left], tracks.seats[meeting.right])
-    period = tracks.length_at(meeting.left).gcd(tracks.length_at(meeting.right))
-    for track in [left.track, right.track] {
-      _ = folded.get_or_insert_by((track, period), () => Timetable(period, arrivals[track]))
+// patterns' lengths, so it's enough to compare timetables that are folded to that period.
+fn doomed_meetings(tracks: Tracks, meetings: [Meeting], loading: Loading) -> List<Size> {
+  var folded = Map<(u32, Size), Timetable>(), doomed = List<Size>(), index = 0
+  while index < meetings.size {
+    pair = track_pair(tracks, meetings[index])
+    period = loading.patterns[pair.0].size.gcd(loading.patterns[pair.1].size)
+    for track in [pair.0, pair.1] {
+      _ = folded.get_or_insert_by((track, period), () => arrivals(loading.patterns[track], period))
     }
 
-    left_table = folded.get((left.track, period)) else panic("it was just added")
-    right_table = folded.get((right.track, period)) else panic("it was just added")
-    for step in 0..period by window_steps {
-      if filled(left_table, left, step) & filled(right_table, right, step) != 0 {
-        doomed.push(index)
-        break
+    lower_table = folded.get((pair.0, period)) else panic("it was just added")
+    higher_table = folded.get((pair.1, period)) else panic("it was just added")
+
+    // Two tracks that are braided together meet again and again.
+    while index < meetings.size and track_pair(tracks, meetings[index]) == pair {
+      (lower, higher) = seats_of(tracks, meetings[index])
+      for step in 0..period by window_steps {
+        if filled(lower_table, lower, step) & filled(higher_table, higher, step) != 0 {
+          doomed.push(index)
+          break
+        }
       }
+
+      index += 1
     }
   }
 
   doomed
+}
+
+// The seat on the track with the lower number comes first.
+inline fn seats_of(tracks: Tracks, meeting: Meeting) -> (Seat, Seat) {
+  (left, right) = (tracks.seats[meeting.left], tracks.seats[meeting.right])
+  if left.track <= right.track { (left, right) } else { (right, left) }
+}
+
+inline fn track_pair(tracks: Tracks, meeting: Meeting) -> (u32, u32) {
+  (lower, higher) = seats_of(tracks, meeting)
+  (lower.track, higher.track)
 }
 
 // Bit i says whether this seat has a bobbin after `step + i` steps, given its track's timetable.

@@ -20,6 +20,10 @@ fn plain_first_collision(targets: [Notch], meetings: [Meeting], starts: [Notch])
   none
 }
 
+fn collision_of(tracks: Tracks, meetings: [Meeting], starts: [Notch]) -> Collision? {
+  first_collision(tracks, meetings, Loading(tracks, starts))
+}
+
 // Each track's notches are numbered in order, after those of the track before.
 fn tracks_of(lengths: [Int]) -> Tracks {
   var step = Permutation.identity(lengths.sum()), first = 0
@@ -46,23 +50,38 @@ test "the first collision is the one that taking every step finds" (seed: u64) {
   })
 
   starts = List.filled_by(rng.below(7), _ => Notch(rng.below(size)))
-  expect first_collision(tracks, meetings, starts)
+  expect collision_of(tracks, meetings, starts)
     == plain_first_collision(tracks.step.targets, meetings, starts)
 }
 
 test "a collision may come only after a million steps" {
   meeting = Meeting { left: 0, right: 1000, faces_at_rest: true }
-  expect first_collision(tracks_of([1000, 1001]), [meeting], [1, 1001])
+  expect collision_of(tracks_of([1000, 1001]), [meeting], [1, 1001])
     == Collision { step: 1_000_999, meeting: 0 }
 }
 
 test "bobbins that start just past a meeting don't collide until they come around to it" {
   tracks = tracks_of([4, 6])
-  expect first_collision(
-    tracks,
-    [Meeting { left: 0, right: 4, faces_at_rest: false }],
-    [0, 4],
-  )?.step == 12
-  expect first_collision(tracks, [Meeting { left: 0, right: 4, faces_at_rest: true }], [0, 4])?.step
+  expect collision_of(tracks, [Meeting { left: 0, right: 4, faces_at_rest: false }], [0, 4])?.step
+    == 12
+  expect collision_of(tracks, [Meeting { left: 0, right: 4, faces_at_rest: true }], [0, 4])?.step
     == 0
+}
+
+test "tracks that are loaded evenly collide when taking every step says" (seed: u64) {
+  var rng = random.new(seed), starts = List<Notch>()
+  tracks = tracks_of(List.filled_by(1 + rng.below(3), _ => 12 * (1 + rng.below(2))))
+  for cycle in tracks.cycles {
+    gap = [2, 3, 4, 6][rng.below(4)]
+    for offset in rng.below(gap)..cycle.size by gap { starts.push(cycle[offset]) }
+  }
+
+  meetings = List.filled_by(rng.below(4), _ => Meeting {
+    left: Notch(rng.below(tracks.step.size())),
+    right: Notch(rng.below(tracks.step.size())),
+    faces_at_rest: rng.below(2) == 0,
+  })
+
+  expect collision_of(tracks, meetings, starts)
+    == plain_first_collision(tracks.step.targets, meetings, starts)
 }

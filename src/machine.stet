@@ -1,20 +1,26 @@
 // A plan that's been accepted, because its bobbins never collide.
 import big { Nat }
 import ./collision { first_collision }
+import ./loading { Loading }
 import ./permutation { Notch, are_apart }
 import ./plan { Plan }
 import ./tracks { Steps, Tracks, all_home }
 
-pub type Machine { pub readonly plan: Plan, pub readonly tracks: Tracks }
+pub type Machine {
+  pub readonly plan: Plan,
+  pub readonly tracks: Tracks,
+  pub readonly loading: Loading,
+}
   claim @tracks.step.size() == @plan.layout.notch_count()
 
 // The two bobbins, which are indexes in the plan, would meet at this switch.
 pub data Rejection { step: Int, switch_name: Text, first: Size, second: Size }
 
 pub fn Machine.new(take plan: Plan) -> Machine {
-  machine = Machine { tracks: Tracks(plan.step()), plan }
+  tracks = Tracks(plan.step())
+  machine = Machine { loading: Loading(tracks, plan.starts), tracks, plan }
   meetings = machine.plan.layout.meshes.map(mesh => mesh.meeting)
-  found = first_collision(machine.tracks, meetings, machine.plan.starts) else return machine
+  found = first_collision(machine.tracks, meetings, machine.loading) else return machine
 
   // Jumping to that step names the bobbins, and confirms what the search found.
   notches = machine.notches_after(Nat.from_u64(u64(found.step)))
@@ -60,6 +66,8 @@ pub fn Machine.repeat(self) -> Nat {
 }
 
 // The tracks that have bobbins on them.
-pub fn Machine.loaded_tracks(self) -> Set<u32> {
-  Set.of(@plan.starts.map(start => @tracks.seats[start].track))
+pub fn Machine.loaded_tracks(self) -> List<Size> {
+  List
+    .filled_by(@tracks.cycles.size, track => Size(track))
+    .filter(track => @loading.is_loaded(track))
 }

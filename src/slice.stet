@@ -17,7 +17,7 @@ pub const max_move = thickness / 20.0
 
 // The pairs of strands that could touch are listed. That list holds until a strand has drifted or
 // been pushed farther than these.
-const max_drift = 0.35
+const max_drift = 0.3
 const max_push = 1.1 * max_move
 
 // It's far more than any rounding error.
