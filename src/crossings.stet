@@ -2,6 +2,7 @@
 //
 // The strands lie in lanes from left to right. Two of them cross when they change lanes, and the
 // one whose bobbin is nearer the viewer is on top.
+import parallel
 import ./layout { Point }
 import ./paths { Paths, samples_per_step }
 import ./permutation { Notch, Permutation }
@@ -22,26 +23,68 @@ pub fn Crossing.under(self) -> Bobbin {
 
 data Strand { bobbin: Bobbin, point: Point }
 
-// A machine's bobbins as it runs. `notches` is in the order of the bobbins.
-pub type Recorder { notches: List<Notch>, lanes: List<Strand> }
+// Some bobbins' strands, from left to right.
+pub type Lanes { strands: List<Strand> }
 
-pub fn Recorder.new(paths: Paths, starts: [Notch]) -> Recorder {
-  var lanes =
-    List.filled_by(starts.size, i => Strand { bobbin: Bobbin(i), point: paths.at_rest(starts[i]) })
-  lanes.sort_with((a, b) => a.is_left_of(b))
-  Recorder { notches: copy starts, lanes }
+pub inline fn Lanes.of(count: Size, point: pure fn(Bobbin) -> Point) -> Lanes {
+  var strands =
+    parallel.filled_by(count, i => Strand { bobbin: Bobbin(i), point: point(Bobbin(i)) })
+  parallel.sort_with(edit strands, (a, b) => a.is_left_of(b))
+  Lanes { strands }
 }
 
 // The bobbin in each lane.
-pub fn Recorder.order(self) -> List<Bobbin> { @lanes.map(strand => strand.bobbin) }
+pub fn Lanes.order(self) -> List<Bobbin> { @strands.map(strand => strand.bobbin) }
+
+// Moves all the bobbins a little, and an insertion sort puts the lanes back in order. Its swaps are
+// the crossings. Two bobbins that swap are nearly abreast, so one is well in front of the other for
+// the whole of that move.
+pub inline fn Lanes.move_to<E>(
+  edit self,
+  point: fn(Bobbin) -> Point,
+  record: fn(Crossing) fails E,
+) {
+  for next in 0..@strands.size {
+    bobbin = @strands[next].bobbin
+    moving = Strand { bobbin, point: point(bobbin) }
+    var lane = next
+    while lane > 0 and moving.is_left_of(@strands[lane - 1]) {
+      passed = @strands[lane - 1]
+      @strands[lane] = passed
+      lane -= 1
+      record(Crossing {
+        lane: u32(lane),
+        left: passed.bobbin,
+        right: bobbin,
+        is_left_over: passed.point.y > moving.point.y,
+      })
+    }
+
+    @strands[lane] = moving
+  }
+}
+
+// A machine's bobbins as it runs. `notches` is in the order of the bobbins.
+pub type Recorder { notches: List<Notch>, lanes: Lanes }
+
+pub fn Recorder.new(paths: Paths, starts: [Notch]) -> Recorder {
+  Recorder {
+    notches: copy starts,
+    lanes: Lanes.of(starts.size, bobbin => paths.at_rest(starts[bobbin])),
+  }
+}
+
+pub fn Recorder.order(self) -> List<Bobbin> { @lanes.order() }
 
 // The notch of each lane's bobbin, which settles the lanes that cross from now on.
-pub fn Recorder.lane_notches(self) -> List<Notch> { @lanes.map(strand => @notches[strand.bobbin]) }
+pub fn Recorder.lane_notches(self) -> List<Notch> {
+  @lanes.strands.map(strand => @notches[strand.bobbin])
+}
 
 pub fn Recorder.has_lanes_at(self, notches: [Notch]) -> Bool {
   require notches.size == @notches.size
 
-  for lane, strand in @lanes {
+  for lane, strand in @lanes.strands {
     if @notches[strand.bobbin] != notches[lane] { return false }
   }
 
@@ -54,10 +97,6 @@ pub fn Recorder.is_back_at(self, earlier: Recorder) -> Bool {
 }
 
 // Takes one step, and passes on its crossings in order.
-//
-// Each sample moves all the bobbins a little, and an insertion sort puts the lanes back in order.
-// Its swaps are the crossings. Two bobbins that swap are nearly abreast, so one is well in front of
-// the other for the whole of that move.
 pub fn Recorder.advance<E>(
   edit self,
   step: Permutation,
@@ -66,24 +105,7 @@ pub fn Recorder.advance<E>(
 ) {
   step.advance(edit @notches)
   for sample in 0..samples_per_step {
-    for next in 0..@lanes.size {
-      bobbin = @lanes[next].bobbin
-      moving = Strand { bobbin, point: paths.on_way_to(@notches[bobbin], sample) }
-      var lane = next
-      while lane > 0 and moving.is_left_of(@lanes[lane - 1]) {
-        passed = @lanes[lane - 1]
-        @lanes[lane] = passed
-        lane -= 1
-        record(Crossing {
-          lane: u32(lane),
-          left: passed.bobbin,
-          right: bobbin,
-          is_left_over: passed.point.y > moving.point.y,
-        })
-      }
-
-      @lanes[lane] = moving
-    }
+    @lanes.move_to(bobbin => paths.on_way_to(@notches[bobbin], sample), record)
   }
 }
 

@@ -1,9 +1,9 @@
 // Draws a braid in text, from the top down.
 import colors { ColorSupport }
 import io
-import ./crossings { Bobbin, Recorder }
+import ./crossings { Bobbin, Lanes, Recorder }
 import ./machine { Machine }
-import ./paths { Paths }
+import ./paths { Paths, last_sample, point_on_way }
 import ./pen { Pen }
 import ./permutation { Notch }
 import ./plan { Yarn }
@@ -31,8 +31,16 @@ data Snapshot {
 // Most braids settle into a motif. Once it's found, the steps that would only add copies of it are
 // skipped. Snapshots are taken further and further apart, to find a motif of any length.
 pub fn Diagram.new(machine: Machine, steps: Size) -> Diagram {
-  paths = Paths(machine.plan)
-  var recorder = Recorder(paths, machine.plan.starts)
+  plan = machine.plan
+  if steps == 0 {
+    // It needs no table of paths.
+    lanes =
+      Lanes.of(plan.starts.size, bobbin => point_on_way(plan, plan.starts[bobbin], last_sample))
+    return Diagram.blank(lanes.order())
+  }
+
+  paths = Paths(plan)
+  var recorder = Recorder(paths, plan.starts)
   var diagram = Diagram.blank(recorder.order())
   var earlier = diagram.snapshot(0, recorder, 0), step = 0
   while step < steps {

@@ -52,7 +52,7 @@ test "on a terminal, each strand has its yarn's color" {
 
 // The plain version takes every step, and draws every row with a pen.
 fn plain_drawing(machine: Machine, steps: Size, palette: ColorSupport) -> Text {
-  var lanes = Diagram(machine, 0).top, weave = Weave(machine.plan.starts.size)
+  var lanes = Diagram(machine, 1).top, weave = Weave(machine.plan.starts.size)
   for crossing in crossings_of(machine, steps) { _ = weave.add(crossing) }
   pen = Pen(machine.plan.yarns, palette)
   var text = pen.labels(lanes)

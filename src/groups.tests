@@ -1,4 +1,6 @@
 import ./helpers { crossings_of, machine_of, random_machine, repeat_of }
+import ./layout { Point }
+import ./paths { Sample }
 
 const plait: Str = embed "../machines/plait.txt"
 const maypole: Str = embed "../machines/maypole.txt"
@@ -21,17 +23,25 @@ test "a core doesn't interlace with the sheath around it" {
 expect groups_of(machine_of("wheel A 4")).is_empty()
 
 // Whether a goes over b, for each pair, in a whole repeat.
-fn plain_overs(machine: Machine, paths: Paths) -> Set<(Bobbin, Bobbin)> {
-  var recorder = Recorder(paths, machine.plan.starts), overs = Set<(Bobbin, Bobbin)>()
+fn plain_overs(machine: Machine, is_from_the_side: Bool) -> Set<(Bobbin, Bobbin)> {
+  var notches = machine.plan.starts, overs = Set<(Bobbin, Bobbin)>()
+  var lanes = Lanes.of(notches.size, i => seen(machine, notches[i], last_sample, is_from_the_side))
   for _ in 0..repeat_of(machine) {
-    recorder.advance(
-      machine.tracks.step,
-      paths,
-      crossing => overs.add((crossing.over(), crossing.under())),
-    )
+    machine.tracks.step.advance(edit notches)
+    for sample in 0..samples_per_step {
+      lanes.move_to(
+        i => seen(machine, notches[i], sample, is_from_the_side),
+        crossing => overs.add((crossing.over(), crossing.under())),
+      )
+    }
   }
 
   overs
+}
+
+fn seen(machine: Machine, notch: Notch, sample: Sample, is_from_the_side: Bool) -> Point {
+  point = point_on_way(machine.plan, notch, sample)
+  if is_from_the_side { from_the_side(point) } else { point }
 }
 
 // Tries every way of splitting the group in two.
@@ -50,8 +60,7 @@ fn plain_groups(group: [Bobbin], views: [Set<(Bobbin, Bobbin)>]) -> List<List<Bo
 // None of these machines has room for a core, which only its wheels would tell from its sheath.
 test "the groups are those that running a whole repeat shows" (seed: u64) {
   machine = random_machine(seed)
-  paths = Paths(machine.plan)
-  views = [plain_overs(machine, paths), plain_overs(machine, paths.from_the_side())]
+  views = [plain_overs(machine, false), plain_overs(machine, true)]
   bobbins = List.filled_by(machine.plan.starts.size, i => Bobbin(i))
   expect groups_of(machine) == plain_groups(bobbins, views).sorted_by(group => group[0])
 }

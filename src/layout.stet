@@ -40,6 +40,7 @@ pub type Layout {
   pub readonly wheels: List<Wheel>,
   pub readonly meshes: List<Mesh>,
   pub readonly wheel_indexes: List<u32>,  // for each notch
+  mesh_numbers: List<u32>,                // for each notch, from 1, or 0 if it meets no other
 }
 
 pub table Fault | description: Str {
@@ -68,7 +69,7 @@ pub fn Layout.new(discs: [Disc]) -> Layout {
   notch_count = NotchCount.of(discs.sum(disc => disc.size)) else fail LayoutError.too_many_notches
   neighbors = neighbors_of(discs)
   wheels = geared(discs, neighbors)
-  var meshes = List<Mesh>(), is_meeting = List.filled(notch_count, false)
+  var meshes = List<Mesh>(), mesh_numbers = List.filled(notch_count, u32(0))
   for index, wheel in wheels {
     for other in neighbors[index] {
       if is_crowded(discs, index, other, neighbors[index]) {
@@ -79,7 +80,7 @@ pub fn Layout.new(discs: [Disc]) -> Layout {
       mesh = mesh_between(wheel, wheels[other])
       for notch in [mesh.meeting.left, mesh.meeting.right] {
         // The tolerance can let two meshes that are all but a notch apart fall in the same step.
-        if replace(edit is_meeting[notch], true) {
+        if replace(edit mesh_numbers[notch], u32(meshes.size + 1)) != 0 {
           fail bad_pair(wheel.disc, discs[other], :crowded)
         }
       }
@@ -90,11 +91,14 @@ pub fn Layout.new(discs: [Disc]) -> Layout {
 
   var wheel_indexes = List<u32>()
   for index, disc in discs { wheel_indexes.grow_by(disc.size, u32(index)) }
-  Layout { wheels, meshes, wheel_indexes }
+  Layout { wheels, meshes, wheel_indexes, mesh_numbers }
 }
 
 pub fn Layout.notch_count(self) -> Size { @wheel_indexes.size }
 pub fn Layout.wheel_of(self, notch: Notch) -> read Wheel { @wheels[@wheel_indexes[notch]] }
+
+// The index of the mesh that a notch has gone through when it comes to rest here.
+pub fn Layout.mesh_at(self, notch: Notch) -> Size? { Size.of(Int(@mesh_numbers[notch]) - 1) }
 
 // Such as A.1, for the first notch of wheel A.
 pub fn Layout.notch_name(self, notch: Notch) -> Text {

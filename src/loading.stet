@@ -16,7 +16,9 @@ pub fn Loading.new(tracks: Tracks, starts: [Notch]) -> Loading {
   Loading { patterns }
 }
 
-pub fn Loading.is_loaded(self, track: Size) -> Bool { @patterns[track] != [false] }
+pub inline fn Loading.is_loaded(self, track: Size) -> Bool {
+  @patterns[track].size > 1 or @patterns[track][0]
+}
 
 // The shortest period divides every other, so it's reached by dividing by one prime at a time.
 fn shortest_period(pattern: [Bool]) -> Size {

@@ -1,4 +1,5 @@
 // Where on the plate a bobbin goes during a step. That depends only on the notch that it ends in.
+import parallel
 import ./layout { Point }
 import ./permutation { Notch }
 import ./plan { Plan }
@@ -13,38 +14,39 @@ const grid = 1024.0
 
 pub type Sample = Int where 0 <= it < samples_per_step
 
-// All of one notch's samples come before the next notch's.
+pub const last_sample: Sample = samples_per_step - 1
+
+// A bobbin that's handed over follows the other wheel's notch until the two meet.
+pub fn point_on_way(plan: Plan, notch: Notch, sample: Sample) -> Point {
+  (layout, lag) = (plan.layout, lag_of(sample))
+  var followed = notch
+  if layout.mesh_at(notch) is some(index) and plan.switches[index] is :pass {
+    mesh = layout.meshes[index]
+    if lag > mesh.lag {
+      followed = if notch == mesh.meeting.left { mesh.meeting.right } else { mesh.meeting.left }
+    }
+  }
+
+  snapped(layout.point(followed, lag))
+}
+
+// The same point, with the plate given a quarter turn.
+pub inline fn from_the_side(point: Point) -> Point { Point { x: -point.y, y: point.x } }
+
+// A table of those points. All of one notch's samples come before the next notch's.
 pub type Paths { points: List<Point> }
 
 pub fn Paths.new(plan: Plan) -> Paths {
-  layout = plan.layout
-  var points = List<Point>()
-  for notch in 0..layout.notch_count() {
-    for sample in 0..samples_per_step {
-      points.push(snapped(layout.point(Notch(notch), lag_of(sample))))
-    }
+  Paths {
+    points: parallel.filled_by(
+      plan.layout.notch_count() * samples_per_step,
+      at => point_on_way(plan, Notch(at / samples_per_step), at % samples_per_step),
+    ),
   }
-
-  // A bobbin that's handed over follows the other wheel's notch until the two meet.
-  for index, mesh in layout.meshes {
-    if plan.switches[index] is :keep { continue }
-    for sample in 0..samples_per_step {
-      if lag_of(sample) > mesh.lag {
-        points.swap(slot(mesh.meeting.left, sample), slot(mesh.meeting.right, sample))
-      }
-    }
-  }
-
-  Paths { points }
 }
 
 pub fn Paths.on_way_to(self, notch: Notch, sample: Sample) -> Point { @points[slot(notch, sample)] }
-pub fn Paths.at_rest(self, notch: Notch) -> Point { @on_way_to(notch, samples_per_step - 1) }
-
-// The same paths, with the plate given a quarter turn.
-pub fn Paths.from_the_side(self) -> Paths {
-  Paths { points: @points.map(point => Point { x: -point.y, y: point.x }) }
-}
+pub fn Paths.at_rest(self, notch: Notch) -> Point { @on_way_to(notch, last_sample) }
 
 fn slot(notch: Notch, sample: Sample) -> Size { Int(notch) * samples_per_step + sample }
 
