@@ -1,3 +1,4 @@
+import random
 import ./helpers { crossings_of, machine_of, random_machine, repeat_of }
 import ./layout { Point }
 import ./paths { Sample }
@@ -76,5 +77,51 @@ test "two strands that are twisted together are never in different groups" (seed
   groups = groups_of(machine)
   for (a, b), twist in twists {
     expect twist == 0 or groups.any(group => group.has(a) and group.has(b))
+  }
+}
+
+// A ring whose two tracks have a bobbin at each of these places in every six, unless they collide.
+fn loaded_ring(wheels: Size, places: [[Int]]) -> Machine? {
+  var text = "ring 4 {List.filled_by(wheels, i => "W{i}").join(" ")}\nswitch all=pass\n"
+  empty = machine_of(text)
+  for track, cycle in empty.tracks.cycles {
+    for offset, notch in cycle {
+      if places[track].has(offset % 6) {
+        text.add("bobbins red {empty.plan.layout.notch_name(notch)}\n")
+      }
+    }
+  }
+
+  machine_of(text) catch _ { return none }
+}
+
+test "a glance at a large ring says that it's whole only if it is" {
+  set_time_limit(120s)
+  places: List<List<Int>> = [[], [0], [1], [0, 2], [1, 3], [0, 2, 4], [1, 3, 5], [0, 3]]
+  machine = loaded_ring(36, [places[each(0, 1, 3, 5, 7)], places[each(0..8)]]) else return
+  for region in regions_of(machine) {
+    views = views_of(machine, region.tracks.flat_map(track => copy machine.tracks.cycles[track]))
+    is_whole = split_up(machine, views, region.bobbins).size == 1
+    expect is_whole or not is_plainly_whole(machine, region)
+    if region.bobbins.size == 72 { expect is_plainly_whole(machine, region) }
+  }
+}
+
+test "dragging by spacings agrees with trying every pair of bobbins" (seed: u64) {
+  var rng = random.new(seed), view = View { overs: Set() }
+  places: List<List<Int>> = [[0], [1], [0, 2], [1, 3, 5], [0, 2, 4], [0, 3]]
+  machine = loaded_ring(12, [places[rng.below(6)], places[rng.below(6)]]) else return
+  for _ in 0..rng.below(60) {
+    view.overs.add((u32(rng.below(2)), u32(rng.below(2)), u32(rng.below(24))))
+  }
+
+  (region, starts) = (regions_of(machine).remove(0), machine.plan.starts)
+  for is_lifting in [true, false] {
+    (_, staying) = drag_along(region.bobbins, (moving, other) => {
+      (over, under) = if is_lifting { (other, moving) } else { (moving, other) }
+      view.overs.has(spacing(machine.tracks, starts[over], starts[under]))
+    })
+
+    expect drags_all(machine, region, view, is_lifting) == staying.is_empty()
   }
 }
