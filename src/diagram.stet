@@ -1,12 +1,11 @@
 // Draws a braid in text, from the top down.
-import colors { ColorSupport }
+import colors { Color, ColorSupport }
 import io
 import ./crossings { Bobbin, Lanes, Recorder }
 import ./machine { Machine }
 import ./paths { Paths, last_sample, point_on_way }
 import ./pen { Pen }
 import ./permutation { Notch }
-import ./plan { Yarn }
 import ./sheets { Limits }
 import ./stencil { Stencil }
 import ./weave { Weave, cell_at, each_crossing }
@@ -89,7 +88,7 @@ fn Diagram.motif_since(self, earlier: Snapshot) -> Motif? {
 // Each strand is labeled with its bobbin's number between one row of crossings and the next.
 pub fn Diagram.write(
   self,
-  yarns: [Yarn],
+  yarns: [Color],
   palette: ColorSupport,
   limits: Limits,
   write: fn([u8]) fails io.Error,
@@ -104,7 +103,7 @@ pub fn Diagram.write(
 
 type Tool = pen(Pen) | stencil(Stencil)
 
-fn Tool.new(yarns: [Yarn], palette: ColorSupport) -> Tool {
+fn Tool.new(yarns: [Color], palette: ColorSupport) -> Tool {
   if palette is :plain and Stencil.of(yarns.size) is some(stencil) { return :stencil(stencil) }
   :pen(Pen(yarns, palette))
 }

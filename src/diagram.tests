@@ -7,7 +7,7 @@ const square: Str = embed "../machines/square.txt"
 
 fn drawn(
   diagram: Diagram,
-  yarns: [Yarn],
+  yarns: [Color],
   palette: ColorSupport,
   limits: Limits = Limits {},
 ) -> Text {
@@ -35,26 +35,26 @@ test "the drawing shows the braid that was recorded" (seed: u64) {
   machine = random_machine(seed)
   count = machine.plan.starts.size
   recorded = crossings_of(machine, 9).map(crossing => (Int(crossing.lane), crossing.is_left_over))
-  drawing = drawn(Diagram(machine, 9), machine.plan.yarns, :plain)
+  drawing = drawn(Diagram(machine, 9), machine.plan.colors, :plain)
   expect fingerprint(count, read_back(drawing)) == fingerprint(count, recorded)
 }
 
 test "a strand that only passes in front of another and comes back is pulled straight" {
   machine = machine_of("wheel A 4\nwheel B 2 at 0 20\nbobbins red A.4 B.1")
   expect crossings_of(machine, 4).size > 0
-  expect drawn(Diagram(machine, 4), machine.plan.yarns, :plain) == "1   2\n"
+  expect drawn(Diagram(machine, 4), machine.plan.colors, :plain) == "1   2\n"
 }
 
 test "on a terminal, each strand has its yarn's color" {
   machine = machine_of("wheel A 4\nbobbins #102030 A.1")
-  expect drawn(Diagram(machine, 1), machine.plan.yarns, :true_color).contains("38;2;16;32;48m1")
+  expect drawn(Diagram(machine, 1), machine.plan.colors, :true_color).contains("38;2;16;32;48m1")
 }
 
 // The plain version takes every step, and draws every row with a pen.
 fn plain_drawing(machine: Machine, steps: Size, palette: ColorSupport) -> Text {
   var lanes = Diagram(machine, 1).top, weave = Weave(machine.plan.starts.size)
   for crossing in crossings_of(machine, steps) { _ = weave.add(crossing) }
-  pen = Pen(machine.plan.yarns, palette)
+  pen = Pen(machine.plan.colors, palette)
   var text = pen.labels(lanes)
   for index in 0..weave.height() {
     cells = List.filled_by(lanes.size, lane => cell_at(weave.rows(index, index + 1), lane))
@@ -72,7 +72,7 @@ fn plain_drawing(machine: Machine, steps: Size, palette: ColorSupport) -> Text {
 fn expect_plain_drawing(machine: Machine, steps: Size, palette: ColorSupport = :plain) {
   (diagram, expected) = (Diagram(machine, steps), plain_drawing(machine, steps, palette))
   for (sheet, kept) in [(1, 1 << 20), (700, 2000)] {
-    expect drawn(diagram, machine.plan.yarns, palette, Limits { sheet, kept }) == expected
+    expect drawn(diagram, machine.plan.colors, palette, Limits { sheet, kept }) == expected
   }
 }
 
@@ -94,5 +94,5 @@ test "cords that grow at different rates have no motif" {
 
 test "a braid that keeps undoing itself is skipped too" {
   machine = machine_of("wheel A 4\nwheel B 2 at 0 20\nbobbins red A.4 B.1")
-  expect drawn(Diagram(machine, 1 << 50), machine.plan.yarns, :plain) == "1   2\n"
+  expect drawn(Diagram(machine, 1 << 50), machine.plan.colors, :plain) == "1   2\n"
 }

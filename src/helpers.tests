@@ -1,4 +1,5 @@
 // Machines for tests to run.
+import colors
 import random
 import ./crossings { Bobbin, Crossing, Recorder }
 import ./layout { Point }
@@ -17,10 +18,9 @@ pub fn random_machine(seed: u64) -> Machine {
     if rng.below(5) > 0 { plan.set_switch(mesh, :pass) }
   }
 
-  yarn = machine_of("wheel A 2\nbobbins red A.1").plan.yarns[0]
   for _ in 0..2 + rng.below(7) {
     var fuller = plan
-    _ = fuller.place(u32(rng.below(plan.layout.notch_count())), yarn)
+    _ = fuller.place(u32(rng.below(plan.layout.notch_count())), colors.rgb(255, 0, 0), "red")
     plan = Machine(fuller).plan catch Rejection(_) { continue }
   }
 

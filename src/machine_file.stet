@@ -4,7 +4,7 @@ import math { pi }
 import vectors { vec2 }
 import ./layout { Disc, Layout, Point, WheelSize, heading }
 import ./permutation { Notch }
-import ./plan { Plan, Switch, Takeup, Yarn }
+import ./plan { Plan, Switch, Takeup }
 
 // Farther out than this, a float is too coarse to place a wheel.
 const max_coordinate = 1e9
@@ -109,7 +109,7 @@ fn place_bobbins(edit plan: Plan, names: Names, color_name: Str, notches: [Str])
 
   for word in notches {
     notch = find_notch(plan.layout, names, word)
-    if not plan.place(notch, Yarn { name: color_name, color }) {
+    if not plan.place(notch, color, color_name) {
       fail mistake("notch {word} already holds a bobbin")
     }
   }

@@ -14,7 +14,8 @@ test "every kind of line is read" {
   expect plan.layout.meshes.map(mesh => plan.layout.switch_name(mesh.meeting)) == ["A-B", "B-C"]
   expect plan.switches == [:pass, :keep]
   expect plan.starts.map(start => plan.layout.notch_name(start)) == ["B.2", "A.1", "C.3"]
-  expect plan.yarns.map(yarn => yarn.color.blue()) == [0, 0, 255]
+  expect plan.colors.map(color => color.blue()) == [0, 0, 255]
+  expect List.filled_by(3, bobbin => plan.color_name(bobbin)) == ["red", "red", "#00f"]
   expect plan.takeup == 7
 }
 

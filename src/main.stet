@@ -69,7 +69,8 @@ fn run(options: Options) {
       write(report.summary(machine, groups_of(machine)))
       steps = span.steps_for(machine)
       write("\nafter {steps.with_noun("step", "steps")}:\n")
-      Diagram(machine, steps).write(machine.plan.yarns, terminal.palette(:output), Limits {}, write)
+      Diagram(machine, steps)
+        .write(machine.plan.colors, terminal.palette(:output), Limits {}, write)
     }
     :picture(file, length) => {
       machine = Machine(read_plan(file, switches))

@@ -1,8 +1,7 @@
 // Draws the lines of a diagram: the strands' labels, and the crossings between them.
-import colors { ColorSupport }
+import colors { Color, ColorSupport }
 import extra/tui
 import ./crossings { Bobbin }
-import ./plan { Yarn }
 import ./weave { Cell }
 
 // The box-drawing characters that look like \, / and |.
@@ -13,8 +12,8 @@ pub const downward: Str = "\u{2502}"
 // The pieces that one strand is drawn with, already in its color.
 data Strokes { label: Text, label_width: Size, downward: Text, to_left: Text, to_right: Text }
 
-fn Strokes.new(bobbin: Size, yarn: Yarn, palette: ColorSupport) -> Strokes {
-  style = tui.Style { color: :rgb(yarn.color.red(), yarn.color.green(), yarn.color.blue()) }
+fn Strokes.new(bobbin: Size, yarn: Color, palette: ColorSupport) -> Strokes {
+  style = tui.Style { color: :rgb(yarn.red(), yarn.green(), yarn.blue()) }
   label = "{bobbin + 1}"
   Strokes {
     label: colored(label, style, palette),
@@ -34,7 +33,7 @@ pub fn lane_width_for(lanes: Size) -> Size { max(4, ("{lanes}".size + 1).round_u
 
 pub type Pen { strokes: List<Strokes>, lane_width: Size }
 
-pub fn Pen.new(yarns: [Yarn], palette: ColorSupport) -> Pen {
+pub fn Pen.new(yarns: [Color], palette: ColorSupport) -> Pen {
   strokes = List.filled_by(yarns.size, bobbin => Strokes(bobbin, yarns[bobbin], palette))
   Pen { strokes, lane_width: lane_width_for(yarns.size) }
 }

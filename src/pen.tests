@@ -1,7 +1,7 @@
 import ./helpers { machine_of }
 
 test "lanes widen for labels of four digits" {
-  yarn = machine_of("wheel A 4\nbobbins red A.1").plan.yarns[0]
+  yarn = machine_of("wheel A 4\nbobbins red A.1").plan.colors[0]
   pen = Pen(List.filled(1001, yarn), :plain)
   expect pen.labels([999, 1000]) == "1000  1001\n"
   lines =

@@ -46,7 +46,7 @@ pub fn draw(machine: Machine, cord: Cord, caption: [Str], write: fn([u8]) fails 
   page.caption(vec2(margin, top - line_height), "green switches pass, and gray ones keep")
   draw_plate(edit page, machine, plate)
   page.print(write)
-  strands.paint(cord, machine.plan.yarns, heights, front, write)
+  strands.paint(cord, machine.plan.colors, heights, front, write)
   draw_bobbins(edit page, machine.plan, cord, heights[heights.size - 1], front)
   page.rectangle(front.corner, vec2(size.x * cord_scale, roller_height), 8.0, steel)
   page.label(front.corner + vec2(size.x * cord_scale, roller_height).scale(0.5), 13, ink, "take-up")
@@ -93,7 +93,7 @@ fn draw_plate(edit page: Svg, machine: Machine, frame: Frame) {
   }
 
   for bobbin, start in plan.starts {
-    (point, color) = (frame.place(layout.point(start, 0.0)), plan.yarns[bobbin].color)
+    (point, color) = (frame.place(layout.point(start, 0.0)), plan.colors[bobbin])
     page.circle(point, 11.0, color)
     page.label(point, 11, if color.to_oklab().0 > 0.65 { ink } else { paper }, "{bobbin + 1}")
   }
@@ -112,7 +112,7 @@ fn draw_tracks(edit page: Svg, machine: Machine, frame: Frame) {
     })
 
     page.outline(points, 6.0, ink)
-    page.outline(points, 4.0, machine.plan.yarns[bobbin].color)
+    page.outline(points, 4.0, machine.plan.colors[bobbin])
   }
 }
 
@@ -130,6 +130,6 @@ fn draw_bobbins(edit page: Svg, plan: Plan, cord: Cord, foot: F64, frame: Frame)
   last = cord.slice(cord.slice_count() - 1)
   for bobbin in List.filled_by(last.count, i => i).sorted_by(i => last.at(i).y) {
     corner = vec2(frame.place(last.at(bobbin)).x - 11.0, foot - 4.0)
-    page.rectangle(corner, vec2(22.0, 34.0), 5.0, plan.yarns[bobbin].color)
+    page.rectangle(corner, vec2(22.0, 34.0), 5.0, plan.colors[bobbin])
   }
 }

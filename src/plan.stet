@@ -10,35 +10,45 @@ pub type Switch = keep | pass
 // The millimeters of cord that the roller draws away in each step.
 pub type Takeup = Int where it >= 1
 
-// The color's name is as the user wrote it.
-pub data Yarn { name: Text, color: Color }
+// The yarn of the bobbins from `first_bobbin` on. The color's name is as the user wrote it.
+data Yarn { first_bobbin: Size, color_name: Text }
 
-// There's a switch for each mesh, and a start and a yarn for each bobbin.
+// There's a switch for each mesh, and a start and a color for each bobbin.
 pub type Plan {
   pub readonly layout: Layout,
   pub readonly switches: List<Switch>,
   pub readonly starts: List<Notch>,
-  pub readonly yarns: List<Yarn>,
+  pub readonly colors: List<Color> = [],
   pub takeup: Takeup = 2,
-  filled: Set<Notch> = Set(),
+  yarns: List<Yarn> = [],
+  is_filled: List<Bool>,
 }
   claim are_apart(@starts)
-  claim every start in @starts { start < @layout.notch_count() and @filled.has(start) }
+  claim @is_filled.size == @layout.notch_count()
+  claim every start in @starts { start < @layout.notch_count() and @is_filled[start] }
 
 pub fn Plan.new(take layout: Layout) -> Plan {
   switches = List.filled(layout.meshes.size, Switch.keep)
-  Plan { layout, switches, starts: [], yarns: [] }
+  Plan { is_filled: List.filled(layout.notch_count(), false), layout, switches, starts: [] }
 }
 
 // Returns false if the notch already has a bobbin.
-pub fn Plan.place(edit self, notch: Notch, take yarn: Yarn) -> Bool {
+pub fn Plan.place(edit self, notch: Notch, color: Color, color_name: Str) -> Bool {
   require notch < @layout.notch_count()
 
-  if @filled.has(notch) { return false }
-  @filled.add(notch)
+  if @is_filled[notch] { return false }
+  if not (@yarns.last() is some(yarn) and yarn.color_name == color_name) {
+    @yarns.push(Yarn { first_bobbin: @starts.size, color_name })
+  }
+
+  @is_filled[notch] = true
   @starts.push(notch)
-  @yarns.push(yarn)
+  @colors.push(color)
   true
+}
+
+pub fn Plan.color_name(self, bobbin: Size) -> Str {
+  @yarns[@yarns.partition_point(yarn => yarn.first_bobbin <= bobbin) - 1].color_name
 }
 
 pub fn Plan.set_switch(edit self, mesh: Size, switch: Switch) { @switches[mesh] = switch }

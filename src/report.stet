@@ -68,4 +68,4 @@ pub fn rejection(rejected: Rejection) -> Text {
 }
 
 // Users count bobbins from 1, in the order that their file places them.
-pub fn bobbin_name(plan: Plan, bobbin: Size) -> Text { "{bobbin + 1} ({plan.yarns[bobbin].name})" }
+pub fn bobbin_name(plan: Plan, bobbin: Size) -> Text { "{bobbin + 1} ({plan.color_name(bobbin)})" }

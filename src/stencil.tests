@@ -17,7 +17,7 @@ fn expect_pens_lines(count: Size, seed: u64) {
   stencil = Stencil.of(count) else panic("the labels are short")
   stencil.add_crossings(row, edit text)
   stencil.add_labels(lanes, edit text)
-  pen = Pen(List.filled(count, machine_of("wheel A 4\nbobbins red A.1").plan.yarns[0]), :plain)
+  pen = Pen(List.filled(count, machine_of("wheel A 4\nbobbins red A.1").plan.colors[0]), :plain)
   cells = List.filled_by(count, lane => cell_at(row, lane))
   expect text.utf8_lossy() == pen.crossings(lanes, cells) + pen.labels(lanes)
 }

@@ -5,7 +5,6 @@ import io
 import parallel
 import ./cord { Cord, fan_slices }
 import ./crossings { Bobbin }
-import ./plan { Yarn }
 import ./slice { Points, block, thickness }
 import ./svg { Frame, ink, short }
 
@@ -24,7 +23,7 @@ data Piece { middle: Size, bobbin: Bobbin }
 // `heights` has one for each slice after the top fan.
 pub fn paint(
   cord: Cord,
-  yarns: [Yarn],
+  yarns: [Color],
   heights: [F64],
   frame: Frame,
   write: fn([u8]) fails io.Error,
@@ -122,11 +121,11 @@ type Brush {
   after_color: Snippet<32>,
 }
 
-fn Brush.new(yarns: [Yarn], heights: [F64], frame: Frame) -> Brush {
+fn Brush.new(yarns: [Color], heights: [F64], frame: Frame) -> Brush {
   width = 0.85 * thickness * frame.scale
   Brush {
     frame,
-    dyes: yarns.map(yarn => Dye(yarn.color)),
+    dyes: yarns.map(yarn => Dye(yarn)),
     heights: heights.map(height => snippet(",{short(height)} ")),
     opening: snippet("<path d='M"),
     after_outline: snippet(

@@ -11,7 +11,7 @@ const maypole: Str = embed "../machines/maypole.txt"
 data PlainPiece { points: List<Point>, depth: F64, color: Color }
 
 // The plain version lists every piece of every slice, and sorts them all.
-fn plain_painting(cord: Cord, yarns: [Yarn], heights: [F64], frame: Frame) -> Text {
+fn plain_painting(cord: Cord, yarns: [Color], heights: [F64], frame: Frame) -> Text {
   slices = List.filled_by(heights.size, at => cord.slice(fan_slices + at))
   var pieces = List<PlainPiece>(), text = ""
   for at in 0..slices.size - 2 by 2 {
@@ -20,7 +20,7 @@ fn plain_painting(cord: Cord, yarns: [Yarn], heights: [F64], frame: Frame) -> Te
       pieces.push(PlainPiece {
         points: rows.map(i => vec2(frame.place(slices[i].at(bobbin)).x, heights[i])),
         depth: slices[at + 1].at(bobbin).y,
-        color: plain_shade(yarn.color, slices[at + 1], bobbin),
+        color: plain_shade(yarn, slices[at + 1], bobbin),
       })
     }
   }
@@ -56,8 +56,8 @@ fn expect_plain_painting(machine: Machine, steps: Size, rounds: Size, scale: F64
   heights = List.filled_by(cord.slice_count() - fan_slices, at => scale * F64(at) / 7.0)
   frame = Frame { low: vec2(-9.0, 0.0), corner: vec2(30.0 * scale, 0.0), scale: 10.0 }
   var text = ""
-  paint(cord, machine.plan.yarns, heights, frame, bytes => text.add(bytes.utf8_lossy()), 7)
-  expect text == plain_painting(cord, machine.plan.yarns, heights, frame)
+  paint(cord, machine.plan.colors, heights, frame, bytes => text.add(bytes.utf8_lossy()), 7)
+  expect text == plain_painting(cord, machine.plan.colors, heights, frame)
 }
 
 test "the strands are painted as the plain version paints them" {

@@ -118,13 +118,19 @@ pub fn Tracks.repeat(self, starts: [Notch]) -> Nat {
       }
     }
 
-    steps = least_common_multiple(steps, @length_at(start))
+    // Most bobbins are on the same track as the one before, and so add nothing.
+    before = starts[max(done - 1, 0)]
+    if done == 0 or @length_at(start) != @length_at(before) {
+      steps = least_common_multiple(steps, @length_at(start))
+    }
+
     prove every n: Steps {
       if n.count >= 0 {
         divides(steps.value(), n.count) == all_home(@step, starts[..done + 1], n.count)
       }
     } by {
       home_after_whole_laps(self, start, n.count)
+      home_after_whole_laps(self, before, n.count)
     }
   }
 
