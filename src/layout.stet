@@ -6,6 +6,7 @@
 import math { tau }
 import vectors { Vec2, vec2 }
 import ./collision { Meeting }
+import ./names { Names }
 import ./permutation { Notch, NotchCount }
 
 // How far two rims may be from touching and still mesh, which lets a user round a position.
@@ -22,7 +23,7 @@ pub type Point = Vec2<F64>
 pub type WheelSize = Int where 2 <= it <= 0xffff_ffff
 
 // A wheel as the user lays it down.
-pub data Disc { name: Text, size: WheelSize, center: Point }
+pub data Disc { size: WheelSize, center: Point }
 
 pub table Turn     | sign: Int {
   clockwise        | 1
@@ -36,7 +37,9 @@ pub data Wheel { disc: Disc, first_notch: Notch, turn: Turn, phase: F64 }
 // The notches meet `lag` of a step before the step ends. The left one is on the earlier wheel.
 pub data Mesh { meeting: Meeting, lag: F64 }
 
+// The meshes are in the order of their left wheels, and then of their right.
 pub type Layout {
+  pub readonly names: Names,
   pub readonly wheels: List<Wheel>,
   pub readonly meshes: List<Mesh>,
   pub readonly wheel_indexes: List<u32>,  // for each notch
@@ -64,7 +67,19 @@ pub fn LayoutError.message(self) -> Text {
   }
 }
 
-pub fn Layout.new(discs: [Disc]) -> Layout {
+// Two wheels, by their indexes, and what's wrong with them.
+data BadPair { first: Size, second: Size, fault: Fault }
+
+pub fn Layout.new(take names: Names, take discs: List<Disc>) -> Layout {
+  var layout = unnamed_layout(discs) catch BadPair(pair) {
+    fail LayoutError.bad_pair(names.at(pair.first), names.at(pair.second), pair.fault)
+  }
+
+  layout.names = names
+  layout
+}
+
+fn unnamed_layout(discs: [Disc]) -> Layout {
   if discs.is_empty() { fail LayoutError.no_wheels }
   notch_count = NotchCount.of(discs.sum(disc => disc.size)) else fail LayoutError.too_many_notches
   neighbors = neighbors_of(discs)
@@ -73,15 +88,20 @@ pub fn Layout.new(discs: [Disc]) -> Layout {
   for index, wheel in wheels {
     for other in neighbors[index] {
       if is_crowded(discs, index, other, neighbors[index]) {
-        fail bad_pair(wheel.disc, discs[other], :crowded)
+        fail BadPair { first: index, second: other, fault: :crowded }
       }
 
       if other < index { continue }
+      if wheel.turn == wheels[other].turn {
+        fail BadPair { first: index, second: other, fault: :jammed }
+      }
+
       mesh = mesh_between(wheel, wheels[other])
+        else fail BadPair { first: index, second: other, fault: :out_of_time }
       for notch in [mesh.meeting.left, mesh.meeting.right] {
         // The tolerance can let two meshes that are all but a notch apart fall in the same step.
         if replace(edit mesh_numbers[notch], u32(meshes.size + 1)) != 0 {
-          fail bad_pair(wheel.disc, discs[other], :crowded)
+          fail BadPair { first: index, second: other, fault: :crowded }
         }
       }
 
@@ -91,7 +111,7 @@ pub fn Layout.new(discs: [Disc]) -> Layout {
 
   var wheel_indexes = List<u32>()
   for index, disc in discs { wheel_indexes.grow_by(disc.size, u32(index)) }
-  Layout { wheels, meshes, wheel_indexes, mesh_numbers }
+  Layout { names: Names(), wheels, meshes, wheel_indexes, mesh_numbers }
 }
 
 pub fn Layout.notch_count(self) -> Size { @wheel_indexes.size }
@@ -102,13 +122,27 @@ pub fn Layout.mesh_at(self, notch: Notch) -> Size? { Size.of(Int(@mesh_numbers[n
 
 // Such as A.1, for the first notch of wheel A.
 pub fn Layout.notch_name(self, notch: Notch) -> Text {
-  wheel = @wheel_of(notch)
-  "{wheel.disc.name}.{notch - wheel.first_notch + 1}"
+  "{@wheel_name(notch)}.{notch - @wheel_of(notch).first_notch + 1}"
 }
+
+fn Layout.wheel_name(self, notch: Notch) -> Str { @names.at(@wheel_indexes[notch]) }
 
 // Such as A-B, for the switch between wheels A and B.
 pub fn Layout.switch_name(self, meeting: Meeting) -> Text {
-  "{@wheel_of(meeting.left).disc.name}-{@wheel_of(meeting.right).disc.name}"
+  "{@wheel_name(meeting.left)}-{@wheel_name(meeting.right)}"
+}
+
+// The index of a switch's mesh. Its name can have the two wheels in either order.
+pub fn Layout.find_switch(self, name: Str) -> Size? {
+  (first, second) = name.cut('-')
+  (a, b) = (try @names.find(first), try @names.find(try second))
+  wanted = (u32(min(a, b)), u32(max(a, b)))
+  index = @meshes.partition_point(mesh => @wheels_at(mesh) < wanted)
+  if @wheels_at(try @meshes.get(index)) == wanted { index } else { none }
+}
+
+fn Layout.wheels_at(self, mesh: Mesh) -> (u32, u32) {
+  (@wheel_indexes[mesh.meeting.left], @wheel_indexes[mesh.meeting.right])
 }
 
 // Where the notch that comes to rest at `notch` is, `lag` of a step before it gets there.
@@ -132,10 +166,6 @@ fn Disc.bearing(self, other: Disc) -> F64 {
   offset.x.atan2(-offset.y) / tau * @radius()
 }
 
-fn bad_pair(first: Disc, second: Disc, fault: Fault) -> LayoutError {
-  :bad_pair(first.name, second.name, fault)
-}
-
 // For each wheel, the wheels that it meshes with, in order. Sweeping from left to right leaves out
 // most of the pairs that are far apart.
 fn neighbors_of(discs: [Disc]) -> List<List<Size>> {
@@ -148,11 +178,8 @@ fn neighbors_of(discs: [Disc]) -> List<List<Size>> {
       gap = (discs[a].center - discs[b].center).length() - discs[a].radius() - discs[b].radius()
       if gap >= clearance { continue }
       if gap.abs() > mesh_tolerance {
-        fail bad_pair(
-          discs[min(a, b)],
-          discs[max(a, b)],
-          if gap < 0.0 { :overlapping } else { :too_close },
-        )
+        fault: Fault = if gap < 0.0 { :overlapping } else { :too_close }
+        fail BadPair { first: min(a, b), second: max(a, b), fault }
       }
 
       neighbors[a].push(b)
@@ -210,13 +237,11 @@ fn Wheel.notch_facing(self, other: Disc, lag: F64) -> Notch? {
   @first_notch + Notch(nearest.floor_mod(@disc.size))
 }
 
-fn mesh_between(left: Wheel, right: Wheel) -> Mesh {
-  if left.turn == right.turn { fail bad_pair(left.disc, right.disc, :jammed) }
+// It's none if the wheels are out of time.
+fn mesh_between(left: Wheel, right: Wheel) -> Mesh? {
   lag = left.lag_at(right.disc)
-  (some(left_notch), some(right_notch)) = (
-    left.notch_facing(right.disc, lag),
-    right.notch_facing(left.disc, lag),
-  ) else fail bad_pair(left.disc, right.disc, :out_of_time)
+  (left_notch, right_notch) =
+    (try left.notch_facing(right.disc, lag), try right.notch_facing(left.disc, lag))
   Mesh {
     meeting: Meeting {
       left: left_notch,

@@ -1,11 +1,14 @@
 import random
 
 fn discs(rows: [(WheelSize, F64, F64)]) -> List<Disc> {
-  List.filled_by(rows.size, i => Disc {
-    name: "{Char(u8('A' + i))}",
-    size: rows[i].0,
-    center: vec2(rows[i].1, rows[i].2),
-  })
+  rows.map(((size, x, y)) => Disc { size, center: vec2(x, y) })
+}
+
+// The wheels are named A, B, C and so on.
+fn layout_of(take wheels: List<Disc>) -> Layout {
+  var names = Names()
+  for i in 0..wheels.size { _ = names.add("{Char(u8('A' + i))}") }
+  Layout(names, wheels)
 }
 
 fn meetings(layout: Layout) -> List<Text> {
@@ -15,22 +18,24 @@ fn meetings(layout: Layout) -> List<Text> {
 }
 
 test "in a square of four wheels, neighbors turn opposite ways and their notches face each other" {
-  layout = Layout(discs([(4, 0.0, 0.0), (4, 8.0, 0.0), (4, 8.0, 8.0), (4, 0.0, 8.0)]))
+  layout = layout_of(discs([(4, 0.0, 0.0), (4, 8.0, 0.0), (4, 8.0, 8.0), (4, 0.0, 8.0)]))
   expect layout.wheels.map(wheel => wheel.turn.sign) == [1, -1, 1, -1]
   expect meetings(layout) == ["A.2 B.4", "A.3 D.1", "B.3 C.1", "C.4 D.2"]
   expect layout.meshes.all(mesh => mesh.meeting.faces_at_rest)
+  expect ["A-B", "D-A", "B-C", "D-C"].filter_map(name => layout.find_switch(name)) == [0, 1, 2, 3]
+  expect ["A-C", "D-D", "A-E", "A", "A-B-C", "-"].all(name => layout.find_switch(name) is none)
 }
 
 test "a machine that couldn't turn is refused" {
-  expect Layout(discs([(4, 0.0, 0.0), (4, 7.9, 0.0)])) fails :bad_pair("A", "B", :overlapping)
-  expect Layout(discs([(9, 0.0, 0.0), (2, 1.0, 0.0)])) fails :bad_pair("A", "B", :overlapping)
-  expect Layout(discs([(4, 0.0, 0.0), (4, -9.9, 0.0)])) fails :bad_pair("A", "B", :too_close)
-  expect Layout(discs([(6, 0.0, 0.0), (6, 12.0, 0.0), (6, 6.0, 10.39)])) fails :bad_pair(
+  expect layout_of(discs([(4, 0.0, 0.0), (4, 7.9, 0.0)])) fails :bad_pair("A", "B", :overlapping)
+  expect layout_of(discs([(9, 0.0, 0.0), (2, 1.0, 0.0)])) fails :bad_pair("A", "B", :overlapping)
+  expect layout_of(discs([(4, 0.0, 0.0), (4, -9.9, 0.0)])) fails :bad_pair("A", "B", :too_close)
+  expect layout_of(discs([(6, 0.0, 0.0), (6, 12.0, 0.0), (6, 6.0, 10.39)])) fails :bad_pair(
     "B",
     "C",
     :jammed,
   )
-  expect Layout(discs([
+  expect layout_of(discs([
     (3, 0.0, 0.0),
     (3, 6.0, 0.0),
     (3, 6.0, 6.0),
@@ -38,13 +43,13 @@ test "a machine that couldn't turn is refused" {
   ])) fails :bad_pair("A", _, :crowded)
 
   // A rhombus with angles of 80 and 100 degrees.
-  expect Layout(discs([
+  expect layout_of(discs([
     (8, 0.0, 0.0),
     (8, 16.0, 0.0),
     (8, 18.78, 15.76),
     (8, 2.78, 15.76),
   ])) fails :bad_pair("C", "D", :out_of_time)
-  expect Layout(discs([(0xffff_ffff, 0.0, 0.0), (2, 1e10, 0.0)])) fails :too_many_notches
+  expect layout_of(discs([(0xffff_ffff, 0.0, 0.0), (2, 1e10, 0.0)])) fails :too_many_notches
 }
 
 test "the notches of a mesh are in the same place when they meet, at any angle" (seed: u64) {
@@ -53,11 +58,11 @@ test "the notches of a mesh are in the same place when they meet, at any angle" 
     last = chain[chain.size - 1]
     size = 4 + rng.below(5)
     center = last.center + heading(0.15 + 0.2 * rng.float()).scale(last.radius() + F64(size))
-    chain.push(Disc { name: "W", size, center })
+    chain.push(Disc { size, center })
   }
 
   rng.shuffle(edit chain)
-  layout = Layout(chain)
+  layout = layout_of(chain)
   expect layout.meshes.size == 4
   for mesh in layout.meshes {
     expect (

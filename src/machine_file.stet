@@ -1,8 +1,10 @@
 // Reads the text that describes a machine. README.md gives the format.
 import colors
 import math { pi }
+import parallel
 import vectors { vec2 }
 import ./layout { Disc, Layout, Point, WheelSize, heading }
+import ./names { Names }
 import ./permutation { Notch }
 import ./plan { Plan, Switch, Takeup }
 
@@ -17,63 +19,75 @@ pub data LineError { line_number: Size, message: Text }
 // The wheels are read first, since the other lines need to know how they mesh.
 pub fn parse(text: Str) -> Plan {
   var wheels = Wheels {}
-  each_statement(text, words => wheels.add(words))
-  var plan = Plan(Layout(wheels.discs))
-  names = Names(plan.layout)
-  each_statement(text, words => set_up(edit plan, names, words))
+  each_statement(text, statement => wheels.add(statement))
+  var plan = Plan(Layout(take wheels.names, take wheels.discs))
+  each_statement(text, statement => set_up(edit plan, statement))
   plan
 }
 
-fn each_statement(text: Str, handle: fn([Str]) fails Mistake) {
+// A line can be very long, so it's split only after its first word. That word says how much further
+// to split it.
+fn each_statement(text: Str, handle: fn(Statement) fails Mistake) {
   for index, line in text.trim_prefix("\u{feff}").lines() {
-    words = line.cut_text("//").0.words().list()
-    if words.is_empty() { continue }
-    handle(words) catch mistake {
+    words = line.cut_text("//").0.words_n(2)
+    [keyword, ..] = words else continue
+    handle(Statement { keyword, rest: words.get(1) else "" }) catch mistake {
       fail LineError { line_number: index + 1, message: mistake.message }
     }
   }
 }
 
+data Statement { keyword: Str, rest: Str }
+
 fn mistake(take message: Text) -> Mistake { Mistake { message } }
 
-type Wheels { discs: List<Disc> = [], indexes: Map<Text, Size> = Map() }
+type Wheels { names: Names = Names(), discs: List<Disc> = [] }
 
-fn Wheels.add(edit self, words: [Str]) {
-  match words {
-    ["wheel", name, size] => @lay(name, wheel_size(size), vec2(0.0, 0.0))
-    ["wheel", name, size, "at", x, y] => @lay(name, wheel_size(size), vec2(number(x), number(y)))
-    ["wheel", name, size, "on", other, degrees] =>
-      @lay_on(name, wheel_size(size), other, number(degrees))
-    ["wheel", ..] =>
-      fail mistake("expected wheel NAME NOTCHES, and then at X Y or on WHEEL DEGREES")
-    ["ring", size, _, _, ..] => @lay_ring(wheel_size(size), words[2..])
-    ["ring", ..] => fail mistake("expected ring NOTCHES, and then the names of two or more wheels")
-    ["switch" | "bobbins" | "takeup", ..] => {}
-    else => fail mistake("expected wheel, ring, switch, bobbins or takeup, not {words[0]}")
+fn Wheels.add(edit self, statement: Statement) {
+  match statement.keyword {
+    "wheel" => match statement.rest.words().list() {
+      [name, size] => @lay(name, wheel_size(size), vec2(0.0, 0.0))
+      [name, size, "at", x, y] => @lay(name, wheel_size(size), vec2(number(x), number(y)))
+      [name, size, "on", other, degrees] => @lay_on(name, wheel_size(size), other, number(degrees))
+      else => fail mistake("expected wheel NAME NOTCHES, and then at X Y or on WHEEL DEGREES")
+    }
+    "ring" => match statement.rest.words_n(2) {
+      [size, names] if names.words_n(2).size == 2 => @lay_ring(wheel_size(size), names)
+      else => fail mistake("expected ring NOTCHES, and then the names of two or more wheels")
+    }
+    "switch" | "bobbins" | "takeup" => {}
+    else => fail mistake("expected wheel, ring, switch, bobbins or takeup, not {statement.keyword}")
   }
 }
 
 fn Wheels.lay(edit self, name: Str, size: WheelSize, center: Point) {
+  @add_name(name)
+  @discs.push(Disc { size, center })
+}
+
+fn Wheels.add_name(edit self, name: Str) {
   if not name.bytes.all(c => name_characters.has(c)) {
     fail mistake("a wheel's name has only letters, digits and _, unlike {name}")
   }
 
-  if @indexes.has(name) { fail mistake("there's already a wheel {name}") }
-  @indexes[name] = @discs.size
-  @discs.push(Disc { name, size, center })
+  if not @names.add(name) { fail mistake("there's already a wheel {name}") }
 }
 
 fn Wheels.lay_on(edit self, name: Str, size: WheelSize, other: Str, degrees: F64) {
-  base = @discs[@indexes.get(other) else fail mistake("no earlier line has a wheel {other}")]
+  base = @discs[@names.find(other) else fail mistake("no earlier line has a wheel {other}")]
   center = base.center + heading(degrees / 360.0).scale(base.radius() + F64(size))
   @lay(name, size, center)
 }
 
-fn Wheels.lay_ring(edit self, size: WheelSize, names: [Str]) {
-  radius = F64(size) / (pi / F64(names.size)).sin()
-  for index, name in names {
-    @lay(name, size, heading(F64(index) / F64(names.size)).scale(radius))
-  }
+fn Wheels.lay_ring(edit self, size: WheelSize, names: Str) {
+  count = names.words().count()
+  @names.make_room(count)
+  for name in names.words() { @add_name(name) }
+  radius = F64(size) / (pi / F64(count)).sin()
+  @discs.append(parallel.filled_by(count, index => Disc {
+    size,
+    center: heading(F64(index) / F64(count)).scale(radius),
+  }))
 }
 
 fn wheel_size(word: Str) -> WheelSize {
@@ -86,38 +100,39 @@ fn number(word: Str) -> F64 {
   fail mistake("expected a number from -1e9 to 1e9, not {word}")
 }
 
-fn set_up(edit plan: Plan, names: Names, words: [Str]) {
-  match words {
-    ["switch", _, ..] => for setting in words[1..] { set_switch(edit plan, names, setting) }
-    ["switch"] => fail mistake("expected switch, and then settings such as all=pass or A-B=keep")
-    ["bobbins", color, _, ..] => place_bobbins(edit plan, names, color, words[2..])
-    ["bobbins", ..] => fail mistake("expected bobbins COLOR, and then notches such as A.1")
-    ["takeup", length] if length.to_int() is some(n) and Takeup.of(n) is some(takeup) =>
+fn set_up(edit plan: Plan, statement: Statement) {
+  match (statement.keyword, statement.rest.words_n(2)[..]) {
+    ("switch", []) =>
+      fail mistake("expected switch, and then settings such as all=pass or A-B=keep")
+    ("switch", _) => for setting in statement.rest.words() { set_switch(edit plan, setting) }
+    ("bobbins", [color, notches]) => place_bobbins(edit plan, color, notches)
+    ("bobbins", _) => fail mistake("expected bobbins COLOR, and then notches such as A.1")
+    ("takeup", [length]) if length.to_int() is some(n) and Takeup.of(n) is some(takeup) =>
       plan.takeup = takeup
-    ["takeup", ..] =>
+    ("takeup", _) =>
       fail mistake("expected takeup, and then a whole number of millimeters from 1 up")
     else => {}  // The wheels have been laid already.
   }
 }
 
-fn place_bobbins(edit plan: Plan, names: Names, color_name: Str, notches: [Str]) {
+fn place_bobbins(edit plan: Plan, color_name: Str, notches: Str) {
   color = colors.parse(color_name)
     else fail mistake("expected a color such as red or #cc3311, not {color_name}")
   if color.alpha() < 255 {
     fail mistake("yarn can't be see-through, as {color_name} is")
   }
 
-  for word in notches {
-    notch = find_notch(plan.layout, names, word)
+  for word in notches.words() {
+    notch = find_notch(plan.layout, word)
     if not plan.place(notch, color, color_name) {
       fail mistake("notch {word} already holds a bobbin")
     }
   }
 }
 
-fn find_notch(layout: Layout, names: Names, word: Str) -> Notch {
+fn find_notch(layout: Layout, word: Str) -> Notch {
   (name, some(digits)) = word.cut('.') else fail mistake("expected a notch such as A.1, not {word}")
-  wheel = layout.wheels[names.wheels.get(name) else fail mistake("there's no wheel {name}")]
+  wheel = layout.wheels[layout.names.find(name) else fail mistake("there's no wheel {name}")]
   if digits.parse_digits(10) is some(n) and 1 <= n <= wheel.disc.size {
     return wheel.first_notch + Notch(n - 1)
   }
@@ -127,33 +142,19 @@ fn find_notch(layout: Layout, names: Names, word: Str) -> Notch {
 
 // Applies settings such as A-B=keep, in order, on top of a file's.
 pub fn set_switches(edit plan: Plan, settings: [Text]) {
-  names = Names(plan.layout)
-  for setting in settings { set_switch(edit plan, names, setting) }
+  for setting in settings { set_switch(edit plan, setting) }
 }
 
-fn set_switch(edit plan: Plan, names: Names, setting: Str) {
+fn set_switch(edit plan: Plan, setting: Str) {
   (name, value) = setting.cut('=')
   switch = Switch.from_name(value else "")
     else fail mistake("expected a setting such as all=pass or A-B=keep, not {setting}")
   if name == "all" {
     for mesh in 0..plan.switches.size { plan.set_switch(mesh, switch) }
   } else {
-    plan.set_switch(names.switches.get(name) else fail mistake("there's no switch {name}"), switch)
+    plan.set_switch(
+      plan.layout.find_switch(name) else fail mistake("there's no switch {name}"),
+      switch,
+    )
   }
-}
-
-// The index of each wheel and each switch. A switch's two wheels can come in either order.
-type Names { wheels: Map<Text, Size> = Map(), switches: Map<Text, Size> = Map() }
-
-fn Names.new(layout: Layout) -> Names {
-  var names = Names {}
-  for index, wheel in layout.wheels { names.wheels[wheel.disc.name] = index }
-  for index, mesh in layout.meshes {
-    left = layout.wheel_of(mesh.meeting.left).disc.name
-    right = layout.wheel_of(mesh.meeting.right).disc.name
-    names.switches["{left}-{right}"] = index
-    names.switches["{right}-{left}"] = index
-  }
-
-  names
 }

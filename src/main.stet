@@ -47,7 +47,12 @@ const bad_input: u8 = 2
 
 fn read_plan(file: cli.FileOrDash, switches: [Text]) -> Plan {
   bytes = io.reader_or_stdin(file.path()).read_all()
-  var plan = machine_file.parse(bytes.utf8_lossy())
+  var plan = if bytes.utf8() is some(text) {
+    machine_file.parse(text)
+  } else {
+    machine_file.parse(bytes.utf8_lossy())
+  }
+
   machine_file.set_switches(edit plan, switches)
   plan
 }

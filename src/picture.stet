@@ -68,14 +68,14 @@ fn bounds(plan: Plan) -> (Point, Point) {
 
 fn draw_plate(edit page: Svg, machine: Machine, frame: Frame) {
   (plan, layout) = (machine.plan, machine.plan.layout)
-  for wheel in layout.wheels {
+  for index, wheel in layout.wheels {
     center = frame.place(wheel.disc.center)
     page.circle(center, wheel.disc.radius() * frame.scale, brass)
     page.label(
       center,
       16,
       ink,
-      "{wheel.disc.name} {if wheel.turn is :clockwise { "↻" } else { "↺" }}",
+      "{layout.names.at(index)} {if wheel.turn is :clockwise { "↻" } else { "↺" }}",
     )
   }
 

@@ -32,8 +32,8 @@ fn repeat_text(machine: Machine) -> Text {
 pub fn track_list(plan: Plan) -> Text {
   layout = plan.layout
   var text = ""
-  for wheel in layout.wheels {
-    text.add("wheel {wheel.disc.name}: {wheel.disc.size} notches, {wheel.turn.name}\n")
+  for index, wheel in layout.wheels {
+    text.add("wheel {layout.names.at(index)}: {wheel.disc.size} notches, {wheel.turn.name}\n")
   }
 
   for index, mesh in layout.meshes {
