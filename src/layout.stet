@@ -67,41 +67,29 @@ pub fn LayoutError.message(self) -> Text {
   }
 }
 
-// Two wheels, by their indexes, and what's wrong with them.
-data BadPair { first: Size, second: Size, fault: Fault }
-
 pub fn Layout.new(take names: Names, take discs: List<Disc>) -> Layout {
-  var layout = unnamed_layout(discs) catch BadPair(pair) {
-    fail LayoutError.bad_pair(names.at(pair.first), names.at(pair.second), pair.fault)
-  }
-
-  layout.names = names
-  layout
-}
-
-fn unnamed_layout(discs: [Disc]) -> Layout {
   if discs.is_empty() { fail LayoutError.no_wheels }
   notch_count = NotchCount.of(discs.sum(disc => disc.size)) else fail LayoutError.too_many_notches
-  neighbors = neighbors_of(discs)
-  wheels = geared(discs, neighbors)
+  contacts = Contacts(names, discs)
+  wheels = geared(discs, contacts)
   var meshes = List<Mesh>(), mesh_numbers = List.filled(notch_count, u32(0))
+  meshes.reserve_exact(contacts.others.size / 2)
   for index, wheel in wheels {
-    for other in neighbors[index] {
-      if is_crowded(discs, index, other, neighbors[index]) {
-        fail BadPair { first: index, second: other, fault: :crowded }
-      }
-
+    for at in contacts.bounds[index]..contacts.bounds[index + 1] {
+      other = contacts.others[at]
+      if contacts.is_crowded(index, at, wheel.disc) { fail bad_pair(names, index, other, :crowded) }
       if other < index { continue }
-      if wheel.turn == wheels[other].turn {
-        fail BadPair { first: index, second: other, fault: :jammed }
-      }
-
-      mesh = mesh_between(wheel, wheels[other])
-        else fail BadPair { first: index, second: other, fault: :out_of_time }
+      if wheel.turn == wheels[other].turn { fail bad_pair(names, index, other, :jammed) }
+      mesh = mesh_between(
+        wheel,
+        contacts.bearings[at],
+        wheels[other],
+        contacts.bearing(other, index),
+      ) else fail bad_pair(names, index, other, :out_of_time)
       for notch in [mesh.meeting.left, mesh.meeting.right] {
         // The tolerance can let two meshes that are all but a notch apart fall in the same step.
         if replace(edit mesh_numbers[notch], u32(meshes.size + 1)) != 0 {
-          fail BadPair { first: index, second: other, fault: :crowded }
+          fail bad_pair(names, index, other, :crowded)
         }
       }
 
@@ -109,9 +97,12 @@ fn unnamed_layout(discs: [Disc]) -> Layout {
     }
   }
 
-  var wheel_indexes = List<u32>()
-  for index, disc in discs { wheel_indexes.grow_by(disc.size, u32(index)) }
-  Layout { names: Names(), wheels, meshes, wheel_indexes, mesh_numbers }
+  var wheel_indexes = List.filled(notch_count, u32(0))
+  for index, wheel in wheels {
+    wheel_indexes[wheel.first_notch..wheel.first_notch + wheel.disc.size].fill(u32(index))
+  }
+
+  Layout { names, wheels, meshes, wheel_indexes, mesh_numbers }
 }
 
 pub fn Layout.notch_count(self) -> Size { @wheel_indexes.size }
@@ -156,7 +147,7 @@ pub fn Disc.radius(self) -> F64 { F64(@size) }
 
 // A unit vector, this many turns clockwise from the top of the plate.
 pub fn heading(turns: F64) -> Point {
-  angle = tau * turns.floor_mod(1.0)
+  angle = tau * past_whole(turns)
   vec2(angle.sin(), -angle.cos())
 }
 
@@ -166,35 +157,95 @@ fn Disc.bearing(self, other: Disc) -> F64 {
   offset.x.atan2(-offset.y) / tau * @radius()
 }
 
-// For each wheel, the wheels that it meshes with, in order. Sweeping from left to right leaves out
-// most of the pairs that are far apart.
-fn neighbors_of(discs: [Disc]) -> List<List<Size>> {
-  lefts = discs.map(disc => disc.center.x - disc.radius())
-  order = List.filled_by(discs.size, index => Size(index)).sorted_by(index => lefts[index])
-  var neighbors = List.filled(discs.size, List<Size>())
-  for rank, a in order {
-    for b in order[rank + 1..] {
-      if lefts[b] > discs[a].center.x + discs[a].radius() + clearance { break }
-      gap = (discs[a].center - discs[b].center).length() - discs[a].radius() - discs[b].radius()
-      if gap >= clearance { continue }
-      if gap.abs() > mesh_tolerance {
-        fault: Fault = if gap < 0.0 { :overlapping } else { :too_close }
-        fail BadPair { first: min(a, b), second: max(a, b), fault }
-      }
+fn bad_pair(names: Names, first: Size, second: Size, fault: Fault) -> LayoutError {
+  :bad_pair(names.at(first), names.at(second), fault)
+}
 
-      neighbors[a].push(b)
-      neighbors[b].push(a)
+// The wheels that each wheel meshes with, in order, and their bearings from it. A wheel's are from
+// its `bounds` to the next.
+data Contacts { bounds: List<Size>, others: List<u32>, bearings: List<F64> }
+
+fn Contacts.new(names: Names, discs: [Disc]) -> Contacts {
+  pairs = meshing_pairs(names, discs)
+  var bounds = List.filled(discs.size + 1, Size(0)), others = List.filled(2 * pairs.size, u32(0))
+  for (a, b) in pairs {
+    for wheel in [a, b] { bounds[wheel] += 1 }
+  }
+
+  // Each wheel's part is filled from its end, which leaves its bound at its start.
+  for wheel in 0..discs.size { bounds[wheel + 1] += bounds[wheel] }
+  for (a, b) in pairs {
+    for (wheel, other) in [(a, b), (b, a)] {
+      bounds[wheel] -= 1
+      others[bounds[wheel]] = other
     }
   }
 
-  for edit list in neighbors { list.sort() }
-  neighbors
+  for wheel in 0..discs.size { others[bounds[wheel]..bounds[wheel + 1]].sort() }
+  var bearings = List.filled(others.size, 0.0)
+  bearings.parallel_chunks(4096, (start, edit chunk) => {
+    var wheel = bounds.partition_point(bound => bound <= start) - 1
+    for i, edit bearing in chunk {
+      while bounds[wheel + 1] <= start + i { wheel += 1 }
+      bearing = discs[wheel].bearing(discs[others[start + i]])
+    }
+  })
+
+  Contacts { bounds, others, bearings }
+}
+
+inline fn Contacts.bearing(self, wheel: Size, other: Size) -> F64 {
+  var at = @bounds[wheel]
+  while @others[at] != other { at += 1 }
+  @bearings[at]
+}
+
+// A notch can only pass one switch in a step. `at` is the index of one of the wheel's contacts.
+inline fn Contacts.is_crowded(self, wheel: Size, at: Size, disc: Disc) -> Bool {
+  for third in @bounds[wheel]..@bounds[wheel + 1] {
+    if third != at
+        and within_turn(@bearings[at] - @bearings[third], disc.radius()) < 1.0 - timing_tolerance {
+      return true
+    }
+  }
+
+  false
+}
+
+// Sweeping from left to right leaves out most of the pairs that are far apart.
+fn meshing_pairs(names: Names, discs: [Disc]) -> List<(u32, u32)> {
+  var order = List.filled_by(discs.size, i => (discs[i].center.x - discs[i].radius(), u32(i)))
+  order.sort_with((a, b) => a.0 < b.0)
+  var pairs = List<(u32, u32)>()
+  for rank, (_, a) in order {
+    disc = discs[a]
+    for (left, b) in order[rank + 1..] {
+      if left > disc.center.x + disc.radius() + clearance { break }
+      apart = disc.center - discs[b].center
+      if apart.y.abs() > disc.radius() + discs[b].radius() + 2.0 * clearance { continue }
+      gap = apart.length() - disc.radius() - discs[b].radius()
+      if gap >= clearance { continue }
+      if gap.abs() > mesh_tolerance {
+        fail bad_pair(
+          names,
+          min(a, b),
+          max(a, b),
+          if gap < 0.0 { :overlapping } else { :too_close },
+        )
+      }
+
+      pairs.push((a, b))
+    }
+  }
+
+  pairs
 }
 
 // The first wheel of each train turns clockwise, with a notch at the top. It drives the others,
 // each of which is timed to the wheel that drives it.
-fn geared(discs: [Disc], neighbors: [List<Size>]) -> List<Wheel> {
+fn geared(take discs: List<Disc>, contacts: Contacts) -> List<Wheel> {
   var wheels = List<Wheel>(), first_notch = 0
+  wheels.reserve_exact(discs.size)
   for disc in discs {
     wheels.push(Wheel { disc, first_notch: Notch(first_notch), turn: :clockwise, phase: 0.0 })
     first_notch += disc.size
@@ -204,9 +255,13 @@ fn geared(discs: [Disc], neighbors: [List<Size>]) -> List<Wheel> {
   for first in 0..discs.size {
     if not replace(edit is_driven[first], true) { drivers.push_back(first) }
     while drivers.pop_front() is some(driver) {
-      for next in neighbors[driver] {
+      for at in contacts.bounds[driver]..contacts.bounds[driver + 1] {
+        next = contacts.others[at]
         if replace(edit is_driven[next], true) { continue }
-        wheels.edit_two(driver, next, (from, to) => to.time_to(from))
+        lag = wheels[driver].lag_at(contacts.bearings[at])
+        turn: Turn = if wheels[driver].turn is :clockwise { :counterclockwise } else { :clockwise }
+        wheels[next].turn = turn
+        wheels[next].phase = fraction(contacts.bearing(next, driver) + F64(turn.sign) * lag)
         drivers.push_back(next)
       }
     }
@@ -215,48 +270,41 @@ fn geared(discs: [Disc], neighbors: [List<Size>]) -> List<Wheel> {
   wheels
 }
 
-fn Wheel.time_to(edit self, driver: Wheel) {
-  @turn = if driver.turn is :clockwise { :counterclockwise } else { :clockwise }
-  @phase = fraction(@disc.bearing(driver.disc) + F64(@turn.sign) * driver.lag_at(@disc))
-}
-
-// How long before the end of each step one of this wheel's notches faces the other wheel.
-fn Wheel.lag_at(self, other: Disc) -> F64 {
-  fraction(F64(@turn.sign) * (@phase - @disc.bearing(other)))
-}
+// How long before the end of each step one of this wheel's notches is at this bearing.
+inline fn Wheel.lag_at(self, bearing: F64) -> F64 { fraction(F64(@turn.sign) * (@phase - bearing)) }
 
 // The fractional part, except that a number just below a whole one counts as that one.
-fn fraction(n: F64) -> F64 { (n + timing_tolerance).floor_mod(1.0) - timing_tolerance }
+inline fn fraction(n: F64) -> F64 { past_whole(n + timing_tolerance) - timing_tolerance }
 
-// Where the notch that faces the other wheel, `lag` before the end of a step, comes to rest. It's
-// none if no notch faces it then.
-fn Wheel.notch_facing(self, other: Disc, lag: F64) -> Notch? {
-  around = @disc.bearing(other) - @phase + F64(@turn.sign) * lag
+// These two are `floor_mod`, with a shortcut for the usual case.
+inline fn past_whole(n: F64) -> F64 {
+  rest = n - n.floor()
+  if 0.0 < rest < 1.0 { rest } else { n.floor_mod(1.0) }
+}
+
+inline fn within_turn(n: F64, turn: F64) -> F64 {
+  rest = if n < 0.0 { n + turn } else { n }
+  if 0.0 < rest < turn { rest } else { n.floor_mod(turn) }
+}
+
+// Where the notch that's at this bearing, `lag` before the end of a step, comes to rest. It's none
+// if no notch is there then.
+inline fn Wheel.notch_at(self, bearing: F64, lag: F64) -> Notch? {
+  around = bearing - @phase + F64(@turn.sign) * lag
   if (around - around.round()).abs() > timing_tolerance { return none }
   nearest = around.round().to_int() else panic("a bearing is within a turn of the top")
   @first_notch + Notch(nearest.floor_mod(@disc.size))
 }
 
-// It's none if the wheels are out of time.
-fn mesh_between(left: Wheel, right: Wheel) -> Mesh? {
-  lag = left.lag_at(right.disc)
-  (left_notch, right_notch) =
-    (try left.notch_facing(right.disc, lag), try right.notch_facing(left.disc, lag))
+// Each bearing is that of the other wheel. It's none if the wheels are out of time.
+inline fn mesh_between(left: Wheel, left_bearing: F64, right: Wheel, right_bearing: F64) -> Mesh? {
+  lag = left.lag_at(left_bearing)
   Mesh {
     meeting: Meeting {
-      left: left_notch,
-      right: right_notch,
+      left: try left.notch_at(left_bearing, lag),
+      right: try right.notch_at(right_bearing, lag),
       faces_at_rest: lag <= timing_tolerance,
     },
     lag,
   }
-}
-
-// A notch can only pass one switch in a step.
-fn is_crowded(discs: [Disc], wheel: Size, other: Size, neighbors: [Size]) -> Bool {
-  disc = discs[wheel]
-  neighbors.any(third => {
-    apart = (disc.bearing(discs[other]) - disc.bearing(discs[third])).floor_mod(disc.radius())
-    third != other and apart < 1.0 - timing_tolerance
-  })
 }

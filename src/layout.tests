@@ -70,3 +70,11 @@ test "the notches of a mesh are in the same place when they meet, at any angle" 
     ).length() < 1e-9
   }
 }
+
+test "the shortcuts give floor_mod's answers to the bit" (whole: i8, power: u8, is_below: Bool) {
+  for part in [0.0, 0.3, 0.5.powi(Int(power) % 70)] {
+    n = (if is_below { -1.0 } else { 1.0 }) * (F64(whole % 9) + part)
+    expect past_whole(n).bits() == n.floor_mod(1.0).bits()
+    expect within_turn(n, 4.0).bits() == n.floor_mod(4.0).bits()
+  }
+}
