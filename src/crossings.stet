@@ -27,10 +27,15 @@ data Strand { bobbin: Bobbin, point: Point }
 pub type Lanes { strands: List<Strand> }
 
 pub inline fn Lanes.of(count: Size, point: pure fn(Bobbin) -> Point) -> Lanes {
-  var strands =
-    parallel.filled_by(count, i => Strand { bobbin: Bobbin(i), point: point(Bobbin(i)) })
-  parallel.sort_with(edit strands, (a, b) => a.is_left_of(b))
-  Lanes { strands }
+  points = parallel.filled_by(count, i => point(Bobbin(i)))
+  Lanes { strands: left_to_right(points).map(bobbin => Strand { bobbin, point: points[bobbin] }) }
+}
+
+// The order of the bobbins that are at these points.
+pub fn left_to_right(points: [Point]) -> List<Bobbin> {
+  var order = List.filled_by(points.size, i => Bobbin(i))
+  parallel.sort_with(edit order, (a, b) => is_left_of(points[a], points[b]))
+  order
 }
 
 // The bobbin in each lane.
@@ -48,7 +53,7 @@ pub inline fn Lanes.move_to<E>(
     bobbin = @strands[next].bobbin
     moving = Strand { bobbin, point: point(bobbin) }
     var lane = next
-    while lane > 0 and moving.is_left_of(@strands[lane - 1]) {
+    while lane > 0 and is_left_of(moving.point, @strands[lane - 1].point) {
       passed = @strands[lane - 1]
       @strands[lane] = passed
       lane -= 1
@@ -111,6 +116,4 @@ pub fn Recorder.advance<E>(
 
 // Of two that are exactly abreast, the farther one counts as left, as if the viewer leaned a
 // little.
-inline fn Strand.is_left_of(self, other: Strand) -> Bool {
-  @point.x < other.point.x or (@point.x == other.point.x and @point.y < other.point.y)
-}
+inline fn is_left_of(a: Point, b: Point) -> Bool { a.x < b.x or (a.x == b.x and a.y < b.y) }

@@ -1,7 +1,8 @@
 // Draws a braid in text, from the top down.
 import colors { Color, ColorSupport }
 import io
-import ./crossings { Bobbin, Lanes, Recorder }
+import parallel
+import ./crossings { Bobbin, Recorder, left_to_right }
 import ./machine { Machine }
 import ./paths { Paths, last_sample, point_on_way }
 import ./pen { Pen }
@@ -32,15 +33,14 @@ data Snapshot {
 pub fn Diagram.new(machine: Machine, steps: Size) -> Diagram {
   plan = machine.plan
   if steps == 0 {
-    // It needs no table of paths.
-    lanes =
-      Lanes.of(plan.starts.size, bobbin => point_on_way(plan, plan.starts[bobbin], last_sample))
-    return Diagram.blank(lanes.order())
+    // With no crossings, it needs no table of paths.
+    points = parallel.map(plan.starts, start => point_on_way(plan, start, last_sample))
+    return Diagram { top: left_to_right(points), weave: Weave(0) }
   }
 
   paths = Paths(plan)
   var recorder = Recorder(paths, plan.starts)
-  var diagram = Diagram.blank(recorder.order())
+  var diagram = Diagram { top: recorder.order(), weave: Weave(plan.starts.size) }
   var earlier = diagram.snapshot(0, recorder, 0), step = 0
   while step < steps {
     recorder.advance(machine.tracks.step, paths, crossing => {
@@ -62,8 +62,6 @@ pub fn Diagram.new(machine: Machine, steps: Size) -> Diagram {
 
   diagram
 }
-
-fn Diagram.blank(take top: List<Bobbin>) -> Diagram { Diagram { weave: Weave(top.size), top } }
 
 // The next steps will probably reach no higher than the last ones did.
 fn Diagram.snapshot(self, step: Int, recorder: Recorder, reached: Int) -> Snapshot {

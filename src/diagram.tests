@@ -96,3 +96,7 @@ test "a braid that keeps undoing itself is skipped too" {
   machine = machine_of("wheel A 4\nwheel B 2 at 0 20\nbobbins red A.4 B.1")
   expect drawn(Diagram(machine, 1 << 50), machine.plan.colors, :plain) == "1   2\n"
 }
+
+test "before any step, the strands are in the lanes that they start from" (seed: u64) {
+  expect_plain_drawing(random_machine(seed), 0)
+}

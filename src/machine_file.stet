@@ -1,7 +1,6 @@
 // Reads the text that describes a machine. README.md gives the format.
 import colors
 import math { pi }
-import parallel
 import vectors { vec2 }
 import ./layout { Disc, Layout, Point, WheelSize, heading }
 import ./names { Names }
@@ -84,10 +83,11 @@ fn Wheels.lay_ring(edit self, size: WheelSize, names: Str) {
   @names.make_room(count)
   for name in names.words() { @add_name(name) }
   radius = F64(size) / (pi / F64(count)).sin()
-  @discs.append(parallel.filled_by(count, index => Disc {
-    size,
-    center: heading(F64(index) / F64(count)).scale(radius),
-  }))
+  first = @discs.size
+  @discs.grow_by(count, Disc { size, center: vec2(0.0, 0.0) })
+  @discs[first..].parallel_each((index, edit disc) => {
+    disc.center = heading(F64(index) / F64(count)).scale(radius)
+  })
 }
 
 fn wheel_size(word: Str) -> WheelSize {
@@ -122,17 +122,20 @@ fn place_bobbins(edit plan: Plan, color_name: Str, notches: Str) {
     fail mistake("yarn can't be see-through, as {color_name} is")
   }
 
+  var notch: Notch = 0
   for word in notches.words() {
-    notch = find_notch(plan.layout, word)
+    notch = find_notch(plan.layout, word, notch)
     if not plan.place(notch, color, color_name) {
       fail mistake("notch {word} already holds a bobbin")
     }
   }
 }
 
-fn find_notch(layout: Layout, word: Str) -> Notch {
+fn find_notch(layout: Layout, word: Str, near: Notch) -> Notch {
   (name, some(digits)) = word.cut('.') else fail mistake("expected a notch such as A.1, not {word}")
-  wheel = layout.wheels[layout.names.find(name) else fail mistake("there's no wheel {name}")]
+  index = layout.names.find_near(name, layout.wheel_indexes[near])
+    else fail mistake("there's no wheel {name}")
+  wheel = layout.wheels[index]
   if digits.parse_digits(10) is some(n) and 1 <= n <= wheel.disc.size {
     return wheel.first_notch + Notch(n - 1)
   }

@@ -10,6 +10,19 @@ pub inline fn Names.at(self, index: Size) -> Str { @text[@bounds[index]..@bounds
 
 pub inline fn Names.find(self, name: Str) -> Size? { Size.of(Int(@slots[@slot_for(name)]) - 1) }
 
+// Names often come in order, or in reverse order, which is quicker to check than the table.
+pub inline fn Names.find_near(self, name: Str, guess: Size) -> Size? {
+  for index in [guess, guess + 1, guess - 1] {
+    if 0 <= index < @count() and @has_at(index, name) { return index }
+  }
+
+  @find(name)
+}
+
+inline fn Names.has_at(self, index: Size, name: Str) -> Bool {
+  @text.bytes[@bounds[index]..@bounds[index + 1]] == name.bytes
+}
+
 // Returns false if the name is there already.
 pub fn Names.add(edit self, name: Str) -> Bool {
   @make_room(1)
@@ -33,10 +46,7 @@ pub fn Names.make_room(edit self, more: Size) {
 inline fn Names.slot_for(self, name: Str) -> Size {
   mask = @slots.size - 1
   var slot = hash(name) & mask
-  while @slots[slot] != 0
-      and @text.bytes[@bounds[@slots[slot] - 1]..@bounds[@slots[slot]]] != name.bytes {
-    slot = (slot + 1) & mask
-  }
+  while @slots[slot] != 0 and not @has_at(@slots[slot] - 1, name) { slot = (slot + 1) & mask }
 
   slot
 }
@@ -60,5 +70,7 @@ test "names are added and found as they are in a list" (added: List<Text>, other
   }
 
   expect List.filled_by(names.count(), index => "{names.at(index)}") == plain
-  for name in added + [other] { expect names.find(name) == plain.find(name) }
+  for name in added + [other] {
+    expect names.find(name) == plain.find(name) and names.find_near(name, 1) == plain.find(name)
+  }
 }

@@ -13,8 +13,11 @@ const spaces: u64 = 0x2020_2020_2020_2020
 // What two lanes that cross look like on one line, with the right strand on top and with the left.
 data Piece { texts: [[u8; block]; 2], size: Size }
 
-// `straight` has several lanes that don't cross, and `pieces` a piece for each line of a row.
-pub type Stencil { lane_width: Size, labels: List<u64>, straight: List<u8>, pieces: List<Piece> }
+// Lanes that don't cross. The first `size` bytes are a whole number of them.
+data Straight { text: [u8; 2 * block], size: Size }
+
+// `pieces` has one for each line of a row.
+pub type Stencil { lane_width: Size, labels: List<u64>, straight: Straight, pieces: List<Piece> }
 
 // It's none if the labels are too long.
 pub fn Stencil.of(lanes: Size) -> Stencil? {
@@ -23,7 +26,7 @@ pub fn Stencil.of(lanes: Size) -> Stencil? {
   Stencil {
     lane_width,
     labels: List.filled_by(lanes, bobbin => label_word(bobbin + 1)),
-    straight: downward.pad_end(lane_width).repeat(lanes + block).into_bytes(),
+    straight: Straight(lane_width),
     pieces: List.filled_by(lane_width - 1, line => Piece(lane_width, line + 1)),
   }
 }
@@ -36,6 +39,13 @@ fn label_word(number: Int) -> u64 {
   }
 
   word
+}
+
+fn Straight.new(lane_width: Size) -> Straight {
+  lane = downward.pad_end(lane_width)
+  var text = [u8(0); 2 * block]
+  for at, edit byte in text { byte = lane.bytes[at % lane.size] }
+  Straight { text, size: text.size - text.size % lane.size }
 }
 
 fn Piece.new(lane_width: Size, moved: Size) -> Piece {
@@ -87,12 +97,12 @@ pub simd fn Stencil.add_crossings(self, row: [u64], edit text: List<u8>) {
   text.truncate(at)
 }
 
-// Copies at least `size` bytes, and returns where that many end.
-inline fn put(edit room: [u8], at: Size, text: [u8], size: Size) -> Size {
+// Copies at least `size` bytes of straight lanes, and returns where that many end.
+inline fn put(edit room: [u8], at: Size, straight: Straight, size: Size) -> Size {
   var done = 0
   loop {
-    room[at + done..at + done + 2 * block].copy_from(text[done..done + 2 * block])
-    done += 2 * block
+    room[at + done..at + done + 2 * block].copy_from(straight.text)
+    done += straight.size
     if done >= size { return at + size }
   }
 }
