@@ -2,7 +2,7 @@
 // a stretch by one lap of it. The pull of the ends spreads inward from round to round, and as soon
 // as it would change a hidden lap by a single bit, that lap is unfolded.
 import ./crossings { Bobbin }
-import ./slice { Points, Slice, followed_by, undone }
+import ./slice { Points, Room, Slice, followed_by, undone }
 
 // The laps that come right after a stored one, each of `period` slices. In each lap, bobbin i is
 // where bobbin `shift[i]` was in the lap before.
@@ -33,7 +33,14 @@ pub fn Fold.bottom(self) -> read Points { @lower[@lower.size - 1].points }
 fn Fold.stored_lap(self) -> [Slice] { @upper.last_items(@laps.period) }
 
 // Has the effect of relaxing each of the slices that it stands for, from the top down.
-pub fn Fold.relax(edit self, above: Points, below: Points, centers: Points, pull: F64) {
+pub fn Fold.relax(
+  edit self,
+  above: Points,
+  below: Points,
+  centers: Points,
+  pull: F64,
+  edit room: Room,
+) {
   // The last hidden lap is like the stored one only if what comes after it is too.
   next_shift = followed_by(@full_shift, @laps.shift)
   if @laps.count > 0
@@ -46,10 +53,10 @@ pub fn Fold.relax(edit self, above: Points, below: Points, centers: Points, pull
   while @laps.count > 0 {
     for i, edit slice in @spare { slice.copy_from(@upper[@upper.size - @laps.period + i]) }
     next_points = @spare[0].points.relabeled(@laps.shift)
-    relax_from(edit @upper, done, above, next_points, centers, pull)
+    relax_from(edit @upper, done, above, next_points, centers, pull, edit room)
     if @does_repeat() {
       last = @upper[@upper.size - 1].points.relabeled(@full_shift)
-      return relax_from(edit @lower, 0, last, below, centers, pull)
+      return relax_from(edit @lower, 0, last, below, centers, pull, edit room)
     }
 
     done = @upper.size
@@ -57,8 +64,8 @@ pub fn Fold.relax(edit self, above: Points, below: Points, centers: Points, pull
     @drop_lap()
   }
 
-  relax_from(edit @upper, done, above, @lower[0].points, centers, pull)
-  relax_from(edit @lower, 0, @upper[@upper.size - 1].points, below, centers, pull)
+  relax_from(edit @upper, done, above, @lower[0].points, centers, pull, edit room)
+  relax_from(edit @lower, 0, @upper[@upper.size - 1].points, below, centers, pull, edit room)
 }
 
 // Whether the first hidden lap would do just what the stored one has done in this round. It has to
@@ -81,6 +88,7 @@ fn relax_from(
   below: Points,
   centers: Points,
   pull: F64,
+  edit room: Room,
 ) {
   for at in first..slices.size {
     var slice = replace(edit slices[at], Slice(Points.empty()))
@@ -89,6 +97,7 @@ fn relax_from(
       if at + 1 < slices.size { slices[at + 1].points } else { below },
       centers,
       pull,
+      edit room,
     )
     slices[at] = slice
   }

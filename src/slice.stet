@@ -42,14 +42,6 @@ pub inline fn Points.of(count: Size, point: fn(Size) -> Point) -> Points {
 
 pub inline fn Points.at(self, bobbin: Size) -> Point { vec2(@xs[bobbin], @ys[bobbin]) }
 
-fn Points.resize(edit self, count: Size) {
-  @count = count
-  @xs.clear()
-  @xs.grow_by(count.round_up(block), 0.0)
-  @ys.clear()
-  @ys.grow_by(count.round_up(block), 0.0)
-}
-
 pub fn Points.empty() -> Points { Points { count: 0, xs: [], ys: [] } }
 
 // Bobbin i takes the point of bobbin `shift[i]`.
@@ -79,6 +71,17 @@ pub fn undone(shift: [Bobbin]) -> List<Bobbin> {
 
 data Pair { a: Bobbin, b: Bobbin }
 
+// Room to work in, which any number of slices can use in turn.
+pub type Room { xs: List<F64>, ys: List<F64>, is_paired: List<Bool>, touching: List<u64> = [] }
+
+pub fn Room.new(strands: Size) -> Room {
+  Room {
+    xs: List.filled(strands + block, 0.0),
+    ys: List.filled(strands + block, 0.0),
+    is_paired: List.filled(strands, false),
+  }
+}
+
 // `order` has the strands from left to right, so that each need only look at those nearly abreast.
 // Strands that are exactly abreast keep the order that they had, which at first is by number.
 // `near` has the pairs that can touch while the strands stay near `anchors`. The slice is loose if
@@ -89,7 +92,6 @@ pub type Slice {
   anchors: Points = Points.empty(),
   near: List<Pair> = [],
   is_loose: Bool = false,
-  moves: Points = Points.empty(),
   pub readonly broke_tie_by_number: Bool = false,
 }
 
@@ -110,17 +112,24 @@ pub fn Slice.relabeled(self, shift: [Bobbin]) -> Slice {
 
 // Pulls each strand toward its neighbors in the slices above and below, and toward its center.
 // Then it pushes apart those that overlap.
-pub fn Slice.relax(edit self, above: Points, below: Points, centers: Points, pull: F64) {
+pub fn Slice.relax(
+  edit self,
+  above: Points,
+  below: Points,
+  centers: Points,
+  pull: F64,
+  edit room: Room,
+) {
   is_first_round = @order.is_empty()
   if is_first_round { @order = List.filled_by(@points.count, i => Bobbin(i)) }
   is_anchored = @anchors.count == @points.count
   if not is_anchored { @anchors = @points }
-  has_drifted = tighten(edit @points, above, below, centers, @anchors, pull)
+  has_drifted = tighten(edit @points, above, below, centers, @anchors, pull, edit room)
   if is_first_round { @order.sort_by(bobbin => @points.xs[bobbin]) }
   sort_by_x(edit @order, @points.xs)
   @broke_tie_by_number = is_first_round and has_tie(@order, @points.xs)
-  if has_drifted or not is_anchored { @find_near() }
-  if not @is_loose or not push_pairs_apart(edit @points, @near, edit @moves) {
+  if has_drifted or not is_anchored { @find_near(edit room) }
+  if not @is_loose or not push_pairs_apart(edit @points, @near, edit room) {
     push_apart(edit @points, @order)
   }
 }
@@ -133,6 +142,7 @@ simd fn tighten(
   centers: Points,
   anchors: Points,
   pull: F64,
+  edit room: Room,
 ) -> Bool {
   size = points.xs.size
   edit xs = points.xs[..size]
@@ -141,25 +151,31 @@ simd fn tighten(
   (below_xs, below_ys) = (below.xs[..size], below.ys[..size])
   (center_xs, center_ys) = (centers.xs[..size], centers.ys[..size])
   (anchor_xs, anchor_ys) = (anchors.xs[..size], anchors.ys[..size])
+
+  // The square roots are slow, and overlap best in a loop of their own.
+  edit scales = room.xs[..size]
   var at: Size = 0, drifted: u32 = 0
+  while at + block <= size {
+    var scale = [0.0; block]
+    for k in 0..block {
+      scale[k] =
+        limiting_scale(center_xs[at + k] - xs[at + k], center_ys[at + k] - ys[at + k], max_reach)
+    }
+
+    for k in 0..block { scales[at + k] = scale[k] }
+    at += block
+  }
+
+  at = 0
   while at + block <= size {
     var move_x = [0.0; block], move_y = [0.0; block], is_too_far: u32 = 0
     for k in 0..block {
-      (x, y) = (xs[at + k], ys[at + k])
-      (inward_x, inward_y) = (center_xs[at + k] - x, center_ys[at + k] - y)
-      scale = limiting_scale(inward_x, inward_y, max_reach)
+      (i, x, y) = (at + k, xs[at + k], ys[at + k])
       move_x[k] =
-        (above_xs[at + k] + below_xs[at + k] - x * 2.0) * tension + inward_x * scale * pull
+        (above_xs[i] + below_xs[i] - x * 2.0) * tension + (center_xs[i] - x) * scales[i] * pull
       move_y[k] =
-        (above_ys[at + k] + below_ys[at + k] - y * 2.0) * tension + inward_y * scale * pull
-    }
-
-    for k in 0..block {
-      is_too_far |= if move_x[k] * move_x[k] + move_y[k] * move_y[k] > max_move * max_move {
-        u32(1) << k
-      } else {
-        0
-      }
+        (above_ys[i] + below_ys[i] - y * 2.0) * tension + (center_ys[i] - y) * scales[i] * pull
+      is_too_far |= bit_if(move_x[k] * move_x[k] + move_y[k] * move_y[k] > max_move * max_move, k)
     }
 
     if is_too_far != 0 {
@@ -173,7 +189,7 @@ simd fn tighten(
     for k in 0..block { ys[at + k] += move_y[k] }
     for k in 0..block {
       (x, y) = (xs[at + k] - anchor_xs[at + k], ys[at + k] - anchor_ys[at + k])
-      drifted |= if x * x + y * y > max_drift * max_drift { u32(1) << k } else { 0 }
+      drifted |= bit_if(x * x + y * y > max_drift * max_drift, k)
     }
 
     at += block
@@ -216,23 +232,29 @@ fn has_tie(order: [Bobbin], xs: [F64]) -> Bool {
   false
 }
 
-fn Slice.find_near(edit self) {
+fn Slice.find_near(edit self, edit room: Room) {
   @anchors.xs.copy_from(@points.xs)
   @anchors.ys.copy_from(@points.ys)
   @near.clear()
-  @is_loose = find_loose_pairs(@points, @order, edit @near)
-  @moves.resize(@near.size)
+  @is_loose = find_loose_pairs(@points, @order, edit @near, edit room)
 }
 
 // Gives up, and returns false, if a strand is near two others.
-simd fn find_loose_pairs(points: Points, order: [Bobbin], edit pairs: List<Pair>) -> Bool {
-  var xs = List.filled(order.size + block, F64.infinity())
-  var ys = List.filled(order.size + block, 0.0)
+simd fn find_loose_pairs(
+  points: Points,
+  order: [Bobbin],
+  edit pairs: List<Pair>,
+  edit room: Room,
+) -> Bool {
+  edit xs = room.xs[..order.size + block]
+  edit ys = room.ys[..order.size + block]
+  edit is_paired = room.is_paired[..order.size]
+  xs[order.size..].fill(F64.infinity())
+  is_paired.fill(false)
   for rank, bobbin in order {
     (xs[rank], ys[rank]) = (points.xs[bobbin], points.ys[bobbin])
   }
 
-  var is_paired = List.filled(order.size, false)
   for left in 0..order.size {
     var first = left + 1
     loop {
@@ -240,7 +262,7 @@ simd fn find_loose_pairs(points: Points, order: [Bobbin], edit pairs: List<Pair>
       (later_xs, later_ys) = (xs[first..first + block], ys[first..first + block])
       for k in 0..block {
         (x, y) = (later_xs[k] - xs[left], later_ys[k] - ys[left])
-        near |= if x * x + y * y < near_distance * near_distance { u32(1) << k } else { 0 }
+        near |= bit_if(x * x + y * y < near_distance * near_distance, k)
       }
 
       if near != 0 {
@@ -261,52 +283,58 @@ simd fn find_loose_pairs(points: Points, order: [Bobbin], edit pairs: List<Pair>
 // In a loose slice, no push affects another, so this has the same result as `push_apart`. It moves
 // nothing, and returns false, if it can't be sure of that: if a push could bring other strands
 // together, or take one so far right that `push_apart` would stop looking at it.
-simd fn push_pairs_apart(edit points: Points, pairs: [Pair], edit moves: Points) -> Bool {
+simd fn push_pairs_apart(edit points: Points, pairs: [Pair], edit room: Room) -> Bool {
   size = points.xs.size
   edit xs = points.xs[..size]
   edit ys = points.ys[..size]
-  count = moves.xs.size
-  edit move_xs = moves.xs[..count]
-  edit move_ys = moves.ys[..count]
+  count = pairs.size.round_up(block)
+  edit move_xs = room.xs[..count]
+  edit move_ys = room.ys[..count]
   for i, pair in pairs {
     (move_xs[i], move_ys[i]) = (xs[pair.b] - xs[pair.a], ys[pair.b] - ys[pair.a])
   }
 
-  for i in pairs.size..count { move_xs[i] = near_distance }
-  var at: Size = 0, unsure: u32 = 0
+  room.touching.clear()
+  var at: Size = 0, touching: u64 = 0, unsure: u64 = 0
   while at + block <= count {
-    var x = [0.0; block], y = [0.0; block]
-    for k in 0..block { x[k] = move_xs[at + k] }
-    for k in 0..block { y[k] = move_ys[at + k] }
+    var x = [0.0; block], y = [0.0; block], close: u32 = 0, doubtful: u32 = 0
+    for k in 0..block { (x[k], y[k]) = (move_xs[at + k], move_ys[at + k]) }
     for k in 0..block {
       squared = x[k] * x[k] + y[k] * y[k]
-      is_touching = squared < thickness * thickness
       (inverse, push) = (1.0 / squared.sqrt(), (thickness - squared.sqrt()) / 2.0)
-      unsure |= if is_touching & ((push > max_push) | (x[k].abs() > thickness - margin)) {
-        u32(1) << k
-      } else {
-        0
-      }
-
-      (x[k], y[k]) = (
-        if is_touching { x[k] * inverse * push } else { 0.0 },
-        if is_touching { y[k] * inverse * push } else { 0.0 },
-      )
+      close |= bit_if(squared < thickness * thickness, k)
+      doubtful |= bit_if((push > max_push) | (x[k].abs() > thickness - margin), k)
+      (x[k], y[k]) = (x[k] * inverse * push, y[k] * inverse * push)
     }
 
     for k in 0..block { move_xs[at + k] = x[k] }
     for k in 0..block { move_ys[at + k] = y[k] }
+
+    // The last block is filled out with whatever was in the room.
+    close &= (u32(1) << min(pairs.size - at, block)) - 1
+    touching |= u64(close) << (at % 64)
+    unsure |= close & doubtful
     at += block
+    if at % 64 == 0 or at == count { room.touching.push(replace(edit touching, 0)) }
   }
 
   if unsure != 0 { return false }
-  for i, pair in pairs {
-    (x, y) = (move_xs[i], move_ys[i])
-    (xs[pair.a], ys[pair.a]) = (xs[pair.a] - x, ys[pair.a] - y)
-    (xs[pair.b], ys[pair.b]) = (xs[pair.b] + x, ys[pair.b] + y)
+  for index, word in room.touching {
+    var bits = word
+    while bits != 0 {
+      i = 64 * index + bits.trailing_zeros()
+      bits &= bits - 1
+      (pair, x, y) = (pairs[i], move_xs[i], move_ys[i])
+      (xs[pair.a], ys[pair.a]) = (xs[pair.a] - x, ys[pair.a] - y)
+      (xs[pair.b], ys[pair.b]) = (xs[pair.b] + x, ys[pair.b] + y)
+    }
   }
 
   true
+}
+
+pub inline fn bit_if(is_set: Bool, k: Int) -> u32 {
+  if is_set { u32(1) << k } else { 0 }
 }
 
 fn push_apart(edit points: Points, order: [Bobbin]) {

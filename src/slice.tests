@@ -14,9 +14,9 @@ test "each round moves the strands just as the plain version does" (seed: u64) {
   (above, below) = (random_points(edit rng, count, spread), random_points(edit rng, count, spread))
   centers = random_points(edit rng, count, spread)
   var plain = random_points(edit rng, count, spread), order = List.filled_by(count, i => Bobbin(i))
-  var slice = Slice(points_of(plain))
+  var slice = Slice(points_of(plain)), room = Room(count)
   for _ in 0..20 {
-    slice.relax(points_of(above), points_of(below), points_of(centers), pull)
+    slice.relax(points_of(above), points_of(below), points_of(centers), pull, edit room)
     plain_relax(edit plain, edit order, above, below, centers, pull)
     expect slice.points == points_of(plain) and slice.order == order
   }

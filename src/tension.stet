@@ -5,7 +5,7 @@
 // take many rounds on separate cores, with the same result as taking each round in full.
 import parallel
 import ./fold { Fold }
-import ./slice { Points, Slice }
+import ./slice { Points, Room, Slice }
 
 // A stretch has twice this many links.
 const half_stretch = 16
@@ -32,7 +32,7 @@ pub fn pull_tight(edit links: List<Link>, centers: Points) {
 
 // Takes all the rounds that don't need the stretch's ends to move.
 fn relax_inside(edit links: [Link], centers: Points) {
-  var is_stuck = false
+  var is_stuck = false, room = Room(centers.count)
   while not is_stuck {
     is_stuck = true
     for at in 1..links.size - 1 {
@@ -42,17 +42,22 @@ fn relax_inside(edit links: [Link], centers: Points) {
         at - 1,
         at,
         at + 1,
-        (above, link, below) => link.relax(above.part.bottom(), below.part.top(), centers),
+        (above, link, below) => link.relax(
+          above.part.bottom(),
+          below.part.top(),
+          centers,
+          edit room,
+        ),
       )
       is_stuck = false
     }
   }
 }
 
-fn Link.relax(edit self, above: Points, below: Points, centers: Points) {
+fn Link.relax(edit self, above: Points, below: Points, centers: Points, edit room: Room) {
   match edit @part {
-    :slice(slice) => slice.relax(above, below, centers, @pull)
-    :fold(fold) => fold.relax(above, below, centers, @pull)
+    :slice(slice) => slice.relax(above, below, centers, @pull, edit room)
+    :fold(fold) => fold.relax(above, below, centers, @pull, edit room)
   }
 
   @due -= 1
