@@ -71,8 +71,7 @@ pub fn Cord.slice(self, at: Size) -> Points {
 // bobbins in their starting notches.
 pub fn shape(machine: Machine, groups: [List<Bobbin>], steps: Size, rounds: Size = 800) -> Cord {
   centers = centers_of(machine, groups)
-  var links = slack_links(machine, centers, steps, rounds)
-  pull_tight(edit links, centers)
+  links = pull_tight(slack_links(machine, centers, steps, rounds), centers)
   var stored = List<Points>(), first_hidden = 0, laps = Laps { period: 0, count: 0, shift: [] }
   for link in take links {
     match take link.part {

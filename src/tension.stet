@@ -7,8 +7,9 @@ import parallel
 import ./fold { Fold }
 import ./slice { Points, Room, Slice }
 
-// A stretch has twice this many links.
-const half_stretch = 16
+// A band has about this many links, and a job has two bands.
+const band_size = 16
+const max_jobs = 64
 
 pub type Part = slice(Slice) | fold(Box<Fold>)
 
@@ -16,18 +17,102 @@ pub type Part = slice(Slice) | fold(Box<Fold>)
 pub data Link { part: Part, pull: F64, due: Size }
 
 // The first and last links are held, and have no rounds due.
-pub fn pull_tight(edit links: List<Link>, centers: Points) {
-  var offset = half_stretch
-  while links.any(link => link.due > 0) {
-    var bounds: List<Int> = [0]
-    for bound in offset..links.size by 2 * half_stretch { bounds.push(bound) }
-    bounds.push(links.size)
-    parallel.parts(edit links, bounds, (_, edit stretch) => relax_inside(edit stretch, centers))
-    spill_fold(edit links)
+pub fn pull_tight(take links: List<Link>, centers: Points) -> List<Link> {
+  require links.size >= 2 * band_size
 
-    // The ends of these stretches are in the middle of the next.
-    offset = 3 * half_stretch - offset
+  finished = parallel.work_through(
+    Agenda(links),
+    at_once: max_jobs,
+    next: (edit agenda) => agenda.ready.pop_front(),
+    run: (take job) => job.run(centers),
+    finish: (edit agenda, take done) => agenda.put_back(done),
+  )
+
+  finished.into_links()
+}
+
+// A band is worked on with the next, then with the previous, and so on. So the links that were held
+// at the ends of one job are in the middle of another.
+type Turn = with_next | with_previous | out
+
+// Its neighbors are indexes in the agenda.
+data Band { links: List<Link> = [], turn: Turn = :out, previous: Size? = none, next: Size? = none }
+
+// The most rounds that are due in it, apart from its last link's. No link is ahead of the one
+// above.
+fn Band.due(self) -> Size { @links[@links.size - 2].due }
+
+// The cord starts with band 0. A job has the links of the band `upper`, and of the one after it.
+type Agenda { bands: List<Band>, ready: Deque<Job> = Deque() }
+data Job { upper: Size, links: List<Link> }
+
+fn Agenda.new(take links: List<Link>) -> Agenda {
+  var agenda = Agenda { bands: [Band { next: 1 }, Band { previous: 0 }] }
+  agenda.put_back(Job { upper: 0, links })
+  agenda
+}
+
+fn Agenda.into_links(take self) -> List<Link> {
+  var links = List<Link>(), next: Size? = 0
+  while next is some(index) {
+    links.append(replace(edit @bands[index].links, []))
+    next = @bands[index].next
   }
+
+  if links.any(link => link.due > 0) { panic("there's a job until every round has been taken") }
+  links
+}
+
+// Shares the job's links out between its two bands, and new ones between them if it has grown.
+fn Agenda.put_back(edit self, take job: Job) {
+  lower = @bands[job.upper].next else panic("a job has two bands")
+  var below = lower
+  for before in reverse 1..max(2, job.links.size / band_size) {
+    links = job.links.split_off(job.links.size * before / (before + 1))
+    if @bands[lower].turn is :out {
+      (@bands[lower].links, @bands[lower].turn) = (links, :with_next)
+    } else {
+      @bands.push(Band { links, turn: :with_previous, previous: job.upper, next: below })
+      @bands[below].previous = @bands.size - 1
+      below = @bands.size - 1
+    }
+  }
+
+  @bands[job.upper] = Band {
+    links: take job.links,
+    turn: :with_previous,
+    previous: @bands[job.upper].previous,
+    next: below,
+  }
+
+  var next: Size? = @bands[job.upper].previous else job.upper
+  while next is some(index) {
+    @offer(index)
+    next = if index == lower { none } else { @bands[index].next }
+  }
+}
+
+// Makes a job of this band and the next, if it's their turn. A band doesn't wait for its turn with
+// one that isn't there, or once it has nothing left to do there.
+fn Agenda.offer(edit self, index: Size) {
+  next = @bands[index].next else return
+  (upper, lower) = (@bands[index], @bands[next])
+  if upper.turn is :out or lower.turn is :out or lower.due() == 0 { return }
+  if upper.turn is :with_previous and upper.previous is not none and upper.due() > 0 { return }
+  if lower.turn is :with_next and lower.next is not none { return }
+  var links = List<Link>()
+  for taken in [index, next] {
+    links.append(replace(edit @bands[taken].links, []))
+    @bands[taken].turn = :out
+  }
+
+  @ready.push_back(Job { upper: index, links })
+}
+
+fn Job.run(take self, centers: Points) -> Job {
+  relax_inside(edit @links, centers)
+  spill_fold(edit @links)
+  self
 }
 
 // Takes all the rounds that don't need the stretch's ends to move.
