@@ -31,43 +31,52 @@ pub fn paint(
 ) {
   require batch_size > 0
 
-  (pieces, brush) = (back_to_front(cord), Brush(yarns, heights, frame))
-  var sheets = List.filled(min(batches, pieces.size.ceil_div(batch_size)), Sheet {})
-  for some_pieces in pieces.chunks(batches * batch_size) {
-    edit used = sheets[..some_pieces.size.ceil_div(batch_size)]
+  brush = Brush(yarns, heights, frame)
+  var sheets = List.filled(batches, Sheet {})
+  back_to_front(cord, batches * batch_size, pieces => {
+    edit used = sheets[..pieces.size.ceil_div(batch_size)]
     used.parallel_each(
       (index, edit sheet) => brush.paint(
         cord,
-        some_pieces[index * batch_size..].first_items(batch_size),
+        pieces[index * batch_size..].first_items(batch_size),
         edit sheet,
       )
     )
     for sheet in used { write(sheet.room[..sheet.size]) }
-  }
+  })
 }
 
-// Pieces at the same depth are in the order of their slices, and then of their bobbins. A hidden
-// slice's pieces are as deep as the stored ones, so only those need sorting.
-fn back_to_front(cord: Cord) -> List<Piece> {
-  var stored = List<(Int, u32, Bobbin)>()
-  for index in fan_slices + 1..cord.stored.size - 1 by 2 {
-    for bobbin in 0..cord.strand_count() {
-      stored.push((depth_key(cord.stored[index].ys[bobbin]), u32(index), Bobbin(bobbin)))
-    }
-  }
+// Passes on the pieces, at most this many at a time. Those at the same depth are in the order of
+// their slices, and then of their bobbins. A hidden slice's pieces are as deep as the stored ones,
+// so only those need sorting.
+fn back_to_front(cord: Cord, most: Size, visit: fn([Piece]) fails io.Error) {
+  require most > 0
+
+  count = cord.strand_count()
+  var stored = List.filled_by((cord.stored.size - fan_slices - 1) / 2 * count, i => {
+    (index, strand) = (fan_slices + 1 + i / count * 2, i % count)
+    (depth_key(cord.stored[index].ys[strand]), u32(index), Bobbin(strand))
+  })
 
   parallel.sort_by_int(edit stored, piece => piece.0)
-  var pieces = List<Piece>(), level = 0
-  for rank, (depth, index, strand) in stored {
-    if rank > 0 and depth != stored[rank - 1].0 { level = pieces.size }
-    is_tied = level < pieces.size
-    cord.each_copy(index, strand, (middle, bobbin) => pieces.push(Piece { middle, bobbin }))
-    if is_tied and stored.get(rank + 1)?.0 != depth {
-      pieces[level..].sort_by(piece => (piece.middle, piece.bobbin))
+  var pieces = List<Piece>()
+  for level in stored.chunks_by(piece => piece.0) {
+    first = pieces.size
+    for (_, index, strand) in level {
+      cord.each_copy(index, strand, (middle, bobbin) => pieces.push(Piece { middle, bobbin }))
     }
+
+    if level.size > 1 {
+      pieces[first..].sort_by(piece => (piece.middle, piece.bobbin))
+    }
+
+    ready = pieces.size - pieces.size % most
+    if ready == 0 { continue }
+    for some_pieces in pieces[..ready].chunks(most) { visit(some_pieces) }
+    pieces.remove_range(0, ready)
   }
 
-  pieces
+  visit(pieces)
 }
 
 // It's in the same order as the depths, and the same for both zeros.
@@ -138,12 +147,8 @@ fn Brush.new(yarns: [Color], heights: [F64], frame: Frame) -> Brush {
 
 // A piece is usually followed by its copies in other laps, so what's worked out for one is kept.
 simd fn Brush.paint(self, cord: Cord, pieces: [Piece], edit sheet: Sheet) {
-  if sheet.room.size < pieces.size * piece_room {
-    sheet.room = List.filled(pieces.size * piece_room, 0)
-  }
-
-  edit room = sheet.room[..]
-  var shadow = Shadow {}, at: Size = 0, rows = [0; span]
+  sheet.size = 0
+  var shadow = Shadow {}, rows = [0; span]
   var xs = [F64.nan(); span], x_texts = [Snippet<16> { bytes: [0; 16], size: 0 }; span]
   for piece in pieces {
     for k in 0..span {
@@ -153,7 +158,9 @@ simd fn Brush.paint(self, cord: Cord, pieces: [Piece], edit sheet: Sheet) {
     }
 
     color = shadow.color_of(cord, piece, @dyes[piece.bobbin])
-    at = put(edit room, at, @opening)
+    if sheet.room.size < sheet.size + piece_room { sheet.room.grow_by(16 * piece_room, 0) }
+    edit room = sheet.room[sheet.size..sheet.size + piece_room]
+    var at = put(edit room, 0, @opening)
     for k in 1..span - 1 {
       at = put(edit room, at, x_texts[k])
       at = put(edit room, at, @heights[rows[k]])
@@ -168,10 +175,8 @@ simd fn Brush.paint(self, cord: Cord, pieces: [Piece], edit sheet: Sheet) {
 
     at = put(edit room, at - 1, @before_color)
     room.store_le64(at, color)
-    at = put(edit room, at + 6, @after_color)
+    sheet.size += put(edit room, at + 6, @after_color)
   }
-
-  sheet.size = at
 }
 
 // The same text as `svg.short` gives.
