@@ -10,7 +10,7 @@ import ./permutation { Notch }
 import ./tracks { Tracks }
 
 // A large region is first looked at in this many of its notches, and then in this many.
-const glances = [32, 256]
+const glances = [32, 96]
 
 // The groups, and the bobbins in each, are in order. A cord that holds together is one group.
 pub fn groups_of(machine: Machine) -> List<List<Bobbin>> {
@@ -212,10 +212,10 @@ fn drags_all(machine: Machine, region: Region, view: View, is_lifting: Bool) -> 
   }
 
   first = patterns[region.tracks[0]].find(true) else panic("a region's tracks are loaded")
-  var is_dragged = List.filled(region.tracks.size * length, false)
+  var is_reached = List.filled(region.tracks.size * length, false)
   var is_place_dragged = List.filled(region.tracks.size * period, false)
   var dragged: List<(Size, Size)> = [(0, first)], done = 0
-  is_dragged[first] = true
+  is_reached[first] = true
   while done < dragged.size {
     (track, offset) = dragged[done]
     done += 1
@@ -223,13 +223,17 @@ fn drags_all(machine: Machine, region: Region, view: View, is_lifting: Bool) -> 
       places_left -= 1
     }
 
-    if places_left == 0 and is_dragged[(first + period) % length] { return true }
+    if places_left == 0 and is_reached[(first + period) % length] { return true }
     for drag in drags[track] {
-      (pattern, other) = (patterns[region.tracks[drag.track]], (offset + drag.ahead) % length)
-      if pattern[other % pattern.size]
-          and not replace(edit is_dragged[drag.track * length + other], true) {
-        dragged.push((drag.track, other))
+      other = if offset + drag.ahead >= length {
+        offset + drag.ahead - length
+      } else {
+        offset + drag.ahead
       }
+
+      if replace(edit is_reached[drag.track * length + other], true) { continue }
+      pattern = patterns[region.tracks[drag.track]]
+      if pattern[other % pattern.size] { dragged.push((drag.track, other)) }
     }
   }
 
