@@ -21,3 +21,23 @@ test "each round moves the strands just as the plain version does" (seed: u64) {
     expect slice.points == points_of(plain) and slice.order == order
   }
 }
+
+// Each pair is drawn toward its own middle, from any direction.
+test "so it does in a loose slice, with more pairs than a word has bits" {
+  angles = each(0.0, 0.25, 0.013)
+  (count, drift) = (140, each(0.0, 0.5))
+  middles = List.filled_by(count, i => vec2(F64(i / 2 % 9), F64(i / 18)).scale(7.0))
+  var plain = List.filled_by(
+    count,
+    i => middles[i] + layout.heading(angles * F64(1 + i / 2 * 4) + F64(i) / 2.0).scale(1.2),
+  )
+  pulls = middles.map(middle => middle + vec2(0.0, drift))
+  var slice = Slice(points_of(plain))
+  var order = List.filled_by(count, i => Bobbin(i))
+  var room = Room(count)
+  for _ in 0..8 {
+    slice.relax(points_of(pulls), points_of(pulls), points_of(middles), 0.002, edit room)
+    plain_relax(edit plain, edit order, pulls, pulls, middles, 0.002)
+    expect slice.is_loose and slice.near.size == 70 and slice.points == points_of(plain)
+  }
+}
