@@ -109,8 +109,6 @@ pub fn Tracks.repeat(self, starts: [Notch]) -> Nat {
 
   var steps = Nat.from_u64(1)
   for done, start in starts {
-    invariant steps.value() > 0
-
     // The bobbins so far are all home at the multiples of `steps`, and at no other step.
     invariant every n: Steps {
       if n.count >= 0 {
@@ -130,7 +128,6 @@ pub fn Tracks.repeat(self, starts: [Notch]) -> Nat {
       }
     } by {
       home_after_whole_laps(self, start, n.count)
-      home_after_whole_laps(self, before, n.count)
     }
   }
 
