@@ -65,7 +65,25 @@ Only tested:
 - That the permutation is the one that the wheels and switches make. It's compared with a separate model of a grid of wheels.
 - That bobbins collide at a switch just when a setting is rejected, and that the step is the first. The packed search is compared with taking every step, and each collision that it reports is also checked at run time.
 - The crossings and the groups, against plain versions, and that the diagram and the tightened cord keep the same braid.
+- That the shortcuts below change nothing. Each is compared with a plain version, and the cord's shape has to match to the bit.
 - Reading the file, refusing wheels that couldn't turn, and all that's printed.
 
 ## How it works
-One step is a permutation, packed in a table of 32-bit notch numbers, and its cycles are the tracks. The repeat is the least common multiple of the lengths of the tracks that have bobbins. Collisions are found by comparing timetables that are packed 64 steps to a word, and groups from the crossings of a single step, so neither has to run the repeat. A ring of 20,000 wheels takes 0.3 s before its drawing, and a first collision at step ten billion takes 1.4 s. Memory is the practical limit on size, at about 320 bytes a notch, plus the drawing.
+One step is a permutation, packed in a table of 32-bit notch numbers, and its cycles are the tracks. The repeat is the least common multiple of the lengths of the tracks that have bobbins. Collisions are found by comparing timetables that are packed 64 steps to a word, and groups from the crossings of a single step, so neither has to run the repeat. A first collision at step ten billion takes 1.1 s.
+
+A long run mostly repeats itself, and the program does that work once:
+- `crossings` keeps one repeat's lines, if they fit in 8 MB, and prints them again with new step numbers.
+- `braid` takes steps until the diagram settles into a motif, and then prints copies of it.
+- `picture` tightens one lap of the cord's middle in place of all those that are exactly like it. The rest of the cord is shared among the cores.
+- A large cord is first checked for groups from the crossings in a few of its notches, which usually show that it holds together.
+
+These times are on four cores, with the output thrown away. Through a pipe, the two that print gigabytes take 0.3 to 0.5 s.
+
+| Machine | Command | Prints | Time | Memory |
+|-|-|-|-|-|
+| A ring of 72 wheels, with 144 bobbins | `picture -n 288` | 42 MB | 60 ms | 13 MB |
+| The same | `crossings -n 100000` | 1.9 GB | 15 ms | 6 MB |
+| The same | `braid -n 20000` | 0.9 GB | 12 ms | 11 MB |
+| A ring of 50,000 wheels, with 100,000 bobbins | `braid -n 0` | 0.8 MB | 18 ms | 19 MB |
+
+Memory is the practical limit on size. It's about 90 bytes a notch to find the repeat and the groups of such a ring, and about 200 more to take steps, plus the drawing.
