@@ -58,6 +58,11 @@ pub spec fn Permutation.after(self, start: Int, steps: Int) -> Int {
   @targets[@after(start, steps - 1)]
 }
 
+// Whether one of the bobbins that start in `starts` is in this notch after this many steps.
+pub spec fn Permutation.fills(self, starts: [Notch], notch: Int, steps: Int) -> Bool {
+  any start in starts { @after(start, steps) == notch }
+}
+
 // Two bobbins that start in different notches are in different notches after any number of steps.
 pub proof fn bobbins_stay_apart(step: Permutation, a: Int, b: Int, steps: Int) {
   require 0 <= a < step.size(), 0 <= b < step.size(), a != b

@@ -17,6 +17,7 @@ pub type Tracks {
   claim @seats.size == @step.size()
   claim every cycle in @cycles { is_cycle(@step, cycle) }
   claim every n in 0..@seats.size { is_seated(@cycles, @seats[n], n) }
+  claim every track, cycle in @cycles { has_seats(@seats, cycle, track) }
 
 spec fn is_cycle(step: Permutation, cycle: [Notch]) -> Bool {
   is_path(step, cycle) and step.targets[cycle[cycle.size - 1]] == cycle[0]
@@ -36,6 +37,13 @@ spec fn is_seated(cycles: [List<Notch>], seat: Seat, notch: Int) -> Bool {
     and cycles[seat.track][seat.offset] == notch
 }
 
+// Each of these notches has its seat on this track, and so is on no other.
+spec fn has_seats(seats: [Seat], path: [Notch], track: Int) -> Bool {
+  every offset, notch in path {
+    notch < seats.size and seats[notch].track == track and seats[notch].offset == offset
+  }
+}
+
 pub fn Tracks.new(take step: Permutation) -> Tracks {
   claim result.step == old step
 
@@ -47,12 +55,33 @@ pub fn Tracks.new(take step: Permutation) -> Tracks {
       if is_found[n] { is_seated(cycles, seats[n], n) }
     }
 
+    invariant every track, cycle in cycles { has_seats(seats, cycle, track) }
+    invariant every cycle in cycles {
+      every notch in cycle { is_found[notch] }
+    }
+
     if is_found[start] { continue }
     track = cycles.size
+    prove every n in 0..step.size() {
+      if is_found[n] { is_found[step.targets[n]] }
+    }
+
     cycles.push(cycle_from(step, Notch(start)))
+    prove every offset, notch in cycles[track] { not is_found[notch] } by {
+      leads_back_to_start(step, cycles[track], is_found, offset)
+    }
+
+    spec was_found = is_found
+    spec old_seats = seats
     for offset, notch in cycles[track] {
       invariant every n in 0..start { is_found[n] }
       invariant if offset > 0 { is_found[start] }
+      invariant every n in 0..step.size() {
+        if was_found[n] { is_found[n] and seats[n] == old_seats[n] }
+      }
+
+      invariant has_seats(seats, cycles[track][..offset], track)
+      invariant every n in cycles[track][..offset] { is_found[n] }
 
       seats[notch] = Seat { track: u32(track), offset: u32(offset) }
       is_found[notch] = true

@@ -8,6 +8,37 @@ proof fn goes_around(step: Permutation, cycle: [Notch], offset: Int, steps: Int)
   if steps > 0 { goes_around(step, cycle, offset, steps - 1) }
 }
 
+// If a step never leaves the notches that have been found, finding any of a cycle finds its start.
+proof fn leads_back_to_start(step: Permutation, cycle: [Notch], is_found: [Bool], offset: Int) {
+  require is_cycle(step, cycle), 0 <= offset < cycle.size, is_found.size == step.size()
+  require every n in 0..step.size() {
+    if is_found[n] { is_found[step.targets[n]] }
+  }
+
+  decreases cycle.size - offset
+  claim if is_found[cycle[offset]] { is_found[cycle[0]] }
+
+  if offset + 1 < cycle.size { leads_back_to_start(step, cycle, is_found, offset + 1) }
+}
+
+// A bobbin comes to a notch just if it started that many places before it, on the same track.
+pub proof fn comes_from_behind(tracks: Tracks, start: Notch, notch: Notch, steps: Int) {
+  require start < tracks.step.size(), notch < tracks.step.size(), steps >= 0
+  claim (tracks.step.after(start, steps) == notch)
+    == (tracks.seats[start].track == tracks.seats[notch].track
+      and tracks.seats[start].offset
+        == (tracks.seats[notch].offset - steps).floor_mod(tracks.length_at(notch)))
+
+  seat = tracks.seats[start]
+  cycle = tracks.cycles[seat.track]
+  goes_around(tracks.step, cycle, seat.offset, steps)
+  if tracks.seats[notch].track == seat.track {
+    offset = tracks.seats[notch].offset
+    prove ((seat.offset + steps) % cycle.size == offset)
+      == (seat.offset == (offset - steps).floor_mod(cycle.size))
+  }
+}
+
 proof fn home_after_whole_laps(tracks: Tracks, start: Notch, steps: Int) {
   require start < tracks.step.size(), steps >= 0
   claim (tracks.step.after(start, steps) == start) == divides(tracks.length_at(start), steps)
