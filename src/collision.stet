@@ -1,8 +1,11 @@
 // Finds the first step at which two bobbins meet, without running the machine.
-import ./loading { Loading }
+part proofs/collision
+
+import ./loading { Loading, repeated }
 import ./permutation { Notch }
-import ./timetable { Timetable, window_steps }
-import ./tracks { Seat, Tracks }
+import ./proofs/remainders { coincidence, coincides, wraps_within }
+import ./timetable { Timetable, is_among, window_steps }
+import ./tracks { Seat, Steps, Tracks }
 
 // During each step, two notches close into one where their wheels mesh. Their bobbins end that step
 // in `left` and `right`. If the notches still face each other then, they did at the start too,
@@ -11,6 +14,19 @@ pub data Meeting { left: Notch, right: Notch, faces_at_rest: Bool }
 
 // `meeting` is an index. If several collisions tie for first, it's the lowest.
 pub data Collision { step: Int, meeting: Size }
+
+// Whether the loading has a bobbin in both of the meeting's notches after this many steps.
+pub spec fn is_hit(tracks: Tracks, loading: Loading, meeting: Meeting, step: Int) -> Bool {
+  (step > 0 or (step == 0 and meeting.faces_at_rest))
+    and meeting.left < tracks.seats.size
+    and meeting.right < tracks.seats.size
+    and loading.fills(tracks.seats[meeting.left], step)
+    and loading.fills(tracks.seats[meeting.right], step)
+}
+
+spec fn is_doomed(tracks: Tracks, loading: Loading, meeting: Meeting) -> Bool {
+  any step: Steps { is_hit(tracks, loading, meeting, step.count) }
+}
 
 pub fn first_collision(tracks: Tracks, meetings: [Meeting], loading: Loading) -> Collision? {
   doomed = doomed_meetings(tracks, meetings, loading)
@@ -23,8 +39,8 @@ pub fn first_collision(tracks: Tracks, meetings: [Meeting], loading: Loading) ->
     for index in doomed {
       meeting = meetings[index]
       (left, right) = (tracks.seats[meeting.left], tracks.seats[meeting.right])
-      var steps = filled(timetables[left.track], left, first_step)
-        & filled(timetables[right.track], right, first_step)
+      var steps =
+        both_filled(timetables[left.track], left, timetables[right.track], right, first_step)
       if first_step == 0 and not meeting.faces_at_rest { steps &= ~u64(1) }
       if steps == 0 { continue }
       step = first_step + steps.trailing_zeros()
@@ -39,8 +55,15 @@ pub fn first_collision(tracks: Tracks, meetings: [Meeting], loading: Loading) ->
 
 // The steps at which a track with this pattern has a bobbin in its first notch, folded to a period.
 fn arrivals(pattern: [Bool], period: Size) -> Timetable {
+  claim is_folding(result, pattern, period)
+
   var steps = List<Int>()
   for offset, is_filled in pattern {
+    invariant every step in steps { 0 <= -step < offset and pattern[-step] }
+    invariant every earlier in 0..offset {
+      if pattern[earlier] { steps.has(-earlier) }
+    }
+
     if is_filled { steps.push(-offset) }
   }
 
@@ -51,11 +74,18 @@ fn arrivals(pattern: [Bool], period: Size) -> Timetable {
 // arrivals coincide at some step just if they agree modulo the greatest common divisor of their
 // patterns' lengths, so it's enough to compare timetables that are folded to that period.
 fn doomed_meetings(tracks: Tracks, meetings: [Meeting], loading: Loading) -> List<Size> {
+  claim lists_doomed(result, tracks, loading, meetings, meetings.size)
+
   var folded = Map<(u32, Size), Timetable>(), doomed = List<Size>(), index = 0
   while index < meetings.size {
+    invariant 0 <= index <= meetings.size and lists_doomed(doomed, tracks, loading, meetings, index)
+    invariant are_foldings(folded, loading)
+
     pair = track_pair(tracks, meetings[index])
     period = loading.patterns[pair.0].size.gcd(loading.patterns[pair.1].size)
     for track in [pair.0, pair.1] {
+      invariant are_foldings(folded, loading)
+
       _ = folded.get_or_insert_by((track, period), () => arrivals(loading.patterns[track], period))
     }
 
@@ -64,19 +94,66 @@ fn doomed_meetings(tracks: Tracks, meetings: [Meeting], loading: Loading) -> Lis
 
     // Two tracks that are braided together meet again and again.
     while index < meetings.size and track_pair(tracks, meetings[index]) == pair {
-      (lower, higher) = seats_of(tracks, meetings[index])
-      for step in 0..period by window_steps {
-        if filled(lower_table, lower, step) & filled(higher_table, higher, step) != 0 {
-          doomed.push(index)
-          break
-        }
-      }
+      invariant 0 <= index <= meetings.size
+        and lists_doomed(doomed, tracks, loading, meetings, index)
 
+      (lower, higher) = seats_of(tracks, meetings[index])
+      proof folding_decides(
+        tracks,
+        loading,
+        meetings[index],
+        lower,
+        lower_table,
+        higher,
+        higher_table,
+      )
+      if overlap(lower_table, lower, higher_table, higher) { doomed.push(index) }
       index += 1
     }
   }
 
   doomed
+}
+
+// Whether there's a step at which both seats are filled, by two timetables of the same period.
+inline fn overlap(
+  first_table: Timetable,
+  first: Seat,
+  second_table: Timetable,
+  second: Seat,
+) -> Bool {
+  proved require first_table.period == second_table.period
+  claim result == any step in 0..first_table.period {
+    both_happen(first_table, first, second_table, second, step)
+  }
+
+  for step in 0..first_table.period by window_steps {
+    invariant every earlier in 0..step {
+      not both_happen(first_table, first, second_table, second, earlier)
+    }
+
+    steps = both_filled(first_table, first, second_table, second, step)
+    if steps != 0 {
+      proof lowest_bit(steps)
+      proof same_a_period_on(
+        first_table,
+        first,
+        second_table,
+        second,
+        step + steps.trailing_zeros(),
+      )
+      return true
+    }
+
+    proof zero_has_no_bits()
+    prove every later in step..step + window_steps {
+      not both_happen(first_table, first, second_table, second, later)
+    } by {
+      prove not has_bit(steps, later - step)
+    }
+  }
+
+  false
 }
 
 // The seat on the track with the lower number comes first.
@@ -90,7 +167,20 @@ inline fn track_pair(tracks: Tracks, meeting: Meeting) -> (u32, u32) {
   (lower.track, higher.track)
 }
 
-// Bit i says whether this seat has a bobbin after `step + i` steps, given its track's timetable.
-inline fn filled(timetable: Timetable, seat: Seat, step: Int) -> u64 {
-  timetable.window(step - seat.offset)
+// Bit i says whether both seats have a bobbin after `step + i` steps, given their tracks'
+// timetables.
+inline fn both_filled(
+  first_table: Timetable,
+  first: Seat,
+  second_table: Timetable,
+  second: Seat,
+  step: Int,
+) -> u64 {
+  claim every i in 0..window_steps {
+    has_bit(result, i) == both_happen(first_table, first, second_table, second, step + i)
+  }
+
+  (a, b) = (first_table.window(step - first.offset), second_table.window(step - second.offset))
+  proof common_bits(a, b)
+  a & b
 }

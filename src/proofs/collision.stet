@@ -1,0 +1,173 @@
+part of collision
+
+// Whether some bobbin reaches its track's first notch a whole number of periods from this step.
+spec fn arrives(pattern: [Bool], period: Int, step: Int) -> Bool {
+  period > 0 and any offset in 0..pattern.size { pattern[offset] and (offset + step) % period == 0 }
+}
+
+spec fn is_folding(timetable: Timetable, pattern: [Bool], period: Int) -> Bool {
+  timetable.period == period
+    and every step in 0..period { timetable.happens_at(step) == arrives(pattern, period, step) }
+}
+
+spec fn are_foldings(folded: Map<(u32, Size), Timetable>, loading: Loading) -> Bool {
+  every key, timetable in folded {
+    key.0 < loading.patterns.size and is_folding(timetable, loading.patterns[key.0], key.1)
+  }
+}
+
+spec fn both_happen(
+  first_table: Timetable,
+  first: Seat,
+  second_table: Timetable,
+  second: Seat,
+  step: Int,
+) -> Bool {
+  first_table.happens_at(step - first.offset) and second_table.happens_at(step - second.offset)
+}
+
+// These are just the doomed meetings among the first `count`, in order.
+spec fn lists_doomed(
+  indexes: [Size],
+  tracks: Tracks,
+  loading: Loading,
+  meetings: [Meeting],
+  count: Int,
+) -> Bool {
+  count <= meetings.size
+    and (every index in indexes {
+      index < count and is_doomed(tracks, loading, meetings[index])
+    })
+    and (every index in 0..count {
+      if is_doomed(tracks, loading, meetings[index]) { indexes.has(index) }
+    })
+    and every j in 0..indexes.size {
+      every i in 0..j { indexes[i] < indexes[j] }
+    }
+}
+
+proof fn common_bits(a: u64, b: u64) {
+  claim every i in 0..64 { has_bit(a & b, i) == (has_bit(a, i) and has_bit(b, i)) }
+}
+
+proof fn lowest_bit(word: u64) {
+  require word != 0
+  claim has_bit(word, word.trailing_zeros())
+  claim every i in 0..64 {
+    if i < word.trailing_zeros() { not has_bit(word, i) }
+  }
+}
+
+proof fn same_a_period_on(
+  first_table: Timetable,
+  first: Seat,
+  second_table: Timetable,
+  second: Seat,
+  step: Int,
+) {
+  require first_table.period == second_table.period, step >= 0
+  claim both_happen(first_table, first, second_table, second, step)
+    == both_happen(first_table, first, second_table, second, step % first_table.period)
+
+  period = first_table.period
+  prove (step - first.offset).floor_mod(period) == (step % period - first.offset).floor_mod(period)
+  prove (step - second.offset).floor_mod(period)
+    == (step % period - second.offset).floor_mod(period)
+}
+
+// Folding loses no arrival.
+proof fn filled_is_shown(timetable: Timetable, pattern: [Bool], at: Int) {
+  require is_folding(timetable, pattern, timetable.period), pattern.size % timetable.period == 0
+  require repeated(pattern, at)
+  claim timetable.happens_at(-at)
+
+  period = timetable.period
+  offset = at.floor_mod(pattern.size)
+  wraps_within(at, pattern.size, period)
+  prove (offset + (-at).floor_mod(period)) % period == 0
+  prove arrives(pattern, period, (-at).floor_mod(period))
+}
+
+// A bobbin that accounts for an arrival.
+spec fn arriver(pattern: [Bool], period: Int, step: Int) -> Int {
+  claim if arrives(pattern, period, step) {
+    0 <= result < pattern.size and pattern[result] and (result + step) % period == 0
+  }
+
+  if period <= 0 { return 0 }
+  range_list(0, pattern.size)
+      .first_where(offset => (pattern.get(offset) else false) and (offset + step) % period == 0)
+    else 0
+}
+
+proof fn shown_is_arrival(timetable: Timetable, pattern: [Bool], step: Int) {
+  require is_folding(timetable, pattern, timetable.period), timetable.happens_at(step)
+  claim arrives(pattern, timetable.period, step)
+
+  prove timetable.happens_at(step.floor_mod(timetable.period))
+}
+
+proof fn fills_in_step(pattern: [Bool], offset: Int, at: Int) {
+  require 0 <= offset < pattern.size, pattern[offset], (offset - at) % pattern.size == 0
+  claim repeated(pattern, at)
+
+  prove at.floor_mod(pattern.size) == offset
+}
+
+// A meeting is doomed just if its tracks' timetables overlap, once they're folded to the greatest
+// common divisor of their patterns' lengths.
+proof fn folding_decides(
+  tracks: Tracks,
+  loading: Loading,
+  meeting: Meeting,
+  first: Seat,
+  first_table: Timetable,
+  second: Seat,
+  second_table: Timetable,
+) {
+  require meeting.left < tracks.seats.size, meeting.right < tracks.seats.size
+  require (first == tracks.seats[meeting.left] and second == tracks.seats[meeting.right])
+    or (second == tracks.seats[meeting.left] and first == tracks.seats[meeting.right])
+  require first.track < loading.patterns.size, second.track < loading.patterns.size
+  require first_table.period
+    == loading.patterns[first.track].size.gcd(loading.patterns[second.track].size)
+  require is_folding(first_table, loading.patterns[first.track], first_table.period)
+  require is_folding(second_table, loading.patterns[second.track], first_table.period)
+  claim is_doomed(tracks, loading, meeting) == any step in 0..first_table.period {
+    both_happen(first_table, first, second_table, second, step)
+  }
+
+  (a, b, period) =
+    (loading.patterns[first.track], loading.patterns[second.track], first_table.period)
+  prove every step: Steps {
+    if is_hit(tracks, loading, meeting, step.count) {
+      both_happen(first_table, first, second_table, second, step.count % period)
+    }
+  } by {
+    if is_hit(tracks, loading, meeting, step.count) {
+      filled_is_shown(first_table, a, first.offset - step.count)
+      filled_is_shown(second_table, b, second.offset - step.count)
+      same_a_period_on(first_table, first, second_table, second, step.count)
+    }
+  }
+
+  prove every step in 0..period {
+    if both_happen(first_table, first, second_table, second, step) {
+      is_doomed(tracks, loading, meeting)
+    }
+  } by {
+    shown_is_arrival(first_table, a, step - first.offset)
+    shown_is_arrival(second_table, b, step - second.offset)
+    (i, j) = (arriver(a, period, step - first.offset), arriver(b, period, step - second.offset))
+    coincides(first.offset - i, a.size, second.offset - j, b.size)
+    hit = Steps { count: coincidence(first.offset - i, a.size, second.offset - j, b.size) }
+    fills_in_step(a, i, first.offset - hit.count)
+    fills_in_step(b, j, second.offset - hit.count)
+    is_witness(tracks, loading, meeting, hit)
+  }
+}
+
+proof fn is_witness(tracks: Tracks, loading: Loading, meeting: Meeting, step: Steps) {
+  require is_hit(tracks, loading, meeting, step.count)
+  claim is_doomed(tracks, loading, meeting)
+}
