@@ -24,33 +24,141 @@ pub spec fn is_hit(tracks: Tracks, loading: Loading, meeting: Meeting, step: Int
     and loading.fills(tracks.seats[meeting.right], step)
 }
 
-spec fn is_doomed(tracks: Tracks, loading: Loading, meeting: Meeting) -> Bool {
+pub spec fn is_doomed(tracks: Tracks, loading: Loading, meeting: Meeting) -> Bool {
   any step: Steps { is_hit(tracks, loading, meeting, step.count) }
 }
 
+// No meeting is hit before this step.
+pub spec fn is_clear_until(
+  tracks: Tracks,
+  loading: Loading,
+  meetings: [Meeting],
+  end: Int,
+) -> Bool {
+  every meeting in meetings {
+    every step in 0..end { not is_hit(tracks, loading, meeting, step) }
+  }
+}
+
 pub fn first_collision(tracks: Tracks, meetings: [Meeting], loading: Loading) -> Collision? {
+  claim if result is none {
+    every meeting in meetings { not is_doomed(tracks, loading, meeting) }
+  }
+
+  claim if result is some(found) { is_first(tracks, loading, meetings, found) }
+
   doomed = doomed_meetings(tracks, meetings, loading)
   if doomed.is_empty() { return none }
+  search(tracks, meetings, loading, doomed)
+}
+
+pub spec fn is_first(
+  tracks: Tracks,
+  loading: Loading,
+  meetings: [Meeting],
+  found: Collision,
+) -> Bool {
+  found.meeting < meetings.size
+    and is_hit(tracks, loading, meetings[found.meeting], found.step)
+    and is_clear_until(tracks, loading, meetings, found.step)
+    and every meeting in meetings[..found.meeting] {
+      not is_hit(tracks, loading, meeting, found.step)
+    }
+}
+
+// Looks at a window of steps at a time, so it has to be known that there's a collision to find.
+fn search(tracks: Tracks, meetings: [Meeting], loading: Loading, doomed: [Size]) -> Collision {
+  proved require lists_doomed(doomed, tracks, loading, meetings, meetings.size)
+  proved require any meeting in meetings { is_doomed(tracks, loading, meeting) }
+  claim is_first(tracks, loading, meetings, result)
 
   timetables = loading.patterns.map(pattern => arrivals(pattern, pattern.size))
   var first_step = 0
   loop {
+    invariant first_step >= 0 and is_clear_until(tracks, loading, meetings, first_step)
+
     var earliest: Collision? = none
-    for index in doomed {
-      meeting = meetings[index]
-      (left, right) = (tracks.seats[meeting.left], tracks.seats[meeting.right])
-      var steps =
-        both_filled(timetables[left.track], left, timetables[right.track], right, first_step)
-      if first_step == 0 and not meeting.faces_at_rest { steps &= ~u64(1) }
+    for done, index in doomed {
+      invariant if earliest is some(found) {
+        first_step <= found.step < first_step + window_steps
+          and found.meeting < meetings.size
+          and doomed[..done].has(found.meeting)
+          and is_hit(tracks, loading, meetings[found.meeting], found.step)
+      }
+
+      invariant every other in doomed[..done] {
+        every step in first_step..first_step + window_steps {
+          if is_hit(tracks, loading, meetings[other], step) {
+            earliest is some(found)
+              and (found.step < step or (found.step == step and found.meeting <= other))
+          }
+        }
+      }
+
+      steps = hits(tracks, loading, timetables, meetings[index], first_step)
+      proof zero_has_no_bits()
+      prove every step in first_step..first_step + window_steps {
+        is_hit(tracks, loading, meetings[index], step) == has_bit(steps, step - first_step)
+      }
+
       if steps == 0 { continue }
+      proof lowest_bit(steps)
       step = first_step + steps.trailing_zeros()
       if earliest is some(found) and found.step <= step { continue }
       earliest = Collision { step, meeting: index }
     }
 
-    if earliest is not none { return earliest }
+    prove every index in 0..meetings.size {
+      every step in first_step..first_step + window_steps {
+        if is_hit(tracks, loading, meetings[index], step) { doomed.has(index) }
+      }
+    } by {
+      if is_hit(tracks, loading, meetings[index], step) {
+        is_witness(tracks, loading, meetings[index], Steps { count: step })
+      }
+    }
+
+    if earliest is some(found) { return found }
     first_step += window_steps
   }
+}
+
+// Bit i says whether the meeting is hit at step `first + i`. There's a timetable for each track.
+inline fn hits(
+  tracks: Tracks,
+  loading: Loading,
+  timetables: [Timetable],
+  meeting: Meeting,
+  first: Int,
+) -> u64 {
+  proved require first >= 0 and timetables.size == loading.patterns.size
+  proved require every track, pattern in loading.patterns {
+    is_folding(timetables[track], pattern, pattern.size)
+  }
+
+  claim every i in 0..window_steps {
+    has_bit(result, i) == is_hit(tracks, loading, meeting, first + i)
+  }
+
+  (left, right) = (tracks.seats[meeting.left], tracks.seats[meeting.right])
+  steps = both_filled(timetables[left.track], left, timetables[right.track], right, first)
+  prove every i in 0..window_steps {
+    has_bit(steps, i) == (loading.fills(left, first + i) and loading.fills(right, first + i))
+  } by {
+    unfolded_is_exact(
+      timetables[left.track],
+      loading.patterns[left.track],
+      left.offset - (first + i),
+    )
+    unfolded_is_exact(
+      timetables[right.track],
+      loading.patterns[right.track],
+      right.offset - (first + i),
+    )
+  }
+
+  proof without_lowest_bit(steps)
+  if first == 0 and not meeting.faces_at_rest { steps & ~u64(1) } else { steps }
 }
 
 // The steps at which a track with this pattern has a bobbin in its first notch, folded to a period.

@@ -1,8 +1,8 @@
 // A plan that's been accepted, because its bobbins never collide.
 import big { Nat }
-import ./collision { first_collision }
+import ./collision { Meeting, first_collision, is_hit }
 import ./loading { Loading }
-import ./permutation { Notch, are_apart }
+import ./permutation { Notch, Permutation, are_apart }
 import ./plan { Plan }
 import ./tracks { Steps, Tracks, all_home }
 
@@ -12,25 +12,69 @@ pub type Machine {
   pub readonly loading: Loading,
 }
   claim @tracks.step.size() == @plan.layout.notch_count()
+  claim @loading.describes(@tracks, @plan.starts)
+  claim every mesh in @plan.layout.meshes {
+    every steps: Steps {
+      not collide_at(@tracks.step, @plan.starts, mesh.meeting, steps.count)
+    }
+  }
+
+// Both of the meeting's notches have a bobbin after this many steps. At the start, that's a
+// collision only if the notches face each other.
+pub spec fn collide_at(step: Permutation, starts: [Notch], meeting: Meeting, steps: Int) -> Bool {
+  (steps > 0 or (steps == 0 and meeting.faces_at_rest))
+    and step.fills(starts, meeting.left, steps)
+    and step.fills(starts, meeting.right, steps)
+}
 
 // The two bobbins, which are indexes in the plan, would meet at this switch.
 pub data Rejection { step: Int, switch_name: Text, first: Size, second: Size }
 
-pub fn Machine.new(take plan: Plan) -> Machine {
-  tracks = Tracks(plan.step())
-  machine = Machine { loading: Loading(tracks, plan.starts), tracks, plan }
-  meetings = machine.plan.layout.meshes.map(mesh => mesh.meeting)
-  found = first_collision(machine.tracks, meetings, machine.loading) else return machine
+// The rejection's bobbins collide at its step and its switch, and none collide before that step.
+spec fn is_first_bad_step(plan: Plan, step: Permutation, rejection: Rejection) -> Bool {
+  rejection.first <= rejection.second < plan.starts.size
+    and (any mesh in plan.layout.meshes {
+      rejection.switch_name == plan.layout.switch_name(mesh.meeting)
+        and collide_at(
+          step,
+          [plan.starts[rejection.first], plan.starts[rejection.second]],
+          mesh.meeting,
+          rejection.step,
+        )
+    })
+    and every mesh in plan.layout.meshes {
+      every sooner in 0..rejection.step { not collide_at(step, plan.starts, mesh.meeting, sooner) }
+    }
+}
 
-  // Jumping to that step names the bobbins, and confirms what the search found.
-  notches = machine.notches_after(Nat.from_u64(u64(found.step)))
+pub fn Machine.new(take plan: Plan) -> Machine {
+  claim if succeeds {
+    identical(result.plan, old plan) and result.tracks.step == (old plan).step()
+  }
+
+  claim if fails Rejection(rejection) { is_first_bad_step(old plan, (old plan).step(), rejection) }
+
+  tracks = Tracks(plan.step())
+  loading = Loading(tracks, plan.starts)
+  meetings = plan.layout.meshes.map(mesh => mesh.meeting)
+  prove every meeting in meetings {
+    every steps: Steps {
+      collide_at(tracks.step, plan.starts, meeting, steps.count)
+        == is_hit(tracks, loading, meeting, steps.count)
+    }
+  }
+
+  found = first_collision(tracks, meetings, loading) else return Machine { plan, tracks, loading }
+
+  // Jumping to that step names the bobbins.
+  steps = Nat.from_u64(u64(found.step))
+  notches = plan.starts.map(start => tracks.jump(start, steps))
   meeting = meetings[found.meeting]
   left = notches.find(meeting.left) else panic("a collision has a bobbin on its left")
   right = notches.find(meeting.right) else panic("a collision has a bobbin on its right")
-  switch_name = machine.plan.layout.switch_name(meeting)
   fail Rejection {
     step: found.step,
-    switch_name,
+    switch_name: plan.layout.switch_name(meeting),
     first: min(left, right),
     second: max(left, right),
   }

@@ -50,6 +50,10 @@ proof fn common_bits(a: u64, b: u64) {
   claim every i in 0..64 { has_bit(a & b, i) == (has_bit(a, i) and has_bit(b, i)) }
 }
 
+proof fn without_lowest_bit(word: u64) {
+  claim every i in 0..64 { has_bit(word & ~u64(1), i) == (i > 0 and has_bit(word, i)) }
+}
+
 proof fn lowest_bit(word: u64) {
   require word != 0
   claim has_bit(word, word.trailing_zeros())
@@ -112,6 +116,18 @@ proof fn fills_in_step(pattern: [Bool], offset: Int, at: Int) {
   claim repeated(pattern, at)
 
   prove at.floor_mod(pattern.size) == offset
+}
+
+// A timetable that's as long as its pattern shows nothing more.
+proof fn unfolded_is_exact(timetable: Timetable, pattern: [Bool], at: Int) {
+  require is_folding(timetable, pattern, pattern.size)
+  claim timetable.happens_at(-at) == repeated(pattern, at)
+
+  if repeated(pattern, at) { filled_is_shown(timetable, pattern, at) }
+  if timetable.happens_at(-at) {
+    shown_is_arrival(timetable, pattern, -at)
+    fills_in_step(pattern, arriver(pattern, pattern.size, -at), at)
+  }
 }
 
 // A meeting is doomed just if its tracks' timetables overlap, once they're folded to the greatest
