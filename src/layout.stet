@@ -45,6 +45,55 @@ pub type Layout {
   pub readonly wheel_indexes: List<u32>,  // for each notch
   mesh_numbers: List<u32>,                // for each notch, from 1, or 0 if it meets no other
 }
+  claim @wheel_indexes.size == @mesh_numbers.size <= 0xffff_ffff
+  // Each notch is on just one wheel.
+  claim every notch, index in @wheel_indexes { index < @wheels.size and @wheels[index].has(notch) }
+  claim every index, wheel in @wheels { is_indexed(@wheel_indexes, wheel, index) }
+  // No notch passes two switches in a step.
+  claim every index, mesh in @meshes { is_numbered(@mesh_numbers, mesh, index + 1) }
+  // Wheels that mesh turn opposite ways.
+  claim every mesh in @meshes { turns_freely(@wheels, mesh) }
+
+pub spec fn Wheel.has(self, notch: Int) -> Bool {
+  @first_notch <= notch < @first_notch + @disc.size
+}
+
+spec fn is_indexed(wheel_indexes: [u32], wheel: Wheel, index: Int) -> Bool {
+  wheel.first_notch + wheel.disc.size <= wheel_indexes.size
+    and every notch in wheel.first_notch..wheel.first_notch + wheel.disc.size {
+      wheel_indexes[notch] == index
+    }
+}
+
+spec fn is_numbered(mesh_numbers: [u32], mesh: Mesh, number: Int) -> Bool {
+  (left, right) = (mesh.meeting.left, mesh.meeting.right)
+  left < right < mesh_numbers.size
+    and mesh_numbers[left] == number
+    and mesh_numbers[right] == number
+}
+
+spec fn turns_freely(wheels: [Wheel], mesh: Mesh) -> Bool {
+  any left in wheels {
+    left.has(mesh.meeting.left)
+      and any right in wheels { right.has(mesh.meeting.right) and left.turn != right.turn }
+  }
+}
+
+// Each wheel's notches are numbered after those of the wheel before, up to `end` in all.
+spec fn are_in_order(wheels: [Wheel], end: Int) -> Bool {
+  (if wheels.is_empty() {
+    end == 0
+  } else {
+    wheels[0].first_notch == 0 and wheels[wheels.size - 1].end() == end
+  })
+    and (every i in 1..wheels.size { wheels[i].first_notch == wheels[i - 1].end() })
+    and (every wheel in wheels { wheel.end() <= end })
+    and every j in 0..wheels.size {
+      every i in 0..j { wheels[i].end() <= wheels[j].first_notch }
+    }
+}
+
+spec fn Wheel.end(self) -> Int { @first_notch + @disc.size }
 
 pub table Fault | description: Str {
   overlapping   | "overlap"
@@ -75,7 +124,17 @@ pub fn Layout.new(take names: Names, take discs: List<Disc>) -> Layout {
   var meshes = List<Mesh>(), mesh_numbers = List.filled(notch_count, u32(0))
   meshes.reserve_exact(contacts.others.size / 2)
   for index, wheel in wheels {
+    invariant mesh_numbers.size == notch_count
+    invariant every i, mesh in meshes {
+      is_numbered(mesh_numbers, mesh, i + 1) and turns_freely(wheels, mesh)
+    }
+
     for at in contacts.bounds[index]..contacts.bounds[index + 1] {
+      invariant mesh_numbers.size == notch_count
+      invariant every i, mesh in meshes {
+        is_numbered(mesh_numbers, mesh, i + 1) and turns_freely(wheels, mesh)
+      }
+
       other = contacts.others[at]
       if contacts.is_crowded(index, at, wheel.disc) { fail bad_pair(names, index, other, :crowded) }
       if other < index { continue }
@@ -86,19 +145,29 @@ pub fn Layout.new(take names: Names, take discs: List<Disc>) -> Layout {
         wheels[other],
         contacts.bearing(other, index),
       ) else fail bad_pair(names, index, other, :out_of_time)
-      for notch in [mesh.meeting.left, mesh.meeting.right] {
-        // The tolerance can let two meshes that are all but a notch apart fall in the same step.
-        if replace(edit mesh_numbers[notch], u32(meshes.size + 1)) != 0 {
-          fail bad_pair(names, index, other, :crowded)
-        }
+
+      // The tolerance can let two meshes that are all but a notch apart fall in the same step.
+      (left, right) = (mesh.meeting.left, mesh.meeting.right)
+      if mesh_numbers[left] != 0 or mesh_numbers[right] != 0 {
+        fail bad_pair(names, index, other, :crowded)
       }
 
       meshes.push(mesh)
+      mesh_numbers[left] = u32(meshes.size)
+      mesh_numbers[right] = u32(meshes.size)
     }
   }
 
   var wheel_indexes = List.filled(notch_count, u32(0))
   for index, wheel in wheels {
+    invariant wheel_indexes.size == notch_count
+    invariant every i in 0..index { is_indexed(wheel_indexes, wheels[i], i) }
+    invariant if index > 0 {
+      every notch in 0..wheels[index - 1].end() {
+        wheel_indexes[notch] < index and wheels[wheel_indexes[notch]].has(notch)
+      }
+    }
+
     wheel_indexes[wheel.first_notch..wheel.first_notch + wheel.disc.size].fill(u32(index))
   }
 
@@ -244,18 +313,29 @@ fn meshing_pairs(names: Names, discs: [Disc]) -> List<(u32, u32)> {
 // The first wheel of each train turns clockwise, with a notch at the top. It drives the others,
 // each of which is timed to the wheel that drives it.
 fn geared(take discs: List<Disc>, contacts: Contacts) -> List<Wheel> {
+  claim are_in_order(result, (old discs).sum(disc => disc.size))
+
   var wheels = List<Wheel>(), first_notch = 0
   wheels.reserve_exact(discs.size)
-  for disc in discs {
+  for done, disc in discs {
+    invariant first_notch == discs[..done].sum(each => each.size)
+      and are_in_order(wheels, first_notch)
+
     wheels.push(Wheel { disc, first_notch: Notch(first_notch), turn: :clockwise, phase: 0.0 })
     first_notch += disc.size
   }
 
   var is_driven = List.filled(discs.size, false), drivers = Deque<Size>()
   for first in 0..discs.size {
+    invariant are_in_order(wheels, first_notch)
+
     if not replace(edit is_driven[first], true) { drivers.push_back(first) }
     while drivers.pop_front() is some(driver) {
+      invariant are_in_order(wheels, first_notch)
+
       for at in contacts.bounds[driver]..contacts.bounds[driver + 1] {
+        invariant are_in_order(wheels, first_notch)
+
         next = contacts.others[at]
         if replace(edit is_driven[next], true) { continue }
         lag = wheels[driver].lag_at(contacts.bearings[at])
@@ -290,6 +370,8 @@ inline fn within_turn(n: F64, turn: F64) -> F64 {
 // Where the notch that's at this bearing, `lag` before the end of a step, comes to rest. It's none
 // if no notch is there then.
 inline fn Wheel.notch_at(self, bearing: F64, lag: F64) -> Notch? {
+  claim if result is some(notch) { @has(notch) }
+
   around = bearing - @phase + F64(@turn.sign) * lag
   if (around - around.round()).abs() > timing_tolerance { return none }
   nearest = around.round().to_int() else panic("a bearing is within a turn of the top")
