@@ -11,7 +11,7 @@ pub type Machine {
   pub readonly tracks: Tracks,
   pub readonly loading: Loading,
 }
-  claim @tracks.step.size() == @plan.layout.notch_count()
+  claim @plan.moves_by(@tracks.step)
   claim @loading.describes(@tracks, @plan.starts)
   claim every mesh in @plan.layout.meshes {
     every steps: Steps {
@@ -32,7 +32,7 @@ pub data Rejection { step: Int, switch_name: Text, first: Size, second: Size }
 
 // The rejection's bobbins collide at its step and its switch, and none collide before that step.
 spec fn is_first_bad_step(plan: Plan, step: Permutation, rejection: Rejection) -> Bool {
-  rejection.first <= rejection.second < plan.starts.size
+  rejection.first < rejection.second < plan.starts.size
     and (any mesh in plan.layout.meshes {
       rejection.switch_name == plan.layout.switch_name(mesh.meeting)
         and collide_at(
@@ -48,10 +48,7 @@ spec fn is_first_bad_step(plan: Plan, step: Permutation, rejection: Rejection) -
 }
 
 pub fn Machine.new(take plan: Plan) -> Machine {
-  claim if succeeds {
-    identical(result.plan, old plan) and result.tracks.step == (old plan).step()
-  }
-
+  claim if succeeds { identical(result.plan, old plan) }
   claim if fails Rejection(rejection) { is_first_bad_step(old plan, (old plan).step(), rejection) }
 
   tracks = Tracks(plan.step())

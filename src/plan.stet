@@ -1,7 +1,7 @@
 // What the user has set up: the wheels, the switches between them, the bobbins and the take-up
 // roller.
 import colors { Color }
-import ./layout { Layout }
+import ./layout { Layout, Mesh, Wheel }
 import ./permutation { Notch, Permutation, are_apart }
 
 // Whether a bobbin that reaches a mesh stays on its wheel, or is handed to the other.
@@ -23,6 +23,7 @@ pub type Plan {
   yarns: List<Yarn> = [],
   is_filled: List<Bool>,
 }
+  claim @switches.size == @layout.meshes.size
   claim are_apart(@starts)
   claim @is_filled.size == @layout.notch_count()
   claim every start in @starts { start < @layout.notch_count() and @is_filled[start] }
@@ -53,22 +54,95 @@ pub fn Plan.color_name(self, bobbin: Size) -> Str {
 
 pub fn Plan.set_switch(edit self, mesh: Size, switch: Switch) { @switches[mesh] = switch }
 
+// Where a notch stands once its wheel has turned. Notches are numbered clockwise.
+pub spec fn turned(wheel: Wheel, notch: Int) -> Int {
+  ahead = if wheel.turn is :clockwise { 1 } else { -1 }
+  wheel.first_notch + (notch - wheel.first_notch + ahead).floor_mod(wheel.disc.size)
+}
+
+// Where a bobbin ends up, if its wheel is bringing it to this notch. It changes wheels just if the
+// notch has met another at a switch that's set to pass.
+pub spec fn handed_on(meshes: [Mesh], switches: [Switch], notch: Int) -> Int {
+  index = meshes.find_where(mesh => notch == mesh.meeting.left or notch == mesh.meeting.right)
+    else return notch
+  meeting = meshes[index].meeting
+  if switches.get(index) is not some(:pass) { return notch }
+  if notch == meeting.left { meeting.right } else { meeting.left }
+}
+
+// The step moves every notch's bobbin as this plan's wheels and switches do.
+pub spec fn Plan.moves_by(self, step: Permutation) -> Bool {
+  step.size() == @layout.notch_count() and every wheel in @layout.wheels {
+    every notch, target in step.targets {
+      if wheel.has(notch) {
+        target == handed_on(@layout.meshes, @switches, turned(wheel, notch))
+      }
+    }
+  }
+}
+
 // One step: each wheel turns by a notch, and each switch that's set to pass exchanges the two
 // notches that met at it.
 pub fn Plan.step(self) -> Permutation {
-  claim result.size() == @layout.notch_count()
+  claim @moves_by(result)
 
   var step = Permutation.identity(@layout.notch_count())
-  for wheel in @layout.wheels {
-    for i in 1..wheel.disc.size {
-      other = if wheel.turn is :clockwise { i } else { wheel.disc.size - i }
-      step.exchange(wheel.first_notch, wheel.first_notch + Notch(other))
+  for done, wheel in @layout.wheels {
+    invariant step.size() == @layout.notch_count()
+    invariant every notch, index in @layout.wheel_indexes {
+      step.targets[notch] == if index < done { turned(@layout.wheels[index], notch) } else { notch }
     }
+
+    turn(edit step, wheel)
   }
 
+  spec unswitched = step.targets
   for index, mesh in @layout.meshes {
+    invariant step.size() == @layout.notch_count()
+    invariant every notch, target in unswitched {
+      step.targets[notch] == handed_on(@layout.meshes[..index], @switches, target)
+    }
+
     if @switches[index] is :pass { step.exchange(mesh.meeting.left, mesh.meeting.right) }
   }
 
   step
+}
+
+// Turns a wheel that has stood still so far, by exchanging its first notch with each of the others.
+inline fn turn(edit step: Permutation, wheel: Wheel) {
+  proved require wheel.first_notch + wheel.disc.size <= step.size()
+  proved require every notch, target in step.targets {
+    if wheel.has(notch) { target == notch }
+  }
+
+  claim step.size() == (old step).size()
+  claim every notch, target in old step.targets {
+    step.targets[notch] == if wheel.has(notch) { turned(wheel, notch) } else { target }
+  }
+
+  (first, size) = (wheel.first_notch, wheel.disc.size)
+  for i in 1..size {
+    invariant step.size() == (old step).size()
+    invariant every notch, target in old step.targets {
+      // How many turns it takes the first notch to get to this one.
+      turns = if wheel.turn is :clockwise or notch == first {
+        notch - first
+      } else {
+        first + size - notch
+      }
+
+      step.targets[notch]
+        == if not wheel.has(notch) or turns >= i {
+          target
+        } else if turns == i - 1 {
+          first
+        } else {
+          turned(wheel, notch)
+        }
+    }
+
+    other = if wheel.turn is :clockwise { i } else { size - i }
+    step.exchange(first, first + Notch(other))
+  }
 }
