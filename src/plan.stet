@@ -27,8 +27,15 @@ pub type Plan {
   claim are_apart(@starts)
   claim @is_filled.size == @layout.notch_count()
   claim every start in @starts { start < @layout.notch_count() and @is_filled[start] }
+  claim every notch, is_filled in @is_filled {
+    if is_filled { @starts.has(Notch(notch)) }
+  }
+  claim @colors.size == @starts.size
 
 pub fn Plan.new(take layout: Layout) -> Plan {
+  claim identical(result.layout, old layout) and result.starts.is_empty()
+  claim every switch in result.switches { switch is :keep }
+
   switches = List.filled(layout.meshes.size, Switch.keep)
   Plan { is_filled: List.filled(layout.notch_count(), false), layout, switches, starts: [] }
 }
@@ -36,6 +43,10 @@ pub fn Plan.new(take layout: Layout) -> Plan {
 // Returns false if the notch already has a bobbin.
 pub fn Plan.place(edit self, notch: Notch, color: Color, color_name: Str) -> Bool {
   require notch < @layout.notch_count()
+  claim result == not (old @starts).has(notch)
+  claim @starts == if result { old @starts + [notch] } else { old @starts }
+  claim @colors == if result { old @colors + [color] } else { old @colors }
+  claim identical(@layout, old @layout) and @switches == old @switches
 
   if @is_filled[notch] { return false }
   if not (@yarns.last() is some(yarn) and yarn.color_name == color_name) {
@@ -52,7 +63,11 @@ pub fn Plan.color_name(self, bobbin: Size) -> Str {
   @yarns[@yarns.partition_point(yarn => yarn.first_bobbin <= bobbin) - 1].color_name
 }
 
-pub fn Plan.set_switch(edit self, mesh: Size, switch: Switch) { @switches[mesh] = switch }
+pub fn Plan.set_switch(edit self, mesh: Size, switch: Switch) {
+  claim identical(self, Plan { ..old self, switches: (old @switches).with_item_at(mesh, switch) })
+
+  @switches[mesh] = switch
+}
 
 // Where a notch stands once its wheel has turned. Notches are numbered clockwise.
 pub spec fn turned(wheel: Wheel, notch: Int) -> Int {
