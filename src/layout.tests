@@ -1,4 +1,5 @@
 import random
+import ./model { Model, gap }
 
 fn discs(rows: [(WheelSize, F64, F64)]) -> List<Disc> {
   rows.map(((size, x, y)) => Disc { size, center: vec2(x, y) })
@@ -50,6 +51,60 @@ test "a machine that couldn't turn is refused" {
     (8, 2.78, 15.76),
   ])) fails :bad_pair("C", "D", :out_of_time)
   expect layout_of(discs([(0xffff_ffff, 0.0, 0.0), (2, 1e10, 0.0)])) fails :too_many_notches
+}
+
+// A wheel of this size that's `apart` from the other's rim, this many turns from its top.
+fn beside(other: Disc, size: WheelSize, turns: F64, apart: F64 = 0.0) -> Disc {
+  Disc { size, center: other.center + heading(turns).scale(other.radius() + F64(size) + apart) }
+}
+
+test "meshes that are all but a notch apart are refused just if a notch would pass both in a step" {
+  hub = Disc { size: 100, center: vec2(0.0, 0.0) }
+  expect layout_of([hub, beside(hub, 2, 0.00025), beside(hub, 2, 0.01015)]) fails :bad_pair(
+    "A",
+    "C",
+    :crowded,
+  )
+  expect meetings(layout_of([hub, beside(hub, 2, 0.005), beside(hub, 2, 0.0149)])).size == 2
+}
+
+// A loop of wheels, which is a little out of shape, or else a single wheel.
+fn random_loop(edit rng: random.Rng) -> List<Disc> {
+  (size, angle) = (3 + rng.below(8), rng.float())
+  var wheels = discs([(size, 0.0, 0.0)])
+  count = [1, 3, 4, 4, 5, 6][rng.below(6)]
+  skew = [0.0, 0.002, 0.1][rng.below(3)] * rng.float()
+  for i in 0..count - 1 {
+    // Skewing two opposite sides alike keeps the loop closed.
+    is_skewed = count % 2 == 0 and i % (count / 2) == 0
+    wheels.push(
+      beside(wheels[i], size, angle + F64(i) / F64(count) + if is_skewed { skew } else { 0.0 })
+    )
+  }
+
+  wheels
+}
+
+test "a machine is refused just if the model couldn't turn, and for one of its reasons" (
+  seed: u64,
+) {
+  var rng = random.new(seed)
+  for _ in 0..10 {
+    var wheels = random_loop(edit rng)
+    for _ in 0..rng.below(4) {
+      apart = [0.0, 0.0, 0.0, 0.04, -0.04, 0.06, -0.06, 1.95, 2.05, 9.0][rng.below(10)]
+      wheels.push(beside(wheels[rng.below(wheels.size)], 2 + rng.below(9), rng.float(), apart))
+    }
+
+    rng.shuffle(edit wheels)
+    faults = Model(wheels).faults()
+    if faults.is_empty() {
+      expect 2 * layout_of(wheels).meshes.size
+        == wheels.sum(a => wheels.count(b => gap(a, b).abs() < 1.0))
+    } else {
+      expect layout_of(wheels) fails :bad_pair(_, _, fault) and faults.has(fault)
+    }
+  }
 }
 
 test "the notches of a mesh are in the same place when they meet, at any angle" (seed: u64) {
