@@ -1,5 +1,6 @@
 import random
-import ./model { Model, gap }
+import ./model { Model }
+import ./shapes { beside }
 
 fn discs(rows: [(WheelSize, F64, F64)]) -> List<Disc> {
   rows.map(((size, x, y)) => Disc { size, center: vec2(x, y) })
@@ -53,11 +54,6 @@ test "a machine that couldn't turn is refused" {
   expect layout_of(discs([(0xffff_ffff, 0.0, 0.0), (2, 1e10, 0.0)])) fails :too_many_notches
 }
 
-// A wheel of this size that's `apart` from the other's rim, this many turns from its top.
-fn beside(other: Disc, size: WheelSize, turns: F64, apart: F64 = 0.0) -> Disc {
-  Disc { size, center: other.center + heading(turns).scale(other.radius() + F64(size) + apart) }
-}
-
 test "meshes that are all but a notch apart are refused just if a notch would pass both in a step" {
   hub = Disc { size: 100, center: vec2(0.0, 0.0) }
   expect layout_of([hub, beside(hub, 2, 0.00025), beside(hub, 2, 0.01015)]) fails :bad_pair(
@@ -99,8 +95,9 @@ test "a machine is refused just if the model couldn't turn, and for one of its r
     rng.shuffle(edit wheels)
     faults = Model(wheels).faults()
     if faults.is_empty() {
-      expect 2 * layout_of(wheels).meshes.size
-        == wheels.sum(a => wheels.count(b => gap(a, b).abs() < 1.0))
+      layout = layout_of(wheels)
+      expect layout.meshes.map(mesh => layout.wheels_at(mesh))
+        == Model(wheels).contacts().map(((a, b)) => (u32(a), u32(b)))
     } else {
       expect layout_of(wheels) fails :bad_pair(_, _, fault) and faults.has(fault)
     }

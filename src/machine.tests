@@ -1,5 +1,8 @@
 import random
 import ./machine_file
+import ./model { Model, Rider }
+import ./paths { point_on_way, samples_per_step }
+import ./shapes { random_discs, wheel_lines }
 
 // A model of a grid of four-notch wheels, which shares nothing with the program. A bobbin is on one
 // side of a wheel: 0 is the top, 1 the right, 2 the bottom and 3 the left.
@@ -78,6 +81,90 @@ test "a grid runs, repeats and collides as the model does" (seed: u64) {
     notches = machine.notches_after(Nat.from_u64(u64(step)))
     expect notches.map(notch => machine.plan.layout.notch_name(notch))
       == spots.map(spot => spot.name())
+  }
+}
+
+// A machine's file, and the same machine in the model.
+data Setup { file: Text, model: Model, riders: List<Rider> }
+
+fn random_setup(seed: u64) -> Setup {
+  var rng = random.new(seed)
+  discs = random_discs(edit rng, 9)
+  var setup = Setup { file: wheel_lines(discs), model: Model(discs), riders: [] }
+  for (a, b) in setup.model.contacts() {
+    if rng.below(4) == 0 { continue }
+    setup.model.passes.add((a, b))
+    setup.file.add("switch W{b}-W{a}=pass\n")
+  }
+
+  for _ in 0..rng.below(7) {
+    wheel = rng.below(discs.size)
+    number = 1 + rng.below(discs[wheel].size)
+    rider = setup.model.rider(wheel, number)
+    if setup.riders.has(rider) { continue }
+    setup.riders.push(rider)
+    setup.file.add("bobbins red W{wheel}.{number}\n")
+  }
+
+  setup
+}
+
+fn notch_names(model: Model, riders: [Rider]) -> List<Text> {
+  riders.map(rider => "W{rider.wheel}.{model.notch_number(rider)}")
+}
+
+// Some repeats and first collisions are too far off for the model, which stops after this step.
+const last_modeled_step = 150
+
+test "any machine runs, repeats and collides as the model of rolling wheels does" (seed: u64) {
+  Setup { file, model, riders: starts } = random_setup(seed)
+  plan = machine_file.parse(file)
+  var riders = starts, crash = model.crash_at_rest(starts), step = 0, is_home = false
+  var history: List<List<Text>> = [notch_names(model, starts)]
+  while crash is none and not is_home and step < last_modeled_step {
+    step += 1
+    crash = model.crash_in_next_step(riders)
+    riders = riders.map(rider => model.moved(rider, 1.0))
+    history.push(notch_names(model, riders))
+    is_home = history[step] == history[0]
+  }
+
+  if crash is some(found) {
+    switch_name = "W{found.contact.0}-W{found.contact.1}"
+    expect Machine(plan) fails Rejection(rejection)
+      and rejection == Rejection { step, switch_name, first: found.first, second: found.second }
+    return
+  }
+
+  // A collision that the model didn't get to can't be compared.
+  machine = Machine(plan) catch rejection {
+    if not is_home and rejection.step > step { return }
+    fail rejection
+  }
+
+  repeat = machine.repeat().to_u64() else panic("a test's machine is small")
+  expect if is_home { repeat == u64(step) } else { repeat > u64(step) }
+  for steps, names in history {
+    notches = machine.notches_after(Nat.from_u64(u64(steps)))
+    expect notches.map(notch => plan.layout.notch_name(notch)) == names
+  }
+}
+
+test "from every notch, a bobbin takes the model's path to the model's next notch" (seed: u64) {
+  Setup { file, model, .. } = random_setup(seed)
+  plan = machine_file.parse(file)
+  step = plan.step()
+  for index, wheel in plan.layout.wheels {
+    for number in 1..=wheel.disc.size {
+      (rider, target) = (model.rider(index, number), step.targets[wheel.first_notch + number - 1])
+      expect [plan.layout.notch_name(target)] == notch_names(model, [model.moved(rider, 1.0)])
+      for sample in 0..samples_per_step {
+        expected = model.point(model.moved(rider, F64(sample + 1) / F64(samples_per_step)))
+
+        // Within the timing's tolerance of a mesh, the two rims are less than this far apart.
+        expect (point_on_way(plan, target, sample) - expected).length() < 0.01
+      }
+    }
   }
 }
 

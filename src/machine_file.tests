@@ -31,6 +31,18 @@ test "an even ring closes, with its notches in time" {
   expect parse("ring {size} {names}").layout.meshes.size == count
 }
 
+test "a ring goes clockwise from the top, and so do the degrees of a wheel that's on another" {
+  wheels = parse("ring 4 A B C D\nwheel E 3 on B 90\nwheel F 5 on C 210").layout.wheels
+  expect wheels.map(wheel => wheel.disc.center.map(n => (n * 10.0).round() / 10.0)) == [
+    vec2(0.0, -5.7),
+    vec2(5.7, 0.0),
+    vec2(0.0, 5.7),
+    vec2(-5.7, 0.0),
+    vec2(12.7, 0.0),
+    vec2(-4.5, 13.5),
+  ]
+}
+
 test "a mistake is reported with its line" {
   (line, message) = each(
     ("wheel A 4 at 20 0", "there's already a wheel A"),

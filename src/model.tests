@@ -3,7 +3,8 @@
 //
 // An angle is in notches, clockwise from the top of its wheel.
 import math { tau }
-import ./layout { Disc, Fault }
+import vectors { vec2 }
+import ./layout { Disc, Fault, Point }
 
 // The tolerances that NOTES.md gives.
 const touching = 0.05
@@ -11,9 +12,13 @@ const room = 2.0
 const slack = 0.02
 
 // `spin` is 1 for clockwise and -1 for counterclockwise. A notch starts at `angle`.
-data Gear { disc: Disc, spin: F64 = 0.0, angle: F64 = 0.0 }
+data Gear { disc: Disc, neighbors: List<Size>, spin: F64 = 0.0, angle: F64 = 0.0 }
 
-pub type Model { gears: List<Gear> }
+// Two wheels that touch, with the earlier one first.
+pub type Contact = (Size, Size)
+
+// `passes` has the contacts at which bobbins change wheels.
+pub type Model { gears: List<Gear>, pub passes: Set<Contact> = Set() }
 
 pub fn gap(a: Disc, b: Disc) -> F64 { (a.center - b.center).length() - F64(a.size + b.size) }
 
@@ -26,7 +31,10 @@ fn direction(from: Disc, to: Disc) -> F64 {
 fn off_by(angle: F64, unit: F64) -> F64 { (angle - unit * (angle / unit).round()).abs() }
 
 pub fn Model.new(discs: [Disc]) -> Model {
-  var model = Model { gears: discs.map(disc => Gear { disc }) }
+  var model = Model {
+    gears: discs.map(disc => Gear { disc, neighbors: neighbors_of(disc, discs) }),
+  }
+
   for wheel in 0..discs.size {
     if model.gears[wheel].spin == 0.0 { model.drive(wheel, 1.0, 0.0) }
   }
@@ -36,15 +44,15 @@ pub fn Model.new(discs: [Disc]) -> Model {
 
 fn Model.drive(edit self, wheel: Size, spin: F64, angle: F64) {
   (@gears[wheel].spin, @gears[wheel].angle) = (spin, angle)
-  for other in @neighbors(wheel) {
+  for other in copy @gears[wheel].neighbors {
     if @gears[other].spin == 0.0 { @drive(other, -spin, @mirrored(wheel, other)) }
   }
 }
 
-fn Model.neighbors(self, wheel: Size) -> List<Size> {
+fn neighbors_of(disc: Disc, discs: [Disc]) -> List<Size> {
   List
-    .filled_by(@gears.size, other => Size(other))
-    .filter(other => gap(@gears[wheel].disc, @gears[other].disc).abs() <= touching)
+    .filled_by(discs.size, other => Size(other))
+    .filter(other => gap(disc, discs[other]).abs() <= touching)
 }
 
 fn Model.toward(self, wheel: Size, other: Size) -> F64 {
@@ -72,7 +80,7 @@ pub fn Model.faults(self) -> Set<Fault> {
       if touching < gap(gear.disc, other.disc) < room { faults.add(:too_close) }
     }
 
-    for other in @neighbors(wheel) {
+    for other in @gears[wheel].neighbors {
       if @gears[other].spin == gear.spin {
         faults.add(:jammed)
       } else if off_by(@gears[other].angle - @mirrored(wheel, other), 1.0) > slack {
@@ -88,7 +96,7 @@ pub fn Model.faults(self) -> Set<Fault> {
 
 // Two meshes are less than a notch apart, or a notch passes both in one step.
 fn Model.is_crowded(self, wheel: Size) -> Bool {
-  (gear, others) = (@gears[wheel], @neighbors(wheel))
+  (gear, others) = (@gears[wheel], @gears[wheel].neighbors)
   for i, a in others {
     for b in others[..i] {
       if off_by(@toward(wheel, a) - @toward(wheel, b), F64(gear.disc.size)) < 1.0 - slack {
@@ -100,4 +108,94 @@ fn Model.is_crowded(self, wheel: Size) -> Bool {
   List
     .filled_by(gear.disc.size, notch => gear.angle + F64(notch))
     .any(angle => others.count(other => @time_to(wheel, angle, other) <= 1.0 + slack) > 1)
+}
+
+pub fn Model.contacts(self) -> List<Contact> {
+  var contacts = List<Contact>()
+  for wheel in 0..@gears.size {
+    for other in @gears[wheel].neighbors {
+      if wheel < other { contacts.push((wheel, other)) }
+    }
+  }
+
+  contacts
+}
+
+// A bobbin, which rides along the rims at one notch a step.
+pub data Rider { wheel: Size, angle: F64 }
+
+// Notches count from 1, clockwise from the top.
+pub fn Model.rider(self, wheel: Size, number: Int) -> Rider {
+  Rider { wheel, angle: (@gears[wheel].angle + slack).floor_mod(1.0) - slack + F64(number - 1) }
+}
+
+pub fn Model.notch_number(self, rider: Rider) -> Int {
+  whole = (rider.angle + slack).floor().to_int() else panic("an angle is finite")
+  whole.floor_mod(@gears[rider.wheel].disc.size) + 1
+}
+
+pub fn Model.point(self, rider: Rider) -> Point {
+  disc = @gears[rider.wheel].disc
+  radians = tau * rider.angle / F64(disc.size)
+  disc.center + vec2(radians.sin(), -radians.cos()).scale(F64(disc.size))
+}
+
+// The wheel that the rider comes up to within this much of a step.
+fn Model.reached(self, rider: Rider, time: F64) -> Size? {
+  @gears[rider.wheel].neighbors.first_where(
+    other => @time_to(rider.wheel, rider.angle, other) <= time + slack
+  )
+}
+
+// Where the rider is after this much of a step.
+pub fn Model.moved(self, rider: Rider, time: F64) -> Rider {
+  if @reached(rider, time) is some(other)
+      and @passes.has((min(rider.wheel, other), max(rider.wheel, other))) {
+    time_left = time - @time_to(rider.wheel, rider.angle, other)
+    return Rider {
+      wheel: other,
+      angle: @toward(other, rider.wheel) + @gears[other].spin * time_left,
+    }
+  }
+
+  Rider { ..rider, angle: rider.angle + @gears[rider.wheel].spin * time }
+}
+
+// Two riders come to the same contact, one on each of its wheels.
+pub data Crash { contact: Contact, first: Size, second: Size }
+
+pub fn Model.crash_at_rest(self, riders: [Rider]) -> Crash? {
+  first_crash(
+    riders,
+    riders.map(
+      rider => @gears[rider.wheel].neighbors.first_where(
+        other => off_by(
+          rider.angle - @toward(rider.wheel, other),
+          F64(@gears[rider.wheel].disc.size),
+        ) <= slack
+      )
+    ),
+  )
+}
+
+pub fn Model.crash_in_next_step(self, riders: [Rider]) -> Crash? {
+  first_crash(riders, riders.map(rider => @reached(rider, 1.0)))
+}
+
+// `facing` has the wheel that each rider comes up to.
+fn first_crash(riders: [Rider], facing: [Size?]) -> Crash? {
+  var crashes = List<Crash>()
+  for second, b in riders {
+    for first, a in riders[..second] {
+      if facing[first] == b.wheel and facing[second] == a.wheel {
+        crashes.push(Crash {
+          contact: (min(a.wheel, b.wheel), max(a.wheel, b.wheel)),
+          first,
+          second,
+        })
+      }
+    }
+  }
+
+  crashes.min_by(crash => crash.contact)
 }
