@@ -19,6 +19,9 @@ const timing_tolerance = 0.02
 // their crossings relies on.
 pub const clearance = 2.0
 
+// A gap that's right on one of those limits mustn't be refused for an error in rounding.
+const rounding = 1e-6
+
 pub type Point = Vec2<F64>
 pub type WheelSize = Int where 2 <= it <= 0xffff_ffff
 
@@ -293,8 +296,8 @@ fn meshing_pairs(names: Names, discs: [Disc]) -> List<(u32, u32)> {
       apart = disc.center - discs[b].center
       if apart.y.abs() > disc.radius() + discs[b].radius() + 2.0 * clearance { continue }
       gap = apart.length() - disc.radius() - discs[b].radius()
-      if gap >= clearance { continue }
-      if gap.abs() > mesh_tolerance {
+      if gap >= clearance - rounding { continue }
+      if gap.abs() > mesh_tolerance + rounding {
         fail bad_pair(
           names,
           min(a, b),

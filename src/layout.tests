@@ -54,6 +54,22 @@ test "a machine that couldn't turn is refused" {
   expect layout_of(discs([(0xffff_ffff, 0.0, 0.0), (2, 1e10, 0.0)])) fails :too_many_notches
 }
 
+test "a gap that's right on a limit is accepted, however it rounds" {
+  expect layout_of(discs([(4, 6.4, 0.0), (4, 16.4, 0.0)])).meshes.is_empty()
+  expect layout_of(discs([(4, 0.0, 0.0), (4, each(7.95, 8.05), 0.0)])).meshes.size == 1
+
+  // The outer wheels' centers are 9 and 12 from the hub's, at a right angle, and so 15 apart.
+  (hub, turns) = (Disc { size: 4, center: vec2(0.0, 0.0) }, F64(each(0..13)) / 360.0)
+  expect layout_of([hub, beside(hub, 5, turns), beside(hub, 8, turns + 0.25)]).meshes.size == 2
+}
+
+test "a gap that's just past a limit is refused" {
+  (x, fault) =
+    each((7.9499, Fault.overlapping), (8.0501, Fault.too_close), (9.9999, Fault.too_close))
+  expect layout_of(discs([(4, 0.0, 0.0), (4, x, 0.0)])) fails :bad_pair("A", "B", found)
+    and found == fault
+}
+
 test "meshes that are all but a notch apart are refused just if a notch would pass both in a step" {
   hub = Disc { size: 100, center: vec2(0.0, 0.0) }
   expect layout_of([hub, beside(hub, 2, 0.00025), beside(hub, 2, 0.01015)]) fails :bad_pair(

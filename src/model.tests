@@ -6,9 +6,9 @@ import math { tau }
 import vectors { vec2 }
 import ./layout { Disc, Fault, Point }
 
-// The tolerances that NOTES.md gives.
-const touching = 0.05
-const room = 2.0
+// The tolerances that NOTES.md gives. The gaps allow for rounding.
+const touching = 0.050001
+const room = 1.999999
 const slack = 0.02
 
 // `spin` is 1 for clockwise and -1 for counterclockwise. A notch starts at `angle`.
