@@ -1,5 +1,5 @@
 import random
-import ./helpers { crossings_of, machine_of, random_machine, repeat_of }
+import ./helpers { crossings_of, machine_of, random_machine, repeat_of, varied_machine }
 import ./layout { Point }
 import ./paths { Sample }
 
@@ -64,6 +64,55 @@ test "the groups are those that running a whole repeat shows" (seed: u64) {
   views = [plain_overs(machine, false), plain_overs(machine, true)]
   bobbins = List.filled_by(machine.plan.starts.size, i => Bobbin(i))
   expect groups_of(machine) == plain_groups(bobbins, views).sorted_by(group => group[0])
+}
+
+// Splits the group for as long as some of it isn't linked to the rest, by one of these relations.
+fn linked_parts(group: [Bobbin], relations: [Set<(Bobbin, Bobbin)>]) -> List<List<Bobbin>> {
+  for links in relations {
+    for first in group {
+      var part = Set.of([first]), size = 0
+      while part.size > size and part.size < group.size {
+        size = part.size
+        part.extend(group.filter(b => part.any(a => links.has((a, b)))))
+      }
+
+      if part.size == group.size { continue }
+      return linked_parts(group.filter(a => part.has(a)), relations)
+        + linked_parts(group.filter(a => not part.has(a)), relations)
+    }
+  }
+
+  if group.is_empty() { [] } else { [copy group] }
+}
+
+// The pairs of bobbins that come to the same wheel, in a whole repeat.
+fn plain_sharing(machine: Machine) -> Set<(Bobbin, Bobbin)> {
+  var notches = machine.plan.starts, pairs = Set<(Bobbin, Bobbin)>()
+  var visitors = List.filled(machine.plan.layout.wheels.size, Set<Bobbin>())
+  for _ in 0..repeat_of(machine) {
+    machine.tracks.step.advance(edit notches)
+    for bobbin, notch in notches {
+      visitors[machine.plan.layout.wheel_indexes[notch]].add(Bobbin(bobbin))
+    }
+  }
+
+  for bobbins in visitors {
+    for a in bobbins {
+      for b in bobbins { pairs.add((a, b)) }
+    }
+  }
+
+  pairs
+}
+
+test "so they are on larger machines, with cores and separate trains" (seed: u64) {
+  set_time_limit(120s)
+  machine = varied_machine(seed, 9)
+  views = [plain_overs(machine, false), plain_overs(machine, true)]
+  bobbins = List.filled_by(machine.plan.starts.size, i => Bobbin(i))
+  expected =
+    linked_parts(bobbins, [plain_sharing(machine)]).flat_map(region => linked_parts(region, views))
+  expect groups_of(machine) == expected.sorted_by(group => group[0])
 }
 
 test "two strands that are twisted together are never in different groups" (seed: u64) {

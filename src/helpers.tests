@@ -2,11 +2,15 @@
 import colors
 import random
 import ./crossings { Bobbin, Crossing, Recorder }
-import ./layout { Point }
+import ./layout { Disc, Point }
 import ./machine { Machine, Rejection }
 import ./machine_file
 import ./paths { Paths }
+import ./permutation { Notch }
+import ./plan { Plan }
+import ./shapes { random_discs, wheel_lines }
 import ./slice { max_move, max_reach, tension, thickness }
+import ./tracks { Tracks }
 
 pub fn machine_of(text: Str) -> Machine { Machine(machine_file.parse(text)) }
 
@@ -42,6 +46,58 @@ fn random_wheels(edit rng: random.Rng) -> Text {
   }
 
   text
+}
+
+// Up to three shapes of about `most` wheels or fewer, which are well loaded.
+pub fn varied_machine(seed: u64, most: Size) -> Machine {
+  var rng = random.new(seed)
+  discs = random_discs(edit rng, most)
+  loaded_machine(edit rng, discs, [0, 0, 1, 5][rng.below(4)])
+}
+
+// Tracks that would take the repeat past this are left empty, so that a test can run all of it.
+const longest_repeat = 240
+
+// Up to `kept` switches keep their bobbins. Most tracks are loaded evenly, or nearly so, in three
+// colors.
+pub fn loaded_machine(edit rng: random.Rng, discs: [Disc], kept: Size) -> Machine {
+  var empty = machine_file.parse("{wheel_lines(discs)}switch all=pass"), starts = List<Notch>()
+  for _ in 0..min(kept, empty.switches.size) {
+    empty.set_switch(rng.below(empty.switches.size), :keep)
+  }
+
+  for cycle in Tracks(empty.step()).cycles {
+    if rng.below(8) == 0 { continue }
+    for _ in 0..4 {
+      fuller = starts + some_notches(edit rng, cycle)
+      if with_bobbins(empty, fuller) is some(machine) and repeat_of(machine) <= longest_repeat {
+        starts = fuller
+        break
+      }
+    }
+  }
+
+  if rng.below(2) == 0 { rng.shuffle(edit starts) }
+  with_bobbins(empty, starts) else panic("their order doesn't make bobbins collide")
+}
+
+fn some_notches(edit rng: random.Rng, cycle: [Notch]) -> List<Notch> {
+  gaps = [2, 2, 3, 4, 4, 6, 8, cycle.size].filter(gap => cycle.size % gap == 0)
+  gap = gaps[rng.below(gaps.size)]
+  var notches = List<Notch>()
+  for offset in rng.below(gap)..cycle.size by gap { notches.push(cycle[offset]) }
+  if rng.below(4) == 0 { _ = notches.remove(rng.below(notches.size)) }
+  notches
+}
+
+// It's none if they collide.
+fn with_bobbins(take plan: Plan, starts: [Notch]) -> Machine? {
+  for start in starts {
+    name = ["red", "gold", "royalblue"][start % 3]
+    _ = plan.place(start, colors.parse(name) else panic("it's a color"), name)
+  }
+
+  Machine(plan) catch Rejection(_) { return none }
 }
 
 pub fn repeat_of(machine: Machine) -> Int {
