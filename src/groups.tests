@@ -1,4 +1,5 @@
 import random
+import ./braids { can_take_turns, falls_apart }
 import ./helpers { crossings_of, machine_of, random_machine, repeat_of, varied_machine }
 import ./layout { Point }
 import ./paths { Sample }
@@ -127,6 +128,45 @@ test "two strands that are twisted together are never in different groups" (seed
   for (a, b), twist in twists {
     expect twist == 0 or groups.any(group => group.has(a) and group.has(b))
   }
+}
+
+test "a region is braided just the same if all other bobbins wait for it" (seed: u64) {
+  set_time_limit(120s)
+  machine = varied_machine(seed, 9)
+  bobbins = List.filled_by(machine.plan.starts.size, i => Bobbin(i))
+  for region in regions_of(machine) {
+    expect can_take_turns(
+      machine,
+      region.bobbins,
+      bobbins.filter(a => not region.bobbins.has(a)),
+      12,
+    )
+  }
+}
+
+test "the groups that a region is split into make braids that lie side by side" (seed: u64) {
+  set_time_limit(120s)
+  machine = varied_machine(seed, 5)
+  groups = groups_of(machine)
+  for region in regions_of(machine) {
+    parts = groups.filter(group => region.bobbins.has(group[0]))
+    expect parts.flat_map(part => copy part).sorted() == region.bobbins
+    expect parts.size == 1 or falls_apart(machine, parts)
+  }
+}
+
+test "those two checks fail for strands that do hold each other" {
+  (three, round) = (machine_of(plait), machine_of(maypole))
+  (red, white) = (List.filled_by(8, i => Bobbin(i)), List.filled_by(8, i => Bobbin(8 + i)))
+  expect not falls_apart(three, [[0, 1], [2]]) and not can_take_turns(three, [0, 1], [2], 6)
+  expect not falls_apart(round, [red, white]) and not can_take_turns(round, red, white, 12)
+  expect falls_apart(three, [[0], [1]])
+  expect can_take_turns(
+    machine_of("{maypole}wheel Core 2\nbobbins black Core.1 Core.2"),
+    red + white,
+    [16, 17],
+    12,
+  )
 }
 
 // A ring whose two tracks have a bobbin at each of these places in every six, unless they collide.

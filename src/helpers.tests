@@ -66,14 +66,23 @@ pub fn loaded_machine(edit rng: random.Rng, discs: [Disc], kept: Size) -> Machin
     empty.set_switch(rng.below(empty.switches.size), :keep)
   }
 
+  gap = [2, 2, 2, 3, 4, 6, 0, 0][rng.below(8)]
   for cycle in Tracks(empty.step()).cycles {
-    if rng.below(8) == 0 { continue }
-    for _ in 0..4 {
-      fuller = starts + some_notches(edit rng, cycle)
-      if with_bobbins(empty, fuller) is some(machine) and repeat_of(machine) <= longest_repeat {
+    if rng.below(10) == 0 { continue }
+    for attempt in 0..12 {
+      fuller = starts + some_notches(edit rng, cycle, if gap == 0 { 0 } else { gap + attempt / 4 })
+      if fits(empty, fuller) {
         starts = fuller
         break
       }
+    }
+  }
+
+  // Uneven shapes seldom take even loads, so they're filled up one bobbin at a time.
+  if gap > 0 and 8 * starts.size < empty.layout.notch_count() {
+    for _ in 0..60 {
+      fuller = starts + [Notch(rng.below(empty.layout.notch_count()))]
+      if fits(empty, fuller) { starts = fuller }
     }
   }
 
@@ -81,13 +90,17 @@ pub fn loaded_machine(edit rng: random.Rng, discs: [Disc], kept: Size) -> Machin
   with_bobbins(empty, starts) else panic("their order doesn't make bobbins collide")
 }
 
-fn some_notches(edit rng: random.Rng, cycle: [Notch]) -> List<Notch> {
-  gaps = [2, 2, 3, 4, 4, 6, 8, cycle.size].filter(gap => cycle.size % gap == 0)
-  gap = gaps[rng.below(gaps.size)]
-  var notches = List<Notch>()
-  for offset in rng.below(gap)..cycle.size by gap { notches.push(cycle[offset]) }
-  if rng.below(4) == 0 { _ = notches.remove(rng.below(notches.size)) }
+// They're this far apart, and one may be missing. With no gap, there are just a few, anywhere.
+fn some_notches(edit rng: random.Rng, cycle: [Notch], gap: Size) -> List<Notch> {
+  if gap == 0 { return rng.sample(cycle, min(1 + rng.below(3), cycle.size)) }
+  first = rng.below(cycle.size)
+  var notches = List.filled_by(max(1, cycle.size / gap), i => cycle[(first + i * gap) % cycle.size])
+  if rng.below(8) == 0 { _ = notches.remove(rng.below(notches.size)) }
   notches
+}
+
+fn fits(empty: Plan, starts: [Notch]) -> Bool {
+  with_bobbins(empty, starts) is some(machine) and repeat_of(machine) <= longest_repeat
 }
 
 // It's none if they collide.
@@ -118,8 +131,13 @@ pub fn crossings_of(machine: Machine, steps: Int) -> List<Crossing> {
 // representation, modulo a prime). Crossings that make the same braid give the same row. Each is a
 // lane, and whether its left strand is on top.
 pub fn fingerprint(lane_count: Size, crossings: [(Int, Bool)]) -> List<Int> {
-  (prime, t, inverse) = (1_000_000_007, 3, 333_333_336)
-  var row = List.filled_by(lane_count, lane => (lane + 2).pow(5))
+  burau(List.filled_by(lane_count, lane => (lane + 2).pow(5)), crossings)
+}
+
+pub const prime = 1_000_000_007
+
+pub fn burau(take row: List<Int>, crossings: [(Int, Bool)]) -> List<Int> {
+  (t, inverse) = (3, 333_333_336)
   for (lane, is_left_over) in crossings {
     (a, b) = (row[lane], row[lane + 1])
     row[lane] = if is_left_over { ((1 - t) * a + t * b).floor_mod(prime) } else { b }
