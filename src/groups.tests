@@ -1,8 +1,11 @@
 import random
 import ./braids { can_take_turns, falls_apart }
-import ./helpers { crossings_of, machine_of, random_machine, repeat_of, varied_machine }
-import ./layout { Point }
+import ./helpers {
+  crossings_of, loaded_machine, machine_of, random_machine, repeat_of, varied_machine,
+}
+import ./layout { Disc, Point, WheelSize }
 import ./paths { Sample }
+import ./shapes { grid, ring, row }
 
 const plait: Str = embed "../machines/plait.txt"
 const maypole: Str = embed "../machines/maypole.txt"
@@ -189,10 +192,104 @@ test "a glance at a large ring says that it's whole only if it is" {
   places: List<List<Int>> = [[], [0], [1], [0, 2], [1, 3], [0, 2, 4], [1, 3, 5], [0, 3]]
   machine = loaded_ring(36, [places[each(0, 1, 3, 5, 7)], places[each(0..8)]]) else return
   for region in regions_of(machine) {
-    views = views_of(machine, region.tracks.flat_map(track => copy machine.tracks.cycles[track]))
-    is_whole = split_up(machine, views, region.bobbins).size == 1
+    is_whole = split_up(machine, full_views(machine, region), region.bobbins).size == 1
     expect is_whole or not is_plainly_whole(machine, region)
     if region.bobbins.size == 72 { expect is_plainly_whole(machine, region) }
+  }
+}
+
+// A row of four-notch wheels, between two others.
+fn long_row(first: WheelSize, count: Size, last: WheelSize) -> List<Disc> {
+  row([first] + List.filled(count, 4) + [last])
+}
+
+// These all have enough notches for a glance, and the longest for the second glance too.
+type LargeShape =
+  | flat_braid
+  | long_flat_braid
+  | even_row
+  | square
+  | strip
+  | odd_ring
+  | cut_ring
+  | ring_cut_twice
+
+fn LargeShape.machine(self, seed: u64) -> Machine {
+  (discs, kept) = match self {
+    :flat_braid => (long_row(5, 32, 5), 0)
+    :long_flat_braid => (long_row(3, 98, 3), 0)
+    :even_row => (long_row(4, 34, 4), 0)
+    :square => (grid(6, 6), 0)
+    :strip => (grid(16, 2), 0)
+    :odd_ring => (ring(30, 5), 0)
+    :cut_ring => (ring(30, 5), 1)
+    :ring_cut_twice => (ring(72, 4), 2)
+  }
+
+  var rng = random.new(seed)
+  loaded_machine(edit rng, discs, kept, longest_repeat: 1000)
+}
+
+fn full_views(machine: Machine, region: Region) -> [View; 2] {
+  views_of(machine, region.tracks.flat_map(track => copy machine.tracks.cycles[track]))
+}
+
+test "a glance at a row, a grid or a ring with kept switches never changes its groups" (
+  shape: LargeShape,
+  seed: u64,
+) {
+  set_time_limit(120s)
+  machine = shape.machine(seed)
+  expected = regions_of(machine)
+    .flat_map(region => split_up(machine, full_views(machine, region), region.bobbins))
+  expect groups_of(machine) == expected.sorted_by(group => group[0])
+}
+
+test "among those are cords that a glance shows to be whole, and ones that aren't whole" {
+  set_time_limit(120s)
+  shape = each(LargeShape.flat_braid, LargeShape.strip, LargeShape.cut_ring)
+  var glanced = 0, loose = 0
+  for seed in 0..30 {
+    machine = shape.machine(u64(seed))
+    regions = regions_of(machine)
+    glanced += regions.count(
+      region => region.bobbins.size > 1 and is_plainly_whole(machine, region)
+    )
+    loose += groups_of(machine).size - regions.size
+  }
+
+  // A cut ring has room for only a few bobbins, whose crossings a glance misses.
+  expect loose > 0 and (glanced > 0 or shape is :cut_ring)
+}
+
+test "some of a region's notches show no crossing that all of them don't" (seed: u64) {
+  set_time_limit(120s)
+  var rng = random.new(seed)
+  machine = varied_machine(seed, 9)
+  starts = machine.plan.starts
+  spacings = Set.of(starts.flat_map(a => starts.map(b => spacing(machine.tracks, a, b))))
+  for region in regions_of(machine) {
+    notches = region.tracks.flat_map(track => copy machine.tracks.cycles[track])
+    (partial, full) =
+      (views_of(machine, rng.sample(notches, notches.size / 2)), views_of(machine, notches))
+    for side in 0..2 {
+      expect full[side].overs.has_all(partial[side].overs.intersection(spacings))
+    }
+  }
+}
+
+fn expect_plain_dragging(machine: Machine, region: Region, view: View) {
+  (starts, seats) = (machine.plan.starts, machine.tracks.seats)
+
+  // Both pull on the bobbin that's first on the first track.
+  bobbins = region.bobbins.sorted_by(a => (seats[starts[a]].track, seats[starts[a]].offset))
+  for is_lifting in [true, false] {
+    (_, staying) = drag_along(bobbins, (moving, other) => {
+      (over, under) = if is_lifting { (other, moving) } else { (moving, other) }
+      view.overs.has(spacing(machine.tracks, starts[over], starts[under]))
+    })
+
+    expect drags_all(machine, region, view, is_lifting) == staying.is_empty()
   }
 }
 
@@ -204,13 +301,22 @@ test "dragging by spacings agrees with trying every pair of bobbins" (seed: u64)
     view.overs.add((u32(rng.below(2)), u32(rng.below(2)), u32(rng.below(24))))
   }
 
-  (region, starts) = (regions_of(machine).remove(0), machine.plan.starts)
-  for is_lifting in [true, false] {
-    (_, staying) = drag_along(region.bobbins, (moving, other) => {
-      (over, under) = if is_lifting { (other, moving) } else { (moving, other) }
-      view.overs.has(spacing(machine.tracks, starts[over], starts[under]))
-    })
+  expect_plain_dragging(machine, regions_of(machine).remove(0), view)
+}
 
-    expect drags_all(machine, region, view, is_lifting) == staying.is_empty()
+test "it does on a grid's many tracks too" (seed: u64) {
+  var rng = random.new(seed), view = View { overs: Set() }
+  side = 2 + rng.below(3)
+  machine = loaded_machine(edit rng, grid(side, side), 0)
+  for region in regions_of(machine) {
+    view.overs.clear()
+    for _ in 0..rng.below(20 * side * side) {
+      (over, under) = (rng.below(region.tracks.size), rng.below(region.tracks.size))
+      view.overs.add(
+        (u32(region.tracks[over]), u32(region.tracks[under]), u32(rng.below(4 * side)))
+      )
+    }
+
+    expect_plain_dragging(machine, region, view)
   }
 }

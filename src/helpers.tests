@@ -55,12 +55,9 @@ pub fn varied_machine(seed: u64, most: Size) -> Machine {
   loaded_machine(edit rng, discs, [0, 0, 1, 5][rng.below(4)])
 }
 
-// Tracks that would take the repeat past this are left empty, so that a test can run all of it.
-const longest_repeat = 240
-
 // Up to `kept` switches keep their bobbins. Most tracks are loaded evenly, or nearly so, in three
-// colors.
-pub fn loaded_machine(edit rng: random.Rng, discs: [Disc], kept: Size) -> Machine {
+// colors. The repeat is kept short enough for a test to run all of it.
+pub fn loaded_machine(edit rng: random.Rng, discs: [Disc], kept: Size, longest_repeat: Int = 240) -> Machine {
   var empty = machine_file.parse("{wheel_lines(discs)}switch all=pass"), starts = List<Notch>()
   for _ in 0..min(kept, empty.switches.size) {
     empty.set_switch(rng.below(empty.switches.size), :keep)
@@ -71,7 +68,7 @@ pub fn loaded_machine(edit rng: random.Rng, discs: [Disc], kept: Size) -> Machin
     if rng.below(10) == 0 { continue }
     for attempt in 0..12 {
       fuller = starts + some_notches(edit rng, cycle, if gap == 0 { 0 } else { gap + attempt / 4 })
-      if fits(empty, fuller) {
+      if fits(empty, fuller, longest_repeat) {
         starts = fuller
         break
       }
@@ -82,7 +79,7 @@ pub fn loaded_machine(edit rng: random.Rng, discs: [Disc], kept: Size) -> Machin
   if gap > 0 and 8 * starts.size < empty.layout.notch_count() {
     for _ in 0..60 {
       fuller = starts + [Notch(rng.below(empty.layout.notch_count()))]
-      if fits(empty, fuller) { starts = fuller }
+      if fits(empty, fuller, longest_repeat) { starts = fuller }
     }
   }
 
@@ -99,7 +96,7 @@ fn some_notches(edit rng: random.Rng, cycle: [Notch], gap: Size) -> List<Notch> 
   notches
 }
 
-fn fits(empty: Plan, starts: [Notch]) -> Bool {
+fn fits(empty: Plan, starts: [Notch], longest_repeat: Int) -> Bool {
   with_bobbins(empty, starts) is some(machine) and repeat_of(machine) <= longest_repeat
 }
 
