@@ -1,5 +1,5 @@
 import ./groups { groups_of }
-import ./helpers { fingerprint, machine_of, plain_relax, random_machine }
+import ./helpers { Wide, fingerprint, machine_of, plain_relax, random_machine, varied_machine }
 
 const plait: Str = embed "../machines/plait.txt"
 const maypole: Str = embed "../machines/maypole.txt"
@@ -69,6 +69,11 @@ test "nor does it in random machines" {
   expect_same_braid(random_machine(u64(each(0..12))), 2)
 }
 
+test "nor in larger ones, with cores and separate trains" {
+  set_time_limit(120s)
+  expect_same_braid(varied_machine(u64(each(0..6)), 9), 2)
+}
+
 test "the cord grows as the recorded crossings do, and ends at the bobbins" {
   machine = machine_of(maypole)
   slices = slices_of(shape(machine, groups_of(machine), 10, rounds: 0))
@@ -124,6 +129,19 @@ test "it is when the cord is long enough to stay folded too" {
   (steps, rounds) = (each(40, 41), each(1, 30))
   expect shape(machine, groups_of(machine), steps, rounds).hidden_laps() > 0
   expect_plain_shape(machine, steps, rounds)
+}
+
+test "it is on larger machines, with cores and separate trains" {
+  set_time_limit(120s)
+  seed = each(0..12)
+  expect_plain_shape(varied_machine(u64(seed), 9), 2 * seed, 12)
+}
+
+test "it is when a wide cord is folded" {
+  set_time_limit(120s)
+  machine = each(Wide.round, Wide.flat, Wide.square).machine()
+  expect shape(machine, groups_of(machine), 25, 6).hidden_laps() > 0
+  expect_plain_shape(machine, 25, 6)
 }
 
 test "a cord doesn't stay folded if bobbins' numbers settle their order" {

@@ -1,4 +1,4 @@
-import ./helpers { crossings_of, fingerprint, machine_of, random_machine }
+import ./helpers { Wide, crossings_of, fingerprint, machine_of, random_machine, varied_machine }
 import ./pen { to_left, to_right }
 
 const plait: Str = embed "../machines/plait.txt"
@@ -78,6 +78,23 @@ fn expect_plain_drawing(machine: Machine, steps: Size, palette: ColorSupport = :
 
 test "a motif is drawn as taking every step draws it" (seed: u64, steps: u8) {
   expect_plain_drawing(random_machine(seed), steps)
+}
+
+test "so it is on larger machines" (seed: u64, steps: u8) {
+  set_time_limit(120s)
+  expect_plain_drawing(varied_machine(seed, 7), steps / 2)
+}
+
+test "wide machines settle into a motif too" {
+  set_time_limit(120s)
+  wide = each(Wide.all)
+  (machine, steps) = (wide.machine(), if wide is :large_round { 260 } else { 45 })
+  expect Diagram(machine, steps).motif.copies > 1
+  expect_plain_drawing(machine, steps)
+}
+
+test "a machine with no bobbins has an empty diagram" {
+  expect_plain_drawing(machine_of("wheel A 4"), each(0, 3))
 }
 
 test "the samples settle into a motif" {

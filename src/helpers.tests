@@ -8,7 +8,7 @@ import ./machine_file
 import ./paths { Paths }
 import ./permutation { Notch }
 import ./plan { Plan }
-import ./shapes { random_discs, wheel_lines }
+import ./shapes { grid, random_discs, ring, row, wheel_lines }
 import ./slice { max_move, max_reach, tension, thickness }
 import ./tracks { Tracks }
 
@@ -55,9 +55,36 @@ pub fn varied_machine(seed: u64, most: Size) -> Machine {
   loaded_machine(edit rng, discs, [0, 0, 1, 5][rng.below(4)])
 }
 
+// Each has more lanes than a word of the weave, and the last more than two digits can number.
+pub table Wide | bobbins: Size {
+  round        | 36
+  flat         | 37
+  square       | 36
+  large_round  | 108
+}
+
+pub fn Wide.machine(self) -> Machine {
+  discs = match self {
+    :round => ring(18, 4)
+    :flat => row([5] + List.filled(16, 4) + [5])
+    :square => grid(9, 9)
+    :large_round => ring(54, 4)
+  }
+
+  var rng = random.new(2)  // This seed loads them fully.
+  machine = loaded_machine(edit rng, discs, 0)
+  expect machine.plan.starts.size == @bobbins
+  machine
+}
+
 // Up to `kept` switches keep their bobbins. Most tracks are loaded evenly, or nearly so, in three
 // colors. The repeat is kept short enough for a test to run all of it.
-pub fn loaded_machine(edit rng: random.Rng, discs: [Disc], kept: Size, longest_repeat: Int = 240) -> Machine {
+pub fn loaded_machine(
+  edit rng: random.Rng,
+  discs: [Disc],
+  kept: Size,
+  longest_repeat: Int = 240,
+) -> Machine {
   var empty = machine_file.parse("{wheel_lines(discs)}switch all=pass"), starts = List<Notch>()
   for _ in 0..min(kept, empty.switches.size) {
     empty.set_switch(rng.below(empty.switches.size), :keep)

@@ -1,4 +1,4 @@
-import ./helpers { machine_of, random_machine }
+import ./helpers { Wide, machine_of, random_machine, repeat_of, varied_machine }
 
 const plait: Str = embed "../machines/plait.txt"
 
@@ -30,6 +30,20 @@ test "the listing is the plain one, whether or not a repeat is kept" (seed: u64,
   for (sheet, kept) in [(1, 1 << 20), (700, 1 << 20), (700, 2000), (1 << 20, 0)] {
     expect listing(machine, steps, Limits { sheet, kept }) == expected
   }
+}
+
+test "so it is on larger machines, into a third repeat" (seed: u64) {
+  set_time_limit(120s)
+  machine = varied_machine(seed, 7)
+  steps = min(2 * repeat_of(machine) + 3, 120)
+  expect listing(machine, steps, Limits { sheet: 5000 }) == plain_listing(machine, steps)
+}
+
+test "so it is on wide machines, whose repeats take many sheets" {
+  set_time_limit(120s)
+  machine = each(Wide.round, Wide.flat, Wide.square).machine()
+  steps = 2 * repeat_of(machine) + 31
+  expect listing(machine, steps, Limits { sheet: 50_000 }) == plain_listing(machine, steps)
 }
 
 test "a line's number can grow to any length" {

@@ -1,7 +1,7 @@
 import vectors { vec2 }
 import ./cord { shape }
 import ./groups { groups_of }
-import ./helpers { machine_of, random_machine }
+import ./helpers { Wide, machine_of, random_machine, varied_machine }
 import ./layout { Point }
 import ./machine { Machine }
 
@@ -69,6 +69,17 @@ test "the strands are painted as the plain version paints them" {
 test "so are those of a cord that's folded" {
   set_time_limit(120s)
   expect_plain_painting(machine_of(each(plait, maypole)), 25, each(0, 2), 1.0)
+}
+
+test "so are those of larger machines, in several colors" {
+  set_time_limit(120s)
+  seed = each(0..6)
+  expect_plain_painting(varied_machine(u64(seed), 9), 3 * seed, 4, 1.0)
+}
+
+test "so are those of a wide cord" {
+  set_time_limit(120s)
+  expect_plain_painting(each(Wide.round, Wide.flat).machine(), 13, 2, 1.0)
 }
 
 test "a number's text is the same as in the rest of the picture" (hundredths: i32) {
