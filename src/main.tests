@@ -1,5 +1,5 @@
 // These tests run the real main on a simulated machine.
-import server/scenarios { CommandResult, run_command }
+import server/scenarios { CommandResult, run_command, write_file }
 
 const plait: Str = embed "../machines/plait.txt"
 const maypole: Str = embed "../machines/maypole.txt"
@@ -74,6 +74,25 @@ test "crossings lists one repeat, or the steps that are asked for" with scenario
   })
 }
 
+test "without -n, a long repeat is shown for 48 steps, and its groups don't depend on -n"
+    with scenarios {
+  with_tool(() => {
+    file = "wheel A 7\nwheel B 9 at 30 0\nbobbins red A.1 A.3 B.1 B.4"
+    report = run_command("braid -", input: file).stdout
+    expect report.contains("repeat: 63 steps") and report.contains("\nafter 48 steps:\n")
+    expect run_command("braid - -n 0", input: file).stdout.lines()[..5] == report.lines()[..5]
+    expect run_command("crossings -", input: file) == run_command("crossings - -n 48", input: file)
+  })
+}
+
+test "picture shows each switch's setting in its color" with scenarios {
+  with_tool(() => {
+    (setting, color) = each(("pass", "#48aa60"), ("keep", "#a8aeb4"))
+    expect run_command("picture plait -n 0 -s all={setting}").stdout
+      .contains("r='15' fill='{color}'")
+  })
+}
+
 test "picture prints an SVG with the summary, the wheels and each yarn" with scenarios {
   with_tool(() => {
     svg = run_command("picture plait -n {each(0, 2)} -s all=keep").stdout
@@ -83,6 +102,16 @@ test "picture prints an SVG with the summary, the wheels and each yarn" with sce
     for yarn in ["#dc143c", "#ffd700", "#008080"] { expect svg.contains("stroke='{yarn}'") }
     expect run_command("picture - -n 1", input: "wheel A 2").exit_code == 0
     expect run_command("picture plait -n 72057594037927936").exit_code == 2
+  })
+}
+
+test "a collision is rejected with nothing printed, even if it comes after the steps to show"
+    with scenarios {
+  with_tool(() => {
+    // The bobbins reach the mesh in the steps that are 3 modulo 9, and 2 modulo 7.
+    command = each("braid - -n 0", "picture - -n 0", "crossings - -n 0", "bobbins - 0")
+    expect run_command(command, input: "wheel A 7\nwheel B 9 on A 90\nbobbins red B.1 A.1")
+      == refusal(1, "rejected at step 30: bobbins 1 and 2 collide at switch A-B")
   })
 }
 
@@ -96,7 +125,16 @@ test "a collision exits with 1, and bad input with 2" with scenarios {
       == refusal(2, "wheels A and B overlap")
     expect run_command("braid -", input: "wheel A 4\nbobbins red B.1")
       == refusal(2, "line 2: there's no wheel B")
+    expect run_command("braid -", input: "wheel A 4294967295\nwheel B 2 on A 90")
+      == refusal(2, "the wheels have more than 4294967295 notches in all")
     expect run_command("braid plait --switch A-C=keep")
       == refusal(2, "--switch: there's no switch A-C")
+  })
+}
+
+test "a comment doesn't have to be UTF-8" with scenarios {
+  with_tool(() => {
+    write_file("latin1", concat(["// caf", [0xe9], "\n", plait]))
+    expect run_command("braid latin1 -n 2") == CommandResult { stdout: plait_drawing }
   })
 }
