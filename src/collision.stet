@@ -96,13 +96,7 @@ fn search(tracks: Tracks, meetings: [Meeting], loading: Loading, doomed: [Size])
       }
 
       steps = hits(tracks, loading, timetables, meetings[index], first_step)
-      proof zero_has_no_bits()
-      prove every step in first_step..first_step + window_steps {
-        is_hit(tracks, loading, meetings[index], step) == has_bit(steps, step - first_step)
-      }
-
       if steps == 0 { continue }
-      proof lowest_bit(steps)
       step = first_step + steps.trailing_zeros()
       if earliest is some(found) and found.step <= step { continue }
       earliest = Collision { step, meeting: index }
@@ -111,10 +105,6 @@ fn search(tracks: Tracks, meetings: [Meeting], loading: Loading, doomed: [Size])
     prove every index in 0..meetings.size {
       every step in first_step..first_step + window_steps {
         if is_hit(tracks, loading, meetings[index], step) { doomed.has(index) }
-      }
-    } by {
-      if is_hit(tracks, loading, meetings[index], step) {
-        is_witness(tracks, loading, meetings[index], Steps { count: step })
       }
     }
 
@@ -150,6 +140,8 @@ inline fn hits(
       loading.patterns[left.track],
       left.offset - (first + i),
     )
+
+    // The same goes for the right.
     unfolded_is_exact(
       timetables[right.track],
       loading.patterns[right.track],
@@ -157,7 +149,6 @@ inline fn hits(
     )
   }
 
-  proof without_lowest_bit(steps)
   if first == 0 and not meeting.faces_at_rest { steps & ~u64(1) } else { steps }
 }
 
@@ -192,8 +183,6 @@ fn doomed_meetings(tracks: Tracks, meetings: [Meeting], loading: Loading) -> Lis
     pair = track_pair(tracks, meetings[index])
     period = loading.patterns[pair.0].size.gcd(loading.patterns[pair.1].size)
     for track in [pair.0, pair.1] {
-      invariant are_foldings(folded, loading)
-
       _ = folded.get_or_insert_by((track, period), () => arrivals(loading.patterns[track], period))
     }
 
@@ -202,9 +191,6 @@ fn doomed_meetings(tracks: Tracks, meetings: [Meeting], loading: Loading) -> Lis
 
     // Two tracks that are braided together meet again and again.
     while index < meetings.size and track_pair(tracks, meetings[index]) == pair {
-      invariant 0 <= index <= meetings.size
-        and lists_doomed(doomed, tracks, loading, meetings, index)
-
       (lower, higher) = seats_of(tracks, meetings[index])
       proof folding_decides(
         tracks,
@@ -242,7 +228,6 @@ inline fn overlap(
 
     steps = both_filled(first_table, first, second_table, second, step)
     if steps != 0 {
-      proof lowest_bit(steps)
       proof same_a_period_on(
         first_table,
         first,
@@ -251,13 +236,6 @@ inline fn overlap(
         step + steps.trailing_zeros(),
       )
       return true
-    }
-
-    proof zero_has_no_bits()
-    prove every later in step..step + window_steps {
-      not both_happen(first_table, first, second_table, second, later)
-    } by {
-      prove not has_bit(steps, later - step)
     }
   }
 
@@ -288,7 +266,5 @@ inline fn both_filled(
     has_bit(result, i) == both_happen(first_table, first, second_table, second, step + i)
   }
 
-  (a, b) = (first_table.window(step - first.offset), second_table.window(step - second.offset))
-  proof common_bits(a, b)
-  a & b
+  first_table.window(step - first.offset) & second_table.window(step - second.offset)
 }

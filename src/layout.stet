@@ -127,13 +127,7 @@ pub fn Layout.new(take names: Names, take discs: List<Disc>) -> Layout {
   var meshes = List<Mesh>(), mesh_numbers = List.filled(notch_count, u32(0))
   meshes.reserve_exact(contacts.others.size / 2)
   for index, wheel in wheels {
-    invariant mesh_numbers.size == notch_count
-    invariant every i, mesh in meshes {
-      is_numbered(mesh_numbers, mesh, i + 1) and turns_freely(wheels, mesh)
-    }
-
     for at in contacts.bounds[index]..contacts.bounds[index + 1] {
-      invariant mesh_numbers.size == notch_count
       invariant every i, mesh in meshes {
         is_numbered(mesh_numbers, mesh, i + 1) and turns_freely(wheels, mesh)
       }
@@ -163,7 +157,6 @@ pub fn Layout.new(take names: Names, take discs: List<Disc>) -> Layout {
 
   var wheel_indexes = List.filled(notch_count, u32(0))
   for index, wheel in wheels {
-    invariant wheel_indexes.size == notch_count
     invariant every i in 0..index { is_indexed(wheel_indexes, wheels[i], i) }
     invariant if index > 0 {
       every notch in 0..wheels[index - 1].end() {
@@ -320,25 +313,16 @@ fn geared(take discs: List<Disc>, contacts: Contacts) -> List<Wheel> {
 
   var wheels = List<Wheel>(), first_notch = 0
   wheels.reserve_exact(discs.size)
-  for done, disc in discs {
-    invariant first_notch == discs[..done].sum(each => each.size)
-      and are_in_order(wheels, first_notch)
-
+  for disc in discs {
     wheels.push(Wheel { disc, first_notch: Notch(first_notch), turn: :clockwise, phase: 0.0 })
     first_notch += disc.size
   }
 
   var is_driven = List.filled(discs.size, false), drivers = Deque<Size>()
   for first in 0..discs.size {
-    invariant are_in_order(wheels, first_notch)
-
     if not replace(edit is_driven[first], true) { drivers.push_back(first) }
     while drivers.pop_front() is some(driver) {
-      invariant are_in_order(wheels, first_notch)
-
       for at in contacts.bounds[driver]..contacts.bounds[driver + 1] {
-        invariant are_in_order(wheels, first_notch)
-
         next = contacts.others[at]
         if replace(edit is_driven[next], true) { continue }
         lag = wheels[driver].lag_at(contacts.bearings[at])

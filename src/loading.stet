@@ -36,15 +36,12 @@ pub fn Loading.new(tracks: Tracks, starts: [Notch]) -> Loading {
   claim result.describes(tracks, starts)
 
   var patterns = tracks.cycles.map(cycle => List.filled(cycle.size, false))
-  for done, start in starts {
-    invariant are_marked(patterns, tracks, starts[..done])
-
+  for start in starts {
     patterns[tracks.seats[start].track][tracks.seats[start].offset] = true
   }
 
   spec full = patterns
   for done, edit pattern in patterns {
-    invariant every track in done..full.size { patterns[track] == full[track] }
     invariant every track in 0..done { is_motif_of(patterns[track], full[track]) }
 
     pattern = copy pattern[..shortest_period(pattern)]
@@ -59,7 +56,6 @@ pub fn Loading.new(tracks: Tracks, starts: [Notch]) -> Loading {
     }
   } by {
     marks_go_around(full, tracks, starts, Notch(notch), steps.count)
-    motif_repeats(loading.patterns[seat.track], full[seat.track], seat.offset - steps.count)
   }
 
   loading
@@ -79,8 +75,8 @@ fn shortest_period(pattern: [Bool]) -> Size {
 
   var period = pattern.size, untried = pattern.size, prime = 2
   while untried > 1 {
-    invariant has_period(pattern, period) and untried > 0 and period % untried == 0 and prime >= 2
-    invariant period == untried or pattern.has(true)
+    // `untried` is the part of the period whose primes have yet to be tried.
+    invariant has_period(pattern, period) and untried > 0 and period % untried == 0
 
     if prime * prime > untried { prime = untried }
     if untried % prime != 0 {

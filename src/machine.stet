@@ -90,6 +90,7 @@ pub fn Machine.notches_after(self, steps: Nat) -> List<Notch> {
   prove every i in 0..notches.size {
     every j in 0..i { notches[i] != notches[j] }
   } by {
+    // They start apart, and a permutation never brings two notches together.
     permutation.bobbins_stay_apart(@tracks.step, @plan.starts[i], @plan.starts[j], steps.value())
   }
 

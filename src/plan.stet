@@ -103,7 +103,6 @@ pub fn Plan.step(self) -> Permutation {
 
   var step = Permutation.identity(@layout.notch_count())
   for done, wheel in @layout.wheels {
-    invariant step.size() == @layout.notch_count()
     invariant every notch, index in @layout.wheel_indexes {
       step.targets[notch] == if index < done { turned(@layout.wheels[index], notch) } else { notch }
     }
@@ -113,7 +112,6 @@ pub fn Plan.step(self) -> Permutation {
 
   spec unswitched = step.targets
   for index, mesh in @layout.meshes {
-    invariant step.size() == @layout.notch_count()
     invariant every notch, target in unswitched {
       step.targets[notch] == handed_on(@layout.meshes[..index], @switches, target)
     }
@@ -138,7 +136,6 @@ inline fn turn(edit step: Permutation, wheel: Wheel) {
 
   (first, size) = (wheel.first_notch, wheel.disc.size)
   for i in 1..size {
-    invariant step.size() == (old step).size()
     invariant every notch, target in old step.targets {
       // How many turns it takes the first notch to get to this one.
       turns = if wheel.turn is :clockwise or notch == first {

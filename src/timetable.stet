@@ -27,7 +27,6 @@ pub fn Timetable.new(period: Size, steps: [Int]) -> Timetable {
   claim every step in 0..period { result.happens_at(step) == is_among(steps, period, step) }
 
   var words = List.filled(period.ceil_div(64) + 1, u64(0))
-  proof zero_has_no_bits()
   for done, step in steps {
     invariant every n in 0..64 * words.size {
       is_set(words, n) == is_among(steps[..done], period, n)
@@ -53,7 +52,6 @@ inline fn set(edit words: [u64], bit: Int) {
   require 0 <= bit < 64 * words.size
   claim every n in 0..64 * words.size { is_set(words, n) == (n == bit or is_set(old words, n)) }
 
-  proof set_bit_if(words[bit / 64], bit % 64, true)
   words[bit / 64] |= u64(1) << (bit % 64)
 }
 

@@ -74,13 +74,10 @@ pub fn Tracks.new(take step: Permutation) -> Tracks {
     spec was_found = is_found
     spec old_seats = seats
     for offset, notch in cycles[track] {
-      invariant every n in 0..start { is_found[n] }
-      invariant if offset > 0 { is_found[start] }
       invariant every n in 0..step.size() {
         if was_found[n] { is_found[n] and seats[n] == old_seats[n] }
       }
 
-      invariant has_seats(seats, cycles[track][..offset], track)
       invariant every n in cycles[track][..offset] { is_found[n] }
 
       seats[notch] = Seat { track: u32(track), offset: u32(offset) }

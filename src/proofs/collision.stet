@@ -46,22 +46,6 @@ spec fn lists_doomed(
     }
 }
 
-proof fn common_bits(a: u64, b: u64) {
-  claim every i in 0..64 { has_bit(a & b, i) == (has_bit(a, i) and has_bit(b, i)) }
-}
-
-proof fn without_lowest_bit(word: u64) {
-  claim every i in 0..64 { has_bit(word & ~u64(1), i) == (i > 0 and has_bit(word, i)) }
-}
-
-proof fn lowest_bit(word: u64) {
-  require word != 0
-  claim has_bit(word, word.trailing_zeros())
-  claim every i in 0..64 {
-    if i < word.trailing_zeros() { not has_bit(word, i) }
-  }
-}
-
 proof fn same_a_period_on(
   first_table: Timetable,
   first: Seat,
@@ -86,9 +70,6 @@ proof fn filled_is_shown(timetable: Timetable, pattern: [Bool], at: Int) {
   claim timetable.happens_at(-at)
 
   period = timetable.period
-  offset = at.floor_mod(pattern.size)
-  wraps_within(at, pattern.size, period)
-  prove (offset + (-at).floor_mod(period)) % period == 0
   prove arrives(pattern, period, (-at).floor_mod(period))
 }
 
@@ -114,8 +95,6 @@ proof fn shown_is_arrival(timetable: Timetable, pattern: [Bool], step: Int) {
 proof fn fills_in_step(pattern: [Bool], offset: Int, at: Int) {
   require 0 <= offset < pattern.size, pattern[offset], (offset - at) % pattern.size == 0
   claim repeated(pattern, at)
-
-  prove at.floor_mod(pattern.size) == offset
 }
 
 // A timetable that's as long as its pattern shows nothing more.
@@ -124,10 +103,7 @@ proof fn unfolded_is_exact(timetable: Timetable, pattern: [Bool], at: Int) {
   claim timetable.happens_at(-at) == repeated(pattern, at)
 
   if repeated(pattern, at) { filled_is_shown(timetable, pattern, at) }
-  if timetable.happens_at(-at) {
-    shown_is_arrival(timetable, pattern, -at)
-    fills_in_step(pattern, arriver(pattern, pattern.size, -at), at)
-  }
+  if timetable.happens_at(-at) { shown_is_arrival(timetable, pattern, -at) }
 }
 
 // A meeting is doomed just if its tracks' timetables overlap, once they're folded to the greatest
@@ -163,7 +139,6 @@ proof fn folding_decides(
     if is_hit(tracks, loading, meeting, step.count) {
       filled_is_shown(first_table, a, first.offset - step.count)
       filled_is_shown(second_table, b, second.offset - step.count)
-      same_a_period_on(first_table, first, second_table, second, step.count)
     }
   }
 
@@ -172,6 +147,7 @@ proof fn folding_decides(
       is_doomed(tracks, loading, meeting)
     }
   } by {
+    // Each track has a bobbin that accounts for its part, and those two meet sooner or later.
     shown_is_arrival(first_table, a, step - first.offset)
     shown_is_arrival(second_table, b, step - second.offset)
     (i, j) = (arriver(a, period, step - first.offset), arriver(b, period, step - second.offset))
@@ -179,11 +155,5 @@ proof fn folding_decides(
     hit = Steps { count: coincidence(first.offset - i, a.size, second.offset - j, b.size) }
     fills_in_step(a, i, first.offset - hit.count)
     fills_in_step(b, j, second.offset - hit.count)
-    is_witness(tracks, loading, meeting, hit)
   }
-}
-
-proof fn is_witness(tracks: Tracks, loading: Loading, meeting: Meeting, step: Steps) {
-  require is_hit(tracks, loading, meeting, step.count)
-  claim is_doomed(tracks, loading, meeting)
 }

@@ -43,13 +43,6 @@ spec fn is_motif_of(motif: [Bool], whole: [Bool]) -> Bool {
     and (motif.size == 1 or motif.has(true))
 }
 
-proof fn motif_repeats(motif: [Bool], whole: [Bool], at: Int) {
-  require is_motif_of(motif, whole)
-  claim repeated(motif, at) == repeated(whole, at)
-
-  wraps_within(at, whole.size, motif.size)
-}
-
 proof fn shares_factor(period: Int, untried: Int, prime: Int) {
   require period > 0, untried > 0, prime > 0, period % untried == 0, untried % prime == 0
   claim period / prime > 0 and untried / prime > 0 and period % (period / prime) == 0
@@ -65,7 +58,6 @@ proof fn shortens(pattern: [Bool], period: Int, shorter: Int) {
 
   prove every i in 0..pattern.size { pattern[i] == pattern[i % shorter] } by {
     slides_back(pattern, period, shorter, i % period)
-    wraps_within(i, period, shorter)
   }
 }
 
@@ -75,8 +67,5 @@ proof fn slides_back(pattern: [Bool], end: Int, shift: Int, at: Int) {
   decreases at
   claim pattern[at] == pattern[at % shift]
 
-  if at >= shift {
-    slides_back(pattern, end, shift, at - shift)
-    prove pattern[shift..end][at - shift] == pattern[..end - shift][at - shift]
-  }
+  if at >= shift { slides_back(pattern, end, shift, at - shift) }
 }

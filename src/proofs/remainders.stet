@@ -22,10 +22,7 @@ proof fn combination_divides_both(a: Int, b: Int) {
   decreases b
   claim 0 < combination(a, b) <= a and a % combination(a, b) == 0 and b % combination(a, b) == 0
 
-  if b > 0 {
-    combination_divides_both(b, a % b)
-    prove combination(a, b) == combination(b, a % b)
-  }
+  if b > 0 { combination_divides_both(b, a % b) }
 }
 
 // The Chinese remainder theorem. If x and y agree modulo the greatest common divisor of a and b,
@@ -48,8 +45,4 @@ pub proof fn coincides(x: Int, a: Size, y: Int, b: Size) {
   (u, v) = bezout(a, b)
   n = x + a * u * times
   prove n == y - b * v * times
-  laps = n.floor_div(a * b) - 1
-  prove coincidence(x, a, y, b) == n - a * b * laps
-  prove coincidence(x, a, y, b) - x == a * (u * times - b * laps)
-  prove coincidence(x, a, y, b) - y == b * (-v * times - a * laps)
 }
