@@ -1,11 +1,12 @@
 import random
 import ./braids { can_take_turns, falls_apart }
 import ./helpers {
-  crossings_of, loaded_machine, machine_of, random_machine, repeat_of, varied_machine,
+  crossings_of, loaded_machine, machine_of, random_machine, repeat_of, varied_machine, with_bobbins,
 }
 import ./layout { Disc, Point, WheelSize }
 import ./paths { Sample }
-import ./shapes { grid, ring, row }
+import ./plan { Plan }
+import ./shapes { beside, grid, ring, row, wheel_lines }
 
 const plait: Str = embed "../machines/plait.txt"
 const maypole: Str = embed "../machines/maypole.txt"
@@ -119,6 +120,17 @@ test "so they are on larger machines, with cores and separate trains" (seed: u64
   expect groups_of(machine) == expected.sorted_by(group => group[0])
 }
 
+test "an empty track doesn't part the loaded ones that share a wheel with it" (seed: u64) {
+  var rng = random.new(seed)
+  full = loaded_machine(edit rng, grid(4, 4), rng.below(3))
+  var empty = Plan(full.plan.layout)
+  for mesh, switch in full.plan.switches { empty.set_switch(mesh, switch) }
+  starts = rng.sample(full.plan.starts, min(2 + rng.below(2), full.plan.starts.size))
+  machine = with_bobbins(empty, starts) else panic("fewer bobbins can't collide")
+  expect regions_of(machine).map(region => region.bobbins).sorted()
+    == linked_parts(List.filled_by(starts.size, i => Bobbin(i)), [plain_sharing(machine)]).sorted()
+}
+
 test "two strands that are twisted together are never in different groups" (seed: u64) {
   machine = random_machine(seed)
   var twists = Map<(Bobbin, Bobbin), Int>()
@@ -172,13 +184,18 @@ test "those two checks fail for strands that do hold each other" {
   )
 }
 
-// A ring whose two tracks have a bobbin at each of these places in every six, unless they collide.
-fn loaded_ring(wheels: Size, places: [[Int]]) -> Machine? {
-  var text = "ring 4 {List.filled_by(wheels, i => "W{i}").join(" ")}\nswitch all=pass\n"
+fn loaded_ring(wheels: Size, places: [[Int]], lap: Size = 6) -> Machine? {
+  loaded("ring 4 {List.filled_by(wheels, i => "W{i}").join(" ")}\n", places, lap)
+}
+
+// Every switch passes, and each track has a bobbin at each of its places in every lap, unless they
+// collide.
+fn loaded(wheels: Str, places: [[Int]], lap: Size) -> Machine? {
+  var text = "{wheels}switch all=pass\n"
   empty = machine_of(text)
   for track, cycle in empty.tracks.cycles {
     for offset, notch in cycle {
-      if places[track].has(offset % 6) {
+      if places[track].has(offset % lap) {
         text.add("bobbins red {empty.plan.layout.notch_name(notch)}\n")
       }
     }
@@ -262,6 +279,18 @@ test "among those are cords that a glance shows to be whole, and ones that aren'
   expect loose > 0 and (glanced > 0 or shape is :cut_ring)
 }
 
+// One track of the ring also goes around a large wheel outside it.
+test "a region whose tracks differ in length gets no glance" {
+  discs = ring(18, 8)
+  wheels = wheel_lines(discs + [beside(discs[0], 72, 0.0)])
+  machines = List.filled_by(8, shift => loaded(wheels, [[0], [shift, shift + 8]], 16))
+  expect machines.any(machine => machine is not none)
+  for machine in machines.filter_map(machine => machine) {
+    expect machine.tracks.cycles.map(cycle => cycle.size) == [144, 72]
+    expect not is_plainly_whole(machine, regions_of(machine).remove(0))
+  }
+}
+
 test "some of a region's notches show no crossing that all of them don't" (seed: u64) {
   set_time_limit(120s)
   var rng = random.new(seed)
@@ -297,6 +326,17 @@ test "dragging by spacings agrees with trying every pair of bobbins" (seed: u64)
   var rng = random.new(seed), view = View { overs: Set() }
   places: List<List<Int>> = [[0], [1], [0, 2], [1, 3, 5], [0, 2, 4], [0, 3]]
   machine = loaded_ring(12, [places[rng.below(6)], places[rng.below(6)]]) else return
+  for _ in 0..rng.below(60) {
+    view.overs.add((u32(rng.below(2)), u32(rng.below(2)), u32(rng.below(24))))
+  }
+
+  expect_plain_dragging(machine, regions_of(machine).remove(0), view)
+}
+
+test "it does where neither track's pattern is a multiple of the other's" (seed: u64) {
+  var rng = random.new(seed), view = View { overs: Set() }
+  machine =
+    [0, 1].filter_map(shift => loaded_ring(12, [[0, 4, 8], [shift, shift + 6]], lap: 12)).remove(0)
   for _ in 0..rng.below(60) {
     view.overs.add((u32(rng.below(2)), u32(rng.below(2)), u32(rng.below(24))))
   }

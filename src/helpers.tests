@@ -128,7 +128,7 @@ fn fits(empty: Plan, starts: [Notch], longest_repeat: Int) -> Bool {
 }
 
 // It's none if they collide.
-fn with_bobbins(take plan: Plan, starts: [Notch]) -> Machine? {
+pub fn with_bobbins(take plan: Plan, starts: [Notch]) -> Machine? {
   for start in starts {
     name = ["red", "gold", "royalblue"][start % 3]
     _ = plan.place(start, colors.parse(name) else panic("it's a color"), name)
