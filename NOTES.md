@@ -3,7 +3,7 @@
 ## Open questions about the spec
 - **What is a collision?** Where two wheels mesh, their facing notches close into one. We take two bobbins that arrive there together to collide, whichever way that switch is set, as they would on a real braider.
 - **What is "its starting notch"?** A wheel's notches are all alike, so we name a notch by where it stands between steps, like an hour on a clock. After the repeat every bobbin stands exactly where it started, though a wheel needn't have made a whole number of turns.
-- **What is "never interlace"?** We flag groups that share no wheel, or of which one only ever lies on one side of the other. Strands that twist and later untwist do go over and under each other, so they aren't flagged.
+- **What is "never interlace"?** We flag groups that share no wheel, or of which one only ever lies on one side of the other. Strands that twist and later untwist do go over and under each other, so they aren't flagged. A sheath winds around its core, but we say that it doesn't hold it, since each could be braided without the other.
 - **Can a switch move while the machine runs?** We assume not: a setting holds for the whole run.
 
 ## Rules that must always hold
@@ -15,8 +15,8 @@
 6. A machine that couldn't turn, because its wheels overlap, jam or are out of time, is refused.
 
 ## Other rules
-- Two wheels mesh if their rims are within 0.05 of touching. Otherwise they have to be at least 2 apart.
-- A loop of wheels has to have an even number of them, with notches that meet to within a fiftieth of a step. Two meshes on one wheel have to be at least a notch apart.
+- Two wheels mesh if their rims are within 0.05 of touching. Otherwise they have to be at least 2 apart. Both limits allow a millionth for rounding.
+- A loop of wheels has to have an even number of them, with notches that meet to within a fiftieth of a step. Two meshes on one wheel have to be at least a notch apart, or up to a fiftieth less if no notch would pass both in one step.
 - A wheel has at least 2 notches, and a machine has at least one wheel and fewer than 2^32 notches. Positions and angles are from -1e9 to 1e9. A wheel's name has only ASCII letters, digits and `_`.
 - Wheels that aren't joined to the first form trains of their own. The first wheel of each turns clockwise, with notch 1 at the top.
 - Later switch settings and `takeup` lines override earlier ones. Yarn has to be opaque.

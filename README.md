@@ -56,17 +56,23 @@ In one step, every wheel turns by one notch. The first wheel turns clockwise, an
 To load a new machine, run `tracks` on it, and try a bobbin in every second or third notch of each track.
 
 ## What's proved, and what's tested
-Proved, for any permutation of the notches:
-- No notch holds two bobbins, at the start or after any number of steps, and no bobbin is lost.
+The proofs start from a layout, which says which way each wheel turns and which notches meet at each switch. For any layout, switches and bobbins, it's proved that:
+- A step turns each wheel by one notch in its own direction, and hands a bobbin to another wheel just where a switch is set to pass.
+- Wheels that have a switch between them turn opposite ways, and no notch passes two switches in a step.
+- No notch holds two bobbins, at the start or after any number of steps, and no bobbin is lost. Placing a bobbin is refused just if its notch is taken.
+- In a setting that's accepted, no two bobbins ever meet at a switch. In one that's rejected, the two bobbins that are named do meet at that switch at that step, and none meet sooner. That covers the packed timetables and the tracks' short patterns.
 - Jumping to a step gives the same notches as taking every step.
 - After the repeat, every bobbin is back in its starting notch, and at no earlier step are they all back.
+- Two bobbins sooner or later stand in a pair of notches just if it has the same spacing along their tracks. That's why one step is enough to find the groups, but finding them is only tested.
+
+Those proofs are about the answers that the program gives. They don't say that it can't panic, or run out of time or memory, though the search for a first bad step is proved to start only if there is one. They end before the answers are turned into text.
 
 Only tested:
-- That the permutation is the one that the wheels and switches make. It's compared with a separate model of a grid of wheels.
-- That bobbins collide at a switch just when a setting is rejected, and that the step is the first. The packed search is compared with taking every step, and each collision that it reports is also checked at run time.
-- The crossings and the groups, against plain versions, and that the diagram and the tightened cord keep the same braid.
-- That the shortcuts below change nothing. Each is compared with a plain version, and the cord's shape has to match to the bit.
-- Reading the file, refusing wheels that couldn't turn, and all that's printed.
+- **Working out the layout** from the wheels' sizes and places, and refusing wheels that couldn't turn. A separate model of wheels that roll on each other (src/model.tests) has to agree on refusals, paths, collisions and repeats, for rings, rows, trees, slanted grids and separate trains.
+- **The groups.** They're compared with running a whole repeat, on machines with cores and separate trains too. Two checks on the braid itself (src/braids.tests) show that different groups don't hold each other: those that share no wheel could be braided one after the other, and the others' braid passes a test for lying side by side.
+- **The crossings,** against a plain version, and that the diagram and the tightened cord keep the same braid.
+- **The shortcuts** that are listed below. Each is compared with a plain version, and the cord's shape has to match to the bit. That's on random machines of up to a few dozen wheels, and on round, flat and square braids of about 36 strands. The quick check for groups is also tried on long rows, grids, and rings with kept switches. Larger runs are only checked by test/large.sh, and against the checksums in test/load.sh.
+- **Reading the file,** and all that's printed.
 
 ## How it works
 One step is a permutation, packed in a table of 32-bit notch numbers, and its cycles are the tracks. The repeat is the least common multiple of the lengths of the tracks that have bobbins. Collisions are found by comparing timetables that are packed 64 steps to a word, and groups from the crossings of a single step, so neither has to run the repeat. A first collision at step ten billion takes 1.1 s.
