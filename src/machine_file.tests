@@ -31,6 +31,11 @@ test "an even ring closes, with its notches in time" {
   expect parse("ring {size} {names}").layout.meshes.size == count
 }
 
+test "a square of wheels closes when it's slanted by a fiftieth of a notch" {
+  square = "wheel A 4\nwheel B 4 on A 91.8\nwheel C 4 on B 181.8\nwheel D 4 on A 181.8"
+  expect parse(square).layout.meshes.size == 4
+}
+
 test "a ring goes clockwise from the top, and so do the degrees of a wheel that's on another" {
   wheels = parse("ring 4 A B C D\nwheel E 3 on B 90\nwheel F 5 on C 210").layout.wheels
   expect wheels.map(wheel => wheel.disc.center.map(n => (n * 10.0).round() / 10.0)) == [
