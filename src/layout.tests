@@ -80,6 +80,64 @@ test "meshes that are all but a notch apart are refused just if a notch would pa
   expect meetings(layout_of([hub, beside(hub, 2, 0.005), beside(hub, 2, 0.0149)])).size == 2
 }
 
+fn anywhere(edit rng: random.Rng, size: WheelSize) -> Disc {
+  Disc { size, center: vec2(F64(rng.below(20_000)), F64(rng.below(20_000))).scale(0.1) }
+}
+
+// An angle on a wheel, in hundredths of a notch. It's on or near one of the timing's limits.
+fn near_a_limit(edit rng: random.Rng, size: WheelSize) -> Int {
+  100 * rng.below(size) + [0, 1, 2, 3, 49, 50, 97, 98, 99][rng.below(9)]
+}
+
+// Whole hundredths of a notch give the right answer with no rounding.
+test "meshes near the timing's limits are accepted if exact arithmetic would accept them" (
+  seed: u64,
+) {
+  var rng = random.new(seed)
+  hub = anywhere(edit rng, 4 + rng.below(20))
+  first = near_a_limit(edit rng, hub.size)
+  angles = [first, first + 97 + rng.below(5)]
+  wheels = [hub] + angles.map(angle => beside(hub, 2, F64(angle) / F64(100 * hub.size)))
+
+  // A meeting that's exactly a fiftieth after a step's end can count as in that step or the next.
+  (earlier, later) = (
+    angles.map(angle => Notch((angle - 2).ceil_div(100) % hub.size)),
+    angles.map(angle => Notch((angle - 1).ceil_div(100) % hub.size)),
+  )
+  if angles[1] - angles[0] >= 98 and earlier[0] != earlier[1] {
+    meshes = layout_of(wheels).meshes
+    expect meshes.size == 2
+    for i, mesh in meshes {
+      expect mesh.meeting.left == earlier[i] or mesh.meeting.left == later[i]
+      expect mesh.meeting.faces_at_rest
+        == (mesh.meeting.left == earlier[i] and (angles[i] + 2) % 100 <= 4)
+    }
+  } else if angles[1] - angles[0] < 98 or earlier == later {
+    expect layout_of(wheels) fails :bad_pair("A", _, :crowded)
+  }
+}
+
+// The angles are in hundredths of a notch. The loop is out of time by four times its skew.
+fn rhombus(corner: Disc, slant: Int, skew: F64) -> List<Disc> {
+  turns = F64(slant) / F64(100 * corner.size)
+  across = turns + 0.25 + skew / F64(100 * corner.size)
+  next = beside(corner, corner.size, turns)
+  [corner, next, beside(next, corner.size, across), beside(corner, corner.size, across)]
+}
+
+test "a loop that's in time to a fiftieth is accepted, at any slant and in any place" (seed: u64) {
+  var rng = random.new(seed)
+  corner = anywhere(edit rng, 4 + 4 * rng.below(3))
+  slant = near_a_limit(edit rng, corner.size)
+
+  // A skew would bring a four-notch wheel's meshes less than a notch apart.
+  skew = if corner.size == 4 { 0.0 } else { [-0.5, 0.0, 0.5][rng.below(3)] }
+  expect layout_of(rhombus(corner, slant, skew)).meshes.size == 4
+  if skew != 0.0 {
+    expect layout_of(rhombus(corner, slant, 1.01 * skew)) fails :bad_pair(_, _, :out_of_time)
+  }
+}
+
 // A loop of wheels, which is a little out of shape, or else a single wheel.
 fn random_loop(edit rng: random.Rng) -> List<Disc> {
   (size, angle) = (3 + rng.below(8), rng.float())
