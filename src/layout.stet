@@ -19,7 +19,7 @@ const timing_tolerance = 0.02
 // their crossings relies on.
 pub const clearance = 2.0
 
-// A gap that's right on one of those limits mustn't be refused for an error in rounding.
+// A machine that's right on one of those limits mustn't be refused for an error in rounding.
 const rounding = 1e-6
 
 pub type Point = Vec2<F64>
@@ -124,6 +124,47 @@ pub fn Layout.new(take names: Names, take discs: List<Disc>) -> Layout {
   notch_count = NotchCount.of(discs.sum(disc => disc.size)) else fail LayoutError.too_many_notches
   contacts = Contacts(names, discs)
   wheels = geared(discs, contacts)
+
+  // Of two meetings that are both right on the cutoff, rounding can count just one in its step, as
+  // if a notch passed both. A later cutoff counts both. It's only a second try, since it would
+  // change the tracks of some machines that run without it.
+  (meshes, mesh_numbers) = meshes_of(
+    names, wheels, contacts, notch_count, timing_tolerance,
+  ) catch :bad_pair(_, _, :crowded) {
+    meshes_of(names, wheels, contacts, notch_count, timing_tolerance + rounding)
+  }
+
+  var wheel_indexes = List.filled(notch_count, u32(0))
+  for index, wheel in wheels {
+    invariant every i in 0..index { is_indexed(wheel_indexes, wheels[i], i) }
+    invariant if index > 0 {
+      every notch in 0..wheels[index - 1].end() {
+        wheel_indexes[notch] < index and wheels[wheel_indexes[notch]].has(notch)
+      }
+    }
+
+    wheel_indexes[wheel.first_notch..wheel.first_notch + wheel.disc.size].fill(u32(index))
+  }
+
+  Layout { names, wheels, meshes, wheel_indexes, mesh_numbers }
+}
+
+// The meshes, and each notch's number among them. A step's meetings include those that come up to
+// `cutoff` of a step after its end.
+fn meshes_of(
+  names: Names,
+  wheels: [Wheel],
+  contacts: Contacts,
+  notch_count: NotchCount,
+  cutoff: F64,
+) -> (List<Mesh>, List<u32>) {
+  proved require are_in_order(wheels, notch_count)
+  claim if succeeds {
+    result.1.size == notch_count and every i, mesh in result.0 {
+      is_numbered(result.1, mesh, i + 1) and turns_freely(wheels, mesh)
+    }
+  }
+
   var meshes = List<Mesh>(), mesh_numbers = List.filled(notch_count, u32(0))
   meshes.reserve_exact(contacts.others.size / 2)
   for index, wheel in wheels {
@@ -141,6 +182,7 @@ pub fn Layout.new(take names: Names, take discs: List<Disc>) -> Layout {
         contacts.bearings[at],
         wheels[other],
         contacts.bearing(other, index),
+        cutoff,
       ) else fail bad_pair(names, index, other, :out_of_time)
 
       // The tolerance can let two meshes that are all but a notch apart fall in the same step.
@@ -155,19 +197,7 @@ pub fn Layout.new(take names: Names, take discs: List<Disc>) -> Layout {
     }
   }
 
-  var wheel_indexes = List.filled(notch_count, u32(0))
-  for index, wheel in wheels {
-    invariant every i in 0..index { is_indexed(wheel_indexes, wheels[i], i) }
-    invariant if index > 0 {
-      every notch in 0..wheels[index - 1].end() {
-        wheel_indexes[notch] < index and wheels[wheel_indexes[notch]].has(notch)
-      }
-    }
-
-    wheel_indexes[wheel.first_notch..wheel.first_notch + wheel.disc.size].fill(u32(index))
-  }
-
-  Layout { names, wheels, meshes, wheel_indexes, mesh_numbers }
+  (meshes, mesh_numbers)
 }
 
 pub fn Layout.notch_count(self) -> Size { @wheel_indexes.size }
@@ -269,7 +299,8 @@ inline fn Contacts.bearing(self, wheel: Size, other: Size) -> F64 {
 inline fn Contacts.is_crowded(self, wheel: Size, at: Size, disc: Disc) -> Bool {
   for third in @bounds[wheel]..@bounds[wheel + 1] {
     if third != at
-        and within_turn(@bearings[at] - @bearings[third], disc.radius()) < 1.0 - timing_tolerance {
+        and within_turn(@bearings[at] - @bearings[third], disc.radius())
+          < 1.0 - timing_tolerance - rounding {
       return true
     }
   }
@@ -338,10 +369,14 @@ fn geared(take discs: List<Disc>, contacts: Contacts) -> List<Wheel> {
 }
 
 // How long before the end of each step one of this wheel's notches is at this bearing.
-inline fn Wheel.lag_at(self, bearing: F64) -> F64 { fraction(F64(@turn.sign) * (@phase - bearing)) }
+inline fn Wheel.lag_at(self, bearing: F64, cutoff: F64 = timing_tolerance) -> F64 {
+  fraction(F64(@turn.sign) * (@phase - bearing), cutoff)
+}
 
-// The fractional part, except that a number just below a whole one counts as that one.
-inline fn fraction(n: F64) -> F64 { past_whole(n + timing_tolerance) - timing_tolerance }
+// The fractional part, except that a number up to `cutoff` below a whole one counts as that one.
+inline fn fraction(n: F64, cutoff: F64 = timing_tolerance) -> F64 {
+  past_whole(n + cutoff) - cutoff
+}
 
 // These two are `floor_mod`, with a shortcut for the usual case.
 inline fn past_whole(n: F64) -> F64 {
@@ -360,19 +395,25 @@ inline fn Wheel.notch_at(self, bearing: F64, lag: F64) -> Notch? {
   claim if result is some(notch) { @has(notch) }
 
   around = bearing - @phase + F64(@turn.sign) * lag
-  if (around - around.round()).abs() > timing_tolerance { return none }
+  if (around - around.round()).abs() > timing_tolerance + rounding { return none }
   nearest = around.round().to_int() else panic("a bearing is within a turn of the top")
   @first_notch + Notch(nearest.floor_mod(@disc.size))
 }
 
 // Each bearing is that of the other wheel. It's none if the wheels are out of time.
-inline fn mesh_between(left: Wheel, left_bearing: F64, right: Wheel, right_bearing: F64) -> Mesh? {
-  lag = left.lag_at(left_bearing)
+inline fn mesh_between(
+  left: Wheel,
+  left_bearing: F64,
+  right: Wheel,
+  right_bearing: F64,
+  cutoff: F64,
+) -> Mesh? {
+  lag = left.lag_at(left_bearing, cutoff)
   Mesh {
     meeting: Meeting {
       left: try left.notch_at(left_bearing, lag),
       right: try right.notch_at(right_bearing, lag),
-      faces_at_rest: lag <= timing_tolerance,
+      faces_at_rest: lag <= timing_tolerance + rounding,
     },
     lag,
   }
