@@ -26,6 +26,22 @@ test "a core doesn't interlace with the sheath around it" {
   expect groups.size == 2 and groups[1] == [16, 17]
 }
 
+// A square of 36 wheels. The track of W2.1 goes around that of W14.2, with no wheel in common, and
+// the track of W29.3 shares wheels with both.
+fn bridged_core() -> Text {
+  kept = """
+    switch all=pass W1-W7=keep W3-W4=keep W6-W7=keep W8-W9=keep W9-W15=keep
+    switch W12-W13=keep W14-W15=keep W14-W20=keep W15-W16=keep
+    switch W22-W23=keep W23-W29=keep W26-W32=keep W32-W33=keep
+    """
+  "{wheel_lines(grid(6, 6))}{kept}\n"
+}
+
+test "nor does it when a loose strand shares a wheel with each" {
+  expect groups_of(machine_of("{bridged_core()}bobbins red W2.1 W14.2")) == [[0], [1]]
+  expect groups_of(machine_of("{bridged_core()}bobbins red W2.1 W14.2 W29.3")) == [[0], [1], [2]]
+}
+
 expect groups_of(machine_of("wheel A 4")).is_empty()
 
 // Whether a goes over b, for each pair, in a whole repeat.
