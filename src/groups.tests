@@ -126,23 +126,84 @@ fn plain_sharing(machine: Machine) -> Set<(Bobbin, Bobbin)> {
   pairs
 }
 
+// A group holds together by itself, with no help from the strands that it's loose from.
+fn expect_plain_groups(machine: Machine) {
+  groups = groups_of(machine)
+  for group in groups {
+    expect groups_of(with_only(machine, group.map(bobbin => machine.plan.starts[bobbin]))).size == 1
+  }
+
+  relations = [plain_sharing(machine), plain_overs(machine, false), plain_overs(machine, true)]
+  bobbins = List.filled_by(machine.plan.starts.size, i => Bobbin(i))
+  expect groups == linked_parts(bobbins, relations).sorted_by(group => group[0])
+}
+
+// The same wheels and switches.
+fn unloaded(machine: Machine) -> Plan {
+  var empty = Plan(machine.plan.layout)
+  for mesh, switch in machine.plan.switches { empty.set_switch(mesh, switch) }
+  empty
+}
+
+fn with_only(machine: Machine, starts: [Notch]) -> Machine {
+  with_bobbins(unloaded(machine), starts) else panic("fewer bobbins can't collide")
+}
+
 test "so they are on larger machines, with cores and separate trains" (seed: u64) {
   set_time_limit(120s)
-  machine = varied_machine(seed, 9)
-  views = [plain_overs(machine, false), plain_overs(machine, true)]
-  bobbins = List.filled_by(machine.plan.starts.size, i => Bobbin(i))
-  expected =
-    linked_parts(bobbins, [plain_sharing(machine)]).flat_map(region => linked_parts(region, views))
-  expect groups_of(machine) == expected.sorted_by(group => group[0])
+  expect_plain_groups(varied_machine(seed, 9))
+}
+
+test "so they are where other strands join a core to its sheath" (seed: u64) {
+  set_time_limit(120s)
+  var rng = random.new(seed), starts = List<Notch>()
+  machine = machine_of("{bridged_core()}bobbins red W2.1 W14.2 W29.3")
+  for start in machine.plan.starts {
+    cycle = machine.tracks.cycles[machine.tracks.seats[start].track]
+    for notch in rng.sample(cycle, 1 + rng.below(2)) {
+      if with_bobbins(unloaded(machine), starts + [notch]) is not none { starts.push(notch) }
+    }
+  }
+
+  rng.shuffle(edit starts)
+  expect_plain_groups(with_bobbins(unloaded(machine), starts) else panic("they were found to fit"))
+}
+
+test "whatever goes over what, a region is split until no rule can split it further" (seed: u64) {
+  set_time_limit(120s)
+  var rng = random.new(seed), view = View { overs: Set() }, overs = Set<(Bobbin, Bobbin)>()
+  var plan = unloaded(machine_of("{wheel_lines(grid(6, 4))}switch all=pass"))
+  for _ in 0..12 { plan.set_switch(rng.below(plan.switches.size), :keep) }
+  var starts = List<Notch>()
+  for _ in 0..10 {
+    fuller = starts + [Notch(rng.below(plan.layout.notch_count()))]
+    if with_bobbins(plan, fuller) is some(loaded) { starts = loaded.plan.starts }
+  }
+
+  machine = with_bobbins(plan, starts) else panic("they were found to fit")
+  for a in starts {
+    for b in starts {
+      if rng.below(3) == 0 { view.overs.add(spacing(machine.tracks, a, b)) }
+    }
+  }
+
+  for i, a in starts {
+    for j, b in starts {
+      if view.overs.has(spacing(machine.tracks, a, b)) { overs.add((Bobbin(i), Bobbin(j))) }
+    }
+  }
+
+  for region in regions_of(machine) {
+    expect split_up(machine, [view], region.bobbins).sorted()
+      == linked_parts(region.bobbins, [plain_sharing(machine), overs]).sorted()
+  }
 }
 
 test "an empty track doesn't part the loaded ones that share a wheel with it" (seed: u64) {
   var rng = random.new(seed)
   full = loaded_machine(edit rng, grid(4, 4), rng.below(3))
-  var empty = Plan(full.plan.layout)
-  for mesh, switch in full.plan.switches { empty.set_switch(mesh, switch) }
   starts = rng.sample(full.plan.starts, min(2 + rng.below(2), full.plan.starts.size))
-  machine = with_bobbins(empty, starts) else panic("fewer bobbins can't collide")
+  machine = with_only(full, starts)
   expect regions_of(machine).map(region => region.bobbins).sorted()
     == linked_parts(List.filled_by(starts.size, i => Bobbin(i)), [plain_sharing(machine)]).sorted()
 }
