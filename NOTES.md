@@ -23,6 +23,6 @@
 - Bobbins that start in notches that face each other collide at step 0. Of several collisions in one step, the one reported is at the switch that `tracks` lists first.
 - With no bobbins, the repeat is 1 step. Colors don't shorten the repeat.
 - Crossings are seen from the front of the machine, and lanes count from the left. `crossings` lists them all, while the diagram leaves out pairs that undo each other.
-- Groups are split if they share no wheel, or if one lies on top of the other as seen from the front or from the side. So a core is flagged as loose from its sheath, and so is a lone strand.
+- Groups are split if they share no wheel, or if one lies on top of the other as seen from the front or from the side. Each part is then judged again by itself. So a core is flagged as loose from its sheath, and so is a lone strand.
 - Without `-n`, `braid` and `crossings` show one repeat, up to 48 steps, and `picture` shows 48. The repeat, the groups and collisions never depend on `-n`.
 - The picture shows the bobbins in their starting notches, and the cord from the steps that led up to that, with yarn 2 mm thick. It has fewer than 2^32 steps.

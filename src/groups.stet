@@ -31,6 +31,8 @@ pub fn groups_of(machine: Machine) -> List<List<Bobbin>> {
   groups
 }
 
+// A strand that's lifted off may be all that joined two tracks, so what's left is sorted into
+// regions again.
 fn split_up(machine: Machine, views: [View], take bobbins: List<Bobbin>) -> List<List<Bobbin>> {
   var unsure: List<List<Bobbin>> = [bobbins], groups = List<List<Bobbin>>()
   while unsure.pop() is some(group) {
@@ -38,7 +40,8 @@ fn split_up(machine: Machine, views: [View], take bobbins: List<Bobbin>) -> List
       unsure.push(one)
       unsure.push(other)
     } else {
-      groups.push(group.sorted())
+      parts = regions_among(machine, group.sorted()).map(region => region.bobbins)
+      if parts.size == 1 { groups.append(parts) } else { unsure.append(parts) }
     }
   }
 
@@ -49,32 +52,40 @@ fn split_up(machine: Machine, views: [View], take bobbins: List<Bobbin>) -> List
 data Region { tracks: List<Size> = [], bobbins: List<Bobbin> = [] }
 
 fn regions_of(machine: Machine) -> List<Region> {
-  (tracks, loaded) = (machine.tracks, machine.loaded_tracks())
-  var joined = UnionFind.new(), last_joined = (0, 0)
-  for wheel in machine.plan.layout.wheels {
-    var first: Int? = none
-    for seat in tracks.seats[wheel.first_notch..wheel.first_notch + wheel.disc.size] {
-      if not machine.loading.is_loaded(seat.track) { continue }
-      other = first else Int(seat.track)
-      first = other
-      pair = (min(other, seat.track), max(other, seat.track))
-      if pair.0 != pair.1 and replace(edit last_joined, pair) != pair {
-        _ = joined.union(pair.0, pair.1)
-      }
+  regions_among(machine, List.filled_by(machine.plan.starts.size, i => Bobbin(i)))
+}
+
+// The regions that these bobbins would have with no others. They have to be in order.
+fn regions_among(machine: Machine, bobbins: [Bobbin]) -> List<Region> {
+  (starts, seats) = (machine.plan.starts, machine.tracks.seats)
+  var tracks = bobbins.map(bobbin => Size(seats[starts[bobbin]].track))
+  tracks.dedup()  // Most bobbins are on the same track as the one before.
+  tracks.sort()
+  tracks.dedup()
+  if tracks.size == 1 { return [Region { tracks, bobbins: copy bobbins }] }
+
+  // From here on, a track goes by its index among those.
+  var joined = UnionFind.new(), first_visitors = Map<u32, Size>()
+  for index, track in tracks {
+    var last_joined = index
+    for notch in machine.tracks.cycles[track] {
+      other = first_visitors.get_or_insert(machine.plan.layout.wheel_indexes[notch], index)
+      if replace(edit last_joined, other) != other { _ = joined.union(other, index) }
     }
   }
 
   // The lowest track of each region is the root of the others.
-  var regions = List<Region>(), indexes = List.filled(tracks.cycles.size, 0)
-  for track in loaded {
-    root = joined.find(track)
-    if root == track { regions.push(Region {}) }
-    indexes[track] = if root == track { regions.size - 1 } else { indexes[root] }
-    regions[indexes[track]].tracks.push(track)
+  var regions = List<Region>(), homes = List<Size>()
+  for index, track in tracks {
+    root = joined.find(index)
+    if root == index { regions.push(Region {}) }
+    homes.push(if root == index { regions.size - 1 } else { homes[root] })
+    regions[homes[index]].tracks.push(track)
   }
 
-  for bobbin, start in machine.plan.starts {
-    regions[indexes[tracks.seats[start].track]].bobbins.push(Bobbin(bobbin))
+  for bobbin in bobbins {
+    index = tracks.partition_point(track => track < seats[starts[bobbin]].track)
+    regions[homes[index]].bobbins.push(bobbin)
   }
 
   regions
