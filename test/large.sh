@@ -21,6 +21,12 @@ echo 'bobbins red A.1 B.1' >> late
 if "$PROGRAM" braid late 2> err; then exit 1; fi
 grep -q 'rejected at step 10000025000:' err
 
+# With wheels twenty times that size, looking at every step on the way would take ten minutes.
+printf 'wheel A 2000000\nwheel B 2000001 on A 90\n' > later
+echo 'bobbins red A.1 B.1' >> later
+if timeout 30 "$PROGRAM" braid later 2> err; then exit 1; fi
+grep -q 'rejected at step 4000000500000:' err
+
 # Lone wheels of every size up to 100 have a repeat of 41 digits, which brings every bobbin home.
 awk 'BEGIN { for (n = 2; n <= 100; n++) printf "wheel W%d %d at %d 0\nbobbins red W%d.1\n", n, n, 300 * n, n }' > sizes
 repeat=69720375229712477164533808935312303556800
