@@ -85,3 +85,41 @@ test "tracks that are loaded evenly collide when taking every step says" (seed: 
   expect collision_of(tracks, meetings, starts)
     == plain_first_collision(tracks.step.targets, meetings, starts)
 }
+
+// The plain version looks at a meeting just when a bobbin reaches its left notch, lap after lap.
+fn first_hit_by_laps(tracks: Tracks, meeting: Meeting, starts: [Notch]) -> Int? {
+  (left, right) = (tracks.seats[meeting.left], tracks.seats[meeting.right])
+  (left_length, right_length) = (tracks.length_at(meeting.left), tracks.length_at(meeting.right))
+  seats = starts.map(start => tracks.seats[start])
+  var hits = List<Int>()
+  for a in seats.filter(seat => seat.track == left.track) {
+    for b in seats.filter(seat => seat.track == right.track) {
+      for lap in 0..right_length {
+        step = (Int(left.offset) - a.offset).floor_mod(left_length) + lap * left_length
+        if (b.offset + step) % right_length == right.offset {
+          hits.push(step)
+          break
+        }
+      }
+    }
+  }
+
+  hits.min()
+}
+
+// These collisions are about 10^11 steps off, so looking at every step would run out of time.
+test "on long tracks, the work grows with their length, and not with the step that's found" {
+  var rng = random.new(u64(each(0..4))), starts = List<Notch>()
+  length = 1_000_001 + 2 * rng.below(10_000)
+  tracks = tracks_of([length, length + 1, length + 2].first_items(2 + rng.below(2)))
+  for cycle in tracks.cycles { starts.append(rng.sample(cycle, 1 + rng.below(2))) }
+  meetings = List.filled_by(tracks.cycles.size - 1, track => Meeting {
+    left: tracks.cycles[track][rng.below(length)],
+    right: tracks.cycles[track + 1][rng.below(length)],
+    faces_at_rest: true,
+  })
+
+  steps = meetings.filter_map(meeting => first_hit_by_laps(tracks, meeting, starts))
+  expect steps.size == meetings.size
+  expect collision_of(tracks, meetings, starts)?.step == steps.min()
+}
