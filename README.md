@@ -75,7 +75,7 @@ Only tested:
 - **Reading the file,** and all that's printed.
 
 ## How it works
-One step is a permutation, packed in a table of 32-bit notch numbers, and its cycles are the tracks. The repeat is the least common multiple of the lengths of the tracks that have bobbins. Collisions are found by comparing timetables that are packed 64 steps to a word, and groups from the crossings of a single step, so neither has to run the repeat. A first collision at step ten billion takes 1.1 s.
+One step is a permutation, packed in a table of 32-bit notch numbers, and its cycles are the tracks. The repeat is the least common multiple of the lengths of the tracks that have bobbins. Collisions are found by comparing timetables that are packed 64 steps to a word, and groups from the crossings of a single step, so neither has to run the repeat. The search for a first bad step skips the stretches in which no bobbin arrives, so one at step four trillion takes 0.15 s.
 
 A long run mostly repeats itself, and the program does that work once:
 - `crossings` keeps one repeat's lines, if they fit in 8 MB, and prints them again with new step numbers.

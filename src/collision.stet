@@ -109,8 +109,55 @@ fn search(tracks: Tracks, meetings: [Meeting], loading: Loading, doomed: [Size])
     }
 
     if earliest is some(found) { return found }
-    first_step += window_steps
+    first_step =
+      next_chance(tracks, loading, timetables, meetings, doomed, first_step + window_steps)
   }
+}
+
+// Skips the steps from `first` on in which each doomed meeting is still waiting for a bobbin. On
+// long tracks with few bobbins, that's nearly all of them.
+fn next_chance(
+  tracks: Tracks,
+  loading: Loading,
+  timetables: [Timetable],
+  meetings: [Meeting],
+  doomed: [Size],
+  first: Int,
+) -> Int {
+  proved require lists_doomed(doomed, tracks, loading, meetings, meetings.size)
+  proved require not doomed.is_empty() and are_unfolded(timetables, loading)
+  claim result >= first
+  claim every meeting in meetings {
+    every step in first..result { not is_hit(tracks, loading, meeting, step) }
+  }
+
+  var next = Int.max_value()
+  for done, index in doomed {
+    invariant next >= first
+    invariant every other in doomed[..done] {
+      every step in first..next { not is_hit(tracks, loading, meetings[other], step) }
+    }
+
+    left = empty_until(loading, timetables, tracks.seats[meetings[index].left], first)
+    right = empty_until(loading, timetables, tracks.seats[meetings[index].right], first)
+    next = min(next, max(left, right))
+    if next == first { return first }
+  }
+
+  next
+}
+
+inline fn empty_until(loading: Loading, timetables: [Timetable], seat: Seat, first: Int) -> Int {
+  proved require are_unfolded(timetables, loading)
+  claim result >= first
+  claim every step in first..result { not loading.fills(seat, step) }
+
+  end = timetables[seat.track].quiet_until(first - seat.offset) + seat.offset
+  prove every step in first..end { not loading.fills(seat, step) } by {
+    unfolded_is_exact(timetables[seat.track], loading.patterns[seat.track], seat.offset - step)
+  }
+
+  end
 }
 
 // Bit i says whether the meeting is hit at step `first + i`. There's a timetable for each track.
@@ -121,11 +168,7 @@ inline fn hits(
   meeting: Meeting,
   first: Int,
 ) -> u64 {
-  proved require first >= 0 and timetables.size == loading.patterns.size
-  proved require every track, pattern in loading.patterns {
-    is_folding(timetables[track], pattern, pattern.size)
-  }
-
+  proved require first >= 0 and are_unfolded(timetables, loading)
   claim every i in 0..window_steps {
     has_bit(result, i) == is_hit(tracks, loading, meeting, first + i)
   }

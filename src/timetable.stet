@@ -2,10 +2,17 @@
 
 pub const window_steps = 64
 
-// The bits go on for a window past the period, so that no window has to wrap around.
-pub type Timetable { pub readonly period: Size, words: List<u64> }
+// The bits go on for a window past the period, so that no window has to wrap around. For each
+// word, `blanks` says how many in a row are 0, starting with that one.
+pub type Timetable { pub readonly period: Size, words: List<u64>, blanks: List<Size> }
   where period > 0 and words.size == period.ceil_div(64) + 1
   claim every bit in 0..64 * @words.size { is_set(@words, bit) == is_set(@words, bit % @period) }
+  claim @blanks.size == @words.size
+  claim every first, count in @blanks { are_blank(@words, first, count) }
+
+spec fn are_blank(words: [u64], first: Int, count: Int) -> Bool {
+  0 <= first and first + count <= words.size and every at in first..first + count { words[at] == 0 }
+}
 
 spec fn is_set(words: [u64], bit: Int) -> Bool {
   0 <= bit < 64 * words.size and has_bit(words[bit / 64], bit % 64)
@@ -45,7 +52,23 @@ pub fn Timetable.new(period: Size, steps: [Int]) -> Timetable {
     }
   }
 
-  Timetable { period, words }
+  Timetable { period, blanks: blanks_in(words), words }
+}
+
+fn blanks_in(words: [u64]) -> List<Size> {
+  claim result.size == words.size
+  claim every first, count in result { are_blank(words, first, count) }
+
+  var blanks = List.filled(words.size, Size(0)), count: Size = 0
+  for at in reverse 0..words.size {
+    invariant are_blank(words, at, count)
+    invariant every first, found in blanks { are_blank(words, first, found) }
+
+    count = if words[at] == 0 { count + 1 } else { 0 }
+    blanks[at] = count
+  }
+
+  blanks
 }
 
 inline fn set(edit words: [u64], bit: Int) {
@@ -65,6 +88,19 @@ pub inline fn Timetable.window(self, first: Int) -> u64 {
   prove every i in 0..window_steps { has_bit(bits, i) == is_set(@words, bit + i) }
   prove every i in 0..window_steps { (bit + i) % @period == (first + i).floor_mod(@period) }
   bits
+}
+
+// It doesn't happen from step `first` until the step that this returns, though it may not then
+// either.
+pub inline fn Timetable.quiet_until(self, first: Int) -> Int {
+  claim result >= first
+  claim every step in first..result { not @happens_at(step) }
+
+  bit = first.floor_mod(@period)
+  wait = max(0, 64 * @blanks[bit / 64] - bit % 64)
+  prove every i in 0..wait { not is_set(@words, bit + i) }
+  prove every i in 0..wait { (bit + i) % @period == (first + i).floor_mod(@period) }
+  first + wait
 }
 
 // The 64 bits that start `shift` bits into the low word.

@@ -16,6 +16,13 @@ spec fn are_foldings(folded: Map<(u32, Size), Timetable>, loading: Loading) -> B
   }
 }
 
+// Each track has a timetable that's as long as its pattern.
+spec fn are_unfolded(timetables: [Timetable], loading: Loading) -> Bool {
+  timetables.size == loading.patterns.size and every track, pattern in loading.patterns {
+    is_folding(timetables[track], pattern, pattern.size)
+  }
+}
+
 spec fn both_happen(
   first_table: Timetable,
   first: Seat,
