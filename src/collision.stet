@@ -133,7 +133,6 @@ fn next_chance(
 
   var next = Int.max_value()
   for done, index in doomed {
-    invariant next >= first
     invariant every other in doomed[..done] {
       every step in first..next { not is_hit(tracks, loading, meetings[other], step) }
     }
@@ -265,10 +264,6 @@ inline fn overlap(
   }
 
   for step in 0..first_table.period by window_steps {
-    invariant every earlier in 0..step {
-      not both_happen(first_table, first, second_table, second, earlier)
-    }
-
     steps = both_filled(first_table, first, second_table, second, step)
     if steps != 0 {
       proof same_a_period_on(

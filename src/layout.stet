@@ -136,7 +136,6 @@ pub fn Layout.new(take names: Names, take discs: List<Disc>) -> Layout {
 
   var wheel_indexes = List.filled(notch_count, u32(0))
   for index, wheel in wheels {
-    invariant every i in 0..index { is_indexed(wheel_indexes, wheels[i], i) }
     invariant if index > 0 {
       every notch in 0..wheels[index - 1].end() {
         wheel_indexes[notch] < index and wheels[wheel_indexes[notch]].has(notch)

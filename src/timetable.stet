@@ -62,7 +62,6 @@ fn blanks_in(words: [u64]) -> List<Size> {
   var blanks = List.filled(words.size, Size(0)), count: Size = 0
   for at in reverse 0..words.size {
     invariant are_blank(words, at, count)
-    invariant every first, found in blanks { are_blank(words, first, found) }
 
     count = if words[at] == 0 { count + 1 } else { 0 }
     blanks[at] = count

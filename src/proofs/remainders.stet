@@ -42,6 +42,8 @@ pub proof fn coincides(x: Int, a: Size, y: Int, b: Size) {
   prove a.gcd(b) % common == 0
   times = (y - x) / common
   prove y - x == common * times
+
+  // The number that's x plus a multiple of a is also y less a multiple of b.
   (u, v) = bezout(a, b)
   n = x + a * u * times
   prove n == y - b * v * times
