@@ -178,6 +178,19 @@ test "a machine is refused just if the model couldn't turn, and for one of its r
   }
 }
 
+test "a machine with two odd loops can be refused for the even loop around both" {
+  wheels = discs([
+    (10, -5.235, 19.303),
+    (10, 19.976, -0.986),
+    (10, 11.505, 30.246),
+    (10, 0.0, 0.0),
+    (8, 37.514, 2.987),
+    (10, 27.086, 17.707),
+  ])
+  expect Model(wheels).faults().has_all(Set.of([Fault.jammed, Fault.out_of_time]))
+  expect layout_of(wheels) fails :bad_pair("B", "E", :out_of_time)
+}
+
 test "the notches of a mesh are in the same place when they meet, at any angle" (seed: u64) {
   var rng = random.new(seed), chain = discs([(2 + rng.below(9), 0.0, 0.0)])
   for _ in 0..4 {

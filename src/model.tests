@@ -61,7 +61,11 @@ fn Model.toward(self, wheel: Size, other: Size) -> F64 {
 
 // Rims roll on each other, so the other wheel's notches are the mirror image of this one's.
 fn Model.mirrored(self, wheel: Size, other: Size) -> F64 {
-  @toward(other, wheel) - (@gears[wheel].angle - @toward(wheel, other))
+  @mirror_of(@gears[wheel].angle, wheel, other)
+}
+
+fn Model.mirror_of(self, angle: F64, wheel: Size, other: Size) -> F64 {
+  @toward(other, wheel) - (angle - @toward(wheel, other))
 }
 
 // How long a notch at this angle takes to reach the other wheel. One that's all but there has
@@ -91,7 +95,28 @@ pub fn Model.faults(self) -> Set<Fault> {
     if @is_crowded(wheel) { faults.add(:crowded) }
   }
 
+  // Where wheels jam, the order in which they were driven can hide an even loop.
+  if faults.has(:jammed) {
+    for wheel in 0..@gears.size {
+      if @closes_out_of_time([wheel], 0.0) { faults.add(:out_of_time) }
+    }
+  }
+
   faults
+}
+
+// Whether the path goes on to close an even loop whose notches don't meet. Its first wheel has a
+// notch at the top, and its last at this angle.
+fn Model.closes_out_of_time(self, path: [Size], angle: F64) -> Bool {
+  last = path[path.size - 1]
+  @gears[last].neighbors.any(other => {
+    next_angle = @mirror_of(angle, last, other)
+    if other == path[0] {
+      return path.size % 2 == 0 and off_by(next_angle, 1.0) > slack
+    }
+
+    not path.has(other) and @closes_out_of_time(path + [other], next_angle)
+  })
 }
 
 // Two meshes are less than a notch apart, or a notch passes both in one step.
