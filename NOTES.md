@@ -17,6 +17,7 @@
 ## Other rules
 - Two wheels mesh if their rims are within 0.05 of touching. Otherwise they have to be at least 2 apart. Both limits allow a millionth for rounding.
 - A loop of wheels has to have an even number of them, with notches that meet to within a fiftieth of a step. Two meshes on one wheel have to be at least a notch apart, or up to a fiftieth less if no notch would pass both in one step. These limits allow a millionth too.
+- A meeting counts as in a step if it comes up to a fiftieth of a step after its end. In a loop that's a little out of time, the earlier of its two wheels decides.
 - A wheel has at least 2 notches, and a machine has at least one wheel and fewer than 2^32 notches. Positions and angles are from -1e9 to 1e9. A wheel's name has only ASCII letters, digits and `_`.
 - Wheels that aren't joined to the first form trains of their own. The first wheel of each turns clockwise, with notch 1 at the top.
 - Later switch settings and `takeup` lines override earlier ones. Yarn has to be opaque.

@@ -155,6 +155,23 @@ fn random_loop(edit rng: random.Rng) -> List<Disc> {
   wheels
 }
 
+fn expect_as_modeled(wheels: List<Disc>) {
+  model = Model(wheels)
+  var faults = model.faults()
+  layout = layout_of(wheels) catch error {
+    if List.filled_by(wheels.size, wheel => model.is_in_doubt(wheel)).has(true) {
+      faults.add(:crowded)
+    }
+
+    expect error is :bad_pair(_, _, fault) and faults.has(fault)
+    return
+  }
+
+  expect faults.is_empty()
+  expect layout.meshes.map(mesh => layout.wheels_at(mesh))
+    == model.contacts().map(((a, b)) => (u32(a), u32(b)))
+}
+
 test "a machine is refused just if the model couldn't turn, and for one of its reasons" (
   seed: u64,
 ) {
@@ -167,15 +184,14 @@ test "a machine is refused just if the model couldn't turn, and for one of its r
     }
 
     rng.shuffle(edit wheels)
-    faults = Model(wheels).faults()
-    if faults.is_empty() {
-      layout = layout_of(wheels)
-      expect layout.meshes.map(mesh => layout.wheels_at(mesh))
-        == Model(wheels).contacts().map(((a, b)) => (u32(a), u32(b)))
-    } else {
-      expect layout_of(wheels) fails :bad_pair(_, _, fault) and faults.has(fault)
-    }
+    expect_as_modeled(wheels)
   }
+}
+
+test "a loop's play can leave it open which step a meeting is in" {
+  wheels = discs([(4, 0.4565, -7.987), (4, 8.4466, -7.5876), (4, 7.99, 0.3993), (4, 0.0, 0.0)])
+  expect Model(wheels).faults().is_empty() and layout_of(wheels).meshes.size == 4
+  expect [0, 1, 2, 3].any(wheel => Model(wheels).is_in_doubt(wheel))
 }
 
 test "a machine with two odd loops can be refused for the even loop around both" {

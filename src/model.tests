@@ -130,9 +130,27 @@ fn Model.is_crowded(self, wheel: Size) -> Bool {
     }
   }
 
+  if @is_in_doubt(wheel) { return false }
   List
     .filled_by(gear.disc.size, notch => gear.angle + F64(notch))
     .any(angle => others.count(other => @time_to(wheel, angle, other) <= 1.0 + slack) > 1)
+}
+
+// A loop that's a little out of time has that much play, which any of its meshes could take up. So
+// a meeting that's nearer than that to the end of a step could be in either step. That matters if
+// another mesh is about a notch away.
+pub fn Model.is_in_doubt(self, wheel: Size) -> Bool {
+  (gear, play) = (@gears[wheel], @play())
+  play > 1e-9 and gear.neighbors.any(a => {
+    off_by(@time_to(wheel, gear.angle, a) - slack, 1.0) <= play and gear.neighbors.any(b => {
+      b != a and off_by(@toward(wheel, a) - @toward(wheel, b), F64(gear.disc.size)) < 1.0 + play
+    })
+  })
+}
+
+fn Model.play(self) -> F64 {
+  turning = @contacts().filter(((a, b)) => @gears[a].spin != @gears[b].spin)
+  turning.map(((a, b)) => off_by(@gears[b].angle - @mirrored(a, b), 1.0)).max() else 0.0
 }
 
 pub fn Model.contacts(self) -> List<Contact> {
