@@ -3,7 +3,11 @@
 ## Open questions about the spec
 - **What is a collision?** Where two wheels mesh, their facing notches close into one. We take two bobbins that arrive there together to collide, whichever way that switch is set, as they would on a real braider.
 - **What is "its starting notch"?** A wheel's notches are all alike, so we name a notch by where it stands between steps, like an hour on a clock. After the repeat every bobbin stands exactly where it started, though a wheel needn't have made a whole number of turns.
-- **What is "never interlace"?** We flag groups that share no wheel, or of which one only ever lies on one side of the other. Strands that twist and later untwist do go over and under each other, so they aren't flagged. A sheath winds around its core, but we say that it doesn't hold it, since each could be braided without the other.
+- **What is "never interlace"?** We flag groups that share no wheel, or of which one only ever lies on top of the other, as seen from the front or from the side. Strands that twist and later untwist do go over and under each other, so they aren't flagged. A sheath winds around its core, but we say that it doesn't hold it, since each could be braided without the other.
+- **Should the warning depend on which way the machine faces?** It does, since we look from just two sides. Two strands of a plait (`wheel A 3`, `wheel B 3 on A 90`, `switch all=pass`, `bobbins red A.1 A.2`) are flagged. With `on A 135` they aren't, though the diagram shows them hanging straight. Looking from every side would mend that, but needs a new and slower search for groups.
+- **Does a strand interlace with the cores that it weaves between?** We say not, since they share no wheel. Take a grid of 4-notch wheels, 6 wide and 3 deep, with every switch passing and a 2-notch wheel in place of the middle row's second and fifth. A bobbin in the first wheel's notch 2 goes in a figure of eight around a bobbin on each small wheel, and all three are flagged as loose. We could instead flag a core only if the other strands just go around it.
+- **May notch numbers change for machines that run today?** Rounding settles which way it goes when a notch is exactly a fiftieth of a step from a mesh or from the top. So `wheel B 4 on A 1.8` has other notch numbers and tracks if its 4-notch A is moved. Either answer is a true run. Making it the same everywhere would renumber some rings of 50, 100 or more wheels, whose files would then collide, so we haven't.
+- **Should there be a limit on size?** We have none below 2^32 notches or steps, so a mistyped size or `picture -n` can use up the memory.
 - **Can a switch move while the machine runs?** We assume not: a setting holds for the whole run.
 
 ## Rules that must always hold
@@ -11,7 +15,7 @@
 2. A setting that would cause a collision is rejected at its first bad step, however late that comes, and no other setting is.
 3. After the reported repeat every bobbin is back in exactly its starting notch, and that doesn't happen sooner.
 4. The crossings that are recorded and drawn are the ones that the bobbins' paths make, with the right strand on top.
-5. Bobbins that hold each other in the cord are never flagged as separate groups.
+5. Bobbins that hold each other in the cord are never flagged as separate groups. A core doesn't count as held.
 6. A machine that couldn't turn, because its wheels overlap, jam or are out of time, is refused.
 
 ## Other rules

@@ -35,7 +35,7 @@ after 2 steps:
 | `tracks FILE` | The wheels, the switches, and each track's notches in order, with bobbin numbers in parentheses. It works even if the setting collides |
 | `bobbins FILE STEP` | Where each bobbin is after that many steps |
 
-`-s A-B=keep` sets a switch on top of the file's setting, and can be repeated. A FILE of `-` is standard input. The exit code is 1 for a collision, and 2 for a bad file or command line.
+`-s A-B=keep` sets a switch on top of the file's setting, and can be repeated. A FILE of `-` is standard input. The exit code is 1 for a collision, and 2 for a bad file or command line, or output that can't be written.
 
 ## Describing a machine
 machines/ has five to start from.
@@ -47,7 +47,7 @@ machines/ has five to start from.
 | `wheel C 5 on B 90` | One that touches B, in the direction 90 degrees clockwise from the top |
 | `ring 4 A B C D` | A ring of 4-notch wheels around 0 0, clockwise from the top |
 | `switch all=pass A-B=keep` | Wheels that touch have a switch, which keeps each bobbin on its wheel until you set it to pass |
-| `bobbins red A.1 B.3` | Bobbins of a CSS color in those notches. They're numbered in the order that you place them |
+| `bobbins red A.1 B.3` | Bobbins of a CSS color, written without spaces, in those notches. They're numbered in the order that you place them |
 | `takeup 2` | The whole millimeters of cord that the roller draws in each step. The default is 2 |
 | `// …` | A comment |
 
@@ -60,7 +60,7 @@ The proofs start from a layout, which says which way each wheel turns and which 
 - A step turns each wheel by one notch in its own direction, and hands a bobbin to another wheel just where a switch is set to pass.
 - Wheels that have a switch between them turn opposite ways, and no notch passes two switches in a step.
 - No notch holds two bobbins, at the start or after any number of steps, and no bobbin is lost. Placing a bobbin is refused just if its notch is taken.
-- In a setting that's accepted, no two bobbins ever meet at a switch. In one that's rejected, the two bobbins that are named do meet at that switch at that step, and none meet sooner. That covers the packed timetables and the tracks' short patterns.
+- In a setting that's accepted, no two bobbins ever meet at a switch. In one that's rejected, the two bobbins that are named do meet at that switch at that step, and none meet sooner. That covers the packed timetables, the tracks' short patterns and the steps that the search skips.
 - Jumping to a step gives the same notches as taking every step.
 - After the repeat, every bobbin is back in its starting notch, and at no earlier step are they all back.
 - Two bobbins sooner or later stand in a pair of notches just if it has the same spacing along their tracks. That's why one step is enough to find the groups, but finding them is only tested.
@@ -68,8 +68,8 @@ The proofs start from a layout, which says which way each wheel turns and which 
 Those proofs are about the answers that the program gives. They don't say that it can't panic, or run out of time or memory, though the search for a first bad step is proved to start only if there is one. They end before the answers are turned into text.
 
 Only tested:
-- **Working out the layout** from the wheels' sizes and places, and refusing wheels that couldn't turn. A separate model of wheels that roll on each other (src/model.tests) has to agree on refusals, paths, collisions and repeats, for rings, rows, trees, slanted grids and separate trains.
-- **The groups.** They're compared with running a whole repeat, on machines with cores and separate trains too. Two checks on the braid itself (src/braids.tests) show that different groups don't hold each other: those that share no wheel could be braided one after the other, and the others' braid passes a test for lying side by side.
+- **Working out the layout** from the wheels' sizes and places, and refusing wheels that couldn't turn. A separate model of wheels that roll on each other (src/model.tests) has to agree on refusals, paths, collisions and repeats, for rings, rows, trees, slanted grids and separate trains. Wheels that are right on a limit are checked in exact arithmetic.
+- **The groups.** They're compared with running a whole repeat, on machines with cores and separate trains too, and each has to stay whole when it's run alone. There are two checks on the braid itself (src/braids.tests): groups that share no wheel could be braided one after the other, and the others' braid passes a test for lying side by side. Nothing checks that strands with no warning do hold together, and on a slanted machine they may not. NOTES.md has the cases.
 - **The crossings,** against a plain version, and that the diagram and the tightened cord keep the same braid.
 - **The shortcuts** that are listed below. Each is compared with a plain version, and the cord's shape has to match to the bit. That's on random machines of up to a few dozen wheels, and on round, flat and square braids of about 36 strands. The quick check for groups is also tried on long rows, grids, and rings with kept switches. Larger runs are only checked by test/large.sh, and against the checksums in test/load.sh.
 - **Reading the file,** and all that's printed.
@@ -90,6 +90,6 @@ These times are on four cores, with the output thrown away. Through a pipe, the 
 | A ring of 72 wheels, with 144 bobbins | `picture -n 288` | 42 MB | 60 ms | 13 MB |
 | The same | `crossings -n 100000` | 1.9 GB | 15 ms | 6 MB |
 | The same | `braid -n 20000` | 0.9 GB | 12 ms | 11 MB |
-| A ring of 50,000 wheels, with 100,000 bobbins | `braid -n 0` | 0.8 MB | 18 ms | 19 MB |
+| A ring of 50,000 wheels, with 100,000 bobbins | `braid -n 0` | 0.8 MB | 20 ms | 20 MB |
 
-Memory is the practical limit on size. It's about 90 bytes a notch to find the repeat and the groups of such a ring, and about 200 more to take steps, plus the drawing.
+Memory is usually the limit on size. It's about 90 bytes a notch to find the repeat and the groups of such a ring, and about 200 more to take steps, plus the drawing. Time is the limit for a very long row, where the work can grow with the square of its length: finding two loose strands on a row of 20,000 wheels takes about 25 s.
