@@ -1,14 +1,9 @@
 # Notes
 
 ## Open questions about the spec
-- **What is a collision?** Where two wheels mesh, their facing notches close into one. We take two bobbins that arrive there together to collide, whichever way that switch is set, as they would on a real braider.
-- **What is "its starting notch"?** A wheel's notches are all alike, so we name a notch by where it stands between steps, like an hour on a clock. After the repeat every bobbin stands exactly where it started, though a wheel needn't have made a whole number of turns.
-- **What is "never interlace"?** We flag groups that share no wheel, or of which one only ever lies on top of the other, as seen from the front or from the side. Strands that twist and later untwist do go over and under each other, so they aren't flagged. A sheath winds around its core, but we say that it doesn't hold it, since each could be braided without the other.
 - **Should the warning depend on which way the machine faces?** It does, since we look from just two sides. Two strands of a plait (`wheel A 3`, `wheel B 3 on A 90`, `switch all=pass`, `bobbins red A.1 A.2`) are flagged. With `on A 135` they aren't, though the diagram shows them hanging straight. Looking from every side would mend that, but needs a new and slower search for groups.
 - **Does a strand interlace with the cores that it weaves between?** We say not, since they share no wheel. Take a grid of 4-notch wheels, 6 wide and 3 deep, with every switch passing and a 2-notch wheel in place of the middle row's second and fifth. A bobbin in the first wheel's notch 2 goes in a figure of eight around a bobbin on each small wheel, and all three are flagged as loose. We could instead flag a core only if the other strands just go around it.
-- **May notch numbers change for machines that run today?** Rounding settles which way it goes when a notch is exactly a fiftieth of a step from a mesh or from the top. So `wheel B 4 on A 1.8` has other notch numbers and tracks if its 4-notch A is moved. Either answer is a true run. Making it the same everywhere would renumber some rings of 50, 100 or more wheels, whose files would then collide, so we haven't.
 - **Should there be a limit on size?** We have none below 2^32 notches or steps, so a mistyped size or `picture -n` can use up the memory.
-- **Can a switch move while the machine runs?** We assume not: a setting holds for the whole run.
 
 ## Rules that must always hold
 1. No notch ever holds two bobbins, and no bobbin is lost.
@@ -17,8 +12,12 @@
 4. The crossings that are recorded and drawn are the ones that the bobbins' paths make, with the right strand on top.
 5. Bobbins that hold each other in the cord are never flagged as separate groups. A core doesn't count as held.
 6. A machine that couldn't turn, because its wheels overlap, jam or are out of time, is refused.
+7. Notch numbers stay as they are, so that saved files keep working. That includes the ones that rounding picks, where a notch is exactly a fiftieth of a step from a mesh or from the top.
 
 ## Other rules
+- Bobbins that reach a switch together collide, whichever way it's set.
+- A notch is named by where it stands between steps, like an hour on a clock. So after the repeat, a wheel needn't have made a whole number of turns.
+- A setting holds for the whole run.
 - Two wheels mesh if their rims are within 0.05 of touching. Otherwise they have to be at least 2 apart. Both limits allow a millionth for rounding.
 - A loop of wheels has to have an even number of them, with notches that meet to within a fiftieth of a step. Two meshes on one wheel have to be at least a notch apart, or up to a fiftieth less if no notch would pass both in one step. These limits allow a millionth too.
 - A meeting counts as in a step if it comes up to a fiftieth of a step after its end. In a loop that's a little out of time, the earlier of its two wheels decides.
@@ -28,6 +27,6 @@
 - Bobbins that start in notches that face each other collide at step 0. Of several collisions in one step, the one reported is at the switch that `tracks` lists first.
 - With no bobbins, the repeat is 1 step. Colors don't shorten the repeat.
 - Crossings are seen from the front of the machine, and lanes count from the left. `crossings` lists them all, while the diagram leaves out pairs that undo each other.
-- Groups are split if they share no wheel, or if one lies on top of the other as seen from the front or from the side. Each part is then judged again by itself. So a core is flagged as loose from its sheath, and so is a lone strand.
+- Groups "never interlace" if they share no wheel, or if one lies on top of the other as seen from the front or from the side. Each part is then judged again by itself. So a core is flagged as loose from its sheath, and so is a lone strand. Strands that twist and later untwist do go over and under each other, so they aren't flagged.
 - Without `-n`, `braid` and `crossings` show one repeat, up to 48 steps, and `picture` shows 48. The repeat, the groups and collisions never depend on `-n`.
 - The picture shows the bobbins in their starting notches, and the cord from the steps that led up to that, with yarn 2 mm thick. It has fewer than 2^32 steps.
