@@ -37,6 +37,61 @@ test "braid flags groups that never interlace" with scenarios {
   })
 }
 
+fn expect_braid(file: Str, stdout: Text) {
+  with_tool(() => {
+    expect run_command("braid - -n 0", input: file) == CommandResult { stdout }
+  })
+}
+
+test "two strands of a plait are flagged, whichever way it faces" with scenarios {
+  expect_braid(
+    "wheel A 3\nwheel B 3 on A {each(90, 135)}\nswitch all=pass\nbobbins red A.1 A.2",
+    """
+      machine: 2 wheels, 2 bobbins on 1 track
+      repeat: 6 steps, 12 mm of cord
+      warning: 2 groups never interlace with each other
+        group: 1 (red)
+        group: 2 (red)
+
+      after 0 steps:
+      1   2
+
+      """,
+  )
+}
+
+test "so they are if the plait is at a slant to the first switch" with scenarios {
+  wheels = "wheel A 3\nwheel B 3 on A 90\nwheel C 3 on B 135\n"
+  expect_braid(
+    "{wheels}switch B-C=pass\nbobbins red B.1\nbobbins gold B.2",
+    """
+      machine: 3 wheels, 2 bobbins on 1 track
+      repeat: 6 steps, 12 mm of cord
+      warning: 2 groups never interlace with each other
+        group: 1 (red)
+        group: 2 (gold)
+
+      after 0 steps:
+      1   2
+
+      """,
+  )
+}
+
+test "a whole plait isn't flagged at a slant" with scenarios {
+  expect_braid(
+    "wheel A 3\nwheel B 3 on A 135\nswitch all=pass\nbobbins red A.1 B.2 B.3",
+    """
+      machine: 2 wheels, 3 bobbins on 1 track
+      repeat: 6 steps, 12 mm of cord
+
+      after 0 steps:
+      1   3   2
+
+      """,
+  )
+}
+
 test "tracks lists the way that each bobbin goes, even if the setting collides" with scenarios {
   with_tool(() => {
     expect run_command("tracks - -s A-B=keep", input: "{plait}bobbins red B.1") == CommandResult {
