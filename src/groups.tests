@@ -1,4 +1,5 @@
 import random
+import vectors { vec2 }
 import ./braids { can_take_turns, falls_apart }
 import ./helpers {
   crossings_of, loaded_machine, machine_of, random_machine, repeat_of, varied_machine, with_bobbins,
@@ -7,6 +8,7 @@ import ./layout { Disc, Point, WheelSize }
 import ./paths { Sample }
 import ./plan { Plan }
 import ./shapes { beside, grid, ring, row, wheel_lines }
+import ./turning { sights_of, turned }
 
 const plait: Str = embed "../machines/plait.txt"
 const maypole: Str = embed "../machines/maypole.txt"
@@ -167,6 +169,59 @@ test "so they are where other strands join a core to its sheath" (seed: u64) {
 
   rng.shuffle(edit starts)
   expect_plain_groups(with_bobbins(unloaded(machine), starts) else panic("they were found to fit"))
+}
+
+// The groups if no graze counts as a crossing, and if every graze does.
+fn groups_all_around(machine: Machine) -> (List<List<Bobbin>>, List<List<Bobbin>>) {
+  (sights, sharing) = (sights_of(machine), plain_sharing(machine))
+  bobbins = List.filled_by(machine.plan.starts.size, i => Bobbin(i))
+  (
+    linked_parts(bobbins, sights.map(sight => sight.clear) + [sharing]).sorted(),
+    linked_parts(bobbins, sights.map(sight => sight.close) + [sharing]).sorted(),
+  )
+}
+
+fn lie_within(parts: [List<Bobbin>], wholes: [List<Bobbin>]) -> Bool {
+  parts.all(part => wholes.any(whole => part.all(bobbin => whole.has(bobbin))))
+}
+
+// A few of the machine's bobbins, since a few are the likeliest to be loose.
+fn thinned(edit rng: random.Rng, machine: Machine) -> Machine {
+  starts = machine.plan.starts
+  with_only(machine, rng.sample(starts, min(2 + rng.below(4), starts.size)))
+}
+
+test "the groups are those that a look from every 15 degrees shows, but for grazes" (seed: u64) {
+  set_time_limit(120s)
+  var rng = random.new(seed)
+  for full in [random_machine(seed), varied_machine(seed, 5)] {
+    machine = thinned(edit rng, full)
+    (finest, coarsest) = groups_all_around(machine)
+    expect lie_within(finest, groups_of(machine)) and lie_within(groups_of(machine), coarsest)
+  }
+}
+
+test "turning a machine doesn't change its groups, unless a graze decides them" (seed: u64) {
+  set_time_limit(120s)
+  var rng = random.new(seed)
+  machine = thinned(edit rng, random_machine(seed))
+  (finest, coarsest) = groups_all_around(machine)
+  if finest != coarsest { return }
+  for turns in [rng.float(), rng.float(), F64(rng.below(24)) / 24.0] {
+    move = vec2(rng.float(), rng.float()).scale([0.0, 100.0, 1e8][rng.below(3)])
+    expect groups_of(turned(machine, turns, move)) == groups_of(machine)
+  }
+}
+
+test "a graze seldom decides them" {
+  set_time_limit(120s)
+  var rng = random.new(0), decided = 0
+  for seed in 0..100 {
+    (finest, coarsest) = groups_all_around(thinned(edit rng, random_machine(u64(seed))))
+    if finest != coarsest { decided += 1 }
+  }
+
+  expect decided <= 5
 }
 
 test "whatever goes over what, a region is split until no rule can split it further" (seed: u64) {
