@@ -10,7 +10,7 @@ import ./paths { Paths, samples_per_step }
 type Frame = List<Point>
 
 // Each crossing's lane, and whether its left strand is on top. They're seen from a slant, which is
-// neither of the program's two views.
+// seldom one of the program's views.
 fn crossings_in(frames: [Frame]) -> List<(Int, Bool)> {
   var lanes = List.filled_by(frames[0].size, i => i).sorted_by(i => slanted(frames[0][i]).x)
   var crossings = List<(Int, Bool)>()

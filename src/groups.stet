@@ -5,15 +5,22 @@
 part proofs/groups
 
 import graph { UnionFind }
+import parallel
+import vectors { vec2 }
 import ./crossings { Bobbin, Lanes }
+import ./layout { Layout, Point, heading }
 import ./machine { Machine }
-import ./paths { from_the_side, last_sample, point_on_way, samples_per_step }
+import ./paths { exact_point_on_way, last_sample, samples_per_step, seen_from }
 import ./permutation { Notch }
 import ./proofs/remainders { coincidence, coincides, wraps_within }
 import ./tracks { Steps, Tracks, comes_from_behind }
 
 // A large region is first looked at in this many of its notches, and then in this many.
 const glances = [32, 96]
+
+// The views are 15 degrees apart. Half a turn is enough, since what only lies on top from one side
+// only lies underneath from the other.
+const view_turns: List<Point> = List.filled_by(12, i => heading(0.25 + F64(15 * i) / 360.0))
 
 // The groups, and the bobbins in each, are in order. A cord that holds together is one group.
 pub fn groups_of(machine: Machine) -> List<List<Bobbin>> {
@@ -131,43 +138,51 @@ spec fn brings(tracks: Tracks, steps: Steps, a: Notch, b: Notch, to_a: Notch, to
     and tracks.step.after(b, steps.count) == to_b
 }
 
-// The spacings at which the first bobbin ever goes over the second, as seen from one side.
+// The spacings at which the first bobbin ever goes over the second, as seen from one direction.
 type View { overs: Set<Spacing> }
 
-// The views from the front and from the side, of bobbins that start a step in these notches.
+// What's on the viewer's right in each view. They're counted from the line through the first
+// switch, so that they turn with the machine.
+fn viewpoints(layout: Layout) -> List<Point> {
+  var line: Point = vec2(1.0, 0.0)
+  if layout.meshes.first() is some(mesh) {
+    line = layout.wheel_of(mesh.meeting.right).disc.center
+      - layout.wheel_of(mesh.meeting.left).disc.center
+  }
+
+  first = line.normalize() else panic("wheels that mesh don't overlap")
+  view_turns.map(turn => first.rotate(turn))
+}
+
+// The views from each direction, of bobbins that start a step in these notches.
 //
 // One step with a bobbin in every notch shows all the crossings that any step can have, so there's
 // no need to run a whole repeat. Some of those bobbins collide, but at spacings that the machine's
 // own don't have.
-fn views_of(machine: Machine, notches: [Notch]) -> [View; 2] {
+fn views_of(machine: Machine, notches: [Notch]) -> List<View> {
   (plan, tracks) = (machine.plan, machine.tracks)
-  var points = notches.map(notch => point_on_way(plan, notch, last_sample))
-  var front = Lanes.of(notches.size, i => points[i])
-  var side = Lanes.of(notches.size, i => from_the_side(points[i]))
-  var views = [View { overs: Set() }, View { overs: Set() }]
-  for sample in 0..samples_per_step {
-    points.parallel_each((i, edit point) => {
-      point = point_on_way(plan, tracks.step.targets[notches[i]], sample)
-    })
+  at_rest = parallel.map(notches, notch => exact_point_on_way(plan, notch, last_sample))
+  samples = List.filled_by(samples_per_step, sample => {
+    parallel.map(notches, notch => exact_point_on_way(plan, tracks.step.targets[notch], sample))
+  })
 
-    front.move_to(
-      i => points[i],
-      crossing => views[0].overs.add(
-        spacing(tracks, notches[crossing.over()], notches[crossing.under()])
-      ),
-    )
-    side.move_to(
-      i => from_the_side(points[i]),
-      crossing => views[1].overs.add(
-        spacing(tracks, notches[crossing.over()], notches[crossing.under()])
-      ),
-    )
-  }
+  parallel.map(viewpoints(plan.layout), right => {
+    var lanes = Lanes.of(notches.size, i => seen_from(at_rest[i], right))
+    var view = View { overs: Set() }
+    for points in samples {
+      lanes.move_to(
+        i => seen_from(points[i], right),
+        crossing => view.overs.add(
+          spacing(tracks, notches[crossing.over()], notches[crossing.under()])
+        ),
+      )
+    }
 
-  views
+    view
+  })
 }
 
-// Splits the group in two, if from some side one part only ever lies on top of the other.
+// Splits the group in two, if in some view one part only ever lies on top of the other.
 fn lift_apart(machine: Machine, views: [View], group: [Bobbin]) -> (List<Bobbin>, List<Bobbin>)? {
   starts = machine.plan.starts
   for view in views {

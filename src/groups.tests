@@ -1,10 +1,9 @@
 import random
-import vectors { vec2 }
 import ./braids { can_take_turns, falls_apart }
 import ./helpers {
   crossings_of, loaded_machine, machine_of, random_machine, repeat_of, varied_machine, with_bobbins,
 }
-import ./layout { Disc, Point, WheelSize }
+import ./layout { Disc, WheelSize }
 import ./paths { Sample }
 import ./plan { Plan }
 import ./shapes { beside, grid, ring, row, wheel_lines }
@@ -46,26 +45,27 @@ test "nor does it when a loose strand shares a wheel with each" {
 
 expect groups_of(machine_of("wheel A 4")).is_empty()
 
-// Whether a goes over b, for each pair, in a whole repeat.
-fn plain_overs(machine: Machine, is_from_the_side: Bool) -> Set<(Bobbin, Bobbin)> {
-  var notches = machine.plan.starts, overs = Set<(Bobbin, Bobbin)>()
-  var lanes = Lanes.of(notches.size, i => seen(machine, notches[i], last_sample, is_from_the_side))
-  for _ in 0..repeat_of(machine) {
-    machine.tracks.step.advance(edit notches)
-    for sample in 0..samples_per_step {
-      lanes.move_to(
-        i => seen(machine, notches[i], sample, is_from_the_side),
-        crossing => overs.add((crossing.over(), crossing.under())),
-      )
+// Whether a goes over b, for each pair, in a whole repeat. There's a set for each view.
+fn plain_overs(machine: Machine) -> List<Set<(Bobbin, Bobbin)>> {
+  viewpoints(machine.plan.layout).map(right => {
+    var notches = machine.plan.starts, overs = Set<(Bobbin, Bobbin)>()
+    var lanes = Lanes.of(notches.size, i => seen(machine, notches[i], last_sample, right))
+    for _ in 0..repeat_of(machine) {
+      machine.tracks.step.advance(edit notches)
+      for sample in 0..samples_per_step {
+        lanes.move_to(
+          i => seen(machine, notches[i], sample, right),
+          crossing => overs.add((crossing.over(), crossing.under())),
+        )
+      }
     }
-  }
 
-  overs
+    overs
+  })
 }
 
-fn seen(machine: Machine, notch: Notch, sample: Sample, is_from_the_side: Bool) -> Point {
-  point = point_on_way(machine.plan, notch, sample)
-  if is_from_the_side { from_the_side(point) } else { point }
+fn seen(machine: Machine, notch: Notch, sample: Sample, right: Point) -> Point {
+  seen_from(exact_point_on_way(machine.plan, notch, sample), right)
 }
 
 // Tries every way of splitting the group in two.
@@ -84,7 +84,7 @@ fn plain_groups(group: [Bobbin], views: [Set<(Bobbin, Bobbin)>]) -> List<List<Bo
 // None of these machines has room for a core, which only its wheels would tell from its sheath.
 test "the groups are those that running a whole repeat shows" (seed: u64) {
   machine = random_machine(seed)
-  views = [plain_overs(machine, false), plain_overs(machine, true)]
+  views = plain_overs(machine)
   bobbins = List.filled_by(machine.plan.starts.size, i => Bobbin(i))
   expect groups_of(machine) == plain_groups(bobbins, views).sorted_by(group => group[0])
 }
@@ -135,7 +135,7 @@ fn expect_plain_groups(machine: Machine) {
     expect groups_of(with_only(machine, group.map(bobbin => machine.plan.starts[bobbin]))).size == 1
   }
 
-  relations = [plain_sharing(machine), plain_overs(machine, false), plain_overs(machine, true)]
+  relations = plain_overs(machine) + [plain_sharing(machine)]
   bobbins = List.filled_by(machine.plan.starts.size, i => Bobbin(i))
   expect groups == linked_parts(bobbins, relations).sorted_by(group => group[0])
 }
@@ -359,6 +359,7 @@ type LargeShape =
   | even_row
   | square
   | strip
+  | long_strip
   | odd_ring
   | cut_ring
   | ring_cut_twice
@@ -370,6 +371,7 @@ fn LargeShape.machine(self, seed: u64) -> Machine {
     :even_row => (long_row(4, 34, 4), 0)
     :square => (grid(6, 6), 0)
     :strip => (grid(16, 2), 0)
+    :long_strip => (grid(60, 2), 0)
     :odd_ring => (ring(30, 5), 0)
     :cut_ring => (ring(30, 5), 1)
     :ring_cut_twice => (ring(72, 4), 2)
@@ -379,7 +381,7 @@ fn LargeShape.machine(self, seed: u64) -> Machine {
   loaded_machine(edit rng, discs, kept, longest_repeat: 1000)
 }
 
-fn full_views(machine: Machine, region: Region) -> [View; 2] {
+fn full_views(machine: Machine, region: Region) -> List<View> {
   views_of(machine, region.tracks.flat_map(track => copy machine.tracks.cycles[track]))
 }
 
@@ -396,7 +398,7 @@ test "a glance at a row, a grid or a ring with kept switches never changes its g
 
 test "among those are cords that a glance shows to be whole, and ones that aren't whole" {
   set_time_limit(120s)
-  shape = each(LargeShape.flat_braid, LargeShape.strip, LargeShape.cut_ring)
+  shape = each(LargeShape.flat_braid, LargeShape.strip, LargeShape.long_strip, LargeShape.cut_ring)
   var glanced = 0, loose = 0
   for seed in 0..30 {
     machine = shape.machine(u64(seed))
@@ -407,8 +409,9 @@ test "among those are cords that a glance shows to be whole, and ones that aren'
     loose += groups_of(machine).size - regions.size
   }
 
-  // A cut ring has room for only a few bobbins, whose crossings a glance misses.
-  expect loose > 0 and (glanced > 0 or shape is :cut_ring)
+  // A cut ring has room for only a few bobbins, whose crossings a glance misses. So has a short
+  // strip, which gets only the first glance.
+  expect loose > 0 and (glanced > 0 or shape is :cut_ring | :strip)
 }
 
 // One track of the ring also goes around a large wheel outside it.
@@ -433,8 +436,8 @@ test "some of a region's notches show no crossing that all of them don't" (seed:
     notches = region.tracks.flat_map(track => copy machine.tracks.cycles[track])
     (partial, full) =
       (views_of(machine, rng.sample(notches, notches.size / 2)), views_of(machine, notches))
-    for side in 0..2 {
-      expect full[side].overs.has_all(partial[side].overs.intersection(spacings))
+    for i, view in full {
+      expect view.overs.has_all(partial[i].overs.intersection(spacings))
     }
   }
 }

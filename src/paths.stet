@@ -16,8 +16,13 @@ pub type Sample = Int where 0 <= it < samples_per_step
 
 pub const last_sample: Sample = samples_per_step - 1
 
-// A bobbin that's handed over follows the other wheel's notch until the two meet.
+// As it's seen from the front.
 pub fn point_on_way(plan: Plan, notch: Notch, sample: Sample) -> Point {
+  snapped(exact_point_on_way(plan, notch, sample))
+}
+
+// A bobbin that's handed over follows the other wheel's notch until the two meet.
+pub fn exact_point_on_way(plan: Plan, notch: Notch, sample: Sample) -> Point {
   (layout, lag) = (plan.layout, lag_of(sample))
   var followed = notch
   if layout.mesh_at(notch) is some(index) and plan.switches[index] is :pass {
@@ -27,11 +32,13 @@ pub fn point_on_way(plan: Plan, notch: Notch, sample: Sample) -> Point {
     }
   }
 
-  snapped(layout.point(followed, lag))
+  layout.point(followed, lag)
 }
 
-// The same point, with the plate given a quarter turn.
-pub inline fn from_the_side(point: Point) -> Point { Point { x: -point.y, y: point.x } }
+// An exact point, as it's seen by a viewer who has the unit vector `right` on their right.
+pub inline fn seen_from(point: Point, right: Point) -> Point {
+  snapped(Point { x: right.dot(point), y: right.cross(point) })
+}
 
 // A table of those points. All of one notch's samples come before the next notch's.
 pub type Paths { points: List<Point> }

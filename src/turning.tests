@@ -73,9 +73,8 @@ fn spun(point: Point, turns: F64) -> Point {
 // first wheel has to have a notch at the top, so it starts up to a step later.
 pub fn turned(machine: Machine, turns: F64, move: Point) -> Machine {
   layout = machine.plan.layout
-  discs = layout.wheels.map(
-    wheel => Disc { ..wheel.disc, center: spun(wheel.disc.center, turns) + move }
-  )
+  discs =
+    layout.wheels.map(wheel => Disc { ..wheel.disc, center: spun(wheel.disc.center, turns) + move })
   var plan = Plan(Layout(layout.names, discs))
   for mesh, switch in machine.plan.switches { plan.set_switch(mesh, switch) }
   empty = Machine(plan)
