@@ -13,6 +13,7 @@ import ./machine { Machine }
 import ./paths { exact_point_on_way, last_sample, samples_per_step, seen_from }
 import ./permutation { Notch }
 import ./proofs/remainders { coincidence, coincides, wraps_within }
+import ./spacings { Spacing, Spacings }
 import ./tracks { Steps, Tracks, comes_from_behind }
 
 // A large region is first looked at in this many of its notches, and then in this many.
@@ -98,11 +99,6 @@ fn regions_among(machine: Machine, bobbins: [Bobbin]) -> List<Region> {
   regions
 }
 
-// Two tracks, and how far a bobbin on the first is ahead of one on the second, modulo the greatest
-// common divisor of their lengths. A step never changes that, and two bobbins sooner or later stand
-// in every pair of notches that has their spacing.
-type Spacing = (u32, u32, u32)
-
 fn spacing(tracks: Tracks, a: Notch, b: Notch) -> Spacing {
   require a < tracks.step.size(), b < tracks.step.size()
   claim never panics
@@ -139,7 +135,7 @@ spec fn brings(tracks: Tracks, steps: Steps, a: Notch, b: Notch, to_a: Notch, to
 }
 
 // The spacings at which the first bobbin ever goes over the second, as seen from one direction.
-type View { overs: Set<Spacing> }
+type View { overs: Spacings }
 
 // What's on the viewer's right in each view. They're counted from the line through the first
 // switch, so that they turn with the machine.
@@ -168,7 +164,7 @@ fn views_of(machine: Machine, notches: [Notch]) -> List<View> {
 
   parallel.map(viewpoints(plan.layout), right => {
     var lanes = Lanes.of(notches.size, i => seen_from(at_rest[i], right))
-    var view = View { overs: Set() }
+    var view = View { overs: Spacings() }
     for points in samples {
       lanes.move_to(
         i => seen_from(points[i], right),
@@ -259,7 +255,7 @@ fn drags_all(machine: Machine, region: Region, view: View, is_lifting: Bool) -> 
     places_left += patterns[track].count(is_filled => is_filled) * (period / patterns[track].size)
   }
 
-  for (over_track, under_track, lead) in view.overs {
+  for (over_track, under_track, lead) in view.overs.list() {
     over = region.tracks.partition_point(track => track < over_track)
     under = region.tracks.partition_point(track => track < under_track)
     if is_lifting {

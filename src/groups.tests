@@ -226,7 +226,7 @@ test "a graze seldom decides them" {
 
 test "whatever goes over what, a region is split until no rule can split it further" (seed: u64) {
   set_time_limit(120s)
-  var rng = random.new(seed), view = View { overs: Set() }, overs = Set<(Bobbin, Bobbin)>()
+  var rng = random.new(seed), view = View { overs: Spacings() }, overs = Set<(Bobbin, Bobbin)>()
   var plan = unloaded(machine_of("{wheel_lines(grid(6, 4))}switch all=pass"))
   for _ in 0..12 { plan.set_switch(rng.below(plan.switches.size), :keep) }
   var starts = List<Notch>()
@@ -437,7 +437,7 @@ test "some of a region's notches show no crossing that all of them don't" (seed:
     (partial, full) =
       (views_of(machine, rng.sample(notches, notches.size / 2)), views_of(machine, notches))
     for i, view in full {
-      expect view.overs.has_all(partial[i].overs.intersection(spacings))
+      expect partial[i].overs.list().all(over => view.overs.has(over) or not spacings.has(over))
     }
   }
 }
@@ -458,7 +458,7 @@ fn expect_plain_dragging(machine: Machine, region: Region, view: View) {
 }
 
 test "dragging by spacings agrees with trying every pair of bobbins" (seed: u64) {
-  var rng = random.new(seed), view = View { overs: Set() }
+  var rng = random.new(seed), view = View { overs: Spacings() }
   places: List<List<Int>> = [[0], [1], [0, 2], [1, 3, 5], [0, 2, 4], [0, 3]]
   machine = loaded_ring(12, [places[rng.below(6)], places[rng.below(6)]]) else return
   for _ in 0..rng.below(60) {
@@ -469,7 +469,7 @@ test "dragging by spacings agrees with trying every pair of bobbins" (seed: u64)
 }
 
 test "it does where neither track's pattern is a multiple of the other's" (seed: u64) {
-  var rng = random.new(seed), view = View { overs: Set() }
+  var rng = random.new(seed), view = View { overs: Spacings() }
   machine =
     [0, 1].filter_map(shift => loaded_ring(12, [[0, 4, 8], [shift, shift + 6]], lap: 12)).remove(0)
   for _ in 0..rng.below(60) {
@@ -480,11 +480,11 @@ test "it does where neither track's pattern is a multiple of the other's" (seed:
 }
 
 test "it does on a grid's many tracks too" (seed: u64) {
-  var rng = random.new(seed), view = View { overs: Set() }
+  var rng = random.new(seed), view = View { overs: Spacings() }
   side = 2 + rng.below(3)
   machine = loaded_machine(edit rng, grid(side, side), 0)
   for region in regions_of(machine) {
-    view.overs.clear()
+    view.overs = Spacings()
     for _ in 0..rng.below(20 * side * side) {
       (over, under) = (rng.below(region.tracks.size), rng.below(region.tracks.size))
       view.overs.add(

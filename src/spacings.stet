@@ -1,0 +1,47 @@
+// A set of spacings. Those of a large wheel come in long runs, so they're packed 64 to a word.
+
+// Two tracks, and how far a bobbin on the first is ahead of one on the second, modulo the greatest
+// common divisor of their lengths. A step never changes that, and two bobbins sooner or later stand
+// in every pair of notches that has their spacing.
+pub type Spacing = (u32, u32, u32)
+
+pub type Spacings { words: Map<(u32, u32, u32), u64> }
+
+pub fn Spacings.new() -> Spacings { Spacings { words: Map() } }
+
+pub fn Spacings.add(edit self, spacing: Spacing) {
+  (first, second, lead) = spacing
+  @words.get_or_insert((first, second, lead / 64), 0) |= u64(1) << (lead % 64)
+}
+
+pub fn Spacings.has(self, spacing: Spacing) -> Bool {
+  (first, second, lead) = spacing
+  @words.get((first, second, lead / 64)) is some(word) and (word >> (lead % 64)) & 1 == 1
+}
+
+pub fn Spacings.list(self) -> List<Spacing> {
+  var spacings = List<Spacing>()
+  for (first, second, index), word in @words {
+    var bits = word
+    while bits != 0 {
+      spacings.push((first, second, 64 * index + u32(bits.trailing_zeros())))
+      bits &= bits - 1
+    }
+  }
+
+  spacings
+}
+
+test "it holds just what a plain set does" (rows: List<(Bool, Bool, u8)>, start: u32) {
+  added =
+    rows.map(((first, second, lead)) => (u32(Int(first)), u32(Int(second)), start +% u32(lead)))
+  var spacings = Spacings()
+  for spacing in added { spacings.add(spacing) }
+  expect spacings.list().sorted() == Set.of(added).keys().sorted()
+  for lead in 0..256 {
+    for (first, second) in [(0, 0), (0, 1), (1, 0), (1, 1)] {
+      spacing = (u32(first), u32(second), start +% u32(lead))
+      expect spacings.has(spacing) == added.has(spacing)
+    }
+  }
+}
