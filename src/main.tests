@@ -92,6 +92,50 @@ test "a whole plait isn't flagged at a slant" with scenarios {
   )
 }
 
+// A bobbin in W00.2 goes in a figure of eight around the two small wheels.
+fn soutache_wheels() -> Text {
+  var text = ""
+  for row in 0..3 {
+    for column in 0..6 {
+      size = if (row, column) is (1, 1) | (1, 4) { 2 } else { 4 }
+      text.add("wheel W{row}{column} {size} at {8 * column} {8 * row}\n")
+    }
+  }
+
+  "{text}switch all=pass\n"
+}
+
+test "soutache holds together" with scenarios {
+  expect_braid(
+    "{soutache_wheels()}bobbins crimson W00.2\nbobbins gold W11.1\nbobbins teal W14.1",
+    """
+      machine: 18 wheels, 3 bobbins on 3 tracks
+      repeat: 24 steps, 48 mm of cord
+
+      after 0 steps:
+      1   2   3
+
+      """,
+  )
+}
+
+test "with only one of its cores, it's flagged" with scenarios {
+  expect_braid(
+    "{soutache_wheels()}bobbins crimson W00.2\nbobbins gold W11.1",
+    """
+      machine: 18 wheels, 2 bobbins on 2 tracks
+      repeat: 24 steps, 48 mm of cord
+      warning: 2 groups never interlace with each other
+        group: 1 (crimson)
+        group: 2 (gold)
+
+      after 0 steps:
+      1   2
+
+      """,
+  )
+}
+
 test "tracks lists the way that each bobbin goes, even if the setting collides" with scenarios {
   with_tool(() => {
     expect run_command("tracks - -s A-B=keep", input: "{plait}bobbins red B.1") == CommandResult {
