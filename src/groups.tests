@@ -7,6 +7,7 @@ import ./layout { Disc, WheelSize }
 import ./paths { Sample }
 import ./plan { Plan }
 import ./shapes { beside, grid, ring, row, wheel_lines }
+import ./ties { Ties, cored_machine }
 import ./turning { sights_of, turned }
 
 const plait: Str = embed "../machines/plait.txt"
@@ -89,9 +90,9 @@ test "the groups are those that running a whole repeat shows" (seed: u64) {
   expect groups_of(machine) == plain_groups(bobbins, views).sorted_by(group => group[0])
 }
 
-// Splits the group for as long as some of it isn't linked to the rest, by one of these relations.
-fn linked_parts(group: [Bobbin], relations: [Set<(Bobbin, Bobbin)>]) -> List<List<Bobbin>> {
-  for links in relations {
+// Splits the group for as long as some of it isn't linked to the rest, by its ties or in a view.
+fn linked_parts(group: [Bobbin], ties: Ties, views: [Set<(Bobbin, Bobbin)>]) -> List<List<Bobbin>> {
+  for links in [ties.among(group)] + views {
     for first in group {
       var part = Set.of([first]), size = 0
       while part.size > size and part.size < group.size {
@@ -100,32 +101,12 @@ fn linked_parts(group: [Bobbin], relations: [Set<(Bobbin, Bobbin)>]) -> List<Lis
       }
 
       if part.size == group.size { continue }
-      return linked_parts(group.filter(a => part.has(a)), relations)
-        + linked_parts(group.filter(a => not part.has(a)), relations)
+      return linked_parts(group.filter(a => part.has(a)), ties, views)
+        + linked_parts(group.filter(a => not part.has(a)), ties, views)
     }
   }
 
   if group.is_empty() { [] } else { [copy group] }
-}
-
-// The pairs of bobbins that come to the same wheel, in a whole repeat.
-fn plain_sharing(machine: Machine) -> Set<(Bobbin, Bobbin)> {
-  var notches = machine.plan.starts, pairs = Set<(Bobbin, Bobbin)>()
-  var visitors = List.filled(machine.plan.layout.wheels.size, Set<Bobbin>())
-  for _ in 0..repeat_of(machine) {
-    machine.tracks.step.advance(edit notches)
-    for bobbin, notch in notches {
-      visitors[machine.plan.layout.wheel_indexes[notch]].add(Bobbin(bobbin))
-    }
-  }
-
-  for bobbins in visitors {
-    for a in bobbins {
-      for b in bobbins { pairs.add((a, b)) }
-    }
-  }
-
-  pairs
 }
 
 // A group holds together by itself, with no help from the strands that it's loose from.
@@ -135,9 +116,8 @@ fn expect_plain_groups(machine: Machine) {
     expect groups_of(with_only(machine, group.map(bobbin => machine.plan.starts[bobbin]))).size == 1
   }
 
-  relations = plain_overs(machine) + [plain_sharing(machine)]
   bobbins = List.filled_by(machine.plan.starts.size, i => Bobbin(i))
-  expect groups == linked_parts(bobbins, relations).sorted_by(group => group[0])
+  expect groups == linked_parts(bobbins, Ties(machine), plain_overs(machine)).sorted()
 }
 
 // The same wheels and switches.
@@ -171,13 +151,18 @@ test "so they are where other strands join a core to its sheath" (seed: u64) {
   expect_plain_groups(with_bobbins(unloaded(machine), starts) else panic("they were found to fit"))
 }
 
+test "so they are where strands may weave between cores" (seed: u64) {
+  set_time_limit(120s)
+  expect_plain_groups(cored_machine(seed))
+}
+
 // The groups if no graze counts as a crossing, and if every graze does.
 fn groups_all_around(machine: Machine) -> (List<List<Bobbin>>, List<List<Bobbin>>) {
-  (sights, sharing) = (sights_of(machine), plain_sharing(machine))
+  (sights, ties) = (sights_of(machine), Ties(machine))
   bobbins = List.filled_by(machine.plan.starts.size, i => Bobbin(i))
   (
-    linked_parts(bobbins, sights.map(sight => sight.clear) + [sharing]).sorted(),
-    linked_parts(bobbins, sights.map(sight => sight.close) + [sharing]).sorted(),
+    linked_parts(bobbins, ties, sights.map(sight => sight.clear)).sorted(),
+    linked_parts(bobbins, ties, sights.map(sight => sight.close)).sorted(),
   )
 }
 
@@ -194,7 +179,7 @@ fn thinned(edit rng: random.Rng, machine: Machine) -> Machine {
 test "the groups are those that a look from every 15 degrees shows, but for grazes" (seed: u64) {
   set_time_limit(120s)
   var rng = random.new(seed)
-  for full in [random_machine(seed), varied_machine(seed, 5)] {
+  for full in [random_machine(seed), varied_machine(seed, 5), cored_machine(seed)] {
     machine = thinned(edit rng, full)
     (finest, coarsest) = groups_all_around(machine)
     expect lie_within(finest, groups_of(machine)) and lie_within(groups_of(machine), coarsest)
@@ -250,7 +235,7 @@ test "whatever goes over what, a region is split until no rule can split it furt
 
   for region in regions_of(machine) {
     expect split_up(machine, [view], region.bobbins).sorted()
-      == linked_parts(region.bobbins, [plain_sharing(machine), overs]).sorted()
+      == linked_parts(region.bobbins, Ties(machine), [overs]).sorted()
   }
 }
 
@@ -260,21 +245,61 @@ test "an empty track doesn't part the loaded ones that share a wheel with it" (s
   starts = rng.sample(full.plan.starts, min(2 + rng.below(2), full.plan.starts.size))
   machine = with_only(full, starts)
   expect regions_of(machine).map(region => region.bobbins).sorted()
-    == linked_parts(List.filled_by(starts.size, i => Bobbin(i)), [plain_sharing(machine)]).sorted()
+    == linked_parts(List.filled_by(starts.size, i => Bobbin(i)), Ties(machine), []).sorted()
+}
+
+// For each pair that crosses, in both orders, the crossings of one hand less those of the other.
+fn twists_of(machine: Machine) -> Map<(Bobbin, Bobbin), Int> {
+  var twists = Map<(Bobbin, Bobbin), Int>()
+  for crossing in crossings_of(machine, repeat_of(machine)) {
+    for pair in [(crossing.left, crossing.right), (crossing.right, crossing.left)] {
+      twists.get_or_insert(pair, 0) += if crossing.is_left_over { 1 } else { -1 }
+    }
+  }
+
+  twists
 }
 
 test "two strands that are twisted together are never in different groups" (seed: u64) {
   machine = random_machine(seed)
-  var twists = Map<(Bobbin, Bobbin), Int>()
-  for crossing in crossings_of(machine, repeat_of(machine)) {
-    pair = (min(crossing.left, crossing.right), max(crossing.left, crossing.right))
-    twists.get_or_insert(pair, 0) += if crossing.is_left_over { 1 } else { -1 }
-  }
-
   groups = groups_of(machine)
-  for (a, b), twist in twists {
+  for (a, b), twist in twists_of(machine) {
     expect twist == 0 or groups.any(group => group.has(a) and group.has(b))
   }
+}
+
+// Each strand that's twisted one way with a core and the other way with another, with all of its
+// cores. These cores are on wheels that mesh with nothing.
+fn weaves_in_braid(machine: Machine) -> List<List<Bobbin>> {
+  (layout, starts) = (machine.plan.layout, machine.plan.starts)
+  meshed = Set.of(layout.meshes.flat_map(mesh => {
+    [mesh.meeting.left, mesh.meeting.right].map(notch => layout.wheel_indexes[notch])
+  }))
+
+  var cores = Map<Bobbin, List<(Bobbin, Int)>>()
+  for (a, b), twist in twists_of(machine) {
+    (wheel, other) = (layout.wheel_indexes[starts[a]], layout.wheel_indexes[starts[b]])
+    if twist != 0 and meshed.has(wheel) and not meshed.has(other) {
+      cores.get_or_insert(a, []).push((b, twist))
+    }
+  }
+
+  cores.filter_map((strand, twists) => {
+    if twists.all(twist => twist.1 > 0) or twists.all(twist => twist.1 < 0) { return none }
+    twists.map(twist => twist.0) + [strand]
+  })
+}
+
+test "nor are a strand and the cores that the braid shows it hooking in turn" (seed: u64) {
+  set_time_limit(120s)
+  machine = cored_machine(seed)
+  expect lie_within(weaves_in_braid(machine), groups_of(machine))
+}
+
+test "many of those grids have such a strand" {
+  set_time_limit(120s)
+  machines = List.filled_by(40, seed => cored_machine(u64(seed)))
+  expect machines.count(machine => not weaves_in_braid(machine).is_empty()) >= 10
 }
 
 test "a region is braided just the same if all other bobbins wait for it" (seed: u64) {

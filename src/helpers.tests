@@ -123,7 +123,7 @@ fn some_notches(edit rng: random.Rng, cycle: [Notch], gap: Size) -> List<Notch> 
   notches
 }
 
-fn fits(empty: Plan, starts: [Notch], longest_repeat: Int) -> Bool {
+pub fn fits(empty: Plan, starts: [Notch], longest_repeat: Int) -> Bool {
   with_bobbins(empty, starts) is some(machine) and repeat_of(machine) <= longest_repeat
 }
 

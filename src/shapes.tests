@@ -54,17 +54,44 @@ fn random_shape(edit rng: random.Rng, most: Size) -> List<Disc> {
   }
 }
 
+fn maybe_slant(edit rng: random.Rng, edit discs: [Disc]) {
+  slant = if rng.below(2) == 0 { 0.0 } else { F64(rng.below(360)) / 360.0 }
+  for edit disc in discs {
+    disc.center = heading(slant + 0.25).scale(disc.center.x) - heading(slant).scale(disc.center.y)
+  }
+}
+
+// A grid in which a few inner wheels are too small to mesh, and so can carry cores. Some have an
+// empty place beside them, or another wheel that meshes with them.
+pub fn cored_grid(edit rng: random.Rng) -> List<Disc> {
+  (columns, rows) = (6 + rng.below(5), 3 + rng.below(3))
+  var discs = grid(columns, rows)
+  inner = List
+    .filled_by(discs.size, i => i)
+    .filter(i => 0 < i % columns < columns - 1 and 0 < i / columns < rows - 1)
+  holes = rng.sample(inner, min(2 + rng.below(4), inner.size))
+  for hole in holes { discs[hole].size = 2 }
+  for hole in holes.sorted().reversed() {
+    if not holes.has(hole - 1) or rng.below(3) == 0 { continue }
+    if rng.below(2) == 0 {
+      _ = discs.remove(hole)
+    } else {
+      discs.push(beside(discs[hole], 2, 0.75))
+    }
+  }
+
+  maybe_slant(edit rng, edit discs)
+  if rng.below(2) == 0 { rng.shuffle(edit discs) }
+  discs
+}
+
 // Up to three shapes, each of about `most` wheels or fewer. They're often slanted, and their wheels
 // are often listed out of order.
 pub fn random_discs(edit rng: random.Rng, most: Size) -> List<Disc> {
   var discs = List<Disc>(), right_edge = 0.0
   for _ in 0..[1, 1, 2, 3][rng.below(4)] {
     var shape = random_shape(edit rng, most)
-    slant = if rng.below(2) == 0 { 0.0 } else { F64(rng.below(360)) / 360.0 }
-    for edit disc in shape {
-      disc.center = heading(slant + 0.25).scale(disc.center.x) - heading(slant).scale(disc.center.y)
-    }
-
+    maybe_slant(edit rng, edit shape)
     left_edge = shape.map(disc => disc.center.x - disc.radius()).min() else 0.0
     for edit disc in shape { disc.center.x += right_edge + 3.0 - left_edge }
     right_edge = shape.map(disc => disc.center.x + disc.radius()).max() else 0.0
