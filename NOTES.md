@@ -1,7 +1,6 @@
 # Notes
 
 ## Open questions about the spec
-- **Does a strand interlace with the cores that it weaves between?** We say not, since they share no wheel. Take a grid of 4-notch wheels, 6 wide and 3 deep, with every switch passing and a 2-notch wheel in place of the middle row's second and fifth. A bobbin in the first wheel's notch 2 goes in a figure of eight around a bobbin on each small wheel, and all three are flagged as loose. We could instead flag a core only if the other strands just go around it.
 - **Should there be a limit on size?** We have none below 2^32 notches or steps, so a mistyped size or `picture -n` can use up the memory.
 
 ## Rules that must always hold
@@ -9,7 +8,7 @@
 2. A setting that would cause a collision is rejected at its first bad step, however late that comes, and no other setting is.
 3. After the reported repeat every bobbin is back in exactly its starting notch, and that doesn't happen sooner.
 4. The crossings that are recorded and drawn are the ones that the bobbins' paths make, with the right strand on top.
-5. Bobbins that hold each other in the cord are never flagged as separate groups. A core doesn't count as held.
+5. Bobbins that hold each other in the cord are never flagged as separate groups. That includes a strand and the cores that it weaves between. No other core counts as held.
 6. A machine that couldn't turn, because its wheels overlap, jam or are out of time, is refused.
 7. Notch numbers stay as they are, so that saved files keep working. That includes the ones that rounding picks, where a notch is exactly a fiftieth of a step from a mesh or from the top.
 8. Turning a whole machine on the desk, with its bobbins on the same paths, doesn't change its groups, unless two strands only just graze as seen from one of the directions.
@@ -27,7 +26,8 @@
 - Bobbins that start in notches that face each other collide at step 0. Of several collisions in one step, the one reported is at the switch that `tracks` lists first.
 - With no bobbins, the repeat is 1 step. Colors don't shorten the repeat.
 - Crossings are seen from the front of the machine, and lanes count from the left. `crossings` lists them all, while the diagram leaves out pairs that undo each other.
-- Groups "never interlace" if they share no wheel, or if one only ever lies on top of the other, as seen from one of the directions that README.md gives. Each part is then judged again by itself. So a core is flagged as loose from its sheath, and so is a lone strand. Strands that twist and later untwist do go over and under each other, so they aren't flagged.
+- Groups "never interlace" if they share no wheel, or if one only ever lies on top of the other, as seen from one of the directions that README.md gives. A track that weaves between its cores counts as sharing a wheel with each of them. Each part is then judged again by itself. So any other core is flagged as loose from its sheath, and so is a lone strand. Strands that twist and later untwist do go over and under each other, so they aren't flagged.
+- A track goes around another if, in one lap, it makes more turns around it one way than the other.
 - Two strands only just graze if they come within 0.1 of being abreast, and get no farther than that past each other. That may or may not count as a crossing.
 - Without `-n`, `braid` and `crossings` show one repeat, up to 48 steps, and `picture` shows 48. The repeat, the groups and collisions never depend on `-n`.
 - The picture shows the bobbins in their starting notches, and the cord from the steps that led up to that, with yarn 2 mm thick. It has fewer than 2^32 steps.

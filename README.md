@@ -58,6 +58,8 @@ To load a new machine, run `tracks` on it, and try a bobbin in every second or t
 ## The warning about loose groups
 Two groups never interlace if they share no wheel, or if one only ever lies on top of the other, as seen from some direction. The directions are every 15 degrees, all the way around. They're counted from the line between the centers of the two wheels at the first switch that `tracks` lists, however it's set, or from the front if there's no switch. So it doesn't matter which way the machine faces, unless two strands only just graze. Strands that part only between two of those directions aren't flagged. Crossings and lanes are always seen from the front.
 
+A loaded track's cores are the loaded tracks that it goes around and shares no wheel with. If it goes clockwise around one of them and anticlockwise around another, as the strand of a soutache does, it weaves between them, and counts as sharing a wheel with each of its cores. Any other core is flagged as loose, even if strands wind tightly around it. That includes a single core in a sheath, and several that each track goes around in just one direction.
+
 ## What's proved, and what's tested
 The proofs start from a layout, which says which way each wheel turns and which notches meet at each switch. For any layout, switches and bobbins, it's proved that:
 - A step turns each wheel by one notch in its own direction, and hands a bobbin to another wheel just where a switch is set to pass.
@@ -72,7 +74,7 @@ Those proofs are about the answers that the program gives. They don't say that i
 
 Only tested:
 - **Working out the layout** from the wheels' sizes and places, and refusing wheels that couldn't turn. A separate model of wheels that roll on each other (src/model.tests) has to agree on refusals, paths, collisions and repeats, for rings, rows, trees, slanted grids and separate trains. Wheels that are right on a limit are checked in exact arithmetic.
-- **The groups.** They're compared with running a whole repeat, on machines with cores and separate trains too, and each has to stay whole when it's run alone. A separate model looks from all 24 directions (src/turning.tests), and a machine that's turned and moved has to keep its groups. There are two checks on the braid itself (src/braids.tests): groups that share no wheel could be braided one after the other, and the others' braid passes a test for lying side by side. Nothing checks that strands with no warning do hold together.
+- **The groups.** They're compared with running a whole repeat, on machines with cores and separate trains too, and each has to stay whole when it's run alone. A separate model looks from all 24 directions (src/turning.tests), and a machine that's turned and moved has to keep its groups. On grids with cores, a strand whose crossings hook two of them in opposite ways has to be in their group. There are two checks on the braid itself (src/braids.tests): groups that share no wheel and don't weave could be braided one after the other, and the others' braid passes a test for lying side by side. Nothing checks that strands with no warning do hold together.
 - **The crossings,** against a plain version, and that the diagram and the tightened cord keep the same braid.
 - **The shortcuts** that are listed below. Each is compared with a plain version, and the cord's shape has to match to the bit. That's on random machines of up to a few dozen wheels, and on round, flat and square braids of about 36 strands. The quick check for groups is also tried on long rows, grids, and rings with kept switches. Larger runs are only checked by test/large.sh, and against the checksums in test/load.sh.
 - **Reading the file,** and all that's printed.

@@ -1,7 +1,8 @@
 // Sorts the bobbins into groups that never interlace with each other.
 //
-// Strands hold together only if their tracks share wheels, and none of them can be lifted off the
-// rest. Counting twists wouldn't do, since no two strands of a plait are twisted together.
+// Strands hold together only if their tracks share wheels, or one weaves between the others, and
+// none of them can be lifted off the rest. Counting twists wouldn't do, since no two strands of a
+// plait are twisted together.
 part proofs/groups
 
 import graph { UnionFind }
@@ -15,6 +16,7 @@ import ./permutation { Notch }
 import ./proofs/remainders { coincidence, coincides, wraps_within }
 import ./spacings { Spacing, Spacings }
 import ./tracks { Steps, Tracks, comes_from_behind }
+import ./windings { woven_pairs }
 
 // A large region is first looked at in this many of its notches, and then in this many.
 const glances = [32, 96]
@@ -56,7 +58,7 @@ fn split_up(machine: Machine, views: [View], take bobbins: List<Bobbin>) -> List
   groups
 }
 
-// Loaded tracks that are joined by the wheels that they share, and their bobbins, both in order.
+// Loaded tracks that are joined by shared wheels or by weaving, and their bobbins, both in order.
 data Region { tracks: List<Size> = [], bobbins: List<Bobbin> = [] }
 
 fn regions_of(machine: Machine) -> List<Region> {
@@ -81,6 +83,8 @@ fn regions_among(machine: Machine, bobbins: [Bobbin]) -> List<Region> {
       if replace(edit last_joined, other) != other { _ = joined.union(other, index) }
     }
   }
+
+  for (track, core) in woven_pairs(machine, tracks) { _ = joined.union(track, core) }
 
   // The lowest track of each region is the root of the others.
   var regions = List<Region>(), homes = List<Size>()

@@ -21,8 +21,10 @@ pub fn Ties.new(machine: Machine) -> Ties {
     for b, other in starts {
       if sharing.has((Bobbin(a), Bobbin(b))) { continue }
       tracks = (machine.tracks.seats[start].track, machine.tracks.seats[other].track)
-      turns =
-        laps.get_or_insert_by(tracks, () => turns_around(machine, paths, start, paths.at_rest(other)))
+      turns = laps.get_or_insert_by(
+        tracks,
+        () => turns_around(machine, paths, start, paths.at_rest(other)),
+      )
       if turns.abs() > 0.5 { cores[a].push((Bobbin(b), turns > 0.0)) }
     }
   }
@@ -33,14 +35,17 @@ pub fn Ties.new(machine: Machine) -> Ties {
 // The pairs that would count as sharing a wheel if the machine had only these bobbins.
 pub fn Ties.among(self, group: [Bobbin]) -> Set<(Bobbin, Bobbin)> {
   var pairs = @sharing
-  for a in group {
-    cores = @cores[a].filter(core => group.has(core.0))
-    if cores.any(core => core.1) and cores.any(core => not core.1) {
-      for (core, _) in cores { pairs.extend([(a, core), (core, a)]) }
-    }
-  }
-
+  for (a, core) in @woven_among(group) { pairs.extend([(a, core), (core, a)]) }
   pairs
+}
+
+// Each of these bobbins that weaves between some of the others, paired with each of its cores.
+pub fn Ties.woven_among(self, group: [Bobbin]) -> List<(Bobbin, Bobbin)> {
+  group.flat_map(a => {
+    cores = @cores[a].filter(core => group.has(core.0))
+    weaves = cores.any(core => core.1) and cores.any(core => not core.1)
+    if weaves { cores.map(core => (a, core.0)) } else { [] }
+  })
 }
 
 // The pairs of bobbins that come to the same wheel, in a whole repeat.
