@@ -231,6 +231,25 @@ test "a collision exits with 1, and bad input with 2" with scenarios {
   })
 }
 
+test "every command refuses a machine of more than 5,000,000 notches" with scenarios {
+  with_tool(() => {
+    command = each("bobbins - 0", "tracks -", "crossings - -n 0", "braid - -n 0", "picture - -n 0")
+    expect run_command(command, input: "wheel A 2500000\nwheel B 2500001 on A 90\nbobbins red A.1")
+      == refusal(2, "the wheels have more than 5,000,000 notches in all")
+  })
+}
+
+test "a picture that's too long is refused, even if the setting collides" with scenarios {
+  with_tool(() => {
+    expect run_command("picture - -n 1000001", input: "{plait}bobbins red B.1")
+      == refusal(2, "--steps must be from 0 to 1000000 (see --help)")
+    expect run_command("picture maypole -n 625001 -s A-B=keep") == refusal(
+      2,
+      "with 16 bobbins, a picture has at most 625,000 steps, since steps times bobbins can't pass 10,000,000",
+    )
+  })
+}
+
 test "a comment doesn't have to be UTF-8" with scenarios {
   with_tool(() => {
     write_file("latin1", concat(["// caf", [0xe9], "\n", plait]))
