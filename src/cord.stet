@@ -70,6 +70,8 @@ pub fn Cord.slice(self, at: Size) -> Points {
 // The cord from this many steps, with a fan at each end. The last slice is the newest, and has the
 // bobbins in their starting notches.
 pub fn shape(machine: Machine, groups: [List<Bobbin>], steps: Size, rounds: Size = 800) -> Cord {
+  proved require steps <= 1_000_000 and steps * machine.plan.starts.size <= 10_000_000
+
   centers = centers_of(machine, groups)
   links = pull_tight(slack_links(machine, centers, steps, rounds), centers)
   var stored = List<Points>(), first_hidden = 0, laps = Laps { period: 0, count: 0, shift: [] }

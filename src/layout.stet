@@ -48,7 +48,7 @@ pub type Layout {
   pub readonly wheel_indexes: List<u32>,  // for each notch
   mesh_numbers: List<u32>,                // for each notch, from 1, or 0 if it meets no other
 }
-  claim @wheel_indexes.size == @mesh_numbers.size <= 0xffff_ffff
+  claim @wheel_indexes.size == @mesh_numbers.size <= 5_000_000
   // Each notch is on just one wheel.
   claim every notch, index in @wheel_indexes { index < @wheels.size and @wheels[index].has(notch) }
   claim every index, wheel in @wheels { is_indexed(@wheel_indexes, wheel, index) }
@@ -120,6 +120,8 @@ pub fn LayoutError.message(self) -> Text {
 }
 
 pub fn Layout.new(take names: Names, take discs: List<Disc>) -> Layout {
+  claim (fails LayoutError(:too_many_notches)) == ((old discs).sum(disc => disc.size) > 5_000_000)
+
   if discs.is_empty() { fail LayoutError.no_wheels }
   notch_count = NotchCount.of(discs.sum(disc => disc.size)) else fail LayoutError.too_many_notches
   contacts = Contacts(names, discs)
