@@ -1,7 +1,7 @@
 # Notes
 
 ## Open questions about the spec
-- **Should there be a limit on size?** We have none below 2^32 notches or steps, so a mistyped size or `picture -n` can use up the memory.
+None.
 
 ## Rules that must always hold
 1. No notch ever holds two bobbins, and no bobbin is lost.
@@ -20,7 +20,7 @@
 - Two wheels mesh if their rims are within 0.05 of touching. Otherwise they have to be at least 2 apart. Both limits allow a millionth for rounding.
 - A loop of wheels has to have an even number of them, with notches that meet to within a fiftieth of a step. Two meshes on one wheel have to be at least a notch apart, or up to a fiftieth less if no notch would pass both in one step. These limits allow a millionth too.
 - A meeting counts as in a step if it comes up to a fiftieth of a step after its end. In a loop that's a little out of time, the earlier of its two wheels decides.
-- A wheel has at least 2 notches, and a machine has at least one wheel and fewer than 2^32 notches. Positions and angles are from -1e9 to 1e9. A wheel's name has only ASCII letters, digits and `_`.
+- A wheel has at least 2 notches, and a machine has at least one wheel. Positions and angles are from -1e9 to 1e9. A wheel's name has only ASCII letters, digits and `_`.
 - Wheels that aren't joined to the first form trains of their own. The first wheel of each turns clockwise, with notch 1 at the top.
 - Later switch settings and `takeup` lines override earlier ones. Yarn has to be opaque.
 - Bobbins that start in notches that face each other collide at step 0. Of several collisions in one step, the one reported is at the switch that `tracks` lists first.
@@ -30,4 +30,4 @@
 - A track goes around another if, in one lap, it makes more turns around it one way than the other.
 - Two strands only just graze if they come within 0.1 of being abreast, and get no farther than that past each other. That may or may not count as a crossing.
 - Without `-n`, `braid` and `crossings` show one repeat, up to 48 steps, and `picture` shows 48. The repeat, the groups and collisions never depend on `-n`.
-- The picture shows the bobbins in their starting notches, and the cord from the steps that led up to that, with yarn 2 mm thick. It has fewer than 2^32 steps.
+- The picture shows the bobbins in their starting notches, and the cord from the steps that led up to that, with yarn 2 mm thick. Its limits on steps apply to the default of 48 too.

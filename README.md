@@ -37,6 +37,8 @@ after 2 steps:
 
 `-s A-B=keep` sets a switch on top of the file's setting, and can be repeated. A FILE of `-` is standard input. The exit code is 1 for a collision, and 2 for a bad file or command line, or output that can't be written.
 
+A machine has at most 5,000,000 notches in all. A picture has at most 1,000,000 steps, and its steps times its bobbins are at most 10,000,000. Anything larger is refused with exit code 2, before any collision is reported.
+
 ## Describing a machine
 machines/ has five to start from.
 
@@ -69,6 +71,9 @@ The proofs start from a layout, which says which way each wheel turns and which 
 - Jumping to a step gives the same notches as taking every step.
 - After the repeat, every bobbin is back in its starting notch, and at no earlier step are they all back.
 - Two bobbins sooner or later stand in a pair of notches just if it has the same spacing along their tracks. That's why one step is enough to find the groups, but finding them is only tested.
+- A picture's cord is never worked out for more steps than its limits allow.
+
+It's also proved that no layout has more than 5,000,000 notches, and that wheels are refused for their total just if they have more. That a size is refused at once, and that a picture within its limits is drawn, are only tested.
 
 Those proofs are about the answers that the program gives. They don't say that it can't panic, or run out of time or memory, though the search for a first bad step is proved to start only if there is one. They end before the answers are turned into text.
 
@@ -97,4 +102,4 @@ These times are on four cores, with the output thrown away. Through a pipe, the 
 | The same | `braid -n 20000` | 0.9 GB | 12 ms | 11 MB |
 | A ring of 50,000 wheels, with 100,000 bobbins | `braid -n 0` | 0.8 MB | 20 ms | 20 MB |
 
-Memory is usually the limit on size. It's about 90 bytes a notch to find the repeat and the groups of such a ring, and about 200 more to take steps, plus the drawing. Time is the limit for a very long row, where the work can grow with the square of its length: finding two loose strands on a row of 20,000 wheels takes about 25 s.
+Memory is usually the limit on size. It's about 90 bytes a notch to find the repeat and the groups of such a ring, and about 200 more to take steps, plus the drawing. Two bobbins on a wheel of 5,000,000 notches take 1.7 GB to search for groups, and 6 GB to picture. A picture that's right on its limits takes 2 s and 0.4 GB for machines/maypole.txt, but a cord that doesn't settle into laps can take minutes and 8 GB. Time is the limit for a very long row, whichever way it faces, where the work can grow with the square of its length: finding two loose strands on a row of 20,000 wheels takes about 25 s.

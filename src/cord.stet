@@ -14,6 +14,24 @@ pub const fan_slices = 3 * samples_per_step
 
 const gathering = 0.002
 
+// These keep a mistyped length from using up the memory.
+const max_steps = 1_000_000
+const max_bobbin_steps = 10_000_000
+
+pub type CordSteps = Int where 0 <= it <= max_steps
+pub data TooLong { bobbins: Size }
+
+pub fn TooLong.message(self) -> Text {
+  most = (max_bobbin_steps / @bobbins).with_noun("step", "steps")
+  "with {@bobbins.with_commas()} bobbins, a picture has at most {most}, since steps times bobbins can't pass {max_bobbin_steps.with_commas()}"
+}
+
+pub fn check_length(steps: CordSteps, bobbins: Size) {
+  claim fails == (steps * bobbins > 10_000_000)
+
+  if steps * bobbins > max_bobbin_steps { fail TooLong { bobbins } }
+}
+
 // A slice has the points of the stored one at `index`, and is this many laps after it.
 pub data Place { index: Size, lap: Size }
 

@@ -22,8 +22,11 @@ pub const clearance = 2.0
 // A machine that's right on one of those limits mustn't be refused for an error in rounding.
 const rounding = 1e-6
 
+// Memory goes by the notch, so this keeps a mistyped size from using it up.
+pub const max_notches = 5_000_000
+
 pub type Point = Vec2<F64>
-pub type WheelSize = Int where 2 <= it <= 0xffff_ffff
+pub type WheelSize = Int where 2 <= it <= max_notches
 
 // A wheel as the user lays it down.
 pub data Disc { size: WheelSize, center: Point }
@@ -114,7 +117,7 @@ pub type LayoutError =
 pub fn LayoutError.message(self) -> Text {
   match self {
     :no_wheels => "the machine has no wheels"
-    :too_many_notches => "the wheels have more than 4294967295 notches in all"
+    :too_many_notches => "the wheels have more than {max_notches.with_commas()} notches in all"
     :bad_pair(first, second, fault) => "wheels {first} and {second} {fault.description}"
   }
 }
@@ -123,7 +126,8 @@ pub fn Layout.new(take names: Names, take discs: List<Disc>) -> Layout {
   claim (fails LayoutError(:too_many_notches)) == ((old discs).sum(disc => disc.size) > 5_000_000)
 
   if discs.is_empty() { fail LayoutError.no_wheels }
-  notch_count = NotchCount.of(discs.sum(disc => disc.size)) else fail LayoutError.too_many_notches
+  notch_count = discs.sum(disc => disc.size)
+  if notch_count > max_notches { fail LayoutError.too_many_notches }
   contacts = Contacts(names, discs)
   wheels = geared(discs, contacts)
 

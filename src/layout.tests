@@ -51,7 +51,7 @@ test "a machine that couldn't turn is refused" {
     (8, 18.78, 15.76),
     (8, 2.78, 15.76),
   ])) fails :bad_pair("C", "D", :out_of_time)
-  expect layout_of(discs([(0xffff_ffff, 0.0, 0.0), (2, 1e10, 0.0)])) fails :too_many_notches
+  expect layout_of(discs([(4_999_999, 0.0, 0.0), (2, 1e10, 0.0)])) fails :too_many_notches
 }
 
 test "a gap that's right on a limit is accepted, however it rounds" {

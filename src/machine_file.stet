@@ -2,7 +2,7 @@
 import colors
 import math { pi }
 import vectors { vec2 }
-import ./layout { Disc, Layout, Point, WheelSize, heading }
+import ./layout { Disc, Layout, Point, WheelSize, heading, max_notches }
 import ./names { Names }
 import ./permutation { Notch }
 import ./plan { Plan, Switch, Takeup }
@@ -92,7 +92,7 @@ fn Wheels.lay_ring(edit self, size: WheelSize, names: Str) {
 
 fn wheel_size(word: Str) -> WheelSize {
   if word.to_int() is some(n) and WheelSize.of(n) is some(size) { return size }
-  fail mistake("a wheel has from 2 to 4294967295 notches, not {word}")
+  fail mistake("a wheel has from 2 to {max_notches.with_commas()} notches, not {word}")
 }
 
 fn number(word: Str) -> F64 {

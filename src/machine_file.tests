@@ -52,7 +52,9 @@ test "a mistake is reported with its line" {
   (line, message) = each(
     ("wheel A 4 at 20 0", "there's already a wheel A"),
     ("wheel B-1 4 at 20 0", "a wheel's name has only letters, digits and _, unlike B-1"),
-    ("wheel B 1 at 20 0", "a wheel has from 2 to 4294967295 notches, not 1"),
+    ("wheel B 1 at 20 0", "a wheel has from 2 to 5,000,000 notches, not 1"),
+    ("wheel B 4000000000", "a wheel has from 2 to 5,000,000 notches, not 4000000000"),
+    ("ring 5000001 B C", "a wheel has from 2 to 5,000,000 notches, not 5000001"),
     ("wheel B 4 at nan 0", "expected a number from -1e9 to 1e9, not nan"),
     ("wheel B 4 on B 90", "no earlier line has a wheel B"),
     ("wheel B 4 on A", "expected wheel NAME NOTCHES, and then at X Y or on WHEEL DEGREES"),

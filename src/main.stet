@@ -4,7 +4,7 @@ import cli
 import io
 import system
 import terminal
-import ./cord
+import ./cord { CordSteps, TooLong }
 import ./diagram { Diagram }
 import ./groups { groups_of }
 import ./layout { LayoutError }
@@ -34,7 +34,7 @@ data Run {
 }
 
 data Length {
-  steps: u32 = 48,  // steps of cord to show
+  steps: CordSteps = 48,  // steps of cord to show
 }
 
 Run is cli.Cli { steps as "-n --steps N" }
@@ -78,7 +78,9 @@ fn run(options: Options) {
         .write(machine.plan.colors, terminal.palette(:output), Limits {}, write)
     }
     :picture(file, length) => {
-      machine = Machine(read_plan(file, switches))
+      plan = read_plan(file, switches)
+      cord.check_length(length.steps, plan.starts.size)
+      machine = Machine(plan)
       groups = groups_of(machine)
       shape = cord.shape(machine, groups, length.steps)
       picture.draw(machine, shape, report.summary(machine, groups).lines().first_items(3), write)
@@ -100,6 +102,7 @@ fn main() -> u8 {
       LineError(e) => (bad_input, "line {e.line_number}: {e.message}")
       Mistake(e) => (bad_input, "--switch: {e.message}")
       LayoutError(e) => (bad_input, e.message())
+      TooLong(e) => (bad_input, e.message())
       io.Error(e) => (bad_input, "{e}")
     }
 

@@ -3,6 +3,7 @@ import server/scenarios { CommandResult, run_command, write_file }
 
 const plait: Str = embed "../machines/plait.txt"
 const maypole: Str = embed "../machines/maypole.txt"
+const six: Str = embed "../machines/six.txt"
 const plait_drawing: Str = embed "../test/expected/plait.txt"
 
 fn with_tool(scene: fn()) {
@@ -224,8 +225,10 @@ test "a collision exits with 1, and bad input with 2" with scenarios {
       == refusal(2, "wheels A and B overlap")
     expect run_command("braid -", input: "wheel A 4\nbobbins red B.1")
       == refusal(2, "line 2: there's no wheel B")
-    expect run_command("braid -", input: "wheel A 4294967295\nwheel B 2 on A 90")
-      == refusal(2, "the wheels have more than 4294967295 notches in all")
+    expect run_command("braid -", input: "wheel A 5000000\nwheel B 2 on A 90")
+      == refusal(2, "the wheels have more than 5,000,000 notches in all")
+    expect run_command("braid -", input: "wheel A 4000000000\nbobbins red A.1")
+      == refusal(2, "line 1: a wheel has from 2 to 5,000,000 notches, not 4000000000")
     expect run_command("braid plait --switch A-C=keep")
       == refusal(2, "--switch: there's no switch A-C")
   })
@@ -242,11 +245,36 @@ test "every command refuses a machine of more than 5,000,000 notches" with scena
 test "a picture that's too long is refused, even if the setting collides" with scenarios {
   with_tool(() => {
     expect run_command("picture - -n 1000001", input: "{plait}bobbins red B.1")
-      == refusal(2, "--steps must be from 0 to 1000000 (see --help)")
-    expect run_command("picture maypole -n 625001 -s A-B=keep") == refusal(
+      == refusal(2, "--steps must be 0 to 1000000 (see --help)")
+    expect run_command("picture maypole -n 1000000000")
+      == refusal(2, "--steps must be 0 to 1000000 (see --help)")
+    expect run_command("picture maypole -n 625001{each("", " -s A-B=keep")}") == refusal(
       2,
       "with 16 bobbins, a picture has at most 625,000 steps, since steps times bobbins can't pass 10,000,000",
     )
+  })
+}
+
+test "a picture that's right on a limit isn't, so its collision is reported" with scenarios {
+  with_tool(() => {
+    command = each("picture six -n 1000000 -s B-E=keep", "picture maypole -n 625000 -s A-B=keep")
+    write_file("six", six)
+    expect run_command(command).exit_code == 1
+  })
+}
+
+test "the other commands can take more steps than a picture" with scenarios {
+  with_tool(() => {
+    expect run_command("crossings - -n 1000001", input: "wheel A 2") == CommandResult {}
+    expect run_command("braid - -n 1000001", input: "wheel A 2").exit_code == 0
+  })
+}
+
+test "a machine can have just 5,000,000 notches" with scenarios {
+  set_time_limit(120s)
+  with_tool(() => {
+    expect run_command("bobbins - 5000007", input: "wheel A 5000000\nbobbins red A.1")
+      == CommandResult { stdout: "1 (red) A.8\n" }
   })
 }
 

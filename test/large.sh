@@ -36,3 +36,11 @@ grep -q '^warning: 99 groups' out
 "$PROGRAM" bobbins sizes 0 > start
 "$PROGRAM" bobbins sizes $repeat > end
 cmp start end
+
+# The largest wheel is searched from every direction, and the longest picture is drawn.
+printf 'wheel A 5000000\nbobbins red A.1 A.77\n' > largest
+"$PROGRAM" braid largest -n 0 > out
+grep -q '^repeat: 5000000 steps' out
+if grep -q warning out; then exit 1; fi
+printf 'wheel A 3\nwheel B 3 on A 90\nswitch all=pass\nbobbins red A.1 B.2 A.2\n' > plait
+"$PROGRAM" picture plait -n 1000000 | tail -n 1 | grep -qx '</svg>'
