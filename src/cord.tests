@@ -1,5 +1,6 @@
 import ./groups { groups_of }
 import ./helpers { Wide, fingerprint, machine_of, plain_relax, random_machine, varied_machine }
+import ./ties { cored_machine }
 
 const plait: Str = embed "../machines/plait.txt"
 const maypole: Str = embed "../machines/maypole.txt"
@@ -72,6 +73,11 @@ test "nor does it in random machines" {
 test "nor in larger ones, with cores and separate trains" {
   set_time_limit(120s)
   expect_same_braid(varied_machine(u64(each(0..6)), 9), 2)
+}
+
+test "nor where a strand is gathered with the cores that it weaves between" {
+  set_time_limit(120s)
+  expect_same_braid(cored_machine(u64(each(0..12))), 24)
 }
 
 test "the cord grows as the recorded crossings do, and ends at the bobbins" {
