@@ -21,10 +21,10 @@ pub fn Ties.new(machine: Machine) -> Ties {
     for b, other in starts {
       if sharing.has((Bobbin(a), Bobbin(b))) { continue }
       tracks = (machine.tracks.seats[start].track, machine.tracks.seats[other].track)
-      turns = laps.get_or_insert_by(
-        tracks,
-        () => turns_around(machine, paths, start, paths.at_rest(other)),
-      )
+
+      // The other bobbin itself may stand at a kept switch, right on this one's path.
+      hub = machine.plan.layout.wheel_of(other).disc.center
+      turns = laps.get_or_insert_by(tracks, () => turns_around(machine, paths, start, hub))
       if turns.abs() > 0.5 { cores[a].push((Bobbin(b), turns > 0.0)) }
     }
   }

@@ -11,10 +11,7 @@ test "a loop can go twice around one mark, and backward around another" {
     == [Circled { track: 0, turns: 2 }, Circled { track: 2, turns: -1 }]
 }
 
-test "the tracks that weave, and their cores, are those that following the bobbins shows" (
-  seed: u64,
-) {
-  set_time_limit(120s)
+fn expect_plain_weaving(seed: u64) {
   var rng = random.new(seed)
   machine = cored_machine(seed)
   homes = machine.plan.starts.map(start => Size(machine.tracks.seats[start].track))
@@ -22,4 +19,15 @@ test "the tracks that weave, and their cores, are those that following the bobbi
   group = List.filled_by(homes.size, i => Bobbin(i)).filter(bobbin => tracks.has(homes[bobbin]))
   expect Set.of(woven_pairs(machine, tracks).map(((a, b)) => (tracks[a], tracks[b])))
     == Set.of(Ties(machine).woven_among(group).map(((a, b)) => (homes[a], homes[b])))
+}
+
+test "the tracks that weave, and their cores, are those that following the bobbins shows" (
+  seed: u64,
+) {
+  set_time_limit(120s)
+  expect_plain_weaving(seed)
+}
+
+test "a bobbin isn't a core for starting at a kept switch on another's path" {
+  expect_plain_weaving(17604913981323331076)
 }
