@@ -1,7 +1,7 @@
 # Notes
 
 ## Open questions about the spec
-None.
+- **Is the time of a very long row accepted at any slant?** We take it that it is. One of the directions always runs along the first switch, and so along a straight row, where the search is slowest. A row of 20,000 wheels at 135 degrees with two bobbins took 0.14 s when it was seen only from the front and the side. It now takes 15 s, as a level one does, which is far more than six times as long.
 
 ## Rules that must always hold
 1. No notch ever holds two bobbins, and no bobbin is lost.
