@@ -1,7 +1,8 @@
 # Notes
 
 ## Open questions about the spec
-- **Is the time of a very long row accepted at any slant?** We take it that it is. One of the directions always runs along the first switch, and so along a straight row, where the search is slowest. A row of 20,000 wheels at 135 degrees with two bobbins took 0.14 s when it was seen only from the front and the side. It now takes 15 s, as a level one does, which is far more than six times as long.
+- **Can `settings` be given `all` as a switch's name?** We take it that it can, since its names are "as for `-s`". It varies every switch, as naming none does.
+- **Does `load` refuse a file whose only mistake is in a `bobbins` line?** We take it that it does, since bad files are refused as ever, though those lines are set aside. So does `settings -l`. Bobbins that only collide are no mistake.
 
 ## Rules that must always hold
 1. No notch ever holds two bobbins, and no bobbin is lost.
@@ -12,6 +13,8 @@
 6. A machine that couldn't turn, because its wheels overlap, jam or are out of time, is refused.
 7. Notch numbers stay as they are, so that saved files keep working. That includes the ones that rounding picks, where a notch is exactly a fiftieth of a step from a mesh or from the top.
 8. Turning a whole machine on the desk, with its bobbins on the same paths, doesn't change its groups, unless two strands only just graze as seen from one of the directions.
+9. What `load` prints never collides, and it refuses a pattern only if no track fits or no shifts work.
+10. The survey lists every setting that runs, once, and no other, with the groups and repeat that `braid` gives it.
 
 ## Other rules
 - Bobbins that reach a switch together collide, whichever way it's set.
@@ -31,3 +34,10 @@
 - Two strands only just graze if they come within 0.1 of being abreast, and get no farther than that past each other. That may or may not count as a crossing.
 - Without `-n`, `braid` and `crossings` show one repeat, up to 48 steps, and `picture` shows 48. The repeat, the groups and collisions never depend on `-n`.
 - The picture shows the bobbins in their starting notches, and the cord from the steps that led up to that, with yarn 2 mm thick. Its limits on steps apply to the default of 48 too.
+- A very long row may be slow to search for groups, at any slant.
+- One `-s` can have several settings, with any white space around them. They apply in order. One that has none is refused.
+- `load` copies the file's lines byte for byte, with any CR LF, byte order mark or comment that isn't UTF-8. A `bobbins` line goes whole, with its comment. The lines that it adds end in LF, and its `switch` line has one space between settings.
+- A track fits a pattern by the pattern's whole length, so `x.x.` leaves a track of 6 notches empty, though `x.` loads it.
+- `auto` passes over the patterns that can't be loaded, and is refused only if none can.
+- A bad pattern is reported first, then a bad file or `-s`, an unknown switch, too many switches, and a lack of bobbins.
+- A machine with no switches has one setting.
