@@ -35,7 +35,7 @@ after 2 steps:
 | `tracks FILE` | The wheels, the switches, and each track's notches in order, with bobbin numbers in parentheses. It works even if the setting collides |
 | `bobbins FILE STEP` | Where each bobbin is after that many steps |
 
-`-s A-B=keep` sets a switch on top of the file's setting, and can be repeated. A FILE of `-` is standard input. The exit code is 1 for a collision, and 2 for a bad file or command line, or output that can't be written.
+`-s A-B=keep` sets a switch on top of the file's setting, and can be repeated. It can also have several settings, as in `-s "all=pass A-B=keep"`. A FILE of `-` is standard input. The exit code is 1 for a collision, and 2 for a bad file or command line, or output that can't be written.
 
 A machine has at most 5,000,000 notches in all. A picture has at most 1,000,000 steps, and its steps times its bobbins are at most 10,000,000. Anything larger is refused with exit code 2, before any collision is reported.
 

@@ -143,9 +143,15 @@ fn find_notch(layout: Layout, word: Str, near: Notch) -> Notch {
   fail mistake("wheel {name} has notches 1 to {wheel.disc.size}, not {digits}")
 }
 
-// Applies settings such as A-B=keep, in order, on top of a file's.
-pub fn set_switches(edit plan: Plan, settings: [Text]) {
-  for setting in settings { set_switch(edit plan, setting) }
+// Applies settings such as A-B=keep, in order, on top of a file's. Each option has one or more.
+pub fn set_switches(edit plan: Plan, options: [Text]) {
+  for option in options {
+    if option.is_blank() {
+      fail mistake("expected a setting such as all=pass or A-B=keep")
+    }
+
+    for setting in option.words() { set_switch(edit plan, setting) }
+  }
 }
 
 fn set_switch(edit plan: Plan, setting: Str) {

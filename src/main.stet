@@ -18,7 +18,7 @@ import ./sheets { Limits }
 
 // Simulates a maypole braiding machine. FILE describes it, and - is standard input.
 data Options {
-  switches: List<Text>,  // set a switch, as in A-B=keep or all=pass
+  switches: List<Text>,  // set switches, as in A-B=keep or "all=pass A-B=keep"
   command: Command,
 }
 

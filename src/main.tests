@@ -284,3 +284,24 @@ test "a comment doesn't have to be UTF-8" with scenarios {
     expect run_command("braid latin1 -n 2") == CommandResult { stdout: plait_drawing }
   })
 }
+
+test "one -s can have several settings, which apply in order" with scenarios {
+  with_tool(() => {
+    write_file("six", six)
+    command = each("braid six", "picture six -n 1", "crossings six", "tracks six", "bobbins six 5")
+    apart = run_command("{command} -s A-D=keep -s B-E=keep -s C-F=keep")
+    expect apart.exit_code == 0 and apart != run_command(command)
+    expect run_command("{command} -s 'A-D=keep B-E=keep C-F=keep'") == apart
+    expect run_command("{command} -s ' A-B=keep  all=pass D-A=keep ' -s 'B-E=keep C-F=keep'")
+      == apart
+  })
+}
+
+test "a -s with a bad setting among others, or with none, is refused" with scenarios {
+  with_tool(() => {
+    expect run_command("braid plait -s 'A-B=keep A-C=keep'")
+      == refusal(2, "--switch: there's no switch A-C")
+    expect run_command("braid plait -s '{each("", " ")}'")
+      == refusal(2, "--switch: expected a setting such as all=pass or A-B=keep")
+  })
+}
