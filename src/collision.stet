@@ -281,7 +281,7 @@ inline fn overlap(
 }
 
 // The seat on the track with the lower number comes first.
-inline fn seats_of(tracks: Tracks, meeting: Meeting) -> (Seat, Seat) {
+pub inline fn seats_of(tracks: Tracks, meeting: Meeting) -> (Seat, Seat) {
   (left, right) = (tracks.seats[meeting.left], tracks.seats[meeting.right])
   if left.track <= right.track { (left, right) } else { (right, left) }
 }

@@ -68,7 +68,7 @@ pub inline fn Loading.is_loaded(self, track: Size) -> Bool {
 }
 
 // The shortest period divides every other, so it's reached by dividing by one prime at a time.
-fn shortest_period(pattern: [Bool]) -> Size {
+pub fn shortest_period(pattern: [Bool]) -> Size {
   proved require pattern.size > 0
   claim has_period(pattern, result)
   claim result == 1 or pattern.has(true)

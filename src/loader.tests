@@ -1,0 +1,65 @@
+import random
+import ./helpers { with_bobbins }
+import ./machine_file
+import ./plan { Plan }
+import ./shapes { random_discs, wheel_lines }
+
+// The plain version follows the ticket's words. It tries every shift of each track in turn, and
+// asks a real machine whether the bobbins so far collide.
+fn plain_load(plan: Plan, cycles: [List<Notch>], text: Str, done: [List<Notch>]) -> Load? {
+  if done.size == cycles.size {
+    return if done.all(notches => notches.is_empty()) { none } else { Load { tracks: copy done } }
+  }
+
+  cycle = cycles[done.size]
+  if cycle.size % text.size != 0 {
+    return plain_load(plan, cycles, text, done + [List<Notch>()])
+  }
+
+  for shift in 0..text.size {
+    places = List.filled_by(cycle.size, i => i).filter(i => text[i % text.size] == 'x')
+    notches = places.map(i => (i + shift) % cycle.size).sorted().map(i => cycle[i])
+    fuller = done + [notches]
+    if with_bobbins(plan, fuller.flat_map(track => copy track)) is none { continue }
+    if plain_load(plan, cycles, text, fuller) is some(found) { return found }
+  }
+
+  none
+}
+
+// A machine of any shape, with no bobbins. It has at most five tracks, since the plain version may
+// try every way to shift them.
+fn random_plan(edit rng: random.Rng) -> Plan {
+  loop {
+    var plan = machine_file.parse(wheel_lines(random_discs(edit rng, 8)))
+    odds = 1 + rng.below(4)
+    for mesh in 0..plan.switches.size {
+      if rng.below(4) < odds { plan.set_switch(mesh, :pass) }
+    }
+
+    if Tracks(plan.step()).cycles.size <= 5 { return plan }
+  }
+}
+
+// It usually fits one of the tracks, and may be several copies of a shorter one.
+fn random_pattern(edit rng: random.Rng, tracks: Tracks) -> Text {
+  length = tracks.cycles[rng.below(tracks.cycles.size)].size
+  sizes = List.filled_by(24, i => i + 1).filter(size => length % size == 0 or rng.below(30) == 0)
+  var marks = List.filled(sizes[rng.below(sizes.size)], u8('.'))
+  for _ in 0..=rng.below(3) { marks[rng.below(marks.size)] = 'x' }
+  marks.utf8_lossy().repeat(if marks.size <= 4 { 1 + rng.below(2) } else { 1 })
+}
+
+test "any machine is loaded, or refused, as trying every shift on it would be" (seed: u64) {
+  var rng = random.new(seed)
+  plan = random_plan(edit rng)
+  tracks = Tracks(plan.step())
+  text = random_pattern(edit rng, tracks)
+  if plain_load(plan, tracks.cycles, text, []) is some(expected) {
+    expect load(tracks, plan.layout.meshes, Pattern(text)) == expected
+  } else {
+    fits = tracks.cycles.any(cycle => cycle.size % text.size == 0)
+    expect load(tracks, plan.layout.meshes, Pattern(text)) fails Misfit(misfit)
+      and misfit == if fits { :no_shifts } else { :no_track }
+  }
+}

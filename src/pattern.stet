@@ -1,0 +1,44 @@
+// A pattern of bobbins and empty notches, which repeats along a track.
+import ./loading { shortest_period }
+
+const max_length = 24
+
+// A mark says whether its notch has a bobbin. Shifts that are `period` apart fill the same notches.
+pub type Pattern { pub readonly marks: List<Bool>, pub readonly period: Size }
+
+pub data BadPattern { text: Text }
+
+pub fn BadPattern.message(self) -> Text {
+  "a pattern has 1 to {max_length} characters, each x or . and at least one x, unlike \"{@text}\""
+}
+
+pub fn Pattern.new(text: Str) -> Pattern {
+  if text.size > max_length or not text.has('x') or not text.bytes.all(c => c is 'x' | '.') {
+    fail BadPattern { text }
+  }
+
+  marks = text.bytes.map(c => c == 'x')
+  Pattern { period: shortest_period(marks), marks }
+}
+
+pub fn Pattern.fits(self, track_length: Size) -> Bool { track_length % @marks.size == 0 }
+
+// Whether there's a bobbin this many notches from where the pattern begins.
+pub fn Pattern.has_bobbin(self, at: Int) -> Bool { @marks[at.floor_mod(@period)] }
+
+// Whether two bobbins, or one and itself, are this many notches apart.
+pub fn Pattern.has_pair(self, apart: Int) -> Bool {
+  for at in 0..@period {
+    if @has_bobbin(at) and @has_bobbin(at + apart) { return true }
+  }
+
+  false
+}
+
+test "a pattern has 1 to 24 characters, and at least one is a bobbin" {
+  expect Pattern("x").marks == [true] and Pattern(".x.").marks == [false, true, false]
+  expect Pattern("x.".repeat(12)).period == 2
+  expect Pattern(each("", ".", "...", "X", "x x", "xo", "x…", "x".repeat(25))) fails BadPattern {
+    ..,
+  }
+}
