@@ -24,19 +24,38 @@ pub fn parse(text: Str) -> Plan {
   plan
 }
 
-// A line can be very long, so it's split only after its first word. That word says how much further
-// to split it.
 fn each_statement(text: Str, handle: fn(Statement) fails Mistake) {
-  for index, line in text.trim_prefix("\u{feff}").lines() {
-    words = line.cut_text("//").0.words_n(2)
-    [keyword, ..] = words else continue
-    handle(Statement { keyword, rest: words.get(1) else "" }) catch mistake {
+  for index, line in lines_of(text) {
+    handle(statement_in(line) else continue) catch mistake {
       fail LineError { line_number: index + 1, message: mistake.message }
     }
   }
 }
 
 data Statement { keyword: Str, rest: Str }
+
+fn lines_of(text: Str) -> List<Str> { text.trim_prefix("\u{feff}").lines() }
+
+// A line can be very long, so it's split only after its first word. That word says how much further
+// to split it.
+fn statement_in(line: Str) -> Statement? {
+  words = line.cut_text("//").0.words_n(2)
+  Statement { keyword: try words.first(), rest: words.get(1) else "" }
+}
+
+// A file's other lines, byte for byte, each ending in a newline.
+pub fn without_bobbins(file: [u8]) -> List<u8> {
+  text = file.utf8_lossy()
+  originals = file.split('\n').list()
+  var kept = List<u8>()
+  for index, line in lines_of(text) {
+    if statement_in(line) is some(statement) and statement.keyword == "bobbins" { continue }
+    kept.extend(originals[index])
+    kept.push('\n')
+  }
+
+  kept
+}
 
 fn mistake(take message: Text) -> Mistake { Mistake { message } }
 

@@ -85,3 +85,11 @@ test "a damaged file is read or refused, without a panic" (position: u16, new_by
   if new_byte is some(byte) { input[index] = byte } else { input.truncate(index) }
   _ = parse(input.utf8_lossy()).step() catch _ { return }
 }
+
+test "a file without its bobbins keeps every byte of its other lines" {
+  kept = concat(["// bobbins caf", [0xe9], "\n\r\nwheel bobbins 4 \r\n"])
+  expect without_bobbins(concat([kept, "\t bobbins red bobbins.1\r\n\n"])) == concat([kept, "\n"])
+  expect without_bobbins("\u{feff}wheel A 4") == "\u{feff}wheel A 4\n".bytes
+  expect without_bobbins("\u{feff}bobbins red A.1\nwheel A 4\nbobbins red A.2")
+    == "wheel A 4\n".bytes
+}

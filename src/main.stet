@@ -9,12 +9,15 @@ import ./diagram { Diagram }
 import ./groups { groups_of }
 import ./layout { LayoutError }
 import ./listing
+import ./loader { Misfit }
 import ./machine { Machine, Rejection }
 import ./machine_file { LineError, Mistake }
+import ./pattern { BadPattern, Pattern }
 import ./picture
 import ./plan { Plan }
 import ./report
 import ./sheets { Limits }
+import ./tracks { Tracks }
 
 // Simulates a maypole braiding machine. FILE describes it, and - is standard input.
 data Options {
@@ -28,6 +31,8 @@ type Command =
   | crossings(file: cli.FileOrDash, Run)      // list what goes over what
   | tracks(file: cli.FileOrDash)              // list the wheels, switches and tracks
   | bobbins(file: cli.FileOrDash, step: Nat)  // say where each bobbin is after STEP steps
+  // print the file with bobbins in a PATTERN such as x..
+  | load(file: cli.FileOrDash, pattern: Text)
 
 data Run {
   steps: Size?,  // steps to run (default: one repeat, up to 48)
@@ -45,8 +50,10 @@ const max_default_steps = 48
 const rejected: u8 = 1
 const bad_input: u8 = 2
 
-fn read_plan(file: cli.FileOrDash, switches: [Text]) -> Plan {
-  bytes = io.reader_or_stdin(file.path()).read_all()
+fn read_file(file: cli.FileOrDash) -> List<u8> { io.reader_or_stdin(file.path()).read_all() }
+fn read_plan(file: cli.FileOrDash, switches: [Text]) -> Plan { plan_of(read_file(file), switches) }
+
+fn plan_of(bytes: [u8], switches: [Text]) -> Plan {
   var plan = if bytes.utf8() is some(text) {
     machine_file.parse(text)
   } else {
@@ -91,6 +98,14 @@ fn run(options: Options) {
     }
     :tracks(file) => write(report.track_list(read_plan(file, switches)))
     :bobbins(file, step) => write(report.positions(Machine(read_plan(file, switches)), step))
+    :load(file, text) => {
+      pattern = Pattern(text)
+      bytes = read_file(file)
+      plan = plan_of(bytes, switches)
+      load = loader.load(Tracks(plan.step()), plan.layout.meshes, pattern)
+      write(machine_file.without_bobbins(bytes))
+      write(report.load_lines(plan.layout, switches, load))
+    }
   })
 }
 
@@ -99,6 +114,8 @@ fn main() -> u8 {
   run(options) catch failure {
     (code, message) = match failure {
       Rejection(collision) => (rejected, report.rejection(collision))
+      Misfit(misfit) => (rejected, "{misfit.message}")
+      BadPattern(e) => (bad_input, e.message())
       LineError(e) => (bad_input, "line {e.line_number}: {e.message}")
       Mistake(e) => (bad_input, "--switch: {e.message}")
       LayoutError(e) => (bad_input, e.message())

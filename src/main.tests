@@ -4,6 +4,7 @@ import server/scenarios { CommandResult, run_command, write_file }
 const plait: Str = embed "../machines/plait.txt"
 const maypole: Str = embed "../machines/maypole.txt"
 const six: Str = embed "../machines/six.txt"
+const square: Str = embed "../machines/square.txt"
 const plait_drawing: Str = embed "../test/expected/plait.txt"
 
 fn with_tool(scene: fn()) {
@@ -303,5 +304,72 @@ test "a -s with a bad setting among others, or with none, is refused" with scena
       == refusal(2, "--switch: there's no switch A-C")
     expect run_command("braid plait -s '{each("", " ")}'")
       == refusal(2, "--switch: expected a setting such as all=pass or A-B=keep")
+  })
+}
+
+test "load replaces a file's bobbins, and says which tracks stay empty" with scenarios {
+  with_tool(() => {
+    file = """
+      wheel A 4
+      wheel B 4 at 24 0
+
+      bobbins red A.1 // to be replaced
+      wheel C 4 on A 90  // the middle
+      wheel D 4 on C 90
+      wheel E 3 at 0 20
+      wheel F 4 at 20 20
+      """
+    expect run_command("load - xx..", input: file) == CommandResult {
+      stdout: """
+        wheel A 4
+        wheel B 4 at 24 0
+
+        wheel C 4 on A 90  // the middle
+        wheel D 4 on C 90
+        wheel E 3 at 0 20
+        wheel F 4 at 20 20
+        bobbins crimson A.1 A.2
+        bobbins ivory B.3 B.2
+        bobbins teal C.3 C.2
+        bobbins gold D.1 D.2
+        // track 5 is empty
+        bobbins crimson F.1 F.2
+
+        """,
+    }
+  })
+}
+
+test "load puts every -s on one line, and what it prints can be braided" with scenarios {
+  with_tool(() => {
+    loaded = run_command(
+      "load - x. -s 'B-A=keep \n all=keep ' -s all=pass",
+      input: "{plait}bobbins red B.1",
+    )
+    expect loaded.stdout.lines()[4..]
+      == ["switch B-A=keep all=keep all=pass", "bobbins crimson A.1 B.2 A.2"]
+    expect run_command("braid - -n 2", input: loaded.stdout)
+      == CommandResult { stdout: plait_drawing }
+  })
+}
+
+test "load exits with 1 if no track fits, or no shifts work" with scenarios {
+  with_tool(() => {
+    expect run_command("load - x.", input: square)
+      == refusal(1, "the pattern collides, however it's shifted")
+    expect run_command("load plait x.x.")
+      == refusal(1, "no track's length is a multiple of the pattern's")
+  })
+}
+
+test "load exits with 2 for a bad pattern, or a bad file" with scenarios {
+  with_tool(() => {
+    text = each("", "..", "X.", "x .", "x".repeat(25))
+    expect run_command("load plait '{text}'") == refusal(
+      2,
+      "a pattern has 1 to 24 characters, each x or . and at least one x, unlike \"{text}\"",
+    )
+    expect run_command("load - x.", input: "wheel A 4\nbobbins red B.1")
+      == refusal(2, "line 2: there's no wheel B")
   })
 }

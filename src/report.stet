@@ -1,6 +1,8 @@
 // What the commands print, apart from their drawings and the list of crossings.
 import big { Nat }
 import ./crossings { Bobbin }
+import ./layout { Layout }
+import ./loader { Load }
 import ./machine { Machine, Rejection }
 import ./plan { Plan }
 import ./tracks { Tracks }
@@ -49,6 +51,30 @@ pub fn track_list(plan: Plan) -> Text {
     }
 
     text.add("\n")
+  }
+
+  text
+}
+
+const yarn_names: List<Text> = ["crimson", "ivory", "teal", "gold"]
+
+// The lines that `load` adds to a file. `options` has what each -s was given.
+pub fn load_lines(layout: Layout, options: [Text], load: Load) -> Text {
+  var text = "", loaded = 0
+  if not options.is_empty() {
+    text.add("switch {options.join(" ").words().list().join(" ")}\n")
+  }
+
+  for index, notches in load.tracks {
+    if notches.is_empty() {
+      text.add("// track {index + 1} is empty\n")
+      continue
+    }
+
+    text.add("bobbins {yarn_names[loaded % yarn_names.size]}")
+    for notch in notches { text.add(" {layout.notch_name(notch)}") }
+    text.add("\n")
+    loaded += 1
   }
 
   text
