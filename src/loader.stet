@@ -14,7 +14,24 @@ pub table Misfit | message: Str {
   no_shifts      | "the pattern collides, however it's shifted"
 }
 
-pub fn load(tracks: Tracks, meshes: [Mesh], pattern: Pattern) -> Load {
+// Takes the pattern that places the most bobbins without a collision, or the first on a tie.
+pub fn load_best(tracks: Tracks, meshes: [Mesh], patterns: [Pattern]) -> Load {
+  var misfit = Misfit.no_track
+  for pattern in patterns.sorted_by(pattern => -bobbin_count(tracks, pattern)) {
+    return load(tracks, meshes, pattern) catch reason {
+      if reason is :no_shifts { misfit = reason }
+      continue
+    }
+  }
+
+  fail misfit
+}
+
+fn bobbin_count(tracks: Tracks, pattern: Pattern) -> Int {
+  tracks.cycles.sum(cycle => pattern.bobbins_on(cycle.size))
+}
+
+fn load(tracks: Tracks, meshes: [Mesh], pattern: Pattern) -> Load {
   if not tracks.cycles.any(cycle => pattern.fits(cycle.size)) { fail Misfit.no_track }
   shifts = least_shifts(tracks.cycles.size, pattern.period, clashes_of(tracks, meshes, pattern))
     else fail Misfit.no_shifts

@@ -63,3 +63,19 @@ test "any machine is loaded, or refused, as trying every shift on it would be" (
       and misfit == if fits { :no_shifts } else { :no_track }
   }
 }
+
+test "auto places as many bobbins as any pattern with one x, by the shortest that does" (
+  seed: u64,
+) {
+  var rng = random.new(seed), best: Load? = none, most = 0
+  plan = random_plan(edit rng)
+  tracks = Tracks(plan.step())
+  for dots in 0..24 {
+    found = plain_load(plan, tracks.cycles, "x{".".repeat(dots)}", []) else continue
+    count = found.tracks.sum(notches => notches.size)
+    if count > most { (best, most) = (found, count) }
+  }
+
+  found = some(load_best(tracks, plan.layout.meshes, pattern.choices("auto"))) catch _ { none }
+  expect found == best
+}

@@ -12,7 +12,7 @@ import ./listing
 import ./loader { Misfit }
 import ./machine { Machine, Rejection }
 import ./machine_file { LineError, Mistake }
-import ./pattern { BadPattern, Pattern }
+import ./pattern { BadPattern }
 import ./picture
 import ./plan { Plan }
 import ./report
@@ -31,7 +31,7 @@ type Command =
   | crossings(file: cli.FileOrDash, Run)      // list what goes over what
   | tracks(file: cli.FileOrDash)              // list the wheels, switches and tracks
   | bobbins(file: cli.FileOrDash, step: Nat)  // say where each bobbin is after STEP steps
-  // print the file with bobbins in a PATTERN such as x..
+  // print the file with bobbins in PATTERN: x.. or auto
   | load(file: cli.FileOrDash, pattern: Text)
 
 data Run {
@@ -99,10 +99,10 @@ fn run(options: Options) {
     :tracks(file) => write(report.track_list(read_plan(file, switches)))
     :bobbins(file, step) => write(report.positions(Machine(read_plan(file, switches)), step))
     :load(file, text) => {
-      pattern = Pattern(text)
+      patterns = pattern.choices(text)
       bytes = read_file(file)
       plan = plan_of(bytes, switches)
-      load = loader.load(Tracks(plan.step()), plan.layout.meshes, pattern)
+      load = loader.load_best(Tracks(plan.step()), plan.layout.meshes, patterns)
       write(machine_file.without_bobbins(bytes))
       write(report.load_lines(plan.layout, switches, load))
     }

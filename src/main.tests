@@ -364,12 +364,37 @@ test "load exits with 1 if no track fits, or no shifts work" with scenarios {
 
 test "load exits with 2 for a bad pattern, or a bad file" with scenarios {
   with_tool(() => {
-    text = each("", "..", "X.", "x .", "x".repeat(25))
+    text = each("", "..", "X.", "x .", "Auto", "x".repeat(25))
     expect run_command("load plait '{text}'") == refusal(
       2,
-      "a pattern has 1 to 24 characters, each x or . and at least one x, unlike \"{text}\"",
+      "expected auto or a pattern of 1 to 24 x's and dots with at least one x, not \"{text}\"",
     )
     expect run_command("load - x.", input: "wheel A 4\nbobbins red B.1")
       == refusal(2, "line 2: there's no wheel B")
+  })
+}
+
+test "auto finds twelve strands for a setting that collides with the file's own" with scenarios {
+  with_tool(() => {
+    expect run_command("load - auto -s 'all=pass E-B=keep'", input: six) == CommandResult {
+      stdout: six.cut_text("bobbins").0 + """
+        switch all=pass E-B=keep
+        bobbins crimson A.1 B.3 C.1 F.1 E.3 A.3
+        bobbins ivory A.2 D.4 E.4 F.4 F.2 B.2
+
+        """,
+    }
+  })
+}
+
+test "auto takes the shortest on a tie, and goes up to 24 characters" with scenarios {
+  with_tool(() => {
+    // Both x.. and x.... place one bobbin.
+    expect run_command("load - auto", input: "wheel A 5\nwheel B 3 on A 90").stdout.lines()[2..]
+      == ["// track 1 is empty", "bobbins crimson B.1"]
+    expect run_command("load - auto", input: "wheel A 23\nwheel B 29 on A 90").stdout.lines()[2..]
+      == ["bobbins crimson A.1", "// track 2 is empty"]
+    expect run_command("load - auto", input: "wheel A 29\nwheel B 31 on A 90")
+      == refusal(1, "the pattern collides, however it's shifted")
   })
 }

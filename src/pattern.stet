@@ -9,7 +9,7 @@ pub type Pattern { pub readonly marks: List<Bool>, pub readonly period: Size }
 pub data BadPattern { text: Text }
 
 pub fn BadPattern.message(self) -> Text {
-  "a pattern has 1 to {max_length} characters, each x or . and at least one x, unlike \"{@text}\""
+  "expected auto or a pattern of 1 to {max_length} x's and dots with at least one x, not \"{@text}\""
 }
 
 pub fn Pattern.new(text: Str) -> Pattern {
@@ -21,7 +21,17 @@ pub fn Pattern.new(text: Str) -> Pattern {
   Pattern { period: shortest_period(marks), marks }
 }
 
+// The patterns that a PATTERN on the command line asks to try, from the shortest up.
+pub fn choices(text: Str) -> List<Pattern> {
+  if text != "auto" { return [Pattern(text)] }
+  List.filled_by(max_length, dots => Pattern("x{".".repeat(dots)}"))
+}
+
 pub fn Pattern.fits(self, track_length: Size) -> Bool { track_length % @marks.size == 0 }
+
+pub fn Pattern.bobbins_on(self, track_length: Size) -> Size {
+  if @fits(track_length) { track_length / @marks.size * @marks.count(mark => mark) } else { 0 }
+}
 
 // Whether there's a bobbin this many notches from where the pattern begins.
 pub fn Pattern.has_bobbin(self, at: Int) -> Bool { @marks[at.floor_mod(@period)] }
