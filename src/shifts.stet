@@ -14,6 +14,9 @@ data Lead { track: Size, gap: Size }
 // A track can't have all of these leads at once.
 data Ban { leads: List<Lead> }
 
+// A longer ban seldom applies twice, so it's forgotten once it has stopped applying.
+const max_kept_leads = 3
+
 // Of all the shifts with no clash, those with the least for the first track, then the least for the
 // second, and so on.
 pub fn least_shifts(count: Size, period: Size, clashes: [Clash]) -> List<Size>? {
@@ -41,6 +44,9 @@ pub fn least_shifts(count: Size, period: Size, clashes: [Clash]) -> List<Size>? 
     if culprits.is_empty() { return none }
     leads =
       culprits.map(track => Lead { track, gap: (shifts[last] - shifts[track]).floor_mod(period) })
+    bans[last].retain(
+      ban => ban.leads.size <= max_kept_leads or ban.banned_shift(shifts, period) is not none
+    )
     bans[last].push(Ban { leads })
     shifts.truncate(last)
   }

@@ -29,6 +29,18 @@ test "the shifts are the first that a plain search finds" (seed: u64) {
   expect least_shifts(count, period, clashes) == plain_shifts(count, period, clashes, [])
 }
 
+test "so they are if every two tracks clash, which makes bans too long to keep" (seed: u64) {
+  var rng = random.new(seed), clashes = List<Clash>()
+  (count, period) = [(8, 4), (10, 5), (12, 5)][rng.below(3)]
+  for later in 0..count {
+    for earlier in 0..later {
+      clashes.push(Clash { earlier, later, gap: rng.below(period) })
+    }
+  }
+
+  expect least_shifts(count, period, clashes) == plain_shifts(count, period, clashes, [])
+}
+
 // The two tracks can't have the same shift.
 fn differ(earlier: Size, later: Size) -> Clash { Clash { earlier, later, gap: 0 } }
 
