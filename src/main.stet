@@ -17,6 +17,7 @@ import ./picture
 import ./plan { Plan }
 import ./report
 import ./sheets { Limits }
+import ./survey { SurveyError, Varied }
 import ./tracks { Tracks }
 
 // Simulates a maypole braiding machine. FILE describes it, and - is standard input.
@@ -33,6 +34,8 @@ type Command =
   | bobbins(file: cli.FileOrDash, step: Nat)  // say where each bobbin is after STEP steps
   // print the file with bobbins in PATTERN: x.. or auto
   | load(file: cli.FileOrDash, pattern: Text)
+  // try every setting of these switches, or of all
+  | settings(file: cli.FileOrDash, switch: List<Text>)
 
 data Run {
   steps: Size?,  // steps to run (default: one repeat, up to 48)
@@ -106,6 +109,11 @@ fn run(options: Options) {
       write(machine_file.without_bobbins(bytes))
       write(report.load_lines(plan.layout, switches, load))
     }
+    :settings(file, names) => {
+      plan = read_plan(file, switches)
+      varied = Varied(plan.layout, names)
+      report.write_survey(plan.layout, varied, survey.survey(plan, varied), write)
+    }
   })
 }
 
@@ -119,6 +127,7 @@ fn main() -> u8 {
       LineError(e) => (bad_input, "line {e.line_number}: {e.message}")
       Mistake(e) => (bad_input, "--switch: {e.message}")
       LayoutError(e) => (bad_input, e.message())
+      SurveyError(e) => (bad_input, e.message())
       TooLong(e) => (bad_input, e.message())
       io.Error(e) => (bad_input, "{e}")
     }

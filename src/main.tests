@@ -6,6 +6,7 @@ const maypole: Str = embed "../machines/maypole.txt"
 const six: Str = embed "../machines/six.txt"
 const square: Str = embed "../machines/square.txt"
 const plait_drawing: Str = embed "../test/expected/plait.txt"
+const six_survey: Str = embed "../test/expected/six.txt"
 
 fn with_tool(scene: fn()) {
   scenarios.run(main, autostart: false, files: [("plait", plait), ("maypole", maypole)], scene)
@@ -396,5 +397,63 @@ test "auto takes the shortest on a tie, and goes up to 24 characters" with scena
       == ["bobbins crimson A.1", "// track 2 is empty"]
     expect run_command("load - auto", input: "wheel A 29\nwheel B 31 on A 90")
       == refusal(1, "the pattern collides, however it's shifted")
+  })
+}
+
+test "settings lists those that run, with the fewest groups first" with scenarios {
+  with_tool(() => {
+    expect run_command("settings -{each("", " all", " B-E all")}", input: six)
+      == CommandResult { stdout: six_survey }
+    expect run_command("settings plait") == CommandResult {
+      stdout: """
+        tried 2, run 2, one cord 1
+        groups 1, bobbins 3, repeat 6: A-B=pass
+        groups 2, bobbins 3, repeat 3: A-B=keep
+
+        """,
+    }
+  })
+}
+
+test "settings varies each named switch once, and leaves the others as they're set" with scenarios {
+  with_tool(() => {
+    expect run_command("settings - F-E A-B E-F -s 'D-E=keep A-B=keep'", input: six)
+      == CommandResult {
+        stdout: """
+          tried 4, run 3, one cord 1
+          groups 1, bobbins 8, repeat 24: A-B=pass E-F=keep
+          groups 5, bobbins 8, repeat 8: A-B=keep E-F=pass
+          groups 5, bobbins 8, repeat 16: A-B=keep E-F=keep
+
+          """,
+      }
+  })
+}
+
+test "a survey can have no switches, or no setting that runs, and has no commas" with scenarios {
+  with_tool(() => {
+    expect run_command("settings -", input: "wheel A 1000\nbobbins red A.1")
+      == CommandResult { stdout: "tried 1, run 1, one cord 1\ngroups 1, bobbins 1, repeat 1000:\n" }
+
+    expect run_command("settings -", input: "{square}bobbins red A.2 B.4")
+      == CommandResult { stdout: "tried 4096, run 0, one cord 0\n" }
+  })
+}
+
+test "settings refuses an unknown switch, too many, or a machine with no bobbins" with scenarios {
+  with_tool(() => {
+    name = each("A-C", "A", "A-B=keep")
+    expect run_command("settings plait A-B {name}") == refusal(2, "there's no switch {name}")
+    ring = "ring 4 {List.filled_by(22, i => "W{i}").join(" ")}\nbobbins red W0.1\n"
+    expect run_command("settings -", input: ring)
+      == refusal(2, "a survey varies at most 20 switches, not 22")
+    expect run_command(
+      "settings - {List.filled_by(21, i => "W{i}-W{i + 1}").join(" ")}",
+      input: ring,
+    ) == refusal(2, "a survey varies at most 20 switches, not 21")
+    expect run_command("settings -{" W0-W1".repeat(21)}", input: ring).stdout
+      .starts_with("tried 2, ")
+    expect run_command("settings -", input: "ring 4 A B C D\nswitch all=pass\n")
+      == refusal(2, "the machine has no bobbins")
   })
 }

@@ -5,6 +5,7 @@ import ./layout { Layout }
 import ./loader { Load }
 import ./machine { Machine, Rejection }
 import ./plan { Plan }
+import ./survey { Outcome, Varied }
 import ./tracks { Tracks }
 
 pub fn summary(machine: Machine, groups: [List<Bobbin>]) -> Text {
@@ -78,6 +79,28 @@ pub fn load_lines(layout: Layout, options: [Text], load: Load) -> Text {
   }
 
   text
+}
+
+// There can be a million lines, so they're passed on one at a time.
+pub fn write_survey<E>(
+  layout: Layout,
+  varied: Varied,
+  outcomes: [Outcome],
+  write: fn([u8]) fails E,
+) {
+  cords = outcomes.count(outcome => outcome.groups == 1)
+  write("tried {varied.setting_count()}, run {outcomes.size}, one cord {cords}\n")
+  names = varied.meshes.map(mesh => layout.switch_name(layout.meshes[mesh].meeting))
+  for outcome in outcomes {
+    var line =
+      "groups {outcome.groups}, bobbins {outcome.bobbins}, repeat {outcome.repeat.decimal()}:"
+    for index, name in names {
+      line.add(" {name}={varied.switch_in(outcome.setting, index).name}")
+    }
+
+    line.add("\n")
+    write(line)
+  }
 }
 
 pub fn positions(machine: Machine, steps: Nat) -> Text {
