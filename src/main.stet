@@ -12,7 +12,7 @@ import ./listing
 import ./loader { Misfit }
 import ./machine { Machine, Rejection }
 import ./machine_file { LineError, Mistake }
-import ./pattern { BadPattern }
+import ./pattern { BadPattern, Pattern }
 import ./picture
 import ./plan { Plan }
 import ./report
@@ -35,7 +35,7 @@ type Command =
   // print the file with bobbins in PATTERN: x.. or auto
   | load(file: cli.FileOrDash, pattern: Text)
   // try every setting of these switches, or of all
-  | settings(file: cli.FileOrDash, switch: List<Text>)
+  | settings(file: cli.FileOrDash, switch: List<Text>, Reload)
 
 data Run {
   steps: Size?,  // steps to run (default: one repeat, up to 48)
@@ -45,8 +45,13 @@ data Length {
   steps: CordSteps = 48,  // steps of cord to show
 }
 
+data Reload {
+  pattern: Text?,  // load each setting afresh, as load would
+}
+
 Run is cli.Cli { steps as "-n --steps N" }
 Length is cli.Cli { steps as "-n --steps N" }
+Reload is cli.Cli { pattern as "-l --load PATTERN" }
 Options is cli.Cli { switches as "-s --switch SETTING", command as "COMMAND" }
 
 const max_default_steps = 48
@@ -109,10 +114,16 @@ fn run(options: Options) {
       write(machine_file.without_bobbins(bytes))
       write(report.load_lines(plan.layout, switches, load))
     }
-    :settings(file, names) => {
+    :settings(file, names, reload) => {
+      patterns: List<Pattern> = if reload.pattern is some(text) {
+        pattern.choices(text)
+      } else {
+        []
+      }
+
       plan = read_plan(file, switches)
       varied = Varied(plan.layout, names)
-      report.write_survey(plan.layout, varied, survey.survey(plan, varied), write)
+      report.write_survey(plan.layout, varied, survey.survey(plan, varied, patterns), write)
     }
   })
 }

@@ -59,6 +59,15 @@ pub fn Plan.place(edit self, notch: Notch, color: Color, color_name: Str) -> Boo
   true
 }
 
+pub fn Plan.remove_bobbins(edit self) {
+  claim @starts.is_empty() and identical(@layout, old @layout) and @switches == old @switches
+
+  @starts.clear()
+  @colors.clear()
+  @yarns.clear()
+  @is_filled.fill(false)
+}
+
 pub fn Plan.color_name(self, bobbin: Size) -> Str {
   @yarns[@yarns.partition_point(yarn => yarn.first_bobbin <= bobbin) - 1].color_name
 }
