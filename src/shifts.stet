@@ -3,6 +3,7 @@
 // Each track in turn takes the least shift that isn't banned. If all are, the tracks that banned
 // them can't stand as they do. That becomes a new ban on the last of those, and the search goes
 // straight back to it. So it never retries a track that had no part in a dead end.
+part proofs/shifts
 
 // The later track's shift can't be `gap` ahead of the earlier's, modulo the period. The two may be
 // the same track.
@@ -17,53 +18,139 @@ data Ban { leads: List<Lead> }
 // A longer ban seldom applies twice, so it's forgotten once it has stopped applying.
 const max_kept_leads = 3
 
+// Whether the later track's shift is `gap` ahead of the earlier's.
+pub spec fn has_gap(shifts: [Size], period: Int, earlier: Int, later: Int, gap: Int) -> Bool {
+  period > 0
+    and 0 <= earlier <= later < shifts.size
+    and (shifts[later] - shifts[earlier] - gap) % period == 0
+}
+
+pub spec fn avoids(shifts: [Size], period: Int, clashes: [Clash]) -> Bool {
+  every clash in clashes {
+    not has_gap(shifts, period, clash.earlier, clash.later, clash.gap)
+  }
+}
+
+// At the first track where the two differ, if there is one, `shifts` has the lesser.
+pub spec fn comes_first(shifts: [Size], other: [Size]) -> Bool {
+  shifts.size <= other.size and every track in 0..shifts.size {
+    if shifts[..track] == other[..track] { shifts[track] <= other[track] }
+  }
+}
+
 // Of all the shifts with no clash, those with the least for the first track, then the least for the
 // second, and so on.
 pub fn least_shifts(count: Size, period: Size, clashes: [Clash]) -> List<Size>? {
   require period > 0
+  proved require every clash in clashes {
+    clash.earlier <= clash.later < count and clash.gap < period
+  }
 
-  var bans = List.filled(count, List<Ban>()), shifts = List<Size>()
-  for clash in clashes {
-    if clash.earlier < clash.later {
-      bans[clash.later].push(Ban { leads: [Lead { track: clash.earlier, gap: clash.gap }] })
-    } else if clash.gap == 0 {
-      return none
+  claim if result is some(found) { found.size == count and avoids(found, period, clashes) }
+  claim every other: List<Size> {
+    if other.size == count and avoids(other, period, clashes) {
+      result is some(found) and comes_first(found, other)
     }
   }
 
+  if clashes.any(clash => clash.earlier == clash.later and clash.gap == 0) { return none }
+  var bans = first_bans(count, period, clashes), shifts = List<Size>()
   while shifts.size < count {
+    invariant bans.size == count and shifts.size <= count and are_sound(bans, period, clashes)
+    invariant has_each_clash(bans, clashes) and avoids(shifts, period, clashes)
+    invariant every other: List<Size> {
+      if other.size == count and avoids(other, period, clashes) { comes_first(shifts, other) }
+    }
+
     reasons = reasons_against(bans[shifts.size], shifts, period)
     if reasons.find(none) is some(free) {
+      proof free_shift_avoids(bans, shifts, period, clashes, free)
+      prove every other: List<Size> {
+        if other.size == count and avoids(other, period, clashes) {
+          comes_first(shifts + [free], other)
+        }
+      } by {
+        free_shift_is_least(bans[shifts.size], reasons, shifts, period, free, other)
+      }
+
       shifts.push(free)
       continue
     }
 
     // Only the gaps between shifts matter, so if one track is to blame, moving it can't help.
     var culprits = culprits_of(bans[shifts.size], reasons)
-    last = try culprits.pop()
-    if culprits.is_empty() { return none }
+    spec blamed = culprits
+    last = culprits.pop() else panic("a ban has a lead")
     leads =
       culprits.map(track => Lead { track, gap: (shifts[last] - shifts[track]).floor_mod(period) })
-    bans[last].retain(
-      ban => ban.leads.size <= max_kept_leads or ban.banned_shift(shifts, period) is not none
-    )
-    bans[last].push(Ban { leads })
+    prove every other: List<Size> {
+      if other.size == count and avoids(other, period, clashes) {
+        not has_leads(other, period, last, leads)
+      }
+    } by {
+      dead_end_recurs(bans[shifts.size], reasons, shifts, period, blamed, leads, other)
+    }
+
+    if leads.is_empty() { return none }
+    learn(edit bans[last], Ban { leads }, shifts, period)
     shifts.truncate(last)
   }
 
   shifts
 }
 
+// Each track's bans, for its clashes with earlier tracks.
+fn first_bans(count: Size, period: Size, clashes: [Clash]) -> List<List<Ban>> {
+  proved require every clash in clashes { clash.earlier <= clash.later < count }
+  claim result.size == count
+    and are_sound(result, period, clashes)
+    and has_each_clash(result, clashes)
+
+  var bans = List.filled(count, List<Ban>())
+  for done, clash in clashes {
+    invariant bans.size == count
+      and are_sound(bans, period, clashes)
+      and has_each_clash(bans, clashes[..done])
+
+    if clash.earlier == clash.later { continue }
+    bans[clash.later].push(Ban { leads: [Lead { track: clash.earlier, gap: clash.gap }] })
+  }
+
+  bans
+}
+
+fn learn(edit bans: List<Ban>, take lesson: Ban, shifts: [Size], period: Size) {
+  proved require period > 0 and look_back(bans, shifts.size)
+  claim every ban in bans { ban == old lesson or (old bans).has(ban) }
+  claim every ban in old bans {
+    if ban.leads.size == 1 { bans.has(ban) }
+  }
+
+  bans.retain(
+    ban => ban.leads.size <= max_kept_leads or ban.banned_shift(shifts, period) is not none
+  )
+  bans.push(lesson)
+}
+
 // The shift that this rules out, given the earlier tracks' shifts.
 fn Ban.banned_shift(self, shifts: [Size], period: Size) -> Size? {
+  proved require period > 0 and @looks_back(shifts.size)
+  claim if result is some(shift) { shift < period }
+  claim every shift in 0..period { (result == some(shift)) == @rules_out(shifts, period, shift) }
+
   banned = (shifts[@leads[0].track] + @leads[0].gap) % period
   if @leads.all(lead => (shifts[lead.track] + lead.gap) % period == banned) { banned } else { none }
 }
 
 // For each shift, the index of the shortest ban that rules it out.
 fn reasons_against(bans: [Ban], shifts: [Size], period: Size) -> List<Size?> {
+  proved require period > 0 and look_back(bans, shifts.size)
+  claim are_reasons(result, bans, shifts, period)
+
   var reasons: List<Size?> = List.filled(period, none)
   for index, ban in bans {
+    invariant are_reasons(reasons, bans[..index], shifts, period)
+
     shift = ban.banned_shift(shifts, period) else continue
     if reasons[shift] is some(other) and bans[other].leads.size <= ban.leads.size { continue }
     reasons[shift] = index
@@ -74,9 +161,27 @@ fn reasons_against(bans: [Ban], shifts: [Size], period: Size) -> List<Size?> {
 
 // The tracks that those bans name, in order.
 fn culprits_of(bans: [Ban], reasons: [Size?]) -> List<Size> {
+  claim names_all(result, bans, reasons)
+  claim every track in result {
+    any ban in bans {
+      any lead in ban.leads { lead.track == track }
+    }
+  }
+
+  claim every j in 0..result.size {
+    every i in 0..j { result[i] < result[j] }
+  }
+
   var culprits = List<Size>()
-  for reason in reasons {
-    for lead in bans[reason else continue].leads { culprits.push(lead.track) }
+  for done, reason in reasons {
+    invariant names_all(culprits, bans, reasons[..done])
+    invariant every track in culprits {
+      any ban in bans {
+        any lead in ban.leads { lead.track == track }
+      }
+    }
+
+    culprits.append(bans[reason else continue].leads.map(lead => lead.track))
   }
 
   culprits.sort()

@@ -1,0 +1,170 @@
+part of shifts
+
+spec fn Ban.looks_back(self, track: Int) -> Bool {
+  @leads.size > 0 and every lead in @leads { lead.track < track }
+}
+
+// These bans name only tracks before this one.
+spec fn look_back(bans: [Ban], track: Int) -> Bool {
+  every ban in bans { ban.looks_back(track) }
+}
+
+spec fn has_leads(shifts: [Size], period: Int, track: Int, leads: [Lead]) -> Bool {
+  every lead in leads { has_gap(shifts, period, lead.track, track, lead.gap) }
+}
+
+// The bans rule out only shifts that have a clash.
+spec fn are_sound(bans: [List<Ban>], period: Int, clashes: [Clash]) -> Bool {
+  (every track, own in bans { look_back(own, track) }) and every other: List<Size> {
+    if other.size == bans.size and avoids(other, period, clashes) {
+      every track, own in bans { keeps_to(other, period, track, own) }
+    }
+  }
+}
+
+spec fn keeps_to(shifts: [Size], period: Int, track: Int, bans: [Ban]) -> Bool {
+  every ban in bans { not has_leads(shifts, period, track, ban.leads) }
+}
+
+spec fn has_each_clash(bans: [List<Ban>], clashes: [Clash]) -> Bool {
+  every clash in clashes {
+    if clash.earlier < clash.later {
+      clash.later < bans.size and any ban in bans[clash.later] {
+        ban.leads.size == 1
+          and ban.leads[0].track == clash.earlier
+          and ban.leads[0].gap == clash.gap
+      }
+    }
+  }
+}
+
+spec fn Ban.rules_out(self, shifts: [Size], period: Int, shift: Int) -> Bool {
+  period > 0 and every lead in @leads {
+    lead.track < shifts.size and (shifts[lead.track] + lead.gap) % period == shift
+  }
+}
+
+// Each shift that any ban rules out has the index of one that does, and no other shift has.
+spec fn are_reasons(reasons: [Size?], bans: [Ban], shifts: [Size], period: Int) -> Bool {
+  reasons.size == period and every shift, reason in reasons {
+    if reason is some(index) {
+      index < bans.size and bans[index].rules_out(shifts, period, shift)
+    } else {
+      every ban in bans { not ban.rules_out(shifts, period, shift) }
+    }
+  }
+}
+
+spec fn names_all(culprits: [Size], bans: [Ban], reasons: [Size?]) -> Bool {
+  every reason in reasons {
+    if reason is some(index) {
+      index < bans.size and every lead in bans[index].leads { culprits.has(lead.track) }
+    }
+  }
+}
+
+proof fn free_shift_avoids(
+  bans: [List<Ban>],
+  shifts: [Size],
+  period: Int,
+  clashes: [Clash],
+  free: Size,
+) {
+  require free < period,
+    shifts.size < bans.size,
+    has_each_clash(bans, clashes),
+    avoids(shifts, period, clashes)
+  require every clash in clashes {
+    if clash.earlier == clash.later { 0 < clash.gap < period }
+  }
+
+  require every ban in bans[shifts.size] { not ban.rules_out(shifts, period, free) }
+  claim avoids(shifts + [free], period, clashes)
+}
+
+// If the other shifts keep a ban's earlier tracks as far apart, all `turn` farther on, it rules out
+// a shift that's as much farther on.
+proof fn ban_turns(ban: Ban, shifts: [Size], period: Int, shift: Int, other: [Size], turn: Int) {
+  require shifts.size < other.size, ban.rules_out(shifts, period, shift)
+  require every lead in ban.leads {
+    (other[lead.track] - shifts[lead.track] - turn) % period == 0
+  }
+
+  require (other[shifts.size] - shift - turn) % period == 0
+  claim has_leads(other, period, shifts.size, ban.leads)
+
+  prove every lead in ban.leads { has_gap(other, period, lead.track, shifts.size, lead.gap) } by {
+    multiples_add(
+      other[shifts.size] - shift - turn,
+      other[lead.track] - shifts[lead.track] - turn,
+      shifts[lead.track] + lead.gap - shift,
+      period,
+    )
+  }
+}
+
+proof fn multiples_add(a: Int, b: Int, c: Int, period: Int) {
+  require period > 0, a % period == 0, b % period == 0, c % period == 0
+  claim (a - b - c) % period == 0
+}
+
+proof fn free_shift_is_least(
+  bans: [Ban],
+  reasons: [Size?],
+  shifts: [Size],
+  period: Int,
+  free: Size,
+  other: [Size],
+) {
+  require are_reasons(reasons, bans, shifts, period), free < period
+  require every shift in 0..free { reasons[shift] is not none }
+  require shifts.size < other.size,
+    keeps_to(other, period, shifts.size, bans),
+    comes_first(shifts, other)
+  claim comes_first(shifts + [free], other)
+
+  shift = other[shifts.size]
+  if shifts == other[..shifts.size] and shift < free and reasons[shift] is some(index) {
+    ban_turns(bans[index], shifts, period, shift, other, 0)
+  }
+}
+
+// Any shifts that keep the culprits as far apart meet the same dead end.
+proof fn dead_end_recurs(
+  bans: [Ban],
+  reasons: [Size?],
+  shifts: [Size],
+  period: Int,
+  culprits: [Size],
+  leads: [Lead],
+  other: [Size],
+) {
+  require period > 0, are_reasons(reasons, bans, shifts, period), names_all(culprits, bans, reasons)
+  require every reason in reasons { reason is not none }
+  require culprits.size == leads.size + 1, every track in culprits { track < shifts.size }
+  require every i, lead in leads {
+    lead.track == culprits[i]
+      and lead.gap == (shifts[culprits[leads.size]] - shifts[lead.track]).floor_mod(period)
+  }
+
+  require shifts.size < other.size, keeps_to(other, period, shifts.size, bans)
+  claim not has_leads(other, period, culprits[leads.size], leads)
+
+  last = culprits[leads.size]
+  turn = other[last] - shifts[last]
+  shift = (other[shifts.size] - turn).floor_mod(period)
+  if has_leads(other, period, last, leads) and reasons[shift] is some(index) {
+    prove every i, track in culprits { (other[track] - shifts[track] - turn) % period == 0 } by {
+      if i < leads.size {
+        multiples_add(
+          shifts[last] - shifts[track] - leads[i].gap,
+          other[last] - other[track] - leads[i].gap,
+          0,
+          period,
+        )
+      }
+    }
+
+    ban_turns(bans[index], shifts, period, shift, other, turn)
+  }
+}
