@@ -1,6 +1,7 @@
 // A plan that's been accepted, because its bobbins never collide.
 import big { Nat }
 import ./collision { Meeting, first_collision, is_hit }
+import ./layout { Mesh }
 import ./loading { Loading }
 import ./permutation { Notch, Permutation, are_apart }
 import ./plan { Plan }
@@ -25,6 +26,13 @@ pub spec fn collide_at(step: Permutation, starts: [Notch], meeting: Meeting, ste
   (steps > 0 or (steps == 0 and meeting.faces_at_rest))
     and step.fills(starts, meeting.left, steps)
     and step.fills(starts, meeting.right, steps)
+}
+
+// Two of these bobbins meet at a switch, sooner or later.
+pub spec fn ever_collide(step: Permutation, starts: [Notch], meshes: [Mesh]) -> Bool {
+  any mesh in meshes {
+    any steps: Steps { collide_at(step, starts, mesh.meeting, steps.count) }
+  }
 }
 
 // The two bobbins, which are indexes in the plan, would meet at this switch.

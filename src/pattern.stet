@@ -1,10 +1,12 @@
 // A pattern of bobbins and empty notches, which repeats along a track.
-import ./loading { shortest_period }
+import ./loading { has_period, repeated, shortest_period }
+import ./proofs/remainders { wraps_within }
 
 const max_length = 24
 
 // A mark says whether its notch has a bobbin. Shifts that are `period` apart fill the same notches.
 pub type Pattern { pub readonly marks: List<Bool>, pub readonly period: Size }
+  claim has_period(@marks, @period) and @marks.has(true)
 
 pub data BadPattern { text: Text }
 
@@ -34,10 +36,33 @@ pub fn Pattern.bobbins_on(self, track_length: Size) -> Size {
 }
 
 // Whether there's a bobbin this many notches from where the pattern begins.
-pub fn Pattern.has_bobbin(self, at: Int) -> Bool { @marks[at.floor_mod(@period)] }
+pub fn Pattern.has_bobbin(self, at: Int) -> Bool {
+  claim result == repeated(@marks, at)
+
+  proof wraps_within(at, @marks.size, @period)
+  @marks[at.floor_mod(@period)]
+}
 
 // Whether two bobbins, or one and itself, are this many notches apart.
-pub fn Pattern.has_pair(self, apart: Int) -> Bool {
+pub spec fn Pattern.is_paired(self, apart: Int) -> Bool {
+  any at in 0..@period { repeated(@marks, at) and repeated(@marks, at + apart) }
+}
+
+pub spec fn Pattern.has_distances(self, distances: [Size]) -> Bool {
+  (every apart in distances { apart < @period })
+    and every apart in 0..@period { distances.has(apart) == @is_paired(apart) }
+}
+
+// How far apart its bobbins are, modulo the period.
+pub fn Pattern.distances(self) -> List<Size> {
+  claim @has_distances(result)
+
+  List.filled_by(@period, apart => Size(apart)).filter(apart => @has_pair(apart))
+}
+
+fn Pattern.has_pair(self, apart: Int) -> Bool {
+  claim result == @is_paired(apart)
+
   for at in 0..@period {
     if @has_bobbin(at) and @has_bobbin(at + apart) { return true }
   }

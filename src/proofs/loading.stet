@@ -30,7 +30,7 @@ proof fn marks_go_around(
   }
 }
 
-spec fn has_period(pattern: [Bool], period: Int) -> Bool {
+pub spec fn has_period(pattern: [Bool], period: Int) -> Bool {
   0 < period <= pattern.size
     and pattern.size % period == 0
     and every i in 0..pattern.size { pattern[i] == pattern[i % period] }
