@@ -4,8 +4,8 @@ import colors
 import parallel
 import ./groups { groups_of }
 import ./layout { Layout }
-import ./loader { Misfit, load_best }
-import ./machine { Machine, Rejection }
+import ./loader { Load, Misfit, can_load, load_best }
+import ./machine { Machine, Rejection, ever_collide }
 import ./pattern { Pattern }
 import ./plan { Plan, Switch }
 import ./tracks { Tracks }
@@ -14,6 +14,10 @@ const max_varied = 20
 
 // The meshes whose switches are varied, in order.
 pub type Varied { pub readonly meshes: List<Size> }
+  claim @meshes.size <= 20
+  claim every j in 0..@meshes.size {
+    every i in 0..j { @meshes[i] < @meshes[j] }
+  }
 
 pub type SurveyError = unknown_switch(name: Text) | too_many_switches(count: Size) | no_bobbins
 
@@ -57,23 +61,64 @@ pub data Outcome { setting: Size, groups: Size, bobbins: Size, repeat: Nat }
 // The settings that run, with the fewest groups first, and then the most bobbins. Each is loaded
 // with the best of the patterns, or has the plan's own bobbins if there are none.
 pub fn survey(plan: Plan, varied: Varied, patterns: [Pattern]) -> List<Outcome> {
+  claim fails == (plan.starts.is_empty() and patterns.is_empty())
+  claim if succeeds {
+    every setting in 0..varied.setting_count() {
+      if outcome_of(plan, varied, setting, patterns) is some(outcome) { result.has(outcome) }
+    }
+  }
+
+  claim if succeeds {
+    every outcome in result {
+      outcome.setting < varied.setting_count()
+        and outcome_of(plan, varied, outcome.setting, patterns) == outcome
+    }
+  }
+
+  claim if succeeds {
+    every j in 0..result.size {
+      every i in 0..j { is_listed_before(result[i], result[j]) }
+    }
+  }
+
+  claim if succeeds {
+    every j in 0..result.size {
+      every i in 0..j { result[i].setting != result[j].setting }
+    }
+  }
+
   if plan.starts.is_empty() and patterns.is_empty() { fail SurveyError.no_bobbins }
   tried = parallel.filled_by(
     varied.setting_count(),
     setting => outcome_of(plan, varied, setting, patterns),
   )
-  var outcomes = tried.filter_map(outcome => outcome)
+  var outcomes = List<Outcome>()
+  for done, outcome in tried {
+    invariant every listed in outcomes { listed.setting < done and tried[listed.setting] == listed }
+    invariant every earlier in tried[..done] {
+      if earlier is some(found) { outcomes.has(found) }
+    }
+
+    invariant every j in 0..outcomes.size {
+      every i in 0..j { outcomes[i].setting < outcomes[j].setting }
+    }
+
+    if outcome is some(found) { outcomes.push(found) }
+  }
+
   outcomes.sort_by(outcome => (outcome.groups, -outcome.bobbins))
   outcomes
 }
 
-fn outcome_of(take plan: Plan, varied: Varied, setting: Size, patterns: [Pattern]) -> Outcome? {
-  for index, mesh in varied.meshes { plan.set_switch(mesh, varied.switch_in(setting, index)) }
-  if not patterns.is_empty() {
-    reload(edit plan, patterns) catch Misfit(_) { return none }
-  }
+spec fn is_listed_before(a: Outcome, b: Outcome) -> Bool {
+  if a.groups != b.groups { return a.groups < b.groups }
+  if a.bobbins != b.bobbins { a.bobbins > b.bobbins } else { a.setting < b.setting }
+}
 
-  machine = Machine(plan) catch Rejection(_) { return none }
+fn outcome_of(plan: Plan, varied: Varied, setting: Size, patterns: [Pattern]) -> Outcome? {
+  claim if result is some(outcome) { outcome.setting == setting }
+
+  machine = try machine_for(with_setting(plan, varied, setting), patterns)
   Outcome {
     setting,
     groups: groups_of(machine).size,
@@ -82,11 +127,50 @@ fn outcome_of(take plan: Plan, varied: Varied, setting: Size, patterns: [Pattern
   }
 }
 
+fn with_setting(take plan: Plan, varied: Varied, setting: Size) -> Plan {
+  claim identical(result.layout, (old plan).layout) and result.starts == (old plan).starts
+  claim every index, mesh in varied.meshes {
+    mesh < result.switches.size and result.switches[mesh] == varied.switch_in(setting, index)
+  }
+
+  claim every mesh, switch in (old plan).switches {
+    varied.meshes.has(mesh) or result.switches[mesh] == switch
+  }
+
+  for index, mesh in varied.meshes { plan.set_switch(mesh, varied.switch_in(setting, index)) }
+  plan
+}
+
+// It's none if the plan's setting doesn't run.
+fn machine_for(take plan: Plan, patterns: [Pattern]) -> Machine? {
+  claim (result is not none)
+    == if patterns.is_empty() {
+      not ever_collide((old plan).step(), (old plan).starts, (old plan).layout.meshes)
+    } else {
+      any pattern in patterns {
+        can_load(Tracks((old plan).step()), (old plan).layout.meshes, pattern)
+      }
+    }
+
+  if not patterns.is_empty() {
+    load = load_best(Tracks(plan.step()), plan.layout.meshes, patterns) catch Misfit(_) {
+      return none
+    }
+
+    reload(edit plan, load)
+  }
+
+  Machine(plan) catch Rejection(_) { return none }
+}
+
 // An outcome doesn't depend on the colors, so one will do.
-fn reload(edit plan: Plan, patterns: [Pattern]) {
-  load = load_best(Tracks(plan.step()), plan.layout.meshes, patterns)
+fn reload(edit plan: Plan, load: Load) {
+  claim identical(plan.layout, old plan.layout) and plan.switches == old plan.switches
+  claim every start in plan.starts { load.starts().has(start) }
+  claim every start in load.starts() { plan.starts.has(start) }
+
   plan.remove_bobbins()
-  for notches in load.tracks {
-    for notch in notches { _ = plan.place(notch, colors.rgb(0, 0, 0), "black") }
+  for start in load.tracks.flat_map(notches => copy notches) {
+    _ = plan.place(start, colors.rgb(0, 0, 0), "black")
   }
 }
