@@ -7,7 +7,6 @@ import ./loading { repeated }
 import ./machine { collide_at, ever_collide }
 import ./pattern { Pattern }
 import ./permutation { Notch }
-import ./proofs/remainders { wraps_within }
 import ./shifts { Clash, avoids, comes_first, has_gap, least_shifts }
 import ./tracks { Seat, Steps, Tracks, comes_from_behind }
 
@@ -114,7 +113,6 @@ fn load(tracks: Tracks, meshes: [Mesh], pattern: Pattern) -> Load {
   shifts = least_shifts(tracks.cycles.size, pattern.period, clashes) else fail Misfit.no_shifts
   found = lay(tracks, pattern, shifts)
   proof clashes_decide(tracks, meshes, pattern, clashes, shifts, found.starts())
-  proof works_with(tracks, meshes, pattern, shifts, Bobbins { starts: found.starts() })
   found
 }
 

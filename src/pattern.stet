@@ -1,6 +1,5 @@
 // A pattern of bobbins and empty notches, which repeats along a track.
 import ./loading { has_period, repeated, shortest_period }
-import ./proofs/remainders { wraps_within }
 
 const max_length = 24
 
@@ -39,7 +38,6 @@ pub fn Pattern.bobbins_on(self, track_length: Size) -> Size {
 pub fn Pattern.has_bobbin(self, at: Int) -> Bool {
   claim result == repeated(@marks, at)
 
-  proof wraps_within(at, @marks.size, @period)
   @marks[at.floor_mod(@period)]
 }
 

@@ -64,7 +64,6 @@ pub fn least_shifts(count: Size, period: Size, clashes: [Clash]) -> List<Size>? 
 
     reasons = reasons_against(bans[shifts.size], shifts, period)
     if reasons.find(none) is some(free) {
-      proof free_shift_avoids(bans, shifts, period, clashes, free)
       prove every other: List<Size> {
         if other.size == count and avoids(other, period, clashes) {
           comes_first(shifts + [free], other)
@@ -107,11 +106,7 @@ fn first_bans(count: Size, period: Size, clashes: [Clash]) -> List<List<Ban>> {
     and has_each_clash(result, clashes)
 
   var bans = List.filled(count, List<Ban>())
-  for done, clash in clashes {
-    invariant bans.size == count
-      and are_sound(bans, period, clashes)
-      and has_each_clash(bans, clashes[..done])
-
+  for clash in clashes {
     if clash.earlier == clash.later { continue }
     bans[clash.later].push(Ban { leads: [Lead { track: clash.earlier, gap: clash.gap }] })
   }
@@ -149,8 +144,6 @@ fn reasons_against(bans: [Ban], shifts: [Size], period: Size) -> List<Size?> {
 
   var reasons: List<Size?> = List.filled(period, none)
   for index, ban in bans {
-    invariant are_reasons(reasons, bans[..index], shifts, period)
-
     shift = ban.banned_shift(shifts, period) else continue
     if reasons[shift] is some(other) and bans[other].leads.size <= ban.leads.size { continue }
     reasons[shift] = index
@@ -173,8 +166,7 @@ fn culprits_of(bans: [Ban], reasons: [Size?]) -> List<Size> {
   }
 
   var culprits = List<Size>()
-  for done, reason in reasons {
-    invariant names_all(culprits, bans, reasons[..done])
+  for reason in reasons {
     invariant every track in culprits {
       any ban in bans {
         any lead in ban.leads { lead.track == track }

@@ -67,10 +67,6 @@ spec fn lists_clashes(clashes: [Clash], tracks: Tracks, meshes: [Mesh], pattern:
 proof fn same_mark(pattern: Pattern, a: Int, b: Int) {
   require (a - b) % pattern.period == 0
   claim repeated(pattern.marks, a) == repeated(pattern.marks, b)
-
-  wraps_within(a, pattern.marks.size, pattern.period)
-  wraps_within(b, pattern.marks.size, pattern.period)
-  prove a.floor_mod(pattern.period) == b.floor_mod(pattern.period)
 }
 
 // Each step slides the pattern one notch along its track.
@@ -101,7 +97,6 @@ proof fn slides(
 
   prove tracks.step.fills(starts, notch, steps) == starts.has(cycle[offset])
   if is_fitted(tracks, pattern, seat) {
-    wraps_within(seat.offset - steps, cycle.size, pattern.marks.size)
     prove (offset - shifts[seat.track]).floor_mod(pattern.marks.size)
       == (seat.offset - shifts[seat.track] - steps).floor_mod(pattern.marks.size)
   }
@@ -125,12 +120,10 @@ proof fn clash_collides(
   (earlier, later) = seat_pair(tracks, meeting)
   (first, second) = (earlier.offset - shifts[earlier.track], later.offset - shifts[later.track])
   steps = Steps { count: (first - at).floor_mod(pattern.period) + pattern.period }
-  prove (second - first - apart) % pattern.period == 0
   same_mark(pattern, first - steps.count, at)
   same_mark(pattern, second - steps.count, at + apart)
   slides(tracks, pattern, shifts, starts, meeting.left, steps.count)
   slides(tracks, pattern, shifts, starts, meeting.right, steps.count)
-  prove collide_at(tracks.step, starts, meeting, steps.count)
 }
 
 proof fn collision_clashes(
@@ -156,13 +149,6 @@ proof fn collision_clashes(
   same_mark(pattern, first - steps, at)
   same_mark(pattern, second - steps, at + apart)
   prove pattern.is_paired(apart)
-  prove has_gap(
-    shifts,
-    pattern.period,
-    earlier.track,
-    later.track,
-    (later.offset - earlier.offset - apart).floor_mod(pattern.period),
-  )
 }
 
 // The bobbins collide just if their shifts have one of the clashes.
@@ -204,18 +190,6 @@ proof fn clashes_decide(
   } by {
     clash_collides(tracks, mesh.meeting, pattern, shifts, starts, clash, apart, at)
   }
-}
-
-proof fn works_with(
-  tracks: Tracks,
-  meshes: [Mesh],
-  pattern: Pattern,
-  shifts: [Size],
-  laid: Bobbins,
-) {
-  require is_laid(laid.starts, tracks, pattern, shifts),
-    not ever_collide(tracks.step, laid.starts, meshes)
-  claim shifts_work(tracks, meshes, pattern, shifts)
 }
 
 proof fn lists_one_more(

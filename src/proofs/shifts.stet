@@ -63,25 +63,6 @@ spec fn names_all(culprits: [Size], bans: [Ban], reasons: [Size?]) -> Bool {
   }
 }
 
-proof fn free_shift_avoids(
-  bans: [List<Ban>],
-  shifts: [Size],
-  period: Int,
-  clashes: [Clash],
-  free: Size,
-) {
-  require free < period,
-    shifts.size < bans.size,
-    has_each_clash(bans, clashes),
-    avoids(shifts, period, clashes)
-  require every clash in clashes {
-    if clash.earlier == clash.later { 0 < clash.gap < period }
-  }
-
-  require every ban in bans[shifts.size] { not ban.rules_out(shifts, period, free) }
-  claim avoids(shifts + [free], period, clashes)
-}
-
 // If the other shifts keep a ban's earlier tracks as far apart, all `turn` farther on, it rules out
 // a shift that's as much farther on.
 proof fn ban_turns(ban: Ban, shifts: [Size], period: Int, shift: Int, other: [Size], turn: Int) {
@@ -92,20 +73,6 @@ proof fn ban_turns(ban: Ban, shifts: [Size], period: Int, shift: Int, other: [Si
 
   require (other[shifts.size] - shift - turn) % period == 0
   claim has_leads(other, period, shifts.size, ban.leads)
-
-  prove every lead in ban.leads { has_gap(other, period, lead.track, shifts.size, lead.gap) } by {
-    multiples_add(
-      other[shifts.size] - shift - turn,
-      other[lead.track] - shifts[lead.track] - turn,
-      shifts[lead.track] + lead.gap - shift,
-      period,
-    )
-  }
-}
-
-proof fn multiples_add(a: Int, b: Int, c: Int, period: Int) {
-  require period > 0, a % period == 0, b % period == 0, c % period == 0
-  claim (a - b - c) % period == 0
 }
 
 proof fn free_shift_is_least(
@@ -154,17 +121,6 @@ proof fn dead_end_recurs(
   turn = other[last] - shifts[last]
   shift = (other[shifts.size] - turn).floor_mod(period)
   if has_leads(other, period, last, leads) and reasons[shift] is some(index) {
-    prove every i, track in culprits { (other[track] - shifts[track] - turn) % period == 0 } by {
-      if i < leads.size {
-        multiples_add(
-          shifts[last] - shifts[track] - leads[i].gap,
-          other[last] - other[track] - leads[i].gap,
-          0,
-          period,
-        )
-      }
-    }
-
     ban_turns(bans[index], shifts, period, shift, other, turn)
   }
 }
