@@ -8,6 +8,8 @@ A desk model of a cord braider. You lay out meshing notched wheels, place colore
     tmp/maypole picture machines/maypole.txt > tmp/cord.svg
     tmp/maypole braid machines/six.txt -s A-D=keep -s B-E=keep -s C-F=keep   # two loose cords
     tmp/maypole braid machines/six.txt -s B-E=keep                           # a collision
+    tmp/maypole load machines/six.txt auto -s B-E=keep | tmp/maypole braid - # loaded so as to run
+    tmp/maypole settings machines/six.txt -l auto                            # every setting, loaded
 
 The first of those prints:
 
@@ -34,8 +36,10 @@ after 2 steps:
 | `crossings FILE [-n STEPS]` | Each crossing, with its step and the strand that's on top |
 | `tracks FILE` | The wheels, the switches, and each track's notches in order, with bobbin numbers in parentheses. It works even if the setting collides |
 | `bobbins FILE STEP` | Where each bobbin is after that many steps |
+| `load FILE PATTERN` | The machine's file, with new bobbins that never collide |
+| `settings FILE [SWITCH...] [-l PATTERN]` | Each setting of the switches that runs, with its groups, bobbins and repeat |
 
-`-s A-B=keep` sets a switch on top of the file's setting, and can be repeated. It can also have several settings, as in `-s "all=pass A-B=keep"`. A FILE of `-` is standard input. The exit code is 1 for a collision, and 2 for a bad file or command line, or output that can't be written.
+`-s A-B=keep` sets a switch on top of the file's setting, and can be repeated. It can also have several settings, as in `-s "all=pass A-B=keep"`. A FILE of `-` is standard input. The exit code is 1 for a collision or a pattern that `load` can't place, and 2 for a bad file or command line, or output that can't be written.
 
 A machine has at most 5,000,000 notches in all. A picture has at most 1,000,000 steps, and its steps times its bobbins are at most 10,000,000. Anything larger is refused with exit code 2, before any collision is reported.
 
@@ -55,7 +59,23 @@ machines/ has five to start from.
 
 In one step, every wheel turns by one notch. The first wheel turns clockwise, and drives the rest. A wheel's notches are numbered clockwise from its top, where they stand between steps. Two bobbins collide if they reach the point where their wheels touch at the same time.
 
-To load a new machine, run `tracks` on it, and try a bobbin in every second or third notch of each track.
+## Loading a machine
+A PATTERN has 1 to 24 characters, `x` for a bobbin and `.` for an empty notch, with at least one `x`. `load` sets the file's bobbins aside, and repeats the pattern along every track whose length is a multiple of the pattern's, in the order that `tracks` lists its notches. The other tracks stay empty.
+
+Each track has its own shift. With a shift of 1, the pattern begins at the second notch, and wraps around. Of all the shifts with which nothing ever collides, `load` takes those with the least for track 1, then the least for track 2, and so on. It exits with 1 if no track fits, or no shifts work. The pattern `auto` tries `x`, `x.`, `x..` and so on up to 24 characters, and takes the one that places the most bobbins, or the shortest on a tie.
+
+It prints the file's lines without its `bobbins` lines, then a `switch` line if `-s` was given, and then a line for each track. Loaded tracks are crimson, ivory, teal and gold in turn.
+
+## Surveying the settings
+`settings` tries every setting of the switches that you name, such as `A-B`, or of all of them if you name none. It varies at most 20, and the others stay as the file and `-s` set them. Each setting uses the file's bobbins, so there have to be some. With `-l PATTERN` (`--load`), each is loaded afresh instead, as `load` would do it. For machines/plait.txt, it prints:
+
+```
+tried 2, run 2, one cord 1
+groups 1, bobbins 3, repeat 6: A-B=pass
+groups 2, bobbins 3, repeat 3: A-B=keep
+```
+
+A setting runs unless it collides or can't be loaded, and one cord means one group. The fewest groups come first, and then the most bobbins. On a tie, the first switch that differs decides, with pass before keep. You can paste a line's settings into `-s`, in quotes. The exit code is 0 even if no setting runs.
 
 ## The warning about loose groups
 Two groups never interlace if they share no wheel, or if one only ever lies on top of the other, as seen from some direction. The directions are every 15 degrees, all the way around. They're counted from the line between the centers of the two wheels at the first switch that `tracks` lists, however it's set, or from the front if there's no switch. So it doesn't matter which way the machine faces, unless two strands only just graze. Strands that part only between two of those directions aren't flagged. Crossings and lanes are always seen from the front.
@@ -71,6 +91,8 @@ The proofs start from a layout, which says which way each wheel turns and which 
 - Jumping to a step gives the same notches as taking every step.
 - After the repeat, every bobbin is back in its starting notch, and at no earlier step are they all back.
 - Two bobbins sooner or later stand in a pair of notches just if it has the same spacing along their tracks. That's why one step is enough to find the groups, but finding them is only tested.
+- The bobbins that `load` places never collide. It refuses a pattern just if no track fits or no shifts work, and refuses `auto` just if that's so of all the patterns that it tries. Otherwise the tracks that fit have the pattern, with the least shifts that work, and the others are empty.
+- Of the settings that a survey tries, it lists each that runs, once, and no other, with the fewest groups first and then the most bobbins. A setting runs just if the file's bobbins never collide, or with `-l`, just if it can be loaded. That it tries every setting of the named switches is only tested.
 - A picture's cord is never worked out for more steps than its limits allow.
 
 It's also proved that no layout has more than 5,000,000 notches, and that wheels are refused for their total just if they have more. That a size is refused at once, and that a picture within its limits is drawn, are only tested.
@@ -80,9 +102,11 @@ Those proofs are about the answers that the program gives. They don't say that i
 Only tested:
 - **Working out the layout** from the wheels' sizes and places, and refusing wheels that couldn't turn. A separate model of wheels that roll on each other (src/model.tests) has to agree on refusals, paths, collisions and repeats, for rings, rows, trees, slanted grids and separate trains. Wheels that are right on a limit are checked in exact arithmetic.
 - **The groups.** They're compared with running a whole repeat, on machines with cores and separate trains too, and each has to stay whole when it's run alone. A separate model looks from all 24 directions (src/turning.tests), and a machine that's turned and moved has to keep its groups. On grids with cores, a strand whose crossings hook two of them in opposite ways has to be in their group. There are two checks on the braid itself (src/braids.tests): groups that share no wheel and don't weave could be braided one after the other, and the others' braid passes a test for lying side by side. Nothing checks that strands with no warning do hold together.
+- **Which pattern `auto` takes,** against trying every shift of every pattern on a real machine.
+- **A survey's settings and numbers.** It finds groups and repeats by the same code as `braid`. On random machines, its whole output is compared with running `load` and `braid` on each setting.
 - **The crossings,** against a plain version, and that the diagram and the tightened cord keep the same braid.
-- **The shortcuts** that are listed below. Each is compared with a plain version, and the cord's shape has to match to the bit. That's on random machines of up to a few dozen wheels, and on round, flat and square braids of about 36 strands. The quick check for groups is also tried on long rows, grids, and rings with kept switches. Larger runs are only checked by test/large.sh, and against the checksums in test/load.sh.
-- **Reading the file,** and all that's printed.
+- **The shortcuts** that are listed below. Each is compared with a plain version, and the cord's shape has to match to the bit. That's on random machines of up to a few dozen wheels, and on round, flat and square braids of about 36 strands. The quick check for groups is also tried on long rows, grids, and rings with kept switches. Larger runs are only checked by test/large.sh and test/survey.sh, and against the checksums in test/load.sh.
+- **Reading the file** and the patterns, and all that's printed.
 
 ## How it works
 One step is a permutation, packed in a table of 32-bit notch numbers, and its cycles are the tracks. The repeat is the least common multiple of the lengths of the tracks that have bobbins. Collisions are found by comparing timetables that are packed 64 steps to a word, and groups from the crossings of a single step, so neither has to run the repeat. The search for a first bad step skips the stretches in which no bobbin arrives, so one at step four trillion takes 0.15 s.
@@ -103,3 +127,22 @@ These times are on four cores, with the output thrown away. Through a pipe, the 
 | A ring of 50,000 wheels, with 100,000 bobbins | `braid -n 0` | 0.8 MB | 20 ms | 20 MB |
 
 Memory is usually the limit on size. It's about 90 bytes a notch to find the repeat and the groups of such a ring, and about 200 more to take steps, plus the drawing. Two bobbins on a wheel of 5,000,000 notches take 1.7 GB to search for groups, and 6 GB to picture. A picture that's right on its limits takes 2 s and 0.4 GB for machines/maypole.txt, but a cord that doesn't settle into laps can take minutes, and 7 GB or more. Time is the limit for a very long row, whichever way it faces, where the work can grow with the square of its length: finding two loose strands on a row of 20,000 wheels takes about 15 s.
+
+### Where loading and surveying get slow
+Two tracks that meet rule out some gaps between their shifts, so `load` searches among the shifts without running the machine. It remembers its dead ends, and goes straight back to the track that's to blame. Unless a row says otherwise, these have 4-notch wheels and every switch passing.
+
+| Machine | Command | Time | Memory |
+|-|-|-|-|
+| A 12 by 12 grid | `load auto` | under 10 ms | under 15 MB |
+| A 15 by 15 or an 18 by 18 grid | `load auto` | 1 s | under 15 MB |
+| A 20 by 20 grid | `load auto` | not done after 100 s | under 15 MB |
+| A ring of 50,000 wheels | `load x.` | 30 ms | under 15 MB |
+| A ring of 1,250,000, with every switch keeping | `load auto` | 1.6 s | 0.5 GB |
+| machines/square.txt, with 4,096 settings | `settings -l auto` | 60 ms | under 15 MB |
+| A ring of 20, with 1,048,576 settings | `settings -l auto` | 15 s | 140 MB |
+
+**`load` can take exponential time,** and has no limit on it. That happens in two ways:
+- Many tracks all cross each other, and the pattern is a little too short for them. An n by n grid has n tracks, which need a pattern of at least n characters. Ruling out one of 12 takes a second, and each character more takes several times as long. `auto` has to rule out the short patterns first, so on such a grid, name one that's long enough. The 20 by 20 grid takes an `x` and 19 dots in 20 ms.
+- Hundreds of tracks mesh in a grid, and the file lists the wheels in no order. A shuffled 30 by 30 grid of 12-notch wheels, with every switch keeping, can take over 5 s for a pattern such as `xxxx........`, which is placed at once if the wheels are listed row by row.
+
+**`settings` takes twice as long for each switch that it varies.** Each setting costs about as much as `braid -n 0`, and a `load` too with `-l`, so a machine that's slow for those is slow here many times over. Each core works on a setting of its own, with its own memory, and nothing is printed until all are done.
