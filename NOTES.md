@@ -1,8 +1,7 @@
 # Notes
 
 ## Open questions about the spec
-- **Can `settings` be given `all` as a switch's name?** We take it that it can, since its names are "as for `-s`". It varies every switch, as naming none does.
-- **Does `load` refuse a file whose only mistake is in a `bobbins` line?** We take it that it does, since bad files are refused as ever, though those lines are set aside. So does `settings -l`. Bobbins that only collide are no mistake.
+- **What does `load --add` do if the file's own bobbins collide?** It has to keep them, and rule 9 says that what it prints never collides. So we take it that it exits with 1, and names their first bad step as `braid` does. That comes first even if the pattern fits no empty track, so the message has the word "pattern" too.
 
 ## Rules that must always hold
 1. No notch ever holds two bobbins, and no bobbin is lost.
@@ -13,8 +12,10 @@
 6. A machine that couldn't turn, because its wheels overlap, jam or are out of time, is refused.
 7. Notch numbers stay as they are, so that saved files keep working. That includes the ones that rounding picks, where a notch is exactly a fiftieth of a step from a mesh or from the top.
 8. Turning a whole machine on the desk, with its bobbins on the same paths, doesn't change its groups, unless two strands only just graze as seen from one of the directions.
-9. What `load` prints never collides, and it refuses a pattern only if no track fits or no shifts work.
+9. What `load` prints never collides, and it refuses a pattern only if no track fits or no shifts work. With `--add`, only an empty track can fit, and shifts work only if the file's bobbins don't collide either, with the new ones or each other.
 10. The survey lists every setting that runs, once, and no other, with the groups and repeat that `braid` gives it.
+11. With `--add`, each of the file's bobbins keeps its number, color and notch.
+12. On a file with no bobbins, `--add` changes nothing.
 
 ## Other rules
 - Bobbins that reach a switch together collide, whichever way it's set.
@@ -36,8 +37,11 @@
 - The picture shows the bobbins in their starting notches, and the cord from the steps that led up to that, with yarn 2 mm thick. Its limits on steps apply to the default of 48 too.
 - A very long row may be slow to search for groups, at any slant.
 - One `-s` can have several settings, with any white space around them. They apply in order. One that has none is refused.
-- `load` copies the file's lines byte for byte, with any CR LF, byte order mark or comment that isn't UTF-8. A `bobbins` line goes whole, with its comment. The lines that it adds end in LF, and its `switch` line has one space between settings.
+- `load` copies the file's lines byte for byte, with any CR LF, byte order mark or comment that isn't UTF-8. Without `--add`, a `bobbins` line goes whole, with its comment. The lines that it adds end in LF, and its `switch` line has one space between settings.
 - A track fits a pattern by the pattern's whole length, so `x.x.` leaves a track of 6 notches empty, though `x.` loads it.
+- With `--add`, the pattern still goes on all the empty tracks that it fits, or on none. So if the file's bobbins leave one of them no shift, the pattern is refused.
+- `load` and `settings -l` refuse a mistake in a `bobbins` line, even when they set those lines aside. Bobbins that only collide are no mistake.
 - `auto` passes over the patterns that can't be loaded, and is refused only if none can.
 - A bad pattern is reported first, then a bad file or `-s`, an unknown switch, too many switches, and a lack of bobbins.
+- `settings` takes `all` as a switch's name. It varies every switch, as naming none does.
 - A machine with no switches has one setting.
