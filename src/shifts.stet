@@ -9,6 +9,9 @@ part proofs/shifts
 // the same track.
 pub data Clash { earlier: Size, later: Size, gap: Size }
 
+// A track can't have this shift, modulo the period, whatever shifts the others have.
+pub data Block { track: Size, shift: Size }
+
 // A track's shift is `gap` ahead of this earlier track's, modulo the period.
 data Lead { track: Size, gap: Size }
 
@@ -31,11 +34,52 @@ pub spec fn avoids(shifts: [Size], period: Int, clashes: [Clash]) -> Bool {
   }
 }
 
+pub spec fn is_unblocked(shifts: [Size], period: Int, blocks: [Block]) -> Bool {
+  period > 0 and every block in blocks {
+    block.track < shifts.size and (shifts[block.track] - block.shift) % period != 0
+  }
+}
+
 // At the first track where the two differ, if there is one, `shifts` has the lesser.
 pub spec fn comes_first(shifts: [Size], other: [Size]) -> Bool {
   shifts.size <= other.size and every track in 0..shifts.size {
     if shifts[..track] == other[..track] { shifts[track] <= other[track] }
   }
+}
+
+// The least shifts that have no clash, and of which none is blocked.
+//
+// The search knows only of gaps between shifts, so it's given one more track, before the others.
+// That one's shift is always 0, and so a block is a clash with it.
+pub fn least_unblocked_shifts(
+  count: Size,
+  period: Size,
+  clashes: [Clash],
+  blocks: [Block],
+) -> List<Size>? {
+  require period > 0
+  proved require every clash in clashes {
+    clash.earlier <= clash.later < count and clash.gap < period
+  }
+
+  proved require every block in blocks { block.track < count and block.shift < period }
+  claim if result is some(found) {
+    found.size == count and avoids(found, period, clashes) and is_unblocked(found, period, blocks)
+  }
+
+  claim every other: List<Size> {
+    if other.size == count
+        and avoids(other, period, clashes)
+        and is_unblocked(other, period, blocks) {
+      result is some(found) and comes_first(found, other)
+    }
+  }
+
+  if blocks.is_empty() { return least_shifts(count, period, clashes) }
+  anchored = blocks.map(block => Clash { earlier: 0, later: block.track + 1, gap: block.shift })
+    + clashes.map(clash => Clash { ..clash, earlier: clash.earlier + 1, later: clash.later + 1 })
+  shifts = try least_shifts(count + 1, period, anchored)
+  copy shifts[1..]
 }
 
 // Of all the shifts with no clash, those with the least for the first track, then the least for the

@@ -1,7 +1,14 @@
 import random
 
 // The plain version goes back one track at a time, and learns nothing.
-fn plain_shifts(count: Size, period: Size, clashes: [Clash], chosen: [Size]) -> List<Size>? {
+fn plain_shifts(
+  count: Size,
+  period: Size,
+  clashes: [Clash],
+  chosen: [Size],
+  blocks: [Block] = [],
+) -> List<Size>? {
+  if blocks.any(block => chosen.get(block.track) == block.shift) { return none }
   for clash in clashes {
     if clash.later < chosen.size
         and (chosen[clash.earlier] + clash.gap) % period == chosen[clash.later] {
@@ -11,7 +18,9 @@ fn plain_shifts(count: Size, period: Size, clashes: [Clash], chosen: [Size]) -> 
 
   if chosen.size == count { return copy chosen }
   for shift in 0..period {
-    if plain_shifts(count, period, clashes, chosen + [shift]) is some(found) { return found }
+    if plain_shifts(count, period, clashes, chosen + [shift], blocks) is some(found) {
+      return found
+    }
   }
 
   none
@@ -39,6 +48,25 @@ test "so they are if every two tracks clash, which makes bans too long to keep" 
   }
 
   expect least_shifts(count, period, clashes) == plain_shifts(count, period, clashes, [])
+}
+
+test "so they are if some shifts are blocked" (seed: u64) {
+  var rng = random.new(seed), clashes = List<Clash>()
+  (count, period) = (1 + rng.below(8), 1 + rng.below(5))
+  for _ in 0..rng.below(count * period) {
+    (a, b, gap) = (rng.below(count), rng.below(count), rng.below(period))
+    if a != b {
+      clashes.push(Clash { earlier: min(a, b), later: max(a, b), gap })
+    }
+  }
+
+  blocks = List.filled_by(rng.below(count * period), _ => Block {
+    track: rng.below(count),
+    shift: rng.below(period),
+  })
+
+  expect least_unblocked_shifts(count, period, clashes, blocks)
+    == plain_shifts(count, period, clashes, [], blocks)
 }
 
 // The two tracks can't have the same shift.
@@ -70,4 +98,12 @@ test "the last track of a long loop can move the second, or rule out every shift
     loop_of_tracks + tied + [Clash { earlier: 0, later: count - 1, gap: 1 }],
   ) else panic("the loop has room to turn")
   expect shifts[..4] == [0, 2, 0, 1] and shifts[count - 1] == 2
+}
+
+test "a block at the end of a long row can move the first track, or rule out every shift" {
+  row = List.filled_by(20_000, i => differ(i, i + 1))
+  last = Block { track: 20_000, shift: 0 }
+  expect least_unblocked_shifts(20_001, 2, row, [last])
+    == List.filled_by(20_001, i => Size((i + 1) % 2))
+  expect least_unblocked_shifts(20_001, 2, row, [last, Block { track: 0, shift: 1 }]) is none
 }
