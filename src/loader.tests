@@ -5,14 +5,14 @@ import ./plan { Plan }
 import ./shapes { random_discs, wheel_lines }
 
 // The plain version follows the ticket's words. It tries every shift of each track in turn, and
-// asks a real machine whether the bobbins so far collide.
+// asks a real machine whether the bobbins so far collide. The plan's own bobbins stay.
 fn plain_load(plan: Plan, cycles: [List<Notch>], text: Str, done: [List<Notch>]) -> Load? {
   if done.size == cycles.size {
     return if done.all(notches => notches.is_empty()) { none } else { Load { tracks: copy done } }
   }
 
   cycle = cycles[done.size]
-  if cycle.size % text.size != 0 {
+  if cycle.size % text.size != 0 or cycle.any(notch => plan.starts.has(notch)) {
     return plain_load(plan, cycles, text, done + [List<Notch>()])
   }
 
@@ -56,10 +56,10 @@ test "any machine is loaded, or refused, as trying every shift on it would be" (
   tracks = Tracks(plan.step())
   text = random_pattern(edit rng, tracks)
   if plain_load(plan, tracks.cycles, text, []) is some(expected) {
-    expect load(tracks, plan.layout.meshes, Pattern(text)) == expected
+    expect load(tracks, plan.layout.meshes, Kept(tracks, []), Pattern(text)) == expected
   } else {
     fits = tracks.cycles.any(cycle => cycle.size % text.size == 0)
-    expect load(tracks, plan.layout.meshes, Pattern(text)) fails Misfit(misfit)
+    expect load(tracks, plan.layout.meshes, Kept(tracks, []), Pattern(text)) fails Misfit(misfit)
       and misfit == if fits { :no_shifts } else { :no_track }
   }
 }
@@ -67,8 +67,12 @@ test "any machine is loaded, or refused, as trying every shift on it would be" (
 test "auto places as many bobbins as any pattern with one x, by the shortest that does" (
   seed: u64,
 ) {
-  var rng = random.new(seed), best: Load? = none, most = 0
-  plan = random_plan(edit rng)
+  var rng = random.new(seed)
+  expect_best_load(random_plan(edit rng))
+}
+
+fn expect_best_load(plan: Plan) {
+  var best: Load? = none, most = 0
   tracks = Tracks(plan.step())
   for dots in 0..24 {
     found = plain_load(plan, tracks.cycles, "x{".".repeat(dots)}", []) else continue
@@ -76,6 +80,51 @@ test "auto places as many bobbins as any pattern with one x, by the shortest tha
     if count > most { (best, most) = (found, count) }
   }
 
-  found = some(load_best(tracks, plan.layout.meshes, pattern.choices("auto"))) catch _ { none }
+  found = some(
+    load_best(tracks, plan.layout.meshes, Kept(tracks, plan.starts), pattern.choices("auto"))
+  ) catch _ {
+    none
+  }
+
   expect found == best
+}
+
+// It has several tracks. One or two have bobbins that don't collide, spread evenly or anyhow.
+fn partly_loaded_plan(edit rng: random.Rng) -> Plan {
+  var plan = random_plan(edit rng)
+  while Tracks(plan.step()).cycles.size < 2 { plan = random_plan(edit rng) }
+  for cycle in rng.sample(Tracks(plan.step()).cycles, 1 + rng.below(2)) {
+    (first, gap) = (rng.below(cycle.size), rng.below(5))
+    for i in 0..1 + rng.below(4) {
+      offset = if gap == 0 { rng.below(cycle.size) } else { (first + i * gap) % cycle.size }
+      if with_bobbins(plan, [cycle[offset]]) is some(machine) { plan = machine.plan }
+    }
+  }
+
+  plan
+}
+
+test "bobbins are added around those that are kept, as trying every shift would add them" (
+  seed: u64,
+) {
+  var rng = random.new(seed)
+  plan = partly_loaded_plan(edit rng)
+  tracks = Tracks(plan.step())
+  kept = Kept(tracks, plan.starts)
+  for _ in 0..5 {
+    text = random_pattern(edit rng, tracks)
+    if plain_load(plan, tracks.cycles, text, []) is some(expected) {
+      expect load(tracks, plan.layout.meshes, kept, Pattern(text)) == expected
+    } else {
+      empty = tracks.cycles.filter(cycle => not cycle.any(notch => plan.starts.has(notch)))
+      fits = empty.any(cycle => cycle.size % text.size == 0)
+      expect load(tracks, plan.layout.meshes, kept, Pattern(text)) fails Misfit(misfit)
+        and misfit == if fits { :no_shifts } else { :no_empty_track }
+    }
+  }
+}
+
+test "auto counts only the bobbins that it adds" (seed: u64) {
+  var rng = random.new(seed)
+  expect_best_load(partly_loaded_plan(edit rng))
 }

@@ -7,6 +7,7 @@ import terminal
 import ./cord { CordSteps, TooLong }
 import ./diagram { Diagram }
 import ./groups { groups_of }
+import ./kept { Kept }
 import ./layout { LayoutError }
 import ./listing
 import ./loader { Misfit }
@@ -110,7 +111,8 @@ fn run(options: Options) {
       patterns = pattern.choices(text)
       bytes = read_file(file)
       plan = plan_of(bytes, switches)
-      load = loader.load_best(Tracks(plan.step()), plan.layout.meshes, patterns)
+      tracks = Tracks(plan.step())
+      load = loader.load_best(tracks, plan.layout.meshes, Kept(tracks, []), patterns)
       write(machine_file.without_bobbins(bytes))
       write(report.load_lines(plan.layout, switches, load))
     }

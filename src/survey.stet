@@ -3,6 +3,7 @@ import big { Nat }
 import colors
 import parallel
 import ./groups { groups_of }
+import ./kept { Kept }
 import ./layout { Layout }
 import ./loader { Load, Misfit, can_load, load_best }
 import ./machine { Machine, Rejection, ever_collide }
@@ -147,13 +148,15 @@ fn machine_for(take plan: Plan, patterns: [Pattern]) -> Machine? {
     == if patterns.is_empty() {
       not ever_collide((old plan).step(), (old plan).starts, (old plan).layout.meshes)
     } else {
+      tracks = Tracks((old plan).step())
       any pattern in patterns {
-        can_load(Tracks((old plan).step()), (old plan).layout.meshes, pattern)
+        can_load(tracks, (old plan).layout.meshes, Kept(tracks, []), pattern)
       }
     }
 
   if not patterns.is_empty() {
-    load = load_best(Tracks(plan.step()), plan.layout.meshes, patterns) catch Misfit(_) {
+    tracks = Tracks(plan.step())
+    load = load_best(tracks, plan.layout.meshes, Kept(tracks, []), patterns) catch Misfit(_) {
       return none
     }
 

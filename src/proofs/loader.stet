@@ -23,13 +23,14 @@ spec fn is_clash(
   clash: Clash,
   tracks: Tracks,
   meeting: Meeting,
+  kept: Kept,
   pattern: Pattern,
   apart: Int,
 ) -> Bool {
   if meeting.left >= tracks.seats.size or meeting.right >= tracks.seats.size { return false }
   (earlier, later) = seat_pair(tracks, meeting)
-  is_fitted(tracks, pattern, earlier)
-    and is_fitted(tracks, pattern, later)
+  is_fitted(tracks, kept, pattern, earlier)
+    and is_fitted(tracks, kept, pattern, later)
     and pattern.is_paired(apart)
     and clash.earlier == earlier.track
     and clash.later == later.track
@@ -43,23 +44,37 @@ spec fn seat_pair(tracks: Tracks, meeting: Meeting) -> (Seat, Seat) {
   if left.track <= right.track { (left, right) } else { (right, left) }
 }
 
-spec fn has_clashes(clashes: [Clash], tracks: Tracks, meeting: Meeting, pattern: Pattern) -> Bool {
+spec fn has_clashes(
+  clashes: [Clash],
+  tracks: Tracks,
+  meeting: Meeting,
+  kept: Kept,
+  pattern: Pattern,
+) -> Bool {
   (earlier, later) = seat_pair(tracks, meeting)
   every apart in 0..pattern.period {
-    if is_fitted(tracks, pattern, earlier)
-        and is_fitted(tracks, pattern, later)
+    if is_fitted(tracks, kept, pattern, earlier)
+        and is_fitted(tracks, kept, pattern, later)
         and pattern.is_paired(apart) {
-      any clash in clashes { is_clash(clash, tracks, meeting, pattern, apart) }
+      any clash in clashes { is_clash(clash, tracks, meeting, kept, pattern, apart) }
     }
   }
 }
 
 // These are all the meshes' clashes, and no others.
-spec fn lists_clashes(clashes: [Clash], tracks: Tracks, meshes: [Mesh], pattern: Pattern) -> Bool {
-  (every mesh in meshes { has_clashes(clashes, tracks, mesh.meeting, pattern) })
+spec fn lists_clashes(
+  clashes: [Clash],
+  tracks: Tracks,
+  meshes: [Mesh],
+  kept: Kept,
+  pattern: Pattern,
+) -> Bool {
+  (every mesh in meshes { has_clashes(clashes, tracks, mesh.meeting, kept, pattern) })
     and every clash in clashes {
       any mesh in meshes {
-        any apart in 0..pattern.period { is_clash(clash, tracks, mesh.meeting, pattern, apart) }
+        any apart in 0..pattern.period {
+          is_clash(clash, tracks, mesh.meeting, kept, pattern, apart)
+        }
       }
     }
 }
@@ -72,15 +87,16 @@ proof fn same_mark(pattern: Pattern, a: Int, b: Int) {
 // Each step slides the pattern one notch along its track.
 proof fn slides(
   tracks: Tracks,
+  kept: Kept,
   pattern: Pattern,
   shifts: [Size],
   starts: [Notch],
   notch: Notch,
   steps: Int,
 ) {
-  require is_laid(starts, tracks, pattern, shifts), notch < tracks.step.size(), steps >= 0
+  require is_laid(starts, tracks, kept, pattern, shifts), notch < tracks.step.size(), steps >= 0
   claim tracks.step.fills(starts, notch, steps)
-    == (is_fitted(tracks, pattern, tracks.seats[notch])
+    == (is_fitted(tracks, kept, pattern, tracks.seats[notch])
       and repeated(
         pattern.marks,
         tracks.seats[notch].offset - shifts[tracks.seats[notch].track] - steps,
@@ -96,7 +112,7 @@ proof fn slides(
   }
 
   prove tracks.step.fills(starts, notch, steps) == starts.has(cycle[offset])
-  if is_fitted(tracks, pattern, seat) {
+  if is_fitted(tracks, kept, pattern, seat) {
     prove (offset - shifts[seat.track]).floor_mod(pattern.marks.size)
       == (seat.offset - shifts[seat.track] - steps).floor_mod(pattern.marks.size)
   }
@@ -105,6 +121,7 @@ proof fn slides(
 proof fn clash_collides(
   tracks: Tracks,
   meeting: Meeting,
+  kept: Kept,
   pattern: Pattern,
   shifts: [Size],
   starts: [Notch],
@@ -112,7 +129,8 @@ proof fn clash_collides(
   apart: Int,
   at: Int,
 ) {
-  require is_laid(starts, tracks, pattern, shifts), is_clash(clash, tracks, meeting, pattern, apart)
+  require is_laid(starts, tracks, kept, pattern, shifts),
+    is_clash(clash, tracks, meeting, kept, pattern, apart)
   require has_gap(shifts, pattern.period, clash.earlier, clash.later, clash.gap)
   require repeated(pattern.marks, at), repeated(pattern.marks, at + apart)
   claim any steps: Steps { collide_at(tracks.step, starts, meeting, steps.count) }
@@ -122,13 +140,14 @@ proof fn clash_collides(
   steps = Steps { count: (first - at).floor_mod(pattern.period) + pattern.period }
   same_mark(pattern, first - steps.count, at)
   same_mark(pattern, second - steps.count, at + apart)
-  slides(tracks, pattern, shifts, starts, meeting.left, steps.count)
-  slides(tracks, pattern, shifts, starts, meeting.right, steps.count)
+  slides(tracks, kept, pattern, shifts, starts, meeting.left, steps.count)
+  slides(tracks, kept, pattern, shifts, starts, meeting.right, steps.count)
 }
 
 proof fn collision_clashes(
   tracks: Tracks,
   meeting: Meeting,
+  kept: Kept,
   pattern: Pattern,
   shifts: [Size],
   starts: [Notch],
@@ -136,12 +155,13 @@ proof fn collision_clashes(
   steps: Int,
 ) {
   require meeting.left < tracks.seats.size, meeting.right < tracks.seats.size
-  require is_laid(starts, tracks, pattern, shifts), has_clashes(clashes, tracks, meeting, pattern)
+  require is_laid(starts, tracks, kept, pattern, shifts),
+    has_clashes(clashes, tracks, meeting, kept, pattern)
   require collide_at(tracks.step, starts, meeting, steps)
   claim not avoids(shifts, pattern.period, clashes)
 
-  slides(tracks, pattern, shifts, starts, meeting.left, steps)
-  slides(tracks, pattern, shifts, starts, meeting.right, steps)
+  slides(tracks, kept, pattern, shifts, starts, meeting.left, steps)
+  slides(tracks, kept, pattern, shifts, starts, meeting.right, steps)
   (earlier, later) = seat_pair(tracks, meeting)
   (first, second) = (earlier.offset - shifts[earlier.track], later.offset - shifts[later.track])
   (at, apart) =
@@ -155,13 +175,14 @@ proof fn collision_clashes(
 proof fn clashes_decide(
   tracks: Tracks,
   meshes: [Mesh],
+  kept: Kept,
   pattern: Pattern,
   clashes: [Clash],
   shifts: [Size],
   starts: [Notch],
 ) {
-  require are_seated(meshes, tracks), lists_clashes(clashes, tracks, meshes, pattern)
-  require is_laid(starts, tracks, pattern, shifts)
+  require are_seated(meshes, tracks), lists_clashes(clashes, tracks, meshes, kept, pattern)
+  require is_laid(starts, tracks, kept, pattern, shifts)
   claim ever_collide(tracks.step, starts, meshes) == not avoids(shifts, pattern.period, clashes)
 
   prove every mesh in meshes {
@@ -171,14 +192,14 @@ proof fn clashes_decide(
       }
     }
   } by {
-    collision_clashes(tracks, mesh.meeting, pattern, shifts, starts, clashes, steps.count)
+    collision_clashes(tracks, mesh.meeting, kept, pattern, shifts, starts, clashes, steps.count)
   }
 
   prove every clash in clashes {
     every mesh in meshes {
       every apart in 0..pattern.period {
         every at in 0..pattern.period {
-          if is_clash(clash, tracks, mesh.meeting, pattern, apart)
+          if is_clash(clash, tracks, mesh.meeting, kept, pattern, apart)
               and has_gap(shifts, pattern.period, clash.earlier, clash.later, clash.gap)
               and repeated(pattern.marks, at)
               and repeated(pattern.marks, at + apart) {
@@ -188,7 +209,7 @@ proof fn clashes_decide(
       }
     }
   } by {
-    clash_collides(tracks, mesh.meeting, pattern, shifts, starts, clash, apart, at)
+    clash_collides(tracks, mesh.meeting, kept, pattern, shifts, starts, clash, apart, at)
   }
 }
 
@@ -198,18 +219,19 @@ proof fn lists_one_more(
   after: [Clash],
   tracks: Tracks,
   meshes: [Mesh],
+  kept: Kept,
   pattern: Pattern,
 ) {
-  require meshes.size > 0, lists_clashes(before, tracks, meshes[..meshes.size - 1], pattern)
-  require has_clashes(more, tracks, meshes[meshes.size - 1].meeting, pattern)
+  require meshes.size > 0, lists_clashes(before, tracks, meshes[..meshes.size - 1], kept, pattern)
+  require has_clashes(more, tracks, meshes[meshes.size - 1].meeting, kept, pattern)
   require every clash in more {
     any apart in 0..pattern.period {
-      is_clash(clash, tracks, meshes[meshes.size - 1].meeting, pattern, apart)
+      is_clash(clash, tracks, meshes[meshes.size - 1].meeting, kept, pattern, apart)
     }
   }
 
   require every clash in before { after.has(clash) }
   require every clash in more { after.has(clash) }
   require every clash in after { before.has(clash) or more.has(clash) }
-  claim lists_clashes(after, tracks, meshes, pattern)
+  claim lists_clashes(after, tracks, meshes, kept, pattern)
 }
