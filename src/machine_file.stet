@@ -43,6 +43,11 @@ fn statement_in(line: Str) -> Statement? {
   Statement { keyword: try words.first(), rest: words.get(1) else "" }
 }
 
+// A file's lines, byte for byte, each ending in a newline.
+pub fn all_lines(file: [u8]) -> List<u8> {
+  concat([file, if file.ends_with("\n") { "" } else { "\n" }])
+}
+
 // A file's other lines, byte for byte, each ending in a newline.
 pub fn without_bobbins(file: [u8]) -> List<u8> {
   text = file.utf8_lossy()

@@ -34,7 +34,7 @@ type Command =
   | tracks(file: cli.FileOrDash)              // list the wheels, switches and tracks
   | bobbins(file: cli.FileOrDash, step: Nat)  // say where each bobbin is after STEP steps
   // print the file with bobbins in PATTERN: x.. or auto
-  | load(file: cli.FileOrDash, pattern: Text)
+  | load(file: cli.FileOrDash, pattern: Text, Fill)
   // try every setting of these switches, or of all
   | settings(file: cli.FileOrDash, switch: List<Text>, Reload)
 
@@ -46,14 +46,22 @@ data Length {
   steps: CordSteps = 48,  // steps of cord to show
 }
 
+data Fill {
+  add: Bool,  // keep the file's bobbins, and fill just the empty tracks
+}
+
 data Reload {
   pattern: Text?,  // load each setting afresh, as load would
 }
 
 Run is cli.Cli { steps as "-n --steps N" }
 Length is cli.Cli { steps as "-n --steps N" }
+Fill is cli.Cli { add as "-a --add" }
 Reload is cli.Cli { pattern as "-l --load PATTERN" }
 Options is cli.Cli { switches as "-s --switch SETTING", command as "COMMAND" }
+
+// The bobbins that --add has to keep collide with each other.
+data KeptCollide { rejection: Rejection }
 
 const max_default_steps = 48
 const rejected: u8 = 1
@@ -107,14 +115,23 @@ fn run(options: Options) {
     }
     :tracks(file) => write(report.track_list(read_plan(file, switches)))
     :bobbins(file, step) => write(report.positions(Machine(read_plan(file, switches)), step))
-    :load(file, text) => {
+    :load(file, text, fill) => {
       patterns = pattern.choices(text)
       bytes = read_file(file)
       plan = plan_of(bytes, switches)
-      tracks = Tracks(plan.step())
-      load = loader.load_best(tracks, plan.layout.meshes, Kept(tracks, []), patterns)
-      write(machine_file.without_bobbins(bytes))
-      write(report.load_lines(plan.layout, switches, load))
+      if fill.add {
+        machine = Machine(plan) catch rejection { fail KeptCollide { rejection } }
+        kept = Kept(machine.tracks, machine.plan.starts)
+        load = loader.load_best(machine.tracks, machine.plan.layout.meshes, kept, patterns)
+        write(machine_file.all_lines(bytes))
+        write(report.load_lines(machine.plan.layout, switches, kept, load))
+      } else {
+        tracks = Tracks(plan.step())
+        kept = Kept(tracks, [])
+        load = loader.load_best(tracks, plan.layout.meshes, kept, patterns)
+        write(machine_file.without_bobbins(bytes))
+        write(report.load_lines(plan.layout, switches, kept, load))
+      }
     }
     :settings(file, names, reload) => {
       patterns: List<Pattern> = if reload.pattern is some(text) {
@@ -135,6 +152,7 @@ fn main() -> u8 {
   run(options) catch failure {
     (code, message) = match failure {
       Rejection(collision) => (rejected, report.rejection(collision))
+      KeptCollide(e) => (rejected, "{report.rejection(e.rejection)}, even without the pattern")
       Misfit(misfit) => (rejected, "{misfit.message}")
       BadPattern(e) => (bad_input, e.message())
       LineError(e) => (bad_input, "line {e.line_number}: {e.message}")

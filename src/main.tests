@@ -404,6 +404,139 @@ test "auto takes the shortest on a tie, and goes up to 24 characters" with scena
   })
 }
 
+// The file is printed whole, and then these lines.
+fn expect_added(options: Str, file: Str, lines: [Str]) {
+  with_tool(() => {
+    expect run_command("load - {options}", input: file)
+      == CommandResult { stdout: "{file.trim_suffix("\n")}\n{lines.join("\n")}\n" }
+  })
+}
+
+test "--add fills the track that a first load left empty" with scenarios {
+  first_load = """
+    switch A-D=keep B-E=keep E-F=keep
+    bobbins crimson A.1
+    // track 2 is empty
+
+    """
+  expect_added("auto --add", six.cut_text("bobbins").0 + first_load, [
+    "// track 1 is already loaded",
+    "bobbins ivory D.1",
+  ])
+}
+
+test "--add keeps a stripe that was placed by hand" with scenarios {
+  file = """
+    wheel A 3 at 0 40
+    wheel B 3 on A 90
+    bobbins navy A.1 A.2  // the stripe
+    bobbins white B.2
+
+    ring 4 C D E F
+    wheel G 5 at 40 0
+    switch all=pass
+    """
+  expect_added("x. -a", file, [
+    "// track 1 is already loaded",
+    "bobbins ivory C.1 D.4 E.3 F.2",
+    "bobbins teal F.1 F.3 D.3 D.1",
+    "// track 4 is empty",
+  ])
+}
+
+test "--add goes by the tracks that -s makes" with scenarios {
+  file = "wheel A 4\nwheel B 4 on A 90\nwheel C 4 on B 90\nswitch all=pass\nbobbins navy A.2\n"
+  expect_added("x... --add -s B-C=keep", file, [
+    "switch B-C=keep",
+    "// track 1 is already loaded",
+    "bobbins ivory C.1",
+  ])
+}
+
+test "with --add, auto counts only the bobbins that it adds" with scenarios {
+  file = """
+    wheel A 8
+    wheel B 8 at 20 0
+    wheel C 8 at 40 0
+    wheel D 3 at 0 20
+    wheel E 3 on D 90
+    wheel F 2 at 40 20
+    bobbins red A.1 B.2 C.3 C.4
+
+    """
+  expect_added("auto --add", file, [
+    "// track 1 is already loaded",
+    "// track 2 is already loaded",
+    "// track 3 is already loaded",
+    "bobbins gold D.1",
+    "bobbins crimson E.3",
+    "// track 6 is empty",
+  ])
+}
+
+test "the colors skip a turn for each loaded track, even one that's listed later" with scenarios {
+  (count, color) = each((1, "ivory"), (2, "teal"), (4, "crimson"))
+  loaded = List.filled_by(count, i => i + 2)
+  wheels = loaded.map(n => "wheel W{n} 2 at {10 * n} 0\nbobbins red W{n}.1 W{n}.2\n")
+  lines = ["bobbins {color} A.1"] + loaded.map(n => "// track {n} is already loaded")
+  expect_added("x. -a", "wheel A 2\n{wheels.join("")}", lines.map(line => line[..]))
+}
+
+test "--add loads a file with no bobbins as ever" with scenarios {
+  expect_added("x. --add", "ring 4 A B C D\nswitch all=pass\n", [
+    "bobbins crimson A.1 B.4 C.3 D.2",
+    "bobbins ivory D.1 D.3 B.3 B.1",
+  ])
+}
+
+test "--add exits with 1 if the pattern fits no empty track, or there is none" with scenarios {
+  with_tool(() => {
+    expect run_command(
+      "load - x. --add",
+      input: each(plait, "wheel A 4\nwheel B 5 at 20 0\nbobbins red A.1\n"),
+    ) == refusal(1, "the pattern fits no empty track")
+    expect run_command("load plait auto -a") == refusal(1, "the pattern fits no empty track")
+  })
+}
+
+// A.1 and B.1 reach the switch together, and so do A.2 and B.4.
+const two_wheels = "wheel A 4\nwheel B 4 on A 90\n"
+
+test "--add shifts even the first track clear of the file's bobbins" with scenarios {
+  expect_added("x... -a", "{two_wheels}bobbins red B.1 B.4", [
+    "bobbins ivory A.3",
+    "// track 2 is already loaded",
+  ])
+}
+
+test "--add refuses a pattern that can't miss the file's bobbins, and auto passes over it"
+    with scenarios {
+  with_tool(() => {
+    file = "{two_wheels}bobbins red B.1 B.4\n"
+    expect run_command("load - x. -a", input: file)
+      == refusal(1, "the pattern collides, however it's shifted")
+    expect run_command("load - auto -a", input: file) == run_command("load - x... -a", input: file)
+  })
+}
+
+test "--add rejects a file whose own bobbins collide, whether or not the pattern fits"
+    with scenarios {
+  with_tool(() => {
+    file = "wheel A 7\nwheel B 9 on A 90\nbobbins red B.1 A.1\n{each("", "wheel C 4 at 0 40")}"
+    expect run_command("load - x. -a", input: file) == refusal(
+      1,
+      "rejected at step 30: bobbins 1 and 2 collide at switch A-B, even without the pattern",
+    )
+  })
+}
+
+test "only load takes --add" with scenarios {
+  with_tool(() => {
+    command = each("settings plait", "settings plait -l auto", "braid plait")
+    expect run_command("{command} {each("-a", "--add")}").exit_code == 2
+  })
+}
+
 test "settings lists those that run, with the fewest groups first" with scenarios {
   with_tool(() => {
     expect run_command("settings -{each("", " all", " B-E all")}", input: six)

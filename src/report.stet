@@ -1,6 +1,7 @@
 // What the commands print, apart from their drawings and the list of crossings.
 import big { Nat }
 import ./crossings { Bobbin }
+import ./kept { Kept }
 import ./layout { Layout }
 import ./loader { Load }
 import ./machine { Machine, Rejection }
@@ -60,15 +61,16 @@ pub fn track_list(plan: Plan) -> Text {
 const yarn_names: List<Text> = ["crimson", "ivory", "teal", "gold"]
 
 // The lines that `load` adds to a file. `options` has what each -s was given.
-pub fn load_lines(layout: Layout, options: [Text], load: Load) -> Text {
-  var text = "", loaded = 0
+pub fn load_lines(layout: Layout, options: [Text], kept: Kept, load: Load) -> Text {
+  var text = "", loaded = kept.is_loaded.count(is_loaded => is_loaded)
   if not options.is_empty() {
     text.add("switch {options.join(" ").words().list().join(" ")}\n")
   }
 
   for index, notches in load.tracks {
     if notches.is_empty() {
-      text.add("// track {index + 1} is empty\n")
+      state = if kept.is_loaded[index] { "already loaded" } else { "empty" }
+      text.add("// track {index + 1} is {state}\n")
       continue
     }
 
