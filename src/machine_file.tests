@@ -93,3 +93,9 @@ test "a file without its bobbins keeps every byte of its other lines" {
   expect without_bobbins("\u{feff}bobbins red A.1\nwheel A 4\nbobbins red A.2")
     == "wheel A 4\n".bytes
 }
+
+test "a file with all its lines keeps every byte, and ends in a newline" {
+  file = concat(["\u{feff}wheel A 4\r\n\nbobbins red A.1 // caf", [0xe9], each("", "\r")])
+  expect all_lines(file) == concat([file, "\n"])
+  expect all_lines(concat([file, "\n"])) == concat([file, "\n"])
+}

@@ -530,6 +530,57 @@ test "--add rejects a file whose own bobbins collide, whether or not the pattern
   })
 }
 
+// A machine's wheels and switches, among these lines. They end in LF or CR LF, or the last may not.
+fn untidy_file(edit rng: random.Rng, plan: Plan, bobbin_lines: [Text]) -> Text {
+  layout = plan.layout
+  wheels = wheel_lines(layout.wheels.map(wheel => wheel.disc))
+  var lines: List<Text> = wheels.lines().map(line => copy line)
+  for index, mesh in layout.meshes {
+    lines.push("switch {layout.switch_name(mesh.meeting)}={plan.switches[index].name}")
+  }
+
+  for line in bobbin_lines { lines.insert(rng.below(lines.size + 1), line) }
+  (start, end) = (["", "\u{feff}"][rng.below(2)], ["", "\n", "\r", "\n\n", " // end"][rng.below(5)])
+  start + lines.join(["\n", "\r\n"][rng.below(2)]) + end
+}
+
+const some_patterns: List<Text> = ["auto", "auto", "x", "x.", "x..", "x...", "xx.."]
+
+test "with --add, any file's bobbins keep their numbers, colors and notches, and none collide" (
+  seed: u64,
+) with scenarios {
+  var rng = random.new(seed)
+  machine = varied_machine(seed, 6)
+  (plan, gone) = (machine.plan, rng.below(machine.tracks.cycles.size))
+  starts = plan.starts.filter(start => machine.tracks.seats[start].track != gone)
+  bobbin_lines = starts.map(start => "bobbins #00{start % 10} {plan.layout.notch_name(start)}")
+  file = untidy_file(edit rng, plan, bobbin_lines)
+  text = some_patterns[rng.below(some_patterns.size)]
+  with_tool(() => {
+    added = run_command("load - {text} --add", input: file)
+    if added.exit_code == 1 {
+      expect added.stdout == "" and added.stderr.contains("pattern")
+      return
+    }
+
+    before = run_command("bobbins - 0", input: file)
+    after = run_command("bobbins - 0", input: added.stdout)
+    expect before.exit_code == 0 and after.exit_code == 0 and added.stdout.starts_with(file)
+    expect after.stdout.starts_with(before.stdout) and after.stdout.size > before.stdout.size
+  })
+}
+
+test "on any file with no bobbins, --add changes nothing, even in a refusal" (seed: u64)
+    with scenarios {
+  var rng = random.new(seed)
+  file = untidy_file(edit rng, varied_machine(seed, 6).plan, [])
+  command =
+    "load - {some_patterns[rng.below(some_patterns.size)]}{["", " -s all=keep"][rng.below(2)]}"
+  with_tool(() => {
+    expect run_command("{command} --add", input: file) == run_command(command, input: file)
+  })
+}
+
 test "only load takes --add" with scenarios {
   with_tool(() => {
     command = each("settings plait", "settings plait -l auto", "braid plait")
