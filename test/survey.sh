@@ -32,6 +32,13 @@ expect_bobbins 100000
 ring 1250000 | "$PROGRAM" load - auto > loaded
 expect_bobbins 2500000
 
+# The same, with a bobbin in every other wheel. Each new track has to miss two of those.
+{
+  ring 1250000
+  awk 'BEGIN { for (i = 1; i < 1250000; i += 2) print "bobbins red W" i ".1" }'
+} | "$PROGRAM" load - x... --add > loaded
+expect_bobbins 1250000
+
 # The most switches. Two full wheels that mesh collide in every setting.
 { ring 20; echo 'bobbins red W0.1 W0.2 W0.3 W0.4 W1.1 W1.2 W1.3 W1.4'; } | "$PROGRAM" settings - > out
 grep -qx 'tried 1048576, run 0, one cord 0' out
