@@ -3,13 +3,13 @@
 part proofs/loader
 
 import ./collision { Meeting, seats_of }
-import ./kept { Kept }
+import ./kept { Kept, in_time_meets, meeting_is_in_time }
 import ./layout { Mesh }
 import ./loading { repeated }
 import ./machine { collide_at, ever_collide }
 import ./pattern { Pattern }
 import ./permutation { Notch }
-import ./shifts { Clash, avoids, comes_first, has_gap, least_unblocked_shifts }
+import ./shifts { Block, Clash, avoids, comes_first, has_gap, is_unblocked, least_unblocked_shifts }
 import ./tracks { Seat, Steps, Tracks, comes_from_behind }
 
 // The notches that each track has new bobbins in, in the track's order.
@@ -84,7 +84,8 @@ pub spec fn has_least_shifts(
 
 // Takes the pattern that adds the most bobbins without a collision, or the first on a tie.
 pub fn load_best(tracks: Tracks, meshes: [Mesh], kept: Kept, patterns: [Pattern]) -> Load {
-  proved require are_seated(meshes, tracks)
+  proved require are_seated(meshes, tracks) and kept.is_on(tracks)
+  proved require not ever_collide(tracks.step, kept.starts, meshes)
   claim succeeds == any pattern in patterns { can_load(tracks, meshes, kept, pattern) }
   claim if succeeds {
     not ever_collide(tracks.step, kept.starts + result.starts(), meshes)
@@ -92,6 +93,14 @@ pub fn load_best(tracks: Tracks, meshes: [Mesh], kept: Kept, patterns: [Pattern]
 
   claim if succeeds {
     any pattern in patterns { has_least_shifts(result, tracks, meshes, kept, pattern) }
+  }
+
+  // No new bobbin takes a kept one's notch, or joins it on its track.
+  claim if succeeds {
+    every start in result.starts() {
+      start < tracks.seats.size
+        and every other in kept.starts { tracks.seats[start].track != tracks.seats[other].track }
+    }
   }
 
   var misfit = Misfit.no_track
@@ -118,7 +127,8 @@ fn bobbin_count(tracks: Tracks, kept: Kept, pattern: Pattern) -> Int {
 }
 
 fn load(tracks: Tracks, meshes: [Mesh], kept: Kept, pattern: Pattern) -> Load {
-  proved require are_seated(meshes, tracks)
+  proved require are_seated(meshes, tracks) and kept.is_on(tracks)
+  proved require not ever_collide(tracks.step, kept.starts, meshes)
   claim succeeds == can_load(tracks, meshes, kept, pattern)
   claim if succeeds {
     not ever_collide(tracks.step, kept.starts + result.starts(), meshes)
@@ -134,16 +144,20 @@ fn load(tracks: Tracks, meshes: [Mesh], kept: Kept, pattern: Pattern) -> Load {
   blocks = kept.blocks(tracks, meshes, pattern)
   prove every other: List<Size> {
     if shifts_work(tracks, meshes, kept, pattern, other) {
-      other.size == tracks.cycles.size and avoids(other, pattern.period, clashes)
+      other.size == tracks.cycles.size
+        and avoids(other, pattern.period, clashes)
+        and is_unblocked(other, pattern.period, blocks)
     }
   } by {
     prove every laid: Bobbins {
       if is_laid(laid.starts, tracks, kept, pattern, other) {
         ever_collide(tracks.step, kept.starts + laid.starts, meshes)
-          or avoids(other, pattern.period, clashes)
+          or (avoids(other, pattern.period, clashes)
+            and is_unblocked(other, pattern.period, blocks))
       }
     } by {
       clashes_decide(tracks, meshes, kept, pattern, clashes, other, laid.starts)
+      blocks_decide(tracks, meshes, kept, pattern, blocks, other, laid.starts)
     }
   }
 
@@ -151,6 +165,7 @@ fn load(tracks: Tracks, meshes: [Mesh], kept: Kept, pattern: Pattern) -> Load {
     else fail Misfit.no_shifts
   found = lay(tracks, kept, pattern, shifts)
   proof clashes_decide(tracks, meshes, kept, pattern, clashes, shifts, found.starts())
+  proof blocks_decide(tracks, meshes, kept, pattern, blocks, shifts, found.starts())
   found
 }
 

@@ -45,6 +45,8 @@ fn statement_in(line: Str) -> Statement? {
 
 // A file's lines, byte for byte, each ending in a newline.
 pub fn all_lines(file: [u8]) -> List<u8> {
+  claim result.starts_with(file) and result.ends_with("\n") and result.size <= file.size + 1
+
   concat([file, if file.ends_with("\n") { "" } else { "\n" }])
 }
 

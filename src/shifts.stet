@@ -78,7 +78,30 @@ pub fn least_unblocked_shifts(
   if blocks.is_empty() { return least_shifts(count, period, clashes) }
   anchored = blocks.map(block => Clash { earlier: 0, later: block.track + 1, gap: block.shift })
     + clashes.map(clash => Clash { ..clash, earlier: clash.earlier + 1, later: clash.later + 1 })
+  prove are_anchored(anchored, clashes, blocks)
+  prove every other: List<Size> {
+    if other.size == count {
+      avoids([Size(0)] + other, period, anchored)
+        == (avoids(other, period, clashes) and is_unblocked(other, period, blocks))
+    }
+  } by {
+    anchoring_is_exact(anchored, clashes, blocks, period, other)
+  }
+
   shifts = try least_shifts(count + 1, period, anchored)
+  proof first_is_zero(shifts, period, anchored)
+  prove shifts == [Size(0)] + shifts[1..]
+  prove every other: List<Size> {
+    if other.size == count
+        and avoids(other, period, clashes)
+        and is_unblocked(other, period, blocks) {
+      comes_first(shifts[1..], other)
+    }
+  } by {
+    prove comes_first(shifts, [Size(0)] + other)
+    rest_comes_first(shifts[1..], other)
+  }
+
   copy shifts[1..]
 }
 

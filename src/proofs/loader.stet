@@ -235,3 +235,162 @@ proof fn lists_one_more(
   require every clash in after { before.has(clash) or more.has(clash) }
   claim lists_clashes(after, tracks, meshes, kept, pattern)
 }
+
+// A kept bobbin that meets a new one blocks the new one's shift.
+proof fn collision_blocks(
+  tracks: Tracks,
+  kept: Kept,
+  pattern: Pattern,
+  shifts: [Size],
+  starts: [Notch],
+  held: Notch,
+  free: Notch,
+  steps: Int,
+) {
+  require kept.is_on(tracks), is_laid(starts, tracks, kept, pattern, shifts)
+  require held < tracks.seats.size, free < tracks.seats.size, steps >= 0
+  require tracks.step.fills(kept.starts, held, steps), tracks.step.fills(starts, free, steps)
+  claim kept.is_block_at(block_of(tracks, pattern, shifts, free), tracks, held, free, pattern)
+
+  slides(tracks, kept, pattern, shifts, starts, free, steps)
+  seat = tracks.seats[free]
+  at = seat.offset - shifts[seat.track] % pattern.period
+  same_mark(pattern, at - steps, seat.offset - shifts[seat.track] - steps)
+  meeting_is_in_time(kept, tracks, held, pattern, at, steps)
+}
+
+// The block that would rule out the shift of this notch's track.
+spec fn block_of(tracks: Tracks, pattern: Pattern, shifts: [Size], notch: Notch) -> Block {
+  track = tracks.seats.get(notch)?.track else 0
+  Block { track, shift: (shifts.get(track) else 0) % pattern.period }
+}
+
+proof fn block_collides(
+  tracks: Tracks,
+  kept: Kept,
+  pattern: Pattern,
+  shifts: [Size],
+  starts: [Notch],
+  held: Notch,
+  free: Notch,
+  block: Block,
+) {
+  require is_laid(starts, tracks, kept, pattern, shifts),
+    kept.is_block_at(block, tracks, held, free, pattern)
+  require (shifts[block.track] - block.shift) % pattern.period == 0
+  claim any steps: Steps {
+    steps.count > 0
+      and tracks.step.fills(kept.starts, held, steps.count)
+      and tracks.step.fills(starts, free, steps.count)
+  }
+
+  offset = tracks.seats[free].offset
+  in_time_meets(kept, tracks, held, pattern, offset - block.shift)
+  prove every steps: Steps {
+    if steps.count > 0 and repeated(pattern.marks, offset - block.shift - steps.count) {
+      tracks.step.fills(starts, free, steps.count)
+    }
+  } by {
+    slides(tracks, kept, pattern, shifts, starts, free, steps.count)
+    same_mark(
+      pattern,
+      offset - block.shift - steps.count,
+      offset - shifts[block.track] - steps.count,
+    )
+  }
+}
+
+// One of the meeting's notches has a kept bobbin after this many steps, and the other a new one.
+spec fn is_mixed(
+  tracks: Tracks,
+  kept: Kept,
+  starts: [Notch],
+  meeting: Meeting,
+  steps: Int,
+) -> Bool {
+  (tracks.step.fills(kept.starts, meeting.left, steps)
+      and tracks.step.fills(starts, meeting.right, steps))
+    or (tracks.step.fills(kept.starts, meeting.right, steps)
+      and tracks.step.fills(starts, meeting.left, steps))
+}
+
+proof fn collides_three_ways(
+  tracks: Tracks,
+  kept: Kept,
+  starts: [Notch],
+  meeting: Meeting,
+  steps: Int,
+) {
+  claim collide_at(tracks.step, kept.starts + starts, meeting, steps)
+    == (collide_at(tracks.step, kept.starts, meeting, steps)
+      or collide_at(tracks.step, starts, meeting, steps)
+      or ((steps > 0 or (steps == 0 and meeting.faces_at_rest))
+        and is_mixed(tracks, kept, starts, meeting, steps)))
+}
+
+// With the kept bobbins, the new ones collide just if they do alone, or a shift is blocked.
+proof fn blocks_decide(
+  tracks: Tracks,
+  meshes: [Mesh],
+  kept: Kept,
+  pattern: Pattern,
+  blocks: [Block],
+  shifts: [Size],
+  starts: [Notch],
+) {
+  require are_seated(meshes, tracks),
+    kept.is_on(tracks),
+    not ever_collide(tracks.step, kept.starts, meshes)
+  require kept.lists_blocks(blocks, tracks, meshes, pattern),
+    is_laid(starts, tracks, kept, pattern, shifts)
+  claim ever_collide(tracks.step, kept.starts + starts, meshes)
+    == (ever_collide(tracks.step, starts, meshes)
+      or not is_unblocked(shifts, pattern.period, blocks))
+
+  prove every mesh in meshes {
+    every steps: Steps {
+      if steps.count >= 0 and is_mixed(tracks, kept, starts, mesh.meeting, steps.count) {
+        not is_unblocked(shifts, pattern.period, blocks)
+      }
+    }
+  } by {
+    (left, right) = (mesh.meeting.left, mesh.meeting.right)
+    if tracks.step.fills(kept.starts, left, steps.count)
+        and tracks.step.fills(starts, right, steps.count) {
+      collision_blocks(tracks, kept, pattern, shifts, starts, left, right, steps.count)
+      prove blocks.has(block_of(tracks, pattern, shifts, right))
+    } else {
+      collision_blocks(tracks, kept, pattern, shifts, starts, right, left, steps.count)
+      prove blocks.has(block_of(tracks, pattern, shifts, left))
+    }
+  }
+
+  prove every block in blocks {
+    every mesh in meshes {
+      if kept.is_block(block, tracks, mesh.meeting, pattern)
+          and (shifts[block.track] - block.shift) % pattern.period == 0 {
+        any steps: Steps {
+          steps.count > 0 and is_mixed(tracks, kept, starts, mesh.meeting, steps.count)
+        }
+      }
+    }
+  } by {
+    (left, right) = (mesh.meeting.left, mesh.meeting.right)
+    if kept.is_block_at(block, tracks, left, right, pattern) {
+      block_collides(tracks, kept, pattern, shifts, starts, left, right, block)
+    } else {
+      block_collides(tracks, kept, pattern, shifts, starts, right, left, block)
+    }
+  }
+
+  prove every mesh in meshes {
+    every steps: Steps {
+      collide_at(tracks.step, kept.starts + starts, mesh.meeting, steps.count)
+        == (collide_at(tracks.step, starts, mesh.meeting, steps.count)
+          or ((steps.count > 0 or (steps.count == 0 and mesh.meeting.faces_at_rest))
+            and is_mixed(tracks, kept, starts, mesh.meeting, steps.count)))
+    }
+  } by {
+    collides_three_ways(tracks, kept, starts, mesh.meeting, steps.count)
+  }
+}

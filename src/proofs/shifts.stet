@@ -124,3 +124,68 @@ proof fn dead_end_recurs(
     ban_turns(bans[index], shifts, period, shift, other, turn)
   }
 }
+
+// Each track is one later, and each block is a clash with a new first track.
+spec fn are_anchored(anchored: [Clash], clashes: [Clash], blocks: [Block]) -> Bool {
+  anchored.size == blocks.size + clashes.size
+    and (every i, block in blocks {
+      anchored[i].earlier == 0
+        and anchored[i].later == block.track + 1
+        and anchored[i].gap == block.shift
+    })
+    and every i, clash in clashes {
+      moved = anchored[blocks.size + i]
+      moved.earlier == clash.earlier + 1
+        and moved.later == clash.later + 1
+        and moved.gap == clash.gap
+    }
+}
+
+proof fn anchoring_is_exact(
+  anchored: [Clash],
+  clashes: [Clash],
+  blocks: [Block],
+  period: Int,
+  shifts: [Size],
+) {
+  require period > 0,
+    are_anchored(anchored, clashes, blocks),
+    every block in blocks { block.track < shifts.size }
+  claim avoids([Size(0)] + shifts, period, anchored)
+    == (avoids(shifts, period, clashes) and is_unblocked(shifts, period, blocks))
+
+  prove every i, clash in anchored {
+    has_gap([Size(0)] + shifts, period, clash.earlier, clash.later, clash.gap)
+      == if i < blocks.size {
+        (shifts[blocks[i].track] - blocks[i].shift) % period == 0
+      } else {
+        own = clashes[i - blocks.size]
+        has_gap(shifts, period, own.earlier, own.later, own.gap)
+      }
+  }
+}
+
+// Turning every track back by the first one's shift keeps the gaps, so the least shifts start at 0.
+proof fn first_is_zero(shifts: [Size], period: Size, clashes: [Clash]) {
+  require period > 0, shifts.size > 0, avoids(shifts, period, clashes)
+  require every other: List<Size> {
+    if other.size == shifts.size and avoids(other, period, clashes) { comes_first(shifts, other) }
+  }
+
+  claim shifts[0] == 0
+
+  turned = shifts.map(shift => Size((shift - shifts[0]).floor_mod(period)))
+  prove avoids(turned, period, clashes)
+  prove comes_first(shifts, turned)
+}
+
+proof fn rest_comes_first(shifts: [Size], other: [Size]) {
+  require comes_first([Size(0)] + shifts, [Size(0)] + other)
+  claim comes_first(shifts, other)
+
+  prove every track in 0..shifts.size {
+    if shifts[..track] == other[..track] { shifts[track] <= other[track] }
+  } by {
+    prove ([Size(0)] + shifts)[..track + 1] == ([Size(0)] + other)[..track + 1]
+  }
+}
