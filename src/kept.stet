@@ -136,12 +136,6 @@ fn Kept.meets(
   claim result == @runs_into(tracks, held, pattern, at)
 
   for place in 0..pattern.period {
-    invariant every earlier in 0..place {
-      not (pattern.marks[earlier] and any start in @starts {
-        is_in_time(tracks, start, held, pattern.period, at - earlier)
-      })
-    }
-
     if not pattern.marks[place] { continue }
     seat = fold(tracks, held, at - place, pattern.period)
     proof folding_decides(folded, tracks, @starts, pattern.period, seat, held, at - place)

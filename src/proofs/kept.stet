@@ -137,7 +137,6 @@ pub proof fn meeting_is_in_time(
   claim kept.runs_into(tracks, held, pattern, at)
 
   place = (at - steps).floor_mod(pattern.period)
-  prove pattern.marks[place]
   prove every start in kept.starts {
     if tracks.step.after(start, steps) == held {
       is_in_time(tracks, start, held, pattern.period, at - place)

@@ -255,7 +255,6 @@ proof fn collision_blocks(
   slides(tracks, kept, pattern, shifts, starts, free, steps)
   seat = tracks.seats[free]
   at = seat.offset - shifts[seat.track] % pattern.period
-  same_mark(pattern, at - steps, seat.offset - shifts[seat.track] - steps)
   meeting_is_in_time(kept, tracks, held, pattern, at, steps)
 }
 
@@ -314,20 +313,6 @@ spec fn is_mixed(
       and tracks.step.fills(starts, meeting.left, steps))
 }
 
-proof fn collides_three_ways(
-  tracks: Tracks,
-  kept: Kept,
-  starts: [Notch],
-  meeting: Meeting,
-  steps: Int,
-) {
-  claim collide_at(tracks.step, kept.starts + starts, meeting, steps)
-    == (collide_at(tracks.step, kept.starts, meeting, steps)
-      or collide_at(tracks.step, starts, meeting, steps)
-      or ((steps > 0 or (steps == 0 and meeting.faces_at_rest))
-        and is_mixed(tracks, kept, starts, meeting, steps)))
-}
-
 // With the kept bobbins, the new ones collide just if they do alone, or a shift is blocked.
 proof fn blocks_decide(
   tracks: Tracks,
@@ -358,10 +343,8 @@ proof fn blocks_decide(
     if tracks.step.fills(kept.starts, left, steps.count)
         and tracks.step.fills(starts, right, steps.count) {
       collision_blocks(tracks, kept, pattern, shifts, starts, left, right, steps.count)
-      prove blocks.has(block_of(tracks, pattern, shifts, right))
     } else {
       collision_blocks(tracks, kept, pattern, shifts, starts, right, left, steps.count)
-      prove blocks.has(block_of(tracks, pattern, shifts, left))
     }
   }
 
@@ -390,7 +373,5 @@ proof fn blocks_decide(
           or ((steps.count > 0 or (steps.count == 0 and mesh.meeting.faces_at_rest))
             and is_mixed(tracks, kept, starts, mesh.meeting, steps.count)))
     }
-  } by {
-    collides_three_ways(tracks, kept, starts, mesh.meeting, steps.count)
   }
 }

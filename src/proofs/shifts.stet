@@ -153,16 +153,6 @@ proof fn anchoring_is_exact(
     every block in blocks { block.track < shifts.size }
   claim avoids([Size(0)] + shifts, period, anchored)
     == (avoids(shifts, period, clashes) and is_unblocked(shifts, period, blocks))
-
-  prove every i, clash in anchored {
-    has_gap([Size(0)] + shifts, period, clash.earlier, clash.later, clash.gap)
-      == if i < blocks.size {
-        (shifts[blocks[i].track] - blocks[i].shift) % period == 0
-      } else {
-        own = clashes[i - blocks.size]
-        has_gap(shifts, period, own.earlier, own.later, own.gap)
-      }
-  }
 }
 
 // Turning every track back by the first one's shift keeps the gaps, so the least shifts start at 0.
@@ -182,10 +172,4 @@ proof fn first_is_zero(shifts: [Size], period: Size, clashes: [Clash]) {
 proof fn rest_comes_first(shifts: [Size], other: [Size]) {
   require comes_first([Size(0)] + shifts, [Size(0)] + other)
   claim comes_first(shifts, other)
-
-  prove every track in 0..shifts.size {
-    if shifts[..track] == other[..track] { shifts[track] <= other[track] }
-  } by {
-    prove ([Size(0)] + shifts)[..track + 1] == ([Size(0)] + other)[..track + 1]
-  }
 }
