@@ -36,7 +36,7 @@ after 2 steps:
 | `crossings FILE [-n STEPS]` | Each crossing, with its step and the strand that's on top |
 | `tracks FILE` | The wheels, the switches, and each track's notches in order, with bobbin numbers in parentheses. It works even if the setting collides |
 | `bobbins FILE STEP` | Where each bobbin is after that many steps |
-| `load FILE PATTERN` | The machine's file, with new bobbins that never collide |
+| `load FILE PATTERN [-a]` | The machine's file, with new bobbins that never collide. With `-a`, it keeps the file's own |
 | `settings FILE [SWITCH...] [-l PATTERN]` | Each setting of the switches that runs, with its groups, bobbins and repeat |
 
 `-s A-B=keep` sets a switch on top of the file's setting, and can be repeated. It can also have several settings, as in `-s "all=pass A-B=keep"`. A FILE of `-` is standard input. The exit code is 1 for a collision or a pattern that `load` can't place, and 2 for a bad file or command line, or output that can't be written.
@@ -66,6 +66,15 @@ Each track has its own shift. With a shift of 1, the pattern begins at the secon
 
 It prints the file's lines without its `bobbins` lines, then a `switch` line if `-s` was given, and then a line for each track. Loaded tracks are crimson, ivory, teal and gold in turn.
 
+### Filling just the empty tracks
+With `-a` (`--add`), `load` keeps the file's bobbins, each with its number, color and notch. So you can place a stripe by hand and fill the rest, or follow one pattern with another:
+
+    tmp/maypole load machines/six.txt auto -s "A-D=keep B-E=keep E-F=keep" | tmp/maypole load - auto --add
+
+A track is already loaded if it has any of the file's bobbins, with the switches as the file and `-s` set them, and it gets no more. The pattern goes on the empty tracks that it fits, with the least shifts at which nothing collides, counting the file's bobbins. `auto` counts only the bobbins that it adds. It exits with 1 if the pattern fits no empty track, if no shifts work, or if the file's own bobbins collide.
+
+All of the file's lines are printed, and a track that had bobbins gets a line such as `// track 1 is already loaded`. The colors skip one turn for each such track, wherever it's listed. On a file with no bobbins, `--add` changes nothing. `settings` doesn't take it.
+
 ## Surveying the settings
 `settings` tries every setting of the switches that you name, such as `A-B`, or of all of them if you name none. It varies at most 20, and the others stay as the file and `-s` set them. Each setting uses the file's bobbins, so there have to be some. With `-l PATTERN` (`--load`), each is loaded afresh instead, as `load` would do it. For machines/plait.txt, it prints:
 
@@ -92,6 +101,7 @@ The proofs start from a layout, which says which way each wheel turns and which 
 - After the repeat, every bobbin is back in its starting notch, and at no earlier step are they all back.
 - Two bobbins sooner or later stand in a pair of notches just if it has the same spacing along their tracks. That's why one step is enough to find the groups, but finding them is only tested.
 - The bobbins that `load` places never collide. It refuses a pattern just if no track fits or no shifts work, and refuses `auto` just if that's so of all the patterns that it tries. Otherwise the tracks that fit have the pattern, with the least shifts that work, and the others are empty.
+- The same holds with `--add`, where only an empty track can fit: the new bobbins never collide with each other or with the file's, and none goes on a track that has one of the file's. That the file's bobbins read back from the printed text as they were is only tested.
 - Of the settings that a survey tries, it lists each that runs, once, and no other, with the fewest groups first and then the most bobbins. A setting runs just if the file's bobbins never collide, or with `-l`, just if it can be loaded. That it tries every setting of the named switches is only tested.
 - A picture's cord is never worked out for more steps than its limits allow.
 
@@ -102,7 +112,8 @@ Those proofs are about the answers that the program gives. They don't say that i
 Only tested:
 - **Working out the layout** from the wheels' sizes and places, and refusing wheels that couldn't turn. A separate model of wheels that roll on each other (src/model.tests) has to agree on refusals, paths, collisions and repeats, for rings, rows, trees, slanted grids and separate trains. Wheels that are right on a limit are checked in exact arithmetic.
 - **The groups.** They're compared with running a whole repeat, on machines with cores and separate trains too, and each has to stay whole when it's run alone. A separate model looks from all 24 directions (src/turning.tests), and a machine that's turned and moved has to keep its groups. On grids with cores, a strand whose crossings hook two of them in opposite ways has to be in their group. There are two checks on the braid itself (src/braids.tests): groups that share no wheel and don't weave could be braided one after the other, and the others' braid passes a test for lying side by side. Nothing checks that strands with no warning do hold together.
-- **Which pattern `auto` takes,** against trying every shift of every pattern on a real machine.
+- **Which pattern `auto` takes,** against trying every shift of every pattern on a real machine, with and without bobbins to keep.
+- **That `--add` keeps each bobbin's number, color and notch,** by reading back what it prints for random files, and that it changes nothing on those with no bobbins.
 - **A survey's settings and numbers.** It finds groups and repeats by the same code as `braid`. On random machines, its whole output is compared with running `load` and `braid` on each setting.
 - **The crossings,** against a plain version, and that the diagram and the tightened cord keep the same braid.
 - **The shortcuts** that are listed below. Each is compared with a plain version, and the cord's shape has to match to the bit. That's on random machines of up to a few dozen wheels, and on round, flat and square braids of about 36 strands. The quick check for groups is also tried on long rows, grids, and rings with kept switches. Larger runs are only checked by test/large.sh and test/survey.sh, and against the checksums in test/load.sh.
@@ -138,11 +149,13 @@ Two tracks that meet rule out some gaps between their shifts, so `load` searches
 | A 20 by 20 grid | `load auto` | not done after 100 s | under 15 MB |
 | A ring of 50,000 wheels | `load x.` | 30 ms | under 15 MB |
 | A ring of 1,250,000, with every switch keeping | `load auto` | 1.6 s | 0.5 GB |
+| The same, with a bobbin in every other wheel | `load auto --add` | 2 s | 0.5 GB |
 | machines/square.txt, with 4,096 settings | `settings -l auto` | 60 ms | under 15 MB |
 | A ring of 20, with 1,048,576 settings | `settings -l auto` | 15 s | 140 MB |
 
-**`load` can take exponential time,** and has no limit on it. That happens in two ways:
+**`load` can take exponential time,** and has no limit on it. That happens in three ways:
 - Many tracks all cross each other, and the pattern is a little too short for them. An n by n grid has n tracks, which need a pattern of at least n characters. Ruling out one of 12 takes a second, and each character more takes several times as long. `auto` has to rule out the short patterns first, so on such a grid, name one that's long enough. The 20 by 20 grid takes an `x` and 19 dots in 20 ms.
 - Hundreds of tracks mesh in a grid, and the file lists the wheels in no order. A shuffled 30 by 30 grid of 12-notch wheels, with every switch keeping, can take over 5 s for a pattern such as `xxxx........`, which is placed at once if the wheels are listed row by row.
+- With `--add`, hundreds of tracks mesh in a grid, and the file's bobbins leave the pattern barely enough room, or not quite enough. On that 30 by 30 grid, listed row by row, with a bobbin in each of 100 scattered wheels, about half of the tries at `xxxx........` weren't done after 10 s. With 50 such wheels, every try was quick.
 
 **`settings` takes twice as long for each switch that it varies.** Each setting costs about as much as `braid -n 0`, and a `load` too with `-l`, so a machine that's slow for those is slow here many times over. Each core works on a setting of its own, with its own memory, and nothing is printed until all are done.
