@@ -96,25 +96,25 @@ The proofs start from a layout, which says which way each wheel turns and which 
 - A step turns each wheel by one notch in its own direction, and hands a bobbin to another wheel just where a switch is set to pass.
 - Wheels that have a switch between them turn opposite ways, and no notch passes two switches in a step.
 - No notch holds two bobbins, at the start or after any number of steps, and no bobbin is lost. Placing a bobbin is refused just if its notch is taken.
-- In a setting that's accepted, no two bobbins ever meet at a switch. In one that's rejected, the two bobbins that are named do meet at that switch at that step, and none meet sooner. That covers the packed timetables, the tracks' short patterns and the steps that the search skips.
+- In a setting that's accepted, no two bobbins ever meet at a switch. In one that's rejected, the two bobbins that are named do meet at that switch at that step, and none meet sooner.
 - Jumping to a step gives the same notches as taking every step.
 - After the repeat, every bobbin is back in its starting notch, and at no earlier step are they all back.
-- Two bobbins sooner or later stand in a pair of notches just if it has the same spacing along their tracks. That's why one step is enough to find the groups, but finding them is only tested.
-- The bobbins that `load` places never collide. It refuses a pattern just if no track fits or no shifts work, and refuses `auto` just if that's so of all the patterns that it tries. Otherwise the tracks that fit have the pattern, with the least shifts that work, and the others are empty.
-- The same holds with `--add`, where only an empty track can fit: the new bobbins never collide with each other or with the file's, and none goes on a track that has one of the file's. That the file's bobbins read back from the printed text as they were is only tested.
-- Of the settings that a survey tries, it lists each that runs, once, and no other, with the fewest groups first and then the most bobbins. A setting runs just if the file's bobbins never collide, or with `-l`, just if it can be loaded. That it tries every setting of the named switches is only tested.
+- How far apart two bobbins are along their tracks decides just which pairs of notches they'll ever stand in together. The search for groups relies on that, but the search itself is only tested.
+- The bobbins that `load` places never collide. The tracks that fit get the pattern, with the least shifts that work, and the others get none. It refuses a pattern just if no track fits or no shifts work, and refuses `auto` just if that's so of all the patterns that it tries.
+- The same holds with `--add`, where only an empty track can fit. The new bobbins never collide with the ones that are kept, and never join them on a track.
+- A survey lists no setting twice, and puts the fewest groups first and then the most bobbins. It judges that a setting runs just if the bobbins never collide, or with `-l`, just if it can be loaded. That it judges each setting in turn, and lists just those that run, is only tested.
 - A picture's cord is never worked out for more steps than its limits allow.
 
 It's also proved that no layout has more than 5,000,000 notches, and that wheels are refused for their total just if they have more. That a size is refused at once, and that a picture within its limits is drawn, are only tested.
 
-Those proofs are about the answers that the program gives. They don't say that it can't panic, or run out of time or memory, though the search for a first bad step is proved to start only if there is one. They end before the answers are turned into text.
+The proofs don't say that the program can't panic, or run out of time or memory. Nor do they cover the code that hands them the file's switches and bobbins, or that prints their answers. So it's only tested that `--add` is given all of the file's bobbins to keep, and that what `load` prints reads back as it was placed.
 
 Only tested:
 - **Working out the layout** from the wheels' sizes and places, and refusing wheels that couldn't turn. A separate model of wheels that roll on each other (src/model.tests) has to agree on refusals, paths, collisions and repeats, for rings, rows, trees, slanted grids and separate trains. Wheels that are right on a limit are checked in exact arithmetic.
 - **The groups.** They're compared with running a whole repeat, on machines with cores and separate trains too, and each has to stay whole when it's run alone. A separate model looks from all 24 directions (src/turning.tests), and a machine that's turned and moved has to keep its groups. On grids with cores, a strand whose crossings hook two of them in opposite ways has to be in their group. There are two checks on the braid itself (src/braids.tests): groups that share no wheel and don't weave could be braided one after the other, and the others' braid passes a test for lying side by side. Nothing checks that strands with no warning do hold together.
 - **Which pattern `auto` takes,** against trying every shift of every pattern on a real machine, with and without bobbins to keep.
 - **That `--add` keeps each bobbin's number, color and notch,** by reading back what it prints for random files, and that it changes nothing on those with no bobbins.
-- **A survey's settings and numbers.** It finds groups and repeats by the same code as `braid`. On random machines, its whole output is compared with running `load` and `braid` on each setting.
+- **Which settings a survey lists, and their numbers.** It finds groups and repeats by the same code as `braid`. On random machines, its whole output is compared with running `load` and `braid` on each setting.
 - **The crossings,** against a plain version, and that the diagram and the tightened cord keep the same braid.
 - **The shortcuts** that are listed below. Each is compared with a plain version, and the cord's shape has to match to the bit. That's on random machines of up to a few dozen wheels, and on round, flat and square braids of about 36 strands. The quick check for groups is also tried on long rows, grids, and rings with kept switches. Larger runs are only checked by test/large.sh and test/survey.sh, and against the checksums in test/load.sh.
 - **Reading the file** and the patterns, and all that's printed.
