@@ -1,8 +1,7 @@
 # Notes
 
 ## Open questions about the spec
-- **What does `load --add` do if the file's own bobbins collide?** It has to keep them, and rule 9 says that what it prints never collides. So we take it that it exits with 1, and names their first bad step as `braid` does. That comes first even if the pattern fits no empty track, so the message has the word "pattern" too.
-- **Is the one new slow case of `load --add` acceptable too?** It's the third that README.md gives, where scattered bobbins in a large grid leave a pattern barely enough room. We take it that it is, since a limit on the search would break rule 9.
+None.
 
 ## Rules that must always hold
 1. No notch ever holds two bobbins, and no bobbin is lost.
@@ -37,11 +36,13 @@
 - Without `-n`, `braid` and `crossings` show one repeat, up to 48 steps, and `picture` shows 48. The repeat, the groups and collisions never depend on `-n`.
 - The picture shows the bobbins in their starting notches, and the cord from the steps that led up to that, with yarn 2 mm thick. Its limits on steps apply to the default of 48 too.
 - A very long row may be slow to search for groups, at any slant.
-- `load` may be slow in the cases that README.md gives, and has no limit on its time.
+- A late collision on two huge wheels may be slow to find, if bobbins keep arriving at their switch.
+- `load` may be slow in the cases that README.md gives, with or without `--add`, and has no limit on its time.
 - One `-s` can have several settings, with any white space around them. They apply in order. One that has none is refused.
 - `load` copies the file's lines byte for byte, with any CR LF, byte order mark or comment that isn't UTF-8. Without `--add`, a `bobbins` line goes whole, with its comment. The lines that it adds end in LF, and its `switch` line has one space between settings.
 - A track fits a pattern by the pattern's whole length, so `x.x.` leaves a track of 6 notches empty, though `x.` loads it.
 - With `--add`, the pattern still goes on all the empty tracks that it fits, or on none. So if the file's bobbins leave one of them no shift, the pattern is refused.
+- If the file's own bobbins collide, `load --add` names their first bad step as `braid` does. That comes first even if the pattern fits no empty track, so the message has the word "pattern" too.
 - `load` and `settings -l` refuse a mistake in a `bobbins` line, even when they set those lines aside. Bobbins that only collide are no mistake.
 - `auto` passes over the patterns that can't be loaded, and is refused only if none can.
 - A bad pattern is reported first, then a bad file or `-s`, an unknown switch, too many switches, and a lack of bobbins.
