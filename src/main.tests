@@ -143,6 +143,102 @@ test "with only one of its cores, it's flagged" with scenarios {
   )
 }
 
+// Its two strands twist, and then untwist.
+const untwisting = """
+  wheel A 4
+  wheel B 4 at 0 8
+  wheel C 4 at 8 0
+  wheel D 4 at 8 8
+  switch all=pass A-C=keep
+  bobbins red B.3 B.1
+
+  """
+
+test "strands that twist and then untwist are flagged" with scenarios {
+  expect_braid(untwisting, """
+    machine: 4 wheels, 2 bobbins on 1 track
+    repeat: 16 steps, 32 mm of cord
+    warning: 2 groups never interlace with each other
+      group: 1 (red)
+      group: 2 (red)
+
+    after 0 steps:
+    2   1
+
+    """)
+}
+
+test "picture and settings go by the same groups" with scenarios {
+  with_tool(() => {
+    expect run_command("picture - -n 2", input: untwisting).stdout.contains(">warning: 2 groups")
+    expect run_command("settings - A-C", input: untwisting).stdout
+      .contains("groups 2, bobbins 2, repeat 16: A-C=keep\n")
+  })
+}
+
+test "strands are flagged if one lies on top from the front, between two of the directions"
+    with scenarios {
+  wheels = "wheel A 5\nwheel B 4 on A 130\nwheel C 5 on B 90\nwheel D 3 on C 50\n"
+  expect_braid(
+    "{wheels}switch all=pass\nbobbins red B.3 A.2",
+    """
+      machine: 4 wheels, 2 bobbins on 1 track
+      repeat: 17 steps, 34 mm of cord
+      warning: 2 groups never interlace with each other
+        group: 1 (red)
+        group: 2 (red)
+
+      after 0 steps:
+      2   1
+
+      """,
+  )
+}
+
+test "strands that braid nothing are flagged, though the diagram draws crossings" with scenarios {
+  file = "{six.cut_text("bobbins").0}bobbins red A.1 F.4 F.2"
+  with_tool(() => {
+    expect run_command("braid -", input: file).stdout.contains("\u{2572}")
+  })
+
+  expect_braid(file, """
+    machine: 6 wheels, 3 bobbins on 1 track
+    repeat: 24 steps, 48 mm of cord
+    warning: 3 groups never interlace with each other
+      group: 1 (red)
+      group: 2 (red)
+      group: 3 (red)
+
+    after 0 steps:
+    1   2   3
+
+    """)
+}
+
+test "a group is combed for its own repeat, however long the machine's is" with scenarios {
+  others = """
+    wheel E 63 at 200 0
+    wheel F 3 at 0 100
+    wheel G 3 on F 90
+    switch F-G=pass
+    bobbins navy E.1
+    bobbins gold F.1 G.2 F.2
+    """
+  expect_braid(untwisting + others, """
+    machine: 7 wheels, 6 bobbins on 3 tracks
+    repeat: 1008 steps, 2016 mm of cord
+    warning: 4 groups never interlace with each other
+      group: 1 (red)
+      group: 2 (red)
+      group: 3 (navy)
+      group: 4 (gold), 5 (gold), 6 (gold)
+
+    after 0 steps:
+    2   1   4   6   5   3
+
+    """)
+}
+
 test "tracks lists the way that each bobbin goes, even if the setting collides" with scenarios {
   with_tool(() => {
     expect run_command("tracks - -s A-B=keep", input: "{plait}bobbins red B.1") == CommandResult {

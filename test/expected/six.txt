@@ -7,12 +7,8 @@ groups 4, bobbins 8, repeat 4: A-B=keep A-D=keep B-C=keep B-E=pass C-F=keep D-E=
 groups 4, bobbins 8, repeat 8: A-B=keep A-D=keep B-C=keep B-E=keep C-F=keep D-E=keep E-F=pass
 groups 4, bobbins 8, repeat 4: A-B=keep A-D=keep B-C=keep B-E=keep C-F=keep D-E=keep E-F=keep
 groups 5, bobbins 8, repeat 8: A-B=pass A-D=pass B-C=keep B-E=pass C-F=pass D-E=pass E-F=keep
-groups 5, bobbins 8, repeat 16: A-B=pass A-D=pass B-C=keep B-E=pass C-F=pass D-E=keep E-F=keep
 groups 5, bobbins 8, repeat 8: A-B=keep A-D=pass B-C=pass B-E=pass C-F=pass D-E=keep E-F=pass
-groups 5, bobbins 8, repeat 16: A-B=keep A-D=pass B-C=pass B-E=pass C-F=pass D-E=keep E-F=keep
-groups 5, bobbins 8, repeat 16: A-B=keep A-D=pass B-C=keep B-E=pass C-F=pass D-E=keep E-F=pass
 groups 6, bobbins 8, repeat 8: A-B=pass A-D=keep B-C=keep B-E=keep C-F=keep D-E=pass E-F=keep
-groups 6, bobbins 8, repeat 16: A-B=keep A-D=pass B-C=keep B-E=pass C-F=pass D-E=pass E-F=keep
 groups 6, bobbins 8, repeat 8: A-B=keep A-D=pass B-C=keep B-E=pass C-F=keep D-E=keep E-F=keep
 groups 6, bobbins 8, repeat 8: A-B=keep A-D=pass B-C=keep B-E=keep C-F=keep D-E=keep E-F=pass
 groups 6, bobbins 8, repeat 8: A-B=keep A-D=pass B-C=keep B-E=keep C-F=keep D-E=keep E-F=keep
@@ -21,5 +17,9 @@ groups 6, bobbins 8, repeat 8: A-B=keep A-D=keep B-C=pass B-E=keep C-F=keep D-E=
 groups 6, bobbins 8, repeat 8: A-B=keep A-D=keep B-C=keep B-E=pass C-F=pass D-E=keep E-F=keep
 groups 6, bobbins 8, repeat 8: A-B=keep A-D=keep B-C=keep B-E=keep C-F=pass D-E=keep E-F=keep
 groups 6, bobbins 8, repeat 8: A-B=keep A-D=keep B-C=keep B-E=keep C-F=keep D-E=pass E-F=keep
+groups 8, bobbins 8, repeat 16: A-B=pass A-D=pass B-C=keep B-E=pass C-F=pass D-E=keep E-F=keep
+groups 8, bobbins 8, repeat 16: A-B=keep A-D=pass B-C=pass B-E=pass C-F=pass D-E=keep E-F=keep
+groups 8, bobbins 8, repeat 16: A-B=keep A-D=pass B-C=keep B-E=pass C-F=pass D-E=pass E-F=keep
+groups 8, bobbins 8, repeat 16: A-B=keep A-D=pass B-C=keep B-E=pass C-F=pass D-E=keep E-F=pass
 groups 8, bobbins 8, repeat 8: A-B=keep A-D=pass B-C=keep B-E=pass C-F=pass D-E=keep E-F=keep
 groups 8, bobbins 8, repeat 8: A-B=keep A-D=pass B-C=keep B-E=keep C-F=pass D-E=keep E-F=keep
