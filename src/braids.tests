@@ -99,3 +99,49 @@ fn burau_trace(machine: Machine, paths: Paths, bobbins: [Bobbin]) -> Int {
     )
     .sum()
 }
+
+// Whether these bobbins' strands, run alone for their own repeat, could be combed straight with
+// their ends held. That's so just if a loop around each strand could slide down the whole braid,
+// and be the same loop at the bottom (Artin's theorem).
+pub fn combs_straight(machine: Machine, bobbins: [Bobbin]) -> Bool {
+  crossings = crossings_in(run(machine, Paths(machine.plan), bobbins, own_repeat(machine, bobbins)))
+
+  // Most braids that hold would make the loops far too long to follow.
+  fingerprint(bobbins.size, crossings) == fingerprint(bobbins.size, [])
+    and keeps_loops(bobbins.size, crossings)
+}
+
+pub fn own_repeat(machine: Machine, bobbins: [Bobbin]) -> Int {
+  starts = bobbins.map(bobbin => machine.plan.starts[bobbin])
+  var notches = copy starts, steps = 0
+  while steps == 0 or notches != starts {
+    machine.tracks.step.advance(edit notches)
+    steps += 1
+  }
+
+  steps
+}
+
+// A loop lists the strands that it goes around, from 1, with a minus for going the other way.
+pub fn keeps_loops(lane_count: Size, crossings: [(Int, Bool)]) -> Bool {
+  first: List<List<Int>> = List.filled_by(lane_count, lane => [lane + 1])
+  var loops = copy first
+  for (lane, is_left_over) in crossings {
+    (left, right) = (loops[lane], loops[lane + 1])
+    loops[lane] = if is_left_over { taut(left + right + backward(left)) } else { right }
+    loops[lane + 1] = if is_left_over { left } else { taut(backward(right) + left + right) }
+  }
+
+  loops == first
+}
+
+fn backward(turns: [Int]) -> List<Int> { turns.reversed().map(turn => -turn) }
+
+fn taut(turns: [Int]) -> List<Int> {
+  var kept = List<Int>()
+  for turn in turns {
+    if kept.last() == -turn { _ = kept.pop() } else { kept.push(turn) }
+  }
+
+  kept
+}

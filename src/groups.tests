@@ -1,5 +1,5 @@
 import random
-import ./braids { can_take_turns, falls_apart }
+import ./braids { can_take_turns, combs_straight, falls_apart, own_repeat }
 import ./helpers {
   crossings_of, loaded_machine, machine_of, random_machine, repeat_of, varied_machine, with_bobbins,
 }
@@ -82,12 +82,26 @@ fn plain_groups(group: [Bobbin], views: [Set<(Bobbin, Bobbin)>]) -> List<List<Bo
   [copy group]
 }
 
+// Each group that's within the limits, and could be combed straight, becomes single strands.
+fn plainly_combed(machine: Machine, groups: [List<Bobbin>]) -> List<List<Bobbin>> {
+  var combed = List<List<Bobbin>>()
+  for group in groups {
+    if group.size <= 16 and own_repeat(machine, group) <= 1000 and combs_straight(machine, group) {
+      for bobbin in group { combed.push([bobbin]) }
+    } else {
+      combed.push(group)
+    }
+  }
+
+  combed.sorted()
+}
+
 // None of these machines has room for a core, which only its wheels would tell from its sheath.
 test "the groups are those that running a whole repeat shows" (seed: u64) {
   machine = random_machine(seed)
   views = plain_overs(machine)
   bobbins = List.filled_by(machine.plan.starts.size, i => Bobbin(i))
-  expect groups_of(machine) == plain_groups(bobbins, views).sorted_by(group => group[0])
+  expect groups_of(machine) == plainly_combed(machine, plain_groups(bobbins, views))
 }
 
 // Splits the group for as long as some of it isn't linked to the rest, by its ties or in a view.
@@ -117,7 +131,8 @@ fn expect_plain_groups(machine: Machine) {
   }
 
   bobbins = List.filled_by(machine.plan.starts.size, i => Bobbin(i))
-  expect groups == linked_parts(bobbins, Ties(machine), plain_overs(machine)).sorted()
+  expect groups
+    == plainly_combed(machine, linked_parts(bobbins, Ties(machine), plain_overs(machine)))
 }
 
 // The same wheels and switches.
@@ -161,8 +176,8 @@ fn groups_all_around(machine: Machine) -> (List<List<Bobbin>>, List<List<Bobbin>
   (sights, ties) = (sights_of(machine), Ties(machine))
   bobbins = List.filled_by(machine.plan.starts.size, i => Bobbin(i))
   (
-    linked_parts(bobbins, ties, sights.map(sight => sight.clear)).sorted(),
-    linked_parts(bobbins, ties, sights.map(sight => sight.close)).sorted(),
+    plainly_combed(machine, linked_parts(bobbins, ties, sights.map(sight => sight.clear))),
+    plainly_combed(machine, linked_parts(bobbins, ties, sights.map(sight => sight.close))),
   )
 }
 
@@ -196,6 +211,45 @@ test "turning a machine doesn't change its groups, unless a graze decides them" 
     move = vec2(rng.float(), rng.float()).scale([0.0, 100.0, 1e8][rng.below(3)])
     expect groups_of(turned(machine, turns, move)) == groups_of(machine)
   }
+}
+
+// A few bobbins on a small grid with a few kept switches, where strands often twist and untwist.
+fn sparse_machine(seed: u64) -> Machine {
+  var rng = random.new(seed)
+  discs = grid(2 + rng.below(3), 2 + rng.below(2))
+  thinned(edit rng, loaded_machine(edit rng, discs, rng.below(3)))
+}
+
+test "no strands that could be combed straight are left in a group" (seed: u64) {
+  set_time_limit(120s)
+  for i in 0..10 {
+    machine = sparse_machine(seed +% u64(i))
+    expect groups_of(machine).all(group => group.size == 1 or not combs_straight(machine, group))
+  }
+}
+
+test "strands that couldn't be are parted only by the other rules" (seed: u64) {
+  set_time_limit(120s)
+  for i in 0..10 {
+    machine = sparse_machine(seed +% u64(i))
+    groups = groups_of(machine)
+    expect uncombed_groups(machine)
+      .all(group => groups.has(group) or combs_straight(machine, group))
+  }
+}
+
+fn uncombed_groups(machine: Machine) -> List<List<Bobbin>> {
+  bobbins = List.filled_by(machine.plan.starts.size, i => Bobbin(i))
+  linked_parts(bobbins, Ties(machine), plain_overs(machine))
+}
+
+test "many of those machines have a group that only combing parts" {
+  set_time_limit(120s)
+  machines = List.filled_by(200, seed => sparse_machine(u64(seed)))
+  expect machines.count(
+    machine => uncombed_groups(machine)
+      .any(group => group.size > 1 and combs_straight(machine, group))
+  ) >= 10
 }
 
 test "a graze seldom decides them" {
@@ -418,7 +472,7 @@ test "a glance at a row, a grid or a ring with kept switches never changes its g
   machine = shape.machine(seed)
   expected = regions_of(machine)
     .flat_map(region => split_up(machine, full_views(machine, region), region.bobbins))
-  expect groups_of(machine) == expected.sorted_by(group => group[0])
+  expect groups_of(machine) == plainly_combed(machine, expected)
 }
 
 test "among those are cords that a glance shows to be whole, and ones that aren't whole" {
