@@ -16,6 +16,7 @@ None.
 10. The survey lists every setting that runs, once, and no other, with the groups and repeat that `braid` gives it.
 11. With `--add`, each of the file's bobbins keeps its number, color and notch.
 12. On a file with no bobbins, `--add` changes nothing.
+13. A group that braids nothing is always split into single strands, if it has at most 16 and its own repeat is at most 1,000 steps.
 
 ## Other rules
 - Bobbins that reach a switch together collide, whichever way it's set.
@@ -30,7 +31,7 @@ None.
 - Bobbins that start in notches that face each other collide at step 0. Of several collisions in one step, the one reported is at the switch that `tracks` lists first.
 - With no bobbins, the repeat is 1 step. Colors don't shorten the repeat.
 - Crossings are seen from the front of the machine, and lanes count from the left. `crossings` lists them all, while the diagram leaves out pairs that undo each other.
-- Groups "never interlace" if they share no wheel, or if one only ever lies on top of the other, as seen from one of the directions that README.md gives. A track that weaves between its cores counts as sharing a wheel with each of them. Each part is then judged again by itself. So any other core is flagged as loose from its sheath, and so is a lone strand. Strands that twist and later untwist do go over and under each other, so they aren't flagged.
+- Groups "never interlace" if they share no wheel, or if one only ever lies on top of the other, as seen from one of the directions that README.md gives. A track that weaves between its cores counts as sharing a wheel with each of them. Each part is then judged again by itself. So any other core is flagged as loose from its sheath, and so is a lone strand. Only the groups that are left are then combed, each as a whole.
 - A track goes around another if, in one lap, it makes more turns around it one way than the other.
 - Two strands only just graze if they come within 0.1 of being abreast, and get no farther than that past each other. That may or may not count as a crossing.
 - Without `-n`, `braid` and `crossings` show one repeat, up to 48 steps, and `picture` shows 48. The repeat, the groups and collisions never depend on `-n`.

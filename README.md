@@ -87,9 +87,11 @@ groups 2, bobbins 3, repeat 3: A-B=keep
 A setting runs unless it collides or can't be loaded, and one cord means one group. The fewest groups come first, and then the most bobbins. On a tie, the first switch that differs decides, with pass before keep. You can paste a line's settings into `-s`, in quotes. The exit code is 0 even if no setting runs.
 
 ## The warning about loose groups
-Two groups never interlace if they share no wheel, or if one only ever lies on top of the other, as seen from some direction. The directions are every 15 degrees, all the way around. They're counted from the line between the centers of the two wheels at the first switch that `tracks` lists, however it's set, or from the front if there's no switch. So it doesn't matter which way the machine faces, unless two strands only just graze. Strands that part only between two of those directions aren't flagged. Crossings and lanes are always seen from the front.
+Two groups never interlace if they share no wheel, or if one only ever lies on top of the other, as seen from some direction. The directions are every 15 degrees, all the way around. They're counted from the line between the centers of the two wheels at the first switch that `tracks` lists, however it's set, or from the front if there's no switch. So it doesn't matter which way the machine faces, unless two strands only just graze. Strands that part only between two of those directions aren't flagged, unless they braid nothing. Crossings and lanes are always seen from the front.
 
 A loaded track's cores are the loaded tracks that it goes around and shares no wheel with. If it goes clockwise around one of them and anticlockwise around another, as the strand of a soutache does, it weaves between them, and counts as sharing a wheel with each of its cores. Any other core is flagged as loose, even if strands wind tightly around it. That includes a single core in a sheath, and several that each track goes around in just one direction.
+
+Last, each group is combed, if it has at most 16 strands and its own repeat is at most 1,000 steps, whatever the whole machine's is. If its strands, run alone for that repeat, could be combed straight with their ends held, it braids nothing, and each strand is a group by itself. That's so even where the diagram still draws crossings, as when strands twist and later untwist. A plait can't be combed straight, so it stays whole. So does any group past those limits. One strand that could slip out of a group that holds may go unflagged.
 
 ## What's proved, and what's tested
 The proofs start from a layout, which says which way each wheel turns and which notches meet at each switch. For any layout, switches and bobbins, it's proved that:
@@ -111,7 +113,8 @@ The proofs don't say that the program can't panic, or run out of time or memory.
 
 Only tested:
 - **Working out the layout** from the wheels' sizes and places, and refusing wheels that couldn't turn. A separate model of wheels that roll on each other (src/model.tests) has to agree on refusals, paths, collisions and repeats, for rings, rows, trees, slanted grids and separate trains. Wheels that are right on a limit are checked in exact arithmetic.
-- **The groups.** They're compared with running a whole repeat, on machines with cores and separate trains too, and each has to stay whole when it's run alone. A separate model looks from all 24 directions (src/turning.tests), and a machine that's turned and moved has to keep its groups. On grids with cores, a strand whose crossings hook two of them in opposite ways has to be in their group. There are two checks on the braid itself (src/braids.tests): groups that share no wheel and don't weave could be braided one after the other, and the others' braid passes a test for lying side by side. Nothing checks that strands with no warning do hold together.
+- **The groups.** They're compared with running a whole repeat, on machines with cores and separate trains too, and each has to stay whole when it's run alone. A separate model looks from all 24 directions (src/turning.tests), and a machine that's turned and moved has to keep its groups. On grids with cores, a strand whose crossings hook two of them in opposite ways has to be in their group. There are two checks on the braid itself (src/braids.tests): groups that share no wheel and don't weave could be braided one after the other, and the others' braid passes a test for lying side by side.
+- **Combing.** The test of a braid is exact. It's compared with a separate model, which slides a loop around each strand down the braid (src/braids.tests), on random machines and on every short braid of three strands. Past the limits on combing, nothing checks that strands with no warning do hold together.
 - **Which pattern `auto` takes,** against trying every shift of every pattern on a real machine, with and without bobbins to keep.
 - **That `--add` keeps each bobbin's number, color and notch,** by reading back what it prints for random files, and that it changes nothing on those with no bobbins.
 - **Which settings a survey lists, and their numbers.** It finds groups and repeats by the same code as `braid`. On random machines, its whole output is compared with running `load` and `braid` on each setting.
@@ -120,7 +123,7 @@ Only tested:
 - **Reading the file** and the patterns, and all that's printed.
 
 ## How it works
-One step is a permutation, packed in a table of 32-bit notch numbers, and its cycles are the tracks. The repeat is the least common multiple of the lengths of the tracks that have bobbins. Collisions are found by comparing timetables that are packed 64 steps to a word, and groups from the crossings of a single step, so neither has to run the repeat. The search for a first bad step skips the stretches in which no bobbin arrives, so one at step four trillion takes 0.15 s.
+One step is a permutation, packed in a table of 32-bit notch numbers, and its cycles are the tracks. The repeat is the least common multiple of the lengths of the tracks that have bobbins. Collisions are found by comparing timetables that are packed 64 steps to a word, and groups from the crossings of a single step, so neither has to run the repeat. Only combing runs one, and it then decides by Dynnikov's coordinates. The search for a first bad step skips the stretches in which no bobbin arrives, so one at step four trillion takes 0.15 s.
 
 A long run mostly repeats itself, and the program does that work once:
 - `crossings` keeps one repeat's lines, if they fit in 8 MB, and prints them again with new step numbers.

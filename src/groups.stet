@@ -1,13 +1,14 @@
 // Sorts the bobbins into groups that never interlace with each other.
 //
 // Strands hold together only if their tracks share wheels, or one weaves between the others, and
-// none of them can be lifted off the rest. Counting twists wouldn't do, since no two strands of a
-// plait are twisted together.
+// none of them can be lifted off the rest, and they can't be combed straight. Counting twists
+// wouldn't do, since no two strands of a plait are twisted together.
 part proofs/groups
 
 import graph { UnionFind }
 import parallel
 import vectors { vec2 }
+import ./combing { braids_nothing }
 import ./crossings { Bobbin, Lanes }
 import ./layout { Layout, Point, heading }
 import ./machine { Machine }
@@ -37,8 +38,17 @@ pub fn groups_of(machine: Machine) -> List<List<Bobbin>> {
     }
   }
 
-  groups.sort_by(group => group[0])
-  groups
+  var combed = List<List<Bobbin>>()
+  for group in take groups {
+    if group.size > 1 and braids_nothing(machine, group) {
+      for bobbin in group { combed.push([bobbin]) }
+    } else {
+      combed.push(group)
+    }
+  }
+
+  combed.sort_by(group => group[0])
+  combed
 }
 
 // A strand that's lifted off may be all that joined two tracks, so what's left is sorted into

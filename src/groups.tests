@@ -46,6 +46,24 @@ test "nor does it when a loose strand shares a wheel with each" {
 
 expect groups_of(machine_of("wheel A 4")).is_empty()
 
+// The groups of bobbins that follow one another around four wheels of this size, and braid nothing.
+fn ribbon_groups(strands: Size, size: Size) -> Size {
+  notches = List.filled_by(strands, i => "B.{size / 2 + 1 + i}").join(" ")
+  groups_of(machine_of("""
+    wheel A {size}
+    wheel B {size} on A 180
+    wheel C {size} on A 90
+    wheel D {size} on C 180
+    switch all=pass A-C=keep
+    bobbins red {notches}
+    """)).size
+}
+
+test "a group past either limit on combing stays as it is" {
+  expect ribbon_groups(16, 250) == 16
+  expect ribbon_groups(17, 250) == 1 and ribbon_groups(2, 251) == 1
+}
+
 // Whether a goes over b, for each pair, in a whole repeat. There's a set for each view.
 fn plain_overs(machine: Machine) -> List<Set<(Bobbin, Bobbin)>> {
   viewpoints(machine.plan.layout).map(right => {

@@ -707,7 +707,7 @@ test "settings varies each named switch once, and leaves the others as they're s
           tried 4, run 3, one cord 1
           groups 1, bobbins 8, repeat 24: A-B=pass E-F=keep
           groups 5, bobbins 8, repeat 8: A-B=keep E-F=pass
-          groups 5, bobbins 8, repeat 16: A-B=keep E-F=keep
+          groups 8, bobbins 8, repeat 16: A-B=keep E-F=keep
 
           """,
       }
