@@ -2,7 +2,7 @@ import random
 import ./helpers { with_bobbins }
 import ./machine_file
 import ./plan { Plan }
-import ./shapes { random_discs, wheel_lines }
+import ./shapes { grid, random_discs, wheel_lines }
 
 // The plain version follows the ticket's words. It tries every shift of each track in turn, and
 // asks a real machine whether the bobbins so far collide. The plan's own bobbins stay.
@@ -127,4 +127,34 @@ test "bobbins are added around those that are kept, as trying every shift would 
 test "auto counts only the bobbins that it adds" (seed: u64) {
   var rng = random.new(seed)
   expect_best_load(partly_loaded_plan(edit rng))
+}
+
+// The first review's lace, with its wheels listed row by row from any corner, or column by column,
+// or in no order. Each wheel passes to the right or downward, or both, or neither.
+fn lace(edit rng: random.Rng) -> Plan {
+  passes = ["rd", "r", "d", "", "d", "r", "d", "d"]
+  lines = wheel_lines(grid(24, 24, [8, 8])).lines().map(line => "{line}\n")
+  (across, down) =
+    [(1, 24), (24, 1), (-1, 24), (24, -1), (1, -24), (-24, 1), (-1, -24), (-24, -1)][rng.below(8)]
+  var order = List.filled_by(lines.size, i => i).sorted_by(i => i % 24 * across + i / 24 * down)
+  if rng.below(2) == 0 { rng.shuffle(edit order) }
+  var text = order.map(i => lines[i]).join("")
+  for i in order {
+    ways = passes[i / 24 % 4 * 2 + i % 2]
+    if ways.has('r') and i % 24 < 23 { text.add("switch W{i}-W{i + 1}=pass\n") }
+    if ways.has('d') and i / 24 < 23 { text.add("switch W{i}-W{i + 24}=pass\n") }
+  }
+
+  machine_file.parse(text)
+}
+
+test "a lace soon refuses a pattern, in whatever order its wheels are listed" (seed: u64) {
+  var rng = random.new(seed)
+  plan = lace(edit rng)
+  tracks = Tracks(plan.step())
+
+  // A kept bobbin on any track that the pattern doesn't fit leaves it no more room.
+  others = tracks.cycles.filter(cycle => cycle.size == 8).map(cycle => cycle[0])
+  kept = Kept(tracks, rng.sample(others, rng.below(2)))
+  expect load(tracks, plan.layout.meshes, kept, Pattern("x......")) fails Misfit(:no_shifts)
 }

@@ -107,3 +107,27 @@ test "a block at the end of a long row can move the first track, or rule out eve
     == List.filled_by(20_001, i => Size((i + 1) % 2))
   expect least_unblocked_shifts(20_001, 2, row, [last, Block { track: 0, shift: 1 }]) is none
 }
+
+// Easy tracks, each of which clashes with a few of those before it, and a knot of a few more that
+// can't all differ. Each of those clashes with some easy ones too, and the tracks are in any order.
+test "a small knot of tracks is soon ruled out, however many easy ones hide it" (seed: u64) {
+  var rng = random.new(seed), pairs = List<(Size, Size, Size)>()
+  (easy, period) = (20 + rng.below(200), 4 + rng.below(4))
+  for track in 1..easy + period + 1 {
+    for _ in 0..period - 1 {
+      pairs.push((rng.below(min(track, easy)), track, rng.below(period)))
+    }
+
+    for other in easy..max(easy, track) { pairs.push((other, track, 0)) }
+  }
+
+  var order = List.filled_by(easy + period + 1, i => Size(i))
+  if rng.below(2) == 0 { rng.shuffle(edit order) }
+  clashes = pairs.map(((a, b, gap)) => if order[a] < order[b] {
+    Clash { earlier: order[a], later: order[b], gap }
+  } else {
+    Clash { earlier: order[b], later: order[a], gap: (period - gap) % period }
+  })
+
+  expect least_shifts(order.size, period, clashes) is none
+}
