@@ -143,21 +143,23 @@ These times are on four cores, with the output thrown away. Through a pipe, the 
 Memory is usually the limit on size. It's about 90 bytes a notch to find the repeat and the groups of such a ring, and about 200 more to take steps, plus the drawing. Two bobbins on a wheel of 5,000,000 notches take 1.7 GB to search for groups, and 6 GB to picture. A picture that's right on its limits takes 2 s and 0.4 GB for machines/maypole.txt, but a cord that doesn't settle into laps can take minutes, and 7 GB or more. Time is the limit for a very long row, whichever way it faces, where the work can grow with the square of its length: finding two loose strands on a row of 20,000 wheels takes about 15 s.
 
 ### Where loading and surveying get slow
-Two tracks that meet rule out some gaps between their shifts, so `load` searches among the shifts without running the machine. It remembers its dead ends, and goes straight back to the track that's to blame. Unless a row says otherwise, these have 4-notch wheels and every switch passing.
+Two tracks that meet rule out some gaps between their shifts, so `load` searches among the shifts without running the machine. It remembers its dead ends, and goes straight back to the track that's to blame. A long search also spends a little of its time taking the tightest tracks first, which soon rules out a pattern if a few tracks have no room for it, wherever they're listed. Unless a row says otherwise, these have 4-notch wheels and every switch passing.
 
 | Machine | Command | Time | Memory |
 |-|-|-|-|
 | A 12 by 12 grid | `load auto` | under 10 ms | under 15 MB |
 | A 15 by 15 or an 18 by 18 grid | `load auto` | 1 s | under 15 MB |
 | A 20 by 20 grid | `load auto` | not done after 100 s | under 15 MB |
+| The 24 by 24 lace in test/lace.sh | `load auto` | under 10 ms | under 15 MB |
 | A ring of 50,000 wheels | `load x.` | 30 ms | under 15 MB |
 | A ring of 1,250,000, with every switch keeping | `load auto` | 1.6 s | 0.5 GB |
 | The same, with a bobbin in every other wheel | `load auto --add` | 2 s | 0.5 GB |
 | machines/square.txt, with 4,096 settings | `settings -l auto` | 60 ms | under 15 MB |
 | A ring of 20, with 1,048,576 settings | `settings -l auto` | 15 s | 140 MB |
 
-**`load` can take exponential time,** and has no limit on it. That happens in three ways:
+**`load` can take exponential time,** and has no limit on it. These are the kinds that we know of:
 - Many tracks all cross each other, and the pattern is a little too short for them. An n by n grid has n tracks, which need a pattern of at least n characters. Ruling out one of 12 takes a second, and each character more takes several times as long. `auto` has to rule out the short patterns first, so on such a grid, name one that's long enough. The 20 by 20 grid takes an `x` and 19 dots in 20 ms.
+- Dozens of long tracks run through a lace, each meeting only some of the others, and the pattern is barely long enough, or not quite. Some shifts may be easy to find, but not the least. One such lace is a 24 by 24 grid with every switch passing, except for those below every other wheel in two rows of every four (lace2.txt in REVIEWS.md). Neither `auto` nor an `x` and 23 dots is done after minutes.
 - Hundreds of tracks mesh in a grid, and the file lists the wheels in no order. A shuffled 30 by 30 grid of 12-notch wheels, with every switch keeping, can take over 5 s for a pattern such as `xxxx........`, which is placed at once if the wheels are listed row by row.
 - With `--add`, hundreds of tracks mesh in a grid, and the file's bobbins leave the pattern barely enough room, or not quite enough. On that 30 by 30 grid, listed row by row, with a bobbin in each of 100 scattered wheels, about half of the tries at `xxxx........` weren't done after 10 s. With 50 such wheels, every try was quick.
 

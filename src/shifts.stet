@@ -3,7 +3,12 @@
 // Each track in turn takes the least shift that isn't banned. If all are, the tracks that banned
 // them can't stand as they do. That becomes a new ban on the last of those, and the search goes
 // straight back to it. So it never retries a track that had no part in a dead end.
+//
+// It can still take ages to find out that no shifts work, if the tracks to blame come after many
+// others. So now and then a short search, a scout, takes the tracks in another order.
 part proofs/shifts
+
+import ./ranking { Ranking }
 
 // The later track's shift can't be `gap` ahead of the earlier's, modulo the period. The two may be
 // the same track.
@@ -20,6 +25,9 @@ data Ban { leads: List<Lead> }
 
 // A longer ban seldom applies twice, so it's forgotten once it has stopped applying.
 const max_kept_leads = 3
+
+// The search takes this many moves for each that a scout is given.
+const moves_per_scouted = 16
 
 // Whether the later track's shift is `gap` ahead of the earlier's.
 pub spec fn has_gap(shifts: [Size], period: Int, earlier: Int, later: Int, gap: Int) -> Bool {
@@ -121,14 +129,97 @@ pub fn least_shifts(count: Size, period: Size, clashes: [Clash]) -> List<Size>? 
   }
 
   if clashes.any(clash => clash.earlier == clash.later and clash.gap == 0) { return none }
-  var bans = first_bans(count, period, clashes), shifts = List<Size>()
-  while shifts.size < count {
+  var search = Search(count, period, clashes), blame = List.filled(count, Size(0))
+  var moves = 1000 + 2 * count
+  loop {
+    invariant search.is_sound(count, period, clashes) and blame.size == count
+
+    match search.go_on(period, clashes, moves_per_scouted * moves) {
+      :found => return take search.shifts
+      :hopeless => return none
+      :unsure => {}
+    }
+
+    if scout_rules_out(period, clashes, edit blame, moves) { return none }
+    moves += moves / 4
+  }
+}
+
+// Whether a search of this many moves shows that no shifts work, if it takes the tightest tracks
+// first. It blames each track for its dead ends there, so that the next scout takes it sooner.
+fn scout_rules_out(period: Size, clashes: [Clash], edit blame: [Size], moves: Int) -> Bool {
+  proved require period > 0 and are_searchable(clashes, blame.size, period)
+  claim if result {
+    every other: List<Size> {
+      other.size != blame.size or not avoids(other, period, clashes)
+    }
+  }
+
+  ranking = Ranking(clashes, blame)
+  reordered = renumbered(clashes, ranking, period)
+  var scout = Search(ranking.tracks.size, period, reordered)
+  progress = scout.go_on(period, reordered, moves)
+  for rank, track in ranking.tracks { blame[track] += scout.dead_ends[rank] }
+  prove every other: List<Size> {
+    if other.size == blame.size and avoids(other, period, clashes) { progress is not :hopeless }
+  } by {
+    ranked_shifts_avoid(clashes, ranking, period, reordered, other)
+  }
+
+  progress is :hopeless
+}
+
+// The same clashes, with each track numbered by its rank.
+fn renumbered(clashes: [Clash], ranking: Ranking, period: Size) -> List<Clash> {
+  proved require period > 0 and are_searchable(clashes, ranking.ranks.size, period)
+  claim are_searchable(result, ranking.tracks.size, period)
+  claim are_renumbered(result, ranking.tracks, clashes, period)
+
+  clashes.map(clash => {
+    first = ranking.ranks[clash.earlier] else panic("a track that clashes is ranked")
+    second = ranking.ranks[clash.later] else panic("a track that clashes is ranked")
+    if first <= second {
+      return Clash { earlier: first, later: second, gap: clash.gap }
+    }
+
+    Clash { earlier: second, later: first, gap: (period - clash.gap) % period }
+  })
+}
+
+// `shifts` has those of the first few tracks. The others have an item for every track.
+type Search { shifts: List<Size>, bans: List<List<Ban>>, dead_ends: List<Size> }
+type Progress = found | hopeless | unsure
+
+fn Search.new(count: Size, period: Size, clashes: [Clash]) -> Search {
+  proved require period > 0 and are_searchable(clashes, count, period)
+  claim result.is_sound(count, period, clashes)
+
+  Search { shifts: [], bans: first_bans(count, period, clashes), dead_ends: List.filled(count, 0) }
+}
+
+// Each move gives the next track a shift, or goes back from a dead end.
+fn Search.go_on(edit self, period: Size, clashes: [Clash], moves: Int) -> Progress {
+  proved require period > 0 and are_searchable(clashes, @bans.size, period)
+  proved require @is_sound(@bans.size, period, clashes)
+  claim @is_sound((old @bans).size, period, clashes)
+  claim if result is :found { @shifts.size == @bans.size }
+  claim if result is :hopeless {
+    every other: List<Size> {
+      other.size != @bans.size or not avoids(other, period, clashes)
+    }
+  }
+
+  count = @bans.size
+  edit shifts = @shifts
+  edit bans = @bans
+  for _ in 0..moves {
     invariant bans.size == count and shifts.size <= count and are_sound(bans, period, clashes)
     invariant has_each_clash(bans, clashes) and avoids(shifts, period, clashes)
     invariant every other: List<Size> {
       if other.size == count and avoids(other, period, clashes) { comes_first(shifts, other) }
     }
 
+    if shifts.size == count { return :found }
     reasons = reasons_against(bans[shifts.size], shifts, period)
     if reasons.find(none) is some(free) {
       prove every other: List<Size> {
@@ -142,6 +233,8 @@ pub fn least_shifts(count: Size, period: Size, clashes: [Clash]) -> List<Size>? 
       shifts.push(free)
       continue
     }
+
+    @dead_ends[shifts.size] += 1
 
     // Only the gaps between shifts matter, so if one track is to blame, moving it can't help.
     var culprits = culprits_of(bans[shifts.size], reasons)
@@ -157,12 +250,12 @@ pub fn least_shifts(count: Size, period: Size, clashes: [Clash]) -> List<Size>? 
       dead_end_recurs(bans[shifts.size], reasons, shifts, period, blamed, leads, other)
     }
 
-    if leads.is_empty() { return none }
+    if leads.is_empty() { return :hopeless }
     learn(edit bans[last], Ban { leads }, shifts, period)
     shifts.truncate(last)
   }
 
-  shifts
+  :unsure
 }
 
 // Each track's bans, for its clashes with earlier tracks.

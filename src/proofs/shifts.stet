@@ -38,6 +38,27 @@ spec fn has_each_clash(bans: [List<Ban>], clashes: [Clash]) -> Bool {
   }
 }
 
+// The clashes are among this many tracks, and none bans every shift of a track by itself.
+spec fn are_searchable(clashes: [Clash], count: Int, period: Int) -> Bool {
+  every clash in clashes {
+    clash.earlier <= clash.later < count
+      and clash.gap < period
+      and (clash.earlier < clash.later or clash.gap > 0)
+  }
+}
+
+// The shifts so far have no clash, and the search has passed over none that work.
+spec fn Search.is_sound(self, count: Int, period: Int, clashes: [Clash]) -> Bool {
+  @bans.size == count
+    and @shifts.size <= count
+    and are_sound(@bans, period, clashes)
+    and has_each_clash(@bans, clashes)
+    and avoids(@shifts, period, clashes)
+    and every other: List<Size> {
+      if other.size == count and avoids(other, period, clashes) { comes_first(@shifts, other) }
+    }
+}
+
 spec fn Ban.rules_out(self, shifts: [Size], period: Int, shift: Int) -> Bool {
   period > 0 and every lead in @leads {
     lead.track < shifts.size and (shifts[lead.track] + lead.gap) % period == shift
@@ -123,6 +144,42 @@ proof fn dead_end_recurs(
   if has_leads(other, period, last, leads) and reasons[shift] is some(index) {
     ban_turns(bans[index], shifts, period, shift, other, turn)
   }
+}
+
+// Each new clash is between the same two tracks as the old one, one way around or the other.
+spec fn are_renumbered(renumbered: [Clash], tracks: [Size], clashes: [Clash], period: Int) -> Bool {
+  renumbered.size == clashes.size
+    and every i, new in renumbered { is_renumbered(new, tracks, clashes[i], period) }
+}
+
+spec fn is_renumbered(new: Clash, tracks: [Size], clash: Clash, period: Int) -> Bool {
+  period > 0
+    and new.earlier <= new.later < tracks.size
+    and ((tracks[new.earlier] == clash.earlier
+        and tracks[new.later] == clash.later
+        and new.gap == clash.gap)
+      or (tracks[new.earlier] == clash.later
+        and tracks[new.later] == clash.earlier
+        and (new.gap + clash.gap) % period == 0))
+}
+
+// Shifts that work still do if the tracks are taken in another order.
+proof fn ranked_shifts_avoid(
+  clashes: [Clash],
+  ranking: Ranking,
+  period: Int,
+  reordered: [Clash],
+  shifts: [Size],
+) {
+  require period > 0, are_searchable(clashes, shifts.size, period), avoids(shifts, period, clashes)
+  require every track in ranking.tracks { track < shifts.size }
+  require are_renumbered(reordered, ranking.tracks, clashes, period)
+  claim any ranked: List<Size> {
+    ranked.size == ranking.tracks.size and avoids(ranked, period, reordered)
+  }
+
+  ranked = ranking.tracks.map(track => shifts[track])
+  prove avoids(ranked, period, reordered)
 }
 
 // Each track is one later, and each block is a clash with a new first track.
