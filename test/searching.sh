@@ -1,10 +1,15 @@
 #!/bin/sh
-# Checks when the built program, $PROGRAM, says that it's still searching.
+# Checks when the built program, $PROGRAM, says that it's still searching. This takes a real clock,
+# so the cases run side by side, and give way to the other scripts.
 set -eu
 
 # Ruling out the short patterns for this grid takes hours.
 awk 'BEGIN { for (i = 0; i < 400; i++) print "wheel W" i, 4, "at", 8 * (i % 20), 8 * int(i / 20)
   print "switch all=pass" }' > grid
+
+awk 'BEGIN { for (y = 0; y < 24; y++) for (x = 0; x < 24; x++) print "wheel W" x "_" y, 4, "at", 8 * x, 8 * y
+  print "switch all=pass"
+  for (y = 0; y < 23; y++) for (x = 0; x < 24; x += 2) if (y % 4 > 1) print "switch W" x "_" y "-W" x "_" y + 1 "=keep" }' > lace2
 
 # Stops the program after $2 seconds, and expects it to have said so $1 times by then.
 expect_notes() {
@@ -12,10 +17,38 @@ expect_notes() {
   shift 2
   err=$(mktemp ./err.XXXXXX)
   code=0
-  timeout "$seconds" "$PROGRAM" "$@" > "$err.out" 2> "$err" || code=$?
+  timeout "$seconds" nice -n 19 "$PROGRAM" "$@" > "$err.out" 2> "$err" || code=$?
   [ "$code" = 124 ] && [ ! -s "$err.out" ] && [ "$(wc -l < "$err")" -eq "$notes" ] \
     && [ "$(grep -c 'searching.*very long.*longer pattern' "$err")" -eq "$notes" ] \
     || { echo "$*: expected $notes notes in $seconds s, but got exit code $code: $(cat "$err")"; exit 1; }
 }
 
-expect_notes 1 12 load grid auto
+pids=
+side_by_side() {
+  "$@" &
+  pids="$pids $!"
+}
+
+on_one_core() { STET_CORES=1; export STET_CORES; expect_notes "$@"; }
+with_late_file() { { sleep 6; cat grid; } | expect_notes "$@"; }
+
+# The time that a quick load spends waiting for its reader doesn't count.
+with_late_reader() {
+  awk 'BEGIN { printf "ring 4"; for (i = 0; i < 50000; i++) printf " W%d", i; print "" }' \
+    | "$PROGRAM" load - x. 2> quick.err | { sleep 7; cat > quick.out; }
+  [ -s quick.out ] && [ ! -s quick.err ] || { echo "a quick load said: $(cat quick.err)"; exit 1; }
+}
+
+{ cat grid; echo 'bobbins red W0.1'; } > started
+side_by_side expect_notes 1 12 load grid auto
+side_by_side expect_notes 1 9 load lace2 x.......................
+side_by_side expect_notes 1 9 load started auto --add
+side_by_side on_one_core 1 9 load lace2 auto
+side_by_side expect_notes 0 4 load grid auto
+side_by_side expect_notes 0 7 settings grid W0-W1 -l auto
+side_by_side with_late_file 0 10 load - auto
+side_by_side with_late_reader
+
+failed=0
+for pid in $pids; do wait "$pid" || failed=1; done
+exit $failed
