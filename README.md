@@ -66,6 +66,8 @@ Each track has its own shift. With a shift of 1, the pattern begins at the secon
 
 It prints the file's lines without its `bobbins` lines, then a `switch` line if `-s` was given, and then a line for each track. Loaded tracks are crimson, ivory, teal and gold in turn.
 
+`load` never gives up. If it's still searching five seconds after it has read its file, it says so once on standard error, and goes on. That may take very long, and naming a longer pattern may be quicker. The same goes for `--add`, but `settings` says nothing.
+
 ### Filling just the empty tracks
 With `-a` (`--add`), `load` keeps the file's bobbins, each with its number, color and notch. So you can place a stripe by hand and fill the rest, or follow one pattern with another:
 
@@ -120,7 +122,7 @@ Only tested:
 - **Which settings a survey lists, and their numbers.** It finds groups and repeats by the same code as `braid`. On random machines, its whole output is compared with running `load` and `braid` on each setting.
 - **The crossings,** against a plain version, and that the diagram and the tightened cord keep the same braid.
 - **The shortcuts** that are listed below. Each is compared with a plain version, and the cord's shape has to match to the bit. That's on random machines of up to a few dozen wheels, and on round, flat and square braids of about 36 strands. The quick check for groups is also tried on long rows, grids, and rings with kept switches. Larger runs are only checked by test/large.sh and test/survey.sh, and against the checksums in test/load.sh.
-- **Reading the file** and the patterns, and all that's printed.
+- **Reading the file** and the patterns, and all that's printed. That includes when `load` says that it's still searching (test/searching.sh).
 
 ## How it works
 One step is a permutation, packed in a table of 32-bit notch numbers, and its cycles are the tracks. The repeat is the least common multiple of the lengths of the tracks that have bobbins. Collisions are found by comparing timetables that are packed 64 steps to a word, and groups from the crossings of a single step, so neither has to run the repeat. Only combing runs one, and it then decides by Dynnikov's coordinates. The search for a first bad step skips the stretches in which no bobbin arrives, so one at step four trillion takes 0.15 s.

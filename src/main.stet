@@ -1,8 +1,10 @@
 // maypole: reads a machine's file, and prints what that machine braids.
 import big { Nat }
 import cli
+import cores
 import io
 import system
+import tasks
 import terminal
 import ./cord { CordSteps, TooLong }
 import ./diagram { Diagram }
@@ -64,6 +66,7 @@ Options is cli.Cli { switches as "-s --switch SETTING", command as "COMMAND" }
 data KeptCollide { rejection: Rejection }
 
 const max_default_steps = 48
+const long_search = 5s
 const rejected: u8 = 1
 const bad_input: u8 = 2
 
@@ -88,6 +91,45 @@ fn Run.steps_for(self, machine: Machine) -> Size {
   }
 
   max_default_steps
+}
+
+// The file's lines that `load` prints, and those that it adds. The search runs on another thread,
+// so that this one can keep an eye on the time.
+fn loaded(bytes: [u8], switches: [Text], patterns: [Pattern], fill: Fill) -> (List<u8>, Text) {
+  plan = plan_of(bytes, switches)
+  (lines, added) = if fill.add {
+    machine = Machine(plan) catch rejection { fail KeptCollide { rejection } }
+    (machine_file.all_lines(bytes), cores.compute(() => lines_to_add(machine, switches, patterns)))
+  } else {
+    (
+      machine_file.without_bobbins(bytes),
+      cores.compute(() => lines_afresh(plan, switches, patterns)),
+    )
+  }
+
+  (lines, added else panic("nothing cancels a search"))
+}
+
+fn lines_to_add(machine: Machine, switches: [Text], patterns: [Pattern]) -> Text {
+  kept = Kept(machine.tracks, machine.plan.starts)
+  load = loader.load_best(machine.tracks, machine.plan.layout.meshes, kept, patterns)
+  report.load_lines(machine.plan.layout, switches, kept, load)
+}
+
+fn lines_afresh(plan: Plan, switches: [Text], patterns: [Pattern]) -> Text {
+  tracks = Tracks(plan.step())
+  kept = Kept(tracks, [])
+  load = loader.load_best(tracks, plan.layout.meshes, kept, patterns)
+  report.load_lines(plan.layout, switches, kept, load)
+}
+
+// It waits until it's canceled, since returning would cancel the search.
+fn note_long_search() {
+  if tasks.sleep(long_search) is not :woke { return }
+  Log.line(
+    "maypole: still searching, which may take very long; naming a longer pattern may be quicker"
+  )
+  _ = tasks.sleep(forever)
 }
 
 fn run(options: Options) {
@@ -118,20 +160,10 @@ fn run(options: Options) {
     :load(file, text, fill) => {
       patterns = pattern.choices(text)
       bytes = read_file(file)
-      plan = plan_of(bytes, switches)
-      if fill.add {
-        machine = Machine(plan) catch rejection { fail KeptCollide { rejection } }
-        kept = Kept(machine.tracks, machine.plan.starts)
-        load = loader.load_best(machine.tracks, machine.plan.layout.meshes, kept, patterns)
-        write(machine_file.all_lines(bytes))
-        write(report.load_lines(machine.plan.layout, switches, kept, load))
-      } else {
-        tracks = Tracks(plan.step())
-        kept = Kept(tracks, [])
-        load = loader.load_best(tracks, plan.layout.meshes, kept, patterns)
-        write(machine_file.without_bobbins(bytes))
-        write(report.load_lines(plan.layout, switches, kept, load))
-      }
+      (lines, added) =
+        tasks.cancel_when(() => loaded(bytes, switches, patterns, fill), note_long_search)
+      write(lines)
+      write(added)
     }
     :settings(file, names, reload) => {
       patterns: List<Pattern> = if reload.pattern is some(text) {

@@ -1,6 +1,6 @@
 #!/bin/sh
 # Checks when the built program, $PROGRAM, says that it's still searching. This takes a real clock,
-# so the cases run side by side, and give way to the other scripts.
+# so the cases run a few at a time.
 set -eu
 
 # Ruling out the short patterns for this grid takes hours.
@@ -17,19 +17,13 @@ expect_notes() {
   shift 2
   err=$(mktemp ./err.XXXXXX)
   code=0
-  timeout "$seconds" nice -n 19 "$PROGRAM" "$@" > "$err.out" 2> "$err" || code=$?
+  timeout "$seconds" "$PROGRAM" "$@" > "$err.out" 2> "$err" || code=$?
   [ "$code" = 124 ] && [ ! -s "$err.out" ] && [ "$(wc -l < "$err")" -eq "$notes" ] \
     && [ "$(grep -c 'searching.*very long.*longer pattern' "$err")" -eq "$notes" ] \
     || { echo "$*: expected $notes notes in $seconds s, but got exit code $code: $(cat "$err")"; exit 1; }
 }
 
-pids=
-side_by_side() {
-  "$@" &
-  pids="$pids $!"
-}
-
-on_one_core() { STET_CORES=1; export STET_CORES; expect_notes "$@"; }
+on_one_core() { (export STET_CORES=1; expect_notes "$@"); }
 with_late_file() { { sleep 6; cat grid; } | expect_notes "$@"; }
 
 # The time that a quick load spends waiting for its reader doesn't count.
@@ -40,14 +34,12 @@ with_late_reader() {
 }
 
 { cat grid; echo 'bobbins red W0.1'; } > started
-side_by_side expect_notes 1 12 load grid auto
-side_by_side expect_notes 1 9 load lace2 x.......................
-side_by_side expect_notes 1 9 load started auto --add
-side_by_side on_one_core 1 9 load lace2 auto
-side_by_side expect_notes 0 4 load grid auto
-side_by_side expect_notes 0 7 settings grid W0-W1 -l auto
-side_by_side with_late_file 0 10 load - auto
-side_by_side with_late_reader
+{ expect_notes 1 12 load grid auto; expect_notes 0 4 load grid auto; with_late_reader; } &
+pids=$!
+{ expect_notes 1 9 load lace2 x.......................; expect_notes 1 9 load started auto --add; } &
+pids="$pids $!"
+{ on_one_core 1 9 load lace2 auto; expect_notes 0 7 settings grid W0-W1 -l auto; with_late_file 0 10 load - auto; } &
+pids="$pids $!"
 
 failed=0
 for pid in $pids; do wait "$pid" || failed=1; done
