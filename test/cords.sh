@@ -1,0 +1,25 @@
+#!/bin/sh
+# Finds the groups of very large cords with the built program, $PROGRAM. The laboratory allows five
+# seconds for each. The checksums are of what it printed when it tried every pair of strands.
+set -eu
+
+# A lace of $1 by $1 wheels with $2 notches. Its switches repeat every $3 columns, and $4 says for
+# each wheel of the repeat whether it passes to the right, and whether it passes downward.
+lace() {
+  awk -v n="$1" -v size="$2" -v width="$3" -v passes="$4" 'BEGIN { height = split(passes, s) / width
+    for (y = 0; y < n; y++) for (x = 0; x < n; x++) { w = "W" x "_" y; p = s[y % height * width + x % width + 1]
+      print "wheel", w, size, "at", 2 * size * x, 2 * size * y
+      if (p ~ /r/ && x < n - 1) print "switch " w "-W" x + 1 "_" y "=pass"
+      if (p ~ /d/ && y < n - 1) print "switch " w "-W" x "_" y + 1 "=pass" } }' | "$PROGRAM" load - auto
+}
+
+expect_braid() {
+  cat > machine
+  timeout 5 "$PROGRAM" braid machine -n 0 > out || { echo "$1: exit code $?"; exit 1; }
+  [ "$(cksum < out)" = "$2" ] || { echo "$1: expected $2, but got $(cksum < out)"; exit 1; }
+}
+
+lace 192 4 3 'rd r r rd rd rd d d d' | expect_braid 'the net' '1999084770 147569'
+
+printf 'wheel A 100001\nwheel B 100001 on A 90\n' | timeout 5 "$PROGRAM" settings - -l x. > out
+printf 'tried 2, run 1, one cord 1\ngroups 1, bobbins 100001, repeat 200002: A-B=pass\n' | cmp - out
