@@ -10,17 +10,21 @@ import parallel
 import vectors { vec2 }
 import ./combing { braids_nothing }
 import ./crossings { Bobbin, Lanes }
+import ./layers { layers_of }
 import ./layout { Layout, Point, heading }
 import ./machine { Machine }
 import ./paths { exact_point_on_way, last_sample, samples_per_step, seen_from }
 import ./permutation { Notch }
 import ./proofs/remainders { coincidence, coincides, wraps_within }
-import ./spacings { Spacing, Spacings }
+import ./spacings { Run, Spacing, Spacings }
 import ./tracks { Steps, Tracks, comes_from_behind }
 import ./windings { woven_pairs }
 
 // A large region is first looked at in this many of its notches, and then in this many.
 const glances = [32, 96]
+
+// It's quickest to try each pair of strands in a group that has at most this many.
+const few_strands = 64
 
 // The views are 15 degrees apart. Half a turn is enough, since what only lies on top from one side
 // only lies underneath from the other.
@@ -53,16 +57,34 @@ pub fn groups_of(machine: Machine) -> List<List<Bobbin>> {
 
 // A strand that's lifted off may be all that joined two tracks, so what's left is sorted into
 // regions again.
-fn split_up(machine: Machine, views: [View], take bobbins: List<Bobbin>) -> List<List<Bobbin>> {
+fn split_up(
+  machine: Machine,
+  views: [View],
+  take bobbins: List<Bobbin>,
+  few: Size = few_strands,
+) -> List<List<Bobbin>> {
+  runs: List<List<Run>> = if bobbins.size > few {
+    parallel.map(views, view => view.overs.runs())
+  } else {
+    []
+  }
+
   var unsure: List<List<Bobbin>> = [bobbins], groups = List<List<Bobbin>>()
   while unsure.pop() is some(group) {
-    if lift_apart(machine, views, group) is some((one, other)) {
+    if group.size > few {
+      layers = layer_apart(machine, runs, group)
+      if layers.size > 1 {
+        unsure.append(layers)
+        continue
+      }
+    } else if lift_apart(machine, views, group) is some((one, other)) {
       unsure.push(one)
       unsure.push(other)
-    } else {
-      parts = regions_among(machine, group.sorted()).map(region => region.bobbins)
-      if parts.size == 1 { groups.append(parts) } else { unsure.append(parts) }
+      continue
     }
+
+    parts = regions_among(machine, group.sorted()).map(region => region.bobbins)
+    if parts.size == 1 { groups.append(parts) } else { unsure.append(parts) }
   }
 
   groups
@@ -222,6 +244,18 @@ fn drag_along(group: [Bobbin], drags: fn(Bobbin, Bobbin) -> Bool) -> (List<Bobbi
   }
 
   (dragged, staying)
+}
+
+// Splits the group into the parts that are in one layer in every view, given each view's runs.
+fn layer_apart(machine: Machine, views: [List<Run>], group: [Bobbin]) -> List<List<Bobbin>> {
+  seats = group.map(bobbin => machine.tracks.seats[machine.plan.starts[bobbin]])
+  layers = parallel.map(views, overs => layers_of(machine.tracks, seats, overs))
+  var parts = Map<List<Size>, List<Bobbin>>()
+  for strand, bobbin in group {
+    parts.get_or_insert(layers.map(view => view[strand]), []).push(bobbin)
+  }
+
+  parts.values()
 }
 
 // Whether two bobbins cross depends on no others, so some of a region's notches show some of its

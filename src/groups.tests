@@ -306,8 +306,10 @@ test "whatever goes over what, a region is split until no rule can split it furt
   }
 
   for region in regions_of(machine) {
-    expect split_up(machine, [view], region.bobbins).sorted()
-      == linked_parts(region.bobbins, Ties(machine), [overs]).sorted()
+    expected = linked_parts(region.bobbins, Ties(machine), [overs]).sorted()
+    for few in [1, 3, few_strands] {
+      expect split_up(machine, [view], region.bobbins, few).sorted() == expected
+    }
   }
 }
 
@@ -493,7 +495,21 @@ test "a glance at a row, a grid or a ring with kept switches never changes its g
   expect groups_of(machine) == plainly_combed(machine, expected)
 }
 
-test "among those are cords that a glance shows to be whole, and ones that aren't whole" {
+test "layers part any machine's strands just as trying each pair does" (
+  shape: LargeShape,
+  seed: u64,
+) {
+  set_time_limit(120s)
+  for machine in [shape.machine(seed), varied_machine(seed, 12), cored_machine(seed)] {
+    for region in regions_of(machine) {
+      views = full_views(machine, region)
+      expect split_up(machine, views, region.bobbins, few: 1).sorted()
+        == split_up(machine, views, region.bobbins, few: region.bobbins.size).sorted()
+    }
+  }
+}
+
+test "among the large shapes are cords that a glance shows to be whole, and ones that aren't whole" {
   set_time_limit(120s)
   shape = each(LargeShape.flat_braid, LargeShape.strip, LargeShape.long_strip, LargeShape.cut_ring)
   var glanced = 0, loose = 0

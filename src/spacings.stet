@@ -32,6 +32,44 @@ pub fn Spacings.list(self) -> List<Spacing> {
   spacings
 }
 
+// The spacings of two tracks whose leads are from `first` up to `end`.
+pub data Run { over: u32, under: u32, first: u32, end: u32 }
+
+// The spacings in order, with those that follow on from each other as one run.
+pub fn Spacings.runs(self) -> List<Run> {
+  var runs = List<Run>()
+  for entry in @words.entry_list().sorted_by(entry => entry.key) {
+    (over, under, index) = entry.key
+    var bits = entry.value
+    while bits != 0 {
+      low = bits.trailing_zeros()
+      (first, count) = (64 * index + u32(low), u32((~(bits >> low)).trailing_zeros()))
+      bits &= bits +% (u64(1) << low)  // The carry clears the lowest run of ones.
+      if runs.last() is some(last) and (last.over, last.under, last.end) == (over, under, first) {
+        runs[runs.size - 1].end += count
+      } else {
+        runs.push(Run { over, under, first, end: first + count })
+      }
+    }
+  }
+
+  runs
+}
+
+test "its runs have the same spacings, in order" (stretches: List<(Bool, u8, u8)>) {
+  var spacings = Spacings(), listed = List<Spacing>()
+  for (track, first, count) in stretches {
+    for lead in u32(first)..u32(first) + count { spacings.add((u32(Int(track)), 0, lead)) }
+  }
+
+  for run in spacings.runs() {
+    expect listed.last() != (run.over, run.under, run.first -% 1)
+    for lead in run.first..run.end { listed.push((run.over, run.under, lead)) }
+  }
+
+  expect listed == spacings.list().sorted()
+}
+
 test "it holds just what a plain set does" (rows: List<(Bool, Bool, u8)>, start: u32) {
   added =
     rows.map(((first, second, lead)) => (u32(Int(first)), u32(Int(second)), start +% u32(lead)))
