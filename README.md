@@ -121,7 +121,7 @@ Only tested:
 - **That `--add` keeps each bobbin's number, color and notch,** by reading back what it prints for random files, and that it changes nothing on those with no bobbins.
 - **Which settings a survey lists, and their numbers.** It finds groups and repeats by the same code as `braid`. On random machines, its whole output is compared with running `load` and `braid` on each setting.
 - **The crossings,** against a plain version, and that the diagram and the tightened cord keep the same braid.
-- **The shortcuts** that are listed below. Each is compared with a plain version, and the cord's shape has to match to the bit. That's on random machines of up to a few dozen wheels, and on round, flat and square braids of about 36 strands. The quick check for groups is also tried on long rows, grids, and rings with kept switches. Larger runs are only checked by test/large.sh and test/survey.sh, and against the checksums in test/load.sh.
+- **The shortcuts** that are listed below. Each is compared with a plain version, and the cord's shape has to match to the bit. That's on random machines of up to a few dozen wheels, and on round, flat and square braids of about 36 strands. The quick check for groups is also tried on long rows, grids, and rings with kept switches. So are the layers and patches that part a large cord, with their sizes turned down. Larger runs are only checked by test/large.sh, test/survey.sh and test/lace.sh, and against the checksums in test/load.sh and test/cords.sh.
 - **Reading the file** and the patterns, and all that's printed. That includes when `load` says that it's still searching (test/searching.sh).
 
 ## How it works
@@ -133,6 +133,8 @@ A long run mostly repeats itself, and the program does that work once:
 - `picture` tightens one lap of the cord's middle in place of all those that are exactly like it. The rest of the cord is shared among the cores.
 - A large cord is first checked for groups from the crossings in a few of its notches, which usually show that it holds together.
 
+Any other large cord is parted without trying each pair of its strands, since those that one strand lies on are in a few stretches of each track. A wide lace is first looked at in small patches, and crossings between distant strands are then kept only where they could join two parts.
+
 These times are on four cores, with the output thrown away. Through a pipe, the two that print gigabytes take 0.3 to 0.5 s.
 
 | Machine | Command | Prints | Time | Memory |
@@ -141,8 +143,10 @@ These times are on four cores, with the output thrown away. Through a pipe, the 
 | The same | `crossings -n 100000` | 1.9 GB | 15 ms | 6 MB |
 | The same | `braid -n 20000` | 0.9 GB | 12 ms | 11 MB |
 | A ring of 50,000 wheels, with 100,000 bobbins | `braid -n 0` | 0.8 MB | 20 ms | 20 MB |
+| A 192 by 192 net, with 24,576 bobbins | `braid -n 0` | 0.1 MB | 0.7 s | 0.2 GB |
+| A plait of 100,001 strands, on two wheels | `braid -n 0` | 0.8 MB | 0.2 s | 90 MB |
 
-Memory is usually the limit on size. It's about 90 bytes a notch to find the repeat and the groups of such a ring, and about 200 more to take steps, plus the drawing. Two bobbins on a wheel of 5,000,000 notches take 1.7 GB to search for groups, and 6 GB to picture. A picture that's right on its limits takes 2 s and 0.4 GB for machines/maypole.txt, but a cord that doesn't settle into laps can take minutes, and 7 GB or more. Time is the limit for a very long row, whichever way it faces, where the work can grow with the square of its length: finding two loose strands on a row of 20,000 wheels takes about 15 s.
+Memory is usually the limit on size. It's about 90 bytes a notch to find the repeat and the groups of such a ring, and about 200 more to take steps, plus the drawing. Two bobbins on a wheel of 5,000,000 notches take 1.7 GB to search for groups, and 6 GB to picture. A picture that's right on its limits takes 2 s and 0.4 GB for machines/maypole.txt, but a cord that doesn't settle into laps can take minutes, and 7 GB or more. A 192 by 192 lace that falls into many pieces can take 7 s and 0.6 GB. Time is the limit for a very long row, whichever way it faces, where the work can grow with the square of its length: finding two loose strands on a row of 20,000 wheels takes about 15 s.
 
 ### Where loading and surveying get slow
 Two tracks that meet rule out some gaps between their shifts, so `load` searches among the shifts without running the machine. It remembers its dead ends, and goes straight back to the track that's to blame. A long search also spends a little of its time taking the tightest tracks first, which soon rules out a pattern if a few tracks have no room for it, wherever they're listed. Unless a row says otherwise, these have 4-notch wheels and every switch passing.

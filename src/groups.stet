@@ -24,7 +24,13 @@ import ./windings { woven_pairs }
 const glances = [32, 96]
 
 // It's quickest to try each pair of strands in a group that has at most this many.
-const few_strands = 64
+const few_strands = 256
+
+// A region with more tracks and more bobbins than these is first looked at in patches, which are
+// about this many wheels wide.
+const max_unpatched_tracks = 32
+const max_unpatched_bobbins = 1024
+const patch_width = 6
 
 // The views are 15 degrees apart. Half a turn is enough, since what only lies on top from one side
 // only lies underneath from the other.
@@ -36,9 +42,12 @@ pub fn groups_of(machine: Machine) -> List<List<Bobbin>> {
   for region in take regions_of(machine) {
     if is_plainly_whole(machine, region) {
       groups.push(take region.bobbins)
+    } else if region.tracks.size > max_unpatched_tracks
+        and region.bobbins.size > max_unpatched_bobbins {
+      groups.append(split_by_patches(machine, region, patch_width))
     } else {
-      notches = region.tracks.flat_map(track => copy machine.tracks.cycles[track])
-      groups.append(split_up(machine, views_of(machine, notches), take region.bobbins))
+      views = views_of(machine, region.notches(machine))
+      groups.append(split_up(machine, views, take region.bobbins))
     }
   }
 
@@ -53,6 +62,66 @@ pub fn groups_of(machine: Machine) -> List<List<Bobbin>> {
 
   combed.sort_by(group => group[0])
   combed
+}
+
+// Most of a wide lace's crossings are between strands that are far apart, and there are too many to
+// keep. Those within small patches are usually enough to hold nearly all of it together. More
+// crossings can only join those parts, so none is needed between tracks that lie in the same one.
+fn split_by_patches(machine: Machine, region: Region, width: Size) -> List<List<Bobbin>> {
+  (starts, seats, notches) = (machine.plan.starts, machine.tracks.seats, region.notches(machine))
+  patches = patches_of(machine.plan.layout, notches, width)
+  var views = empty_views()
+  add_crossings(
+    edit views,
+    machine,
+    patches.flatten(),
+    patches.map(patch => patch.size),
+    (_, _) => true,
+  )
+  parts = split_up(machine, views, region.bobbins)
+  if parts.size == 1 or patches.size == 1 { return parts }
+
+  // The part that has all of a track's bobbins, if one does.
+  var homes = Map<u32, Size?>()
+  for index, part in parts {
+    for bobbin in part {
+      edit home = homes.get_or_insert(seats[starts[bobbin]].track, index)
+      if home != index { home = none }
+    }
+  }
+
+  notch_homes =
+    notches.map(notch => homes.get(seats[notch].track) else panic("its track is loaded"))
+  add_crossings(
+    edit views,
+    machine,
+    notches,
+    [notches.size],
+    (a, b) => notch_homes[a] is none or notch_homes[a] != notch_homes[b],
+  )
+  split_up(machine, views, region.bobbins)
+}
+
+// Deals the notches' wheels into strips from left to right, and cuts those into patches.
+fn patches_of(layout: Layout, notches: [Notch], width: Size) -> List<List<Notch>> {
+  wheels = notches.group_by(notch => layout.wheel_indexes[notch]).values()
+  var patches = List<List<Notch>>()
+  by_x = wheels.sorted_by(own => layout.wheel_of(own[0]).disc.center.x)
+  for strip in overlapping(by_x, width * wheels.size.isqrt()) {
+    by_y = strip.sorted_by(own => layout.wheel_of(own[0]).disc.center.y)
+    for patch in overlapping(by_y, width * width) { patches.push(patch.flat_map(own => copy own)) }
+  }
+
+  patches
+}
+
+// Stretches of this size that overlap by a quarter, so that neighbors are together in one of them.
+fn overlapping(wheels: [List<Notch>], size: Size) -> List<[List<Notch>]> {
+  step = size - size / 4
+  List.filled_by(
+    max(wheels.size - size, 0).ceil_div(step) + 1,
+    i => wheels[i * step..].first_items(size),
+  )
 }
 
 // A strand that's lifted off may be all that joined two tracks, so what's left is sorted into
@@ -92,6 +161,10 @@ fn split_up(
 
 // Loaded tracks that are joined by shared wheels or by weaving, and their bobbins, both in order.
 data Region { tracks: List<Size> = [], bobbins: List<Bobbin> = [] }
+
+fn Region.notches(self, machine: Machine) -> List<Notch> {
+  @tracks.flat_map(track => copy machine.tracks.cycles[track])
+}
 
 fn regions_of(machine: Machine) -> List<Region> {
   regions_among(machine, List.filled_by(machine.plan.starts.size, i => Bobbin(i)))
@@ -192,25 +265,48 @@ fn viewpoints(layout: Layout) -> List<Point> {
 // no need to run a whole repeat. Some of those bobbins collide, but at spacings that the machine's
 // own don't have.
 fn views_of(machine: Machine, notches: [Notch]) -> List<View> {
+  var views = empty_views()
+  add_crossings(edit views, machine, notches, [notches.size], (_, _) => true)
+  views
+}
+
+fn empty_views() -> List<View> { view_turns.map(_ => View { overs: Spacings() }) }
+
+// The notches are one patch after another, of these sizes. This adds the crossings within each
+// patch to the views, for the pairs of indexes in `notches` that are wanted.
+inline fn add_crossings(
+  edit views: [View],
+  machine: Machine,
+  notches: [Notch],
+  sizes: [Size],
+  is_wanted: pure fn(Size, Size) -> Bool,
+) {
   (plan, tracks) = (machine.plan, machine.tracks)
   at_rest = parallel.map(notches, notch => exact_point_on_way(plan, notch, last_sample))
   samples = List.filled_by(samples_per_step, sample => {
     parallel.map(notches, notch => exact_point_on_way(plan, tracks.step.targets[notch], sample))
   })
 
-  parallel.map(viewpoints(plan.layout), right => {
-    var lanes = Lanes.of(notches.size, i => seen_from(at_rest[i], right))
-    var view = View { overs: Spacings() }
-    for points in samples {
-      lanes.move_to(
-        i => seen_from(points[i], right),
-        crossing => view.overs.add(
-          spacing(tracks, notches[crossing.over()], notches[crossing.under()])
-        ),
-      )
-    }
+  rights = viewpoints(plan.layout)
+  views.parallel_each((index, edit view) => {
+    right = rights[index]
+    var first = 0
+    for size in sizes {
+      var lanes = Lanes.of(size, i => seen_from(at_rest[first + i], right))
+      for points in samples {
+        lanes.move_to(
+          i => seen_from(points[first + i], right),
+          crossing => {
+            (over, under) = (first + crossing.over(), first + crossing.under())
+            if is_wanted(over, under) {
+              view.overs.add(spacing(tracks, notches[over], notches[under]))
+            }
+          },
+        )
+      }
 
-    view
+      first += size
+    }
   })
 }
 

@@ -481,7 +481,7 @@ fn LargeShape.machine(self, seed: u64) -> Machine {
 }
 
 fn full_views(machine: Machine, region: Region) -> List<View> {
-  views_of(machine, region.tracks.flat_map(track => copy machine.tracks.cycles[track]))
+  views_of(machine, region.notches(machine))
 }
 
 test "a glance at a row, a grid or a ring with kept switches never changes its groups" (
@@ -505,6 +505,25 @@ test "layers part any machine's strands just as trying each pair does" (
       views = full_views(machine, region)
       expect split_up(machine, views, region.bobbins, few: 1).sorted()
         == split_up(machine, views, region.bobbins, few: region.bobbins.size).sorted()
+    }
+  }
+}
+
+// A grid with many kept switches, and so with many tracks, of which some are loose.
+fn random_lace(seed: u64) -> Machine {
+  var rng = random.new(seed)
+  (columns, rows) = (4 + rng.below(6), 4 + rng.below(6))
+  loaded_machine(edit rng, grid(columns, rows), rng.below(columns * rows), longest_repeat: 1 << 40)
+}
+
+test "looking at patches first never changes the groups, however small they are" (seed: u64) {
+  set_time_limit(120s)
+  for machine in [random_lace(seed), varied_machine(seed, 12), cored_machine(seed)] {
+    for region in regions_of(machine) {
+      expected = split_up(machine, full_views(machine, region), region.bobbins).sorted()
+      for width in [1, 2, 4] {
+        expect split_by_patches(machine, region, width).sorted() == expected
+      }
     }
   }
 }

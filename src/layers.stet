@@ -49,6 +49,7 @@ type Rack {
   pull: Pull,
   seats: List<Seat>,
   is_dragged: List<Bool>,
+  dragged_count: Size = 0,
   rails: List<Rail> = [],
   rails_of: Map<u32, List<Size>> = Map(),
 }
@@ -95,10 +96,12 @@ fn Rack.place_of(self, strand: Size, period: Size) -> Size {
 // nothing left for it to drag.
 fn Rack.pull_on(edit self, first: Size, finish: fn(Size)) {
   if replace(edit @is_dragged[first], true) { return }
+  @dragged_count += 1
   var chain: List<Size> = [first]
   while chain.last() is some(moving) {
-    if @next_dragged(moving) is some(next) {
+    if @dragged_count < @seats.size and @next_dragged(moving) is some(next) {
       @is_dragged[next] = true
+      @dragged_count += 1
       chain.push(next)
     } else {
       finish(moving)
