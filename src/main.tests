@@ -365,6 +365,19 @@ test "a picture that's right on a limit isn't, so its collision is reported" wit
   })
 }
 
+// A wheel with a bobbin in every notch.
+fn full_wheel(bobbins: Size) -> Text {
+  "wheel A {bobbins}\nbobbins red {List.filled_by(bobbins, i => "A.{i + 1}").join(" ")}\n"
+}
+
+test "a picture of more than 10,000 bobbins is refused, even with no steps" with scenarios {
+  set_time_limit(120s)
+  with_tool(() => {
+    expect run_command("picture - -n 0", input: full_wheel(10_001))
+      == refusal(2, "a picture has at most 10,000 bobbins, not 10,001")
+  })
+}
+
 test "the other commands can take more steps than a picture" with scenarios {
   with_tool(() => {
     expect run_command("crossings - -n 1000001", input: "wheel A 2") == CommandResult {}
