@@ -89,6 +89,7 @@ pub fn Cord.slice(self, at: Size) -> Points {
 // bobbins in their starting notches.
 pub fn shape(machine: Machine, groups: [List<Bobbin>], steps: Size, rounds: Size = 800) -> Cord {
   proved require steps <= 1_000_000 and steps * machine.plan.starts.size <= 10_000_000
+  proved require machine.plan.starts.size <= 10_000
 
   centers = centers_of(machine, groups)
   links = pull_tight(slack_links(machine, centers, steps, rounds), centers)
