@@ -35,7 +35,7 @@ None.
 - A track goes around another if, in one lap, it makes more turns around it one way than the other.
 - Two strands only just graze if they come within 0.1 of being abreast, and get no farther than that past each other. That may or may not count as a crossing.
 - Without `-n`, `braid` and `crossings` show one repeat, up to 48 steps, and `picture` shows 48. The repeat, the groups and collisions never depend on `-n`.
-- The picture shows the bobbins in their starting notches, and the cord from the steps that led up to that, with yarn 2 mm thick. Its limits on steps apply to the default of 48 too.
+- The picture shows the bobbins in their starting notches, and the cord from the steps that led up to that, with yarn 2 mm thick. Its limits on steps apply to the default of 48 too. If it has too many bobbins as well as too many steps for them, the bobbins are reported.
 - A very long row may be slow to search for groups, at any slant.
 - A late collision on two huge wheels may be slow to find, if bobbins keep arriving at their switch.
 - `load` may be slow in the cases that README.md gives, with or without `--add`, and has no limit on its time.

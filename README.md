@@ -41,7 +41,7 @@ after 2 steps:
 
 `-s A-B=keep` sets a switch on top of the file's setting, and can be repeated. It can also have several settings, as in `-s "all=pass A-B=keep"`. A FILE of `-` is standard input. The exit code is 1 for a collision or a pattern that `load` can't place, and 2 for a bad file or command line, or output that can't be written.
 
-A machine has at most 5,000,000 notches in all. A picture has at most 1,000,000 steps, and its steps times its bobbins are at most 10,000,000. Anything larger is refused with exit code 2, before any collision is reported.
+A machine has at most 5,000,000 notches in all. A picture has at most 10,000 bobbins and 1,000,000 steps, and its steps times its bobbins are at most 10,000,000. Anything larger is refused with exit code 2, before any collision is reported.
 
 ## Describing a machine
 machines/ has five to start from.
@@ -107,7 +107,7 @@ The proofs start from a layout, which says which way each wheel turns and which 
 - The bobbins that `load` places never collide. The tracks that fit get the pattern, with the least shifts that work, and the others get none. It refuses a pattern just if no track fits or no shifts work, and refuses `auto` just if that's so of all the patterns that it tries.
 - The same holds with `--add`, where only an empty track can fit. The new bobbins never collide with the ones that are kept, and never join them on a track.
 - A survey lists no setting twice, and puts the fewest groups first and then the most bobbins. It judges that a setting runs just if the bobbins never collide, or with `-l`, just if it can be loaded. That it judges each setting in turn, and lists just those that run, is only tested.
-- A picture's cord is never worked out for more steps than its limits allow.
+- A picture's cord is never worked out for more steps or bobbins than its limits allow.
 
 It's also proved that no layout has more than 5,000,000 notches, and that wheels are refused for their total just if they have more. That a size is refused at once, and that a picture within its limits is drawn, are only tested.
 

@@ -14,22 +14,30 @@ pub const fan_slices = 3 * samples_per_step
 
 const gathering = 0.002
 
-// These keep a mistyped length from using up the memory.
+// These keep a mistyped length from using up the memory, and a wide cord from filling the disk.
 const max_steps = 1_000_000
+const max_bobbins = 10_000
 const max_bobbin_steps = 10_000_000
 
 pub type CordSteps = Int where 0 <= it <= max_steps
-pub data TooLong { bobbins: Size }
+pub type TooLarge = wide(bobbins: Size) | long(bobbins: Size)
 
-pub fn TooLong.message(self) -> Text {
-  most = (max_bobbin_steps / @bobbins).with_noun("step", "steps")
-  "with {@bobbins.with_commas()} bobbins, a picture has at most {most}, since steps times bobbins can't pass {max_bobbin_steps.with_commas()}"
+pub fn TooLarge.message(self) -> Text {
+  match self {
+    :wide(bobbins) =>
+      "a picture has at most {max_bobbins.with_commas()} bobbins, not {bobbins.with_commas()}"
+    :long(bobbins) => {
+      most = (max_bobbin_steps / bobbins).with_noun("step", "steps")
+      "with {bobbins.with_commas()} bobbins, a picture has at most {most}, since steps times bobbins can't pass {max_bobbin_steps.with_commas()}"
+    }
+  }
 }
 
-pub fn check_length(steps: CordSteps, bobbins: Size) {
-  claim fails == (steps * bobbins > 10_000_000)
+pub fn check_size(steps: CordSteps, bobbins: Size) {
+  claim fails == (bobbins > 10_000 or steps * bobbins > 10_000_000)
 
-  if steps * bobbins > max_bobbin_steps { fail TooLong { bobbins } }
+  if bobbins > max_bobbins { fail TooLarge.wide(bobbins) }
+  if steps * bobbins > max_bobbin_steps { fail TooLarge.long(bobbins) }
 }
 
 // A slice has the points of the stored one at `index`, and is this many laps after it.

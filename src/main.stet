@@ -6,7 +6,7 @@ import io
 import system
 import tasks
 import terminal
-import ./cord { CordSteps, TooLong }
+import ./cord { CordSteps, TooLarge }
 import ./diagram { Diagram }
 import ./groups { groups_of }
 import ./kept { Kept }
@@ -145,7 +145,7 @@ fn run(options: Options) {
     }
     :picture(file, length) => {
       plan = read_plan(file, switches)
-      cord.check_length(length.steps, plan.starts.size)
+      cord.check_size(length.steps, plan.starts.size)
       machine = Machine(plan)
       groups = groups_of(machine)
       shape = cord.shape(machine, groups, length.steps)
@@ -191,7 +191,7 @@ fn main() -> u8 {
       Mistake(e) => (bad_input, "--switch: {e.message}")
       LayoutError(e) => (bad_input, e.message())
       SurveyError(e) => (bad_input, e.message())
-      TooLong(e) => (bad_input, e.message())
+      TooLarge(e) => (bad_input, e.message())
       io.Error(e) => (bad_input, "{e}")
     }
 

@@ -378,6 +378,17 @@ test "a picture of more than 10,000 bobbins is refused, even with no steps" with
   })
 }
 
+test "that comes before any collision or limit on its steps, and only in a picture" with scenarios {
+  set_time_limit(120s)
+  with_tool(() => {
+    colliding = "wheel B 10000 on A 90\nbobbins red B.1"
+    expect run_command("picture -{each("", " -n 1000000")}", input: full_wheel(10_000) + colliding)
+      == refusal(2, "a picture has at most 10,000 bobbins, not 10,001")
+    expect run_command("picture -", input: full_wheel(9_999) + colliding).exit_code == 1
+    expect run_command("bobbins - 0", input: full_wheel(10_001)).exit_code == 0
+  })
+}
+
 test "the other commands can take more steps than a picture" with scenarios {
   with_tool(() => {
     expect run_command("crossings - -n 1000001", input: "wheel A 2") == CommandResult {}

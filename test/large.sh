@@ -44,3 +44,9 @@ grep -q '^repeat: 5000000 steps' out
 if grep -q warning out; then exit 1; fi
 printf 'wheel A 3\nwheel B 3 on A 90\nswitch all=pass\nbobbins red A.1 B.2 A.2\n' > plait
 "$PROGRAM" picture plait -n 1000000 | tail -n 1 | grep -qx '</svg>'
+
+# The widest picture is drawn too.
+awk 'BEGIN { printf "ring 4"; for (i = 0; i < 5000; i++) printf " W%d", i; print "\nswitch all=pass" }' \
+  | "$PROGRAM" load - x. | "$PROGRAM" picture - -n 0 > out
+grep -q '>machine: 5,000 wheels, 10,000 bobbins on 2 tracks<' out
+tail -n 1 out | grep -qx '</svg>'
