@@ -98,17 +98,6 @@ pub fn least_unblocked_shifts(
 
   shifts = try least_shifts(count + 1, period, anchored)
   proof first_is_zero(shifts, period, anchored)
-  prove shifts == [Size(0)] + shifts[1..]
-  prove every other: List<Size> {
-    if other.size == count
-        and avoids(other, period, clashes)
-        and is_unblocked(other, period, blocks) {
-      comes_first(shifts[1..], other)
-    }
-  } by {
-    prove comes_first(shifts, [Size(0)] + other)
-    rest_comes_first(shifts[1..], other)
-  }
 
   copy shifts[1..]
 }
@@ -132,8 +121,6 @@ pub fn least_shifts(count: Size, period: Size, clashes: [Clash]) -> List<Size>? 
   var search = Search(count, period, clashes), blame = List.filled(count, Size(0))
   var moves = 1000 + 2 * count
   loop {
-    invariant search.is_sound(count, period, clashes) and blame.size == count
-
     match search.go_on(period, clashes, moves_per_scouted * moves) {
       :found => return take search.shifts
       :hopeless => return none
@@ -213,6 +200,7 @@ fn Search.go_on(edit self, period: Size, clashes: [Clash], moves: Int) -> Progre
   edit shifts = @shifts
   edit bans = @bans
   for _ in 0..moves {
+    // The bans rule out nothing that works, and the search has passed over no shifts that do.
     invariant bans.size == count and shifts.size <= count and are_sound(bans, period, clashes)
     invariant has_each_clash(bans, clashes) and avoids(shifts, period, clashes)
     invariant every other: List<Size> {

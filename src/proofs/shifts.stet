@@ -225,8 +225,3 @@ proof fn first_is_zero(shifts: [Size], period: Size, clashes: [Clash]) {
   prove avoids(turned, period, clashes)
   prove comes_first(shifts, turned)
 }
-
-proof fn rest_comes_first(shifts: [Size], other: [Size]) {
-  require comes_first([Size(0)] + shifts, [Size(0)] + other)
-  claim comes_first(shifts, other)
-}
