@@ -39,6 +39,7 @@ None.
 - A very long row may be slow to search for groups, at any slant.
 - A late collision on two huge wheels may be slow to find, if bobbins keep arriving at their switch.
 - `load` may be slow in the cases that README.md gives, with or without `--add`, and has no limit on its time.
+- `load` says that it's still searching only during its search for shifts. So `--add` says nothing while it's checking whether the file's own bobbins collide, though that time counts toward the five seconds.
 - One `-s` can have several settings, with any white space around them. They apply in order. One that has none is refused.
 - `load` copies the file's lines byte for byte, with any CR LF, byte order mark or comment that isn't UTF-8. Without `--add`, a `bobbins` line goes whole, with its comment. The lines that it adds end in LF, and its `switch` line has one space between settings.
 - A track fits a pattern by the pattern's whole length, so `x.x.` leaves a track of 6 notches empty, though `x.` loads it.

@@ -149,7 +149,7 @@ These times are on four cores, with the output thrown away. Through a pipe, the 
 Memory is usually the limit on size. It's about 90 bytes a notch to find the repeat and the groups of such a ring, and about 200 more to take steps, plus the drawing. Two bobbins on a wheel of 5,000,000 notches take 1.7 GB to search for groups, and 6 GB to picture. A picture that's right on its limits takes 2 s and 0.4 GB for machines/maypole.txt, but a cord that doesn't settle into laps can take minutes, and 7 GB or more. A 192 by 192 lace that falls into many pieces can take 7 s and 0.6 GB. Time is the limit for a very long row, whichever way it faces, where the work can grow with the square of its length: finding two loose strands on a row of 20,000 wheels takes about 15 s.
 
 ### Where loading and surveying get slow
-Two tracks that meet rule out some gaps between their shifts, so `load` searches among the shifts without running the machine. It remembers its dead ends, and goes straight back to the track that's to blame. A long search also spends a little of its time taking the tightest tracks first, which soon rules out a pattern if a few tracks have no room for it, wherever they're listed. Unless a row says otherwise, these have 4-notch wheels and every switch passing.
+Two tracks that meet rule out some gaps between their shifts, so `load` searches among the shifts without running the machine. It remembers its dead ends, and goes straight back to the track that's to blame. A long search also spends a little of its time taking the tightest tracks first, which usually soon rules out a pattern that a few tracks have no room for, wherever they're listed. Unless a row says otherwise, these have 4-notch wheels and every switch passing.
 
 | Machine | Command | Time | Memory |
 |-|-|-|-|
