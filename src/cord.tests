@@ -1,11 +1,7 @@
 import ./groups { groups_of }
 import ./helpers { Wide, fingerprint, machine_of, plain_relax, random_machine, varied_machine }
+import ./samples { flat, maypole, plait, square }
 import ./ties { cored_machine }
-
-const plait: Str = embed "../machines/plait.txt"
-const maypole: Str = embed "../machines/maypole.txt"
-const flat: Str = embed "../machines/flat.txt"
-const square: Str = embed "../machines/square.txt"
 
 fn slices_of(cord: Cord) -> List<Points> {
   List.filled_by(cord.slice_count(), at => cord.slice(at))

@@ -2,8 +2,7 @@ import big { Nat }
 import ./helpers { crossings_of, fingerprint, machine_of, random_machine }
 import ./layout
 import ./machine { Machine }
-
-const plait: Str = embed "../machines/plait.txt"
+import ./samples { plait }
 
 fn word(crossings: [Crossing]) -> List<(Int, Bool)> {
   crossings.map(c => (Int(c.lane), c.is_left_over))

@@ -1,9 +1,6 @@
 import ./helpers { Wide, crossings_of, fingerprint, machine_of, random_machine, varied_machine }
 import ./pen { to_left, to_right }
-
-const plait: Str = embed "../machines/plait.txt"
-const maypole: Str = embed "../machines/maypole.txt"
-const square: Str = embed "../machines/square.txt"
+import ./samples { maypole, plait, square }
 
 fn drawn(
   diagram: Diagram,

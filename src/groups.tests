@@ -6,12 +6,10 @@ import ./helpers {
 import ./layout { Disc, WheelSize }
 import ./paths { Sample }
 import ./plan { Plan }
+import ./samples { maypole, plait }
 import ./shapes { beside, grid, ring, row, wheel_lines }
 import ./ties { Ties, cored_machine }
 import ./turning { sights_of, turned }
-
-const plait: Str = embed "../machines/plait.txt"
-const maypole: Str = embed "../machines/maypole.txt"
 
 test "a plait holds together, though any two of its strands fall apart" {
   expect groups_of(machine_of(plait)) == [[0, 1, 2]]

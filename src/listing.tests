@@ -1,6 +1,5 @@
 import ./helpers { Wide, machine_of, random_machine, repeat_of, varied_machine }
-
-const plait: Str = embed "../machines/plait.txt"
+import ./samples { plait }
 
 // The plain version takes every step, and writes each line afresh.
 fn plain_listing(machine: Machine, steps: Size) -> Text {

@@ -2,13 +2,9 @@
 import random
 import server/scenarios { CommandResult, run_command, write_file }
 import ./helpers { varied_machine }
+import ./samples { flat, maypole, plait, six, square }
 import ./shapes { wheel_lines }
 
-const plait: Str = embed "../machines/plait.txt"
-const maypole: Str = embed "../machines/maypole.txt"
-const flat: Str = embed "../machines/flat.txt"
-const six: Str = embed "../machines/six.txt"
-const square: Str = embed "../machines/square.txt"
 const plait_drawing: Str = embed "../test/expected/plait.txt"
 const six_survey: Str = embed "../test/expected/six.txt"
 

@@ -4,9 +4,7 @@ import ./groups { groups_of }
 import ./helpers { Wide, machine_of, random_machine, varied_machine }
 import ./layout { Point }
 import ./machine { Machine }
-
-const plait: Str = embed "../machines/plait.txt"
-const maypole: Str = embed "../machines/maypole.txt"
+import ./samples { maypole, plait }
 
 data PlainPiece { points: List<Point>, depth: F64, color: Color }
 
