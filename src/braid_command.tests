@@ -1,7 +1,9 @@
 // Runs the `braid` command.
 import server/scenarios { CommandResult }
 import ./main { plait_drawing, run_tool }
-import ./samples { six, untwisting }
+import ./samples { plait, six, untwisting }
+
+const repeat_drawing: Str = embed "../test/expected/plait_repeat.txt"
 
 with scenarios
 
@@ -12,6 +14,10 @@ test "braid reports the repeat" {
 
 test "braid draws the strand on top without a gap" {
   expect run_tool("braid plait -n 2") == CommandResult { stdout: plait_drawing }
+}
+
+test "without -n, braid draws one repeat, whose length goes by the take-up" {
+  expect run_tool("braid -", input: "{plait}takeup 5\n") == CommandResult { stdout: repeat_drawing }
 }
 
 test "braid flags groups that never interlace" {

@@ -105,6 +105,14 @@ test "--add fills the track that a first load left empty" {
   ])
 }
 
+test "--add can put several bobbins on the track that a first load left empty" {
+  first_load = "switch A-B=keep\nbobbins crimson A.1\n// track 2 is empty\n"
+  expect_added("auto --add", six.cut_text("bobbins").0 + first_load, [
+    "// track 1 is already loaded",
+    "bobbins ivory B.4 F.4 F.2 B.2",
+  ])
+}
+
 test "--add keeps a stripe that was placed by hand" {
   file = """
     wheel A 3 at 0 40
@@ -183,6 +191,13 @@ const two_wheels = "wheel A 4\nwheel B 4 on A 90\n"
 test "--add shifts even the first track clear of the file's bobbins" {
   expect_added("x... -a", "{two_wheels}bobbins red B.1 B.4", [
     "bobbins ivory A.3",
+    "// track 2 is already loaded",
+  ])
+}
+
+test "--add shifts every copy of the pattern clear of the file's bobbins" {
+  expect_added("x.. --add", "wheel A 6\nwheel B 6 on A 90\nbobbins navy B.1 B.3\n", [
+    "bobbins ivory A.3 A.6",
     "// track 2 is already loaded",
   ])
 }

@@ -37,6 +37,14 @@ test "a collision is rejected with nothing printed, even if it comes after the s
     == refusal(1, "rejected at step 30: bobbins 1 and 2 collide at switch A-B")
 }
 
+test "a collision is rejected at its own step, even past the 48 that are shown by default" {
+  file = "wheel A 11\nwheel B 13 on A 90\nbobbins red A.1\nbobbins gold B.1\n"
+  collision = "rejected at step 69: bobbins 1 and 2 collide at switch A-B"
+  expect run_tool("braid - -n 2", input: file) == refusal(1, collision)
+  expect run_tool("load - x. --add", input: "{file}wheel C 4 at 0 40\n")
+    == refusal(1, "{collision}, even without the pattern")
+}
+
 test "a collision exits with 1, and bad input with 2" {
   expect run_tool("braid -", input: "{plait}bobbins red B.1")
     == refusal(1, "rejected at step 1: bobbins 1 and 4 collide at switch A-B")
