@@ -1,10 +1,11 @@
 // Finds out whether strands hold each other from the braid that they make, with no thought of
 // which wheels they share or which of them is on top.
 import ./crossings { Bobbin }
-import ./helpers { burau, fingerprint, repeat_of }
+import ./fingerprint { burau, fingerprint, prime }
 import ./layout { Point }
 import ./machine { Machine }
 import ./paths { Paths, samples_per_step }
+import ./test_machines { repeat_of }
 
 // Where each strand is at one moment.
 type Frame = List<Point>
@@ -87,7 +88,7 @@ pub fn can_take_turns(machine: Machine, ones: [Bobbin], others: [Bobbin], steps:
 pub fn falls_apart(machine: Machine, groups: [List<Bobbin>]) -> Bool {
   paths = Paths(machine.plan)
   whole = burau_trace(machine, paths, groups.flat_map(group => copy group))
-  (whole - groups.sum(group => burau_trace(machine, paths, group))) % helpers.prime == 0
+  (whole - groups.sum(group => burau_trace(machine, paths, group))) % prime == 0
 }
 
 fn burau_trace(machine: Machine, paths: Paths, bobbins: [Bobbin]) -> Int {

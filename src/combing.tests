@@ -1,6 +1,6 @@
 import random
 import ./braids { keeps_loops }
-import ./helpers { machine_of }
+import ./test_machines { machine_of }
 
 // Lanes count from 1 here, and a minus puts the right strand on top.
 fn twists(lanes: [Int]) -> List<Twist> {

@@ -1,6 +1,8 @@
+import ./fingerprint { fingerprint, recorded_braid }
 import ./groups { groups_of }
-import ./helpers { Wide, fingerprint, machine_of, plain_relax, random_machine, varied_machine }
+import ./plain_tension { plain_relax }
 import ./samples { flat, maypole, plait, square }
+import ./test_machines { Wide, machine_of, random_machine, varied_machine }
 import ./ties { cored_machine }
 
 fn slices_of(cord: Cord) -> List<Points> {
@@ -79,9 +81,7 @@ test "nor where a strand is gathered with the cores that it weaves between" {
 test "the cord grows as the recorded crossings do, and ends at the bobbins" {
   machine = machine_of(maypole)
   slices = slices_of(shape(machine, groups_of(machine), 10, rounds: 0))
-  recorded =
-    helpers.crossings_of(machine, 16).map(crossing => (Int(crossing.lane), crossing.is_left_over))
-  expect braid_of(slices) == fingerprint(16, recorded)
+  expect braid_of(slices) == fingerprint(16, recorded_braid(machine, 16))
   expect slices.last() == Points.of(16, i => Paths(machine.plan).at_rest(machine.plan.starts[i]))
 }
 

@@ -1,16 +1,13 @@
 import big { Nat }
-import ./helpers { crossings_of, fingerprint, machine_of, random_machine }
+import ./fingerprint { fingerprint, recorded_braid }
 import ./layout
 import ./machine { Machine }
 import ./samples { plait }
-
-fn word(crossings: [Crossing]) -> List<(Int, Bool)> {
-  crossings.map(c => (Int(c.lane), c.is_left_over))
-}
+import ./test_machines { crossings_of, machine_of, random_machine }
 
 test "a plait brings each outer strand under the middle one in turn" {
   turns: List<(Int, Bool)> = [(0, false), (1, true)]
-  expect word(crossings_of(machine_of(plait), 6)) == turns + turns + turns
+  expect recorded_braid(machine_of(plait), 6) == turns + turns + turns
 }
 
 test "on a clockwise wheel, the strand in front moves to the left" {
@@ -64,7 +61,7 @@ test "the crossings make the same braid as a closer look at the bobbins does" (s
     before = points
   }
 
-  expect fingerprint(lanes.size, word(crossings_of(machine, steps)))
+  expect fingerprint(lanes.size, recorded_braid(machine, steps))
     == fingerprint(lanes.size, expected)
 }
 

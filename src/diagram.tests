@@ -1,6 +1,7 @@
-import ./helpers { Wide, crossings_of, fingerprint, machine_of, random_machine, varied_machine }
+import ./fingerprint { fingerprint, recorded_braid }
 import ./pen { to_left, to_right }
 import ./samples { maypole, plait, square }
+import ./test_machines { Wide, crossings_of, machine_of, random_machine, varied_machine }
 
 fn drawn(
   diagram: Diagram,
@@ -31,9 +32,8 @@ fn read_back(drawing: Str) -> List<(Int, Bool)> {
 test "the drawing shows the braid that was recorded" (seed: u64) {
   machine = random_machine(seed)
   count = machine.plan.starts.size
-  recorded = crossings_of(machine, 9).map(crossing => (Int(crossing.lane), crossing.is_left_over))
   drawing = drawn(Diagram(machine, 9), machine.plan.colors, :plain)
-  expect fingerprint(count, read_back(drawing)) == fingerprint(count, recorded)
+  expect fingerprint(count, read_back(drawing)) == fingerprint(count, recorded_braid(machine, 9))
 }
 
 test "a strand that only passes in front of another and comes back is pulled straight" {

@@ -1,13 +1,13 @@
 import random
 import ./braids { can_take_turns, combs_straight, falls_apart, own_repeat }
-import ./helpers {
-  crossings_of, loaded_machine, machine_of, random_machine, repeat_of, varied_machine, with_bobbins,
-}
 import ./layout { Disc, WheelSize }
 import ./paths { Sample }
 import ./plan { Plan }
 import ./samples { maypole, plait }
 import ./shapes { beside, grid, ring, row, wheel_lines }
+import ./test_machines {
+  crossings_of, loaded_machine, machine_of, random_machine, repeat_of, varied_machine, with_bobbins,
+}
 import ./ties { Ties, cored_machine }
 import ./turning { sights_of, turned }
 

@@ -1,6 +1,6 @@
 import random
-import ./helpers { machine_of }
 import ./spacings { Spacings }
+import ./test_machines { machine_of }
 
 test "two strands are in one layer just if each drags the other, pair by pair" (seed: u64) {
   var rng = random.new(seed), spacings = Spacings()

@@ -1,5 +1,5 @@
-import ./helpers { Wide, machine_of, random_machine, repeat_of, varied_machine }
 import ./samples { plait }
+import ./test_machines { Wide, machine_of, random_machine, repeat_of, varied_machine }
 
 // The plain version takes every step, and writes each line afresh.
 fn plain_listing(machine: Machine, steps: Size) -> Text {

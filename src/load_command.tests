@@ -1,11 +1,11 @@
 // Runs the `load` command, with and without --add.
 import random
 import server/scenarios { CommandResult }
-import ./helpers { varied_machine }
 import ./main { plait_drawing, refusal, run_tool }
 import ./plan { Plan }
 import ./samples { plait, six, square }
 import ./shapes { wheel_lines }
+import ./test_machines { varied_machine }
 
 with scenarios
 

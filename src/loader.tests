@@ -1,8 +1,8 @@
 import random
-import ./helpers { with_bobbins }
 import ./machine_file
 import ./plan { Plan }
 import ./shapes { grid, random_discs, wheel_lines }
+import ./test_machines { with_bobbins }
 
 // The plain version follows the ticket's words. It tries every shift of each track in turn, and
 // asks a real machine whether the bobbins so far collide. The plan's own bobbins stay.

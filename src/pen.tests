@@ -1,4 +1,4 @@
-import ./helpers { machine_of }
+import ./test_machines { machine_of }
 
 test "lanes widen for labels of four digits" {
   yarn = machine_of("wheel A 4\nbobbins red A.1").plan.colors[0]

@@ -1,10 +1,10 @@
 // Runs the `settings` command.
 import random
 import server/scenarios { CommandResult }
-import ./helpers { varied_machine }
 import ./main { refusal, run_tool }
 import ./samples { flat, six, square, untwisting }
 import ./shapes { wheel_lines }
+import ./test_machines { varied_machine }
 
 with scenarios
 

@@ -1,5 +1,5 @@
 import random
-import ./helpers { plain_relax }
+import ./plain_tension { plain_relax }
 
 // Strands start anywhere, and often abreast or in one place, so they push each other hard.
 fn random_points(edit rng: random.Rng, count: Size, spread: Int) -> List<Point> {

@@ -1,7 +1,7 @@
 import random
 import ./crossings { Crossing }
-import ./helpers { machine_of }
 import ./pen { Pen }
+import ./test_machines { machine_of }
 import ./weave { Weave, cell_at }
 
 fn expect_pens_lines(count: Size, seed: u64) {

@@ -1,10 +1,10 @@
 import vectors { vec2 }
 import ./cord { shape }
 import ./groups { groups_of }
-import ./helpers { Wide, machine_of, random_machine, varied_machine }
 import ./layout { Point }
 import ./machine { Machine }
 import ./samples { maypole, plait }
+import ./test_machines { Wide, machine_of, random_machine, varied_machine }
 
 data PlainPiece { points: List<Point>, depth: F64, color: Color }
 

@@ -2,13 +2,13 @@
 import math { tau }
 import random
 import ./crossings { Bobbin }
-import ./helpers { fits, repeat_of, with_bobbins }
 import ./layout { Point }
 import ./machine { Machine }
 import ./machine_file
 import ./paths { Paths, samples_per_step }
 import ./permutation { Notch }
 import ./shapes { cored_grid, wheel_lines }
+import ./test_machines { fits, repeat_of, with_bobbins }
 
 // `cores` has the bobbins that each goes around and shares no wheel with, and whether it goes
 // clockwise around them.

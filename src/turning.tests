@@ -2,12 +2,12 @@
 import math { tau }
 import vectors { vec2 }
 import ./crossings { Bobbin }
-import ./helpers { repeat_of, with_bobbins }
 import ./layout { Disc, Layout, Point }
 import ./machine { Machine }
 import ./paths { Paths, samples_per_step }
 import ./permutation { Notch }
 import ./plan { Plan }
+import ./test_machines { repeat_of, with_bobbins }
 
 // Between two samples, strands can get almost this far past each other, and come back.
 const graze = 0.1

@@ -1,15 +1,14 @@
-// Machines for tests to run.
+// Makes machines for tests, and runs them.
 import colors
 import random
-import ./crossings { Bobbin, Crossing, Recorder }
-import ./layout { Disc, Point }
+import ./crossings { Crossing, Recorder }
+import ./layout { Disc }
 import ./machine { Machine, Rejection }
 import ./machine_file
 import ./paths { Paths }
 import ./permutation { Notch }
 import ./plan { Plan }
 import ./shapes { grid, random_discs, ring, row, wheel_lines }
-import ./slice { max_move, max_reach, tension, thickness }
 import ./tracks { Tracks }
 
 pub fn machine_of(text: Str) -> Machine { Machine(machine_file.parse(text)) }
@@ -149,65 +148,4 @@ pub fn crossings_of(machine: Machine, steps: Int) -> List<Crossing> {
   }
 
   found
-}
-
-// Says what braid these crossings make, by what they do to a row of numbers (the Burau
-// representation, modulo a prime). Crossings that make the same braid give the same row. Each is a
-// lane, and whether its left strand is on top.
-pub fn fingerprint(lane_count: Size, crossings: [(Int, Bool)]) -> List<Int> {
-  burau(List.filled_by(lane_count, lane => (lane + 2).pow(5)), crossings)
-}
-
-pub const prime = 1_000_000_007
-
-pub fn burau(take row: List<Int>, crossings: [(Int, Bool)]) -> List<Int> {
-  (t, inverse) = (3, 333_333_336)
-  for (lane, is_left_over) in crossings {
-    (a, b) = (row[lane], row[lane + 1])
-    row[lane] = if is_left_over { ((1 - t) * a + t * b).floor_mod(prime) } else { b }
-    row[lane + 1] = if is_left_over {
-      a
-    } else {
-      (inverse * a + (1 - inverse) * b).floor_mod(prime)
-    }
-  }
-
-  row
-}
-
-// One round of tension on one slice, as plainly as it can be done.
-pub fn plain_relax(
-  edit slice: [Point],
-  edit order: [Bobbin],
-  above: [Point],
-  below: [Point],
-  centers: [Point],
-  pull: F64,
-) {
-  for i in 0..slice.size {
-    straightening = (above[i] + below[i] - slice[i].scale(2.0)).scale(tension)
-    inward = limited(centers[i] - slice[i], max_reach).scale(pull)
-    slice[i] = slice[i] + limited(straightening + inward, max_move)
-  }
-
-  push_apart(edit slice, edit order)
-}
-
-fn limited(move: Point, most: F64) -> Point {
-  if move.length_squared() > most * most { move.scale(most / move.length()) } else { move }
-}
-
-// `order` is kept from left to right, so that each strand need only look at those nearly abreast.
-fn push_apart(edit slice: [Point], edit order: [Bobbin]) {
-  order.sort_with((a, b) => slice[a].x < slice[b].x)
-  for rank, a in order {
-    for b in order[rank + 1..] {
-      apart = slice[b] - slice[a]
-      if apart.x >= thickness { break }
-      if apart.length_squared() >= thickness * thickness { continue }
-      push = apart.normalize_or_zero().scale((thickness - apart.length()) / 2.0)
-      slice[a] = slice[a] - push
-      slice[b] = slice[b] + push
-    }
-  }
 }
