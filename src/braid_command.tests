@@ -50,7 +50,7 @@ test "two strands of a plait are flagged, whichever way it faces" {
   )
 }
 
-test "so they are if the plait is at a slant to the first switch" {
+test "two strands of a plait are flagged if it's at a slant to the first switch" {
   wheels = "wheel A 3\nwheel B 3 on A 90\nwheel C 3 on B 135\n"
   expect_braid(
     "{wheels}switch B-C=pass\nbobbins red B.1\nbobbins gold B.2",
@@ -109,7 +109,7 @@ test "soutache holds together" {
   )
 }
 
-test "with only one of its cores, it's flagged" {
+test "a soutache with only one of its cores is flagged" {
   expect_braid(
     "{soutache_wheels()}bobbins crimson W00.2\nbobbins gold W11.1",
     """

@@ -13,7 +13,7 @@ fn random_lanes(edit rng: random.Rng, strands: Size, count: Size) -> List<Int> {
   List.filled_by(count, _ => (1 + rng.below(strands - 1)) * [1, -1][rng.below(2)])
 }
 
-test "both tests agree with sliding loops, on every braid of 3 strands and 6 crossings" {
+test "bands and numbers agree with sliding loops, on every braid of 3 strands and 6 crossings" {
   for code in 0..4096 {
     braid = twists(List.filled_by(6, i => [1, -1, 2, -2][(code >> (2 * i)) & 3]))
     expected = keeps_loops(3, braid.map(twist => (Int(twist.lane), twist.is_left_over)))

@@ -63,17 +63,17 @@ test "tension never pulls one strand through another" {
   expect_same_braid(machine_of(each(maypole, flat, square)), 4)
 }
 
-test "nor does it in random machines" {
+test "tension keeps the braid of a random machine" {
   set_time_limit(120s)
   expect_same_braid(random_machine(u64(each(0..12))), 2)
 }
 
-test "nor in larger ones, with cores and separate trains" {
+test "tension keeps the braid of a larger machine, with cores and separate trains" {
   set_time_limit(120s)
   expect_same_braid(varied_machine(u64(each(0..6)), 9), 2)
 }
 
-test "nor where a strand is gathered with the cores that it weaves between" {
+test "tension keeps the braid where a strand is gathered with the cores that it weaves between" {
   set_time_limit(120s)
   expect_same_braid(cored_machine(u64(each(0..12))), 24)
 }
@@ -119,13 +119,13 @@ fn expect_plain_shape(machine: Machine, steps: Size, rounds: Size) {
     == plain_shape(machine, steps, rounds)
 }
 
-test "the shape is exactly the one that taking each round in full gives" {
+test "a cord's shape is exactly the one that taking each round in full gives" {
   set_time_limit(120s)
   seed = each(0..12)
   expect_plain_shape(random_machine(u64(seed)), seed, 5 * seed)
 }
 
-test "it is when the cord is long enough to stay folded too" {
+test "a cord that's long enough to stay folded has the plain version's shape" {
   set_time_limit(120s)
   machine = machine_of(each(plait, "wheel A 5\nbobbins red A.1 A.2 A.4", "{plait}switch A-B=keep"))
   (steps, rounds) = (each(40, 41), each(1, 30))
@@ -133,13 +133,13 @@ test "it is when the cord is long enough to stay folded too" {
   expect_plain_shape(machine, steps, rounds)
 }
 
-test "it is on larger machines, with cores and separate trains" {
+test "a larger machine's cord, with cores and separate trains, has the plain version's shape" {
   set_time_limit(120s)
   seed = each(0..12)
   expect_plain_shape(varied_machine(u64(seed), 9), 2 * seed, 12)
 }
 
-test "it is when a wide cord is folded" {
+test "a wide cord that's folded has the plain version's shape" {
   set_time_limit(120s)
   machine = each(Wide.round, Wide.flat, Wide.square).machine()
   expect shape(machine, groups_of(machine), 25, 6).hidden_laps() > 0

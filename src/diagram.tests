@@ -77,12 +77,12 @@ test "a motif is drawn as taking every step draws it" (seed: u64, steps: u8) {
   expect_plain_drawing(random_machine(seed), steps)
 }
 
-test "so it is on larger machines" (seed: u64, steps: u8) {
+test "a larger machine's motif is drawn as taking every step draws it" (seed: u64, steps: u8) {
   set_time_limit(120s)
   expect_plain_drawing(varied_machine(seed, 7), steps / 2)
 }
 
-test "wide machines settle into a motif too" {
+test "a wide machine's diagram settles into a motif" {
   set_time_limit(120s)
   wide = each(Wide.all)
   (machine, steps) = (wide.machine(), if wide is :large_round { 260 } else { 45 })
@@ -94,7 +94,7 @@ test "a machine with no bobbins has an empty diagram" {
   expect_plain_drawing(machine_of("wheel A 4"), each(0, 3))
 }
 
-test "the samples settle into a motif" {
+test "the sample machines' diagrams settle into a motif" {
   machine = machine_of(each(plait, maypole, square))
   expect Diagram(machine, 1 << 50).weave.height() < 200
   expect_plain_drawing(machine, each(100..104), each(ColorSupport.plain, ColorSupport.true_color))
@@ -106,7 +106,7 @@ test "cords that grow at different rates have no motif" {
   expect_plain_drawing(machine, 200)
 }
 
-test "a braid that keeps undoing itself is skipped too" {
+test "the diagram skips the steps of a braid that keeps undoing itself" {
   machine = machine_of("wheel A 4\nwheel B 2 at 0 20\nbobbins red A.4 B.1")
   expect drawn(Diagram(machine, 1 << 50), machine.plan.colors, :plain) == "1   2\n"
 }

@@ -37,7 +37,7 @@ fn bridged_core() -> Text {
   "{wheel_lines(grid(6, 6))}{kept}\n"
 }
 
-test "nor does it when a loose strand shares a wheel with each" {
+test "a core stays loose from its sheath when a loose strand shares a wheel with each" {
   expect groups_of(machine_of("{bridged_core()}bobbins red W2.1 W14.2")) == [[0], [1]]
   expect groups_of(machine_of("{bridged_core()}bobbins red W2.1 W14.2 W29.3")) == [[0], [1], [2]]
 }
@@ -162,12 +162,14 @@ fn with_only(machine: Machine, starts: [Notch]) -> Machine {
   with_bobbins(unloaded(machine), starts) else panic("fewer bobbins can't collide")
 }
 
-test "so they are on larger machines, with cores and separate trains" (seed: u64) {
+test "the groups are a whole repeat's on larger machines, with cores and separate trains" (
+  seed: u64,
+) {
   set_time_limit(120s)
   expect_plain_groups(varied_machine(seed, 9))
 }
 
-test "so they are where other strands join a core to its sheath" (seed: u64) {
+test "the groups are a whole repeat's where other strands join a core to its sheath" (seed: u64) {
   set_time_limit(120s)
   var rng = random.new(seed), starts = List<Notch>()
   machine = machine_of("{bridged_core()}bobbins red W2.1 W14.2 W29.3")
@@ -182,7 +184,7 @@ test "so they are where other strands join a core to its sheath" (seed: u64) {
   expect_plain_groups(with_bobbins(unloaded(machine), starts) else panic("they were found to fit"))
 }
 
-test "so they are where strands may weave between cores" (seed: u64) {
+test "the groups are a whole repeat's where strands may weave between cores" (seed: u64) {
   set_time_limit(120s)
   expect_plain_groups(cored_machine(seed))
 }
@@ -244,7 +246,7 @@ test "no strands that could be combed straight are left in a group" (seed: u64) 
   }
 }
 
-test "strands that couldn't be are parted only by the other rules" (seed: u64) {
+test "combing never parts a group that couldn't be combed straight" (seed: u64) {
   set_time_limit(120s)
   for i in 0..10 {
     machine = sparse_machine(seed +% u64(i))
@@ -259,7 +261,7 @@ fn uncombed_groups(machine: Machine) -> List<List<Bobbin>> {
   linked_parts(bobbins, Ties(machine), plain_overs(machine))
 }
 
-test "many of those machines have a group that only combing parts" {
+test "many sparse machines have a group that only combing parts" {
   set_time_limit(120s)
   machines = List.filled_by(200, seed => sparse_machine(u64(seed)))
   expect machines.count(
@@ -268,7 +270,7 @@ test "many of those machines have a group that only combing parts" {
   ) >= 10
 }
 
-test "a graze seldom decides them" {
+test "a graze seldom decides a random machine's groups" {
   set_time_limit(120s)
   var rng = random.new(0), decided = 0
   for seed in 0..100 {
@@ -362,13 +364,13 @@ fn weaves_in_braid(machine: Machine) -> List<List<Bobbin>> {
   })
 }
 
-test "nor are a strand and the cores that the braid shows it hooking in turn" (seed: u64) {
+test "a strand is in one group with the cores that the braid shows it hooking in turn" (seed: u64) {
   set_time_limit(120s)
   machine = cored_machine(seed)
   expect lie_within(weaves_in_braid(machine), groups_of(machine))
 }
 
-test "many of those grids have such a strand" {
+test "many cored machines have a strand that hooks two cores in turn" {
   set_time_limit(120s)
   machines = List.filled_by(40, seed => cored_machine(u64(seed)))
   expect machines.count(machine => not weaves_in_braid(machine).is_empty()) >= 10
@@ -399,7 +401,7 @@ test "the groups that a region is split into make braids that lie side by side" 
   }
 }
 
-test "those two checks fail for strands that do hold each other" {
+test "strands that hold each other can't take turns, and their braid doesn't fall apart" {
   (three, round) = (machine_of(plait), machine_of(maypole))
   (red, white) = (List.filled_by(8, i => Bobbin(i)), List.filled_by(8, i => Bobbin(8 + i)))
   expect not falls_apart(three, [[0, 1], [2]]) and not can_take_turns(three, [0, 1], [2], 6)
@@ -598,7 +600,9 @@ test "dragging by spacings agrees with trying every pair of bobbins" (seed: u64)
   expect_plain_dragging(machine, regions_of(machine).remove(0), view)
 }
 
-test "it does where neither track's pattern is a multiple of the other's" (seed: u64) {
+test "dragging by spacings agrees with pairs where neither track's pattern divides the other's" (
+  seed: u64,
+) {
   var rng = random.new(seed), view = View { overs: Spacings() }
   machine =
     [0, 1].filter_map(shift => loaded_ring(12, [[0, 4, 8], [shift, shift + 6]], lap: 12)).remove(0)
@@ -609,7 +613,7 @@ test "it does where neither track's pattern is a multiple of the other's" (seed:
   expect_plain_dragging(machine, regions_of(machine).remove(0), view)
 }
 
-test "it does on a grid's many tracks too" (seed: u64) {
+test "dragging by spacings agrees with pairs on a grid's many tracks" (seed: u64) {
   var rng = random.new(seed), view = View { overs: Spacings() }
   side = 2 + rng.below(3)
   machine = loaded_machine(edit rng, grid(side, side), 0)

@@ -226,7 +226,11 @@ test "the notches of a mesh are in the same place when they meet, at any angle" 
   }
 }
 
-test "the shortcuts give floor_mod's answers to the bit" (whole: i8, power: u8, is_below: Bool) {
+test "past_whole and within_turn give floor_mod's answers to the bit" (
+  whole: i8,
+  power: u8,
+  is_below: Bool,
+) {
   for part in [0.0, 0.3, 0.5.powi(Int(power) % 70)] {
     n = (if is_below { -1.0 } else { 1.0 }) * (F64(whole % 9) + part)
     expect past_whole(n).bits() == n.floor_mod(1.0).bits()

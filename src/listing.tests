@@ -31,14 +31,14 @@ test "the listing is the plain one, whether or not a repeat is kept" (seed: u64,
   }
 }
 
-test "so it is on larger machines, into a third repeat" (seed: u64) {
+test "a larger machine's listing is the plain one, into a third repeat" (seed: u64) {
   set_time_limit(120s)
   machine = varied_machine(seed, 7)
   steps = min(2 * repeat_of(machine) + 3, 120)
   expect listing(machine, steps, Limits { sheet: 5000 }) == plain_listing(machine, steps)
 }
 
-test "so it is on wide machines, whose repeats take many sheets" {
+test "a wide machine's listing is the plain one, though its repeat takes many sheets" {
   set_time_limit(120s)
   machine = each(Wide.round, Wide.flat, Wide.square).machine()
   steps = 2 * repeat_of(machine) + 31

@@ -162,7 +162,7 @@ test "with --add, auto counts only the bobbins that it adds" {
   ])
 }
 
-test "the colors skip a turn for each loaded track, even one that's listed later" {
+test "--add skips a color for each loaded track, even one that's listed later" {
   (count, color) = each((1, "ivory"), (2, "teal"), (4, "crimson"))
   loaded = List.filled_by(count, i => i + 2)
   wheels = loaded.map(n => "wheel W{n} 2 at {10 * n} 0\nbobbins red W{n}.1 W{n}.2\n")
@@ -170,7 +170,7 @@ test "the colors skip a turn for each loaded track, even one that's listed later
   expect_added("x. -a", "wheel A 2\n{wheels.join("")}", lines.map(line => line[..]))
 }
 
-test "--add loads a file with no bobbins as ever" {
+test "--add loads a file with no bobbins as a plain load does" {
   expect_added("x. --add", "ring 4 A B C D\nswitch all=pass\n", [
     "bobbins crimson A.1 B.4 C.3 D.2",
     "bobbins ivory D.1 D.3 B.3 B.1",

@@ -35,7 +35,7 @@ test "a picture that's too long is refused, even if the setting collides" {
   )
 }
 
-test "a picture that's right on a limit isn't, so its collision is reported" {
+test "a picture that's right on a limit is allowed, so its collision is reported" {
   command = each("picture six -n 1000000 -s B-E=keep", "picture maypole -n 625000 -s A-B=keep")
   expect run_tool(command).exit_code == 1
 }
@@ -51,7 +51,7 @@ test "a picture of more than 10,000 bobbins is refused, even with no steps" {
     == refusal(2, "a picture has at most 10,000 bobbins, not 10,001")
 }
 
-test "that comes before any collision or limit on its steps, and only in a picture" {
+test "only a picture refuses too many bobbins, and before any collision or limit on its steps" {
   set_time_limit(120s)
   colliding = "wheel B 10000 on A 90\nbobbins red B.1"
   expect run_tool("picture -{each("", " -n 1000000")}", input: full_wheel(10_000) + colliding)
@@ -60,7 +60,7 @@ test "that comes before any collision or limit on its steps, and only in a pictu
   expect run_tool("bobbins - 0", input: full_wheel(10_001)).exit_code == 0
 }
 
-test "the other commands can take more steps than a picture" {
+test "crossings and braid can take more steps than a picture" {
   expect run_tool("crossings - -n 1000001", input: "wheel A 2") == CommandResult {}
   expect run_tool("braid - -n 1000001", input: "wheel A 2").exit_code == 0
 }

@@ -38,7 +38,9 @@ test "the shifts are the first that a plain search finds" (seed: u64) {
   expect least_shifts(count, period, clashes) == plain_shifts(count, period, clashes, [])
 }
 
-test "so they are if every two tracks clash, which makes bans too long to keep" (seed: u64) {
+test "the shifts are a plain search's if all tracks clash, which makes bans too long to keep" (
+  seed: u64,
+) {
   var rng = random.new(seed), clashes = List<Clash>()
   (count, period) = [(8, 4), (10, 5), (12, 5)][rng.below(3)]
   for later in 0..count {
@@ -50,7 +52,7 @@ test "so they are if every two tracks clash, which makes bans too long to keep" 
   expect least_shifts(count, period, clashes) == plain_shifts(count, period, clashes, [])
 }
 
-test "so they are if some shifts are blocked" (seed: u64) {
+test "the shifts are a plain search's if some are blocked" (seed: u64) {
   var rng = random.new(seed), clashes = List<Clash>()
   (count, period) = (1 + rng.below(8), 1 + rng.below(5))
   for _ in 0..rng.below(count * period) {

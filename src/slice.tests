@@ -23,7 +23,7 @@ test "each round moves the strands just as the plain version does" (seed: u64) {
 }
 
 // Each pair is drawn toward its own middle, from any direction.
-test "so it does in a loose slice, with more pairs than a word has bits" {
+test "a loose slice moves as the plain version does, with more pairs than a word has bits" {
   angles = each(0.0, 0.25, 0.013)
   (count, drift) = (140, each(0.0, 0.5))
   middles = List.filled_by(count, i => vec2(F64(i / 2 % 9), F64(i / 18)).scale(7.0))

@@ -56,7 +56,7 @@ pub fn Spacings.runs(self) -> List<Run> {
   runs
 }
 
-test "its runs have the same spacings, in order" (stretches: List<(Bool, u8, u8)>) {
+test "a set's runs have the same spacings as its list, in order" (stretches: List<(Bool, u8, u8)>) {
   var spacings = Spacings(), listed = List<Spacing>()
   for (track, first, count) in stretches {
     for lead in u32(first)..u32(first) + count { spacings.add((u32(Int(track)), 0, lead)) }
@@ -70,7 +70,10 @@ test "its runs have the same spacings, in order" (stretches: List<(Bool, u8, u8)
   expect listed == spacings.list().sorted()
 }
 
-test "it holds just what a plain set does" (rows: List<(Bool, Bool, u8)>, start: u32) {
+test "a set of spacings holds just what a plain set does" (
+  rows: List<(Bool, Bool, u8)>,
+  start: u32,
+) {
   added =
     rows.map(((first, second, lead)) => (u32(Int(first)), u32(Int(second)), start +% u32(lead)))
   var spacings = Spacings()

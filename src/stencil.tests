@@ -26,6 +26,8 @@ test "a stencil draws what a pen does" (seed: u64, extra: u8) {
   expect_pens_lines(2 + Int(extra) / 3, seed)
 }
 
-test "it does so in wider lanes too" { expect_pens_lines(each(999, 1000), u64(each(1, 2))) }
+test "a stencil draws what a pen does in wider lanes" {
+  expect_pens_lines(each(999, 1000), u64(each(1, 2)))
+}
 
 expect Stencil.of(10_000_000) is none

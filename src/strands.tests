@@ -64,18 +64,18 @@ test "the strands are painted as the plain version paints them" {
   expect_plain_painting(random_machine(u64(seed)), seed, seed % 3, [1.0, -1.0, 1e10][seed / 4])
 }
 
-test "so are those of a cord that's folded" {
+test "a folded cord is painted as the plain version paints it" {
   set_time_limit(120s)
   expect_plain_painting(machine_of(each(plait, maypole)), 25, each(0, 2), 1.0)
 }
 
-test "so are those of larger machines, in several colors" {
+test "a larger machine's cord, in several colors, is painted as the plain version paints it" {
   set_time_limit(120s)
   seed = each(0..6)
   expect_plain_painting(varied_machine(u64(seed), 9), 3 * seed, 4, 1.0)
 }
 
-test "so are those of a wide cord" {
+test "a wide cord is painted as the plain version paints it" {
   set_time_limit(120s)
   expect_plain_painting(each(Wide.round, Wide.flat).machine(), 13, 2, 1.0)
 }

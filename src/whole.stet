@@ -42,7 +42,7 @@ inline fn Whole.is_negative(self) -> Bool {
   }
 }
 
-test "it's exact on both sides of an Int's limits" {
+test "a Whole is exact on both sides of an Int's limits" {
   ends = [Int.min_value(), Int.min_value() + 1, -1, 0, 1, Int.max_value()]
   (a, b) = (ends[each(0..6)], ends[each(0..6)])
   sum = Whole.small(a).add(:small(b))
