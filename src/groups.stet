@@ -248,7 +248,7 @@ type View { overs: Spacings }
 
 // What's on the viewer's right in each view. They're counted from the line through the first
 // switch, so that they turn with the machine.
-fn viewpoints(layout: Layout) -> List<Point> {
+pub fn viewpoints(layout: Layout) -> List<Point> {
   var line: Point = vec2(1.0, 0.0)
   if layout.meshes.first() is some(mesh) {
     line = layout.wheel_of(mesh.meeting.right).disc.center

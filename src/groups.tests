@@ -1,15 +1,18 @@
 import random
-import ./braids { can_take_turns, combs_straight, falls_apart, own_repeat }
+import ./braids { can_take_turns, combs_straight, falls_apart }
+import ./groups_model {
+  groups_all_around, linked_parts, plain_groups, plain_overs, plainly_combed, twists_of,
+  uncombed_groups, weaves_in_braid,
+}
 import ./layout { Disc, WheelSize }
-import ./paths { Sample }
-import ./plan { Plan }
 import ./samples { maypole, plait }
 import ./shapes { beside, grid, ring, row, wheel_lines }
 import ./test_machines {
-  crossings_of, loaded_machine, machine_of, random_machine, repeat_of, varied_machine, with_bobbins,
+  all_bobbins, loaded_machine, machine_of, random_machine, unloaded, varied_machine, with_bobbins,
+  with_only,
 }
 import ./ties { Ties, cored_machine }
-import ./turning { sights_of, turned }
+import ./turning { turned }
 
 test "a plait holds together, though any two of its strands fall apart" {
   expect groups_of(machine_of(plait)) == [[0, 1, 2]]
@@ -62,81 +65,12 @@ test "a group past either limit on combing stays as it is" {
   expect ribbon_groups(17, 250) == 1 and ribbon_groups(2, 251) == 1
 }
 
-// Whether a goes over b, for each pair, in a whole repeat. There's a set for each view.
-fn plain_overs(machine: Machine) -> List<Set<(Bobbin, Bobbin)>> {
-  viewpoints(machine.plan.layout).map(right => {
-    var notches = machine.plan.starts, overs = Set<(Bobbin, Bobbin)>()
-    var lanes = Lanes.of(notches.size, i => seen(machine, notches[i], last_sample, right))
-    for _ in 0..repeat_of(machine) {
-      machine.tracks.step.advance(edit notches)
-      for sample in 0..samples_per_step {
-        lanes.move_to(
-          i => seen(machine, notches[i], sample, right),
-          crossing => overs.add((crossing.over(), crossing.under())),
-        )
-      }
-    }
-
-    overs
-  })
-}
-
-fn seen(machine: Machine, notch: Notch, sample: Sample, right: Point) -> Point {
-  seen_from(exact_point_on_way(machine.plan, notch, sample), right)
-}
-
-// Tries every way of splitting the group in two.
-fn plain_groups(group: [Bobbin], views: [Set<(Bobbin, Bobbin)>]) -> List<List<Bobbin>> {
-  for mask in 1..(1 << group.size) - 1 {
-    top = group.filter(a => (mask >> (group.find(a) else 0)) & 1 == 1)
-    bottom = group.filter(a => not top.has(a))
-    if views.any(overs => bottom.all(a => top.all(b => not overs.has((a, b))))) {
-      return plain_groups(top, views) + plain_groups(bottom, views)
-    }
-  }
-
-  [copy group]
-}
-
-// Each group that's within the limits, and could be combed straight, becomes single strands.
-fn plainly_combed(machine: Machine, groups: [List<Bobbin>]) -> List<List<Bobbin>> {
-  var combed = List<List<Bobbin>>()
-  for group in groups {
-    if group.size <= 16 and own_repeat(machine, group) <= 1000 and combs_straight(machine, group) {
-      for bobbin in group { combed.push([bobbin]) }
-    } else {
-      combed.push(group)
-    }
-  }
-
-  combed.sorted()
-}
-
 // None of these machines has room for a core, which only its wheels would tell from its sheath.
 test "the groups are those that running a whole repeat shows" (seed: u64) {
   machine = random_machine(seed)
   views = plain_overs(machine)
-  bobbins = List.filled_by(machine.plan.starts.size, i => Bobbin(i))
+  bobbins = all_bobbins(machine)
   expect groups_of(machine) == plainly_combed(machine, plain_groups(bobbins, views))
-}
-
-// Splits the group for as long as some of it isn't linked to the rest, by its ties or in a view.
-fn linked_parts(group: [Bobbin], ties: Ties, views: [Set<(Bobbin, Bobbin)>]) -> List<List<Bobbin>> {
-  for links in [ties.among(group)] + views {
-    for first in group {
-      var part = Set.of([first]), size = 0
-      while part.size > size and part.size < group.size {
-        size = part.size
-        part.extend(group.filter(b => part.any(a => links.has((a, b)))))
-      }
-
-      if part.size == group.size { continue }
-      return linked_parts(group.filter(a => part.has(a)), ties, views)
-        + linked_parts(group.filter(a => not part.has(a)), ties, views)
-    }
-  }
-
-  if group.is_empty() { [] } else { [copy group] }
 }
 
 // A group holds together by itself, with no help from the strands that it's loose from.
@@ -146,20 +80,7 @@ fn expect_plain_groups(machine: Machine) {
     expect groups_of(with_only(machine, group.map(bobbin => machine.plan.starts[bobbin]))).size == 1
   }
 
-  bobbins = List.filled_by(machine.plan.starts.size, i => Bobbin(i))
-  expect groups
-    == plainly_combed(machine, linked_parts(bobbins, Ties(machine), plain_overs(machine)))
-}
-
-// The same wheels and switches.
-fn unloaded(machine: Machine) -> Plan {
-  var empty = Plan(machine.plan.layout)
-  for mesh, switch in machine.plan.switches { empty.set_switch(mesh, switch) }
-  empty
-}
-
-fn with_only(machine: Machine, starts: [Notch]) -> Machine {
-  with_bobbins(unloaded(machine), starts) else panic("fewer bobbins can't collide")
+  expect groups == plainly_combed(machine, uncombed_groups(machine))
 }
 
 test "the groups are a whole repeat's on larger machines, with cores and separate trains" (
@@ -187,16 +108,6 @@ test "the groups are a whole repeat's where other strands join a core to its she
 test "the groups are a whole repeat's where strands may weave between cores" (seed: u64) {
   set_time_limit(120s)
   expect_plain_groups(cored_machine(seed))
-}
-
-// The groups if no graze counts as a crossing, and if every graze does.
-fn groups_all_around(machine: Machine) -> (List<List<Bobbin>>, List<List<Bobbin>>) {
-  (sights, ties) = (sights_of(machine), Ties(machine))
-  bobbins = List.filled_by(machine.plan.starts.size, i => Bobbin(i))
-  (
-    plainly_combed(machine, linked_parts(bobbins, ties, sights.map(sight => sight.clear))),
-    plainly_combed(machine, linked_parts(bobbins, ties, sights.map(sight => sight.close))),
-  )
 }
 
 fn lie_within(parts: [List<Bobbin>], wholes: [List<Bobbin>]) -> Bool {
@@ -254,11 +165,6 @@ test "combing never parts a group that couldn't be combed straight" (seed: u64) 
     expect uncombed_groups(machine)
       .all(group => groups.has(group) or combs_straight(machine, group))
   }
-}
-
-fn uncombed_groups(machine: Machine) -> List<List<Bobbin>> {
-  bobbins = List.filled_by(machine.plan.starts.size, i => Bobbin(i))
-  linked_parts(bobbins, Ties(machine), plain_overs(machine))
 }
 
 test "many sparse machines have a group that only combing parts" {
@@ -322,46 +228,12 @@ test "an empty track doesn't part the loaded ones that share a wheel with it" (s
     == linked_parts(List.filled_by(starts.size, i => Bobbin(i)), Ties(machine), []).sorted()
 }
 
-// For each pair that crosses, in both orders, the crossings of one hand less those of the other.
-fn twists_of(machine: Machine) -> Map<(Bobbin, Bobbin), Int> {
-  var twists = Map<(Bobbin, Bobbin), Int>()
-  for crossing in crossings_of(machine, repeat_of(machine)) {
-    for pair in [(crossing.left, crossing.right), (crossing.right, crossing.left)] {
-      twists.get_or_insert(pair, 0) += if crossing.is_left_over { 1 } else { -1 }
-    }
-  }
-
-  twists
-}
-
 test "two strands that are twisted together are never in different groups" (seed: u64) {
   machine = random_machine(seed)
   groups = groups_of(machine)
   for (a, b), twist in twists_of(machine) {
     expect twist == 0 or groups.any(group => group.has(a) and group.has(b))
   }
-}
-
-// Each strand that's twisted one way with a core and the other way with another, with all of its
-// cores. These cores are on wheels that mesh with nothing.
-fn weaves_in_braid(machine: Machine) -> List<List<Bobbin>> {
-  (layout, starts) = (machine.plan.layout, machine.plan.starts)
-  meshed = Set.of(layout.meshes.flat_map(mesh => {
-    [mesh.meeting.left, mesh.meeting.right].map(notch => layout.wheel_indexes[notch])
-  }))
-
-  var cores = Map<Bobbin, List<(Bobbin, Int)>>()
-  for (a, b), twist in twists_of(machine) {
-    (wheel, other) = (layout.wheel_indexes[starts[a]], layout.wheel_indexes[starts[b]])
-    if twist != 0 and meshed.has(wheel) and not meshed.has(other) {
-      cores.get_or_insert(a, []).push((b, twist))
-    }
-  }
-
-  cores.filter_map((strand, twists) => {
-    if twists.all(twist => twist.1 > 0) or twists.all(twist => twist.1 < 0) { return none }
-    twists.map(twist => twist.0) + [strand]
-  })
 }
 
 test "a strand is in one group with the cores that the braid shows it hooking in turn" (seed: u64) {
@@ -379,7 +251,7 @@ test "many cored machines have a strand that hooks two cores in turn" {
 test "a region is braided just the same if all other bobbins wait for it" (seed: u64) {
   set_time_limit(120s)
   machine = varied_machine(seed, 9)
-  bobbins = List.filled_by(machine.plan.starts.size, i => Bobbin(i))
+  bobbins = all_bobbins(machine)
   for region in regions_of(machine) {
     expect can_take_turns(
       machine,

@@ -1,7 +1,7 @@
 // Makes machines for tests, and runs them.
 import colors
 import random
-import ./crossings { Crossing, Recorder }
+import ./crossings { Bobbin, Crossing, Recorder }
 import ./layout { Disc }
 import ./machine { Machine, Rejection }
 import ./machine_file
@@ -134,6 +134,22 @@ pub fn with_bobbins(take plan: Plan, starts: [Notch]) -> Machine? {
   }
 
   Machine(plan) catch Rejection(_) { return none }
+}
+
+// The same wheels and switches.
+pub fn unloaded(machine: Machine) -> Plan {
+  var empty = Plan(machine.plan.layout)
+  for mesh, switch in machine.plan.switches { empty.set_switch(mesh, switch) }
+  empty
+}
+
+// The same machine, with just these of its bobbins.
+pub fn with_only(machine: Machine, starts: [Notch]) -> Machine {
+  with_bobbins(unloaded(machine), starts) else panic("fewer bobbins can't collide")
+}
+
+pub fn all_bobbins(machine: Machine) -> List<Bobbin> {
+  List.filled_by(machine.plan.starts.size, i => Bobbin(i))
 }
 
 pub fn repeat_of(machine: Machine) -> Int {
