@@ -3,8 +3,6 @@
 // Strands hold together only if their tracks share wheels, or one weaves between the others, and
 // none of them can be lifted off the rest, and they can't be combed straight. Counting twists
 // wouldn't do, since no two strands of a plait are twisted together.
-part proofs/groups
-
 import graph { UnionFind }
 import parallel
 import vectors { vec2 }
@@ -15,9 +13,7 @@ import ./layout { Layout, Point, heading }
 import ./machine { Machine }
 import ./paths { exact_point_on_way, last_sample, samples_per_step, seen_from }
 import ./permutation { Notch }
-import ./proofs/remainders { coincidence, coincides, wraps_within }
-import ./spacings { Run, Spacing, Spacings }
-import ./tracks { Steps, Tracks, comes_from_behind }
+import ./spacings { Run, Spacings, spacing }
 import ./windings { woven_pairs }
 
 // A large region is first looked at in this many of its notches, and then in this many.
@@ -206,41 +202,6 @@ fn regions_among(machine: Machine, bobbins: [Bobbin]) -> List<Region> {
   }
 
   regions
-}
-
-fn spacing(tracks: Tracks, a: Notch, b: Notch) -> Spacing {
-  require a < tracks.step.size(), b < tracks.step.size()
-  claim never panics
-
-  (first, second) = (tracks.seats[a], tracks.seats[b])
-  period = tracks.length_at(a).gcd(tracks.length_at(b))
-  (first.track, second.track, u32((Int(first.offset) - second.offset).floor_mod(period)))
-}
-
-// Two bobbins stand in two notches after some number of steps just if those have their spacing.
-pub proof fn spacing_decides(tracks: Tracks, a: Notch, b: Notch, to_a: Notch, to_b: Notch) {
-  require a < tracks.step.size(), b < tracks.step.size()
-  require to_a < tracks.step.size(), to_b < tracks.step.size()
-  claim (spacing(tracks, a, b) == spacing(tracks, to_a, to_b))
-    == any steps: Steps { brings(tracks, steps, a, b, to_a, to_b) }
-
-  prove every steps: Steps {
-    if brings(tracks, steps, a, b, to_a, to_b) {
-      spacing(tracks, a, b) == spacing(tracks, to_a, to_b)
-    }
-  } by {
-    keeps_spacing(tracks, steps, a, b, to_a, to_b)
-  }
-
-  if spacing(tracks, a, b) == spacing(tracks, to_a, to_b) {
-    reaches_spacing(tracks, a, b, to_a, to_b)
-  }
-}
-
-spec fn brings(tracks: Tracks, steps: Steps, a: Notch, b: Notch, to_a: Notch, to_b: Notch) -> Bool {
-  steps.count >= 0
-    and tracks.step.after(a, steps.count) == to_a
-    and tracks.step.after(b, steps.count) == to_b
 }
 
 // The spacings at which the first bobbin ever goes over the second, as seen from one direction.

@@ -1,10 +1,51 @@
-// A set of spacings. Those of a large wheel come in long runs, so they're packed 64 to a word.
+// How far apart two bobbins are along their tracks, and sets of such spacings.
+part proofs/spacings
+
+import ./permutation { Notch }
+import ./proofs/remainders { coincidence, coincides, wraps_within }
+import ./tracks { Steps, Tracks, comes_from_behind }
 
 // Two tracks, and how far a bobbin on the first is ahead of one on the second, modulo the greatest
 // common divisor of their lengths. A step never changes that, and two bobbins sooner or later stand
 // in every pair of notches that has their spacing.
 pub type Spacing = (u32, u32, u32)
 
+pub fn spacing(tracks: Tracks, a: Notch, b: Notch) -> Spacing {
+  require a < tracks.step.size(), b < tracks.step.size()
+  claim never panics
+
+  (first, second) = (tracks.seats[a], tracks.seats[b])
+  period = tracks.length_at(a).gcd(tracks.length_at(b))
+  (first.track, second.track, u32((Int(first.offset) - second.offset).floor_mod(period)))
+}
+
+// Two bobbins stand in two notches after some number of steps just if those have their spacing.
+pub proof fn spacing_decides(tracks: Tracks, a: Notch, b: Notch, to_a: Notch, to_b: Notch) {
+  require a < tracks.step.size(), b < tracks.step.size()
+  require to_a < tracks.step.size(), to_b < tracks.step.size()
+  claim (spacing(tracks, a, b) == spacing(tracks, to_a, to_b))
+    == any steps: Steps { brings(tracks, steps, a, b, to_a, to_b) }
+
+  prove every steps: Steps {
+    if brings(tracks, steps, a, b, to_a, to_b) {
+      spacing(tracks, a, b) == spacing(tracks, to_a, to_b)
+    }
+  } by {
+    keeps_spacing(tracks, steps, a, b, to_a, to_b)
+  }
+
+  if spacing(tracks, a, b) == spacing(tracks, to_a, to_b) {
+    reaches_spacing(tracks, a, b, to_a, to_b)
+  }
+}
+
+spec fn brings(tracks: Tracks, steps: Steps, a: Notch, b: Notch, to_a: Notch, to_b: Notch) -> Bool {
+  steps.count >= 0
+    and tracks.step.after(a, steps.count) == to_a
+    and tracks.step.after(b, steps.count) == to_b
+}
+
+// A set of spacings. Those of a large wheel come in long runs, so they're packed 64 to a word.
 pub type Spacings { words: Map<(u32, u32, u32), u64> }
 
 pub fn Spacings.new() -> Spacings { Spacings { words: Map() } }

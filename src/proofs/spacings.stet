@@ -1,4 +1,4 @@
-part of groups
+part of spacings
 
 proof fn keeps_spacing(tracks: Tracks, steps: Steps, a: Notch, b: Notch, to_a: Notch, to_b: Notch) {
   require a < tracks.step.size(), b < tracks.step.size(), brings(tracks, steps, a, b, to_a, to_b)
