@@ -3,18 +3,16 @@
 // Strands hold together only if their tracks share wheels, or one weaves between the others, and
 // none of them can be lifted off the rest, and they can't be combed straight. Counting twists
 // wouldn't do, since no two strands of a plait are twisted together.
-import graph { UnionFind }
 import parallel
-import vectors { vec2 }
 import ./combing { braids_nothing }
-import ./crossings { Bobbin, Lanes }
+import ./crossings { Bobbin }
 import ./layers { layers_of }
-import ./layout { Layout, Point, heading }
+import ./layout { Layout }
 import ./machine { Machine }
-import ./paths { exact_point_on_way, last_sample, samples_per_step, seen_from }
 import ./permutation { Notch }
-import ./spacings { Run, Spacings, spacing }
-import ./windings { woven_pairs }
+import ./regions { Region, regions_among, regions_of }
+import ./spacings { Run, spacing }
+import ./views { View, add_crossings, empty_views, views_of }
 
 // A large region is first looked at in this many of its notches, and then in this many.
 const glances = [32, 96]
@@ -27,10 +25,6 @@ const few_strands = 256
 const max_unpatched_tracks = 32
 const max_unpatched_bobbins = 1024
 const patch_width = 6
-
-// The views are 15 degrees apart. Half a turn is enough, since what only lies on top from one side
-// only lies underneath from the other.
-const view_turns: List<Point> = List.filled_by(12, i => heading(0.25 + F64(15 * i) / 360.0))
 
 // The groups, and the bobbins in each, are in order. A cord that holds together is one group.
 pub fn groups_of(machine: Machine) -> List<List<Bobbin>> {
@@ -153,122 +147,6 @@ fn split_up(
   }
 
   groups
-}
-
-// Loaded tracks that are joined by shared wheels or by weaving, and their bobbins, both in order.
-data Region { tracks: List<Size> = [], bobbins: List<Bobbin> = [] }
-
-fn Region.notches(self, machine: Machine) -> List<Notch> {
-  @tracks.flat_map(track => copy machine.tracks.cycles[track])
-}
-
-fn regions_of(machine: Machine) -> List<Region> {
-  regions_among(machine, List.filled_by(machine.plan.starts.size, i => Bobbin(i)))
-}
-
-// The regions that these bobbins would have with no others. They have to be in order.
-fn regions_among(machine: Machine, bobbins: [Bobbin]) -> List<Region> {
-  (starts, seats) = (machine.plan.starts, machine.tracks.seats)
-  var tracks = bobbins.map(bobbin => Size(seats[starts[bobbin]].track))
-  tracks.dedup()  // Most bobbins are on the same track as the one before.
-  tracks.sort()
-  tracks.dedup()
-  if tracks.size == 1 { return [Region { tracks, bobbins: copy bobbins }] }
-
-  // From here on, a track goes by its index among those.
-  var joined = UnionFind.new(), first_visitors = Map<u32, Size>()
-  for index, track in tracks {
-    var last_joined = index
-    for notch in machine.tracks.cycles[track] {
-      other = first_visitors.get_or_insert(machine.plan.layout.wheel_indexes[notch], index)
-      if replace(edit last_joined, other) != other { _ = joined.union(other, index) }
-    }
-  }
-
-  for (track, core) in woven_pairs(machine, tracks) { _ = joined.union(track, core) }
-
-  // The lowest track of each region is the root of the others.
-  var regions = List<Region>(), homes = List<Size>()
-  for index, track in tracks {
-    root = joined.find(index)
-    if root == index { regions.push(Region {}) }
-    homes.push(if root == index { regions.size - 1 } else { homes[root] })
-    regions[homes[index]].tracks.push(track)
-  }
-
-  for bobbin in bobbins {
-    index = tracks.partition_point(track => track < seats[starts[bobbin]].track)
-    regions[homes[index]].bobbins.push(bobbin)
-  }
-
-  regions
-}
-
-// The spacings at which the first bobbin ever goes over the second, as seen from one direction.
-type View { overs: Spacings }
-
-// What's on the viewer's right in each view. They're counted from the line through the first
-// switch, so that they turn with the machine.
-pub fn viewpoints(layout: Layout) -> List<Point> {
-  var line: Point = vec2(1.0, 0.0)
-  if layout.meshes.first() is some(mesh) {
-    line = layout.wheel_of(mesh.meeting.right).disc.center
-      - layout.wheel_of(mesh.meeting.left).disc.center
-  }
-
-  first = line.normalize() else panic("wheels that mesh don't overlap")
-  view_turns.map(turn => first.rotate(turn))
-}
-
-// The views from each direction, of bobbins that start a step in these notches.
-//
-// One step with a bobbin in every notch shows all the crossings that any step can have, so there's
-// no need to run a whole repeat. Some of those bobbins collide, but at spacings that the machine's
-// own don't have.
-fn views_of(machine: Machine, notches: [Notch]) -> List<View> {
-  var views = empty_views()
-  add_crossings(edit views, machine, notches, [notches.size], (_, _) => true)
-  views
-}
-
-fn empty_views() -> List<View> { view_turns.map(_ => View { overs: Spacings() }) }
-
-// The notches are one patch after another, of these sizes. This adds the crossings within each
-// patch to the views, for the pairs of indexes in `notches` that are wanted.
-inline fn add_crossings(
-  edit views: [View],
-  machine: Machine,
-  notches: [Notch],
-  sizes: [Size],
-  is_wanted: pure fn(Size, Size) -> Bool,
-) {
-  (plan, tracks) = (machine.plan, machine.tracks)
-  at_rest = parallel.map(notches, notch => exact_point_on_way(plan, notch, last_sample))
-  samples = List.filled_by(samples_per_step, sample => {
-    parallel.map(notches, notch => exact_point_on_way(plan, tracks.step.targets[notch], sample))
-  })
-
-  rights = viewpoints(plan.layout)
-  views.parallel_each((index, edit view) => {
-    right = rights[index]
-    var first = 0
-    for size in sizes {
-      var lanes = Lanes.of(size, i => seen_from(at_rest[first + i], right))
-      for points in samples {
-        lanes.move_to(
-          i => seen_from(points[first + i], right),
-          crossing => {
-            (over, under) = (first + crossing.over(), first + crossing.under())
-            if is_wanted(over, under) {
-              view.overs.add(spacing(tracks, notches[over], notches[under]))
-            }
-          },
-        )
-      }
-
-      first += size
-    }
-  })
 }
 
 // Splits the group in two, if in some view one part only ever lies on top of the other.

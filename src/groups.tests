@@ -1,4 +1,5 @@
 import random
+import vectors { vec2 }
 import ./braids { can_take_turns, combs_straight, falls_apart }
 import ./groups_model {
   groups_all_around, linked_parts, plain_groups, plain_overs, plainly_combed, twists_of,
@@ -7,6 +8,7 @@ import ./groups_model {
 import ./layout { Disc, WheelSize }
 import ./samples { maypole, plait }
 import ./shapes { beside, grid, ring, row, wheel_lines }
+import ./spacings { Spacings }
 import ./test_machines {
   all_bobbins, loaded_machine, machine_of, random_machine, unloaded, varied_machine, with_bobbins,
   with_only,

@@ -1,7 +1,6 @@
 // A slow model of the groups, which runs a whole repeat and takes none of groups.stet's shortcuts.
 import ./braids { combs_straight, own_repeat }
 import ./crossings { Bobbin, Lanes }
-import ./groups { viewpoints }
 import ./layout { Point }
 import ./machine { Machine }
 import ./paths { Sample, exact_point_on_way, last_sample, samples_per_step, seen_from }
@@ -9,6 +8,7 @@ import ./permutation { Notch }
 import ./test_machines { all_bobbins, crossings_of, repeat_of }
 import ./ties { Ties }
 import ./turning { sights_of }
+import ./views { viewpoints }
 
 // Whether a goes over b, for each pair, in a whole repeat. There's a set for each view.
 pub fn plain_overs(machine: Machine) -> List<Set<(Bobbin, Bobbin)>> {
