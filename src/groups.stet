@@ -12,7 +12,7 @@ import ./machine { Machine }
 import ./permutation { Notch }
 import ./regions { Region, regions_among, regions_of }
 import ./spacings { Run, spacing }
-import ./views { View, add_crossings, empty_views, views_of }
+import ./views { Pull, View, add_crossings, empty_views, views_of }
 
 // A large region is first looked at in this many of its notches, and then in this many.
 const glances = [32, 96]
@@ -153,9 +153,9 @@ fn split_up(
 fn lift_apart(machine: Machine, views: [View], group: [Bobbin]) -> (List<Bobbin>, List<Bobbin>)? {
   starts = machine.plan.starts
   for view in views {
-    for is_lifting in [true, false] {
+    for pull in Pull.all {
       parts = drag_along(group, (moving, other) => {
-        (over, under) = if is_lifting { (other, moving) } else { (moving, other) }
+        (over, under) = if pull is :lift { (other, moving) } else { (moving, other) }
         view.overs.has(spacing(machine.tracks, starts[over], starts[under]))
       })
 
@@ -215,7 +215,7 @@ fn is_plainly_whole(machine: Machine, region: Region) -> Bool {
 }
 
 fn holds_together(machine: Machine, region: Region, view: View) -> Bool {
-  drags_all(machine, region, view, true) and drags_all(machine, region, view, false)
+  drags_all(machine, region, view, :lift) and drags_all(machine, region, view, :press)
 }
 
 // A bobbin drags the one that's this much farther along a track, which is an index in the region.
@@ -226,7 +226,7 @@ data Drag { track: Size, ahead: Size }
 // Moving every bobbin on by `period` steps leaves the same notches filled, and the same spacings.
 // So if the first bobbin drags the one that's a period ahead, that one drags the next, and so on.
 // It's then enough that some bobbin has been dragged at each place within a period.
-fn drags_all(machine: Machine, region: Region, view: View, is_lifting: Bool) -> Bool {
+fn drags_all(machine: Machine, region: Region, view: View, pull: Pull) -> Bool {
   patterns = machine.loading.patterns
   length = machine.tracks.cycles[region.tracks[0]].size
   var period = 1, drags = List.filled(region.tracks.size, List<Drag>()), places_left = 0
@@ -241,7 +241,7 @@ fn drags_all(machine: Machine, region: Region, view: View, is_lifting: Bool) -> 
   for (over_track, under_track, lead) in view.overs.list() {
     over = region.tracks.partition_point(track => track < over_track)
     under = region.tracks.partition_point(track => track < under_track)
-    if is_lifting {
+    if pull is :lift {
       drags[under].push(Drag { track: over, ahead: lead })
     } else {
       drags[over].push(Drag { track: under, ahead: length - lead })

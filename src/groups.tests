@@ -453,13 +453,13 @@ fn expect_plain_dragging(machine: Machine, region: Region, view: View) {
 
   // Both pull on the bobbin that's first on the first track.
   bobbins = region.bobbins.sorted_by(a => (seats[starts[a]].track, seats[starts[a]].offset))
-  for is_lifting in [true, false] {
+  for pull in Pull.all {
     (_, staying) = drag_along(bobbins, (moving, other) => {
-      (over, under) = if is_lifting { (other, moving) } else { (moving, other) }
+      (over, under) = if pull is :lift { (other, moving) } else { (moving, other) }
       view.overs.has(spacing(machine.tracks, starts[over], starts[under]))
     })
 
-    expect drags_all(machine, region, view, is_lifting) == staying.is_empty()
+    expect drags_all(machine, region, view, pull) == staying.is_empty()
   }
 }
 

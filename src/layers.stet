@@ -7,6 +7,7 @@
 import graph { UnionFind }
 import ./spacings { Run }
 import ./tracks { Seat, Tracks }
+import ./views { Pull }
 
 // Numbers each strand's layer. `overs` has the spacings at which one goes over another, in order.
 pub fn layers_of(tracks: Tracks, seats: [Seat], overs: [Run]) -> List<Size> {
@@ -16,13 +17,6 @@ pub fn layers_of(tracks: Tracks, seats: [Seat], overs: [Run]) -> List<Size> {
   var lifted = Rack(tracks, seats, overs, :lift), layers = List.filled(seats.size, Size(0))
   for _, strand in reverse order { lifted.pull_on(strand, dragged => layers[dragged] = strand) }
   layers
-}
-
-// A strand that's pressed drags those that are a lead behind it, and one that's lifted those that
-// are a lead ahead. Counting places backward for a lift makes the two alike.
-table Pull | sign: Int {
-  press    | 1
-  lift     | -1
 }
 
 // A strand, and its place on its track, modulo a period.
@@ -88,8 +82,11 @@ fn Rack.rail_for(edit self, track: u32, period: Size, strands: [Size]) -> Size {
   @rails.size - 1
 }
 
+// A strand that's pressed drags those that are a lead behind it, and one that's lifted those that
+// are a lead ahead. Counting places backward for a lift makes the two alike.
 fn Rack.place_of(self, strand: Size, period: Size) -> Size {
-  (@pull.sign * @seats[strand].offset).floor_mod(period)
+  offset = Int(@seats[strand].offset)
+  (if @pull is :press { offset } else { -offset }).floor_mod(period)
 }
 
 // Drags this strand, unless it has been, and all that come with it. Each is passed on once there's

@@ -11,6 +11,9 @@ import ./spacings { Spacings, spacing }
 // The spacings at which the first bobbin ever goes over the second, as seen from one direction.
 pub data View { overs: Spacings }
 
+// Lifting a strand drags up those that go over it, and pressing it drags down those that go under.
+pub type Pull = lift | press
+
 // The views are 15 degrees apart. Half a turn is enough, since what only lies on top from one side
 // only lies underneath from the other.
 const view_turns: List<Point> = List.filled_by(12, i => heading(0.25 + F64(15 * i) / 360.0))
