@@ -3,15 +3,14 @@
 // Strands hold together only if their tracks share wheels, or one weaves between the others, and
 // none of them can be lifted off the rest, and they can't be combed straight. Counting twists
 // wouldn't do, since no two strands of a plait are twisted together.
-import parallel
 import ./combing { braids_nothing }
 import ./crossings { Bobbin }
-import ./layers { layers_of }
+import ./layers { Layering, split_by_layers }
 import ./layout { Layout }
 import ./machine { Machine }
 import ./permutation { Notch }
-import ./regions { Region, regions_among, regions_of }
-import ./spacings { Run, spacing }
+import ./regions { Region, parts_by_region, regions_of }
+import ./spacings { spacing }
 import ./views { Pull, View, add_crossings, empty_views, views_of }
 
 // A large region is first looked at in this many of its notches, and then in this many.
@@ -114,35 +113,35 @@ fn overlapping(wheels: [List<Notch>], size: Size) -> List<[List<Notch>]> {
   )
 }
 
-// A strand that's lifted off may be all that joined two tracks, so what's left is sorted into
-// regions again.
+// The same groups as `split_by_pairs` finds. Layers cut a large group down first, since it has too
+// many pairs to try.
 fn split_up(
   machine: Machine,
   views: [View],
   take bobbins: List<Bobbin>,
   few: Size = few_strands,
 ) -> List<List<Bobbin>> {
-  runs: List<List<Run>> = if bobbins.size > few {
-    parallel.map(views, view => view.overs.runs())
-  } else {
-    []
-  }
+  if bobbins.size <= few { return split_by_pairs(machine, views, bobbins) }
+  Layering { whole, small } = split_by_layers(machine, views, bobbins, few)
+  whole + small.flat_map(part => split_by_pairs(machine, views, part))
+}
 
+// Splits a region until no part can be lifted apart. A strand that's lifted off may be all that
+// joined two tracks, so what's left is sorted into regions again.
+fn split_by_pairs(
+  machine: Machine,
+  views: [View],
+  take bobbins: List<Bobbin>,
+) -> List<List<Bobbin>> {
   var unsure: List<List<Bobbin>> = [bobbins], groups = List<List<Bobbin>>()
   while unsure.pop() is some(group) {
-    if group.size > few {
-      layers = layer_apart(machine, runs, group)
-      if layers.size > 1 {
-        unsure.append(layers)
-        continue
-      }
-    } else if lift_apart(machine, views, group) is some((one, other)) {
+    if lift_apart(machine, views, group) is some((one, other)) {
       unsure.push(one)
       unsure.push(other)
       continue
     }
 
-    parts = regions_among(machine, group.sorted()).map(region => region.bobbins)
+    parts = parts_by_region(machine, group)
     if parts.size == 1 { groups.append(parts) } else { unsure.append(parts) }
   }
 
@@ -179,18 +178,6 @@ fn drag_along(group: [Bobbin], drags: fn(Bobbin, Bobbin) -> Bool) -> (List<Bobbi
   }
 
   (dragged, staying)
-}
-
-// Splits the group into the parts that are in one layer in every view, given each view's runs.
-fn layer_apart(machine: Machine, views: [List<Run>], group: [Bobbin]) -> List<List<Bobbin>> {
-  seats = group.map(bobbin => machine.tracks.seats[machine.plan.starts[bobbin]])
-  layers = parallel.map(views, overs => layers_of(machine.tracks, seats, overs))
-  var parts = Map<List<Size>, List<Bobbin>>()
-  for strand, bobbin in group {
-    parts.get_or_insert(layers.map(view => view[strand]), []).push(bobbin)
-  }
-
-  parts.values()
 }
 
 // Whether two bobbins cross depends on no others, so some of a region's notches show some of its

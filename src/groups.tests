@@ -314,7 +314,7 @@ test "a glance at a large ring says that it's whole only if it is" {
   places: List<List<Int>> = [[], [0], [1], [0, 2], [1, 3], [0, 2, 4], [1, 3, 5], [0, 3]]
   machine = loaded_ring(36, [places[each(0, 1, 3, 5, 7)], places[each(0..8)]]) else return
   for region in regions_of(machine) {
-    is_whole = split_up(machine, full_views(machine, region), region.bobbins).size == 1
+    is_whole = split_by_pairs(machine, full_views(machine, region), region.bobbins).size == 1
     expect is_whole or not is_plainly_whole(machine, region)
     if region.bobbins.size == 72 { expect is_plainly_whole(machine, region) }
   }
@@ -365,7 +365,7 @@ test "a glance at a row, a grid or a ring with kept switches never changes its g
   set_time_limit(120s)
   machine = shape.machine(seed)
   expected = regions_of(machine)
-    .flat_map(region => split_up(machine, full_views(machine, region), region.bobbins))
+    .flat_map(region => split_by_pairs(machine, full_views(machine, region), region.bobbins))
   expect groups_of(machine) == plainly_combed(machine, expected)
 }
 
@@ -378,7 +378,7 @@ test "layers part any machine's strands just as trying each pair does" (
     for region in regions_of(machine) {
       views = full_views(machine, region)
       expect split_up(machine, views, region.bobbins, few: 1).sorted()
-        == split_up(machine, views, region.bobbins, few: region.bobbins.size).sorted()
+        == split_by_pairs(machine, views, region.bobbins).sorted()
     }
   }
 }
@@ -394,7 +394,7 @@ test "looking at patches first never changes the groups, however small they are"
   set_time_limit(120s)
   for machine in [random_lace(seed), varied_machine(seed, 12), cored_machine(seed)] {
     for region in regions_of(machine) {
-      expected = split_up(machine, full_views(machine, region), region.bobbins).sorted()
+      expected = split_by_pairs(machine, full_views(machine, region), region.bobbins).sorted()
       for width in [1, 2, 4] {
         expect split_by_patches(machine, region, width).sorted() == expected
       }

@@ -1,16 +1,62 @@
-// Sorts many strands into the layers that they make in one view, without trying each pair of them.
+// A shortcut that splits a large group into layers, without trying each pair of its strands.
 //
-// Strands are in one layer if pressing on any of them drags all the others down, and lifting any
-// drags them up. This is Kosaraju's search for such components. All that's special is how it finds
-// a strand to drag: those that one strand drags lie in a few stretches of each track, so it looks
-// for the nearest that's left in each stretch.
+// Strands are in one layer of a view if pressing on any of them drags all the others down, and
+// lifting any drags them up. Any two layers can be lifted apart, and one layer can't, so these are
+// just the splits that trying each pair would find.
 import graph { UnionFind }
+import parallel
+import ./crossings { Bobbin }
+import ./machine { Machine }
+import ./regions { parts_by_region }
 import ./spacings { Run }
 import ./tracks { Seat, Tracks }
-import ./views { Pull }
+import ./views { Pull, View }
+
+// The parts that can't be split any further, and those that were too small to try.
+pub data Layering { whole: List<List<Bobbin>> = [], small: List<List<Bobbin>> = [] }
+
+// Splits a region into layers, and those into regions again, until each part is whole or has at
+// most `few` strands.
+pub fn split_by_layers(
+  machine: Machine,
+  views: [View],
+  take bobbins: List<Bobbin>,
+  few: Size,
+) -> Layering {
+  runs_by_view = parallel.map(views, view => view.overs.runs())
+  var unsure: List<List<Bobbin>> = [bobbins], layering = Layering {}
+  while unsure.pop() is some(group) {
+    if group.size <= few {
+      layering.small.push(group)
+      continue
+    }
+
+    var parts = layer_apart(machine, runs_by_view, group)
+    if parts.size == 1 { parts = parts_by_region(machine, group) }
+    if parts.size == 1 { layering.whole.append(parts) } else { unsure.append(parts) }
+  }
+
+  layering
+}
+
+// Splits the group into the parts that are in one layer in every view.
+fn layer_apart(machine: Machine, runs_by_view: [List<Run>], group: [Bobbin]) -> List<List<Bobbin>> {
+  seats = group.map(bobbin => machine.tracks.seats[machine.plan.starts[bobbin]])
+  layers_by_view = parallel.map(runs_by_view, runs => layers_of(machine.tracks, seats, runs))
+  var parts = Map<List<Size>, List<Bobbin>>()
+  for strand, bobbin in group {
+    parts.get_or_insert(layers_by_view.map(layers => layers[strand]), []).push(bobbin)
+  }
+
+  parts.values()
+}
 
 // Numbers each strand's layer. `overs` has the spacings at which one goes over another, in order.
-pub fn layers_of(tracks: Tracks, seats: [Seat], overs: [Run]) -> List<Size> {
+//
+// This is Kosaraju's search for strong components. All that's special is how it finds a strand to
+// drag: those that one strand drags lie in a few stretches of each track, so it looks for the
+// nearest that's left in each stretch.
+fn layers_of(tracks: Tracks, seats: [Seat], overs: [Run]) -> List<Size> {
   var pressed = Rack(tracks, seats, overs, :press), order = List<Size>()
   for strand in 0..seats.size { pressed.pull_on(strand, dragged => order.push(dragged)) }
 

@@ -17,8 +17,13 @@ pub fn regions_of(machine: Machine) -> List<Region> {
   regions_among(machine, List.filled_by(machine.plan.starts.size, i => Bobbin(i)))
 }
 
+// The group's bobbins, sorted into the regions that they'd have with no others.
+pub fn parts_by_region(machine: Machine, group: [Bobbin]) -> List<List<Bobbin>> {
+  regions_among(machine, group.sorted()).map(region => region.bobbins)
+}
+
 // The regions that these bobbins would have with no others. They have to be in order.
-pub fn regions_among(machine: Machine, bobbins: [Bobbin]) -> List<Region> {
+fn regions_among(machine: Machine, bobbins: [Bobbin]) -> List<Region> {
   (starts, seats) = (machine.plan.starts, machine.tracks.seats)
   var tracks = bobbins.map(bobbin => Size(seats[starts[bobbin]].track))
   tracks.dedup()  // Most bobbins are on the same track as the one before.
