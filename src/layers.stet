@@ -1,8 +1,8 @@
 // A shortcut that splits a large group into layers, without trying each pair of its strands.
 //
 // Strands are in one layer of a view if pressing on any of them drags all the others down, and
-// lifting any drags them up. Any two layers can be lifted apart, and one layer can't, so these are
-// just the splits that trying each pair would find.
+// lifting any drags them up. A group can be lifted apart between its layers, and never within one,
+// so these are just the splits that trying each pair would find.
 import graph { UnionFind }
 import parallel
 import ./crossings { Bobbin }

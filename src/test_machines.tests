@@ -2,7 +2,7 @@
 import colors
 import random
 import ./crossings { Bobbin, Crossing, Recorder }
-import ./layout { Disc }
+import ./layout { Disc, WheelSize }
 import ./machine { Machine, Rejection }
 import ./machine_file
 import ./paths { Paths }
@@ -74,6 +74,40 @@ pub fn Wide.machine(self) -> Machine {
   machine = loaded_machine(edit rng, discs, 0)
   expect machine.plan.starts.size == @bobbins
   machine
+}
+
+// These all have enough notches for a glance, and the longest for the second glance too.
+pub type LargeShape =
+  | flat_braid
+  | long_flat_braid
+  | even_row
+  | square
+  | strip
+  | long_strip
+  | odd_ring
+  | cut_ring
+  | ring_cut_twice
+
+pub fn LargeShape.machine(self, seed: u64) -> Machine {
+  (discs, kept) = match self {
+    :flat_braid => (long_row(5, 32, 5), 0)
+    :long_flat_braid => (long_row(3, 98, 3), 0)
+    :even_row => (long_row(4, 34, 4), 0)
+    :square => (grid(6, 6), 0)
+    :strip => (grid(16, 2), 0)
+    :long_strip => (grid(60, 2), 0)
+    :odd_ring => (ring(30, 5), 0)
+    :cut_ring => (ring(30, 5), 1)
+    :ring_cut_twice => (ring(72, 4), 2)
+  }
+
+  var rng = random.new(seed)
+  loaded_machine(edit rng, discs, kept, longest_repeat: 1000)
+}
+
+// A row of four-notch wheels, between two others.
+fn long_row(first: WheelSize, count: Size, last: WheelSize) -> List<Disc> {
+  row([first] + List.filled(count, 4) + [last])
 }
 
 // Up to `kept` switches keep their bobbins. Most tracks are loaded evenly, or nearly so, in three
