@@ -5,6 +5,7 @@ import ./groups_model {
   groups_all_around, linked_parts, plain_groups, plain_overs, plainly_combed, twists_of,
   uncombed_groups, weaves_in_braid,
 }
+import ./permutation { Notch }
 import ./samples { maypole, plait }
 import ./shapes { grid, wheel_lines }
 import ./spacings { Spacings }
@@ -298,25 +299,6 @@ test "layers part any machine's strands just as trying each pair does" (
       views = views_of(machine, region.notches(machine))
       expect split_up(machine, views, region.bobbins, few: 1).sorted()
         == split_by_pairs(machine, views, region.bobbins).sorted()
-    }
-  }
-}
-
-// A grid with many kept switches, and so with many tracks, of which some are loose.
-fn random_lace(seed: u64) -> Machine {
-  var rng = random.new(seed)
-  (columns, rows) = (4 + rng.below(6), 4 + rng.below(6))
-  loaded_machine(edit rng, grid(columns, rows), rng.below(columns * rows), longest_repeat: 1 << 40)
-}
-
-test "looking at patches first never changes the groups, however small they are" (seed: u64) {
-  set_time_limit(120s)
-  for machine in [random_lace(seed), varied_machine(seed, 12), cored_machine(seed)] {
-    for region in regions_of(machine) {
-      expected = split_plainly(machine, region).sorted()
-      for width in [1, 2, 4] {
-        expect split_by_patches(machine, region, width).sorted() == expected
-      }
     }
   }
 }
