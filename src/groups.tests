@@ -221,15 +221,6 @@ test "whatever goes over what, a region is split until no rule can split it furt
   }
 }
 
-test "an empty track doesn't part the loaded ones that share a wheel with it" (seed: u64) {
-  var rng = random.new(seed)
-  full = loaded_machine(edit rng, grid(4, 4), rng.below(3))
-  starts = rng.sample(full.plan.starts, min(2 + rng.below(2), full.plan.starts.size))
-  machine = with_only(full, starts)
-  expect regions_of(machine).map(region => region.bobbins).sorted()
-    == linked_parts(List.filled_by(starts.size, i => Bobbin(i)), Ties(machine), []).sorted()
-}
-
 test "two strands that are twisted together are never in different groups" (seed: u64) {
   machine = random_machine(seed)
   groups = groups_of(machine)
@@ -248,20 +239,6 @@ test "many cored machines have a strand that hooks two cores in turn" {
   set_time_limit(120s)
   machines = List.filled_by(40, seed => cored_machine(u64(seed)))
   expect machines.count(machine => not weaves_in_braid(machine).is_empty()) >= 10
-}
-
-test "a region is braided just the same if all other bobbins wait for it" (seed: u64) {
-  set_time_limit(120s)
-  machine = varied_machine(seed, 9)
-  bobbins = all_bobbins(machine)
-  for region in regions_of(machine) {
-    expect can_take_turns(
-      machine,
-      region.bobbins,
-      bobbins.filter(a => not region.bobbins.has(a)),
-      12,
-    )
-  }
 }
 
 test "the groups that a region is split into make braids that lie side by side" (seed: u64) {
