@@ -6,9 +6,10 @@ import ./collision { Meeting, seats_of }
 import ./kept { Kept, in_time_meets, meeting_is_in_time }
 import ./layout { Mesh }
 import ./loading { repeated }
-import ./machine { collide_at, ever_collide }
+import ./machine { Machine, collide_at, ever_collide }
 import ./pattern { Pattern }
 import ./permutation { Notch }
+import ./plan { Plan }
 import ./shifts { Block, Clash, avoids, comes_first, has_gap, is_unblocked, least_unblocked_shifts }
 import ./tracks { Seat, Steps, Tracks, comes_from_behind }
 
@@ -82,8 +83,36 @@ pub spec fn has_least_shifts(
   }
 }
 
+// A plan that's ready to be loaded, around the bobbins that it keeps.
+pub type Loader { pub readonly plan: Plan, pub readonly tracks: Tracks, pub readonly kept: Kept }
+  claim are_seated(@plan.layout.meshes, @tracks) and @kept.is_on(@tracks)
+  claim not ever_collide(@tracks.step, @kept.starts, @plan.layout.meshes)
+
+// It keeps none of the plan's bobbins, so they may collide.
+pub fn Loader.afresh(take plan: Plan) -> Loader {
+  claim identical(result.plan, old plan) and identical(result.tracks, Tracks((old plan).step()))
+  claim identical(result.kept, Kept(result.tracks, []))
+
+  tracks = Tracks(plan.step())
+  Loader { kept: Kept(tracks, []), plan, tracks }
+}
+
+// It keeps all of the machine's bobbins.
+pub fn Loader.adding_to(take machine: Machine) -> Loader {
+  claim result.kept.starts == (old machine).plan.starts
+
+  (plan, tracks) = machine.into_plan_and_tracks()
+  Loader { kept: Kept(tracks, plan.starts), plan, tracks }
+}
+
+pub inline fn Loader.best_load(self, patterns: [Pattern]) -> Load {
+  load_best(@tracks, @plan.layout.meshes, @kept, patterns)
+}
+
+pub fn Loader.into_plan(take self) -> Plan { take @plan }
+
 // Takes the pattern that adds the most bobbins without a collision, or the first on a tie.
-pub fn load_best(tracks: Tracks, meshes: [Mesh], kept: Kept, patterns: [Pattern]) -> Load {
+fn load_best(tracks: Tracks, meshes: [Mesh], kept: Kept, patterns: [Pattern]) -> Load {
   proved require are_seated(meshes, tracks) and kept.is_on(tracks)
   proved require not ever_collide(tracks.step, kept.starts, meshes)
   claim succeeds == any pattern in patterns { can_load(tracks, meshes, kept, pattern) }

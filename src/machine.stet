@@ -85,6 +85,12 @@ pub fn Machine.new(take plan: Plan) -> Machine {
   }
 }
 
+pub fn Machine.into_plan_and_tracks(take self) -> (Plan, Tracks) {
+  claim identical(result.0, old @plan) and identical(result.1, old @tracks)
+
+  (take @plan, take @tracks)
+}
+
 // Where each bobbin is after this many steps.
 pub fn Machine.notches_after(self, steps: Nat) -> List<Notch> {
   claim result.size == @plan.starts.size

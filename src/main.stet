@@ -9,10 +9,9 @@ import terminal
 import ./cord { CordSteps, TooLarge }
 import ./diagram { Diagram }
 import ./groups { groups_of }
-import ./kept { Kept }
 import ./layout { LayoutError }
 import ./listing
-import ./loader { Misfit }
+import ./loader { Loader, Misfit }
 import ./machine { Machine, Rejection }
 import ./machine_file { LineError, Mistake }
 import ./pattern { BadPattern, Pattern }
@@ -21,7 +20,6 @@ import ./plan { Plan }
 import ./report
 import ./sheets { Limits }
 import ./survey { SurveyError, Varied }
-import ./tracks { Tracks }
 
 // Simulates a maypole braiding machine. FILE describes it, and - is standard input.
 data Options {
@@ -97,30 +95,17 @@ fn Run.steps_for(self, machine: Machine) -> Size {
 // so that this one can keep an eye on the time.
 fn loaded(bytes: [u8], switches: [Text], patterns: [Pattern], fill: Fill) -> (List<u8>, Text) {
   plan = plan_of(bytes, switches)
-  (lines, added) = if fill.add {
+  (lines, loader) = if fill.add {
     machine = Machine(plan) catch rejection { fail KeptCollide { rejection } }
-    (machine_file.all_lines(bytes), cores.compute(() => lines_to_add(machine, switches, patterns)))
+    (machine_file.all_lines(bytes), Loader.adding_to(machine))
   } else {
-    (
-      machine_file.without_bobbins(bytes),
-      cores.compute(() => lines_afresh(plan, switches, patterns)),
-    )
+    (machine_file.without_bobbins(bytes), Loader.afresh(plan))
   }
 
+  added = cores.compute(
+    () => report.load_lines(loader.plan.layout, switches, loader.kept, loader.best_load(patterns))
+  )
   (lines, added else panic("nothing cancels a search"))
-}
-
-fn lines_to_add(machine: Machine, switches: [Text], patterns: [Pattern]) -> Text {
-  kept = Kept(machine.tracks, machine.plan.starts)
-  load = loader.load_best(machine.tracks, machine.plan.layout.meshes, kept, patterns)
-  report.load_lines(machine.plan.layout, switches, kept, load)
-}
-
-fn lines_afresh(plan: Plan, switches: [Text], patterns: [Pattern]) -> Text {
-  tracks = Tracks(plan.step())
-  kept = Kept(tracks, [])
-  load = loader.load_best(tracks, plan.layout.meshes, kept, patterns)
-  report.load_lines(plan.layout, switches, kept, load)
 }
 
 // It waits until it's canceled, since returning would cancel the search.

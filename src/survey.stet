@@ -5,7 +5,7 @@ import parallel
 import ./groups { groups_of }
 import ./kept { Kept }
 import ./layout { Layout }
-import ./loader { Load, Misfit, can_load, load_best }
+import ./loader { Load, Loader, Misfit, can_load }
 import ./machine { Machine, Rejection, ever_collide }
 import ./pattern { Pattern }
 import ./plan { Plan, Switch }
@@ -155,11 +155,9 @@ fn machine_for(take plan: Plan, patterns: [Pattern]) -> Machine? {
     }
 
   if not patterns.is_empty() {
-    tracks = Tracks(plan.step())
-    load = load_best(tracks, plan.layout.meshes, Kept(tracks, []), patterns) catch Misfit(_) {
-      return none
-    }
-
+    loader = Loader.afresh(plan)
+    load = loader.best_load(patterns) catch Misfit(_) { return none }
+    plan = loader.into_plan()
     reload(edit plan, load)
   }
 
