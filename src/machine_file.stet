@@ -15,6 +15,14 @@ const name_characters = ascii_set_where(c => c is 'a'..='z' | 'A'..='Z' | '0'..=
 pub data Mistake { message: Text }
 pub data LineError { line_number: Size, message: Text }
 
+// The plan in a file's bytes, with what each -s was given on top of the file's switches.
+pub fn plan_of(bytes: [u8], switches: [Text]) -> Plan {
+  var plan = if bytes.utf8() is some(text) { parse(text) } else { parse(bytes.utf8_lossy()) }
+
+  set_switches(edit plan, switches)
+  plan
+}
+
 // The wheels are read first, since the other lines need to know how they mesh.
 pub fn parse(text: Str) -> Plan {
   var wheels = Wheels {}

@@ -1,19 +1,18 @@
 // maypole: reads a machine's file, and prints what that machine braids.
 import big { Nat }
 import cli
-import cores
 import io
 import system
-import tasks
 import terminal
 import ./cord { CordSteps, TooLarge }
 import ./diagram { Diagram }
 import ./groups { groups_of }
 import ./layout { LayoutError }
 import ./listing
-import ./loader { Loader, Misfit }
+import ./load_command { KeptCollide, loaded_file }
+import ./loader { Misfit }
 import ./machine { Machine, Rejection }
-import ./machine_file { LineError, Mistake }
+import ./machine_file { LineError, Mistake, plan_of }
 import ./pattern { BadPattern, Pattern }
 import ./picture
 import ./plan { Plan }
@@ -60,27 +59,12 @@ Fill is cli.Cli { add as "-a --add" }
 Reload is cli.Cli { pattern as "-l --load PATTERN" }
 Options is cli.Cli { switches as "-s --switch SETTING", command as "COMMAND" }
 
-// The bobbins that --add has to keep collide with each other.
-data KeptCollide { rejection: Rejection }
-
 const max_default_steps = 48
-const long_search = 5s
 const rejected: u8 = 1
 const bad_input: u8 = 2
 
 fn read_file(file: cli.FileOrDash) -> List<u8> { io.reader_or_stdin(file.path()).read_all() }
 fn read_plan(file: cli.FileOrDash, switches: [Text]) -> Plan { plan_of(read_file(file), switches) }
-
-fn plan_of(bytes: [u8], switches: [Text]) -> Plan {
-  var plan = if bytes.utf8() is some(text) {
-    machine_file.parse(text)
-  } else {
-    machine_file.parse(bytes.utf8_lossy())
-  }
-
-  machine_file.set_switches(edit plan, switches)
-  plan
-}
 
 fn Run.steps_for(self, machine: Machine) -> Size {
   if @steps is some(steps) { return steps }
@@ -89,32 +73,6 @@ fn Run.steps_for(self, machine: Machine) -> Size {
   }
 
   max_default_steps
-}
-
-// The file's lines that `load` prints, and those that it adds. The search runs on another thread,
-// so that this one can keep an eye on the time.
-fn loaded(bytes: [u8], switches: [Text], patterns: [Pattern], fill: Fill) -> (List<u8>, Text) {
-  plan = plan_of(bytes, switches)
-  (lines, loader) = if fill.add {
-    machine = Machine(plan) catch rejection { fail KeptCollide { rejection } }
-    (machine_file.all_lines(bytes), Loader.adding_to(machine))
-  } else {
-    (machine_file.without_bobbins(bytes), Loader.afresh(plan))
-  }
-
-  added = cores.compute(
-    () => report.load_lines(loader.plan.layout, switches, loader.kept, loader.best_load(patterns))
-  )
-  (lines, added else panic("nothing cancels a search"))
-}
-
-// It waits until it's canceled, since returning would cancel the search.
-fn note_long_search() {
-  if tasks.sleep(long_search) is not :woke { return }
-  Log.line(
-    "maypole: still searching, which may take very long; naming a longer pattern may be quicker"
-  )
-  _ = tasks.sleep(forever)
 }
 
 fn run(options: Options) {
@@ -144,9 +102,7 @@ fn run(options: Options) {
     :bobbins(file, step) => write(report.positions(Machine(read_plan(file, switches)), step))
     :load(file, text, fill) => {
       patterns = pattern.choices(text)
-      bytes = read_file(file)
-      (lines, added) =
-        tasks.cancel_when(() => loaded(bytes, switches, patterns, fill), note_long_search)
+      (lines, added) = loaded_file(read_file(file), switches, patterns, keeps_bobbins: fill.add)
       write(lines)
       write(added)
     }
