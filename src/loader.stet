@@ -138,6 +138,7 @@ fn load_best(tracks: Tracks, meshes: [Mesh], kept: Kept, patterns: [Pattern]) ->
     invariant every tried in ranked[..done] { not can_load(tracks, meshes, kept, tried) }
 
     return load(tracks, meshes, kept, pattern) catch reason {
+      // Once a pattern has fitted and collided, it would be untrue to report that no track fits.
       if misfit is not :no_shifts { misfit = reason }
       continue
     }

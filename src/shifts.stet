@@ -26,8 +26,18 @@ data Ban { leads: List<Lead> }
 // A longer ban seldom applies twice, so it's forgotten once it has stopped applying.
 const max_kept_leads = 3
 
-// The search takes this many moves for each that a scout is given.
+// The numbers on scouts decide only how long a search takes, and never what it finds.
+//
+// The search takes this many moves for each that a scout is given, so scouts slow it very little.
 const moves_per_scouted = 16
+
+// A scout needs a move for each track to get through them once, and as many again to back out of
+// dead ends. The rest is enough that a quick search is over before it sends any.
+fn first_scout_moves(track_count: Size) -> Int { 1000 + 2 * track_count }
+
+// Each scout gets more than the last, so that one will have enough for any knot of tracks. It's
+// only a quarter more, so that there are many scouts, since each improves the order for the next.
+fn next_scout_moves(moves: Int) -> Int { moves + moves / 4 }
 
 // Whether the later track's shift is `gap` ahead of the earlier's.
 pub spec fn has_gap(shifts: [Size], period: Int, earlier: Int, later: Int, gap: Int) -> Bool {
@@ -119,7 +129,7 @@ pub fn least_shifts(count: Size, period: Size, clashes: [Clash]) -> List<Size>? 
 
   if clashes.any(clash => clash.earlier == clash.later and clash.gap == 0) { return none }
   var search = Search(count, period, clashes), blame = List.filled(count, Size(0))
-  var moves = 1000 + 2 * count
+  var moves = first_scout_moves(count)
   loop {
     match search.go_on(period, clashes, moves_per_scouted * moves) {
       :found => return take search.shifts
@@ -128,7 +138,7 @@ pub fn least_shifts(count: Size, period: Size, clashes: [Clash]) -> List<Size>? 
     }
 
     if scout_rules_out(period, clashes, edit blame, moves) { return none }
-    moves += moves / 4
+    moves = next_scout_moves(moves)
   }
 }
 
