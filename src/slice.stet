@@ -1,5 +1,5 @@
 // A cut across the cord, and what one round of tension does to it.
-part loose
+part sparse
 
 import vectors { vec2 }
 import ./crossings { Bobbin }
@@ -75,7 +75,7 @@ pub fn Room.new(strands: Size) -> Room {
 
 // `order` has the strands from left to right, so that each need only look at those nearly abreast.
 // Strands that are exactly abreast keep the order that they had, which at first is by number.
-// `near` has the pairs that can touch while the strands stay near `anchors`. The slice is loose if
+// `near` has the pairs that can touch while the strands stay near `anchors`. The slice is sparse if
 // no strand is in two of them. The lists are empty until the first round. `broke_tie_by_number` is
 // about the last round that it had.
 pub type Slice {
@@ -83,7 +83,7 @@ pub type Slice {
   order: List<Bobbin> = [],
   anchors: Points = Points.empty(),
   near: List<Pair> = [],
-  is_loose: Bool = false,
+  is_sparse: Bool = false,
   pub readonly broke_tie_by_number: Bool = false,
 }
 
@@ -123,7 +123,7 @@ pub fn Slice.relax(
   sort_by_x(edit @order, @points.xs)
   @broke_tie_by_number = is_first_round and has_tie(@order, @points.xs)
   if has_drifted or not is_anchored { @find_near(edit room) }
-  if not @is_loose or not push_pairs_apart(edit @points, @near, edit room) {
+  if not @is_sparse or not push_pairs_apart(edit @points, @near, edit room) {
     push_apart(edit @points, @order)
   }
 }

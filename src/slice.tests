@@ -23,7 +23,7 @@ test "each round moves the strands just as the plain version does" (seed: u64) {
 }
 
 // Each pair is drawn toward its own middle, from any direction.
-test "a loose slice moves as the plain version does, with more pairs than a word has bits" {
+test "a sparse slice moves as the plain version does, with more pairs than a word has bits" {
   angles = each(0.0, 0.25, 0.013)
   (count, drift) = (140, each(0.0, 0.5))
   middles = List.filled_by(count, i => vec2(F64(i / 2 % 9), F64(i / 18)).scale(7.0))
@@ -38,6 +38,6 @@ test "a loose slice moves as the plain version does, with more pairs than a word
   for _ in 0..8 {
     slice.relax(points_of(pulls), points_of(pulls), points_of(middles), 0.002, edit room)
     plain_relax(edit plain, edit order, pulls, pulls, middles, 0.002)
-    expect slice.is_loose and slice.near.size == 70 and slice.points == points_of(plain)
+    expect slice.is_sparse and slice.near.size == 70 and slice.points == points_of(plain)
   }
 }

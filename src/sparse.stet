@@ -1,4 +1,4 @@
-// The quick way to push strands apart, for a slice in which no strand is near two others.
+// The quick way to push strands apart, for a sparse slice, where no strand is near two others.
 part of slice
 
 // The pairs of strands that could touch are listed. That list holds until a strand has drifted or
@@ -16,11 +16,11 @@ fn Slice.find_near(edit self, edit room: Room) {
   @anchors.xs.copy_from(@points.xs)
   @anchors.ys.copy_from(@points.ys)
   @near.clear()
-  @is_loose = find_loose_pairs(@points, @order, edit @near, edit room)
+  @is_sparse = find_lone_pairs(@points, @order, edit @near, edit room)
 }
 
 // Gives up, and returns false, if a strand is near two others.
-simd fn find_loose_pairs(
+simd fn find_lone_pairs(
   points: Points,
   order: [Bobbin],
   edit pairs: List<Pair>,
@@ -60,7 +60,7 @@ simd fn find_loose_pairs(
   true
 }
 
-// In a loose slice, no push affects another, so this has the same result as `push_apart`. It moves
+// In a sparse slice, no push affects another, so this has the same result as `push_apart`. It moves
 // nothing, and returns false, if it can't be sure of that: if a push could bring other strands
 // together, or take one so far right that `push_apart` would stop looking at it.
 simd fn push_pairs_apart(edit points: Points, pairs: [Pair], edit room: Room) -> Bool {
