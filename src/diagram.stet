@@ -9,10 +9,10 @@ import ./pen { Pen }
 import ./permutation { Notch }
 import ./sheets { Limits }
 import ./stencil { Stencil }
-import ./weave { Weave, cell_at, each_crossing }
+import ./rows as rows { Rows, cell_at, each_crossing }
 
 // `top` has the bobbin that starts in each lane.
-pub type Diagram { top: List<Bobbin>, weave: Weave, motif: Motif = Motif {} }
+pub type Diagram { top: List<Bobbin>, rows: Rows, motif: Motif = Motif {} }
 
 // The rows `first..end`, which stand for this many copies of themselves.
 data Motif { first: Size = 0, end: Size = 0, copies: Int = 0 }
@@ -24,7 +24,7 @@ data Snapshot {
   notches: List<Notch>,
   first: Size,
   end: Size,
-  rows: List<u64>,
+  words: List<u64>,
   highest: Int,
 }
 
@@ -35,16 +35,16 @@ pub fn Diagram.new(machine: Machine, steps: Size) -> Diagram {
   if steps == 0 {
     // With no crossings, it needs no table of paths.
     points = parallel.map(plan.starts, start => point_on_way(plan, start, last_sample))
-    return Diagram { top: left_to_right(points), weave: Weave(0) }
+    return Diagram { top: left_to_right(points), rows: Rows(0) }
   }
 
   paths = Paths(plan)
   var recorder = Recorder(paths, plan.starts)
-  var diagram = Diagram { top: recorder.order(), weave: Weave(plan.starts.size) }
+  var diagram = Diagram { top: recorder.order(), rows: Rows(plan.starts.size) }
   var earlier = diagram.snapshot(0, recorder, 0), step = 0
   while step < steps {
     recorder.advance(machine.tracks.step, paths, crossing => {
-      earlier.highest = min(earlier.highest, diagram.weave.add(crossing))
+      earlier.highest = min(earlier.highest, diagram.rows.add(crossing))
     })
 
     step += 1
@@ -65,21 +65,21 @@ pub fn Diagram.new(machine: Machine, steps: Size) -> Diagram {
 
 // The next steps will probably reach no higher than the last ones did.
 fn Diagram.snapshot(self, step: Int, recorder: Recorder, reached: Int) -> Snapshot {
-  end = @weave.height()
+  end = @rows.height()
   first = Size(reached.clamp(0, end))
-  rows = copy @weave.rows(first, end)
-  Snapshot { step, notches: recorder.lane_notches(), first, end, rows, highest: end }
+  words = copy @rows.words_of(first, end)
+  Snapshot { step, notches: recorder.lane_notches(), first, end, words, highest: end }
 }
 
 // The steps since the snapshot depended only on its rows from `highest` down. If the diagram ends
 // in those same rows now, the same crossings will do the same again, and the rows that they've left
 // above are final.
 fn Diagram.motif_since(self, earlier: Snapshot) -> Motif? {
-  growth = @weave.height() - earlier.end
+  growth = @rows.height() - earlier.end
   first = Size(max(earlier.highest, 0))
   if growth < 0 or (growth > 0 and earlier.highest < 0) or first < earlier.first { return none }
-  depended_on = earlier.rows[(first - earlier.first) * @weave.row_words..]
-  if @weave.rows(first + growth, earlier.end + growth) != depended_on { return none }
+  depended_on = earlier.words[(first - earlier.first) * @rows.row_words..]
+  if @rows.words_of(first + growth, earlier.end + growth) != depended_on { return none }
   Motif { first, end: Size(first + growth), copies: 1 }
 }
 
@@ -93,9 +93,9 @@ pub fn Diagram.write(
 ) {
   var scroll = Scroll { tool: Tool(yarns, palette), lanes: @top }
   scroll.add_labels()
-  _ = scroll.add_rows(@weave, 0, @motif.first, limits.sheet, write)
-  if @motif.end > @motif.first { scroll.add_motif(@weave, @motif, limits, write) }
-  _ = scroll.add_rows(@weave, @motif.end, @weave.height(), limits.sheet, write)
+  _ = scroll.add_rows(@rows, 0, @motif.first, limits.sheet, write)
+  if @motif.end > @motif.first { scroll.add_motif(@rows, @motif, limits, write) }
+  _ = scroll.add_rows(@rows, @motif.end, @rows.height(), limits.sheet, write)
   scroll.print(write)
 }
 
@@ -124,7 +124,7 @@ fn Scroll.add_labels(edit self) {
 // The text is printed whenever it reaches the limit. Returns false if it ever did.
 fn Scroll.add_rows(
   edit self,
-  weave: Weave,
+  rows: Rows,
   first: Size,
   end: Size,
   limit: Size,
@@ -132,7 +132,7 @@ fn Scroll.add_rows(
 ) -> Bool {
   var is_whole = true
   for index in first..end {
-    row = weave.rows(index, index + 1)
+    row = rows.words_of(index, index + 1)
     match @tool {
       :pen(pen) =>
         @text.extend(pen.crossings(@lanes, List.filled_by(@lanes.size, lane => cell_at(row, lane))))
@@ -153,7 +153,7 @@ fn Scroll.add_rows(
 // After some copies of the motif, each strand is back in its lane, and so the text repeats too.
 fn Scroll.add_motif(
   edit self,
-  weave: Weave,
+  rows: Rows,
   motif: Motif,
   limits: Limits,
   write: fn([u8]) fails io.Error,
@@ -163,7 +163,7 @@ fn Scroll.add_motif(
   var left = motif.copies
   while left > 0 {
     left -= 1
-    if not @add_rows(weave, motif.first, motif.end, limits.kept, write) { break }
+    if not @add_rows(rows, motif.first, motif.end, limits.kept, write) { break }
     if @text.size >= limits.sheet and @lanes == start {
       drawn = motif.copies - left
       for _ in 0..left / drawn { write(@text) }
@@ -174,6 +174,6 @@ fn Scroll.add_motif(
   }
 
   for _ in 0..left {
-    _ = @add_rows(weave, motif.first, motif.end, limits.sheet, write)
+    _ = @add_rows(rows, motif.first, motif.end, limits.sheet, write)
   }
 }

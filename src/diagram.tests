@@ -49,12 +49,12 @@ test "on a terminal, each strand has its yarn's color" {
 
 // The plain version takes every step, and draws every row with a pen.
 fn plain_drawing(machine: Machine, steps: Size, palette: ColorSupport) -> Text {
-  var lanes = Diagram(machine, 1).top, weave = Weave(machine.plan.starts.size)
-  for crossing in crossings_of(machine, steps) { _ = weave.add(crossing) }
+  var lanes = Diagram(machine, 1).top, rows = Rows(machine.plan.starts.size)
+  for crossing in crossings_of(machine, steps) { _ = rows.add(crossing) }
   pen = Pen(machine.plan.colors, palette)
   var text = pen.labels(lanes)
-  for index in 0..weave.height() {
-    cells = List.filled_by(lanes.size, lane => cell_at(weave.rows(index, index + 1), lane))
+  for index in 0..rows.height() {
+    cells = List.filled_by(lanes.size, lane => cell_at(rows.words_of(index, index + 1), lane))
     text.add(pen.crossings(lanes, cells))
     for lane, cell in cells {
       if cell is not :straight { lanes.swap(lane, lane + 1) }
@@ -96,7 +96,7 @@ test "a machine with no bobbins has an empty diagram" {
 
 test "the sample machines' diagrams settle into a motif" {
   machine = machine_of(each(plait, maypole, square))
-  expect Diagram(machine, 1 << 50).weave.height() < 200
+  expect Diagram(machine, 1 << 50).rows.height() < 200
   expect_plain_drawing(machine, each(100..104), each(ColorSupport.plain, ColorSupport.true_color))
 }
 

@@ -2,7 +2,7 @@
 import colors { Color, ColorSupport }
 import extra/tui
 import ./crossings { Bobbin }
-import ./weave { Cell }
+import ./rows { Cell }
 
 // The box-drawing characters that look like \, / and |.
 pub const to_right: Str = "\u{2572}"

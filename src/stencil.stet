@@ -1,7 +1,7 @@
 // Draws the same lines as a pen without colors does, by copying pieces that were drawn beforehand.
 import ./crossings { Bobbin }
 import ./pen { downward, lane_width_for, to_left, to_right }
-import ./weave { each_crossing }
+import ./rows { each_crossing }
 
 // Text is copied this many bytes at a time, and what runs past its end is written over later.
 const block = 32

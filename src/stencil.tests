@@ -1,19 +1,19 @@
 import random
 import ./crossings { Crossing }
 import ./pen { Pen }
+import ./rows { Rows, cell_at }
 import ./test_machines { machine_of }
-import ./weave { Weave, cell_at }
 
 fn expect_pens_lines(count: Size, seed: u64) {
-  var rng = random.new(seed), weave = Weave(count), text = List<u8>()
+  var rng = random.new(seed), rows = Rows(count), text = List<u8>()
   var lanes = List.filled_by(count, i => Bobbin(i))
   rng.shuffle(edit lanes)
   for _ in 0..1 + rng.below(40) {
     lane = u32(rng.below(count - 1))
-    _ = weave.add(Crossing { lane, left: 0, right: 0, is_left_over: rng.below(2) == 0 })
+    _ = rows.add(Crossing { lane, left: 0, right: 0, is_left_over: rng.below(2) == 0 })
   }
 
-  row = weave.rows(0, 1)
+  row = rows.words_of(0, 1)
   stencil = Stencil.of(count) else panic("the labels are short")
   stencil.add_crossings(row, edit text)
   stencil.add_labels(lanes, edit text)

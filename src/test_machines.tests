@@ -54,7 +54,7 @@ pub fn varied_machine(seed: u64, most: Size) -> Machine {
   loaded_machine(edit rng, discs, [0, 0, 1, 5][rng.below(4)])
 }
 
-// Each has more lanes than a word of the weave, and the last more than two digits can number.
+// Each has more lanes than a word of a row, and the last more than two digits can number.
 pub table Wide | bobbins: Size {
   round        | 36
   flat         | 37

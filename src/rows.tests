@@ -45,15 +45,15 @@ fn random_crossings(edit rng: random.Rng, lanes: Size) -> List<Crossing> {
 test "the packed rows are the plain ones" (seed: u64) {
   var rng = random.new(seed)
   lanes = [2, 3, 5, 35][rng.below(4)]
-  var weave = Weave(lanes), rows = List<List<Cell>>()
+  var rows = Rows(lanes), plain = List<List<Cell>>()
   for crossing in random_crossings(edit rng, lanes) {
-    expect weave.add(crossing) == plain_add(edit rows, lanes, crossing)
+    expect rows.add(crossing) == plain_add(edit plain, lanes, crossing)
   }
 
-  rows.retain(row => row.any(cell => cell is not :straight))
-  expect weave.height() == rows.size
-  for index, row in rows {
-    packed = weave.rows(index, index + 1)
+  plain.retain(row => row.any(cell => cell is not :straight))
+  expect rows.height() == plain.size
+  for index, row in plain {
+    packed = rows.words_of(index, index + 1)
     expect List.filled_by(lanes, lane => cell_at(packed, lane)) == row
     var visited = List.filled(lanes, Cell.straight)
     each_crossing(packed, (lane, is_left_over) => {

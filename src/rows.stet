@@ -1,5 +1,5 @@
-// A braid that's been pulled tight. Each crossing is in the highest row that it can reach, and two
-// that undo each other are both gone.
+// The rows of a diagram, which show a braid that's been pulled tight. Each crossing is in the
+// highest row that it can reach, and two that undo each other are both gone.
 import ./crossings { Crossing }
 
 // What happens between a lane and the next.
@@ -15,26 +15,26 @@ const near_rows = 32
 
 // `words` has the rows one after another, and `lasts` the last row in which each lane crosses, or
 // -1. For each lane, `far` has the rows that are too far above its next crossing to search for.
-pub type Weave {
+pub type Rows {
   pub readonly row_words: Size,
   words: List<u64> = [],
   lasts: List<Int>,
   far: Map<Size, List<Int>> = Map(),
 }
 
-pub fn Weave.new(lanes: Size) -> Weave {
-  Weave { row_words: lanes.ceil_div(cells_per_word), lasts: List.filled(lanes, -1) }
+pub fn Rows.new(lanes: Size) -> Rows {
+  Rows { row_words: lanes.ceil_div(cells_per_word), lasts: List.filled(lanes, -1) }
 }
 
 // Crossings that were undone can leave empty rows below these.
-pub fn Weave.height(self) -> Size { (@lasts.max() else -1) + 1 }
+pub fn Rows.height(self) -> Size { (@lasts.max() else -1) + 1 }
 
-pub fn Weave.rows(self, first: Size, end: Size) -> [u64] {
+pub fn Rows.words_of(self, first: Size, end: Size) -> [u64] {
   @words[first * @row_words..end * @row_words]
 }
 
 // Returns the row that the crossing came up against, or -1 if there was none.
-pub inline fn Weave.add(edit self, crossing: Crossing) -> Int {
+pub inline fn Rows.add(edit self, crossing: Crossing) -> Int {
   lane = Int(crossing.lane)
   cell: u64 = if crossing.is_left_over { 0b11 } else { 0b01 }
   last = max(@lasts[lane], @lasts[lane + 1])
@@ -53,7 +53,7 @@ pub inline fn Weave.add(edit self, crossing: Crossing) -> Int {
   last
 }
 
-inline fn Weave.bits_at(self, row: Size, lane: Size) -> u64 {
+inline fn Rows.bits_at(self, row: Size, lane: Size) -> u64 {
   bits_of(@words[row * @row_words..], lane)
 }
 
@@ -61,11 +61,11 @@ inline fn bits_of(row: [u64], lane: Size) -> u64 {
   (row[lane / cells_per_word] >> (lane % cells_per_word * 2)) & 0b11
 }
 
-inline fn Weave.flip(edit self, row: Size, lane: Size, bits: u64) {
+inline fn Rows.flip(edit self, row: Size, lane: Size, bits: u64) {
   @words[row * @row_words + lane / cells_per_word] ^= bits << (lane % cells_per_word * 2)
 }
 
-fn Weave.step_back(edit self, lane: Size) {
+fn Rows.step_back(edit self, lane: Size) {
   for row in reverse max(-1, @lasts[lane] - near_rows)..@lasts[lane] {
     if row < 0 or @bits_at(row, lane) != 0 or (lane > 0 and @bits_at(row, lane - 1) != 0) {
       @lasts[lane] = row
