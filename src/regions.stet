@@ -4,7 +4,7 @@ import graph { UnionFind }
 import ./crossings { Bobbin }
 import ./machine { Machine }
 import ./permutation { Notch }
-import ./windings { woven_pairs }
+import ./weaving { woven_pairs }
 
 // Loaded tracks that are joined by shared wheels or by weaving, and their bobbins, both in order.
 pub data Region { tracks: List<Size> = [], bobbins: List<Bobbin> = [] }
