@@ -21,7 +21,7 @@ fn plain_first_collision(targets: [Notch], meetings: [Meeting], starts: [Notch])
 }
 
 fn collision_of(tracks: Tracks, meetings: [Meeting], starts: [Notch]) -> Collision? {
-  first_collision(tracks, meetings, Loading(tracks, starts))
+  first_collision(tracks, meetings, Occupancy(tracks, starts))
 }
 
 // Each track's notches are numbered in order, after those of the track before.

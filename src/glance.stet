@@ -44,7 +44,7 @@ data Drag { track: Size, ahead: Size }
 // So if the first bobbin drags the one that's a period ahead, that one drags the next, and so on.
 // It's then enough that some bobbin has been dragged at each place within a period.
 fn drags_all(machine: Machine, region: Region, view: View, pull: Pull) -> Bool {
-  patterns = machine.loading.patterns
+  patterns = machine.occupancy.patterns
   length = machine.tracks.cycles[region.tracks[0]].size
   var period = 1, drags = List.filled(region.tracks.size, List<Drag>()), places_left = 0
   for track in region.tracks {

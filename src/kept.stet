@@ -3,7 +3,7 @@ part proofs/kept
 
 import ./collision { Meeting }
 import ./layout { Mesh }
-import ./loading { repeated }
+import ./occupancy { repeated }
 import ./pattern { Pattern }
 import ./permutation { Notch }
 import ./proofs/remainders { coincidence, coincides }

@@ -5,8 +5,8 @@ part proofs/loader
 import ./collision { Meeting, seats_of }
 import ./kept { Kept, in_time_meets, meeting_is_in_time }
 import ./layout { Mesh }
-import ./loading { repeated }
 import ./machine { Machine, collide_at, ever_collide }
+import ./occupancy { repeated }
 import ./pattern { Pattern }
 import ./permutation { Notch }
 import ./plan { Plan }

@@ -2,7 +2,7 @@
 import big { Nat }
 import ./collision { Meeting, first_collision, is_hit }
 import ./layout { Mesh }
-import ./loading { Loading }
+import ./occupancy { Occupancy }
 import ./permutation { Notch, Permutation, are_apart }
 import ./plan { Plan }
 import ./tracks { Steps, Tracks, all_home }
@@ -10,10 +10,10 @@ import ./tracks { Steps, Tracks, all_home }
 pub type Machine {
   pub readonly plan: Plan,
   pub readonly tracks: Tracks,
-  pub readonly loading: Loading,
+  pub readonly occupancy: Occupancy,
 }
   claim @plan.moves_by(@tracks.step)
-  claim @loading.describes(@tracks, @plan.starts)
+  claim @occupancy.describes(@tracks, @plan.starts)
   claim every mesh in @plan.layout.meshes {
     every steps: Steps {
       not collide_at(@tracks.step, @plan.starts, mesh.meeting, steps.count)
@@ -60,16 +60,17 @@ pub fn Machine.new(take plan: Plan) -> Machine {
   claim if fails Rejection(rejection) { is_first_bad_step(old plan, (old plan).step(), rejection) }
 
   tracks = Tracks(plan.step())
-  loading = Loading(tracks, plan.starts)
+  occupancy = Occupancy(tracks, plan.starts)
   meetings = plan.layout.meshes.map(mesh => mesh.meeting)
   prove every meeting in meetings {
     every steps: Steps {
       collide_at(tracks.step, plan.starts, meeting, steps.count)
-        == is_hit(tracks, loading, meeting, steps.count)
+        == is_hit(tracks, occupancy, meeting, steps.count)
     }
   }
 
-  found = first_collision(tracks, meetings, loading) else return Machine { plan, tracks, loading }
+  found = first_collision(tracks, meetings, occupancy)
+    else return Machine { plan, tracks, occupancy }
 
   // Jumping to that step names the bobbins.
   steps = Nat.from_u64(u64(found.step))
@@ -125,5 +126,5 @@ pub fn Machine.repeat(self) -> Nat {
 pub fn Machine.loaded_tracks(self) -> List<Size> {
   List
     .filled_by(@tracks.cycles.size, track => Size(track))
-    .filter(track => @loading.is_loaded(track))
+    .filter(track => @occupancy.is_loaded(track))
 }

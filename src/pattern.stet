@@ -1,5 +1,5 @@
 // A pattern of bobbins and empty notches, which repeats along a track.
-import ./loading { has_period, repeated, shortest_period }
+import ./occupancy { has_period, repeated, shortest_period }
 
 const max_length = 24
 

@@ -10,15 +10,15 @@ spec fn is_folding(timetable: Timetable, pattern: [Bool], period: Int) -> Bool {
     and every step in 0..period { timetable.happens_at(step) == arrives(pattern, period, step) }
 }
 
-spec fn are_foldings(folded: Map<(u32, Size), Timetable>, loading: Loading) -> Bool {
+spec fn are_foldings(folded: Map<(u32, Size), Timetable>, occupancy: Occupancy) -> Bool {
   every key, timetable in folded {
-    key.0 < loading.patterns.size and is_folding(timetable, loading.patterns[key.0], key.1)
+    key.0 < occupancy.patterns.size and is_folding(timetable, occupancy.patterns[key.0], key.1)
   }
 }
 
 // Each track has a timetable that's as long as its pattern.
-spec fn are_unfolded(timetables: [Timetable], loading: Loading) -> Bool {
-  timetables.size == loading.patterns.size and every track, pattern in loading.patterns {
+spec fn are_unfolded(timetables: [Timetable], occupancy: Occupancy) -> Bool {
+  timetables.size == occupancy.patterns.size and every track, pattern in occupancy.patterns {
     is_folding(timetables[track], pattern, pattern.size)
   }
 }
@@ -37,16 +37,16 @@ spec fn both_happen(
 spec fn lists_doomed(
   indexes: [Size],
   tracks: Tracks,
-  loading: Loading,
+  occupancy: Occupancy,
   meetings: [Meeting],
   count: Int,
 ) -> Bool {
   count <= meetings.size
     and (every index in indexes {
-      index < count and is_doomed(tracks, loading, meetings[index])
+      index < count and is_doomed(tracks, occupancy, meetings[index])
     })
     and (every index in 0..count {
-      if is_doomed(tracks, loading, meetings[index]) { indexes.has(index) }
+      if is_doomed(tracks, occupancy, meetings[index]) { indexes.has(index) }
     })
     and every j in 0..indexes.size {
       every i in 0..j { indexes[i] < indexes[j] }
@@ -117,7 +117,7 @@ proof fn unfolded_is_exact(timetable: Timetable, pattern: [Bool], at: Int) {
 // common divisor of their patterns' lengths.
 proof fn folding_decides(
   tracks: Tracks,
-  loading: Loading,
+  occupancy: Occupancy,
   meeting: Meeting,
   first: Seat,
   first_table: Timetable,
@@ -127,23 +127,23 @@ proof fn folding_decides(
   require meeting.left < tracks.seats.size, meeting.right < tracks.seats.size
   require (first == tracks.seats[meeting.left] and second == tracks.seats[meeting.right])
     or (second == tracks.seats[meeting.left] and first == tracks.seats[meeting.right])
-  require first.track < loading.patterns.size, second.track < loading.patterns.size
+  require first.track < occupancy.patterns.size, second.track < occupancy.patterns.size
   require first_table.period
-    == loading.patterns[first.track].size.gcd(loading.patterns[second.track].size)
-  require is_folding(first_table, loading.patterns[first.track], first_table.period)
-  require is_folding(second_table, loading.patterns[second.track], first_table.period)
-  claim is_doomed(tracks, loading, meeting) == any step in 0..first_table.period {
+    == occupancy.patterns[first.track].size.gcd(occupancy.patterns[second.track].size)
+  require is_folding(first_table, occupancy.patterns[first.track], first_table.period)
+  require is_folding(second_table, occupancy.patterns[second.track], first_table.period)
+  claim is_doomed(tracks, occupancy, meeting) == any step in 0..first_table.period {
     both_happen(first_table, first, second_table, second, step)
   }
 
   (a, b, period) =
-    (loading.patterns[first.track], loading.patterns[second.track], first_table.period)
+    (occupancy.patterns[first.track], occupancy.patterns[second.track], first_table.period)
   prove every step: Steps {
-    if is_hit(tracks, loading, meeting, step.count) {
+    if is_hit(tracks, occupancy, meeting, step.count) {
       both_happen(first_table, first, second_table, second, step.count % period)
     }
   } by {
-    if is_hit(tracks, loading, meeting, step.count) {
+    if is_hit(tracks, occupancy, meeting, step.count) {
       filled_is_shown(first_table, a, first.offset - step.count)
       filled_is_shown(second_table, b, second.offset - step.count)
     }
@@ -151,7 +151,7 @@ proof fn folding_decides(
 
   prove every step in 0..period {
     if both_happen(first_table, first, second_table, second, step) {
-      is_doomed(tracks, loading, meeting)
+      is_doomed(tracks, occupancy, meeting)
     }
   } by {
     // Each track has a bobbin that accounts for its part, and those two meet sooner or later.

@@ -1,4 +1,4 @@
-part of loading
+part of occupancy
 
 // There's a mark for each notch of each track, which says whether a bobbin starts there.
 spec fn are_marked(marks: [List<Bool>], tracks: Tracks, starts: [Notch]) -> Bool {

@@ -1,17 +1,17 @@
 // Which notches of each track start with a bobbin. A track is usually loaded evenly, so that a
 // short pattern says it all.
-part proofs/loading
+part proofs/occupancy
 
 import ./permutation { Notch }
 import ./proofs/remainders { wraps_within }
 import ./tracks { Seat, Steps, Tracks, comes_from_behind }
 
 // Each track has its pattern over and over, from its first notch, and no shorter one would do.
-pub type Loading { pub readonly patterns: List<List<Bool>> }
+pub type Occupancy { pub readonly patterns: List<List<Bool>> }
   claim every pattern in @patterns { pattern.size == 1 or pattern.has(true) }
 
 // Whether the patterns put a bobbin in this seat after this many steps.
-pub spec fn Loading.fills(self, seat: Seat, steps: Int) -> Bool {
+pub spec fn Occupancy.fills(self, seat: Seat, steps: Int) -> Bool {
   seat.track < @patterns.size and repeated(@patterns[seat.track], seat.offset - steps)
 }
 
@@ -21,7 +21,7 @@ pub spec fn repeated(pattern: [Bool], at: Int) -> Bool {
 }
 
 // The patterns say just which notches these bobbins are in, after any number of steps.
-pub spec fn Loading.describes(self, tracks: Tracks, starts: [Notch]) -> Bool {
+pub spec fn Occupancy.describes(self, tracks: Tracks, starts: [Notch]) -> Bool {
   @patterns.size == tracks.cycles.size and every notch, seat in tracks.seats {
     every steps: Steps {
       if steps.count >= 0 {
@@ -31,7 +31,7 @@ pub spec fn Loading.describes(self, tracks: Tracks, starts: [Notch]) -> Bool {
   }
 }
 
-pub fn Loading.new(tracks: Tracks, starts: [Notch]) -> Loading {
+pub fn Occupancy.new(tracks: Tracks, starts: [Notch]) -> Occupancy {
   proved require every start in starts { start < tracks.step.size() }
   claim result.describes(tracks, starts)
 
@@ -47,21 +47,21 @@ pub fn Loading.new(tracks: Tracks, starts: [Notch]) -> Loading {
     pattern = copy pattern[..shortest_period(pattern)]
   }
 
-  loading = Loading { patterns }
+  occupancy = Occupancy { patterns }
   prove every notch, seat in tracks.seats {
     every steps: Steps {
       if steps.count >= 0 {
-        loading.fills(seat, steps.count) == tracks.step.fills(starts, notch, steps.count)
+        occupancy.fills(seat, steps.count) == tracks.step.fills(starts, notch, steps.count)
       }
     }
   } by {
     marks_go_around(full, tracks, starts, Notch(notch), steps.count)
   }
 
-  loading
+  occupancy
 }
 
-pub inline fn Loading.is_loaded(self, track: Size) -> Bool {
+pub inline fn Occupancy.is_loaded(self, track: Size) -> Bool {
   claim result == @patterns[track].has(true)
 
   @patterns[track].size > 1 or @patterns[track][0]
