@@ -2,12 +2,12 @@
 import colors { Color, ColorSupport }
 import io
 import parallel
+import ./buffers { BufferSizes }
 import ./crossings { Bobbin, Recorder, left_to_right }
 import ./machine { Machine }
 import ./paths { Paths, last_sample, point_on_way }
 import ./pen { Pen }
 import ./permutation { Notch }
-import ./sheets { Limits }
 import ./stencil { Stencil }
 import ./rows as rows { Rows, cell_at, each_crossing }
 
@@ -88,14 +88,14 @@ pub fn Diagram.write(
   self,
   yarns: [Color],
   palette: ColorSupport,
-  limits: Limits,
+  sizes: BufferSizes,
   write: fn([u8]) fails io.Error,
 ) {
   var scroll = Scroll { tool: Tool(yarns, palette), lanes: @top }
   scroll.add_labels()
-  _ = scroll.add_rows(@rows, 0, @motif.first, limits.sheet, write)
-  if @motif.end > @motif.first { scroll.add_motif(@rows, @motif, limits, write) }
-  _ = scroll.add_rows(@rows, @motif.end, @rows.height(), limits.sheet, write)
+  _ = scroll.add_rows(@rows, 0, @motif.first, sizes.chunk, write)
+  if @motif.end > @motif.first { scroll.add_motif(@rows, @motif, sizes, write) }
+  _ = scroll.add_rows(@rows, @motif.end, @rows.height(), sizes.chunk, write)
   scroll.print(write)
 }
 
@@ -155,7 +155,7 @@ fn Scroll.add_motif(
   edit self,
   rows: Rows,
   motif: Motif,
-  limits: Limits,
+  sizes: BufferSizes,
   write: fn([u8]) fails io.Error,
 ) {
   @print(write)
@@ -163,8 +163,8 @@ fn Scroll.add_motif(
   var left = motif.copies
   while left > 0 {
     left -= 1
-    if not @add_rows(rows, motif.first, motif.end, limits.kept, write) { break }
-    if @text.size >= limits.sheet and @lanes == start {
+    if not @add_rows(rows, motif.first, motif.end, sizes.kept, write) { break }
+    if @text.size >= sizes.chunk and @lanes == start {
       drawn = motif.copies - left
       for _ in 0..left / drawn { write(@text) }
       @print(write)
@@ -174,6 +174,6 @@ fn Scroll.add_motif(
   }
 
   for _ in 0..left {
-    _ = @add_rows(rows, motif.first, motif.end, limits.sheet, write)
+    _ = @add_rows(rows, motif.first, motif.end, sizes.chunk, write)
   }
 }

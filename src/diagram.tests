@@ -7,10 +7,10 @@ fn drawn(
   diagram: Diagram,
   yarns: [Color],
   palette: ColorSupport,
-  limits: Limits = Limits {},
+  sizes: BufferSizes = BufferSizes {},
 ) -> Text {
   var text = ""
-  diagram.write(yarns, palette, limits, bytes => text.add(bytes.utf8_lossy()))
+  diagram.write(yarns, palette, sizes, bytes => text.add(bytes.utf8_lossy()))
   text
 }
 
@@ -68,8 +68,8 @@ fn plain_drawing(machine: Machine, steps: Size, palette: ColorSupport) -> Text {
 
 fn expect_plain_drawing(machine: Machine, steps: Size, palette: ColorSupport = :plain) {
   (diagram, expected) = (Diagram(machine, steps), plain_drawing(machine, steps, palette))
-  for (sheet, kept) in [(1, 1 << 20), (700, 2000)] {
-    expect drawn(diagram, machine.plan.colors, palette, Limits { sheet, kept }) == expected
+  for (chunk, kept) in [(1, 1 << 20), (700, 2000)] {
+    expect drawn(diagram, machine.plan.colors, palette, BufferSizes { chunk, kept }) == expected
   }
 }
 

@@ -3,12 +3,12 @@
 // Each repeat has the same lines as the last, apart from their step numbers. So if a repeat's lines
 // fit in memory, they're kept, and printed again and again with new numbers.
 import io
+import ./buffers { BufferSizes }
 import ./crossings { Crossing, Recorder }
 import ./machine { Machine }
 import ./paths { Paths }
 import ./plan { Plan }
 import ./report { bobbin_name }
-import ./sheets { Limits }
 
 const before_number: Str = "step "
 const after_number: Str = ", lane "
@@ -16,26 +16,26 @@ const after_number: Str = ", lane "
 pub fn write_crossings(
   machine: Machine,
   steps: Size,
-  limits: Limits,
+  sizes: BufferSizes,
   write: fn([u8]) fails io.Error,
 ) {
   plan = machine.plan
   paths = Paths(plan)
   phrases = Phrases(plan)
   start = Recorder(paths, plan.starts)
-  var recorder = copy start, sheet = Sheet(limits), kept = List<Sheet>(), printed = 0
+  var recorder = copy start, sheet = Sheet(sizes), kept = List<Sheet>(), printed = 0
   is_worth_keeping = machine.repeat().to_u64() is some(repeat) and repeat < u64(steps)
-  room = if is_worth_keeping { limits.kept } else { 0 }
+  room = if is_worth_keeping { sizes.kept } else { 0 }
   for step in 1..=steps {
     opening = opening_of(step)
     recorder.advance(machine.tracks.step, paths, crossing => {
       sheet.begin_line(step, opening)
       phrases.describe(crossing, edit sheet.text)
-      if sheet.text.size >= limits.sheet {
+      if sheet.text.size >= sizes.chunk {
         write(sheet.text)
         printed += sheet.text.size
         if printed <= room {
-          kept.push(replace(edit sheet, Sheet(limits)))
+          kept.push(replace(edit sheet, Sheet(sizes)))
         } else {
           kept.clear()
           sheet.clear()
@@ -86,16 +86,16 @@ inline fn Phrases.describe(self, crossing: Crossing, edit text: List<u8>) {
   text.push('\n')
 }
 
-// Some lines of the listing. `starts` has where each is in the text.
+// A chunk of the listing's lines. `starts` has where each is in the text.
 type Sheet { text: List<u8> = [], starts: List<u32> = [], runs: List<Run> = [] }
 
 // The lines `first..end` of a sheet, which are all of one step.
 data Run { step: Int, first: Size, end: Size }
 
 // It has room for the lines' numbers to grow.
-fn Sheet.new(limits: Limits) -> Sheet {
+fn Sheet.new(sizes: BufferSizes) -> Sheet {
   var sheet = Sheet {}
-  sheet.text.reserve_exact(limits.sheet + limits.sheet / 2)
+  sheet.text.reserve_exact(sizes.chunk + sizes.chunk / 2)
   sheet
 }
 

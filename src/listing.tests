@@ -17,17 +17,17 @@ fn plain_listing(machine: Machine, steps: Size) -> Text {
   text
 }
 
-fn listing(machine: Machine, steps: Size, limits: Limits) -> Text {
+fn listing(machine: Machine, steps: Size, sizes: BufferSizes) -> Text {
   var text = ""
-  write_crossings(machine, steps, limits, bytes => text.add(bytes.utf8_lossy()))
+  write_crossings(machine, steps, sizes, bytes => text.add(bytes.utf8_lossy()))
   text
 }
 
 test "the listing is the plain one, whether or not a repeat is kept" (seed: u64, steps: u8) {
   machine = random_machine(seed)
   expected = plain_listing(machine, steps)
-  for (sheet, kept) in [(1, 1 << 20), (700, 1 << 20), (700, 2000), (1 << 20, 0)] {
-    expect listing(machine, steps, Limits { sheet, kept }) == expected
+  for (chunk, kept) in [(1, 1 << 20), (700, 1 << 20), (700, 2000), (1 << 20, 0)] {
+    expect listing(machine, steps, BufferSizes { chunk, kept }) == expected
   }
 }
 
@@ -35,14 +35,14 @@ test "a larger machine's listing is the plain one, into a third repeat" (seed: u
   set_time_limit(120s)
   machine = varied_machine(seed, 7)
   steps = min(2 * repeat_of(machine) + 3, 120)
-  expect listing(machine, steps, Limits { sheet: 5000 }) == plain_listing(machine, steps)
+  expect listing(machine, steps, BufferSizes { chunk: 5000 }) == plain_listing(machine, steps)
 }
 
 test "a wide machine's listing is the plain one, though its repeat takes many sheets" {
   set_time_limit(120s)
   machine = each(Wide.round, Wide.flat, Wide.square).machine()
   steps = 2 * repeat_of(machine) + 31
-  expect listing(machine, steps, Limits { sheet: 50_000 }) == plain_listing(machine, steps)
+  expect listing(machine, steps, BufferSizes { chunk: 50_000 }) == plain_listing(machine, steps)
 }
 
 test "a line's number can grow to any length" {
@@ -62,10 +62,10 @@ test "a line's number can grow to any length" {
 }
 
 test "a run with no crossings ends after one repeat" {
-  expect listing(machine_of("wheel A 4\nbobbins red A.1"), 1 << 50, Limits {}) == ""
+  expect listing(machine_of("wheel A 4\nbobbins red A.1"), 1 << 50, BufferSizes {}) == ""
 }
 
 test "a short repeat is printed to any step" {
   (machine, steps) = (machine_of(plait), each(1199, 1200, 1201, 3001))
-  expect listing(machine, steps, Limits { sheet: 4000 }) == plain_listing(machine, steps)
+  expect listing(machine, steps, BufferSizes { chunk: 4000 }) == plain_listing(machine, steps)
 }

@@ -4,6 +4,7 @@ import cli
 import io
 import system
 import terminal
+import ./buffers { BufferSizes }
 import ./cord { CordSteps, TooLarge }
 import ./diagram { Diagram }
 import ./groups { groups_of }
@@ -17,7 +18,6 @@ import ./pattern { BadPattern, Pattern }
 import ./picture
 import ./plan { Plan }
 import ./report
-import ./sheets { Limits }
 import ./survey { SurveyError, Varied }
 
 // Simulates a maypole braiding machine. FILE describes it, and - is standard input.
@@ -84,7 +84,7 @@ fn run(options: Options) {
       steps = span.steps_for(machine)
       write("\nafter {steps.with_noun("step", "steps")}:\n")
       Diagram(machine, steps)
-        .write(machine.plan.colors, terminal.palette(:output), Limits {}, write)
+        .write(machine.plan.colors, terminal.palette(:output), BufferSizes {}, write)
     }
     :picture(file, length) => {
       plan = read_plan(file, switches)
@@ -96,7 +96,7 @@ fn run(options: Options) {
     }
     :crossings(file, span) => {
       machine = Machine(read_plan(file, switches))
-      listing.write_crossings(machine, span.steps_for(machine), Limits {}, write)
+      listing.write_crossings(machine, span.steps_for(machine), BufferSizes {}, write)
     }
     :tracks(file) => write(report.track_list(read_plan(file, switches)))
     :bobbins(file, step) => write(report.positions(Machine(read_plan(file, switches)), step))

@@ -32,17 +32,17 @@ pub fn paint(
   require batch_size > 0
 
   brush = Brush(yarns, heights, frame)
-  var sheets = List.filled(batches, Sheet {})
+  var markups = List.filled(batches, Markup {})
   back_to_front(cord, batches * batch_size, pieces => {
-    edit used = sheets[..pieces.size.ceil_div(batch_size)]
+    edit used = markups[..pieces.size.ceil_div(batch_size)]
     used.parallel_each(
-      (index, edit sheet) => brush.paint(
+      (index, edit markup) => brush.paint(
         cord,
         pieces[index * batch_size..].first_items(batch_size),
-        edit sheet,
+        edit markup,
       )
     )
-    for sheet in used { write(sheet.room[..sheet.size]) }
+    for markup in used { write(markup.room[..markup.size]) }
   })
 }
 
@@ -94,7 +94,8 @@ inline fn snippet<n>(text: Str) -> Snippet<n> {
   Snippet { bytes, size: text.size }
 }
 
-type Sheet { room: List<u8> = [], size: Size = 0 }
+// The SVG for a batch of pieces, in the first `size` bytes of the room.
+type Markup { room: List<u8> = [], size: Size = 0 }
 
 inline fn put<n>(edit room: [u8], at: Size, text: Snippet<n>) -> Size {
   room[at..at + n].copy_from(text.bytes)
@@ -146,8 +147,8 @@ fn Brush.new(yarns: [Color], heights: [F64], frame: Frame) -> Brush {
 }
 
 // A piece is usually followed by its copies in other laps, so what's worked out for one is kept.
-simd fn Brush.paint(self, cord: Cord, pieces: [Piece], edit sheet: Sheet) {
-  sheet.size = 0
+simd fn Brush.paint(self, cord: Cord, pieces: [Piece], edit markup: Markup) {
+  markup.size = 0
   var shadow = Shadow {}, rows = [0; span]
   var xs = [F64.nan(); span], x_texts = [Snippet<16> { bytes: [0; 16], size: 0 }; span]
   for piece in pieces {
@@ -158,8 +159,8 @@ simd fn Brush.paint(self, cord: Cord, pieces: [Piece], edit sheet: Sheet) {
     }
 
     color = shadow.color_of(cord, piece, @dyes[piece.bobbin])
-    if sheet.room.size < sheet.size + piece_room { sheet.room.grow_by(16 * piece_room, 0) }
-    edit room = sheet.room[sheet.size..sheet.size + piece_room]
+    if markup.room.size < markup.size + piece_room { markup.room.grow_by(16 * piece_room, 0) }
+    edit room = markup.room[markup.size..markup.size + piece_room]
     var at = put(edit room, 0, @opening)
     for k in 1..span - 1 {
       at = put(edit room, at, x_texts[k])
@@ -175,7 +176,7 @@ simd fn Brush.paint(self, cord: Cord, pieces: [Piece], edit sheet: Sheet) {
 
     at = put(edit room, at - 1, @before_color)
     room.store_le64(at, color)
-    sheet.size += put(edit room, at + 6, @after_color)
+    markup.size += put(edit room, at + 6, @after_color)
   }
 }
 
