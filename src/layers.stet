@@ -8,7 +8,7 @@ import parallel
 import ./crossings { Bobbin }
 import ./machine { Machine }
 import ./regions { parts_by_region }
-import ./spacings { Run }
+import ./spacings { SpacingRun }
 import ./tracks { Seat, Tracks }
 import ./views { Pull, View }
 
@@ -40,7 +40,11 @@ pub fn split_by_layers(
 }
 
 // Splits the group into the parts that are in one layer in every view.
-fn layer_apart(machine: Machine, runs_by_view: [List<Run>], group: [Bobbin]) -> List<List<Bobbin>> {
+fn layer_apart(
+  machine: Machine,
+  runs_by_view: [List<SpacingRun>],
+  group: [Bobbin],
+) -> List<List<Bobbin>> {
   seats = group.map(bobbin => machine.tracks.seats[machine.plan.starts[bobbin]])
   layers_by_view = parallel.map(runs_by_view, runs => layers_of(machine.tracks, seats, runs))
   var parts = Map<List<Size>, List<Bobbin>>()
@@ -56,7 +60,7 @@ fn layer_apart(machine: Machine, runs_by_view: [List<Run>], group: [Bobbin]) -> 
 // This is Kosaraju's search for strong components. All that's special is how it finds a strand to
 // drag: those that one strand drags lie in a few stretches of each track, so it looks for the
 // nearest that's left in each stretch.
-fn layers_of(tracks: Tracks, seats: [Seat], overs: [Run]) -> List<Size> {
+fn layers_of(tracks: Tracks, seats: [Seat], overs: [SpacingRun]) -> List<Size> {
   var pressed = Rack(tracks, seats, overs, :press), order = List<Size>()
   for strand in 0..seats.size { pressed.pull_on(strand, dragged => order.push(dragged)) }
 
@@ -94,7 +98,7 @@ type Rack {
   rails_of: Map<u32, List<Size>> = Map(),
 }
 
-fn Rack.new(tracks: Tracks, seats: [Seat], overs: [Run], pull: Pull) -> Rack {
+fn Rack.new(tracks: Tracks, seats: [Seat], overs: [SpacingRun], pull: Pull) -> Rack {
   var rack = Rack { pull, seats, is_dragged: List.filled(seats.size, false) }
   strands =
     List.filled_by(seats.size, strand => Size(strand)).group_by(strand => seats[strand].track)

@@ -87,10 +87,10 @@ inline fn Phrases.describe(self, crossing: Crossing, edit text: List<u8>) {
 }
 
 // A chunk of the listing's lines. `starts` has where each is in the text.
-type Sheet { text: List<u8> = [], starts: List<u32> = [], runs: List<Run> = [] }
+type Sheet { text: List<u8> = [], starts: List<u32> = [], by_step: List<StepLines> = [] }
 
 // The lines `first..end` of a sheet, which are all of one step.
-data Run { step: Int, first: Size, end: Size }
+data StepLines { step: Int, first: Size, end: Size }
 
 // It has room for the lines' numbers to grow.
 fn Sheet.new(sizes: BufferSizes) -> Sheet {
@@ -101,10 +101,10 @@ fn Sheet.new(sizes: BufferSizes) -> Sheet {
 
 inline fn Sheet.begin_line(edit self, step: Int, opening: Str) {
   line = @starts.size
-  if edit @runs.last() is some(run) and run.step == step {
-    run.end = line + 1
+  if edit @by_step.last() is some(lines) and lines.step == step {
+    lines.end = line + 1
   } else {
-    @runs.push(Run { step, first: line, end: line + 1 })
+    @by_step.push(StepLines { step, first: line, end: line + 1 })
   }
 
   @starts.push(u32(@text.size))
@@ -114,20 +114,20 @@ inline fn Sheet.begin_line(edit self, step: Int, opening: Str) {
 fn Sheet.clear(edit self) {
   @text.clear()
   @starts.clear()
-  @runs.clear()
+  @by_step.clear()
 }
 
 // Makes each line's step this much later.
 fn Sheet.renumber(edit self, later: Int) {
-  if @runs.all(run => fits_in_place(run.step, run.step + later)) {
-    for run in @runs {
-      stamp(edit @text, @starts[run.first..run.end], number_word(run.step + later))
+  if @by_step.all(lines => fits_in_place(lines.step, lines.step + later)) {
+    for lines in @by_step {
+      stamp(edit @text, @starts[lines.first..lines.end], number_word(lines.step + later))
     }
   } else {
     @widen(later)
   }
 
-  for edit run in @runs { run.step += later }
+  for edit lines in @by_step { lines.step += later }
 }
 
 // Whether both numbers have the same number of digits, and that's at most eight.
@@ -156,15 +156,16 @@ fn stamp(edit text: [u8], starts: [u32], word: u64) {
 fn Sheet.widen(edit self, later: Int) {
   var end = @text.size
   @text.grow_by(
-    @runs.sum(
-      run => (run.end - run.first) * (digit_count(run.step + later) - digit_count(run.step))
+    @by_step.sum(
+      lines => (lines.end - lines.first)
+        * (digit_count(lines.step + later) - digit_count(lines.step))
     ),
     0,
   )
   var new_end = @text.size
-  for run in reverse @runs {
-    (old_size, opening) = (opening_of(run.step).size, opening_of(run.step + later))
-    for line in reverse run.first..run.end {
+  for lines in reverse @by_step {
+    (old_size, opening) = (opening_of(lines.step).size, opening_of(lines.step + later))
+    for line in reverse lines.first..lines.end {
       rest = end - @starts[line] - old_size
       @text.copy_items(end - rest, new_end - rest, rest)
       new_end -= rest + opening.size
@@ -179,6 +180,6 @@ fn digit_count(n: Int) -> Size { "{n}".size }
 
 // The lines of the steps up to this one.
 fn Sheet.text_through(self, step: Int) -> [u8] {
-  run = @runs.get(@runs.partition_point(run => run.step <= step)) else return @text
-  @text[..@starts[run.first]]
+  lines = @by_step.get(@by_step.partition_point(lines => lines.step <= step)) else return @text
+  @text[..@starts[lines.first]]
 }

@@ -27,9 +27,9 @@ data Options {
 }
 
 type Command =
-  | braid(file: cli.FileOrDash, Run)          // report the repeat and draw the braid
+  | braid(file: cli.FileOrDash, Span)         // report the repeat and draw the braid
   | picture(file: cli.FileOrDash, Length)     // print an SVG of the machine and its cord
-  | crossings(file: cli.FileOrDash, Run)      // list what goes over what
+  | crossings(file: cli.FileOrDash, Span)     // list what goes over what
   | tracks(file: cli.FileOrDash)              // list the wheels, switches and tracks
   | bobbins(file: cli.FileOrDash, step: Nat)  // say where each bobbin is after STEP steps
   // print the file with bobbins in PATTERN: x.. or auto
@@ -37,7 +37,7 @@ type Command =
   // try every setting of these switches, or of all
   | settings(file: cli.FileOrDash, switch: List<Text>, Reload)
 
-data Run {
+data Span {
   steps: Size?,  // steps to run (default: one repeat, up to 48)
 }
 
@@ -53,7 +53,7 @@ data Reload {
   pattern: Text?,  // load each setting afresh, as load would
 }
 
-Run is cli.Cli { steps as "-n --steps N" }
+Span is cli.Cli { steps as "-n --steps N" }
 Length is cli.Cli { steps as "-n --steps N" }
 Fill is cli.Cli { add as "-a --add" }
 Reload is cli.Cli { pattern as "-l --load PATTERN" }
@@ -66,7 +66,7 @@ const bad_input: u8 = 2
 fn read_file(file: cli.FileOrDash) -> List<u8> { io.reader_or_stdin(file.path()).read_all() }
 fn read_plan(file: cli.FileOrDash, switches: [Text]) -> Plan { plan_of(read_file(file), switches) }
 
-fn Run.steps_for(self, machine: Machine) -> Size {
+fn Span.steps_for(self, machine: Machine) -> Size {
   if @steps is some(steps) { return steps }
   if machine.repeat().to_u64() is some(repeat) and repeat < max_default_steps {
     return Size(repeat)

@@ -74,11 +74,11 @@ pub fn Spacings.list(self) -> List<Spacing> {
 }
 
 // The spacings of two tracks whose leads are from `first` up to `end`.
-pub data Run { over: u32, under: u32, first: u32, end: u32 }
+pub data SpacingRun { over: u32, under: u32, first: u32, end: u32 }
 
 // The spacings in order, with those that follow on from each other as one run.
-pub fn Spacings.runs(self) -> List<Run> {
-  var runs = List<Run>()
+pub fn Spacings.runs(self) -> List<SpacingRun> {
+  var runs = List<SpacingRun>()
   for entry in @words.entry_list().sorted_by(entry => entry.key) {
     (over, under, index) = entry.key
     var bits = entry.value
@@ -89,7 +89,7 @@ pub fn Spacings.runs(self) -> List<Run> {
       if runs.last() is some(last) and (last.over, last.under, last.end) == (over, under, first) {
         runs[runs.size - 1].end += count
       } else {
-        runs.push(Run { over, under, first, end: first + count })
+        runs.push(SpacingRun { over, under, first, end: first + count })
       }
     }
   }
