@@ -5,6 +5,7 @@
 import io
 import ./buffers { BufferSizes }
 import ./crossings { Crossing, Recorder }
+import ./digits { digits_word }
 import ./machine { Machine }
 import ./paths { Paths }
 import ./plan { Plan }
@@ -121,7 +122,7 @@ fn Sheet.clear(edit self) {
 fn Sheet.renumber(edit self, later: Int) {
   if @by_step.all(lines => fits_in_place(lines.step, lines.step + later)) {
     for lines in @by_step {
-      stamp(edit @text, @starts[lines.first..lines.end], number_word(lines.step + later))
+      stamp(edit @text, @starts[lines.first..lines.end], lines.step + later)
     }
   } else {
     @widen(later)
@@ -137,18 +138,10 @@ fn fits_in_place(step: Int, later_step: Int) -> Bool {
   later_step < limit
 }
 
-// The eight bytes of a line that start at its number.
-fn number_word(step: Int) -> u64 {
-  var word = after_number.bytes.load_le64_padded(), rest = step
-  while rest > 0 {
-    word = (word <<% 8) | u64('0' + rest % 10)
-    rest /= 10
-  }
-
-  word
-}
-
-fn stamp(edit text: [u8], starts: [u32], word: u64) {
+// Writes this step over each line's number, along with the rest of the eight bytes that start
+// there.
+fn stamp(edit text: [u8], starts: [u32], step: Int) {
+  word = digits_word(step, after: after_number.bytes.load_le64_padded())
   for start in starts { text.store_le64(Int(start) + before_number.size, word) }
 }
 

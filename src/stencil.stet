@@ -1,5 +1,6 @@
 // Draws the same lines as a pen without colors does, by copying pieces that were drawn beforehand.
 import ./crossings { Bobbin }
+import ./digits { digits_word }
 import ./pen { downward, lane_width_for, to_left, to_right }
 import ./rows { each_crossing }
 
@@ -25,20 +26,10 @@ pub fn Stencil.of(lanes: Size) -> Stencil? {
   if lane_width > max_lane_width { return none }
   Stencil {
     lane_width,
-    labels: List.filled_by(lanes, bobbin => label_word(bobbin + 1)),
+    labels: List.filled_by(lanes, bobbin => digits_word(bobbin + 1, after: spaces)),
     straight: Straight(lane_width),
     pieces: List.filled_by(lane_width - 1, line => Piece(lane_width, line + 1)),
   }
-}
-
-fn label_word(number: Int) -> u64 {
-  var word = spaces, rest = number
-  while rest > 0 {
-    word = (word <<% 8) | u64('0' + rest % 10)
-    rest /= 10
-  }
-
-  word
 }
 
 fn Straight.new(lane_width: Size) -> Straight {
