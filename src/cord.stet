@@ -33,8 +33,13 @@ pub fn TooLarge.message(self) -> Text {
   }
 }
 
+// The numbers are written out, so that a slip in a constant can't change what's proved.
+pub spec fn is_within_limits(steps: Int, bobbins: Int) -> Bool {
+  steps <= 1_000_000 and bobbins <= 10_000 and steps * bobbins <= 10_000_000
+}
+
 pub fn check_size(steps: CordSteps, bobbins: Size) {
-  claim fails == (bobbins > 10_000 or steps * bobbins > 10_000_000)
+  claim succeeds == is_within_limits(steps, bobbins)
 
   if bobbins > max_bobbins { fail TooLarge.wide(bobbins) }
   if steps * bobbins > max_bobbin_steps { fail TooLarge.long(bobbins) }
@@ -96,8 +101,7 @@ pub fn Cord.slice(self, at: Size) -> Points {
 // The cord from this many steps, with a fan at each end. The last slice is the newest, and has the
 // bobbins in their starting notches.
 pub fn shape(machine: Machine, groups: [List<Bobbin>], steps: Size, rounds: Size = 800) -> Cord {
-  proved require steps <= 1_000_000 and steps * machine.plan.starts.size <= 10_000_000
-  proved require machine.plan.starts.size <= 10_000
+  proved require is_within_limits(steps, machine.plan.starts.size)
 
   centers = centers_of(machine, groups)
   links = pull_tight(slack_links(machine, centers, steps, rounds), centers)

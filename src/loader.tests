@@ -4,8 +4,8 @@ import ./plan { Plan }
 import ./shapes { grid, random_discs, wheel_lines }
 import ./test_machines { with_bobbins }
 
-// The plain version follows the ticket's words. It tries every shift of each track in turn, and
-// asks a real machine whether the bobbins so far collide. The plan's own bobbins stay.
+// The plain version tries every shift of each track in turn, from the least up, and asks a real
+// machine whether the bobbins so far collide. The plan's own bobbins stay.
 fn plain_load(plan: Plan, cycles: [List<Notch>], text: Str, done: [List<Notch>]) -> Load? {
   if done.size == cycles.size {
     return if done.all(notches => notches.is_empty()) { none } else { Load { tracks: copy done } }
@@ -129,8 +129,9 @@ test "auto counts only the bobbins that it adds" (seed: u64) {
   expect_best_load(partly_loaded_plan(edit rng))
 }
 
-// The first review's lace, with its wheels listed row by row from any corner, or column by column,
-// or in no order. Each wheel passes to the right or downward, or both, or neither.
+// A 24 by 24 lace in which only a few tracks have no room for `x......`, so a search that takes the
+// tracks in order is slow to find that out. Its wheels are listed row by row from any corner, or
+// column by column, or in no order. Each passes to the right or downward, or both, or neither.
 fn lace(edit rng: random.Rng) -> Plan {
   passes = ["rd", "r", "d", "", "d", "r", "d", "d"]
   lines = wheel_lines(grid(24, 24, [8, 8])).lines().map(line => "{line}\n")

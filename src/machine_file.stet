@@ -178,7 +178,7 @@ fn find_notch(layout: Layout, word: Str, near: Notch) -> Notch {
 }
 
 // Applies settings such as A-B=keep, in order, on top of a file's. Each option has one or more.
-pub fn set_switches(edit plan: Plan, options: [Text]) {
+fn set_switches(edit plan: Plan, options: [Text]) {
   for option in options {
     if option.is_blank() {
       fail mistake("expected a setting such as all=pass or A-B=keep")
