@@ -121,7 +121,7 @@ Only tested:
 - **That `--add` keeps each bobbin's number, color and notch,** by reading back what it prints for random files, and that it changes nothing on those with no bobbins.
 - **Which settings a survey lists, and their numbers.** It finds groups and repeats by the same code as `braid`. On random machines, its whole output is compared with running `load` and `braid` on each setting.
 - **The crossings,** against a plain version, and that the diagram and the tightened cord keep the same braid.
-- **The shortcuts** that are listed below. Each is compared with a plain version, and the cord's shape has to match to the bit. That's on random machines of up to a few dozen wheels, and on round, flat and square braids of about 36 strands. The quick check for groups is also tried on long rows, grids, and rings with kept switches. So are the layers and patches that part a large cord, with their sizes turned down. Larger runs are only checked by test/large.sh, test/survey.sh and test/lace.sh, and against the checksums in test/load.sh and test/cords.sh.
+- **The shortcuts** that are listed below. Each is compared with a plain version, and the cord's shape has to match to the bit. That's on random machines of up to a few dozen wheels, and on round, flat and square braids of about 36 strands. The quick check for groups is also tried on long rows, grids, and rings with kept switches. So are the layers and patches that part a large cord, with their sizes turned down. Larger runs are only checked by test/large.sh, test/load.sh, test/settings.sh and test/lace.sh, and against the checksums in test/long_runs.sh and test/cords.sh.
 - **Reading the file** and the patterns, and all that's printed. That includes when `load` says that it's still searching (test/searching.sh).
 
 ## How it works

@@ -1,31 +1,37 @@
 #!/bin/sh
-# Runs round braiders for a long time through the built program, $PROGRAM. The checksums are of what
-# the program printed before it was tuned, when it took every step in the plainest way.
+# Loads large machines through the built program, $PROGRAM.
 set -eu
 
-# A ring of $1 wheels, with a bobbin in every other notch of both tracks. The second track's start
-# $2 notches along, so that they don't collide with the first's.
+# A grid of $1 by $1 wheels.
+grid() {
+  awk -v n="$1" 'BEGIN { for (i = 0; i < n * n; i++) print "wheel W" i, 4, "at", 8 * (i % n), 8 * int(i / n) }'
+}
+
 ring() {
-  awk -v n="$1" 'BEGIN { printf "ring 4"; for (i = 0; i < n; i++) printf " W%d", i; print "\nswitch all=pass" }' > wheels
-  cat wheels
-  "$PROGRAM" tracks wheels | awk -v shift="$2" '/^track/ {
-    printf "bobbins %s", second ? "ivory" : "crimson"
-    for (i = 3 + second * shift; i <= NF; i += 2) printf " %s", $i
-    print ""
-    second = 1
-  }'
+  awk -v n="$1" 'BEGIN { printf "ring 4"; for (i = 0; i < n; i++) printf " W%d", i; print "" }'
 }
 
-expect_checksum() {
-  expected=$1
-  shift
-  actual=$("$PROGRAM" "$@" | cksum)
-  [ "$actual" = "$expected" ] || { echo "$*: expected $expected, but got $actual"; exit 1; }
+# Checks that the file `loaded` doesn't collide, and has this many bobbins.
+expect_bobbins() {
+  "$PROGRAM" bobbins loaded 0 > out
+  [ "$(wc -l < out)" -eq "$1" ] || { echo "expected $1 bobbins, but got $(wc -l < out)"; exit 1; }
 }
 
-ring 72 1 > round
-ring 50000 0 > wide
-expect_checksum '3992528042 41813508' picture round -n 288
-expect_checksum '774491756 1926401738' crossings round -n 100000
-expect_checksum '332346080 936302784' braid round -n 20000
-expect_checksum '1540782276 800106' braid wide -n 0
+# The laboratory allows two seconds for each of these.
+grid 12 > wheels
+timeout 2 "$PROGRAM" load wheels auto -s all=pass > loaded
+expect_bobbins 48
+ring 50000 > wheels
+timeout 2 "$PROGRAM" load wheels x. -s all=pass > loaded
+expect_bobbins 100000
+
+# The largest ring, with each of its wheels a track of its own.
+ring 1250000 | "$PROGRAM" load - auto > loaded
+expect_bobbins 2500000
+
+# The same, with a bobbin in every other wheel. Each new track has to miss two of those.
+{
+  ring 1250000
+  awk 'BEGIN { for (i = 1; i < 1250000; i += 2) print "bobbins red W" i ".1" }'
+} | "$PROGRAM" load - x... --add > loaded
+expect_bobbins 1250000

@@ -1,44 +1,0 @@
-#!/bin/sh
-# Loads and surveys large machines through the built program, $PROGRAM.
-set -eu
-
-# A grid of $1 by $1 wheels. With 3, it has the wheels of machines/square.txt.
-grid() {
-  awk -v n="$1" 'BEGIN { for (i = 0; i < n * n; i++) print "wheel W" i, 4, "at", 8 * (i % n), 8 * int(i / n) }'
-}
-
-ring() {
-  awk -v n="$1" 'BEGIN { printf "ring 4"; for (i = 0; i < n; i++) printf " W%d", i; print "" }'
-}
-
-# Checks that the file `loaded` doesn't collide, and has this many bobbins.
-expect_bobbins() {
-  "$PROGRAM" bobbins loaded 0 > out
-  [ "$(wc -l < out)" -eq "$1" ] || { echo "expected $1 bobbins, but got $(wc -l < out)"; exit 1; }
-}
-
-# The laboratory allows two seconds for each of these.
-grid 3 > square
-timeout 2 "$PROGRAM" settings square -l auto > out
-head -n 1 out | grep -qx 'tried 4096, run 3824, one cord 3337'
-grid 12 > wheels
-timeout 2 "$PROGRAM" load wheels auto -s all=pass > loaded
-expect_bobbins 48
-ring 50000 > wheels
-timeout 2 "$PROGRAM" load wheels x. -s all=pass > loaded
-expect_bobbins 100000
-
-# The largest ring, with each of its wheels a track of its own.
-ring 1250000 | "$PROGRAM" load - auto > loaded
-expect_bobbins 2500000
-
-# The same, with a bobbin in every other wheel. Each new track has to miss two of those.
-{
-  ring 1250000
-  awk 'BEGIN { for (i = 1; i < 1250000; i += 2) print "bobbins red W" i ".1" }'
-} | "$PROGRAM" load - x... --add > loaded
-expect_bobbins 1250000
-
-# The most switches. Two full wheels that mesh collide in every setting.
-{ ring 20; echo 'bobbins red W0.1 W0.2 W0.3 W0.4 W1.1 W1.2 W1.3 W1.4'; } | "$PROGRAM" settings - > out
-grep -qx 'tried 1048576, run 0, one cord 0' out
