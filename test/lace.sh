@@ -1,12 +1,9 @@
 #!/bin/sh
 # Loads lace grids through the built program, $PROGRAM. The laboratory allows five seconds for each.
 set -eu
+. "$(dirname "$0")/machines.sh"
 
-awk 'BEGIN { split("rd r d - d r d d", s)
-  for (y = 0; y < 24; y++) for (x = 0; x < 24; x++) { w = "W" x "_" y; p = s[y % 4 * 2 + x % 2 + 1]
-    print "wheel", w, 8, "at", 16 * x, 16 * y
-    if (p ~ /r/ && x < 23) print "switch " w "-W" x + 1 "_" y "=pass"
-    if (p ~ /d/ && y < 23) print "switch " w "-W" x "_" y + 1 "=pass" } }' > lace
+lace 24 8 2 'rd r d - d r d d' > lace
 
 # No shifts work for x......, which auto has to find out before it takes a longer pattern.
 code=0

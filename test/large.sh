@@ -1,11 +1,10 @@
 #!/bin/sh
 # Runs machines far larger than a desk's through the built program, $PROGRAM.
 set -eu
+. "$(dirname "$0")/machines.sh"
 
 # A ring of 1,000 wheels, with a bobbin in every other notch of both its tracks.
-awk 'BEGIN { printf "ring 4"; for (i = 0; i < 1000; i++) printf " W%d", i; print "\nswitch all=pass" }' > ring
-"$PROGRAM" tracks ring > tracks
-awk '/^track/ { printf "bobbins red"; for (i = 3; i <= NF; i += 2) printf " %s", $i; print "" }' tracks >> ring
+full_ring 1000 0 red red > ring
 "$PROGRAM" braid ring -n 4 > out
 grep -qx 'machine: 1,000 wheels, 2,000 bobbins on 2 tracks' out
 grep -qx 'repeat: 2000 steps, 4000 mm of cord' out
@@ -46,7 +45,6 @@ printf 'wheel A 3\nwheel B 3 on A 90\nswitch all=pass\nbobbins red A.1 B.2 A.2\n
 "$PROGRAM" picture plait -n 1000000 | tail -n 1 | grep -qx '</svg>'
 
 # The widest picture is drawn too.
-awk 'BEGIN { printf "ring 4"; for (i = 0; i < 5000; i++) printf " W%d", i; print "\nswitch all=pass" }' \
-  | "$PROGRAM" load - x. | "$PROGRAM" picture - -n 0 > out
+passing_ring 5000 | "$PROGRAM" load - x. | "$PROGRAM" picture - -n 0 > out
 grep -q '>machine: 5,000 wheels, 10,000 bobbins on 2 tracks<' out
 tail -n 1 out | grep -qx '</svg>'

@@ -1,15 +1,7 @@
 #!/bin/sh
 # Loads large machines through the built program, $PROGRAM.
 set -eu
-
-# A grid of $1 by $1 wheels.
-grid() {
-  awk -v n="$1" 'BEGIN { for (i = 0; i < n * n; i++) print "wheel W" i, 4, "at", 8 * (i % n), 8 * int(i / n) }'
-}
-
-ring() {
-  awk -v n="$1" 'BEGIN { printf "ring 4"; for (i = 0; i < n; i++) printf " W%d", i; print "" }'
-}
+. "$(dirname "$0")/machines.sh"
 
 # Checks that the file `loaded` doesn't collide, and has this many bobbins.
 expect_bobbins() {

@@ -2,14 +2,13 @@
 # Checks when the built program, $PROGRAM, says that it's still searching. This takes a real clock,
 # so the cases run a few at a time.
 set -eu
+. "$(dirname "$0")/machines.sh"
 
 # Ruling out the short patterns for this grid takes hours.
-awk 'BEGIN { for (i = 0; i < 400; i++) print "wheel W" i, 4, "at", 8 * (i % 20), 8 * int(i / 20)
-  print "switch all=pass" }' > grid
+{ grid 20; echo 'switch all=pass'; } > grid
 
-awk 'BEGIN { for (y = 0; y < 24; y++) for (x = 0; x < 24; x++) print "wheel W" x "_" y, 4, "at", 8 * x, 8 * y
-  print "switch all=pass"
-  for (y = 0; y < 23; y++) for (x = 0; x < 24; x += 2) if (y % 4 > 1) print "switch W" x "_" y "-W" x "_" y + 1 "=keep" }' > lace2
+# The least shifts for this lace aren't found in minutes.
+lace 24 4 2 'rd rd rd rd r rd r rd' > slow_lace
 
 # Stops the program after $2 seconds, and expects it to have said so $1 times by then.
 expect_notes() {
@@ -28,17 +27,16 @@ with_late_file() { { sleep 6; cat grid; } | expect_notes "$@"; }
 
 # The time that a quick load spends waiting for its reader doesn't count.
 with_late_reader() {
-  awk 'BEGIN { printf "ring 4"; for (i = 0; i < 50000; i++) printf " W%d", i; print "" }' \
-    | "$PROGRAM" load - x. 2> quick.err | { sleep 7; cat > quick.out; }
+  ring 50000 | "$PROGRAM" load - x. 2> quick.err | { sleep 7; cat > quick.out; }
   [ -s quick.out ] && [ ! -s quick.err ] || { echo "a quick load said: $(cat quick.err)"; exit 1; }
 }
 
 { cat grid; echo 'bobbins red W0.1'; } > started
 { expect_notes 1 12 load grid auto; expect_notes 0 4 load grid auto; with_late_reader; } &
 pids=$!
-{ expect_notes 1 9 load lace2 x.......................; expect_notes 1 9 load started auto --add; } &
+{ expect_notes 1 9 load slow_lace x.......................; expect_notes 1 9 load started auto --add; } &
 pids="$pids $!"
-{ on_one_core 1 9 load lace2 auto; expect_notes 0 7 settings grid W0-W1 -l auto; with_late_file 0 10 load - auto; } &
+{ on_one_core 1 9 load slow_lace auto; expect_notes 0 7 settings grid W0-W1 -l auto; with_late_file 0 10 load - auto; } &
 pids="$pids $!"
 
 failed=0

@@ -1,15 +1,7 @@
 #!/bin/sh
 # Surveys many settings through the built program, $PROGRAM.
 set -eu
-
-# A grid of $1 by $1 wheels. With 3, it has the wheels of machines/square.txt.
-grid() {
-  awk -v n="$1" 'BEGIN { for (i = 0; i < n * n; i++) print "wheel W" i, 4, "at", 8 * (i % n), 8 * int(i / n) }'
-}
-
-ring() {
-  awk -v n="$1" 'BEGIN { printf "ring 4"; for (i = 0; i < n; i++) printf " W%d", i; print "" }'
-}
+. "$(dirname "$0")/machines.sh"
 
 # The laboratory allows two seconds for this one, which has the wheels of machines/square.txt.
 grid 3 > square
