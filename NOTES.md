@@ -30,6 +30,7 @@ None.
 - Crossings are seen from the front of the machine, and lanes count from the left. `crossings` lists them all, while the diagram leaves out pairs that undo each other.
 - Each part that's split off as a group is judged again by itself, and only the groups that are left are combed. A lone strand is a group too. A track goes around another if, in one lap, it makes more turns around it one way than the other. Two strands only just graze if, from one of the directions, they come within 0.1 of being abreast and get no farther than that past each other. That may or may not count as a crossing.
 - The picture shows the bobbins in their starting notches, and the cord from the steps that led up to that, with yarn 2 mm thick. Its limits on steps apply to the default of 48 too. If it has too many bobbins as well as too many steps for them, the bobbins are reported.
+- Each kind of case that README.md lists as slow is allowed to be, and has no limit on its time.
 
 ### Loading and surveying
 - `load` copies the file's lines byte for byte, with any CR LF, byte order mark or comment that isn't UTF-8. Without `--add`, a `bobbins` line goes whole, with its comment. The lines that it adds end in LF, and its `switch` line has one space between settings.

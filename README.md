@@ -102,8 +102,8 @@ machines/ has five files to start from.
 The first wheel turns clockwise, and drives the rest. A wheel's notches are numbered clockwise from its top, where they stand between steps.
 
 ## What's proved, and what's only tested
-The proofs start from a layout, which says which way each wheel turns and which notches meet. For any layout, switches and bobbins, these things are proved:
-- A step turns each wheel by one notch, and hands a bobbin across just where a switch passes. Wheels that touch turn opposite ways, and no notch passes two switches in a step.
+The proofs start from a layout, which says which way each wheel turns and which notches meet. The terms for loading and surveys are explained in the next section. For any layout, switches and bobbins, these things are proved:
+- A step turns each wheel by one notch, and hands a bobbin across just where a switch passes. Wheels with a switch between them turn opposite ways, and no notch passes two switches in a step.
 - No notch ever holds two bobbins, and no bobbin is lost. Placing one is refused just if its notch is taken.
 - In a setting that's accepted, no bobbins ever collide. In one that's rejected, the two that are named do collide at that switch and step, and none collide sooner.
 - After the repeat, every bobbin is back in its starting notch, and that doesn't happen sooner. Jumping to a step gives the same notches as taking every step.
@@ -111,7 +111,7 @@ The proofs start from a layout, which says which way each wheel turns and which 
 - A survey lists no setting twice, and puts the fewest groups first and then the most bobbins. It judges that a setting runs just if nothing collides, or with `-l`, just if it can be loaded.
 - No layout has more than 5,000,000 notches, and wheels are refused for their total just if they have more. No picture's cord is worked out past its limits.
 
-The proofs don't say that the program can't panic, or run out of time or memory. These things are only tested:
+The proofs don't say that the program can't panic, or run out of time or memory. Nor do they cover the code that hands them the file's switches and bobbins. These things are only tested:
 - **Working out the layout,** and refusing wheels that couldn't turn. A separate model of rolling wheels has to agree.
 - **The groups.** They're compared with a model that runs a whole repeat, and with checks on the braid itself. One fact that the search relies on is proved: how far apart two bobbins are decides which notches they'll ever stand in together. Past the limits on combing, which are given below, nothing checks that strands with no warning do hold together.
 - **The crossings,** and that the diagram and the picture show the same braid.
